@@ -1,0 +1,37 @@
+import ./plan { Change }
+
+// Change 1 rewords a line, 2 adds an ingredient and a step, and 3 removes an ingredient.
+pub fn toast() -> Plan {
+  Plan {
+    title: "Toast",
+    changes: [
+      Change { id: 1, name: "Rye" },
+      Change { id: 2, name: "Jam", warning: "Has strawberries" },
+      Change { id: 3, name: "No salt" },
+    ],
+    ingredients: [
+      Line { id: 1, usual: "white bread", change_id: 1, changed: "rye bread" },
+      Line { id: 2, usual: "", change_id: 2, changed: "jam" },
+      Line { id: 3, usual: "salt", change_id: 3, changed: " " },
+    ],
+    steps: [
+      Line { id: 4, usual: " Toast it. " },
+      Line { id: 5, usual: "", change_id: 2, changed: "Spread the jam." },
+    ],
+  }
+}
+
+test "with no changes it's the usual recipe, without the blank lines" {
+  expect Recipe(toast(), [])
+    == Recipe { ingredients: ["white bread", "salt"], steps: ["Toast it."] }
+}
+
+test "a change rewords, adds or removes its own lines, and no others" {
+  expect Recipe(toast(), [1]) == Recipe { ingredients: ["rye bread", "salt"], steps: ["Toast it."] }
+  expect Recipe(toast(), [3, 2])
+    == Recipe { ingredients: ["white bread", "jam"], steps: ["Toast it.", "Spread the jam."] }
+}
+
+test "a changed wording is ignored once its line has no change" {
+  expect wording(Line { id: 1, usual: "salt", changed: "sugar" }, [1, 2, 3]) == "salt"
+}
