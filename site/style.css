@@ -30,6 +30,13 @@ h3 { font-size: 1.15rem }
   text-transform: uppercase;
 }
 
+/* A main column with a card beside it, or under it on a phone. */
+.with-aside { display: grid; align-items: start; gap: 1.5rem; grid-template-columns: minmax(0, 1fr) }
+
+@media screen and (min-width: 60rem) {
+  .with-aside { grid-template-columns: minmax(0, 1fr) 24rem }
+}
+
 /* Signing in */
 .welcome {
   display: grid;

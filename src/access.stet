@@ -1,13 +1,50 @@
 // Who may see and do what. Queries and mutations get their rows from these functions, and don't
 // test the user themselves.
+import calls
 import server/backend { User }
-import ./state { State }
+import ../share/plan { Change }
+import ./account
+import ./state { State, Trial }
 
 // What may be said of a trial to anyone who can see it. It has none of the recipe's wording.
-pub data Notice { key id: Text, title: Text }
+pub data Notice {
+  key id: Text,
+  title: Text,
+  introduction: Text,
+  writer: Text,
+  changes: List<Change>,
+}
+
+fn Notice.new(db: State, id: Str, trial: Trial) -> Notice {
+  Notice {
+    id,
+    title: trial.plan.title,
+    introduction: trial.plan.introduction,
+    writer: account.name_of(db, trial.writer_id),
+    changes: trial.plan.changes,
+  }
+}
+
+fn visible_trial(db: State, user: User, id: Str) -> Trial {
+  if db.trials.get(id) is some(trial) and trial.writer_id == user.id { return trial }
+  fail calls.not_found("There's no such trial. Its writer may have taken it down.")
+}
+
+pub fn notice(db: State, user: User, id: Str) -> Notice {
+  Notice(db, id, visible_trial(db, user, id))
+}
+
+// The whole trial, with both wordings of every line.
+pub fn own_trial(db: State, user: User, id: Str) -> Trial {
+  claim if succeeds { result.writer_id == user.id }
+
+  trial = visible_trial(db, user, id)
+  if trial.writer_id != user.id { fail calls.forbidden("Only the trial's writer can do that.") }
+  trial
+}
 
 // The user's own trials, newest first.
 pub fn written_by(db: State, user: User) -> List<Notice> {
   own = db.trials.all_with_key(it => it.writer, user.id).reversed()
-  own.map(row => Notice { id: row.key(), title: row.value().plan.title })
+  own.map(row => Notice(db, row.key(), row.value()))
 }

@@ -6,9 +6,11 @@ import ./account_screen
 import ./how_it_works { HowItWorks }
 import ./kitchen_screen
 import ./layout { Layout }
+import ./new_trial_screen
 import ./people_screen
 import ./reset_screens
 import ./sign_in { SignInForm }
+import ./trial_screen
 
 const config = site.Config {}
 

@@ -1,7 +1,9 @@
 // The first screen, with the trials that the user has a part in.
+import icons { Icon }
 import ../../src/listings
 import ./how_it_works { HowItWorks }
 import ./layout { Shell }
+import ./trial_cards { TrialCards }
 
 view KitchenScreen() at "/" in Shell {
   live kitchen = await Server.listings.kitchen()
@@ -9,7 +11,15 @@ view KitchenScreen() at "/" in Shell {
   <title>"My kitchen"</title>
   <header>
     <hgroup><h1>"My kitchen"</h1><p>"The trials that you're cooking in or writing."</p></hgroup>
+    <a class="button primary" href="/new"><Icon name={icons.plus}/>"New trial"</a>
   </header>
   if @kitchen.writing.is_empty() { <HowItWorks/> }
-  for notice in @kitchen.writing { <p>{notice.title}</p> }
+  <section id="writing">
+    <h2>"Writing"</h2>
+    if @kitchen.writing.is_empty() {
+      <p class="empty">"Is there a recipe that you keep wondering about? Start a trial of it."</p>
+    } else {
+      <TrialCards notices={@kitchen.writing}/>
+    }
+  </section>
 }

@@ -1,0 +1,1 @@
+.tall { min-height: 16rem }

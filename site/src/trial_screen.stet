@@ -1,0 +1,18 @@
+// One trial, as the server says that this person may see it.
+import ../../src/trial_page
+import ./draft_view { DraftView }
+import ./layout { Shell }
+
+view TrialScreen(id: Text) at "/trials/{id}" in Shell {
+  live trial = await Server.trial_page.get(id)
+  live notice = @trial.notice
+
+  <title>{@notice.title}</title>
+  <header>
+    <hgroup><h1>{@notice.title}</h1><p>"By {@notice.writer}"</p></hgroup>
+  </header>
+  if not @notice.introduction.is_blank() { <p class="introduction">{@notice.introduction}</p> }
+  match @trial.content {
+    :draft(plan, problems) => <DraftView id={id} plan={plan} problems={problems}/>
+  }
+}

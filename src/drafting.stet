@@ -1,0 +1,47 @@
+// What a writer does with a trial before it opens.
+import calls { Seen }
+import server/backend { Tx, User }
+import ../share/plan { Line, Lines, Plan, Title, Wording }
+import ./access
+import ./cookies
+import ./pasted
+import ./state { State, Trial }
+
+// `ingredients` and `steps` have an item on each line. Returns the new draft's id.
+export mutation start(
+  edit db: State,
+  edit tx: Tx,
+  title: Title,
+  ingredients: Text,
+  steps: Text,
+) -> Text {
+  listed = read_lines(ingredients, "ingredients", first_id: 0)
+  method = read_lines(steps, "steps", first_id: listed.size)
+  add_draft(edit db, edit tx, Plan { title, ingredients: listed, steps: method })
+}
+
+export mutation start_from_example(edit db: State, edit tx: Tx) -> Text {
+  add_draft(edit db, edit tx, cookies.example())
+}
+
+export mutation delete(user: User, edit db: State, id: Text, seen: Seen<Plan>) {
+  seen.check_unchanged(access.own_trial(db, user, id).plan)
+  db.trials.remove(id)
+}
+
+fn add_draft(edit db: State, edit tx: Tx, take plan: Plan) -> Text {
+  id = tx.new_id()
+  db.trials.insert(id, Trial { writer_id: tx.user_id, plan })
+  id
+}
+
+fn read_lines(text: Str, field: Str, first_id: Size) -> Lines {
+  var lines = List<Line>()
+  for index, item in pasted.items(text) {
+    usual =
+      Wording.of(item) else fail calls.invalid("Keep each line to 800 characters.", field: field)
+    lines.push(Line { id: first_id + index, usual })
+  }
+
+  Lines.of(lines) else fail calls.invalid("Keep the list to 40 lines.", field: field)
+}
