@@ -12,6 +12,7 @@
 }
 
 h1, h2, h3, p, li, label { overflow-wrap: anywhere }
+h1, h2, h3 { font-family: var(--font-heading); letter-spacing: -0.01em }
 h1 { font-size: clamp(1.75rem, 4vw, 2.35rem); line-height: 1.15 }
 h2 { font-size: 1.4rem }
 h3 { font-size: 1.15rem }

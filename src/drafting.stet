@@ -1,11 +1,15 @@
 // What a writer does with a trial before it opens.
-import calls { Seen }
+import calls { Edit, Seen }
 import server/backend { Tx, User }
 import ../share/plan { Line, Lines, Plan, Title, Wording }
 import ./access
 import ./cookies
 import ./pasted
 import ./state { State, Trial }
+
+export query plan_to_edit(user: User, db: State, id: Text) -> Plan {
+  access.own_trial(db, user, id).plan
+}
 
 // `ingredients` and `steps` have an item on each line. Returns the new draft's id.
 export mutation start(
@@ -22,6 +26,13 @@ export mutation start(
 
 export mutation start_from_example(edit db: State, edit tx: Tx) -> Text {
   add_draft(edit db, edit tx, cookies.example())
+}
+
+export mutation save(user: User, edit db: State, id: Text, plan: Edit<Plan>) -> Plan {
+  var trial = access.own_trial(db, user, id)
+  trial.plan = plan.over(trial.plan)
+  db.trials.put(id, trial)
+  trial.plan
 }
 
 export mutation delete(user: User, edit db: State, id: Text, seen: Seen<Plan>) {

@@ -41,14 +41,66 @@ test "a writer previews the example with a change, and then deletes it" with tes
   })
 }
 
-test "nobody else can see or delete a draft, not even an admin" {
+test "nobody else can see, edit or delete a draft, not even an admin" {
   play(() => {
     id = joined("ann").send(Server.drafting.start_from_example())
     for other in [joined("bo"), signed_in("admin")] {
       expect other.send(Server.trial_page.get(id)) fails e and e.kind is :not_found
       expect other.send(Server.drafting.delete(id, Seen.of(cookies.example()))) fails e
         and e.kind is :not_found
+      expect other.send(Server.drafting.plan_to_edit(id)) fails e and e.kind is :not_found
+      renaming = Edit.of(cookies.example(), Plan { title: "Mine" })
+      expect other.send(Server.drafting.save(id, renaming)) fails e and e.kind is :not_found
       expect other.send(Server.listings.kitchen()).writing.is_empty()
     }
+  })
+}
+
+test "a writer adds a change, rewords a step for it, and moves and removes lines" with test_tabs {
+  play(() => {
+    ann = joined("ann")
+    id = ann.send(Server.drafting.start("Toast", "bread\nsalt", "Eat it.\nToast it."))
+    tab = ann.open_tab("/trials/{id}/edit")
+    tab.click("Add a change")
+    tab.click("Save the draft")
+    expect tab.is_visible("Name the change in up to 60 characters.")
+
+    tab.type("Change 1", "Fry it")
+    tab.type("Change for step 2", "Fry it")
+    expect tab.value("Changed wording of step 2") == "Toast it."
+    tab.type("Changed wording of step 2", "Fry it in butter.")
+    tab.drag(css(".step-lines li:last-child .sortable-handle"), css(".step-lines li:first-child"))
+    tab.click("Remove ingredient 2")
+    tab.click("Save the draft")
+    expect tab.texts(css(".recipe li")) == ["bread", "Toast it.", "Eat it."]
+    tab.click("Fry it")
+    expect tab.texts(css(".recipe li")) == ["bread", "Fry it in butter.", "Eat it."]
+  })
+}
+
+test "removing a change takes its wordings, and the lines that it added" with test_tabs {
+  play(() => {
+    ann = joined("ann")
+    id = ann.send(Server.drafting.start_from_example())
+    tab = ann.open_tab("/trials/{id}/edit")
+    tab.click("Remove change 3")
+    tab.click("Remove change 1")
+    tab.click("Save the draft")
+    plan = ann.send(Server.drafting.plan_to_edit(id))
+    expect plan.change_ids() == [cookies.chill] and plan.ingredients.size == 6
+    expect plan.steps.map(step => step.change_id) == [none, none, none, cookies.chill, none]
+  })
+}
+
+test "an edit from a screen that's behind doesn't overwrite a newer one" {
+  play(() => {
+    ann = joined("ann")
+    id = ann.send(Server.drafting.start_from_example())
+    _ = ann.send(Server.drafting.save(id, Edit.of(cookies.example(), Plan { title: "Laptop" })))
+    expect ann.send(Server.drafting.save(id, Edit.of(cookies.example(), Plan {
+      title: "Phone",
+    }))) fails _
+
+    expect ann.send(Server.drafting.plan_to_edit(id)).title == "Laptop"
   })
 }

@@ -14,7 +14,7 @@ pub view DraftView(id: Text, plan: Plan, problems: List<Text>) {
   <div class="with-aside">
     <RecipeCard recipe={Recipe(plan, @mix)}>
       <h2>"Preview"</h2>
-      <div class="row" role="group" aria-label="Changes to preview">
+      <div class="row" style.column-gap="1.5rem" role="group" aria-label="Changes to preview">
         for change in plan.changes {
           <label>
             <input
@@ -33,7 +33,12 @@ pub view DraftView(id: Text, plan: Plan, problems: List<Text>) {
     <aside class="card stack">
       <h2>"Only you can see this draft"</h2>
       for i, problem in problems key i { <p class="alert warning">{problem}</p> }
-      <div class="row"><DeleteButton id={id} plan={plan}/></div>
+      <div class="row">
+        <a class="button" class.primary={not problems.is_empty()} href="/trials/{id}/edit">
+          <Icon name={icons.pencil}/>"Edit the draft"
+        </a>
+        <DeleteButton id={id} plan={plan}/>
+      </div>
     </aside>
   </div>
 }

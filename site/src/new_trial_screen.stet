@@ -23,7 +23,7 @@ view NewTrialScreen() at "/new" in Shell {
     class="card"
     on.submit={
       id = await Server.drafting.start(form)
-      router.push("/trials/{id}")
+      router.push("/trials/{id}/edit")
     }
   >
     <Field label="Title" name="title" required autocomplete="off"/>

@@ -1,5 +1,5 @@
 .recipe { padding: clamp(1rem, 3vw, 2rem) }
-header { margin-bottom: 1.5rem; padding-bottom: 1rem; border-bottom: 3px double var(--primary) }
+.heading { margin-bottom: 1.5rem; padding-bottom: 1rem; border-bottom: 3px double var(--primary) }
 
 .parts { display: flex; flex-wrap: wrap; gap: 1.5rem 2.5rem }
 .parts > div { flex: 2 1 11rem }

@@ -3,7 +3,7 @@ import ../../share/recipe { Recipe }
 
 pub view RecipeCard(recipe: Recipe, children: view()) {
   <article class="card recipe">
-    <header class="stack">children()</header>
+    <div class="heading stack">children()</div>
     <div class="parts">
       <div>
         <h3 class="eyebrow">"Ingredients"</h3>

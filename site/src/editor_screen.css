@@ -1,0 +1,17 @@
+form { max-width: none }
+hgroup { margin-top: 1.25rem; padding-top: 1.25rem; border-top: 1px solid var(--border) }
+.change { display: grid; grid-template-columns: 1fr 1fr auto; align-items: start; gap: 0.75rem }
+.change button { margin-top: 1.75rem }
+
+footer {
+  position: sticky;
+  bottom: 0;
+  padding-block: 0.75rem;
+  border-top: 1px solid var(--border);
+  background: var(--background);
+}
+
+/* On a phone, the nav is along the bottom. */
+@media (max-width: 48rem) {
+  footer { position: static }
+}
