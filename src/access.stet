@@ -4,7 +4,8 @@ import calls
 import server/backend { User }
 import ../share/plan { Change }
 import ./account
-import ./state { State, Trial }
+import ./state { State }
+import ./trial { Stage, Trial }
 
 // What may be said of a trial to anyone who can see it. It has none of the recipe's wording.
 pub data Notice {
@@ -13,6 +14,7 @@ pub data Notice {
   introduction: Text,
   writer: Text,
   changes: List<Change>,
+  stage: Stage,
 }
 
 fn Notice.new(db: State, id: Str, trial: Trial) -> Notice {
@@ -22,11 +24,16 @@ fn Notice.new(db: State, id: Str, trial: Trial) -> Notice {
     introduction: trial.plan.introduction,
     writer: account.name_of(db, trial.writer_id),
     changes: trial.plan.changes,
+    stage: trial.stage,
   }
 }
 
 fn visible_trial(db: State, user: User, id: Str) -> Trial {
-  if db.trials.get(id) is some(trial) and trial.writer_id == user.id { return trial }
+  if db.trials.get(id) is some(trial)
+      and (trial.stage is not :draft or trial.writer_id == user.id) {
+    return trial
+  }
+
   fail calls.not_found("There's no such trial. Its writer may have taken it down.")
 }
 
@@ -41,6 +48,23 @@ pub fn own_trial(db: State, user: User, id: Str) -> Trial {
   trial = visible_trial(db, user, id)
   if trial.writer_id != user.id { fail calls.forbidden("Only the trial's writer can do that.") }
   trial
+}
+
+pub fn own_draft(db: State, user: User, id: Str) -> Trial {
+  trial = own_trial(db, user, id)
+  if trial.stage is not :draft { fail calls.invalid("This trial isn't a draft any more.") }
+  trial
+}
+
+pub fn own_running_trial(db: State, user: User, id: Str, now: Moment) -> Trial {
+  trial = own_trial(db, user, id)
+  check_is_running(trial, now)
+  trial
+}
+
+fn check_is_running(trial: Trial, now: Moment) {
+  if trial.stage is :draft { fail calls.invalid("This trial hasn't opened yet.") }
+  if not trial.is_running(now) { fail calls.invalid("This trial has closed.") }
 }
 
 // The user's own trials, newest first.

@@ -5,10 +5,11 @@ import ../share/plan { Line, Lines, Plan, Title, Wording }
 import ./access
 import ./cookies
 import ./pasted
-import ./state { State, Trial }
+import ./state { State }
+import ./trial { Trial }
 
 export query plan_to_edit(user: User, db: State, id: Text) -> Plan {
-  access.own_trial(db, user, id).plan
+  access.own_draft(db, user, id).plan
 }
 
 // `ingredients` and `steps` have an item on each line. Returns the new draft's id.
@@ -29,14 +30,14 @@ export mutation start_from_example(edit db: State, edit tx: Tx) -> Text {
 }
 
 export mutation save(user: User, edit db: State, id: Text, plan: Edit<Plan>) -> Plan {
-  var trial = access.own_trial(db, user, id)
+  var trial = access.own_draft(db, user, id)
   trial.plan = plan.over(trial.plan)
   db.trials.put(id, trial)
   trial.plan
 }
 
 export mutation delete(user: User, edit db: State, id: Text, seen: Seen<Plan>) {
-  seen.check_unchanged(access.own_trial(db, user, id).plan)
+  seen.check_unchanged(access.own_draft(db, user, id).plan)
   db.trials.remove(id)
 }
 

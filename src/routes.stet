@@ -7,6 +7,7 @@ import ./drafting
 import ./listings
 import ./people
 import ./reset
+import ./running
 import ./state { database }
 import ./trial_page
 
@@ -24,10 +25,12 @@ pub fn add(edit router: backend.Router) {
   listings.add_routes(edit router)
   people.add_routes(edit router)
   reset.add_routes(edit router)
+  running.add_routes(edit router)
   trial_page.add_routes(edit router)
   backend.add_sign_out(edit router, database)
   router.background(() => account_mail.send_codes(database))
   router.background(() => account_mail.send_links(database))
+  router.background(() => running.close_at_deadlines())
 }
 
 // Says who sent each request.

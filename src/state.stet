@@ -3,19 +3,33 @@
 import server/members
 import server/saved_state
 import server/store
-import ../share/plan { Plan }
 import ./roles { Role }
+import ./rules
+import ./trial { Trial }
 
 // A form shows the message that follows each `where`.
 pub type UserName = Text
   where not it.is_blank() and it.char_count() <= 100, "Enter a name of up to 100 characters."
 
-pub data Trial { writer_id: Text, plan: Plan }
-
-pub data TrialIndexes { writer: store.Index<Text> }
+pub data TrialIndexes {
+  writer: store.Index<Text>,
+  opened: store.Index<Moment>,
+  closed: store.Index<Moment>,
+  deadline: store.Due,
+}
 
 pub TrialIndexes is store.Indexes<Text, Trial> {
-  fn add_keys(edit self, _id: Text, trial: Trial) { @writer.add(trial.writer_id) }
+  fn add_keys(edit self, _id: Text, trial: Trial) {
+    @writer.add(trial.writer_id)
+    match trial.stage {
+      :draft => {}
+      :open(since, deadline) => {
+        @opened.add(since)
+        @deadline.add(deadline)
+      }
+      :closed(at) => @closed.add(at)
+    }
+  }
 }
 
 pub type State {
@@ -47,16 +61,21 @@ pub State is saved_state.Stored {
   // This runs after every change, whichever mutation, job or sign-up made it. If a rule is broken,
   // nothing is saved.
   fn rules(before: State, after: State, edit tx: saved_state.Tx) {
-    State { names, trials } = after
-
-    only_own_name = names.all_changes(before.names, (member_id, _, _) => member_id == tx.user_id)
+    only_own_name =
+      after.names.all_changes(before.names, (member_id, _, _) => member_id == tx.user_id)
     tx.guard_rule(
       "only staff can set someone else's name",
       only_own_name or tx.role >= Role.staff.rank(),
     )
 
-    by_writer = trials.all_old_rows(before.trials, trial => trial.writer_id == tx.user_id)
-      and trials.all_new_values(before.trials, trial => trial.writer_id, id => id == tx.user_id)
-    tx.guard_rule("only its writer can change a trial", by_writer)
+    kept_writers = tx.keeps_rule(
+      "only its writer can change a trial, apart from closing it at its deadline",
+      rules.only_writers_change_trials(before, after, tx.user_id, tx.now),
+    )
+    proved require kept_writers
+
+    kept_closed =
+      tx.keeps_rule("a closed trial never changes", rules.closed_trials_are_fixed(before, after))
+    proved require kept_closed
   }
 }

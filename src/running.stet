@@ -1,0 +1,74 @@
+// How a writer opens a trial, and how it closes.
+import calls { Edit, Seen }
+import server/backend { Tx, User }
+import server/jobs
+import server/saved_state
+import ../share/plan { Plan }
+import ./access
+import ./readiness
+import ./state { database, State }
+
+pub data Schedule { deadline: Moment? }
+
+export mutation open(
+  user: User,
+  edit db: State,
+  edit tx: Tx,
+  id: Text,
+  seen: Seen<Plan>,
+  deadline: Moment?,
+) {
+  var trial = access.own_draft(db, user, id)
+  seen.check_unchanged(trial.plan)
+  if readiness.problems(trial.plan).first() is some(problem) { fail calls.invalid(problem) }
+  check_is_ahead(deadline, tx.now)
+  trial.stage = :open(tx.now, deadline)
+  db.trials.put(id, trial)
+}
+
+export mutation reschedule(
+  user: User,
+  edit db: State,
+  edit tx: Tx,
+  id: Text,
+  change: Edit<Schedule>,
+) -> Schedule {
+  var trial = access.own_running_trial(db, user, id, tx.now)
+  :open(since, deadline) = trial.stage else panic("a running trial is open")
+  schedule = change.over(Schedule { deadline })
+  check_is_ahead(schedule.deadline, tx.now)
+  trial.stage = :open(since, schedule.deadline)
+  db.trials.put(id, trial)
+  schedule
+}
+
+export mutation return_to_draft(user: User, edit db: State, edit tx: Tx, id: Text) {
+  var trial = access.own_running_trial(db, user, id, tx.now)
+  trial.stage = :draft
+  db.trials.put(id, trial)
+}
+
+export mutation close(user: User, edit db: State, edit tx: Tx, id: Text) {
+  var trial = access.own_running_trial(db, user, id, tx.now)
+  trial.stage = :closed(tx.now)
+  db.trials.put(id, trial)
+}
+
+fn check_is_ahead(deadline: Moment?, now: Moment) {
+  if deadline is some(time) and time <= now {
+    fail calls.invalid("That time has already passed.", field: "deadline")
+  }
+}
+
+// Runs until the server stops.
+pub fn close_at_deadlines() {
+  jobs.when_due(database, db => db.trials.times(it => it.deadline), close_if_overdue)
+}
+
+fn close_if_overdue(edit db: State, edit tx: saved_state.Tx, id: Str) {
+  var trial = db.trials.get(id) else return
+  :open(_, some(deadline)) = trial.stage else return
+  if tx.now < deadline { return }
+  trial.stage = :closed(deadline)
+  db.trials.put(id, trial)
+}

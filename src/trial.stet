@@ -1,0 +1,23 @@
+// A trial as it's saved, and the stages that it goes through.
+import ../share/plan { Plan }
+
+pub type Stage = draft | open(since: Moment, deadline: Moment?) | closed(at: Moment)
+
+pub data Trial { writer_id: Text, plan: Plan, stage: Stage = :draft }
+
+// A trial that's past its deadline stays :open until the job that closes it has run. In that gap it
+// takes no ratings, and shows no results either.
+pub fn Trial.is_overdue(self, now: Moment) -> Bool {
+  @stage is :open(_, some(deadline)) and deadline <= now
+}
+
+pub fn Trial.is_running(self, now: Moment) -> Bool {
+  // The rules and the mutations both call this, so only this claim would notice a mistake in it.
+  claim result == match @stage {
+    :open(_, none) => true
+    :open(_, some(deadline)) => now < deadline
+    :draft | :closed(_) => false
+  }
+
+  @stage is :open(_, _) and not @is_overdue(now)
+}
