@@ -15,9 +15,12 @@ pub data Notice {
   writer: Text,
   changes: List<Change>,
   stage: Stage,
+  my_part: Part,
 }
 
-fn Notice.new(db: State, id: Str, trial: Trial) -> Notice {
+pub type Part = onlooker | writer
+
+fn Notice.new(db: State, user: User, id: Str, trial: Trial) -> Notice {
   Notice {
     id,
     title: trial.plan.title,
@@ -25,6 +28,7 @@ fn Notice.new(db: State, id: Str, trial: Trial) -> Notice {
     writer: account.name_of(db, trial.writer_id),
     changes: trial.plan.changes,
     stage: trial.stage,
+    my_part: if trial.writer_id == user.id { :writer } else { :onlooker },
   }
 }
 
@@ -38,7 +42,7 @@ fn visible_trial(db: State, user: User, id: Str) -> Trial {
 }
 
 pub fn notice(db: State, user: User, id: Str) -> Notice {
-  Notice(db, id, visible_trial(db, user, id))
+  Notice(db, user, id, visible_trial(db, user, id))
 }
 
 // The whole trial, with both wordings of every line.
@@ -70,5 +74,22 @@ fn check_is_running(trial: Trial, now: Moment) {
 // The user's own trials, newest first.
 pub fn written_by(db: State, user: User) -> List<Notice> {
   own = db.trials.all_with_key(it => it.writer, user.id).reversed()
-  own.map(row => Notice(db, row.key(), row.value()))
+  own.map(row => Notice(db, user, row.key(), row.value()))
+}
+
+// The newest come first. `next` is the following page's cursor, if there is one.
+pub data NoticePage { notices: List<Notice>, next: Text? }
+
+const page_size = 24
+
+pub fn open_trials(db: State, user: User, cursor: Str) -> NoticePage {
+  newest_first = db.trials.all_by(it => it.opened).reversed()
+  page = newest_first.page(cursor, page_size, (id, trial) => Notice(db, user, id, trial))
+  NoticePage { notices: page.items, next: page.next }
+}
+
+pub fn closed_trials(db: State, user: User, cursor: Str) -> NoticePage {
+  newest_first = db.trials.all_by(it => it.closed).reversed()
+  page = newest_first.page(cursor, page_size, (id, trial) => Notice(db, user, id, trial))
+  NoticePage { notices: page.items, next: page.next }
 }

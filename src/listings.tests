@@ -1,7 +1,10 @@
-import test_tabs { open_tab }
+import test_tabs { css, open_tab }
 import server/scenarios { anonymous }
-import ./account { join_by_form }
+import ./account { join_by_form, joined }
+import ./drafting
 import ./main { play }
+import ./running
+import ./running { open_cookies }
 
 with scenarios
 
@@ -13,5 +16,33 @@ test "a newcomer is told how it works, and a visitor has to sign in" with test_t
     tab.click("Sign out")
     expect tab.is_visible("Sign in")
     expect anonymous().send(Server.listings.kitchen()) fails e and e.kind is :signed_out
+  })
+}
+
+test "each trial is listed by its stage, and a draft only for its writer" with test_tabs {
+  play(() => {
+    (ann, tab) = (joined("ann"), joined("bo").open_tab("/open"))
+    expect tab.is_visible("No trial is looking for cooks right now.")
+    ann.send(Server.running.close(open_cookies(ann)))
+    _ = open_cookies(ann)
+    _ = ann.send(Server.drafting.start("Toast", "", ""))
+    tab.reload()
+    expect tab.texts(css("li .status")) == ["Looking for cooks"]
+    tab.click("Results")
+    expect tab.texts(css("li .status")) == ["Results are in"]
+    expect ann.open_tab("/").texts(css("#writing .status"))
+      == ["Draft", "Your trial is open", "Results are in"]
+  })
+}
+
+test "the oldest of 25 open trials is on the second page" with test_tabs {
+  play(() => {
+    ann = joined("ann")
+    oldest = open_cookies(ann)
+    for _ in 0..24 { _ = open_cookies(ann) }
+    tab = ann.open_tab("/open")
+    expect tab.count(css("li.card")) == 24
+    tab.click("Older trials")
+    expect tab.attribute(css("li.card a"), "href") == "/trials/{oldest}"
   })
 }

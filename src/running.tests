@@ -1,3 +1,4 @@
+import test_tabs { css }
 import server/scenarios { TestClient, kill, start, wait }
 import ./account { joined, signed_in }
 import ./cookies
@@ -79,5 +80,28 @@ test "a trial closes at its latest deadline, even if the server was down then" {
     start([])
     wait(5s)
     expect newest_stage(ann) == :closed(first + 10m)
+  })
+}
+
+test "a writer opens a trial, moves its deadline and closes it early" with test_tabs {
+  play(() => {
+    tab = joined("ann").open_tab("/new")
+    tab.click("Try the cookie example")
+    tab.type("Deadline, if any", "2027-02-28T18:00")
+    tab.click("Open the trial")
+    expect tab.is_visible("That time has already passed.")
+    tab.type("Deadline, if any", "2027-03-07T18:00")
+    tab.click("Open the trial")
+    expect tab.has_text(css("#byline"), "By ann · Closes Mar 7, 2027, 6:00")
+
+    tab.click("Copy the link for cooks")
+    expect tab.copied() is some(link) and link.starts_with("http") and link.ends_with(tab.address())
+    tab.type("Deadline, if any", "2027-03-09T18:00")
+    tab.click("Save the deadline")
+    expect tab.has_text(css("#byline"), "Closes Mar 9, 2027")
+
+    tab.click("Close the trial")
+    tab.click("Close and show results")
+    expect tab.texts(css("#byline")) == ["By ann · Closed Mar 1, 2027"]
   })
 }

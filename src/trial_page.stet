@@ -7,9 +7,23 @@ import ./state { State }
 
 pub data TrialPage { notice: Notice, content: Content }
 
-pub type Content = | draft(plan: Plan, problems: List<Text>)
+pub type Content =
+  | draft(plan: Plan, problems: List<Text>)
+  | running(plan: Plan)
+  | invitation
+  | closed
 
 export query get(user: User, db: State, id: Text) -> TrialPage {
-  plan = access.own_trial(db, user, id).plan
-  TrialPage { notice: access.notice(db, user, id), content: :draft(plan, readiness.problems(plan)) }
+  notice = access.notice(db, user, id)
+  content: Content = match (notice.stage, notice.my_part) {
+    (:draft, _) => {
+      plan = access.own_draft(db, user, id).plan
+      :draft(plan, readiness.problems(plan))
+    }
+    (:open(_, _), :writer) => :running(access.own_trial(db, user, id).plan)
+    (:open(_, _), :onlooker) => :invitation
+    (:closed(_), _) => :closed
+  }
+
+  TrialPage { notice, content }
 }

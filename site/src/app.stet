@@ -3,6 +3,7 @@ import calls { CallError }
 import icons { Icon }
 import site
 import ./account_screen
+import ./browse_screens
 import ./editor_screen
 import ./how_it_works { HowItWorks }
 import ./kitchen_screen

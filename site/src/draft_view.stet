@@ -1,35 +1,17 @@
-// A draft, with any of the recipes that it could deal.
+// A draft, with what it needs before it can open.
 import calls
 import icons { Icon }
 import router
 import widgets/dialog
 import ../../share/plan { Plan }
-import ../../share/recipe { Recipe }
 import ../../src/drafting
-import ./recipe_card { RecipeCard }
+import ../../src/running
+import ./layout { Field }
+import ./preview { Preview }
 
 pub view DraftView(id: Text, plan: Plan, problems: List<Text>) {
-  var mix: List<Int> = []
-
   <div class="with-aside">
-    <RecipeCard recipe={Recipe(plan, @mix)}>
-      <h2>"Preview"</h2>
-      <div class="row" style.column-gap="1.5rem" role="group" aria-label="Changes to preview">
-        for change in plan.changes {
-          <label>
-            <input
-              type="checkbox"
-              role="switch"
-              checked={@mix.has(change.id)}
-              on.change={
-                if checked { @mix.push(change.id) } else { @mix.retain(it => it != change.id) }
-              }
-            />
-            {change.name}
-          </label>
-        }
-      </div>
-    </RecipeCard>
+    <Preview plan={plan}/>
     <aside class="card stack">
       <h2>"Only you can see this draft"</h2>
       for i, problem in problems key i { <p class="alert warning">{problem}</p> }
@@ -39,8 +21,22 @@ pub view DraftView(id: Text, plan: Plan, problems: List<Text>) {
         </a>
         <DeleteButton id={id} plan={plan}/>
       </div>
+      if problems.is_empty() { <OpenForm id={id} plan={plan}/> }
     </aside>
   </div>
+}
+
+view OpenForm(id: Text, plan: Plan) {
+  live decision = calls.deciding_on(plan)
+
+  <hr/>
+  <form on.submit={await Server.running.open(id, @decision.seen, form)}>
+    <p>
+      "Read it through with each change switched on. Once someone volunteers, the wording is fixed."
+    </p>
+    <Field label="Deadline, if any" name="deadline" type="datetime-local"/>
+    <button class="primary">"Open the trial"</button>
+  </form>
 }
 
 view DeleteButton(id: Text, plan: Plan) {

@@ -16,10 +16,9 @@ view KitchenScreen() at "/" in Shell {
   if @kitchen.writing.is_empty() { <HowItWorks/> }
   <section id="writing">
     <h2>"Writing"</h2>
-    if @kitchen.writing.is_empty() {
-      <p class="empty">"Is there a recipe that you keep wondering about? Start a trial of it."</p>
-    } else {
-      <TrialCards notices={@kitchen.writing}/>
-    }
+    <TrialCards
+      notices={@kitchen.writing}
+      empty="Is there a recipe that you keep wondering about? Start a trial of it."
+    />
   </section>
 }

@@ -37,6 +37,12 @@ pub view Shell(children: view()) in Layout {
         <a href="/" aria-current={if is_in("") { "page" }}>
           <Icon name={icons.chef_hat}/>"My kitchen"
         </a>
+        <a href="/open" aria-current={if is_in("open") { "page" }}>
+          <Icon name={icons.hand}/>"Volunteer"
+        </a>
+        <a href="/results" aria-current={if is_in("results") { "page" }}>
+          <Icon name={icons.scale}/>"Results"
+        </a>
       </nav>
       <div class="row">
         <a href="/account" class="account-link" aria-label="Your account" data-tip="Your account">

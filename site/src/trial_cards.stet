@@ -1,20 +1,45 @@
 // A grid of trials, each of which is a link.
+import locale
 import ../../src/access { Notice }
 
-pub view TrialCards(notices: List<Notice>) {
-  <ul class="trial-cards">
-    for notice in notices { <TrialCard notice={notice}/> }
-  </ul>
+pub view TrialCards(notices: List<Notice>, empty: Str) {
+  if notices.is_empty() {
+    <p class="empty">{empty}</p>
+  } else {
+    <ul class="trial-cards">
+      for notice in notices { <TrialCard notice={notice}/> }
+    </ul>
+  }
 }
 
 view TrialCard(notice: Notice) {
   <li class="card">
     <div>
       <h3><a href="/trials/{notice.id}">{notice.title}</a></h3>
-      <small class="muted">"By {notice.writer}"</small>
+      <small class="muted">{byline(notice)}</small>
     </div>
     <p class="changes">
       for i, change in notice.changes key i { <span>{change.name}</span> }
     </p>
+    <p class="row"><Standing notice={notice}/></p>
   </li>
+}
+
+view Standing(notice: Notice) {
+  match (notice.stage, notice.my_part) {
+    (:draft, _) => <span class="status">"Draft"</span>
+    (:open(_, _), :writer) => <span class="status primary">"Your trial is open"</span>
+    (:open(_, _), :onlooker) => <span class="status primary">"Looking for cooks"</span>
+    (:closed(_), _) => <span class="status success">"Results are in"</span>
+  }
+}
+
+pub fn byline(notice: Notice) -> Text {
+  timing: Text = match notice.stage {
+    :draft | :open(_, none) => ""
+    :open(_, some(deadline)) => " · Closes {locale.date_time(deadline)}"
+    :closed(at) => " · Closed {locale.moment_date(at)}"
+  }
+
+  "By {notice.writer}{timing}"
 }

@@ -2,6 +2,8 @@
 import ../../src/trial_page
 import ./draft_view { DraftView }
 import ./layout { Shell }
+import ./running_view { RunningView }
+import ./trial_cards { byline }
 
 view TrialScreen(id: Text) at "/trials/{id}" in Shell {
   live trial = await Server.trial_page.get(id)
@@ -9,10 +11,13 @@ view TrialScreen(id: Text) at "/trials/{id}" in Shell {
 
   <title>{@notice.title}</title>
   <header>
-    <hgroup><h1>{@notice.title}</h1><p>"By {@notice.writer}"</p></hgroup>
+    <hgroup><h1>{@notice.title}</h1><p id="byline">{byline(@notice)}</p></hgroup>
   </header>
   if not @notice.introduction.is_blank() { <p class="introduction">{@notice.introduction}</p> }
   match @trial.content {
     :draft(plan, problems) => <DraftView id={id} plan={plan} problems={problems}/>
+    :running(plan) => <RunningView notice={@notice} plan={plan}/>
+    :invitation => <p>"This trial is looking for cooks."</p>
+    :closed => <p>"This trial has closed."</p>
   }
 }

@@ -1,0 +1,66 @@
+// An open trial, as its writer sees it.
+import browser
+import editing { Draft }
+import icons { Icon }
+import widgets/dialog
+import widgets/toasts
+import ../../share/plan { Plan }
+import ../../src/access { Notice }
+import ../../src/running { Schedule }
+import ./layout { Field }
+import ./preview { Preview }
+
+pub view RunningView(notice: Notice, plan: Plan) {
+  <div class="with-aside">
+    <Preview plan={plan}/>
+    <aside class="card stack">
+      <h2>"Your trial is open"</h2>
+      <p class="muted">"Scores stay sealed until it closes, even from you."</p>
+      <button on.click={await copy_link(notice.id)}>
+        <Icon name={icons.link}/>"Copy the link for cooks"
+      </button>
+      <hr/>
+      if notice.stage is :open(_, deadline) {
+        <DeadlineForm id={notice.id} schedule={Schedule { deadline }}/>
+      }
+      <hr/>
+      <div class="row">
+        <button class="primary" on.click={await close(notice.id)}>"Close the trial"</button>
+        <button class="ghost" on.click={await Server.running.return_to_draft(notice.id)}>
+          "Back to draft"
+        </button>
+      </div>
+    </aside>
+  </div>
+}
+
+view DeadlineForm(id: Text, schedule: Schedule) {
+  var draft = Draft.of(schedule)
+
+  <form
+    edits={edit @draft}
+    key={id}
+    on.submit={
+      await Server.running.reschedule(id, form)
+      toasts.show("Saved", kind: :success)
+    }
+  >
+    <Field label="Deadline, if any" type="datetime-local" value={edit @draft.deadline}/>
+    <button>"Save the deadline"</button>
+  </form>
+}
+
+fn copy_link(id: Str) {
+  if await Clipboard.write("{window.origin}/trials/{id}") {
+    toasts.show("Link copied", kind: :success)
+  } else {
+    toasts.show("Your browser wouldn't copy it. Send this page's address instead.", kind: :warning)
+  }
+}
+
+fn close(id: Str) {
+  detail = "Nobody can rate after that, and it can't be reopened."
+  if await dialog.confirm("Close the trial?", detail: detail, accept: "Close and show results") {
+    await Server.running.close(id)
+  }
+}
