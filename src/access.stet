@@ -2,9 +2,10 @@
 // test the user themselves.
 import calls
 import server/backend { User }
+import server/private_rows { Private }
 import ../share/plan { Change }
 import ./account
-import ./state { State }
+import ./state { Entry, State }
 import ./trial { Stage, Trial }
 
 // What may be said of a trial to anyone who can see it. It has none of the recipe's wording.
@@ -15,10 +16,11 @@ pub data Notice {
   writer: Text,
   changes: List<Change>,
   stage: Stage,
+  cooks: Int,
   my_part: Part,
 }
 
-pub type Part = onlooker | writer
+pub type Part = onlooker | writer | cook
 
 fn Notice.new(db: State, user: User, id: Str, trial: Trial) -> Notice {
   Notice {
@@ -28,8 +30,14 @@ fn Notice.new(db: State, user: User, id: Str, trial: Trial) -> Notice {
     writer: account.name_of(db, trial.writer_id),
     changes: trial.plan.changes,
     stage: trial.stage,
-    my_part: if trial.writer_id == user.id { :writer } else { :onlooker },
+    cooks: db.cook_count(id),
+    my_part: part_in(db, user, id, trial),
   }
+}
+
+fn part_in(db: State, user: User, id: Str, trial: Trial) -> Part {
+  if trial.writer_id == user.id { return :writer }
+  if own_entry(db, user, id)?.has_left == false { :cook } else { :onlooker }
 }
 
 fn visible_trial(db: State, user: User, id: Str) -> Trial {
@@ -69,6 +77,46 @@ pub fn own_running_trial(db: State, user: User, id: Str, now: Moment) -> Trial {
 fn check_is_running(trial: Trial, now: Moment) {
   if trial.stage is :draft { fail calls.invalid("This trial hasn't opened yet.") }
   if not trial.is_running(now) { fail calls.invalid("This trial has closed.") }
+}
+
+// Returns none if the row is someone else's.
+pub fn own<T>(user: User, stored: Private<T>) -> read T? {
+  from stored
+
+  claim if result is not none { stored.owner == user.id }
+
+  stored.read(private_rows.read_as(user.id))
+}
+
+pub fn own_entry(db: State, user: User, id: Str) -> Entry? {
+  stored = try db.entries.get((id, user.id))
+  own(user, stored)
+}
+
+fn trial_to_cook(db: State, user: User, id: Str, now: Moment) -> Trial {
+  trial = visible_trial(db, user, id)
+  check_is_running(trial, now)
+  if trial.writer_id == user.id {
+    fail calls.forbidden("You know which wording is which, so you can't cook in your own trial.")
+  }
+
+  trial
+}
+
+pub fn changes_to_cook(db: State, user: User, id: Str, now: Moment) -> List<Change> {
+  trial_to_cook(db, user, id, now).plan.changes
+}
+
+pub fn entry_to_change(db: State, user: User, id: Str, now: Moment) -> Entry {
+  _ = trial_to_cook(db, user, id, now)
+  if own_entry(db, user, id) is some(entry) and not entry.has_left { return entry }
+  fail calls.forbidden("You aren't cooking in this trial.")
+}
+
+// The trials that the user has a pair in, newest first.
+pub fn cooked_by(db: State, user: User) -> List<Notice> {
+  keys = db.entries.all_with_key(it => it.cook, user.id).reversed().keys()
+  keys.map(((id, _)) => notice(db, user, id))
 }
 
 // The user's own trials, newest first.

@@ -33,6 +33,12 @@ pub fn Pair.mix(self, code: Code) -> List<Int> {
   if code == @changed_code { @shared + [@tested] } else { @shared }
 }
 
+// The same pair for a cook who has ruled out these changes, or none if it has one of them.
+pub fn Pair.ruling_out(self, ruled_out: [Int]) -> Pair? {
+  if ruled_out.has(@tested) or @shared.any(id => ruled_out.has(id)) { return none }
+  Pair { ..self, ruled_out }
+}
+
 // A change, and how many cooks are testing it.
 pub data Load { change_id: Int, cooks: Int }
 

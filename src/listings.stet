@@ -3,10 +3,10 @@ import server/backend { User }
 import ./access { Notice, NoticePage }
 import ./state { State }
 
-pub data Kitchen { writing: List<Notice> }
+pub data Kitchen { cooking: List<Notice>, writing: List<Notice> }
 
 export query kitchen(user: User, db: State) -> Kitchen {
-  Kitchen { writing: access.written_by(db, user) }
+  Kitchen { cooking: access.cooked_by(db, user), writing: access.written_by(db, user) }
 }
 
 export query open_trials(user: User, db: State, cursor: Text) -> NoticePage {

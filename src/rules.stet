@@ -1,5 +1,5 @@
 // How the saved data may change. `State.rules` applies each of these to every change.
-import ./state { State }
+import ./state { Entry, State }
 import ./trial { Trial }
 
 pub fn only_writers_change_trials(before: State, after: State, user_id: Str, now: Moment) -> Bool {
@@ -20,4 +20,30 @@ fn is_closing_overdue(was: Trial?, updated: Trial?, now: Moment) -> Bool {
 
 pub fn closed_trials_are_fixed(before: State, after: State) -> Bool {
   after.trials.all_old_rows(before.trials, trial => trial.stage is not :closed(_))
+}
+
+// A draft has no cooks, since they can only join an open trial, and this keeps that from going
+// back.
+pub fn dealt_plans_are_fixed(before: State, after: State) -> Bool {
+  after.trials.all_changes(before.trials, (id, was, updated) => {
+    earlier = was else return true
+    if earlier.stage is :draft or not after.has_had_cooks(id) { return true }
+    updated is some(trial) and trial.stage is not :draft and trial.plan == earlier.plan
+  })
+}
+
+pub fn only_cooks_change_entries(before: State, after: State, user_id: Str, now: Moment) -> Bool {
+  after.entries.all_changes(before.entries, (key, _, updated) => {
+    (trial_id, cook_id) = key
+    cook_id == user_id and updated?.owner == user_id and may_cook(before, trial_id, user_id, now)
+  })
+}
+
+fn may_cook(db: State, trial_id: Str, user_id: Str, now: Moment) -> Bool {
+  db.trials.get(trial_id) is some(trial) and trial.is_running(now) and trial.writer_id != user_id
+}
+
+pub fn keeps_ruling_out(was: Entry?, updated: Entry?) -> Bool {
+  earlier = was else return true
+  updated is some(entry) and earlier.pair.ruled_out.all(id => entry.pair.ruled_out.has(id))
 }

@@ -44,6 +44,10 @@ export mutation reschedule(
 
 export mutation return_to_draft(user: User, edit db: State, edit tx: Tx, id: Text) {
   var trial = access.own_running_trial(db, user, id, tx.now)
+  if db.has_had_cooks(id) {
+    fail calls.invalid("Someone has volunteered, so the recipe is fixed.")
+  }
+
   trial.stage = :draft
   db.trials.put(id, trial)
 }

@@ -1,8 +1,10 @@
 // What the server saves, and the rules that it follows. Rows are held in memory, and each change is
 // synced to a log on disk before the reply is sent.
 import server/members
+import server/private_rows { Private }
 import server/saved_state
 import server/store
+import ./dealing { Code, Pair }
 import ./roles { Role }
 import ./rules
 import ./trial { Trial }
@@ -32,13 +34,47 @@ pub TrialIndexes is store.Indexes<Text, Trial> {
   }
 }
 
+// A cook's part in a trial. It's kept when they leave, in case they come back.
+pub data Entry { pair: Pair, used_codes: List<Code>, has_left: Bool = false }
+
+// These leave out the cooks who have left. `tested` is by trial and change.
+pub data EntryIndexes {
+  trial: store.Index<Text>,
+  cook: store.Index<Text>,
+  tested: store.Index<(Text, Int)>,
+}
+
+pub EntryIndexes is store.Indexes<(Text, Text), Private<Entry>> {
+  fn add_keys(edit self, key: (Text, Text), stored: Private<Entry>) {
+    (trial_id, cook_id) = key
+    entry = stored.read_for_index(@tested)
+    if entry.has_left { return }
+    @trial.add(trial_id)
+    @cook.add(cook_id)
+    @tested.add((trial_id, entry.pair.tested))
+  }
+}
+
 pub type State {
   // By user id. Show these to others, and not email addresses.
   pub names: store.Table<Text, UserName> = store.Table(),
   pub trials: store.Table<Text, Trial, store.InMemory, TrialIndexes> = store.Table(),  // by id
+
+  // By trial and cook, so a cook has one pair in a trial.
+  pub entries: store.Table<(Text, Text), Private<Entry>, store.InMemory, EntryIndexes> =
+    store.Table(),
 }
 
 pub State is store.Tables
+
+pub fn State.cook_count(self, trial_id: Str) -> Int { @entries.count_by(it => it.trial, trial_id) }
+
+pub fn State.cooks_testing(self, trial_id: Str, change_id: Int) -> Int {
+  @entries.count_by(it => it.tested, (trial_id, change_id))
+}
+
+// This stays true even if they've all left.
+pub fn State.has_had_cooks(self, trial_id: Str) -> Bool { @entries.count_under(trial_id) > 0 }
 
 pub const database = saved_state.Database<State>.new()
 
@@ -77,5 +113,25 @@ pub State is saved_state.Stored {
     kept_closed =
       tx.keeps_rule("a closed trial never changes", rules.closed_trials_are_fixed(before, after))
     proved require kept_closed
+
+    kept_wording = tx.keeps_rule(
+      "a recipe is fixed once someone has volunteered",
+      rules.dealt_plans_are_fixed(before, after),
+    )
+    proved require kept_wording
+
+    kept_entries = tx.keeps_rule(
+      "only its cook can change a pair, while someone else's trial is open",
+      rules.only_cooks_change_entries(before, after, tx.user_id, tx.now),
+    )
+    proved require kept_entries
+
+    stays_ruled_out = after.entries.all_changes(before.entries, (key, was, updated) => {
+      reader = private_rows.read_as(key.1)
+      rules.keeps_ruling_out(was?.read(reader), updated?.read(reader))
+    })
+
+    kept_ruled_out = tx.keeps_rule("a change that's ruled out stays ruled out", stays_ruled_out)
+    proved require kept_ruled_out
   }
 }

@@ -5,14 +5,21 @@ import ./trial { Stage }
 
 const now = Moment.epoch() + 24h
 
-// Ann has written a trial at each stage, whose id is its stage.
+// Ann has written a trial at each stage, whose id is its stage. Bo is cooking in all but the
+// draft, and has ruled out change 2.
 fn sample_state() -> State {
   var sample = State {}
   sample.trials.insert("draft", trial_by("ann", :draft))
   sample.trials.insert("open", trial_by("ann", :open(Moment.epoch(), now + 1ms)))
   sample.trials.insert("overdue", trial_by("ann", :open(Moment.epoch(), now)))
   sample.trials.insert("closed", trial_by("ann", :closed(now)))
+  for id in ["open", "overdue", "closed"] { enter(edit sample, id, "bo", [2]) }
   sample
+}
+
+fn enter(edit db: State, id: Str, cook_id: Str, ruled_out: [Int]) {
+  pair = Pair { ruled_out, tested: 1, shared: [], usual_code: 111, changed_code: 222 }
+  db.entries.put((id, cook_id), Private(cook_id, Entry { pair, used_codes: pair.codes() }))
 }
 
 fn trial_by(writer_id: Str, stage: Stage) -> Trial { Trial { writer_id, plan: toast(), stage } }
@@ -48,4 +55,28 @@ test "a job can close a trial at its deadline, but no sooner, and can change not
 test "a closed trial never changes" {
   expect not is_allowed("ann", db => db.trials.remove("closed"))
   expect not is_allowed("ann", db => db.trials.put("closed", trial_by("ann", :open(now, none))))
+}
+
+test "a recipe is fixed once someone has volunteered" {
+  var reworded = trial_by("ann", :open(now, none))
+  expect is_allowed("ann", db => db.trials.put("open", reworded))
+  reworded.plan.steps[0].usual = "Burn it."
+  expect not is_allowed("ann", db => db.trials.put("open", reworded))
+  expect not is_allowed("ann", db => db.trials.put("open", trial_by("ann", :draft)))
+  expect not is_allowed("ann", db => db.trials.remove("open"))
+}
+
+test "only its cook can change a pair, while someone else's trial is open" {
+  expect is_allowed("cy", db => enter(edit db, "open", "cy", []))
+  expect not is_allowed(each("ann", "cy"), db => enter(edit db, "open", "bo", [2, 3]))
+  expect not is_allowed("ann", db => enter(edit db, "open", "ann", []))
+  expect not is_allowed(
+    "cy",
+    db => enter(edit db, each("draft", "overdue", "closed", "gone"), "cy", []),
+  )
+}
+
+test "a change that's ruled out stays ruled out" {
+  expect is_allowed("bo", db => enter(edit db, "open", "bo", [2, 3]))
+  expect not is_allowed("bo", db => enter(edit db, "open", "bo", [3]))
 }

@@ -21,7 +21,7 @@ export query get(user: User, db: State, id: Text) -> TrialPage {
       :draft(plan, readiness.problems(plan))
     }
     (:open(_, _), :writer) => :running(access.own_trial(db, user, id).plan)
-    (:open(_, _), :onlooker) => :invitation
+    (:open(_, _), :onlooker | :cook) => :invitation
     (:closed(_), _) => :closed
   }
 

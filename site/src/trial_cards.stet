@@ -21,7 +21,12 @@ view TrialCard(notice: Notice) {
     <p class="changes">
       for i, change in notice.changes key i { <span>{change.name}</span> }
     </p>
-    <p class="row"><Standing notice={notice}/></p>
+    <p class="row">
+      <Standing notice={notice}/>
+      if notice.stage is not :draft {
+        <small class="muted end">{notice.cooks.with_noun("cook", "cooks")}</small>
+      }
+    </p>
   </li>
 }
 
@@ -30,6 +35,7 @@ view Standing(notice: Notice) {
     (:draft, _) => <span class="status">"Draft"</span>
     (:open(_, _), :writer) => <span class="status primary">"Your trial is open"</span>
     (:open(_, _), :onlooker) => <span class="status primary">"Looking for cooks"</span>
+    (:open(_, _), :cook) => <span class="status warning">"Your recipes are ready"</span>
     (:closed(_), _) => <span class="status success">"Results are in"</span>
   }
 }

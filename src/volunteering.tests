@@ -1,0 +1,68 @@
+import server/scenarios { TestClient, wait }
+import ./account { joined }
+import ./cookies { brown_butter, chill, walnuts }
+import ./main { play }
+import ./running { open_cookies }
+import ./drafting
+
+with scenarios
+
+pub fn join_cookies(cook: TestClient, id: Str, ruled_out: [Int] = []) {
+  cook.send(Server.volunteering.volunteer(id, Seen.of(cookies.example().changes), ruled_out))
+}
+
+const loads: List<Load> = [
+  Load { change_id: 1, cooks: 0 },
+  Load { change_id: 2, cooks: 0 },
+  Load { change_id: 3, cooks: 0 },
+]
+
+test "a cook who comes back gets the same pair, unless they rule it out" (seed: Int) {
+  var rng = random.new(seed)
+  first = next_entry(none, loads, [3], edit rng)
+  left = Entry { ..first, has_left: true }
+  expect next_entry(left, loads, [], edit rng) == first
+
+  second = next_entry(left, loads, [first.pair.tested], edit rng)
+  expect [first.pair.tested, second.pair.tested].sorted() == [1, 2]
+    and second.pair.shared.is_empty()
+  expect Set.of(second.used_codes).size == 4
+}
+
+test "each mistake in volunteering is explained" {
+  play(() => {
+    (ann, bo, cy) = (joined("ann"), joined("bo"), joined("cy"))
+    id = open_cookies(ann, Clock.now() + 10m)
+    expect join_cookies(ann, id) fails e and e.message.contains("can't cook in your own trial")
+    expect join_cookies(bo, id, [brown_butter, chill, walnuts]) fails e
+      and e.message.contains("ruled out every change")
+    expect join_cookies(bo, id, [99]) fails e and e.message == "That change isn't in this trial."
+    join_cookies(bo, id)
+    expect join_cookies(bo, id) fails e and e.message == "You already have your two recipes."
+    wait(10m)
+    expect join_cookies(cy, id) fails e and e.message == "This trial has closed."
+  })
+}
+
+test "a cook isn't dealt a change that was added after they read the list" {
+  play(() => {
+    (ann, bo) = (joined("ann"), joined("bo"))
+    id = open_cookies(ann)
+    var with_peanuts = cookies.example()
+    with_peanuts.changes[0].name = "Add peanuts"
+    ann.send(Server.running.return_to_draft(id))
+    _ = ann.send(Server.drafting.save(id, calls.Edit.of(cookies.example(), with_peanuts)))
+    ann.send(Server.running.open(id, Seen.of(with_peanuts), none))
+    expect join_cookies(bo, id, [walnuts]) fails e and e.message.contains("read them again")
+  })
+}
+
+test "a trial can't go back to being a draft once someone has volunteered" {
+  play(() => {
+    ann = joined("ann")
+    id = open_cookies(ann)
+    join_cookies(joined("bo"), id)
+    expect ann.send(Server.running.return_to_draft(id)) fails e
+      and e.message == "Someone has volunteered, so the recipe is fixed."
+  })
+}
