@@ -38,6 +38,23 @@ h3 { font-size: 1.15rem }
   .with-aside { grid-template-columns: minmax(0, 1fr) 24rem }
 }
 
+/* A batch's code looks like the masking tape on its tin. */
+.tape {
+  display: inline-block;
+  padding: 0.05em 0.6em;
+  background: var(--tape);
+  color: var(--foreground);
+  font-family: ui-monospace, "Courier New", monospace;
+  font-weight: 700;
+  letter-spacing: 0.08em;
+  clip-path: polygon(0 0, 100% 0, 97% 25%, 100% 50%, 97% 75%, 100% 100%, 0 100%, 3% 75%, 0 50%, 3% 25%);
+  rotate: -2deg;
+}
+
+@media print {
+  .screen-only { display: none }
+}
+
 /* Signing in */
 .welcome {
   display: grid;

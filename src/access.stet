@@ -4,7 +4,9 @@ import calls
 import server/backend { User }
 import server/private_rows { Private }
 import ../share/plan { Change }
+import ../share/recipe { Recipe }
 import ./account
+import ./dealing { Code }
 import ./state { Entry, State }
 import ./trial { Stage, Trial }
 
@@ -91,6 +93,17 @@ pub fn own<T>(user: User, stored: Private<T>) -> read T? {
 pub fn own_entry(db: State, user: User, id: Str) -> Entry? {
   stored = try db.entries.get((id, user.id))
   own(user, stored)
+}
+
+// One of a cook's two recipes. Nothing in it says whether it's the one with the change.
+pub data Batch { key code: Code, recipe: Recipe }
+
+// The user's batches, in the order to bake them. There are none unless they're cooking.
+pub fn own_batches(db: State, user: User, id: Str) -> List<Batch> {
+  plan = visible_trial(db, user, id).plan
+  entry = own_entry(db, user, id) else return []
+  if entry.has_left { return [] }
+  entry.pair.codes().map(code => Batch { code, recipe: Recipe(plan, entry.pair.mix(code)) })
 }
 
 fn trial_to_cook(db: State, user: User, id: Str, now: Moment) -> Trial {

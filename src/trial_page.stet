@@ -1,7 +1,7 @@
 // A trial has one address. What it shows depends on who is asking, and on the trial's stage.
 import server/backend { User }
 import ../share/plan { Plan }
-import ./access { Notice }
+import ./access { Batch, Notice }
 import ./readiness
 import ./state { State }
 
@@ -10,7 +10,8 @@ pub data TrialPage { notice: Notice, content: Content }
 pub type Content =
   | draft(plan: Plan, problems: List<Text>)
   | running(plan: Plan)
-  | invitation
+  | invitation(already_ruled_out: List<Int>)
+  | cooking(batches: List<Batch>)
   | closed
 
 export query get(user: User, db: State, id: Text) -> TrialPage {
@@ -21,7 +22,8 @@ export query get(user: User, db: State, id: Text) -> TrialPage {
       :draft(plan, readiness.problems(plan))
     }
     (:open(_, _), :writer) => :running(access.own_trial(db, user, id).plan)
-    (:open(_, _), :onlooker | :cook) => :invitation
+    (:open(_, _), :cook) => :cooking(access.own_batches(db, user, id))
+    (:open(_, _), :onlooker) => :invitation(access.own_entry(db, user, id)?.pair.ruled_out else [])
     (:closed(_), _) => :closed
   }
 

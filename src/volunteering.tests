@@ -1,9 +1,12 @@
+import test_tabs { css }
 import server/scenarios { TestClient, wait }
 import ./account { joined }
 import ./cookies { brown_butter, chill, walnuts }
 import ./main { play }
 import ./running { open_cookies }
 import ./drafting
+import ./listings
+import ./trial_page
 
 with scenarios
 
@@ -64,5 +67,54 @@ test "a trial can't go back to being a draft once someone has volunteered" {
     join_cookies(joined("bo"), id)
     expect ann.send(Server.running.return_to_draft(id)) fails e
       and e.message == "Someone has volunteered, so the recipe is fixed."
+  })
+}
+
+test "a cook rules out two changes, and is dealt two whole recipes that differ in the third"
+    with test_tabs {
+  play(() => {
+    _ = open_cookies(joined("ann"))
+    tab = joined("bo").open_tab("/open")
+    tab.click("Chocolate chip cookies")
+    expect tab.is_visible("Contains tree nuts")
+    tab.click("Rule out Brown the butter")
+    tab.click("Rule out Add walnuts")
+    tab.click("Deal my two recipes")
+    tab.click("Mark what the other batch doesn't have")
+
+    var marked = List<Text>()
+    for code in tab.texts(css("[role=tab] .tape")) {
+      tab.click(css("[role=tab] .tape", text: code))
+      expect tab.texts(css(".recipe .tape")) == [code]
+      expect tab.count(css(".ingredients li")) == 6 and tab.count(css(".steps li")) == 5
+      marked.append(tab.texts(css("mark")))
+    }
+
+    expect marked.sorted() == [
+      "Rest the dough in the fridge for 24 hours.",
+      "Rest the dough on the counter for 15 minutes.",
+    ]
+    expect not tab.received_text().contains("amber") and not tab.received_text().contains("Fold in")
+  })
+}
+
+test "a cook who can't make their recipes hands them back, and rules the change out"
+    with test_tabs {
+  play(() => {
+    (bo, id) = (joined("bo"), open_cookies(joined("ann")))
+    join_cookies(bo, id, [chill])
+    tab = bo.open_tab("/trials/{id}")
+    tab.click("I can't make these")
+    tab.click("Hand them back")
+    expect bo.send(Server.listings.kitchen()).cooking.is_empty()
+    expect tab.is_checked("Rule out Chill the dough")
+      and tab.is_disabled("Rule out Chill the dough")
+    tab.click("Rule out Add walnuts")
+    tab.click("Deal my two recipes")
+
+    :cooking(batches) = bo.send(Server.trial_page.get(id)).content else never
+    expect batches.map(batch => batch.recipe.steps.size) == [5, 5]
+    expect batches.count(batch => batch.recipe.steps[0].contains("amber")) == 1
+    expect batches.all(batch => batch.recipe.steps[3].contains("counter"))
   })
 }

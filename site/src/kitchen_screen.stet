@@ -13,7 +13,14 @@ view KitchenScreen() at "/" in Shell {
     <hgroup><h1>"My kitchen"</h1><p>"The trials that you're cooking in or writing."</p></hgroup>
     <a class="button primary" href="/new"><Icon name={icons.plus}/>"New trial"</a>
   </header>
-  if @kitchen.writing.is_empty() { <HowItWorks/> }
+  if @kitchen.cooking.is_empty() and @kitchen.writing.is_empty() { <HowItWorks/> }
+  <section id="cooking">
+    <header><h2>"Cooking"</h2><a href="/open">"Find a trial"</a></header>
+    <TrialCards
+      notices={@kitchen.cooking}
+      empty="Volunteer for a trial, and your recipes will be here."
+    />
+  </section>
   <section id="writing">
     <h2>"Writing"</h2>
     <TrialCards

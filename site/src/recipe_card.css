@@ -11,3 +11,4 @@ li { margin: 0; padding-block: 0.4rem; white-space: pre-line }
 .ingredients li { border-bottom: 1px solid var(--border) }
 .steps { padding-inline-start: 1.6rem }
 .steps li::marker { color: var(--primary-text); font-weight: 700 }
+mark { background: var(--tape); color: inherit }

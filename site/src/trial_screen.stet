@@ -1,6 +1,8 @@
 // One trial, as the server says that this person may see it.
 import ../../src/trial_page
+import ./cooking_view { CookingView }
 import ./draft_view { DraftView }
+import ./invitation_view { InvitationView }
 import ./layout { Shell }
 import ./running_view { RunningView }
 import ./trial_cards { byline }
@@ -17,7 +19,8 @@ view TrialScreen(id: Text) at "/trials/{id}" in Shell {
   match @trial.content {
     :draft(plan, problems) => <DraftView id={id} plan={plan} problems={problems}/>
     :running(plan) => <RunningView notice={@notice} plan={plan}/>
-    :invitation => <p>"This trial is looking for cooks."</p>
+    :invitation(ruled_out) => <InvitationView notice={@notice} already_ruled_out={ruled_out}/>
+    :cooking(batches) => <CookingView id={id} batches={batches}/>
     :closed => <p>"This trial has closed."</p>
   }
 }

@@ -1,0 +1,53 @@
+// An open trial, for someone who could volunteer.
+import calls
+import icons { Icon }
+import ../../src/access { Notice }
+import ../../src/volunteering
+
+pub view InvitationView(notice: Notice, already_ruled_out: List<Int>) {
+  live decision = calls.deciding_on(notice.changes)
+
+  <div class="with-aside">
+    <form
+      class="card"
+      on.submit={await Server.volunteering.volunteer(notice.id, @decision.seen, form)}
+    >
+      <hgroup>
+        <h2>"Is there anything that you can't make or eat?"</h2>
+        <p>"Tick a change to rule it out, and it won't be in either of your recipes."</p>
+      </hgroup>
+      for change in notice.changes {
+        is_settled = already_ruled_out.has(change.id)
+        <label class="change">
+          <input
+            type="checkbox"
+            name="ruled_out"
+            value="{change.id}"
+            aria-label="Rule out {change.name}"
+            aria-describedby="warning-{change.id}"
+            checked={is_settled}
+            disabled={is_settled}
+          />
+          <span>
+            <strong>{change.name}</strong><small id="warning-{change.id}">{change.warning}</small>
+          </span>
+          <span class="badge danger">"Ruled out"</span>
+        </label>
+      }
+      <button class="primary"><Icon name={icons.shuffle}/>"Deal my two recipes"</button>
+    </form>
+    <aside class="card stack">
+      <h2>"What you'd do"</h2>
+      <ol>
+        <li>
+          "Get two recipes with a code on each. They differ in one of these changes, and may share others."
+        </li>
+        <li>"Bake both, and score each from 1 to 9."</li>
+        <li>"Find out which was which when the trial closes."</li>
+      </ol>
+      <p class="muted">
+        "{notice.writer} will see your name and how many batches you've rated. If the recipes don't suit you, you can hand them back."
+      </p>
+    </aside>
+  </div>
+}
