@@ -11,6 +11,11 @@ pub fn Recipe.new(plan: Plan, mix: [Int]) -> Recipe {
 
 pub fn Recipe.is_complete(self) -> Bool { not @ingredients.is_empty() and not @steps.is_empty() }
 
+pub fn Recipe.lines_missing_from(self, other: Recipe) -> List<Text> {
+  theirs = other.ingredients + other.steps
+  (@ingredients + @steps).filter(line => not theirs.has(line))
+}
+
 fn write_out(lines: [Line], mix: [Int]) -> List<Text> {
   lines.map(line => Text(unicode.trim(wording(line, mix)))).filter(text => not text.is_empty())
 }

@@ -4,6 +4,7 @@ import calls
 import server/backend { User }
 import server/private_rows { Private }
 import ../share/plan { Change }
+import ../share/rating { Rating }
 import ../share/recipe { Recipe }
 import ./account
 import ./dealing { Code }
@@ -22,7 +23,7 @@ pub data Notice {
   my_part: Part,
 }
 
-pub type Part = onlooker | writer | cook
+pub type Part = onlooker | writer | cook(rated: Int)
 
 fn Notice.new(db: State, user: User, id: Str, trial: Trial) -> Notice {
   Notice {
@@ -39,7 +40,11 @@ fn Notice.new(db: State, user: User, id: Str, trial: Trial) -> Notice {
 
 fn part_in(db: State, user: User, id: Str, trial: Trial) -> Part {
   if trial.writer_id == user.id { return :writer }
-  if own_entry(db, user, id)?.has_left == false { :cook } else { :onlooker }
+  if own_entry(db, user, id)?.has_left == false {
+    :cook(db.rated_count(id, user.id))
+  } else {
+    :onlooker
+  }
 }
 
 fn visible_trial(db: State, user: User, id: Str) -> Trial {
@@ -95,15 +100,25 @@ pub fn own_entry(db: State, user: User, id: Str) -> Entry? {
   own(user, stored)
 }
 
+pub fn own_rating(db: State, user: User, id: Str, code: Code) -> Rating? {
+  stored = try db.ratings.get((id, user.id, code))
+  saved = try own(user, stored)
+  Rating { score: saved.score, note: saved.note }
+}
+
 // One of a cook's two recipes. Nothing in it says whether it's the one with the change.
-pub data Batch { key code: Code, recipe: Recipe }
+pub data Batch { key code: Code, recipe: Recipe, rating: Rating? }
 
 // The user's batches, in the order to bake them. There are none unless they're cooking.
 pub fn own_batches(db: State, user: User, id: Str) -> List<Batch> {
   plan = visible_trial(db, user, id).plan
   entry = own_entry(db, user, id) else return []
   if entry.has_left { return [] }
-  entry.pair.codes().map(code => Batch { code, recipe: Recipe(plan, entry.pair.mix(code)) })
+  entry.pair.codes().map(code => Batch {
+    code,
+    recipe: Recipe(plan, entry.pair.mix(code)),
+    rating: own_rating(db, user, id, code),
+  })
 }
 
 fn trial_to_cook(db: State, user: User, id: Str, now: Moment) -> Trial {

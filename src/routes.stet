@@ -9,6 +9,7 @@ import ./people
 import ./reset
 import ./running
 import ./state { database }
+import ./tasting
 import ./trial_page
 import ./volunteering
 
@@ -27,6 +28,7 @@ pub fn add(edit router: backend.Router) {
   people.add_routes(edit router)
   reset.add_routes(edit router)
   running.add_routes(edit router)
+  tasting.add_routes(edit router)
   trial_page.add_routes(edit router)
   volunteering.add_routes(edit router)
   backend.add_sign_out(edit router, database)

@@ -47,3 +47,22 @@ pub fn keeps_ruling_out(was: Entry?, updated: Entry?) -> Bool {
   earlier = was else return true
   updated is some(entry) and earlier.pair.ruled_out.all(id => entry.pair.ruled_out.has(id))
 }
+
+pub fn only_cooks_change_ratings(before: State, after: State, user_id: Str, now: Moment) -> Bool {
+  after.ratings.all_changes(before.ratings, (key, _, updated) => {
+    (trial_id, cook_id, _) = key
+    cook_id == user_id
+      and (updated is none or updated?.owner == user_id)
+      and may_cook(before, trial_id, user_id, now)
+  })
+}
+
+pub fn holds_batch(entry: Entry?, code: Int) -> Bool {
+  entry is some(held)
+    and not held.has_left
+    and (code == held.pair.usual_code or code == held.pair.changed_code)
+}
+
+pub fn changed_pairs_are_unrated(before: State, after: State) -> Bool {
+  after.entries.all_changes(before.entries, (key, _, _) => after.rated_count(key.0, key.1) == 0)
+}

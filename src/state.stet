@@ -4,6 +4,7 @@ import server/members
 import server/private_rows { Private }
 import server/saved_state
 import server/store
+import ../share/rating { Note, Score }
 import ./dealing { Code, Pair }
 import ./roles { Role }
 import ./rules
@@ -55,6 +56,8 @@ pub EntryIndexes is store.Indexes<(Text, Text), Private<Entry>> {
   }
 }
 
+pub data SavedRating { score: Score, note: Note }
+
 pub type State {
   // By user id. Show these to others, and not email addresses.
   pub names: store.Table<Text, UserName> = store.Table(),
@@ -63,6 +66,9 @@ pub type State {
   // By trial and cook, so a cook has one pair in a trial.
   pub entries: store.Table<(Text, Text), Private<Entry>, store.InMemory, EntryIndexes> =
     store.Table(),
+
+  // By trial, cook and batch.
+  pub ratings: store.Table<(Text, Text, Int), Private<SavedRating>> = store.Table(),
 }
 
 pub State is store.Tables
@@ -71,6 +77,10 @@ pub fn State.cook_count(self, trial_id: Str) -> Int { @entries.count_by(it => it
 
 pub fn State.cooks_testing(self, trial_id: Str, change_id: Int) -> Int {
   @entries.count_by(it => it.tested, (trial_id, change_id))
+}
+
+pub fn State.rated_count(self, trial_id: Str, cook_id: Str) -> Int {
+  @ratings.count_under((trial_id, cook_id))
 }
 
 // This stays true even if they've all left.
@@ -133,5 +143,23 @@ pub State is saved_state.Stored {
 
     kept_ruled_out = tx.keeps_rule("a change that's ruled out stays ruled out", stays_ruled_out)
     proved require kept_ruled_out
+
+    kept_ratings = tx.keeps_rule(
+      "only its cook can change a rating, while the trial is open",
+      rules.only_cooks_change_ratings(before, after, tx.user_id, tx.now),
+    )
+    proved require kept_ratings
+
+    rates_own_batch = after.ratings.all_changes(before.ratings, (key, _, updated) => {
+      (trial_id, cook_id, code) = key
+      stored = after.entries.get((trial_id, cook_id))
+      updated is none or rules.holds_batch(stored?.read(private_rows.read_as(cook_id)), code)
+    })
+
+    kept_batches = tx.keeps_rule(
+      "a rating belongs to the recipe that was rated",
+      rates_own_batch and rules.changed_pairs_are_unrated(before, after),
+    )
+    proved require kept_batches
   }
 }

@@ -6,7 +6,7 @@ import ./trial { Stage }
 const now = Moment.epoch() + 24h
 
 // Ann has written a trial at each stage, whose id is its stage. Bo is cooking in all but the
-// draft, and has ruled out change 2.
+// draft, and has ruled out change 2. Di has rated one batch of the open one.
 fn sample_state() -> State {
   var sample = State {}
   sample.trials.insert("draft", trial_by("ann", :draft))
@@ -14,7 +14,13 @@ fn sample_state() -> State {
   sample.trials.insert("overdue", trial_by("ann", :open(Moment.epoch(), now)))
   sample.trials.insert("closed", trial_by("ann", :closed(now)))
   for id in ["open", "overdue", "closed"] { enter(edit sample, id, "bo", [2]) }
+  enter(edit sample, "open", "di", [])
+  rate(edit sample, "open", "di", 111)
   sample
+}
+
+fn rate(edit db: State, id: Str, cook_id: Str, code: Code) {
+  db.ratings.put((id, cook_id, code), Private(cook_id, SavedRating { score: 5, note: "" }))
 }
 
 fn enter(edit db: State, id: Str, cook_id: Str, ruled_out: [Int]) {
@@ -79,4 +85,17 @@ test "only its cook can change a pair, while someone else's trial is open" {
 test "a change that's ruled out stays ruled out" {
   expect is_allowed("bo", db => enter(edit db, "open", "bo", [2, 3]))
   expect not is_allowed("bo", db => enter(edit db, "open", "bo", [3]))
+}
+
+test "only its cook can change a rating, while the trial is open" {
+  expect is_allowed("bo", db => rate(edit db, "open", "bo", 222))
+  expect not is_allowed("bo", db => rate(edit db, each("overdue", "closed"), "bo", 222))
+  expect not is_allowed("di", db => rate(edit db, "open", "bo", 222))
+  expect not is_allowed(each("ann", "bo"), db => db.ratings.remove(("open", "di", 111)))
+}
+
+test "a rating belongs to the recipe that was rated" {
+  expect not is_allowed("bo", db => rate(edit db, "open", "bo", 333))
+  expect not is_allowed("cy", db => rate(edit db, "open", "cy", 111))
+  expect not is_allowed("di", db => enter(edit db, "open", "di", [3]))
 }

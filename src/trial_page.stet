@@ -22,7 +22,7 @@ export query get(user: User, db: State, id: Text) -> TrialPage {
       :draft(plan, readiness.problems(plan))
     }
     (:open(_, _), :writer) => :running(access.own_trial(db, user, id).plan)
-    (:open(_, _), :cook) => :cooking(access.own_batches(db, user, id))
+    (:open(_, _), :cook(_)) => :cooking(access.own_batches(db, user, id))
     (:open(_, _), :onlooker) => :invitation(access.own_entry(db, user, id)?.pair.ruled_out else [])
     (:closed(_), _) => :closed
   }

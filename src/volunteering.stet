@@ -42,8 +42,10 @@ Offer is backend.Change {
   }
 }
 
-export mutation leave(user: User, edit db: State, edit tx: Tx, id: Text) {
+// `seen_rated` is how many ratings the cook agreed to lose.
+export mutation leave(user: User, edit db: State, edit tx: Tx, id: Text, seen_rated: Seen<Int>) {
   entry = access.entry_to_change(db, user, id, tx.now)
+  seen_rated.check_unchanged(db.rated_count(id, user.id))
   save_entry(edit db, user, id, Entry { ..entry, has_left: true })
 }
 
@@ -69,6 +71,8 @@ fn next_entry(earlier: Entry?, loads: [Load], asked: [Int], edit rng: Rng) -> En
   Entry { pair, used_codes: used_codes + pair.codes() }
 }
 
+// A rating is only good for the pair that was baked, so any that the cook gave are removed.
 fn save_entry(edit db: State, user: User, id: Str, take entry: Entry) {
+  _ = db.ratings.remove_range(:under((id, user.id)))
   db.entries.put((id, user.id), Private(user.id, entry))
 }

@@ -35,7 +35,10 @@ view Standing(notice: Notice) {
     (:draft, _) => <span class="status">"Draft"</span>
     (:open(_, _), :writer) => <span class="status primary">"Your trial is open"</span>
     (:open(_, _), :onlooker) => <span class="status primary">"Looking for cooks"</span>
-    (:open(_, _), :cook) => <span class="status warning">"Your recipes are ready"</span>
+    (:open(_, _), :cook(2)) => <span class="status success">"You've rated both"</span>
+    (:open(_, _), :cook(rated)) => <span class="status warning">
+      "{(2 - rated).with_noun("batch", "batches")} left to rate"
+    </span>
     (:closed(_), _) => <span class="status success">"Results are in"</span>
   }
 }

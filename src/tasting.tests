@@ -1,0 +1,119 @@
+import calls { ExportCall, Seen }
+import test_tabs { css }
+import server/scenarios { TestClient, becomes_true, kill, start, wait }
+import ../share/rating { Note, Score }
+import ./access { Batch }
+import ./account { joined }
+import ./main { play }
+import ./running { open_cookies }
+import ./volunteering { join_cookies }
+import ./trial_page
+
+with scenarios
+
+pub fn batches_of(cook: TestClient, id: Str) -> List<Batch> {
+  :cooking(batches) = cook.send(Server.trial_page.get(id)).content else panic("they aren't cooking")
+  batches
+}
+
+pub fn first_rating(id: Str, code: Code, score: Score, note: Note = "") -> ExportCall<Rating?> {
+  Server.tasting.rate(id, code, Edit.of(none, Rating { score, note }))
+}
+
+fn scores_of(cook: TestClient, id: Str) -> List<Score?> {
+  batches_of(cook, id).map(batch => batch.rating?.score)
+}
+
+test "a cook rates both batches, and revises one" with test_tabs {
+  play(() => {
+    (bo, id) = (joined("bo"), open_cookies(joined("ann")))
+    join_cookies(bo, id)
+    tab = bo.open_tab("/trials/{id}")
+    tab.click("Save my rating")
+    expect tab.is_visible("Choose a score from 1 to 9.")
+    tab.click("7: Like moderately")
+    tab.type("Tasting note", "Chewy")
+    tab.click("Save my rating")
+    tab.click("My kitchen")
+    expect tab.texts(css("#cooking .status")) == ["1 batch left to rate"]
+      and tab.is_visible("1 cook")
+
+    // It now opens at the batch that's left.
+    tab.click("Chocolate chip cookies")
+    expect tab.value("Tasting note") == ""
+    tab.click("4: Dislike slightly")
+    tab.click("Save my rating")
+    expect tab.texts(css("[role=tab] .badge")) == ["Rated 7", "Rated 4"]
+    expect tab.has_text(css(".alert"), "your pair counts")
+
+    tab.click(css("[role=tab] .badge", text: "Rated 7"))
+    expect tab.value("Tasting note") == "Chewy" and tab.is_checked("7: Like moderately")
+    tab.click("8: Like very much")
+    tab.click("Update my rating")
+    kill()
+    start([])
+    expect scores_of(bo, id) == [8, 4]
+  })
+}
+
+test "nobody can rate a batch that isn't theirs, or rate late" {
+  play(() => {
+    (ann, bo) = (joined("ann"), joined("bo"))
+    id = open_cookies(ann, Clock.now() + 10m)
+    join_cookies(bo, id)
+    codes = batches_of(bo, id).map(batch => batch.code)
+    wrong: Code = [100, 101, 102].first_where(code => not codes.has(code)) else never
+    expect bo.send(first_rating(id, wrong, 9)) fails e
+      and e.message == "Batch {wrong} isn't one of your two."
+    expect joined("cy").send(first_rating(id, codes[0], 9)) fails e
+      and e.message == "You aren't cooking in this trial."
+    expect ann.send(first_rating(id, codes[0], 9)) fails e and e.kind is :forbidden
+    wait(10m)
+    expect bo.send(first_rating(id, codes[0], 9)) fails e and e.message == "This trial has closed."
+  })
+}
+
+test "leaving removes a cook's ratings, but not from a screen that hasn't shown them" {
+  play(() => {
+    (bo, id) = (joined("bo"), open_cookies(joined("ann")))
+    join_cookies(bo, id)
+    dealt = batches_of(bo, id)
+    _ = bo.send(first_rating(id, dealt[0].code, 9))
+    expect bo.send(Server.volunteering.leave(id, Seen.of(0))) fails e
+      and e.code == "changed_elsewhere"
+    bo.send(Server.volunteering.leave(id, Seen.of(1)))
+    expect bo.send(first_rating(id, dealt[1].code, 9)) fails e and e.kind is :forbidden
+    join_cookies(bo, id)
+    expect batches_of(bo, id) == dealt
+  })
+}
+
+test "a cook gets one pair and one rating, whatever the network does" with test_tabs {
+  play(() => {
+    (bo, id) = (joined("bo"), open_cookies(joined("ann")))
+    tab = bo.open_tab("/trials/{id}")
+    tab.set_network(each(:lost_reply(1), :repeat(5s)), only: "/_calls/volunteering/volunteer")
+    tab.click("Deal my two recipes")
+    wait(45s)
+    tab.click("7: Like moderately")
+    tab.set_network(each(:lost_reply(1), :repeat(5s)), only: "/_calls/tasting/rate")
+    tab.click("Save my rating")
+    wait(45s)
+    expect scores_of(bo, id) == [7, none] and tab.is_visible("Update my rating")
+    expect not tab.screen().contains("already") and tab.count(css(".form-error")) == 0
+  })
+}
+
+test "a cook whose rating is overtaken by the closing is told so" with test_tabs {
+  play(() => {
+    (ann, bo) = (joined("ann"), joined("bo"))
+    id = open_cookies(ann)
+    join_cookies(bo, id)
+    tab = bo.open_tab("/trials/{id}")
+    tab.click("7: Like moderately")
+    tab.set_network(:late_request(2s))
+    tab.click("Save my rating")
+    ann.send(Server.running.close(id))
+    expect becomes_true(10s, () => tab.has_text(css("#notices"), "This trial has closed."))
+  })
+}
