@@ -2,6 +2,7 @@
 import server/backend { User }
 import ../share/plan { Plan }
 import ./access { Batch, Notice }
+import ./progress { Progress }
 import ./readiness
 import ./state { State }
 
@@ -9,7 +10,7 @@ pub data TrialPage { notice: Notice, content: Content }
 
 pub type Content =
   | draft(plan: Plan, problems: List<Text>)
-  | running(plan: Plan)
+  | running(plan: Plan, progress: Progress)
   | invitation(already_ruled_out: List<Int>)
   | cooking(batches: List<Batch>)
   | closed
@@ -21,7 +22,7 @@ export query get(user: User, db: State, id: Text) -> TrialPage {
       plan = access.own_draft(db, user, id).plan
       :draft(plan, readiness.problems(plan))
     }
-    (:open(_, _), :writer) => :running(access.own_trial(db, user, id).plan)
+    (:open(_, _), :writer) => :running(access.own_trial(db, user, id).plan, Progress(db, user, id))
     (:open(_, _), :cook(_)) => :cooking(access.own_batches(db, user, id))
     (:open(_, _), :onlooker) => :invitation(access.own_entry(db, user, id)?.pair.ruled_out else [])
     (:closed(_), _) => :closed

@@ -2,17 +2,23 @@
 import browser
 import editing { Draft }
 import icons { Icon }
+import locale
 import widgets/dialog
 import widgets/toasts
 import ../../share/plan { Plan }
 import ../../src/access { Notice }
+import ../../src/progress { Progress }
 import ../../src/running { Schedule }
 import ./layout { Field }
 import ./preview { Preview }
+import ./progress_view { ProgressView }
 
-pub view RunningView(notice: Notice, plan: Plan) {
+pub view RunningView(notice: Notice, plan: Plan, progress: Progress) {
   <div class="with-aside">
-    <Preview plan={plan}/>
+    <div class="stack">
+      <ProgressView progress={progress}/>
+      <Preview plan={plan}/>
+    </div>
     <aside class="card stack">
       <h2>"Your trial is open"</h2>
       <p class="muted">"Scores stay sealed until it closes, even from you."</p>
@@ -25,10 +31,14 @@ pub view RunningView(notice: Notice, plan: Plan) {
       }
       <hr/>
       <div class="row">
-        <button class="primary" on.click={await close(notice.id)}>"Close the trial"</button>
-        <button class="ghost" on.click={await Server.running.return_to_draft(notice.id)}>
-          "Back to draft"
+        <button class="primary" on.click={await close(notice.id, progress)}>
+          "Close the trial"
         </button>
+        if progress.may_return_to_draft {
+          <button class="ghost" on.click={await Server.running.return_to_draft(notice.id)}>
+            "Back to draft"
+          </button>
+        }
       </div>
     </aside>
   </div>
@@ -58,9 +68,26 @@ fn copy_link(id: Str) {
   }
 }
 
-fn close(id: Str) {
-  detail = "Nobody can rate after that, and it can't be reopened."
+fn close(id: Str, progress: Progress) {
+  detail = cost_of_closing(progress)
   if await dialog.confirm("Close the trial?", detail: detail, accept: "Close and show results") {
     await Server.running.close(id)
   }
+}
+
+fn cost_of_closing(progress: Progress) -> Text {
+  unfinished = progress.cooks.count(cook => cook.rated < 2)
+  untested =
+    progress.changes.filter(change => change.completed == 0).map(change => "“{change.name}”")
+
+  var detail = ""
+  if unfinished > 0 {
+    detail.add("{unfinished.with_noun("cook hasn't", "cooks haven't")} finished. ")
+  }
+
+  if not untested.is_empty() {
+    detail.add("This would leave {locale.list(untested)} untested. ")
+  }
+
+  detail + "A closed trial can't be reopened."
 }

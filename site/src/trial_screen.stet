@@ -18,7 +18,7 @@ view TrialScreen(id: Text) at "/trials/{id}" in Shell {
   if not @notice.introduction.is_blank() { <p class="introduction">{@notice.introduction}</p> }
   match @trial.content {
     :draft(plan, problems) => <DraftView id={id} plan={plan} problems={problems}/>
-    :running(plan) => <RunningView notice={@notice} plan={plan}/>
+    :running(plan, progress) => <RunningView notice={@notice} plan={plan} progress={progress}/>
     :invitation(ruled_out) => <InvitationView notice={@notice} already_ruled_out={ruled_out}/>
     :cooking(batches) => <CookingView id={id} batches={batches}/>
     :closed => <p>"This trial has closed."</p>

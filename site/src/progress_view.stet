@@ -1,0 +1,51 @@
+// How many cooks each change has, and how far along they are.
+import avatar { Avatar }
+import fields
+import extra/data_table
+import ../../src/progress { CookProgress, Progress }
+
+data ChangeRow { id: Int, name: Text, dealt: Int, completed: Int }
+
+ChangeRow is fields.Fields
+
+pub view ProgressView(progress: Progress) {
+  live columns = [
+    data_table.column("name", "Change", cell_class: "wrap"),
+    data_table.column("dealt", "Pairs dealt"),
+    data_table.column("completed", "Pairs completed"),
+  ]
+  live rows = progress.changes.map(it => ChangeRow {
+    id: it.id,
+    name: it.name,
+    dealt: it.dealt,
+    completed: it.completed,
+  })
+
+  live changes = data_table.table(@rows, row => "{row.id}", @columns)
+
+  <dl class="stats">
+    <div><dt>"Cooks"</dt><dd>"{progress.cooks.size}"</dd></div>
+    <div><dt>"Still baking"</dt><dd>"{progress.cooks.count(cook => cook.rated < 2)}"</dd></div>
+    <div><dt>"Finished"</dt><dd>"{progress.cooks.count(cook => cook.rated == 2)}"</dd></div>
+  </dl>
+  <data_table.Table table={@changes} label="Progress of each change"/>
+  <h2>"Your cooks"</h2>
+  if progress.cooks.is_empty() {
+    <p class="empty">"Nobody is cooking yet. Send them the link."</p>
+  }
+  <ul class="list" id="cooks">
+    for i, cook in progress.cooks key i { <CookRow cook={cook}/> }
+  </ul>
+}
+
+view CookRow(cook: CookProgress) {
+  <li>
+    <Avatar name={cook.name}/>
+    <div>{cook.name}</div>
+    match cook.rated {
+      0 => <span class="status">"Nothing rated yet"</span>
+      1 => <span class="status warning">"One batch rated"</span>
+      else => <span class="status success">"Both rated"</span>
+    }
+  </li>
+}

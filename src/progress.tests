@@ -1,0 +1,59 @@
+import calls { Seen }
+import tasks
+import test_tabs { css }
+import server/scenarios { TestClient, becomes_true }
+import ./account { joined }
+import ./cookies { brown_butter, chill, walnuts }
+import ./main { play }
+import ./running { open_cookies }
+import ./tasting { bake }
+import ./volunteering { join_cookies }
+import ./trial_page
+
+with scenarios
+
+test "the writer sees who has rated, and what closing now would lose" with test_tabs {
+  play(() => {
+    ann = joined("ann")
+    id = open_cookies(ann)
+    tab = ann.open_tab("/trials/{id}")
+    expect tab.texts(css(".stats dd")) == ["0", "0", "0"] and tab.is_visible("Back to draft")
+
+    bake(joined("bo"), id, brown_butter, usual: 5, changed: 7)
+    bake(joined("cy"), id, brown_butter, usual: 5)
+    bake(joined("di"), id, chill)
+    leaver = joined("ed")
+    bake(leaver, id, walnuts, usual: 5, changed: 7)
+    leaver.send(Server.volunteering.leave(id, Seen.of(2)))
+
+    expect becomes_true(5s, () => tab.texts(css(".stats dd")) == ["3", "2", "1"])
+    expect tab.texts(css("td"))
+      == ["Brown the butter", "2", "1", "Chill the dough", "1", "0", "Add walnuts", "0", "0"]
+    expect tab.texts(css("#cooks li > div")) == ["di", "cy", "bo"]
+    expect tab.texts(css("#cooks .status"))
+      == ["Nothing rated yet", "One batch rated", "Both rated"]
+    expect not tab.is_visible("Back to draft")
+    tab.click("Close the trial")
+    expect tab.has_text(
+      css("dialog"),
+      "2 cooks haven't finished. This would leave “Chill the dough” and “Add walnuts” untested.",
+    )
+  })
+}
+
+test "six cooks who volunteer at once are spread evenly, and a double press deals one pair" {
+  play(() => {
+    ann = joined("ann")
+    id = open_cookies(ann)
+    cooks = ["bo", "cy", "di", "ed", "flo", "gus"].map(name => joined(name))
+    offer = Server.volunteering.volunteer(id, Seen.of(cookies.example().changes), [])
+    replies = simulate(only: [], () => tasks.map_index(7, i => cooks[i % 6].post_call(offer)))
+    expect replies.count(reply => reply.status() == 200) == 6
+    expect progress_of(ann, id).changes.map(change => change.dealt) == [2, 2, 2]
+  })
+}
+
+fn progress_of(writer: TestClient, id: Str) -> Progress {
+  :running(_, progress) = writer.send(Server.trial_page.get(id)).content else panic("it isn't open")
+  progress
+}
