@@ -9,6 +9,8 @@
   --radius: 10px;
   --background: light-dark(#fdfaf4, #17130f);
   --tape: light-dark(#f7e9c8, #3d301b);
+  --better: light-dark(#4c7f45, #86bd7c);
+  --worse: light-dark(#b5452f, #ec8c78);
 }
 
 h1, h2, h3, p, li, label { overflow-wrap: anywhere }

@@ -2,12 +2,13 @@
 // test the user themselves.
 import calls
 import server/backend { User }
-import server/private_rows { Private }
-import ../share/plan { Change }
+import server/private_rows { Private, Reader }
+import ../share/plan { Change, Plan }
 import ../share/rating { Rating }
 import ../share/recipe { Recipe }
 import ./account
 import ./dealing { Code }
+import ./evidence { Tasting }
 import ./state { Entry, State }
 import ./trial { Stage, Trial }
 
@@ -86,24 +87,19 @@ fn check_is_running(trial: Trial, now: Moment) {
   if not trial.is_running(now) { fail calls.invalid("This trial has closed.") }
 }
 
-// Returns none if the row is someone else's.
-pub fn own<T>(user: User, stored: Private<T>) -> read T? {
-  from stored
+pub fn reader_for(user: User) -> Reader {
+  claim result.owner == user.id
 
-  claim if result is not none { stored.owner == user.id }
-
-  stored.read(private_rows.read_as(user.id))
+  private_rows.read_as(user.id)
 }
 
 pub fn own_entry(db: State, user: User, id: Str) -> Entry? {
   stored = try db.entries.get((id, user.id))
-  own(user, stored)
+  stored.read(reader_for(user))
 }
 
 pub fn own_rating(db: State, user: User, id: Str, code: Code) -> Rating? {
-  stored = try db.ratings.get((id, user.id, code))
-  saved = try own(user, stored)
-  Rating { score: saved.score, note: saved.note }
+  rating_by(db, id, reader_for(user), code)
 }
 
 // One of a cook's two recipes. Nothing in it says whether it's the one with the change.
@@ -139,6 +135,36 @@ pub fn entry_to_change(db: State, user: User, id: Str, now: Moment) -> Entry {
   _ = trial_to_cook(db, user, id, now)
   if own_entry(db, user, id) is some(entry) and not entry.has_left { return entry }
   fail calls.forbidden("You aren't cooking in this trial.")
+}
+
+// A closed trial's wordings, and every cook's ratings without their name. This is the only way to
+// another cook's ratings.
+pub fn unsealed(db: State, user: User, id: Str) -> (Plan, List<Tasting>) {
+  claim if succeeds { db.trials.row(id)?.stage is some(:closed(_)) }
+
+  trial = visible_trial(db, user, id)
+  if trial.stage is not :closed(_) {
+    fail calls.forbidden("The results are sealed until closing.")
+  }
+
+  keys = db.entries.all_with_key(it => it.trial, id).keys()
+  (trial.plan, keys.filter_map(((_, cook_id)) => tasting(db, id, private_rows.read_as(cook_id))))
+}
+
+fn tasting(db: State, id: Str, cook: Reader) -> Tasting? {
+  stored = try db.entries.get((id, cook.owner))
+  pair = (try stored.read(cook)).pair
+  Tasting {
+    change_id: pair.tested,
+    usual: rating_by(db, id, cook, pair.usual_code),
+    changed: rating_by(db, id, cook, pair.changed_code),
+  }
+}
+
+fn rating_by(db: State, id: Str, cook: Reader, code: Code) -> Rating? {
+  stored = try db.ratings.get((id, cook.owner, code))
+  saved = try stored.read(cook)
+  Rating { score: saved.score, note: saved.note }
 }
 
 // The trials that the user has a pair in, newest first.

@@ -4,6 +4,7 @@ import ../share/plan { Plan }
 import ./access { Batch, Notice }
 import ./progress { Progress }
 import ./readiness
+import ./results { Results }
 import ./state { State }
 
 pub data TrialPage { notice: Notice, content: Content }
@@ -13,7 +14,7 @@ pub type Content =
   | running(plan: Plan, progress: Progress)
   | invitation(already_ruled_out: List<Int>)
   | cooking(batches: List<Batch>)
-  | closed
+  | closed(results: Results)
 
 export query get(user: User, db: State, id: Text) -> TrialPage {
   notice = access.notice(db, user, id)
@@ -25,7 +26,7 @@ export query get(user: User, db: State, id: Text) -> TrialPage {
     (:open(_, _), :writer) => :running(access.own_trial(db, user, id).plan, Progress(db, user, id))
     (:open(_, _), :cook(_)) => :cooking(access.own_batches(db, user, id))
     (:open(_, _), :onlooker) => :invitation(access.own_entry(db, user, id)?.pair.ruled_out else [])
-    (:closed(_), _) => :closed
+    (:closed(_), _) => :closed(Results(db, user, id))
   }
 
   TrialPage { notice, content }

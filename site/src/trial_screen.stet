@@ -4,6 +4,7 @@ import ./cooking_view { CookingView }
 import ./draft_view { DraftView }
 import ./invitation_view { InvitationView }
 import ./layout { Shell }
+import ./results_view { ResultsView }
 import ./running_view { RunningView }
 import ./trial_cards { byline }
 
@@ -21,6 +22,6 @@ view TrialScreen(id: Text) at "/trials/{id}" in Shell {
     :running(plan, progress) => <RunningView notice={@notice} plan={plan} progress={progress}/>
     :invitation(ruled_out) => <InvitationView notice={@notice} already_ruled_out={ruled_out}/>
     :cooking(batches) => <CookingView id={id} batches={batches}/>
-    :closed => <p>"This trial has closed."</p>
+    :closed(results) => <ResultsView notice={@notice} results={results}/>
   }
 }

@@ -1,0 +1,118 @@
+import calls { Seen }
+import tasks
+import test_tabs { css }
+import server/scenarios { TestClient, becomes_true, wait }
+import ./account { joined }
+import ./cookies { brown_butter, chill, walnuts }
+import ./main { play }
+import ./running { open_cookies }
+import ./tasting { bake, batches_of, first_rating }
+import ./trial_page
+import ./volunteering { join_cookies }
+
+with scenarios
+
+// Browning gets -2 and +1. Chilling gets +2, +3 and +2 from harsh cooks. The one cook who finished
+// with walnuts has left, and another rated just one batch. Returns Ann, Bo and the trial's id.
+pub fn closed_cookies() -> (TestClient, TestClient, Text) {
+  (ann, bo, leaver) = (joined("ann"), joined("bo"), joined("hal"))
+  id = open_cookies(ann)
+  bake(bo, id, chill, usual: 2, changed: 4, note_on_changed: "Thicker, with a toffee edge")
+  bake(joined("cy"), id, chill, usual: 1, changed: 4, note_on_changed: "Worth the wait")
+  bake(joined("di"), id, chill, usual: 3, changed: 5)
+  bake(joined("ed"), id, brown_butter, usual: 9, changed: 7, note_on_changed: "A bit dry")
+  bake(joined("flo"), id, brown_butter, usual: 8, changed: 9)
+  bake(joined("gus"), id, walnuts, changed: 9, note_on_changed: "Half a pair")
+  bake(leaver, id, walnuts, usual: 1, changed: 9)
+  leaver.send(Server.volunteering.leave(id, Seen.of(2)))
+  ann.send(Server.running.close(id))
+  (ann, bo, id)
+}
+
+fn results_of(reader: TestClient, id: Str) -> Results {
+  :closed(results) = reader.send(Server.trial_page.get(id)).content else panic("it isn't closed")
+  results
+}
+
+test "the writer, a cook and an onlooker all see each effect, and the most promising recipe"
+    with test_tabs {
+  play(() => {
+    (ann, bo, id) = closed_cookies()
+    for reader in [ann, bo, joined("ivy")] {
+      tab = reader.open_tab("/trials/{id}")
+      expect tab.texts(css("#turnout")) == ["5 of 6 cooks rated both batches."]
+      expect tab.texts(css("td")) == [
+        "Chill the dough", "", "+2.33", "3", "May have helped",
+        "Brown the butter", "", "−0.50", "2", "May have hurt",
+        "Add walnuts", "No cook completed a pair", "–", "0", "Untested",
+      ]
+      expect tab.attribute(css(".bar:not(.worse)"), "style")?.contains("50%") == true
+      expect tab.attribute(css(".bar.worse"), "style")?.contains("10%") == true
+      expect tab.is_visible("The usual recipe, with what came out ahead: “Chill the dough”.")
+      expect tab.texts(css(".recipe mark")) == ["Rest the dough in the fridge for 24 hours."]
+      expect tab.count(css(".recipe li")) == 11 and tab.has_text(css(".steps"), "Melt the butter")
+    }
+  })
+}
+
+test "at the deadline, a cook's screen turns into the results, though nothing was tested"
+    with test_tabs {
+  play(() => {
+    (bo, id) = (joined("bo"), open_cookies(joined("ann"), Clock.now() + 1m))
+    bake(bo, id, chill, changed: 9)
+    tab = bo.open_tab("/trials/{id}")
+    wait(1m)
+    expect becomes_true(
+      5s,
+      () => tab.is_visible("Nothing was tested, so this is the usual recipe."),
+    )
+    expect tab.texts(css("td .badge")) == ["Untested", "Untested", "Untested"]
+  })
+}
+
+// Each cook scores what's in the recipe that they were sent, on top of their own generosity.
+test "the true effects are recovered, whichever other changes each pair shares" {
+  play(() => {
+    ann = joined("ann")
+    id = open_cookies(ann)
+    for number in 0..15 {
+      cook = joined("cook{number}")
+      join_cookies(cook, id)
+      for batch in batches_of(cook, id) {
+        _ = cook.send(first_rating(id, batch.code, 2 + number % 5 + true_quality(batch.recipe)))
+      }
+    }
+
+    ann.send(Server.running.close(id))
+    results = results_of(ann, id)
+    expect results.findings.map(finding => (finding.id, finding.effect)) == [
+      (brown_butter, Effect { testers: 5, average: 3.00, verdict: :helped }),
+      (chill, Effect { testers: 5, average: 0.00, verdict: :no_difference }),
+      (walnuts, Effect { testers: 5, average: -1.00, verdict: :hurt }),
+    ]
+    expect results.best.changes == ["Brown the butter"] and true_quality(results.best.recipe) == 3
+  })
+}
+
+fn true_quality(recipe: Recipe) -> Int {
+  3 * recipe.steps.count(step => step.contains("amber"))
+    - recipe.steps.count(step => step.contains("walnuts"))
+}
+
+test "a rating that races the closing counts just if it was accepted" {
+  play(() => {
+    (ann, bo) = (joined("ann"), joined("bo"))
+    id = open_cookies(ann)
+    bake(bo, id, chill, usual: 5)
+    code = (batches_of(bo, id).first_where(batch => batch.rating is none) else never).code
+    replies = simulate(only: [], () => tasks.map_index(2, i => {
+      if i == 0 {
+        bo.post_call(first_rating(id, code, 7))
+      } else {
+        ann.post_call(Server.running.close(id))
+      }
+    }))
+
+    expect results_of(bo, id).best.changes.is_empty() == (replies[0].status() != 200)
+  })
+}
