@@ -1,6 +1,6 @@
 import calls { Seen }
 import tasks
-import test_tabs { css }
+import test_tabs { BrowserTab, css }
 import server/scenarios { TestClient, becomes_true, wait }
 import ./account { joined }
 import ./cookies { brown_butter, chill, walnuts }
@@ -114,5 +114,37 @@ test "a rating that races the closing counts just if it was accepted" {
     }))
 
     expect results_of(bo, id).best.changes.is_empty() == (replies[0].status() != 200)
+  })
+}
+
+test "each change has its wording, a dot for each tester, and notes with no names" with test_tabs {
+  play(() => {
+    (ann, _, id) = closed_cookies()
+    tab = ann.open_tab("/trials/{id}")
+    expect tab.texts(css("#change-2 .pile small")) == ["−3", "−2", "−1", "0", "+1", "+2", "+3"]
+    expect dots(tab, chill) == [0, 0, 0, 0, 0, 2, 1]
+    expect dots(tab, brown_butter) == [0, 1, 0, 0, 1, 0, 0]
+    expect tab.texts(css(".remarks .badge")) == ["+3", "+2", "−2"]
+    expect tab.texts(css(".remarks p"))
+      == ["With it: Worth the wait", "With it: Thicker, with a toffee edge", "With it: A bit dry"]
+    expect tab.has_text(css("#change-3"), "Fold in the walnuts.")
+    expect not tab.received_text().contains("Half a pair")
+      and not tab.received_text().contains(`"flo"`)
+    expect not tab.is_visible("Your pair")
+  })
+}
+
+fn dots(tab: BrowserTab, change_id: Int) -> List<Int> {
+  List.filled_by(7, i => tab.count(css("#change-{change_id} .pile:nth-child({i + 1}) .dot")))
+}
+
+test "a cook finds out which of their batches had the change" with test_tabs {
+  play(() => {
+    (_, bo, id) = closed_cookies()
+    tab = bo.open_tab("/trials/{id}")
+    expect tab.is_visible("You were testing “Chill the dough”, and liked it better.")
+    expect tab.texts(css("aside li strong")) == ["Without it: 2", "With it: 4"]
+    tab.click("Read batch {tab.texts(css("aside .tape"))[1]}")
+    expect tab.has_text(css("dialog"), "in the fridge")
   })
 }

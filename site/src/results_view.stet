@@ -4,10 +4,14 @@ import locale
 import ../../src/access { Notice }
 import ../../src/results { BestRecipe, Results }
 import ./effect_table { EffectTable }
+import ./finding_card { FindingCard }
+import ./own_pair_card { OwnPairCard }
 import ./recipe_card { RecipeCard }
 
 pub view ResultsView(notice: Notice, results: Results) {
   live pairs = results.findings.sum(finding => finding.effect.testers)
+  live differences = results.findings.flat_map(finding => finding.differences)
+  live reach = max(3, @differences.map(points => points.abs()).max() else 0)
 
   <section class="screen-only">
     <hgroup>
@@ -23,7 +27,14 @@ pub view ResultsView(notice: Notice, results: Results) {
       </small>
     </p>
   </section>
-  <BestRecipeCard best={results.best} has_evidence={@pairs > 0}/>
+  <div class.with-aside={results.own_pair is not none}>
+    <BestRecipeCard best={results.best} has_evidence={@pairs > 0}/>
+    if results.own_pair is some(pair) { <OwnPairCard pair={pair}/> }
+  </div>
+  <section class="screen-only">
+    <h2>"Change by change"</h2>
+    for finding in results.findings { <FindingCard finding={finding} reach={@reach}/> }
+  </section>
 }
 
 view BestRecipeCard(best: BestRecipe, has_evidence: Bool) {
