@@ -19,6 +19,8 @@ h1 { font-size: clamp(1.75rem, 4vw, 2.35rem); line-height: 1.15 }
 h2 { font-size: 1.4rem }
 h3 { font-size: 1.15rem }
 
+.flow > section { border-top: 1px solid var(--border) }
+.list > li { align-items: center }
 .brand { font-family: var(--font-heading); font-size: 1.15rem }
 .account-link { display: flex; text-decoration: none }
 .short-form { max-width: 28rem }

@@ -78,6 +78,20 @@ test "a writer adds a change, rewords a step for it, and moves and removes lines
   })
 }
 
+test "a new line with no usual wording is only in the changed recipe" with test_tabs {
+  play(() => {
+    ann = joined("ann")
+    tab = ann.open_tab("/trials/{ann.send(Server.drafting.start_from_example())}/edit")
+    tab.click("Add ingredient")
+    tab.type("Change for ingredient 8", "Brown the butter")
+    tab.type("Changed wording of ingredient 8", "1 tbsp milk")
+    tab.click("Save the draft")
+    expect tab.count(css(".ingredients li")) == 6
+    tab.click("Brown the butter")
+    expect tab.texts(css(".ingredients li"))[6..] == ["1 tbsp milk"]
+  })
+}
+
 test "removing a change takes its wordings, and the lines that it added" with test_tabs {
   play(() => {
     ann = joined("ann")

@@ -77,6 +77,23 @@ test "a cook rates both batches, and revises one" with test_tabs {
   })
 }
 
+test "a half-written rating is kept while the cook rates the other batch" with test_tabs {
+  play(() => {
+    (bo, id) = (joined("bo"), open_cookies(joined("ann")))
+    join_cookies(bo, id)
+    tab = bo.open_tab("/trials/{id}")
+    tab.type("Tasting note", "Crisp")
+    tab.click("Save my rating")
+    expect tab.count(css(".field-error")) == 1
+
+    tab.click(css("[role=tab]:last-child"))
+    tab.click("3: Dislike moderately")
+    tab.click("Save my rating")
+    tab.click("On to batch {batches_of(bo, id)[0].code}")
+    expect tab.value("Tasting note") == "Crisp" and scores_of(bo, id) == [none, 3]
+  })
+}
+
 test "nobody can rate a batch that isn't theirs, or rate late" {
   play(() => {
     (ann, bo) = (joined("ann"), joined("bo"))

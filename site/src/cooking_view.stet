@@ -37,7 +37,21 @@ pub view CookingView(id: Text, batches: List<Batch>) {
     if batches.get(@position) is some(batch) and batches.get(1 - @position) is some(other) {
       <BatchRecipe batch={batch} other={other}/>
       <aside class="stack screen-only">
-        <RatingForm key={batch.code} id={id} batch={batch}/>
+        // Both forms stay drawn, so that a cook who is tasting side by side can switch between
+        // them.
+        for each_batch in batches {
+          <div hidden={each_batch.code != batch.code}><RatingForm id={id} batch={each_batch}/></div>
+        }
+        if batch.rating is not none and other.rating is none {
+          <button
+            on.click={
+              @position = 1 - @position
+              Window.scroll_into_view("batches")
+            }
+          >
+            "On to batch {other.code}"<Icon name={icons.arrow_right}/>
+          </button>
+        }
         <Advice id={id} rated={@rated}/>
       </aside>
     }

@@ -11,7 +11,10 @@ footer {
   background: var(--background);
 }
 
-/* On a phone, the nav is along the bottom. */
 @media (max-width: 48rem) {
+  .change { grid-template-columns: 1fr auto; margin-bottom: 0.75rem }
+  .change button { grid-area: 1 / 2 / 3 }
+
+  /* The nav is along the bottom here. */
   footer { position: static }
 }

@@ -29,7 +29,7 @@ pub view EffectTable(findings: List<Finding>) {
   // The bars' scale is at least two points each way, so that a tiny effect doesn't look large.
   live reach = max(200, @rows.map(row => (row.average?.units else 0).abs()).max() else 0)
 
-  <data_table.Table table={@effects} label="Effect of each change">
+  <data_table.Table table={@effects} label="Effect of each change" class="effects">
     view cell(row, field) {
       match (field, row.average) {
         ("name", _) => <strong>{row.name}</strong>
@@ -59,9 +59,9 @@ view Bar(hundredths: Int, reach: Int) {
 pub view VerdictBadge(verdict: Verdict) {
   match verdict {
     :helped => <span class="badge success">"Clearly helped"</span>
-    :promising => <span class="badge primary">"May have helped"</span>
+    :promising => <span class="badge success tentative">"May have helped"</span>
     :no_difference => <span class="badge">"No difference"</span>
-    :doubtful => <span class="badge warning">"May have hurt"</span>
+    :doubtful => <span class="badge danger tentative">"May have hurt"</span>
     :hurt => <span class="badge danger">"Clearly hurt"</span>
     :untested => <span class="badge">"Untested"</span>
   }

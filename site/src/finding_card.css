@@ -1,5 +1,8 @@
 .columns { --gap: 1.5rem 3rem }
-.wording { font: 1.1rem / 1.5 var(--font-heading) }
+.wording { display: grid; align-content: start; gap: 0.4rem; font: 1.1rem / 1.5 var(--font-heading) }
+
+/* Each diff is of one line, so it needs no count of paragraphs. */
+.wording :global(:is(.prose-toolbar, .prose-note)) { display: none }
 
 figure { margin: 0 }
 figcaption { margin-top: 0.4rem; font-size: 0.8rem; text-align: center }
@@ -8,7 +11,7 @@ figcaption { margin-top: 0.4rem; font-size: 0.8rem; text-align: center }
 .pile.better { color: var(--better) }
 .pile.worse { color: var(--worse) }
 .pile small { display: block; border-top: 1px solid var(--input) }
-.dots { display: flex; flex-wrap: wrap-reverse; justify-content: center; gap: 3px; max-width: 2.2rem; margin: 0 auto 4px }
+.dots { display: flex; flex-wrap: wrap-reverse; justify-content: center; gap: 3px; max-width: 2.2rem; min-height: 2rem; align-content: flex-start; margin: 0 auto 4px }
 .dot { width: 0.95rem; height: 0.95rem; border-radius: 50%; background: currentColor }
 
 .remarks {

@@ -11,11 +11,17 @@ pub view FindingCard(finding: Finding, reach: Int) {
     <div class="columns">
       <div class="wording">
         for i, rewording in finding.rewordings key i {
-          <diff_view.Prose before={prose_diff.from_text(rewording.usual)} after={prose_diff.from_text(rewording.changed)} whole_text/>
+          <diff_view.Prose
+            before={prose_diff.from_text(rewording.usual)}
+            after={prose_diff.from_text(rewording.changed)}
+            whole_text
+          />
         }
       </div>
       if finding.differences.is_empty() {
-        <p class="muted">"Nobody rated both batches of a pair that tested this, so it's still an open question."</p>
+        <p class="muted">
+          "Nobody rated both batches of a pair that tested this, so it's still an open question."
+        </p>
       } else {
         <DotPlot differences={finding.differences} reach={reach}/>
       }
@@ -42,7 +48,9 @@ view DotPlot(differences: List<Int>, reach: Int) {
         </div>
       }
     </div>
-    <figcaption class="muted">"Each dot is one cook's score with the change, minus their score without it."</figcaption>
+    <figcaption class="muted">
+      "Each dot is one cook's score with the change, minus their score without it."
+    </figcaption>
   </figure>
 }
 
@@ -52,8 +60,12 @@ view RemarkRow(remark: Remark) {
       {signed("{remark.difference}", remark.difference)}
     </span>
     <div>
-      if not remark.on_changed.is_blank() { <p><span class="muted">"With it: "</span>{remark.on_changed}</p> }
-      if not remark.on_usual.is_blank() { <p><span class="muted">"Without it: "</span>{remark.on_usual}</p> }
+      if not remark.on_changed.is_blank() {
+        <p><span class="muted">"With it: "</span>{remark.on_changed}</p>
+      }
+      if not remark.on_usual.is_blank() {
+        <p><span class="muted">"Without it: "</span>{remark.on_usual}</p>
+      }
     </div>
   </li>
 }

@@ -1,6 +1,6 @@
 // After closing, this tells a cook which of their batches had the change.
-import widgets/dialog
 import locale
+import widgets/dialog
 import ../../src/access { Batch }
 import ../../src/results { OwnPair }
 import ./recipe_card { RecipeCard }
@@ -14,7 +14,9 @@ pub view OwnPairCard(pair: OwnPair) {
       <BatchRow batch={pair.changed} label="With it"/>
     </ul>
     if not pair.shared.is_empty() {
-      <p class="muted">"Both batches also had {locale.list(pair.shared.map(name => "“{name}”"))}."</p>
+      <p class="muted">
+        "Both batches also had {locale.list(pair.shared.map(name => "“{name}”"))}."
+      </p>
     }
   </aside>
 }
@@ -34,11 +36,20 @@ view BatchRow(batch: Batch, label: Str) {
   <li>
     <span class="tape">"{batch.code}"</span>
     <div>
-      <strong>if batch.rating is some(rating) { "{label}: {rating.score}" } else { "{label}: not rated" }</strong>
+      <strong>
+        if batch.rating is some(rating) { "{label}: {rating.score}" } else { "{label}: not rated" }
+      </strong>
     </div>
-    <button class="link" aria-label="Read batch {batch.code}" on.click={@is_reading = true}>"Read"</button>
+    <button class="link" aria-label="Read batch {batch.code}" on.click={@is_reading = true}>
+      "Read"
+    </button>
     if @is_reading {
-      <dialog.Dialog aria-label="Batch {batch.code}" style.width="50rem" style.padding="0" on.close={@is_reading = false}>
+      <dialog.Dialog
+        aria-label="Batch {batch.code}"
+        style.width="50rem"
+        style.padding="0"
+        on.close={@is_reading = false}
+      >
         <RecipeCard recipe={batch.recipe}>
           <div class="row">
             <h2>"Batch {batch.code}"</h2>

@@ -11,8 +11,8 @@ ChangeRow is fields.Fields
 pub view ProgressView(progress: Progress) {
   live columns = [
     data_table.column("name", "Change", cell_class: "wrap"),
-    data_table.column("dealt", "Pairs dealt"),
-    data_table.column("completed", "Pairs completed"),
+    data_table.column("dealt", "Dealt"),
+    data_table.column("completed", "Completed"),
   ]
   live rows = progress.changes.map(it => ChangeRow {
     id: it.id,
@@ -28,7 +28,7 @@ pub view ProgressView(progress: Progress) {
     <div><dt>"Still baking"</dt><dd>"{progress.cooks.count(cook => cook.rated < 2)}"</dd></div>
     <div><dt>"Finished"</dt><dd>"{progress.cooks.count(cook => cook.rated == 2)}"</dd></div>
   </dl>
-  <data_table.Table table={@changes} label="Progress of each change"/>
+  <data_table.Table table={@changes} label="Progress of each change" cards={false}/>
   <h2>"Your cooks"</h2>
   if progress.cooks.is_empty() {
     <p class="empty">"Nobody is cooking yet. Send them the link."</p>

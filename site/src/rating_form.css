@@ -3,8 +3,9 @@
 
 .scale label {
   position: relative;
-  display: grid;
-  place-content: center;
+  display: flex;
+  align-items: center;
+  justify-content: center;
   width: auto;
   height: 2.75rem;
   border: 1px solid var(--input);

@@ -17,7 +17,6 @@ pub view RunningView(notice: Notice, plan: Plan, progress: Progress) {
   <div class="with-aside">
     <div class="stack">
       <ProgressView progress={progress}/>
-      <Preview plan={plan}/>
     </div>
     <aside class="card stack">
       <h2>"Your trial is open"</h2>
@@ -41,6 +40,7 @@ pub view RunningView(notice: Notice, plan: Plan, progress: Progress) {
         }
       </div>
     </aside>
+    <Preview plan={plan}/>
   </div>
 }
 

@@ -1,0 +1,2 @@
+.stats { display: grid; grid-template-columns: repeat(3, 1fr) }
+h2 { margin-top: 1rem }
