@@ -4,6 +4,7 @@ import server/backend { Tx, User }
 import ../share/plan { Line, Lines, Plan, Title, Wording }
 import ./access
 import ./cookies
+import ./follow_up
 import ./pasted
 import ./state { State }
 import ./trial { Trial }
@@ -27,6 +28,12 @@ export mutation start(
 
 export mutation start_from_example(edit db: State, edit tx: Tx) -> Text {
   add_draft(edit db, edit tx, cookies.example())
+}
+
+export mutation start_next_round(user: User, edit db: State, edit tx: Tx, id: Text) -> Text {
+  plan = access.own_trial(db, user, id).plan
+  (_, tastings) = access.unsealed(db, user, id)
+  add_draft(edit db, edit tx, follow_up.next_round(plan, tastings))
 }
 
 export mutation save(user: User, edit db: State, id: Text, plan: Edit<Plan>) -> Plan {

@@ -1,7 +1,9 @@
 // A closed trial.
 import icons { Icon }
 import locale
+import router
 import ../../src/access { Notice }
+import ../../src/drafting
 import ../../src/results { BestRecipe, Results }
 import ./effect_table { EffectTable }
 import ./finding_card { FindingCard }
@@ -34,6 +36,21 @@ pub view ResultsView(notice: Notice, results: Results) {
   <section class="screen-only">
     <h2>"Change by change"</h2>
     for finding in results.findings { <FindingCard finding={finding} reach={@reach}/> }
+  </section>
+  if notice.my_part is :writer { <NextRound id={notice.id}/> }
+}
+
+view NextRound(id: Text) {
+  <section class="screen-only">
+    <header>
+      <hgroup>
+        <h2>"Still wondering?"</h2>
+        <p>"Another round keeps what clearly helped, drops what clearly hurt, and tries the rest again."</p>
+      </hgroup>
+      <button on.click={next = await Server.drafting.start_next_round(id); router.push("/trials/{next}/edit")}>
+        <Icon name={icons.repeat}/>"Draft another round"
+      </button>
+    </header>
   </section>
 }
 

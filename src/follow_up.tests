@@ -1,0 +1,41 @@
+import test_tabs { css }
+import server/scenarios
+import ../share/rating { Rating, Score }
+import ../share/recipe { Recipe, toast }
+import ./account { joined }
+import ./drafting
+import ./main { play }
+import ./readiness
+import ./running { open_cookies }
+
+fn tastings_of(change_id: Int, cooks: Size, changed_score: Score) -> List<Tasting> {
+  List.filled(cooks, Tasting {
+    change_id,
+    usual: Rating { score: 5 },
+    changed: Rating { score: changed_score },
+  })
+}
+
+test "clear results are settled, and the others are tried again" {
+  next = next_round(toast(), tastings_of(1, 5, 3) + tastings_of(2, 5, 7) + tastings_of(3, 2, 9))
+  expect next.change_ids() == [3] and readiness.problems(next).is_empty()
+  expect Recipe(next, []) == Recipe(toast(), [2]) and Recipe(next, [3]) == Recipe(toast(), [2, 3])
+}
+
+test "only its writer can draft another round, and only after closing" with scenarios, test_tabs {
+  play(() => {
+    (ann, bo) = (joined("ann"), joined("bo"))
+    id = open_cookies(ann)
+    expect ann.send(Server.drafting.start_next_round(id)) fails e
+      and e.message == "The results are sealed until closing."
+    ann.send(Server.running.close(id))
+    expect bo.send(Server.drafting.start_next_round(id)) fails e and e.kind is :forbidden
+    expect not bo.open_tab("/trials/{id}").is_visible("Draft another round")
+
+    tab = ann.open_tab("/trials/{id}")
+    tab.click("Draft another round")
+    expect tab.value("Change 3") == "Add walnuts"
+    tab.click("My kitchen")
+    expect tab.texts(css("#writing .status")) == ["Draft", "Results are in"]
+  })
+}
