@@ -147,8 +147,8 @@ pub fn unsealed(db: State, user: User, id: Str) -> (Plan, List<Tasting>) {
     fail calls.forbidden("The results are sealed until closing.")
   }
 
-  keys = db.entries.all_with_key(it => it.trial, id).keys()
-  (trial.plan, keys.filter_map(((_, cook_id)) => tasting(db, id, private_rows.read_as(cook_id))))
+  tastings = db.cook_ids(id).filter_map(cook_id => tasting(db, id, private_rows.read_as(cook_id)))
+  (trial.plan, tastings)
 }
 
 fn tasting(db: State, id: Str, cook: Reader) -> Tasting? {

@@ -21,7 +21,7 @@ pub fn Progress.new(db: State, user: User, id: Str) -> Progress {
     ChangeProgress { id: change.id, name: change.name, dealt: testers.size, completed }
   })
 
-  cooks = db.entries.all_with_key(it => it.trial, id).keys().map(((_, cook_id)) => {
+  cooks = db.cook_ids(id).map(cook_id => {
     CookProgress { name: account.name_of(db, cook_id), rated: db.rated_count(id, cook_id) }
   })
 

@@ -7,6 +7,7 @@ import ./drafting
 import ./listings
 import ./people
 import ./reset
+import ./results_mail
 import ./running
 import ./state { database }
 import ./tasting
@@ -35,6 +36,7 @@ pub fn add(edit router: backend.Router) {
   router.background(() => account_mail.send_codes(database))
   router.background(() => account_mail.send_links(database))
   router.background(() => running.close_at_deadlines())
+  router.background(() => results_mail.send_queued())
 }
 
 // Says who sent each request.

@@ -6,7 +6,9 @@ import server/saved_state
 import ../share/plan { Plan }
 import ./access
 import ./readiness
+import ./results_mail
 import ./state { database, State }
+import ./trial { Trial }
 
 pub data Schedule { deadline: Moment? }
 
@@ -53,9 +55,8 @@ export mutation return_to_draft(user: User, edit db: State, edit tx: Tx, id: Tex
 }
 
 export mutation close(user: User, edit db: State, edit tx: Tx, id: Text) {
-  var trial = access.own_running_trial(db, user, id, tx.now)
-  trial.stage = :closed(tx.now)
-  db.trials.put(id, trial)
+  trial = access.own_running_trial(db, user, id, tx.now)
+  save_closed(edit db, edit tx, id, trial, tx.now)
 }
 
 fn check_is_ahead(deadline: Moment?, now: Moment) {
@@ -70,9 +71,13 @@ pub fn close_at_deadlines() {
 }
 
 fn close_if_overdue(edit db: State, edit tx: saved_state.Tx, id: Str) {
-  var trial = db.trials.get(id) else return
+  trial = db.trials.get(id) else return
   :open(_, some(deadline)) = trial.stage else return
-  if tx.now < deadline { return }
-  trial.stage = :closed(deadline)
+  if deadline <= tx.now { save_closed(edit db, edit tx, id, trial, deadline) }
+}
+
+fn save_closed(edit db: State, edit tx: saved_state.Tx, id: Str, take trial: Trial, at: Moment) {
+  results_mail.queue_for_cooks(db, edit tx, id, trial.plan.title)
+  trial.stage = :closed(at)
   db.trials.put(id, trial)
 }

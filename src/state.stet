@@ -75,6 +75,10 @@ pub State is store.Tables
 
 pub fn State.cook_count(self, trial_id: Str) -> Int { @entries.count_by(it => it.trial, trial_id) }
 
+pub fn State.cook_ids(self, trial_id: Str) -> List<Text> {
+  @entries.all_with_key(it => it.trial, trial_id).keys().map(((_, cook_id)) => cook_id)
+}
+
 pub fn State.cooks_testing(self, trial_id: Str, change_id: Int) -> Int {
   @entries.count_by(it => it.tested, (trial_id, change_id))
 }

@@ -45,9 +45,16 @@ view NextRound(id: Text) {
     <header>
       <hgroup>
         <h2>"Still wondering?"</h2>
-        <p>"Another round keeps what clearly helped, drops what clearly hurt, and tries the rest again."</p>
+        <p>
+          "Another round keeps what clearly helped, drops what clearly hurt, and tries the rest again."
+        </p>
       </hgroup>
-      <button on.click={next = await Server.drafting.start_next_round(id); router.push("/trials/{next}/edit")}>
+      <button
+        on.click={
+          next = await Server.drafting.start_next_round(id)
+          router.push("/trials/{next}/edit")
+        }
+      >
         <Icon name={icons.repeat}/>"Draft another round"
       </button>
     </header>
