@@ -1,24 +1,32 @@
+import calls { Edit, Seen }
 import server/access_test { Customer }
-import server/scenarios { anonymous }
+import server/scenarios { TestClient, anonymous }
 import server/two_worlds
 import ./account { joined, signed_in }
+import ./cookies { brown_butter, chill, walnuts }
+import ./drafting
 import ./main { play }
 import ./people { invited }
+import ./running { Schedule, open_cookies }
+import ./tasting { bake, batches_of, first_rating }
+import ./volunteering { join_cookies }
 
 // This fails if a user can see or change what's another's, or use what's only for staff. It finds
-// each export by itself, so keep it when you replace the example. If the app is meant to share
-// something, list that here.
+// each export by itself. What the app is meant to share is listed here.
 test "each route keeps users apart" with scenarios {
   set_time_limit(5m)
   access_test.run(play, set_up_users, [
     :shared("/_calls/account/join"),
     :shared("/_calls/reset/*"),
+
+    // Anyone may find a trial that has opened, and volunteer. The tests below cover what it hides.
+    :shared("/_calls/listings/open_trials /_calls/listings/closed_trials /_calls/trial_page/get"),
+    :shared("/_calls/volunteering/volunteer"),
   ])
 }
 
-// The test above lets a `:shared` route send anything. This one plays a scene twice, changing only
-// a secret, and fails if any route then sends an outsider something different. Copy it for each
-// thing that your app hides, such as a private title or a bid.
+// The test above lets a `:shared` route send anything. Each of these plays a scene twice, changing
+// only a secret, and fails if any route then sends an outsider something different.
 test "only staff can tell what a member's email address is" with scenarios {
   set_time_limit(5m)
   two_worlds.run(play, worlds => {
@@ -30,6 +38,67 @@ test "only staff can tell what a member's email address is" with scenarios {
       () => admin.post_call(Server.people.invite("Ann", "amy@example.com", :member)),
     )
   })
+}
+
+test "until closing, nobody else can tell how a cook rated" with scenarios {
+  set_time_limit(10m)
+  two_worlds.run(
+    play,
+    worlds => {
+      (ann, bo, cy) = (joined("ann"), joined("bo"), joined("cy"))
+      id = open_cookies(ann)
+      bake(cy, id, chill, usual: 5, changed: 6)
+      bake(bo, id, chill, usual: 5)
+      code = (batches_of(bo, id).first_where(batch => batch.rating is none) else never).code
+      _ = worlds.secretly_either(
+        owner: bo,
+        outsiders: [ann, cy, signed_in("admin")],
+        () => bo.post_call(first_rating(id, code, 9, "Superb")),
+        () => bo.post_call(first_rating(id, code, 1, "Like cardboard")),
+      )
+    },
+    except: ["POST /_calls/running/close"],
+  )
+}
+
+test "a cook can't tell what another ruled out, or was dealt" with scenarios {
+  set_time_limit(10m)
+  two_worlds.run(play, worlds => {
+    (bo, cy, id) = (joined("bo"), joined("cy"), open_cookies(joined("ann")))
+    join_cookies(cy, id)
+    seen: Seen<List<Change>> = Seen.of(cookies.example().changes)
+    _ = worlds.secretly_either(
+      owner: bo,
+      outsiders: [cy],
+      () => bo.post_call(Server.volunteering.volunteer(id, seen, [chill, walnuts])),
+      () => bo.post_call(Server.volunteering.volunteer(id, seen, [brown_butter])),
+    )
+    _ = cy.send(first_rating(id, batches_of(cy, id)[0].code, 5))
+  })
+}
+
+test "until closing, a cook can't tell the wording of a change that they weren't dealt"
+    with scenarios {
+  set_time_limit(10m)
+  two_worlds.run(play, worlds => {
+    (ann, bo) = (joined("ann"), joined("bo"))
+    id = ann.send(Server.drafting.start_from_example())
+    _ = worlds.secretly_either(
+      owner: ann,
+      outsiders: [bo],
+      () => ann.post_call(Server.drafting.save(id, rewording_walnuts("Toast the walnuts."))),
+      () => ann.post_call(Server.drafting.save(id, rewording_walnuts("Grind them."))),
+    )
+    ann.send(Server.running.open(id, Seen.of(ann.send(Server.drafting.plan_to_edit(id))), none))
+    join_cookies(bo, id, [walnuts])
+    _ = bo.send(first_rating(id, batches_of(bo, id)[0].code, 5))
+  })
+}
+
+fn rewording_walnuts(wording: Str) -> Edit<Plan> {
+  var plan = cookies.example()
+  plan.steps[3].changed = wording
+  Edit.of(cookies.example(), plan)
 }
 
 // List what a lower role may use after `except`, so that a route that's added later is refused too.
@@ -45,11 +114,29 @@ fn set_up_users(name: Str) -> Customer {
   expect signed_out.post("/_calls/sign_out", "").status() == 204
   ((clerk, _), (leaver, leaver_id)) =
     (invited("clerk-{name}", :staff), invited("left-{name}", :staff))
+  cook = joined("cook-{name}")
+  set_up_trials(name, user, cook)
   Customer {
-    people: [user],
+    people: [user, cook],
     staff: [copy admin, copy clerk],  // They may see every user's data.
     staff_only: ["/_calls/people/*"],
     refused: [(signed_out, "/_calls/account/my_name"), (clerk, only_for_admins)],
     leavers: [(leaver, admin.new_call(Server.people.set_disabled(leaver_id, true)))],
   }
+}
+
+// Gives the writer a draft, an open trial with no cooks, one that's half rated and a closed one.
+fn set_up_trials(name: Str, writer: TestClient, cook: TestClient) {
+  plan = Plan { ..cookies.example(), title: "Cookies by {name}" }
+  ids = List.filled_by(4, _ => writer.send(Server.drafting.start_from_example()))
+  for id in ids {
+    _ = writer.send(Server.drafting.save(id, Edit.of(cookies.example(), plan)))
+  }
+
+  for id in ids[1..] {
+    writer.send(Server.running.open(id, Seen.of(plan), Clock.now() + 240h))
+  }
+
+  bake(cook, ids[2], chill, changed: 7, note_on_changed: "Tasted by {name}")
+  writer.send(Server.running.close(ids[3]))
 }
