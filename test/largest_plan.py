@@ -1,0 +1,71 @@
+#!/usr/bin/env python3
+"""Takes the largest plan that the editor allows through the built server, from draft to results."""
+import http.cookiejar
+import json
+import os
+import subprocess
+import sys
+import time
+import urllib.request
+import uuid
+
+URL = os.environ["URL"]
+browser = urllib.request.build_opener(
+    urllib.request.ProxyHandler({}),
+    urllib.request.HTTPCookieProcessor(http.cookiejar.CookieJar()),
+)
+
+
+def call(export, **arguments):
+    request = urllib.request.Request(
+        f"{URL}/_calls/{export}",
+        json.dumps(arguments, ensure_ascii=False).encode(),
+        {"Content-Type": "application/json", "Idempotency-Key": str(uuid.uuid4())},
+    )
+    with browser.open(request, timeout=30) as reply:
+        return json.loads(reply.read() or "null")
+
+
+def largest_lines(first_id):
+    # Each of these characters takes four bytes.
+    return [
+        {"id": first_id + i, "usual": "🧈" * 800, "change_id": i % 6, "changed": "🍪" * 800}
+        for i in range(40)
+    ]
+
+
+def run_trial():
+    plan = {
+        "title": "🍪" * 100,
+        "introduction": "🍪" * 1000,
+        "changes": [{"id": i, "name": "🍪" * 59 + str(i), "warning": "🥜" * 140} for i in range(6)],
+        "ingredients": largest_lines(0),
+        "steps": largest_lines(40),
+    }
+    call("account/sign_in", email="ann@example.com", password="a-long-password")
+    trial = call("drafting/start_from_example")
+    example = call("drafting/plan_to_edit", id=trial)
+    call("drafting/save", id=trial, plan={"was": example, "now": plan})
+    assert call("drafting/save", id=trial, plan={"was": plan, "now": plan}) == plan
+    call("running/open", id=trial, seen=plan)
+    call("running/close", id=trial)
+    page = json.dumps(call("trial_page/get", id=trial))
+    assert page.count('"untested"') == 6
+
+
+def wait_for_server():
+    for _ in range(300):
+        try:
+            return browser.open(f"{URL}/healthz", timeout=5).close()
+        except OSError:
+            time.sleep(0.1)
+    sys.exit("The server didn't start.")
+
+
+settings = {"ADMIN_EMAIL": "ann@example.com", "ADMIN_PASSWORD": "a-long-password"}
+with subprocess.Popen([os.environ["PROGRAM"]], env={**os.environ, **settings}) as server:
+    try:
+        wait_for_server()
+        run_trial()
+    finally:
+        server.terminate()
