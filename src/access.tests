@@ -133,10 +133,13 @@ fn set_up_trials(name: Str, writer: TestClient, cook: TestClient) {
     _ = writer.send(Server.drafting.save(id, Edit.of(cookies.example(), plan)))
   }
 
+  deadline = Clock.now() + 240h
   for id in ids[1..] {
-    writer.send(Server.running.open(id, Seen.of(plan), Clock.now() + 240h))
+    writer.send(Server.running.open(id, Seen.of(plan), deadline))
   }
 
+  no_deadline = Edit.of(Schedule { deadline }, Schedule { deadline: none })
+  _ = writer.send(Server.running.reschedule(ids[1], no_deadline))
   bake(cook, ids[2], chill, changed: 7, note_on_changed: "Tasted by {name}")
   writer.send(Server.running.close(ids[3]))
 }

@@ -71,7 +71,7 @@ test "at the deadline, a cook's screen turns into the results, though nothing wa
 }
 
 // Each cook scores what's in the recipe that they were sent, on top of their own generosity.
-test "the true effects are recovered, whichever other changes each pair shares" {
+test "the true effects are recovered, whichever other changes each pair shares" with test_tabs {
   play(() => {
     ann = joined("ann")
     id = open_cookies(ann)
@@ -91,6 +91,8 @@ test "the true effects are recovered, whichever other changes each pair shares" 
       (walnuts, Effect { testers: 5, average: -1.00, verdict: :hurt }),
     ]
     expect results.best.changes == ["Brown the butter"] and true_quality(results.best.recipe) == 3
+    expect ann.open_tab("/trials/{id}").texts(css("td .badge"))
+      == ["Clearly helped", "No difference", "Clearly hurt"]
   })
 }
 
@@ -144,7 +146,61 @@ test "a cook finds out which of their batches had the change" with test_tabs {
     tab = bo.open_tab("/trials/{id}")
     expect tab.is_visible("You were testing “Chill the dough”, and liked it better.")
     expect tab.texts(css("aside li strong")) == ["Without it: 2", "With it: 4"]
+    expect not tab.has_text(css("aside"), "also had")
     tab.click("Read batch {tab.texts(css("aside .tape"))[1]}")
     expect tab.has_text(css("dialog"), "in the fridge")
   })
+}
+
+test "each cook is told how their own pair came out" with test_tabs {
+  play(() => {
+    (ann, bo, cy, di) = (joined("ann"), joined("bo"), joined("cy"), joined("di"))
+    id = open_cookies(ann)
+    bake(bo, id, chill, usual: 9, changed: 1)
+    bake(cy, id, chill, usual: 5, changed: 5)
+    bake(di, id, chill, usual: 5)
+    ann.send(Server.running.close(id))
+    for (cook, outcome) in [
+      (bo, "liked it less"),
+      (cy, "liked both the same"),
+      (di, "wasn't counted"),
+    ] {
+      tab = cook.open_tab("/trials/{id}")
+      expect tab.has_text(css("aside"), outcome)
+
+      // The plot has grown to take Bo's -8.
+      expect tab.count(css(".pile")) == 17 and dots(tab, chill)[0] == 1
+    }
+  })
+}
+
+test "a change that was only in both batches is named to the cook, and is untested" with test_tabs {
+  play(() => {
+    ann = joined("ann")
+    id = open_cookies(ann)
+    cook = cook_with_walnuts_in_both(id)
+    for batch in batches_of(cook, id) {
+      is_chilled = batch.recipe.steps.any(step => step.contains("fridge"))
+      _ = cook.send(first_rating(id, batch.code, 9, if is_chilled { "Thick" } else { "Thin" }))
+    }
+
+    ann.send(Server.running.close(id))
+    tab = cook.open_tab("/trials/{id}")
+    expect tab.is_visible("Both batches also had “Add walnuts”.")
+    expect tab.texts(css("#change-{walnuts} .badge")) == ["Untested"]
+    expect tab.texts(css(".remarks p")) == ["With it: Thick", "Without it: Thin"]
+  })
+}
+
+// About one in four of these volunteers is dealt such a pair.
+fn cook_with_walnuts_in_both(id: Str) -> TestClient {
+  for number in 0..80 {
+    cook = joined("cook{number}")
+    join_cookies(cook, id, [brown_butter])
+    if batches_of(cook, id).all(batch => batch.recipe.steps.has("Fold in the walnuts.")) {
+      return cook
+    }
+  }
+
+  panic("nobody was dealt walnuts in both batches")
 }

@@ -155,3 +155,16 @@ test "a cook whose rating is overtaken by the closing is told so" with test_tabs
     expect becomes_true(10s, () => tab.has_text(css("#notices"), "This trial has closed."))
   })
 }
+
+test "a rating is saved once, even if the server crashes or its disk fails" {
+  set_time_limit(5m)
+  play(() => {
+    (bo, id) = (joined("bo"), open_cookies(joined("ann")))
+    join_cookies(bo, id)
+    rating = first_rating(id, batches_of(bo, id)[0].code, 7)
+    same_call = bo.with_header("idempotency-key", "first-rating")
+    _ = simulate(() => same_call.post_call(rating))
+    _ = same_call.send(rating)
+    expect scores_of(bo, id) == [7, none]
+  })
+}
