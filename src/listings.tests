@@ -1,6 +1,10 @@
+import calls { Edit, Seen }
 import test_tabs { css, open_tab }
+import time
 import server/scenarios { anonymous }
+import ../share/plan { Change, Line, Plan }
 import ./account { join_by_form, joined }
+import ./cookies
 import ./drafting
 import ./main { play }
 import ./running
@@ -44,5 +48,30 @@ test "the oldest of 25 open trials is on the second page" with test_tabs {
     expect tab.count(css("li.card")) == 24
     tab.click("Older trials")
     expect tab.attribute(css("li.card a"), "href") == "/trials/{oldest}"
+  })
+}
+
+test "one writer's extreme ids and deadline don't break the lists for others" with test_tabs {
+  play(() => {
+    mal = joined("mal")
+    id = mal.send(Server.drafting.start_from_example())
+    huge = Int.max_value()
+    plan = Plan {
+      title: "Odd",
+      changes: [Change { id: huge, name: "Rye" }],
+      ingredients: [Line { id: huge, usual: "bread", change_id: huge, changed: "rye" }],
+      steps: [Line { id: huge, usual: "Toast it." }],
+    }
+
+    _ = mal.send(Server.drafting.save(id, Edit.of(cookies.example(), plan)))
+    mal.send(Server.running.open(id, Seen.of(plan), time.parse("9999-12-31T23:59:59Z")))
+
+    tab = test_tabs.open_blank_tab()
+    tab.set_time_zone("Pacific/Auckland")
+    tab.visit("/open")
+    join_by_form(tab, "bo")
+    tab.click("Odd")
+    tab.click("Deal my two recipes")
+    expect tab.is_visible("Toast it.")
   })
 }
