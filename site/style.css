@@ -21,6 +21,8 @@ h3 { font-size: 1.15rem }
 
 .flow > section { border-top: 1px solid var(--border) }
 .list > li { align-items: center }
+.empty { border: 1px dashed var(--input); border-radius: var(--radius) }
+.toasts { --toasts-inset: 4rem 1rem auto auto }
 .brand { font-family: var(--font-heading); font-size: 1.15rem }
 .account-link { display: flex; text-decoration: none }
 .short-form { max-width: 28rem }
@@ -56,7 +58,7 @@ h3 { font-size: 1.15rem }
 }
 
 @media print {
-  .screen-only { display: none }
+  .screen-only, .shell > header { display: none }
 }
 
 /* Signing in */

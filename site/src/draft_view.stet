@@ -32,7 +32,7 @@ view OpenForm(id: Text, plan: Plan) {
   <hr/>
   <form on.submit={await Server.running.open(id, @decision.seen, form)}>
     <p>
-      "Read it through with each change switched on. Once someone volunteers, the wording is fixed."
+      "Read it through with each change switched on. Once someone volunteers, the wording is fixed. Anyone here can volunteer, and can read the whole recipe after closing."
     </p>
     <Field label="Deadline, if any" name="deadline" type="datetime-local"/>
     <button class="primary">"Open the trial"</button>

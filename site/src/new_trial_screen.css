@@ -1,1 +1,2 @@
+form { max-width: none }
 .tall { min-height: 16rem }
