@@ -1,8 +1,10 @@
 // Who may see and do what. Queries and mutations get their rows from these functions, and don't
 // test the user themselves.
+part notices
+
 import calls
 import server/backend { User }
-import server/private_rows { Private, Reader }
+import server/private_rows { Reader }
 import ../share/plan { Change, Plan }
 import ../share/rating { Rating }
 import ../share/recipe { Recipe }
@@ -11,42 +13,6 @@ import ./dealing { Code }
 import ./evidence { Tasting }
 import ./state { Entry, State }
 import ./trial { Stage, Trial }
-
-// What may be said of a trial to anyone who can see it. It has none of the recipe's wording.
-pub data Notice {
-  key id: Text,
-  title: Text,
-  introduction: Text,
-  writer: Text,
-  changes: List<Change>,
-  stage: Stage,
-  cooks: Int,
-  my_part: Part,
-}
-
-pub type Part = onlooker | writer | cook(rated: Int)
-
-fn Notice.new(db: State, user: User, id: Str, trial: Trial) -> Notice {
-  Notice {
-    id,
-    title: trial.plan.title,
-    introduction: trial.plan.introduction,
-    writer: account.name_of(db, trial.writer_id),
-    changes: trial.plan.changes,
-    stage: trial.stage,
-    cooks: db.cook_count(id),
-    my_part: part_in(db, user, id, trial),
-  }
-}
-
-fn part_in(db: State, user: User, id: Str, trial: Trial) -> Part {
-  if trial.writer_id == user.id { return :writer }
-  if own_entry(db, user, id)?.has_left == false {
-    :cook(db.rated_count(id, user.id))
-  } else {
-    :onlooker
-  }
-}
 
 fn visible_trial(db: State, user: User, id: Str) -> Trial {
   if db.trials.get(id) is some(trial)
@@ -57,9 +23,7 @@ fn visible_trial(db: State, user: User, id: Str) -> Trial {
   fail calls.not_found("There's no such trial. Its writer may have taken it down.")
 }
 
-pub fn notice(db: State, user: User, id: Str) -> Notice {
-  Notice(db, user, id, visible_trial(db, user, id))
-}
+// ## The writer
 
 // The whole trial, with both wordings of every line.
 pub fn own_trial(db: State, user: User, id: Str) -> Trial {
@@ -86,6 +50,8 @@ fn check_is_running(trial: Trial, now: Moment) {
   if trial.stage is :draft { fail calls.invalid("This trial hasn't opened yet.") }
   if not trial.is_running(now) { fail calls.invalid("This trial has closed.") }
 }
+
+// ## A cook
 
 pub fn reader_for(user: User) -> Reader {
   claim result.owner == user.id
@@ -137,6 +103,8 @@ pub fn entry_to_change(db: State, user: User, id: Str, now: Moment) -> Entry {
   fail calls.forbidden("You aren't cooking in this trial.")
 }
 
+// ## Everyone, after closing
+
 // A closed trial's wordings, and every cook's ratings without their name. This is the only way to
 // another cook's ratings.
 pub fn unsealed(db: State, user: User, id: Str) -> (Plan, List<Tasting>) {
@@ -165,33 +133,4 @@ fn rating_by(db: State, id: Str, cook: Reader, code: Code) -> Rating? {
   stored = try db.ratings.get((id, cook.owner, code))
   saved = try stored.read(cook)
   Rating { score: saved.score, note: saved.note }
-}
-
-// The trials that the user has a pair in, newest first.
-pub fn cooked_by(db: State, user: User) -> List<Notice> {
-  keys = db.entries.all_with_key(it => it.cook, user.id).reversed().keys()
-  keys.map(((id, _)) => notice(db, user, id))
-}
-
-// The user's own trials, newest first.
-pub fn written_by(db: State, user: User) -> List<Notice> {
-  own = db.trials.all_with_key(it => it.writer, user.id).reversed()
-  own.map(row => Notice(db, user, row.key(), row.value()))
-}
-
-// The newest come first. `next` is the following page's cursor, if there is one.
-pub data NoticePage { notices: List<Notice>, next: Text? }
-
-const page_size = 24
-
-pub fn open_trials(db: State, user: User, cursor: Str) -> NoticePage {
-  newest_first = db.trials.all_by(it => it.opened).reversed()
-  page = newest_first.page(cursor, page_size, (id, trial) => Notice(db, user, id, trial))
-  NoticePage { notices: page.items, next: page.next }
-}
-
-pub fn closed_trials(db: State, user: User, cursor: Str) -> NoticePage {
-  newest_first = db.trials.all_by(it => it.closed).reversed()
-  page = newest_first.page(cursor, page_size, (id, trial) => Notice(db, user, id, trial))
-  NoticePage { notices: page.items, next: page.next }
 }
