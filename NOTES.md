@@ -3,7 +3,7 @@
 ## Open questions
 - **How blind can a cook be?** Cooks have to read the changes' names to rule any out, and they follow both recipes, so a curious one can work out which batch is the changed one. The app never says which it is, and asks them to have someone else plate the batches.
 - **What about the changes that a pair doesn't test?** Each is in both recipes or in neither, by a coin toss, unless the cook ruled it out. So a change's average is taken over mixes like the most promising recipe, and not only over the usual one.
-- **Who is "everyone" after closing?** Everyone who is signed in. They see differences and tasting notes with no names. In a small trial the writer, who knows who took part, may still guess whose they are.
+- **Who is "everyone" after closing?** Everyone who is signed in. They see differences and tasting notes with no names. The writer sees who joins and how many pairs each change has, so she may still work out whose they are.
 - **May the writer see ratings before closing?** No. She could otherwise close the trial just when the numbers please her.
 
 ## Rules that always hold
@@ -33,3 +33,15 @@ Anyone who is signed in can write a trial, and can cook in someone else's. Staff
 - A change with no completed pair is reported as untested, and is never in the most promising recipe.
 
 ## Other rules
+- A trial has at most 6 changes, 40 ingredients and 40 steps. A change may reword, add or drop several lines, but no line belongs to two changes.
+- A draft opens only if its changes have different names, each always makes a difference, and every mix of them has an ingredient and a step.
+- An open trial can go back to being a draft until its first cook volunteers. Its deadline is optional, and can be moved or removed until it passes.
+- A volunteer tests whichever change has the fewest cooks, of those that they haven't ruled out. Ties, the codes, and which batch comes first are left to chance.
+- Someone who rules out every change isn't dealt anything.
+- A score is from 1 to 9. A cook can revise it, and its note, until closing.
+- A cook can hand their recipes back, which removes their ratings. If they volunteer again, what they ruled out stays ruled out, and they get the same pair unless they now rule out something in it.
+- The most promising recipe has every change whose average effect is above zero. A tie keeps the usual wording. It may be a mix that nobody baked.
+- A change "clearly" helped or hurt if the sum of its differences is over twice the root of the sum of their squares, which takes at least five testers. Otherwise it "may have".
+- The notes of an unfinished pair are never shown to anyone else.
+- At closing, each cook who hasn't left is mailed a link to the results.
+- Another round keeps what clearly helped, drops what clearly hurt, and tries the rest again. It starts with no ratings.
