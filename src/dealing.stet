@@ -45,16 +45,7 @@ pub data Load { change_id: Int, cooks: Int }
 // Returns none if every change is ruled out. The pair gets neither of its codes from `used_codes`.
 pub fn deal(loads: [Load], ruled_out: [Int], used_codes: [Code], edit rng: Rng) -> Pair? {
   claim (result is none) == every load in loads { ruled_out.has(load.change_id) }
-  claim if result is some(pair) { pair.ruled_out == ruled_out }
-
-  // Of the changes that the cook can make, they test one that has the fewest cooks.
-  claim if result is some(pair) {
-    any chosen in loads {
-      chosen.change_id == pair.tested and every other in loads {
-        ruled_out.has(other.change_id) or chosen.cooks <= other.cooks
-      }
-    }
-  }
+  claim if result is some(pair) { pair.ruled_out == ruled_out and tests_neediest(pair, loads) }
 
   allowed = loads.filter(load => not ruled_out.has(load.change_id))
   fewest = (try allowed.min_by(load => load.cooks)).cooks
@@ -69,6 +60,15 @@ pub fn deal(loads: [Load], ruled_out: [Int], used_codes: [Code], edit rng: Rng) 
   usual_code = draw_code(used_codes, edit rng)
   changed_code = draw_code(used_codes + [usual_code], edit rng)
   Pair { ruled_out, tested, shared, usual_code, changed_code }
+}
+
+// Of the changes that the cook can make, they test one that has the fewest cooks.
+pub spec fn tests_neediest(pair: Pair, loads: [Load]) -> Bool {
+  any chosen in loads {
+    chosen.change_id == pair.tested and every other in loads {
+      pair.ruled_out.has(other.change_id) or chosen.cooks <= other.cooks
+    }
+  }
 }
 
 fn draw_code(used_codes: [Code], edit rng: Rng) -> Code {

@@ -80,6 +80,14 @@ pub fn State.cook_ids(self, trial_id: Str) -> List<Text> {
 }
 
 pub fn State.cooks_testing(self, trial_id: Str, change_id: Int) -> Int {
+  spec counted = @entries.rows_with(it => it.tested, (trial_id, change_id))
+  claim result == min(counted.size(), 1 << 50)
+  claim every key: (Text, Text) {
+    if @is_its_cooks(key) {
+      counted.has(key) == (key.0 == trial_id and @held_pair(key.0, key.1)?.tested == change_id)
+    }
+  }
+
   @entries.count_by(it => it.tested, (trial_id, change_id))
 }
 
@@ -89,6 +97,23 @@ pub fn State.rated_count(self, trial_id: Str, cook_id: Str) -> Int {
 
 // This stays true even if they've all left.
 pub fn State.has_had_cooks(self, trial_id: Str) -> Bool { @entries.count_under(trial_id) > 0 }
+
+// What's saved for a cook, for claims to speak of. No code can call this.
+pub spec fn State.saved_entry(self, trial_id: Str, cook_id: Str) -> Entry? {
+  stored = try @entries.row((trial_id, cook_id))
+  stored.read(private_rows.read_as(cook_id))
+}
+
+// It's none if they never volunteered, or have left.
+pub spec fn State.held_pair(self, trial_id: Str, cook_id: Str) -> Pair? {
+  entry = try @saved_entry(trial_id, cook_id)
+  if entry.has_left { none } else { entry.pair }
+}
+
+// `rules.only_cooks_change_entries` makes this true of each entry that's saved.
+spec fn State.is_its_cooks(self, key: (Text, Text)) -> Bool {
+  if @entries.row(key) is some(stored) { stored.owner == key.1 }
+}
 
 pub const database = saved_state.Database<State>.new()
 

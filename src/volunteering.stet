@@ -5,7 +5,7 @@ import server/backend { After, Tx, User }
 import server/private_rows { Private }
 import ../share/plan { Change }
 import ./access
-import ./dealing { Load }
+import ./dealing { Load, Pair }
 import ./state { Entry, State }
 
 // `seen` is the changes that the cook chose among. The writer may have replaced them since, and a
@@ -16,6 +16,8 @@ export mutation volunteer(
   seen: Seen<List<Change>>,
   ruled_out: List<Int>,
 ) -> After<Offer, ()> {
+  claim succeeds and result.value.id == id and result.value.ruled_out == ruled_out
+
   After(Offer { id, seen, ruled_out, seed: Random.below(1 << 62) })
 }
 
@@ -23,6 +25,37 @@ data Offer { id: Text, seen: Seen<List<Change>>, ruled_out: List<Int>, seed: Int
 
 Offer is backend.Change {
   fn save(self, user: User, edit db: State, edit tx: Tx) {
+    spec was = (old db).saved_entry(@id, user.id)
+    claim if succeeds {
+      db.held_pair(@id, user.id) is some(pair) and rules_out_just(pair, was, @ruled_out)
+    }
+
+    // Nothing that the cook ticked is in either batch.
+    claim if succeeds and db.held_pair(@id, user.id) is some(pair) {
+      every tick in @ruled_out { tick != pair.tested and not pair.shared.has(tick) }
+    }
+
+    // A first pair tests a change with the fewest cooks, of those that weren't ticked.
+    claim if succeeds and was is none and db.held_pair(@id, user.id) is some(pair) {
+      db.trials.row(@id) is some(trial) and every other in trial.plan.changes {
+        @ruled_out.has(other.id)
+          or (old db).cooks_testing(@id, pair.tested) <= (old db).cooks_testing(@id, other.id)
+      }
+    }
+
+    // A fair offer isn't refused.
+    claim if (old db).trials.row(@id) is some(trial)
+        and trial.is_running(old tx.now)
+        and trial.writer_id != user.id
+        and (old db).held_pair(@id, user.id) is none
+        and @seen.value == trial.plan.changes
+        and every tick in @ruled_out {
+          any change in trial.plan.changes { change.id == tick }
+        }
+        and any change in trial.plan.changes { not is_ruled_out(change.id, was, @ruled_out) } {
+      succeeds
+    }
+
     changes = access.changes_to_cook(db, user, @id, tx.now)
     @seen.check_unchanged(
       changes,
@@ -38,6 +71,11 @@ Offer is backend.Change {
     var rng = random.new(@seed)
     loads =
       changes.map(change => Load { change_id: change.id, cooks: db.cooks_testing(@id, change.id) })
+    prove every load in loads { load.cooks == db.cooks_testing(@id, load.change_id) }
+    prove every change in changes {
+      any load in loads { load.change_id == change.id }
+    }
+
     save_entry(edit db, user, @id, next_entry(earlier, loads, @ruled_out, edit rng))
   }
 }
@@ -52,10 +90,17 @@ export mutation leave(user: User, edit db: State, edit tx: Tx, id: Text, seen_ra
 // A cook who comes back gets the same pair, unless they've now ruled out something in it. Otherwise
 // they could leave and rejoin until they were dealt the change that they wanted to vote for.
 fn next_entry(earlier: Entry?, loads: [Load], asked: [Int], edit rng: Rng) -> Entry {
+  proved require every id in asked {
+    any load in loads { load.change_id == id }
+  }
+
   claim if succeeds {
-    every load in loads {
-      if asked.has(load.change_id) { result.pair.ruled_out.has(load.change_id) }
-    }
+    not result.has_left and rules_out_just(result.pair, earlier, asked)
+  }
+
+  claim if succeeds and earlier is none { dealing.tests_neediest(result.pair, loads) }
+  claim if fails {
+    every load in loads { is_ruled_out(load.change_id, earlier, asked) }
   }
 
   already = earlier?.pair.ruled_out else []
@@ -75,4 +120,13 @@ fn next_entry(earlier: Entry?, loads: [Load], asked: [Int], edit rng: Rng) -> En
 fn save_entry(edit db: State, user: User, id: Str, take entry: Entry) {
   _ = db.ratings.remove_range(:under((id, user.id)))
   db.entries.put((id, user.id), Private(user.id, entry))
+}
+
+// The pair rules out all that its cook has ticked, now or before, and nothing else.
+spec fn rules_out_just(pair: Pair, earlier: Entry?, ticks: [Int]) -> Bool {
+  every id: Int { pair.ruled_out.has(id) == is_ruled_out(id, earlier, ticks) }
+}
+
+spec fn is_ruled_out(id: Int, earlier: Entry?, ticks: [Int]) -> Bool {
+  ticks.has(id) or (earlier is some(entry) and entry.pair.ruled_out.has(id))
 }
