@@ -46,6 +46,9 @@ pub data Load { change_id: Int, cooks: Int }
 pub fn deal(loads: [Load], ruled_out: [Int], used_codes: [Code], edit rng: Rng) -> Pair? {
   claim (result is none) == every load in loads { ruled_out.has(load.change_id) }
   claim if result is some(pair) { pair.ruled_out == ruled_out and tests_neediest(pair, loads) }
+  claim if result is some(pair) {
+    not used_codes.has(pair.usual_code) and not used_codes.has(pair.changed_code)
+  }
 
   allowed = loads.filter(load => not ruled_out.has(load.change_id))
   fewest = (try allowed.min_by(load => load.cooks)).cooks

@@ -48,6 +48,16 @@ pub fn keeps_ruling_out(was: Entry?, updated: Entry?) -> Bool {
   updated is some(entry) and earlier.pair.ruled_out.all(id => entry.pair.ruled_out.has(id))
 }
 
+pub fn keeps_pair(was: Entry?, updated: Entry?) -> Bool {
+  earlier = was?.pair else return true
+  pair = updated?.pair else return false
+  pair.ruled_out.any(id => id == earlier.tested or earlier.shared.has(id))
+    or (pair.tested == earlier.tested
+      and pair.shared == earlier.shared
+      and pair.usual_code == earlier.usual_code
+      and pair.changed_code == earlier.changed_code)
+}
+
 pub fn only_cooks_change_ratings(before: State, after: State, user_id: Str, now: Moment) -> Bool {
   after.ratings.all_changes(before.ratings, (key, _, updated) => {
     (trial_id, cook_id, _) = key

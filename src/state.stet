@@ -172,6 +172,15 @@ pub State is saved_state.Stored {
     kept_ruled_out = tx.keeps_rule("a change that's ruled out stays ruled out", stays_ruled_out)
     proved require kept_ruled_out
 
+    stays_dealt = after.entries.all_changes(before.entries, (key, was, updated) => {
+      reader = private_rows.read_as(key.1)
+      rules.keeps_pair(was?.read(reader), updated?.read(reader))
+    })
+
+    kept_pairs =
+      tx.keeps_rule("a cook keeps their pair until they rule out part of it", stays_dealt)
+    proved require kept_pairs
+
     kept_ratings = tx.keeps_rule(
       "only its cook can change a rating, while the trial is open",
       rules.only_cooks_change_ratings(before, after, tx.user_id, tx.now),

@@ -24,7 +24,14 @@ fn rate(edit db: State, id: Str, cook_id: Str, code: Code) {
 }
 
 fn enter(edit db: State, id: Str, cook_id: Str, ruled_out: [Int]) {
-  pair = Pair { ruled_out, tested: 1, shared: [], usual_code: 111, changed_code: 222 }
+  hold(edit db, id, cook_id, pair_without(ruled_out))
+}
+
+fn pair_without(ruled_out: [Int]) -> Pair {
+  Pair { ruled_out, tested: 1, shared: [], usual_code: 111, changed_code: 222 }
+}
+
+fn hold(edit db: State, id: Str, cook_id: Str, pair: Pair) {
   db.entries.put((id, cook_id), Private(cook_id, Entry { pair, used_codes: pair.codes() }))
 }
 
@@ -85,6 +92,22 @@ test "only its cook can change a pair, while someone else's trial is open" {
 test "a change that's ruled out stays ruled out" {
   expect is_allowed("bo", db => enter(edit db, "open", "bo", [2, 3]))
   expect not is_allowed("bo", db => enter(edit db, "open", "bo", [3]))
+}
+
+test "a cook keeps their pair until they rule out part of it" {
+  held = pair_without([2])
+  other = each(
+    Pair { ..held, tested: 3 },
+    Pair { ..held, shared: [3] },
+    Pair { ..held, usual_code: 333 },
+    Pair { ..held, changed_code: 333, ruled_out: [2, 3] },
+  )
+  expect not is_allowed("bo", db => hold(edit db, "open", "bo", other))
+  expect is_allowed("bo", db => hold(edit db, "open", "bo", Pair {
+    ..held,
+    ruled_out: [2, 1],
+    tested: 3,
+  }))
 }
 
 test "only its cook can change a rating, while the trial is open" {

@@ -35,10 +35,16 @@ Offer is backend.Change {
       every tick in @ruled_out { tick != pair.tested and not pair.shared.has(tick) }
     }
 
-    // A first pair tests a change with the fewest cooks, of those that weren't ticked.
-    claim if succeeds and was is none and db.held_pair(@id, user.id) is some(pair) {
+    claim if succeeds and kept_pair(was, @ruled_out) is some(kept) {
+      db.held_pair(@id, user.id) is some(pair) and has_same_batches(pair, kept)
+    }
+
+    // Any other pair tests a change with the fewest cooks, of those that aren't ruled out.
+    claim if succeeds
+        and kept_pair(was, @ruled_out) is none
+        and db.held_pair(@id, user.id) is some(pair) {
       db.trials.row(@id) is some(trial) and every other in trial.plan.changes {
-        @ruled_out.has(other.id)
+        pair.ruled_out.has(other.id)
           or (old db).cooks_testing(@id, pair.tested) <= (old db).cooks_testing(@id, other.id)
       }
     }
@@ -82,6 +88,11 @@ Offer is backend.Change {
 
 // `seen_rated` is how many ratings the cook agreed to lose.
 export mutation leave(user: User, edit db: State, edit tx: Tx, id: Text, seen_rated: Seen<Int>) {
+  claim if succeeds {
+    db.held_pair(id, user.id) is none
+      and db.saved_entry(id, user.id)?.pair == (old db).held_pair(id, user.id)
+  }
+
   entry = access.entry_to_change(db, user, id, tx.now)
   seen_rated.check_unchanged(db.rated_count(id, user.id))
   save_entry(edit db, user, id, Entry { ..entry, has_left: true })
@@ -98,7 +109,13 @@ fn next_entry(earlier: Entry?, loads: [Load], asked: [Int], edit rng: Rng) -> En
     not result.has_left and rules_out_just(result.pair, earlier, asked)
   }
 
-  claim if succeeds and earlier is none { dealing.tests_neediest(result.pair, loads) }
+  claim if succeeds {
+    match kept_pair(earlier, asked) {
+      some(kept) => has_same_batches(result.pair, kept)
+      none => dealing.tests_neediest(result.pair, loads)
+    }
+  }
+
   claim if fails {
     every load in loads { is_ruled_out(load.change_id, earlier, asked) }
   }
@@ -129,4 +146,17 @@ spec fn rules_out_just(pair: Pair, earlier: Entry?, ticks: [Int]) -> Bool {
 
 spec fn is_ruled_out(id: Int, earlier: Entry?, ticks: [Int]) -> Bool {
   ticks.has(id) or (earlier is some(entry) and entry.pair.ruled_out.has(id))
+}
+
+// The pair that a cook handed back, unless they've now ticked something that's in it.
+spec fn kept_pair(earlier: Entry?, ticks: [Int]) -> Pair? {
+  pair = (try earlier).pair
+  if any tick in ticks { tick == pair.tested or pair.shared.has(tick) } { none } else { pair }
+}
+
+spec fn has_same_batches(pair: Pair, other: Pair) -> Bool {
+  pair.tested == other.tested
+    and pair.shared == other.shared
+    and pair.usual_code == other.usual_code
+    and pair.changed_code == other.changed_code
 }
