@@ -17,7 +17,7 @@ pub fn Recipe.lines_missing_from(self, other: Recipe) -> List<Text> {
 }
 
 fn write_out(lines: [Line], mix: [Int]) -> List<Text> {
-  lines.map(line => Text(unicode.trim(wording(line, mix)))).filter(text => not text.is_empty())
+  lines.map(line => Text(unicode.trim(wording(line, mix)))).filter(text => not text.is_blank())
 }
 
 pub fn wording(line: Line, mix: [Int]) -> Text {

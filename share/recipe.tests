@@ -35,3 +35,9 @@ test "a change rewords, adds or removes its own lines, and no others" {
 test "a changed wording is ignored once its line has no change" {
   expect wording(Line { id: 1, usual: "salt", changed: "sugar" }, [1, 2, 3]) == "salt"
 }
+
+test "a wording that has only invisible spaces leaves its line out" {
+  var plan = toast()
+  plan.ingredients[2].changed = "\u{200B} \u{2060}"
+  expect Recipe(plan, [3]).ingredients == ["white bread"]
+}

@@ -24,6 +24,13 @@ test "a change that only adds a space makes no difference" {
   expect problems(plan) == [rye_does_nothing]
 }
 
+test "a change that only adds an invisible line makes no difference" {
+  var plan = toast()
+  plan.ingredients[0].change_id = none
+  plan.steps.push(Line { id: 6, usual: "", change_id: 1, changed: "\u{200B}" })
+  expect problems(plan) == [rye_does_nothing]
+}
+
 test "a change that moves a line past another makes no difference when that one is left out" {
   var plan = toast()
   plan.ingredients = [
