@@ -6,6 +6,8 @@ import ./plan { Line, Plan }
 pub data Recipe { ingredients: List<Text>, steps: List<Text> }
 
 pub fn Recipe.new(plan: Plan, mix: [Int]) -> Recipe {
+  claim result.follows(plan, mix)
+
   Recipe { ingredients: write_out(plan.ingredients, mix), steps: write_out(plan.steps, mix) }
 }
 
@@ -17,9 +19,29 @@ pub fn Recipe.lines_missing_from(self, other: Recipe) -> List<Text> {
 }
 
 fn write_out(lines: [Line], mix: [Int]) -> List<Text> {
-  lines.map(line => Text(unicode.trim(wording(line, mix)))).filter(text => not text.is_blank())
+  claim result == as_read(lines, mix)
+
+  lines.filter_map(line => {
+    text = wording(line, mix)
+    if text.is_blank() { none } else { some(Text(unicode.trim(text))) }
+  })
 }
 
 pub fn wording(line: Line, mix: [Int]) -> Text {
   if line.change_id is some(id) and mix.has(id) { line.changed } else { line.usual }
+}
+
+// The recipe is the whole plan, in order, with just these changes made.
+pub spec fn Recipe.follows(self, plan: Plan, mix: [Int]) -> Bool {
+  @ingredients == as_read(plan.ingredients, mix) and @steps == as_read(plan.steps, mix)
+}
+
+pub spec fn as_read(lines: [Line], mix: [Int]) -> List<Text> {
+  lines.filter_map(line => reading(line, mix))
+}
+
+// It's none if the line is left out.
+pub spec fn reading(line: Line, mix: [Int]) -> Text? {
+  text = if any id in mix { line.change_id == id } { line.changed } else { line.usual }
+  if text.is_blank() { none } else { Text(unicode.trim(text)) }
 }

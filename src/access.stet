@@ -73,6 +73,8 @@ pub data Batch { key code: Code, recipe: Recipe, rating: Rating? }
 
 // The user's batches, in the order to bake them. There are none unless they're cooking.
 pub fn own_batches(db: State, user: User, id: Str) -> List<Batch> {
+  claim if succeeds { are_batches_of(result, db, id, user.id) }
+
   plan = visible_trial(db, user, id).plan
   entry = own_entry(db, user, id) else return []
   if entry.has_left { return [] }
@@ -81,6 +83,19 @@ pub fn own_batches(db: State, user: User, id: Str) -> List<Batch> {
     recipe: Recipe(plan, entry.pair.mix(code)),
     rating: own_rating(db, user, id, code),
   })
+}
+
+// They're the two whole recipes of the cook's saved pair, each with the cook's rating of it. Their
+// order depends only on their codes.
+pub spec fn are_batches_of(batches: [Batch], db: State, id: Str, cook_id: Str) -> Bool {
+  pair = db.held_pair(id, cook_id) else return batches.is_empty()
+  plan = db.trials.row(id)?.plan else return false
+  batches.size == 2 and batches[0].code < batches[1].code and every batch in batches {
+    batch.rating == db.saved_rating(id, cook_id, batch.code)
+      and ((batch.code == pair.usual_code and batch.recipe.follows(plan, pair.shared))
+        or (batch.code == pair.changed_code
+          and batch.recipe.follows(plan, pair.shared + [pair.tested])))
+  }
 }
 
 fn trial_to_cook(db: State, user: User, id: Str, now: Moment) -> Trial {

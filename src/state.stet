@@ -4,7 +4,7 @@ import server/members
 import server/private_rows { Private }
 import server/saved_state
 import server/store
-import ../share/rating { Note, Score }
+import ../share/rating { Note, Rating, Score }
 import ./dealing { Code, Pair }
 import ./roles { Role }
 import ./rules
@@ -108,6 +108,12 @@ pub spec fn State.saved_entry(self, trial_id: Str, cook_id: Str) -> Entry? {
 pub spec fn State.held_pair(self, trial_id: Str, cook_id: Str) -> Pair? {
   entry = try @saved_entry(trial_id, cook_id)
   if entry.has_left { none } else { entry.pair }
+}
+
+pub spec fn State.saved_rating(self, trial_id: Str, cook_id: Str, code: Int) -> Rating? {
+  stored = try @ratings.row((trial_id, cook_id, code))
+  saved = try stored.read(private_rows.read_as(cook_id))
+  Rating { score: saved.score, note: saved.note }
 }
 
 // `rules.only_cooks_change_entries` makes this true of each entry that's saved.

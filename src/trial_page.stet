@@ -17,6 +17,18 @@ pub type Content =
   | closed(results: Results)
 
 export query get(user: User, db: State, id: Text) -> TrialPage {
+  claim if succeeds and result.content is :cooking(batches) {
+    access.are_batches_of(batches, db, id, user.id)
+  }
+
+  // Until closing, a cook is sent their batches.
+  claim if db.trials.row(id) is some(trial)
+      and trial.stage is :open(_, _)
+      and trial.writer_id != user.id
+      and db.held_pair(id, user.id) is not none {
+    succeeds and result.content is :cooking(_)
+  }
+
   notice = access.notice(db, user, id)
   content: Content = match (notice.stage, notice.my_part) {
     (:draft, _) => {

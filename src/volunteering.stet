@@ -1,4 +1,6 @@
 // How a cook joins a trial, and leaves it.
+part ticks_to_recipes
+
 import calls { Seen }
 import random { Rng }
 import server/backend { After, Tx, User }
@@ -7,6 +9,7 @@ import ../share/plan { Change }
 import ./access
 import ./dealing { Load, Pair }
 import ./state { Entry, State }
+import ./trial_page
 
 // `seen` is the changes that the cook chose among. The writer may have replaced them since, and a
 // cook mustn't be dealt one that they had no chance to rule out.
