@@ -45,3 +45,9 @@ pub spec fn reading(line: Line, mix: [Int]) -> Text? {
   text = if any id in mix { line.change_id == id } { line.changed } else { line.usual }
   if text.is_blank() { none } else { Text(unicode.trim(text)) }
 }
+
+pub proof fn order_of_mix_is_ignored(plan: Plan, mix: [Int], other: [Int]) {
+  require every id in mix { other.has(id) } and every id in other { mix.has(id) }
+  claim as_read(plan.ingredients, mix) == as_read(plan.ingredients, other)
+  claim as_read(plan.steps, mix) == as_read(plan.steps, other)
+}

@@ -1,14 +1,16 @@
 // A draft can be saved half finished. This says what has to be mended before cooks can be dealt it.
 import unicode
 import ../share/plan { Change, Plan }
-import ../share/recipe { Recipe }
+import ../share/recipe { Recipe, as_read }
 
 // Each problem is a sentence for the writer. With none, the trial can open.
 pub fn problems(plan: Plan) -> List<Text> {
+  claim if result.is_empty() { is_fit_to_deal(plan) }
+
   var found = List<Text>()
   if plan.changes.is_empty() { found.push("Add at least one change to try.") }
   if has_twins(plan.changes) { found.push("Give each change a name of its own.") }
-  if not all_mixes(plan.change_ids()).all(mix => Recipe(plan, mix).is_complete()) {
+  if not is_always_complete(plan) {
     found.push("Every version of the recipe needs at least one ingredient and one step.")
   }
 
@@ -29,14 +31,89 @@ fn has_twins(changes: [Change]) -> Bool {
   names.size < changes.size or ids.size < changes.size
 }
 
+fn is_always_complete(plan: Plan) -> Bool {
+  claim if result { never_empty(plan) }
+
+  ids = plan.change_ids()
+  mixes = all_mixes(ids)
+  if not mixes.all(mix => Recipe(plan, mix).is_complete()) { return false }
+  prove every mix in mixes { has_lines(plan, mix) }
+  prove every mix: List<Int> {
+    if is_mix_of(plan, mix) { has_lines(plan, mix) }
+  } by {
+    prove has_mix(mixes, ids, mix)
+    recipe.order_of_mix_is_ignored(plan, mix, ids.filter(id => mix.has(id)))
+  }
+
+  true
+}
+
 // It isn't enough that a wording differs, since one line may add what the next one removes.
 fn always_makes_a_difference(plan: Plan, change_id: Int) -> Bool {
+  claim if result { always_shows(plan, change_id) }
+
   others = plan.change_ids().filter(id => id != change_id)
-  all_mixes(others).all(mix => Recipe(plan, mix) != Recipe(plan, mix + [change_id]))
+  mixes = all_mixes(others)
+  if not mixes.all(mix => Recipe(plan, mix) != Recipe(plan, mix + [change_id])) { return false }
+  prove every mix in mixes { shows(plan, mix, change_id) }
+  prove every mix: List<Int> {
+    if is_mix_of(plan, mix) and not mix.has(change_id) { shows(plan, mix, change_id) }
+  } by {
+    spec tried = others.filter(id => mix.has(id))
+    prove has_mix(mixes, others, mix)
+    recipe.order_of_mix_is_ignored(plan, mix, tried)
+    recipe.order_of_mix_is_ignored(plan, mix + [change_id], tried + [change_id])
+  }
+
+  true
 }
 
 fn all_mixes(change_ids: [Int]) -> List<List<Int>> {
+  claim every wanted: List<Int> { has_mix(result, change_ids, wanted) }
+
   var mixes: List<List<Int>> = [[]]
-  for id in change_ids { mixes.append(mixes.map(mix => mix + [id])) }
+  for done, id in change_ids {
+    invariant every wanted: List<Int> { has_mix(mixes, change_ids[..done], wanted) }
+
+    mixes.append(mixes.map(mix => mix + [id]))
+  }
+
   mixes
+}
+
+// Whichever pair is dealt, each recipe has an ingredient and a step, and the two read differently.
+spec fn is_fit_to_deal(plan: Plan) -> Bool {
+  never_empty(plan) and every change in plan.changes { always_shows(plan, change.id) }
+}
+
+spec fn never_empty(plan: Plan) -> Bool {
+  every mix: List<Int> {
+    if is_mix_of(plan, mix) { has_lines(plan, mix) }
+  }
+}
+
+spec fn has_lines(plan: Plan, mix: [Int]) -> Bool {
+  as_read(plan.ingredients, mix).size > 0 and as_read(plan.steps, mix).size > 0
+}
+
+spec fn always_shows(plan: Plan, tested: Int) -> Bool {
+  every shared: List<Int> {
+    if is_mix_of(plan, shared) and not shared.has(tested) { shows(plan, shared, tested) }
+  }
+}
+
+spec fn shows(plan: Plan, shared: [Int], tested: Int) -> Bool {
+  as_read(plan.ingredients, shared) != as_read(plan.ingredients, shared + [tested])
+    or as_read(plan.steps, shared) != as_read(plan.steps, shared + [tested])
+}
+
+spec fn is_mix_of(plan: Plan, mix: [Int]) -> Bool {
+  every id in mix {
+    any change in plan.changes { change.id == id }
+  }
+}
+
+// One of the mixes has just those of the ids that are wanted.
+spec fn has_mix(mixes: [List<Int>], ids: [Int], wanted: [Int]) -> Bool {
+  any mix in mixes { mix == ids.filter(id => wanted.has(id)) }
 }
