@@ -35,6 +35,8 @@ pub data Plan {
 
 pub fn Plan.change_ids(self) -> List<Int> { @changes.map(change => change.id) }
 
+pub fn Plan.has_change(self, id: Int) -> Bool { @changes.any(change => change.id == id) }
+
 // The ingredients and the steps that a change rewords.
 pub fn Plan.lines_of(self, change_id: Int) -> List<Line> {
   (@ingredients + @steps).filter(line => line.change_id == change_id)

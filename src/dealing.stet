@@ -46,6 +46,7 @@ pub data Load { change_id: Int, cooks: Int }
 pub fn deal(loads: [Load], ruled_out: [Int], used_codes: [Code], edit rng: Rng) -> Pair? {
   claim (result is none) == every load in loads { ruled_out.has(load.change_id) }
   claim if result is some(pair) { pair.ruled_out == ruled_out and tests_neediest(pair, loads) }
+  claim if result is some(pair) { shares_only(pair, loads) }
   claim if result is some(pair) {
     not used_codes.has(pair.usual_code) and not used_codes.has(pair.changed_code)
   }
@@ -71,6 +72,12 @@ pub spec fn tests_neediest(pair: Pair, loads: [Load]) -> Bool {
     chosen.change_id == pair.tested and every other in loads {
       pair.ruled_out.has(other.change_id) or chosen.cooks <= other.cooks
     }
+  }
+}
+
+pub spec fn shares_only(pair: Pair, loads: [Load]) -> Bool {
+  every id in pair.shared {
+    any load in loads { load.change_id == id }
   }
 }
 

@@ -108,9 +108,7 @@ spec fn shows(plan: Plan, shared: [Int], tested: Int) -> Bool {
 }
 
 spec fn is_mix_of(plan: Plan, mix: [Int]) -> Bool {
-  every id in mix {
-    any change in plan.changes { change.id == id }
-  }
+  every id in mix { plan.has_change(id) }
 }
 
 // One of the mixes has just those of the ids that are wanted.

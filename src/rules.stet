@@ -1,4 +1,5 @@
 // How the saved data may change. `State.rules` applies each of these to every change.
+import ./readiness
 import ./state { Entry, State }
 import ./trial { Trial }
 
@@ -32,6 +33,14 @@ pub fn dealt_plans_are_fixed(before: State, after: State) -> Bool {
   })
 }
 
+pub fn opened_plans_are_finished(before: State, after: State) -> Bool {
+  after.trials.all_changes(before.trials, (_, was, updated) => {
+    trial = updated else return true
+    had_opened = was is some(earlier) and earlier.stage is not :draft and earlier.plan == trial.plan
+    trial.stage is :draft or had_opened or readiness.problems(trial.plan).is_empty()
+  })
+}
+
 pub fn only_cooks_change_entries(before: State, after: State, user_id: Str, now: Moment) -> Bool {
   after.entries.all_changes(before.entries, (key, _, updated) => {
     (trial_id, cook_id) = key
@@ -56,6 +65,15 @@ pub fn keeps_pair(was: Entry?, updated: Entry?) -> Bool {
       and pair.shared == earlier.shared
       and pair.usual_code == earlier.usual_code
       and pair.changed_code == earlier.changed_code)
+}
+
+// A pair that the cook keeps passed this when it was dealt.
+pub fn is_dealt_from(trial: Trial?, was: Entry?, updated: Entry?) -> Bool {
+  (some(plan), some(pair)) = (trial?.plan, updated?.pair) else return false
+  is_kept = was is some(earlier)
+    and earlier.pair.tested == pair.tested
+    and earlier.pair.shared == pair.shared
+  is_kept or (plan.has_change(pair.tested) and pair.shared.all(id => plan.has_change(id)))
 }
 
 pub fn only_cooks_change_ratings(before: State, after: State, user_id: Str, now: Moment) -> Bool {

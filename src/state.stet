@@ -164,6 +164,10 @@ pub State is saved_state.Stored {
     )
     proved require kept_wording
 
+    kept_finished =
+      tx.keeps_rule("only a finished draft opens", rules.opened_plans_are_finished(before, after))
+    proved require kept_finished
+
     kept_entries = tx.keeps_rule(
       "only its cook can change a pair, while someone else's trial is open",
       rules.only_cooks_change_entries(before, after, tx.user_id, tx.now),
@@ -186,6 +190,14 @@ pub State is saved_state.Stored {
     kept_pairs =
       tx.keeps_rule("a cook keeps their pair until they rule out part of it", stays_dealt)
     proved require kept_pairs
+
+    fits_plan = after.entries.all_changes(before.entries, (key, was, updated) => {
+      reader = private_rows.read_as(key.1)
+      rules.is_dealt_from(after.trials.get(key.0), was?.read(reader), updated?.read(reader))
+    })
+
+    kept_changes = tx.keeps_rule("a pair has only its own trial's changes", fits_plan)
+    proved require kept_changes
 
     kept_ratings = tx.keeps_rule(
       "only its cook can change a rating, while the trial is open",

@@ -79,6 +79,15 @@ test "a recipe is fixed once someone has volunteered" {
   expect not is_allowed("ann", db => db.trials.remove("open"))
 }
 
+test "only a finished draft opens" {
+  var trial = trial_by("ann", each(:open(now, none), :closed(now)))
+  id = each("draft", "new")
+  expect is_allowed("ann", db => db.trials.put(id, trial))
+  trial.plan.ingredients[0].changed = "white bread"
+  expect not is_allowed("ann", db => db.trials.put(id, trial))
+  expect is_allowed("ann", db => db.trials.put(id, Trial { ..trial, stage: :draft }))
+}
+
 test "only its cook can change a pair, while someone else's trial is open" {
   expect is_allowed("cy", db => enter(edit db, "open", "cy", []))
   expect not is_allowed(each("ann", "cy"), db => enter(edit db, "open", "bo", [2, 3]))
@@ -108,6 +117,11 @@ test "a cook keeps their pair until they rule out part of it" {
     ruled_out: [2, 1],
     tested: 3,
   }))
+}
+
+test "a pair has only its own trial's changes" {
+  pair = each(Pair { ..pair_without([]), tested: 4 }, Pair { ..pair_without([]), shared: [2, 4] })
+  expect not is_allowed("cy", db => hold(edit db, "open", "cy", pair))
 }
 
 test "only its cook can change a rating, while the trial is open" {

@@ -42,25 +42,17 @@ Offer is backend.Change {
       db.held_pair(@id, user.id) is some(pair) and has_same_batches(pair, kept)
     }
 
-    // Any other pair tests a change with the fewest cooks, of those that aren't ruled out.
-    claim if succeeds
-        and kept_pair(was, @ruled_out) is none
-        and db.held_pair(@id, user.id) is some(pair) {
-      db.trials.row(@id) is some(trial) and every other in trial.plan.changes {
-        pair.ruled_out.has(other.id)
-          or (old db).cooks_testing(@id, pair.tested) <= (old db).cooks_testing(@id, other.id)
-      }
+    claim if succeeds and kept_pair(was, @ruled_out) is none {
+      db.held_pair(@id, user.id) is some(pair) and is_fair_deal(pair, old db, @id)
     }
 
-    // A fair offer isn't refused.
+    // A valid offer isn't refused.
     claim if (old db).trials.row(@id) is some(trial)
         and trial.is_running(old tx.now)
         and trial.writer_id != user.id
         and (old db).held_pair(@id, user.id) is none
         and @seen.value == trial.plan.changes
-        and every tick in @ruled_out {
-          any change in trial.plan.changes { change.id == tick }
-        }
+        and every tick in @ruled_out { trial.plan.has_change(tick) }
         and any change in trial.plan.changes { not is_ruled_out(change.id, was, @ruled_out) } {
       succeeds
     }
@@ -115,7 +107,7 @@ fn next_entry(earlier: Entry?, loads: [Load], asked: [Int], edit rng: Rng) -> En
   claim if succeeds {
     match kept_pair(earlier, asked) {
       some(kept) => has_same_batches(result.pair, kept)
-      none => dealing.tests_neediest(result.pair, loads)
+      none => dealing.tests_neediest(result.pair, loads) and dealing.shares_only(result.pair, loads)
     }
   }
 
@@ -162,4 +154,16 @@ spec fn has_same_batches(pair: Pair, other: Pair) -> Bool {
     and pair.shared == other.shared
     and pair.usual_code == other.usual_code
     and pair.changed_code == other.changed_code
+}
+
+// The pair has only the trial's changes. Of those that aren't ruled out, it tests one that has the
+// fewest cooks.
+spec fn is_fair_deal(pair: Pair, db: State, id: Str) -> Bool {
+  plan = db.trials.row(id)?.plan else return false
+  plan.has_change(pair.tested)
+    and every shared in pair.shared { plan.has_change(shared) }
+    and every other in plan.changes {
+      pair.ruled_out.has(other.id)
+        or db.cooks_testing(id, pair.tested) <= db.cooks_testing(id, other.id)
+    }
 }
