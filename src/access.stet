@@ -124,6 +124,9 @@ pub fn entry_to_change(db: State, user: User, id: Str, now: Moment) -> Entry {
 // another cook's ratings.
 pub fn unsealed(db: State, user: User, id: Str) -> (Plan, List<Tasting>) {
   claim if succeeds { db.trials.row(id)?.stage is some(:closed(_)) }
+  claim if db.trials.row(id) is some(saved) and saved.stage is :closed(_) {
+    succeeds and result.0 == saved.plan and result.1 == db.saved_tastings(id)
+  }
 
   trial = visible_trial(db, user, id)
   if trial.stage is not :closed(_) {
@@ -135,6 +138,10 @@ pub fn unsealed(db: State, user: User, id: Str) -> (Plan, List<Tasting>) {
 }
 
 fn tasting(db: State, id: Str, cook: Reader) -> Tasting? {
+  claim if db.saved_entry(id, cook.owner)?.has_left != true {
+    result == db.saved_tasting(id, cook.owner)
+  }
+
   stored = try db.entries.get((id, cook.owner))
   pair = (try stored.read(cook)).pair
   Tasting {

@@ -1,11 +1,14 @@
 // What the server saves, and the rules that it follows. Rows are held in memory, and each change is
 // synced to a log on disk before the reply is sent.
+part state_spec
+
 import server/members
 import server/private_rows { Private }
 import server/saved_state
 import server/store
 import ../share/rating { Note, Rating, Score }
 import ./dealing { Code, Pair }
+import ./evidence { Tasting }
 import ./roles { Role }
 import ./rules
 import ./trial { Trial }
@@ -76,7 +79,18 @@ pub State is store.Tables
 pub fn State.cook_count(self, trial_id: Str) -> Int { @entries.count_by(it => it.trial, trial_id) }
 
 pub fn State.cook_ids(self, trial_id: Str) -> List<Text> {
-  @entries.all_with_key(it => it.trial, trial_id).keys().map(((_, cook_id)) => cook_id)
+  claim result == @cook_keys(trial_id).map(key => key.1)
+
+  keys = @entries.all_with_key(it => it.trial, trial_id).keys()
+  prove every key in keys { key.0 == trial_id and @is_cooking(key) }
+  prove every key: (Text, Text) {
+    if key.0 == trial_id and @is_cooking(key) { keys.has(key) }
+  }
+
+  prove keys.all_distinct(key => key)
+  prove keys.strictly_sorted((a, b) => a < b)
+  proof same_members_sorted(keys, @cook_keys(trial_id), (a, b) => a < b)
+  keys.map(((_, cook_id)) => cook_id)
 }
 
 pub fn State.cooks_testing(self, trial_id: Str, change_id: Int) -> Int {
@@ -97,29 +111,6 @@ pub fn State.rated_count(self, trial_id: Str, cook_id: Str) -> Int {
 
 // This stays true even if they've all left.
 pub fn State.has_had_cooks(self, trial_id: Str) -> Bool { @entries.count_under(trial_id) > 0 }
-
-// What's saved for a cook, for claims to speak of. No code can call this.
-pub spec fn State.saved_entry(self, trial_id: Str, cook_id: Str) -> Entry? {
-  stored = try @entries.row((trial_id, cook_id))
-  stored.read(private_rows.read_as(cook_id))
-}
-
-// It's none if they never volunteered, or have left.
-pub spec fn State.held_pair(self, trial_id: Str, cook_id: Str) -> Pair? {
-  entry = try @saved_entry(trial_id, cook_id)
-  if entry.has_left { none } else { entry.pair }
-}
-
-pub spec fn State.saved_rating(self, trial_id: Str, cook_id: Str, code: Int) -> Rating? {
-  stored = try @ratings.row((trial_id, cook_id, code))
-  saved = try stored.read(private_rows.read_as(cook_id))
-  Rating { score: saved.score, note: saved.note }
-}
-
-// `rules.only_cooks_change_entries` makes this true of each entry that's saved.
-spec fn State.is_its_cooks(self, key: (Text, Text)) -> Bool {
-  if @entries.row(key) is some(stored) { stored.owner == key.1 }
-}
 
 pub const database = saved_state.Database<State>.new()
 
