@@ -18,6 +18,7 @@ pub fn Tasting.difference(self) -> Difference? { (try @changed).score - (try @us
 pub fn differences(tastings: [Tasting], change_id: Int) -> List<Difference> {
   claim result.size == tastings.count(tasting => is_evidence(tasting, change_id))
   claim result.sum() == tastings.sum(tasting => gain(tasting, change_id))
+  claim result == gains(tastings, change_id)
 
   var found = List<Difference>()
   for tasting in tastings {
@@ -30,16 +31,10 @@ pub fn differences(tastings: [Tasting], change_id: Int) -> List<Difference> {
 }
 
 pub fn effect(tastings: [Tasting], change_id: Int) -> Effect {
-  spec pairs = tastings.count(tasting => is_evidence(tasting, change_id))
-  spec gained = tastings.sum(tasting => gain(tasting, change_id))
-  claim result.testers == pairs
-  claim (result.verdict is :untested) == (pairs == 0) and (result.average is none) == (pairs == 0)
-  claim (result.verdict is :helped | :promising) == (pairs > 0 and gained > 0)
+  claim result.is_of(tastings, change_id)
 
-  // The average is within half a hundredth of the true one.
-  claim if result.average is some(average) {
-    -pairs <= 2 * (average.units * pairs - 100 * gained) <= pairs
-  }
+  // However much they agree, a few cooks can't settle a change.
+  claim if result.verdict is :helped | :hurt { result.testers >= 5 }
 
   found = differences(tastings, change_id)
   if found.is_empty() {
@@ -48,16 +43,13 @@ pub fn effect(tastings: [Tasting], change_id: Int) -> Effect {
 
   total = found.sum()
   squares = found.sum(difference => difference * difference)
+  proof few_are_never_clear(gains(tastings, change_id))
   Effect { testers: found.size, average: mean(total, found.size), verdict: judge(total, squares) }
 }
 
 // The changes whose testers preferred them, on average.
 pub fn most_promising(tastings: [Tasting], change_ids: [Int]) -> List<Int> {
-  claim every id in change_ids {
-    result.has(id)
-      == (tastings.count(tasting => is_evidence(tasting, id)) > 0
-        and tastings.sum(tasting => gain(tasting, id)) > 0)
-  }
+  claim result == change_ids.filter(id => came_out_ahead(tastings, id))
 
   // Nobody is told to make a change that no cook liked better.
   claim every id in result {
@@ -87,6 +79,36 @@ fn judge(total: Int, squares: Int) -> Verdict {
   if is_clear { :hurt } else { :doubtful }
 }
 
+pub spec fn Effect.is_of(self, tastings: [Tasting], change_id: Int) -> Bool {
+  pairs = tastings.count(tasting => is_evidence(tasting, change_id))
+  gained = tastings.sum(tasting => gain(tasting, change_id))
+  @testers == pairs and @verdict == verdict_on(tastings, change_id) and match @average {
+    none => pairs == 0
+    // It's within half a hundredth of the true one.
+    some(average) => pairs > 0 and -pairs <= 2 * (average.units * pairs - 100 * gained) <= pairs
+  }
+}
+
+pub spec fn verdict_on(tastings: [Tasting], change_id: Int) -> Verdict {
+  gained = tastings.sum(tasting => gain(tasting, change_id))
+  is_clear = gained * gained > 4 * gains(tastings, change_id).sum(points => points * points)
+  if tastings.count(tasting => is_evidence(tasting, change_id)) == 0 { return :untested }
+  if is_clear and gained > 0 { return :helped }
+  if is_clear and gained < 0 { return :hurt }
+  if gained > 0 { :promising } else if gained < 0 { :doubtful } else { :no_difference }
+}
+
+pub spec fn came_out_ahead(tastings: [Tasting], change_id: Int) -> Bool {
+  tastings.count(tasting => is_evidence(tasting, change_id)) > 0
+    and tastings.sum(tasting => gain(tasting, change_id)) > 0
+}
+
+pub spec fn gains(tastings: [Tasting], change_id: Int) -> List<Int> {
+  tastings
+    .filter(tasting => is_evidence(tasting, change_id))
+    .map(tasting => gain(tasting, change_id))
+}
+
 spec fn is_evidence(tasting: Tasting, change_id: Int) -> Bool {
   tasting.change_id == change_id and tasting.usual is not none and tasting.changed is not none
 }
@@ -99,4 +121,24 @@ spec fn gain(tasting: Tasting, change_id: Int) -> Int {
   } else {
     0
   }
+}
+
+proof fn few_are_never_clear(points: [Int]) {
+  claim if points.size <= 4 { points.sum() * points.sum() <= 4 * points.sum(it => it * it) }
+
+  if points.size <= 4 {
+    (a, b, c, d) =
+      (points.get(0) else 0, points.get(1) else 0, points.get(2) else 0, points.get(3) else 0)
+    prove points.sum() == a + b + c + d by { cases points.size }
+    prove points.sum(it => it * it) == a * a + b * b + c * c + d * d by { cases points.size }
+    square_of_sum(a, b)
+    square_of_sum(c, d)
+    square_of_sum(a + b, c + d)
+  }
+}
+
+proof fn square_of_sum(a: Int, b: Int) {
+  claim (a + b) * (a + b) <= 2 * (a * a + b * b)
+
+  prove (a - b) * (a - b) >= 0
 }

@@ -3,7 +3,7 @@ import server/backend { User }
 import ../share/plan { Change, Plan }
 import ../share/recipe { Recipe }
 import ./access { Batch }
-import ./evidence { Effect, Tasting }
+import ./evidence { Effect, Tasting, came_out_ahead }
 import ./state { State }
 
 pub data Results { findings: List<Finding>, best: BestRecipe, own_pair: OwnPair? }
@@ -29,18 +29,25 @@ pub data OwnPair { tested: Text, shared: List<Text>, usual: Batch, changed: Batc
 pub data BestRecipe { changes: List<Text>, recipe: Recipe, new_lines: List<Text> }
 
 pub fn Results.new(db: State, user: User, id: Str) -> Results {
+  claim if db.trials.row(id) is some(trial) and trial.stage is :closed(_) {
+    succeeds and result.are_of(trial.plan, db.saved_tastings(id))
+  }
+
+  claim if succeeds and result.own_pair is some(told) { told.is_of(db, id, user.id) }
+
   (plan, tastings) = access.unsealed(db, user, id)
   var findings = plan.changes.map(change => Finding(plan, change, tastings))
 
   // The best come first, and the untested last.
   findings.sort_by(it => (it.effect.average is none, -(it.effect.average?.units else 0)))
-  best = BestRecipe(plan, evidence.most_promising(tastings, plan.change_ids()))
-  Results { findings, best, own_pair: own_pair(db, user, id, plan) }
+  Results { findings, best: BestRecipe(plan, tastings), own_pair: own_pair(db, user, id, plan) }
 }
 
 // Tastings come in the order of their cooks' ids, which could tell whose they are. So the lists
 // here are sorted by what they say.
 fn Finding.new(plan: Plan, change: Change, tastings: [Tasting]) -> Finding {
+  claim result.is_of(change, tastings)
+
   remarks = tastings.filter(tasting => tasting.change_id == change.id).filter_map(remark)
   Finding {
     id: change.id,
@@ -61,6 +68,9 @@ fn remark(tasting: Tasting) -> Remark? {
 }
 
 fn own_pair(db: State, user: User, id: Str, plan: Plan) -> OwnPair? {
+  claim if db.trials.row(id)?.stage is some(:closed(_)) { succeeds }
+  claim if succeeds and result is some(told) { told.is_of(db, id, user.id) }
+
   pair = (try access.own_entry(db, user, id)).pair
   batches = access.own_batches(db, user, id)
   OwnPair {
@@ -71,7 +81,11 @@ fn own_pair(db: State, user: User, id: Str, plan: Plan) -> OwnPair? {
   }
 }
 
-fn BestRecipe.new(plan: Plan, mix: [Int]) -> BestRecipe {
+fn BestRecipe.new(plan: Plan, tastings: [Tasting]) -> BestRecipe {
+  claim result.is_of(plan, tastings)
+
+  mix = evidence.most_promising(tastings, plan.change_ids())
+  prove every change in plan.changes { mix.has(change.id) == came_out_ahead(tastings, change.id) }
   recipe = Recipe(plan, mix)
   BestRecipe {
     changes: names_in(plan, mix),
@@ -82,4 +96,53 @@ fn BestRecipe.new(plan: Plan, mix: [Int]) -> BestRecipe {
 
 fn names_in(plan: Plan, mix: [Int]) -> List<Text> {
   plan.changes.filter(change => mix.has(change.id)).map(change => Text(change.name))
+}
+
+// There's one finding for each change, and the recipe has just the changes that came out ahead.
+pub spec fn Results.are_of(self, plan: Plan, tastings: [Tasting]) -> Bool {
+  @findings.size == plan.changes.size
+    and every change in plan.changes {
+      any finding in @findings { finding.is_of(change, tastings) }
+    }
+    and every finding in @findings {
+      any change in plan.changes { finding.is_of(change, tastings) }
+    }
+    and @best.is_of(plan, tastings)
+}
+
+spec fn BestRecipe.is_of(self, plan: Plan, tastings: [Tasting]) -> Bool {
+  @recipe.follows(
+    plan,
+    plan.changes.map(change => change.id).filter(id => came_out_ahead(tastings, id)),
+  )
+    and @changes == plan.changes
+      .filter(change => came_out_ahead(tastings, change.id))
+      .map(change => Text(change.name))
+}
+
+spec fn Finding.is_of(self, change: Change, tastings: [Tasting]) -> Bool {
+  @id == change.id
+    and @name == change.name
+    and @effect.is_of(tastings, change.id)
+    and is_permutation(@differences, evidence.gains(tastings, change.id))
+    and every said in @remarks {
+      any tasting in tastings { tasting.change_id == change.id and said.is_of(tasting) }
+    }
+}
+
+spec fn Remark.is_of(self, tasting: Tasting) -> Bool {
+  tasting.usual is some(usual)
+    and tasting.changed is some(changed)
+    and @difference == changed.score - usual.score
+    and @on_usual == usual.note
+    and @on_changed == changed.note
+}
+
+// These are the cook's own two batches, the right way round.
+pub spec fn OwnPair.is_of(self, db: State, id: Str, cook_id: Str) -> Bool {
+  db.held_pair(id, cook_id) is some(pair)
+    and @usual.code == pair.usual_code
+    and @changed.code == pair.changed_code
+    and (access.are_batches_of([@usual, @changed], db, id, cook_id)
+      or access.are_batches_of([@changed, @usual], db, id, cook_id))
 }

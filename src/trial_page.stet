@@ -29,6 +29,19 @@ export query get(user: User, db: State, id: Text) -> TrialPage {
     succeeds and result.content is :cooking(_)
   }
 
+  // Everyone is sent the results of a closed trial, and of no other.
+  claim if db.trials.row(id) is some(trial) and trial.stage is :closed(_) {
+    succeeds
+      and result.content is :closed(shown)
+      and shown.are_of(trial.plan, db.saved_tastings(id))
+  } else {
+    if succeeds { result.content is not :closed(_) }
+  }
+
+  claim if succeeds and result.content is :closed(shown) and shown.own_pair is some(told) {
+    told.is_of(db, id, user.id)
+  }
+
   notice = access.notice(db, user, id)
   content: Content = match (notice.stage, notice.my_part) {
     (:draft, _) => {
