@@ -31,6 +31,17 @@ export mutation start_from_example(edit db: State, edit tx: Tx) -> Text {
 }
 
 export mutation start_next_round(user: User, edit db: State, edit tx: Tx, id: Text) -> Text {
+  claim if (old db).trials.row(id) is some(last)
+      and last.stage is :closed(_)
+      and last.writer_id == user.id {
+    succeeds
+      and db.trials.row(result) is some(next)
+      and next.stage is :draft
+      and follow_up.follows_up(next.plan, last.plan, (old db).saved_tastings(id))
+  } else {
+    fails
+  }
+
   plan = access.own_trial(db, user, id).plan
   (_, tastings) = access.unsealed(db, user, id)
   add_draft(edit db, edit tx, follow_up.next_round(plan, tastings))

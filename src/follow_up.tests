@@ -22,6 +22,12 @@ test "clear results are settled, and the others are tried again" {
   expect Recipe(next, []) == Recipe(toast(), [2]) and Recipe(next, [3]) == Recipe(toast(), [2, 3])
 }
 
+test "a settled change's lines are gone if it leaves them out" {
+  next = next_round(toast(), tastings_of(2, 5, 3) + tastings_of(3, 5, 7))
+  expect next.change_ids() == [1]
+  expect next.ingredients == [toast().ingredients[0]] and next.steps == [toast().steps[0]]
+}
+
 test "only its writer can draft another round, and only after closing" with scenarios, test_tabs {
   play(() => {
     (ann, bo) = (joined("ann"), joined("bo"))
