@@ -43,14 +43,12 @@ pub fn notice(db: State, user: User, id: Str) -> Notice {
 
 // The trials that the user has a pair in, newest first.
 pub fn cooked_by(db: State, user: User) -> List<Notice> {
-  keys = db.entries.all_with_key(it => it.cook, user.id).reversed().keys()
-  keys.map(((id, _)) => notice(db, user, id))
+  notices(db, user, db.trials_cooked_by(user.id))
 }
 
 // The user's own trials, newest first.
 pub fn written_by(db: State, user: User) -> List<Notice> {
-  own = db.trials.all_with_key(it => it.writer, user.id).reversed()
-  own.map(row => Notice(db, user, row.key(), row.value()))
+  notices(db, user, db.trials.all_with_key(it => it.writer, user.id).reversed().keys())
 }
 
 // The newest come first. `next` is the following page's cursor, if there is one.
@@ -60,12 +58,21 @@ const page_size = 24
 
 pub fn open_trials(db: State, user: User, cursor: Str) -> NoticePage {
   newest_first = db.trials.all_by(it => it.opened).reversed()
-  page = newest_first.page(cursor, page_size, (id, trial) => Notice(db, user, id, trial))
-  NoticePage { notices: page.items, next: page.next }
+  page = newest_first.page(cursor, page_size, (id, _) => id)
+  NoticePage { notices: notices(db, user, page.items), next: page.next }
 }
 
 pub fn closed_trials(db: State, user: User, cursor: Str) -> NoticePage {
   newest_first = db.trials.all_by(it => it.closed).reversed()
-  page = newest_first.page(cursor, page_size, (id, trial) => Notice(db, user, id, trial))
-  NoticePage { notices: page.items, next: page.next }
+  page = newest_first.page(cursor, page_size, (id, _) => id)
+  NoticePage { notices: notices(db, user, page.items), next: page.next }
+}
+
+// This is a step apart from finding the ids, since a proof in privacy.stet can't follow a walk that
+// reads the cooks' rows.
+fn notices(db: State, user: User, ids: [Text]) -> List<Notice> {
+  ids.map(
+    id => db.trials.read(id, trial => Notice(db, user, id, trial))
+      else panic("a listed trial exists")
+  )
 }

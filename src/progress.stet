@@ -16,7 +16,7 @@ pub data Progress {
 
 pub fn Progress.new(db: State, user: User, id: Str) -> Progress {
   changes = access.own_trial(db, user, id).plan.changes.map(change => {
-    testers = db.entries.all_with_key(it => it.tested, (id, change.id)).keys()
+    testers = db.testers(id, change.id)
     completed = testers.count(((_, cook_id)) => db.rated_count(id, cook_id) == 2)
     ChangeProgress { id: change.id, name: change.name, dealt: testers.size, completed }
   })

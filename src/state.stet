@@ -41,6 +41,9 @@ pub TrialIndexes is store.Indexes<Text, Trial> {
 // A cook's part in a trial. It's kept when they leave, in case they come back.
 pub data Entry { pair: Pair, used_codes: List<Code>, has_left: Bool = false }
 
+// The trial's id and the cook's.
+pub type EntryKey = (Text, Text)
+
 // These leave out the cooks who have left. `tested` is by trial and change.
 pub data EntryIndexes {
   trial: store.Index<Text>,
@@ -76,30 +79,61 @@ pub type State {
 
 pub State is store.Tables
 
-pub fn State.cook_count(self, trial_id: Str) -> Int { @entries.count_by(it => it.trial, trial_id) }
+pub fn State.cook_count(self, trial_id: Str) -> Int {
+  spec counted = @entries.rows_with(it => it.trial, trial_id)
+  claim result == min(counted.size(), 1 << 50)
+  claim every key: EntryKey { counted.has(key) == (key.0 == trial_id and @is_cooking(key)) }
+
+  @entries.count_by(it => it.trial, trial_id)
+}
+
+pub fn State.testers(self, trial_id: Str, change_id: Int) -> List<EntryKey> {
+  claim result == @tester_keys(trial_id, change_id)
+
+  keys = @entries.all_with_key(it => it.tested, (trial_id, change_id)).keys()
+  prove every key in keys { key.0 == trial_id and @change_tested(key) == change_id }
+  prove every key: EntryKey {
+    if key.0 == trial_id and @change_tested(key) == change_id { keys.has(key) }
+  }
+
+  proof same_keys(keys, @tester_keys(trial_id, change_id))
+  keys
+}
+
+// The newest comes first.
+pub fn State.trials_cooked_by(self, cook_id: Str) -> List<Text> {
+  claim result == @cooked_keys(cook_id).map(key => key.0).reversed()
+
+  keys = @entries.all_with_key(it => it.cook, cook_id).keys()
+  prove every key in keys { key.1 == cook_id and @is_cooking(key) }
+  prove every key: EntryKey {
+    if key.1 == cook_id and @is_cooking(key) { keys.has(key) }
+  }
+
+  proof same_keys(keys, @cooked_keys(cook_id))
+  keys.map(((trial_id, _)) => trial_id).reversed()
+}
 
 pub fn State.cook_ids(self, trial_id: Str) -> List<Text> {
   claim result == @cook_keys(trial_id).map(key => key.1)
 
   keys = @entries.all_with_key(it => it.trial, trial_id).keys()
   prove every key in keys { key.0 == trial_id and @is_cooking(key) }
-  prove every key: (Text, Text) {
+  prove every key: EntryKey {
     if key.0 == trial_id and @is_cooking(key) { keys.has(key) }
   }
 
   prove keys.all_distinct(key => key)
   prove keys.strictly_sorted((a, b) => a < b)
-  proof same_members_sorted(keys, @cook_keys(trial_id), (a, b) => a < b)
+  proof same_keys(keys, @cook_keys(trial_id))
   keys.map(((_, cook_id)) => cook_id)
 }
 
 pub fn State.cooks_testing(self, trial_id: Str, change_id: Int) -> Int {
   spec counted = @entries.rows_with(it => it.tested, (trial_id, change_id))
   claim result == min(counted.size(), 1 << 50)
-  claim every key: (Text, Text) {
-    if @is_its_cooks(key) {
-      counted.has(key) == (key.0 == trial_id and @held_pair(key.0, key.1)?.tested == change_id)
-    }
+  claim every key: EntryKey {
+    counted.has(key) == (key.0 == trial_id and @change_tested(key) == change_id)
   }
 
   @entries.count_by(it => it.tested, (trial_id, change_id))

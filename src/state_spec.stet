@@ -33,16 +33,61 @@ pub spec fn State.saved_tasting(self, trial_id: Str, cook_id: Str) -> Tasting? {
   }
 }
 
-pub spec fn State.cook_keys(self, trial_id: Str) -> List<(Text, Text)> {
-  @entries.entries().map(row => row.0).filter(key => key.0 == trial_id and @is_cooking(key))
+pub spec fn State.is_cooking(self, key: EntryKey) -> Bool { @change_tested(key) is not none }
+
+pub spec fn State.change_tested(self, key: EntryKey) -> Int? {
+  stored = try @entries.row(key)
+  entry = try stored.read(private_rows.read_as(stored.owner))
+  if entry.has_left { none } else { entry.pair.tested }
 }
 
-spec fn State.is_cooking(self, key: (Text, Text)) -> Bool {
-  @entries.row(key) is some(stored)
-    and stored.read(private_rows.read_as(stored.owner))?.has_left == false
+// ## What each index should find
+
+pub spec fn State.cook_keys(self, trial_id: Str) -> List<EntryKey> {
+  opaque
+
+  claim is_ascending(result)
+  claim every key: EntryKey { result.has(key) == (key.0 == trial_id and @is_cooking(key)) }
+
+  @entry_keys().filter(key => key.0 == trial_id and @is_cooking(key))
 }
 
-// `rules.only_cooks_change_entries` makes this true of each entry that's saved.
-spec fn State.is_its_cooks(self, key: (Text, Text)) -> Bool {
-  if @entries.row(key) is some(stored) { stored.owner == key.1 }
+pub spec fn State.tester_keys(self, trial_id: Str, change_id: Int) -> List<EntryKey> {
+  opaque
+
+  claim is_ascending(result)
+  claim every key: EntryKey {
+    result.has(key) == (key.0 == trial_id and @change_tested(key) == change_id)
+  }
+
+  @entry_keys().filter(key => key.0 == trial_id and @change_tested(key) == change_id)
+}
+
+pub spec fn State.cooked_keys(self, cook_id: Str) -> List<EntryKey> {
+  opaque
+
+  claim is_ascending(result)
+  claim every key: EntryKey { result.has(key) == (key.1 == cook_id and @is_cooking(key)) }
+
+  @entry_keys().filter(key => key.1 == cook_id and @is_cooking(key))
+}
+
+spec fn State.entry_keys(self) -> List<EntryKey> {
+  opaque
+
+  claim is_ascending(result)
+  claim every key: EntryKey { result.has(key) == (@entries.row(key) is not none) }
+
+  @entries.entries().map(row => row.0)
+}
+
+pub spec fn is_ascending(keys: [EntryKey]) -> Bool { keys.strictly_sorted((a, b) => a < b) }
+
+pub proof fn same_keys(one: [EntryKey], other: [EntryKey]) {
+  require is_ascending(one) and is_ascending(other)
+  require every key in one { other.has(key) }
+  require every key in other { one.has(key) }
+  claim one == other
+
+  same_members_sorted(one, other, (a, b) => a < b)
 }

@@ -42,6 +42,14 @@ export query get(user: User, db: State, id: Text) -> TrialPage {
     told.is_of(db, id, user.id)
   }
 
+  // Only the writer is sent both wordings before closing, or anything at all of a draft.
+  claim if succeeds {
+    db.trials.row(id) is some(trial)
+      and if trial.writer_id != user.id {
+        trial.stage is not :draft and result.content is not :draft(_, _) | :running(_, _)
+      }
+  }
+
   notice = access.notice(db, user, id)
   content: Content = match (notice.stage, notice.my_part) {
     (:draft, _) => {

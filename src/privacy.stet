@@ -1,0 +1,132 @@
+// Proves that what a user is sent about trials depends only on what they may know. Nothing calls
+// this code. Add a proof here for each new query.
+part privacy_lemmas
+
+import server/backend { User }
+import ./access
+import ./drafting
+import ./listings
+import ./progress { Progress }
+import ./results { Results }
+import ./state { EntryKey, State }
+import ./trial_page
+
+// Two stores agree on all that the viewer may know of the cooks. Anything else about a pair or a
+// rating may differ. There's no time here, so a deadline makes no difference until the trial
+// closes.
+spec fn look_alike(one: State, other: State, viewer_id: Str) -> Bool {
+  identical(one.names, other.names)
+    and identical(one.trials, other.trials)
+    and every id: Text { trial_looks_alike(one, other, viewer_id, id) }
+}
+
+spec fn trial_looks_alike(one: State, other: State, viewer_id: Str, id: Str) -> Bool {
+  trial = one.trials.row(id)
+  one.cook_count(id) == other.cook_count(id)
+    and has_same_part(one, other, id, viewer_id)
+    and if trial?.writer_id == viewer_id { has_same_progress(one, other, id) }
+    and if trial?.stage is some(:closed(_)) { one.saved_tastings(id) == other.saved_tastings(id) }
+}
+
+// Anyone may know their own pair and ratings.
+spec fn has_same_part(one: State, other: State, id: Str, cook_id: Str) -> Bool {
+  one.is_cooking((id, cook_id)) == other.is_cooking((id, cook_id))
+    and identical(one.saved_entry(id, cook_id), other.saved_entry(id, cook_id))
+    and has_rated_as_many(one, other, id, cook_id)
+    and every code: Int {
+      one.saved_rating(id, cook_id, code) == other.saved_rating(id, cook_id, code)
+    }
+}
+
+// A writer may know whether anyone has ever volunteered, who is cooking, which change each of them
+// tests, and how many batches they've rated.
+spec fn has_same_progress(one: State, other: State, id: Str) -> Bool {
+  (one.entries.count_in(:under(id)) > 0) == (other.entries.count_in(:under(id)) > 0)
+    and every cook_id: Text {
+      one.change_tested((id, cook_id)) == other.change_tested((id, cook_id))
+        and has_rated_as_many(one, other, id, cook_id)
+    }
+}
+
+spec fn has_rated_as_many(one: State, other: State, id: Str, cook_id: Str) -> Bool {
+  one.ratings.count_in(:under((id, cook_id))) == other.ratings.count_in(:under((id, cook_id)))
+}
+
+// A refusal could give a secret away too.
+type Outcome<T, E> = replied(T) | refused(E)
+
+fn outcome<T, E>(call: fn() -> T fails E) -> Outcome<T, E> {
+  :replied(call() catch refusal { return :refused(refusal) })
+}
+
+pub fn trial_page_tells_no_more(one: State, other: State, user: User, id: Text) -> ProofOnly<Bool>
+    fails nothing {
+  proved require look_alike(one, other, user.id)
+  claim result
+
+  prove trial_looks_alike(one, other, user.id, id)
+  proof same_progress(one, other, user, id)
+  proof same_results(one, other, user, id)
+  first = outcome(() => trial_page.get(user, one, id))
+  second = outcome(() => trial_page.get(user, other, id))
+  prove (first is :refused(_)) == (second is :refused(_))
+  prove if first is :refused(_) { identical(first, second) }
+  if (first, second) is (:replied(a), :replied(b)) {
+    prove identical(a.notice, b.notice)
+    prove identical(a.content, b.content) by { cases a.content }
+  }
+
+  proof_only(identical(first, second))
+}
+
+pub fn kitchen_tells_no_more(one: State, other: State, user: User) -> ProofOnly<Bool>
+    fails nothing {
+  proved require look_alike(one, other, user.id)
+  claim result
+
+  proof same_trials_cooked(one, other, user.id)
+  proof same_notices(one, other, user)
+  first = outcome(() => listings.kitchen(user, one))
+  second = outcome(() => listings.kitchen(user, other))
+  proof_only(identical(first, second))
+}
+
+pub fn open_list_tells_no_more(
+  one: State,
+  other: State,
+  user: User,
+  cursor: Text,
+) -> ProofOnly<Bool> fails nothing {
+  proved require look_alike(one, other, user.id)
+  claim result
+
+  proof same_notices(one, other, user)
+  first = outcome(() => listings.open_trials(user, one, cursor))
+  second = outcome(() => listings.open_trials(user, other, cursor))
+  proof_only(identical(first, second))
+}
+
+pub fn closed_list_tells_no_more(
+  one: State,
+  other: State,
+  user: User,
+  cursor: Text,
+) -> ProofOnly<Bool> fails nothing {
+  proved require look_alike(one, other, user.id)
+  claim result
+
+  proof same_notices(one, other, user)
+  first = outcome(() => listings.closed_trials(user, one, cursor))
+  second = outcome(() => listings.closed_trials(user, other, cursor))
+  proof_only(identical(first, second))
+}
+
+pub fn editor_tells_no_more(one: State, other: State, user: User, id: Text) -> ProofOnly<Bool>
+    fails nothing {
+  proved require look_alike(one, other, user.id)
+  claim result
+
+  first = outcome(() => drafting.plan_to_edit(user, one, id))
+  second = outcome(() => drafting.plan_to_edit(user, other, id))
+  proof_only(identical(first, second))
+}

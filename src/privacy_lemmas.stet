@@ -1,0 +1,78 @@
+// The parts of each reply agree in two stores that look alike.
+part of privacy
+
+proof fn same_progress(one: State, other: State, user: User, id: Str) {
+  require look_alike(one, other, user.id)
+  claim if Progress(one, user, id) returns first and Progress(other, user, id) returns second {
+    identical(first, second)
+  }
+
+  prove trial_looks_alike(one, other, user.id, id)
+
+  if one.trials.row(id)?.writer_id == user.id { same_cooks(one, other, id) }
+}
+
+proof fn same_cooks(one: State, other: State, id: Str) {
+  require has_same_progress(one, other, id)
+  claim one.cook_keys(id) == other.cook_keys(id)
+  claim every change_id: Int {
+    one.tester_keys(id, change_id) == other.tester_keys(id, change_id)
+  }
+
+  prove every key: EntryKey {
+    if key.0 == id { one.change_tested(key) == other.change_tested(key) }
+  }
+
+  state.same_keys(one.cook_keys(id), other.cook_keys(id))
+  prove every change_id: Int {
+    one.tester_keys(id, change_id) == other.tester_keys(id, change_id)
+  } by {
+    state.same_keys(one.tester_keys(id, change_id), other.tester_keys(id, change_id))
+  }
+}
+
+proof fn same_results(one: State, other: State, user: User, id: Str) {
+  require look_alike(one, other, user.id)
+  claim if Results(one, user, id) returns first and Results(other, user, id) returns second {
+    identical(first, second)
+  }
+
+  prove trial_looks_alike(one, other, user.id, id)
+  prove has_same_part(one, other, id, user.id)
+
+  same_batches(one, other, user, id)
+}
+
+proof fn same_batches(one: State, other: State, user: User, id: Str) {
+  require identical(one.trials, other.trials) and has_same_part(one, other, id, user.id)
+  claim if access.own_batches(one, user, id) returns first
+      and access.own_batches(other, user, id) returns second {
+    identical(first, second)
+  }
+}
+
+proof fn same_trials_cooked(one: State, other: State, cook_id: Str) {
+  require look_alike(one, other, cook_id)
+  claim one.cooked_keys(cook_id) == other.cooked_keys(cook_id)
+
+  prove every key: EntryKey {
+    if key.1 == cook_id { one.is_cooking(key) == other.is_cooking(key) }
+  } by {
+    prove trial_looks_alike(one, other, cook_id, key.0)
+  }
+
+  state.same_keys(one.cooked_keys(cook_id), other.cooked_keys(cook_id))
+}
+
+proof fn same_notices(one: State, other: State, user: User) {
+  require look_alike(one, other, user.id)
+  claim every id: Text {
+    has_same_part(one, other, id, user.id) and one.cook_count(id) == other.cook_count(id)
+  }
+
+  prove every id: Text {
+    has_same_part(one, other, id, user.id) and one.cook_count(id) == other.cook_count(id)
+  } by {
+    prove trial_looks_alike(one, other, user.id, id)
+  }
+}
