@@ -1,7 +1,7 @@
 import calls { Edit, Seen }
 import server/access_test { Customer }
-import server/scenarios { TestClient, anonymous }
-import server/two_worlds
+import server/scenarios { TestClient, anonymous, set_disk_fault, wait }
+import server/two_worlds { Worlds }
 import ./account { joined, signed_in }
 import ./cookies { brown_butter, chill, walnuts }
 import ./drafting
@@ -49,15 +49,60 @@ test "until closing, nobody else can tell how a cook rated" with scenarios {
       id = open_cookies(ann)
       bake(cy, id, chill, usual: 5, changed: 6)
       bake(bo, id, chill, usual: 5)
-      code = (batches_of(bo, id).first_where(batch => batch.rating is none) else never).code
-      _ = worlds.secretly_either(
-        owner: bo,
-        outsiders: [ann, cy, signed_in("admin")],
-        () => bo.post_call(first_rating(id, code, 9, "Superb")),
-        () => bo.post_call(first_rating(id, code, 1, "Like cardboard")),
-      )
+      finish_in_secret(edit worlds, bo, id, outsiders: [ann, cy, signed_in("admin")])
     },
     except: ["POST /_calls/running/close"],
+  )
+}
+
+test "leaving and coming back tells a cook nothing of another's rating" with scenarios {
+  set_time_limit(10m)
+  two_worlds.run(
+    play,
+    worlds => {
+      (ann, bo, returner, leaver) = (joined("ann"), joined("bo"), joined("cy"), joined("di"))
+      id = open_cookies(ann)
+      for cook in [bo, returner, leaver] {
+        bake(cook, id, chill, usual: 5, changed: 6)
+        cook.send(Server.volunteering.leave(id, Seen.of(2)))
+      }
+
+      bake(bo, id, chill, usual: 5)
+      finish_in_secret(edit worlds, bo, id, outsiders: [ann, returner, leaver])
+      bake(returner, id, chill, usual: 5, changed: 6)
+      expect leaver.send(first_rating(id, batches_of(bo, id)[0].code, 9)) fails _
+    },
+    except: ["POST /_calls/running/close"],
+  )
+}
+
+test "a rating stays sealed between the deadline and the closing" with scenarios {
+  set_time_limit(10m)
+  two_worlds.run(play, worlds => {
+    (ann, bo, cy, onlooker) = (joined("ann"), joined("bo"), joined("cy"), joined("di"))
+    id = open_cookies(ann, Clock.now() + 10m)
+    bake(cy, id, chill, usual: 5, changed: 6)
+    bake(bo, id, chill, usual: 5)
+    finish_in_secret(edit worlds, bo, id, outsiders: [ann, cy, onlooker])
+
+    // The gap usually lasts a moment. With a full disk, the closing can't be saved.
+    set_disk_fault(:full)
+    wait(11m)
+    expect join_cookies(onlooker, id) fails e and e.message == "This trial has closed."
+    expect ann.send(Server.drafting.start_next_round(id)) fails e
+      and e.message == "The results are sealed until closing."
+    expect batches_of(cy, id).size == 2
+  })
+}
+
+// The cook loves their last batch in one world, and hates it in the other.
+fn finish_in_secret(edit worlds: Worlds, cook: TestClient, id: Str, outsiders: [TestClient]) {
+  code = (batches_of(cook, id).first_where(batch => batch.rating is none) else never).code
+  _ = worlds.secretly_either(
+    owner: cook,
+    outsiders: outsiders,
+    () => cook.post_call(first_rating(id, code, 9, "Superb")),
+    () => cook.post_call(first_rating(id, code, 1, "Like cardboard")),
   )
 }
 

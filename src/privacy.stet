@@ -3,24 +3,25 @@
 part privacy_lemmas
 
 import server/backend { User }
+import server/private_rows { Private }
 import ./access
 import ./drafting
 import ./listings
 import ./progress { Progress }
 import ./results { Results }
-import ./state { EntryKey, State }
+import ./state { EntryKey, SavedRating, State }
 import ./trial_page
 
 // Two stores agree on all that the viewer may know of the cooks. Anything else about a pair or a
 // rating may differ. There's no time here, so a deadline makes no difference until the trial
 // closes.
-spec fn look_alike(one: State, other: State, viewer_id: Str) -> Bool {
+spec fn look_alike(one: State, other: State, viewer_id: Text) -> Bool {
   identical(one.names, other.names)
     and identical(one.trials, other.trials)
     and every id: Text { trial_looks_alike(one, other, viewer_id, id) }
 }
 
-spec fn trial_looks_alike(one: State, other: State, viewer_id: Str, id: Str) -> Bool {
+spec fn trial_looks_alike(one: State, other: State, viewer_id: Text, id: Text) -> Bool {
   trial = one.trials.row(id)
   one.cook_count(id) == other.cook_count(id)
     and has_same_part(one, other, id, viewer_id)
@@ -29,7 +30,7 @@ spec fn trial_looks_alike(one: State, other: State, viewer_id: Str, id: Str) -> 
 }
 
 // Anyone may know their own pair and ratings.
-spec fn has_same_part(one: State, other: State, id: Str, cook_id: Str) -> Bool {
+spec fn has_same_part(one: State, other: State, id: Text, cook_id: Text) -> Bool {
   one.is_cooking((id, cook_id)) == other.is_cooking((id, cook_id))
     and identical(one.saved_entry(id, cook_id), other.saved_entry(id, cook_id))
     and has_rated_as_many(one, other, id, cook_id)
@@ -40,7 +41,7 @@ spec fn has_same_part(one: State, other: State, id: Str, cook_id: Str) -> Bool {
 
 // A writer may know whether anyone has ever volunteered, who is cooking, which change each of them
 // tests, and how many batches they've rated.
-spec fn has_same_progress(one: State, other: State, id: Str) -> Bool {
+spec fn has_same_progress(one: State, other: State, id: Text) -> Bool {
   (one.entries.count_in(:under(id)) > 0) == (other.entries.count_in(:under(id)) > 0)
     and every cook_id: Text {
       one.change_tested((id, cook_id)) == other.change_tested((id, cook_id))
@@ -48,8 +49,33 @@ spec fn has_same_progress(one: State, other: State, id: Str) -> Bool {
     }
 }
 
-spec fn has_rated_as_many(one: State, other: State, id: Str, cook_id: Str) -> Bool {
+spec fn has_rated_as_many(one: State, other: State, id: Text, cook_id: Text) -> Bool {
   one.ratings.count_in(:under((id, cook_id))) == other.ratings.count_in(:under((id, cook_id)))
+}
+
+// Until its trial closes, nobody but its cook may know a rating's score or note.
+pub fn ratings_are_hidden(
+  edit db: State,
+  viewer_id: Text,
+  id: Text,
+  cook_id: Text,
+  code: Int,
+  other: SavedRating,
+) {
+  proved require cook_id != viewer_id and db.trials.row(id)?.stage is not some(:closed(_))
+  proved require db.ratings.row((id, cook_id, code)) is not none
+  claim look_alike(old db, db, viewer_id)
+
+  db.ratings.put((id, cook_id, code), Private(cook_id, other))
+  spec was = old db
+  prove identical(was.names, db.names) and identical(was.trials, db.trials)
+  prove every asked: Text { trial_looks_alike(was, db, viewer_id, asked) } by {
+    prove every rater: Text { has_rated_as_many(was, db, asked, rater) }
+    prove was.cook_count(asked) == db.cook_count(asked)
+    prove has_same_part(was, db, asked, viewer_id)
+    prove has_same_progress(was, db, asked)
+    if asked != id { same_tastings(was, db, asked) }
+  }
 }
 
 // A refusal could give a secret away too.

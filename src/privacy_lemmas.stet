@@ -1,7 +1,7 @@
 // The parts of each reply agree in two stores that look alike.
 part of privacy
 
-proof fn same_progress(one: State, other: State, user: User, id: Str) {
+proof fn same_progress(one: State, other: State, user: User, id: Text) {
   require look_alike(one, other, user.id)
   claim if Progress(one, user, id) returns first and Progress(other, user, id) returns second {
     identical(first, second)
@@ -9,11 +9,20 @@ proof fn same_progress(one: State, other: State, user: User, id: Str) {
 
   prove trial_looks_alike(one, other, user.id, id)
 
-  if one.trials.row(id)?.writer_id == user.id { same_cooks(one, other, id) }
+  if one.trials.row(id)?.writer_id == user.id {
+    same_cooks(one, other, id)
+    prove one.has_had_cooks(id) == other.has_had_cooks(id)
+    prove every cook_id: Text {
+      one.rated_count(id, cook_id) == other.rated_count(id, cook_id)
+    }
+  }
 }
 
-proof fn same_cooks(one: State, other: State, id: Str) {
-  require has_same_progress(one, other, id)
+proof fn same_cooks(one: State, other: State, id: Text) {
+  require every cook_id: Text {
+    one.change_tested((id, cook_id)) == other.change_tested((id, cook_id))
+  }
+
   claim one.cook_keys(id) == other.cook_keys(id)
   claim every change_id: Int {
     one.tester_keys(id, change_id) == other.tester_keys(id, change_id)
@@ -31,7 +40,7 @@ proof fn same_cooks(one: State, other: State, id: Str) {
   }
 }
 
-proof fn same_results(one: State, other: State, user: User, id: Str) {
+proof fn same_results(one: State, other: State, user: User, id: Text) {
   require look_alike(one, other, user.id)
   claim if Results(one, user, id) returns first and Results(other, user, id) returns second {
     identical(first, second)
@@ -43,7 +52,7 @@ proof fn same_results(one: State, other: State, user: User, id: Str) {
   same_batches(one, other, user, id)
 }
 
-proof fn same_batches(one: State, other: State, user: User, id: Str) {
+proof fn same_batches(one: State, other: State, user: User, id: Text) {
   require identical(one.trials, other.trials) and has_same_part(one, other, id, user.id)
   claim if access.own_batches(one, user, id) returns first
       and access.own_batches(other, user, id) returns second {
@@ -51,7 +60,7 @@ proof fn same_batches(one: State, other: State, user: User, id: Str) {
   }
 }
 
-proof fn same_trials_cooked(one: State, other: State, cook_id: Str) {
+proof fn same_trials_cooked(one: State, other: State, cook_id: Text) {
   require look_alike(one, other, cook_id)
   claim one.cooked_keys(cook_id) == other.cooked_keys(cook_id)
 
@@ -75,4 +84,23 @@ proof fn same_notices(one: State, other: State, user: User) {
   } by {
     prove trial_looks_alike(one, other, user.id, id)
   }
+}
+
+proof fn same_tastings(one: State, other: State, id: Text) {
+  require every cook_id: Text {
+    one.change_tested((id, cook_id)) == other.change_tested((id, cook_id))
+  }
+
+  require every cook_id: Text {
+    one.saved_tasting(id, cook_id) == other.saved_tasting(id, cook_id)
+  }
+
+  claim one.saved_tastings(id) == other.saved_tastings(id)
+
+  same_cooks(one, other, id)
+  map_same(
+    one.cook_keys(id),
+    key => one.saved_tasting(id, key.1),
+    key => other.saved_tasting(id, key.1),
+  )
 }
