@@ -1,6 +1,7 @@
 # Notes
 
 ## Open questions
+- **May others work out what a cook ruled out?** Today they sometimes can, since a volunteer tests the neediest change that they allow. If Bo and then Cy rule out chilling and walnuts, the writer sees two pairs for browning and none for the others, and so knows just what Cy ruled out. A later volunteer's own deal is a weaker hint, and after closing everyone sees the numbers of testers. Hiding the writer's counts would only put this off until closing, so stopping it would also take hiding the cooks' names, or dealing unevenly. The spec doesn't ask for that, and cooks are warned before they volunteer.
 - **How blind can a cook be?** Cooks have to read the changes' names to rule any out, and they follow both recipes, so a curious one can work out which batch is the changed one. The app never says which it is, and asks them to have someone else plate the batches.
 - **What about the changes that a pair doesn't test?** Each is in both recipes or in neither, by a coin toss, unless the cook ruled it out. So a change's average is taken over mixes like the most promising recipe, and not only over the usual one.
 - **Who is "everyone" after closing?** Everyone who is signed in. They see differences and tasting notes with no names. The writer sees who joins and how many pairs each change has, so she may still work out whose they are.
@@ -13,8 +14,8 @@ Anyone who is signed in can write a trial, and can cook in someone else's. Staff
 - A visitor sees no trial, and only its writer sees a draft.
 - While a trial is open, everyone sees its title, its introduction, the names and warnings of its changes, and how many cooks it has.
 - Until closing, a cook sees only their own two recipes and their own ratings, and isn't told which recipe has the change.
-- Until closing, the writer sees who is cooking and how far along they are, but no score and no tasting note.
-- Nobody is shown what someone else ruled out.
+- Until closing, the writer sees who is cooking and how far along they are, but no score and no tasting note. She also sees how many pairs each change has, and by watching that can tell who tests which.
+- Nobody is shown what someone else ruled out, not even the writer. What others are sent depends on a cook's ticks only through which change, if any, that cook tests.
 - After closing, everyone sees each change's average effect, its number of testers, and the most promising recipe.
 
 ### Who does what

@@ -106,7 +106,7 @@ fn finish_in_secret(edit worlds: Worlds, cook: TestClient, id: Str, outsiders: [
   )
 }
 
-test "a cook can't tell what another ruled out, or was dealt" with scenarios {
+test "until closing, a cook who has a pair can't tell what another is dealt" with scenarios {
   set_time_limit(10m)
   two_worlds.run(play, worlds => {
     (bo, cy, id) = (joined("bo"), joined("cy"), open_cookies(joined("ann")))
@@ -119,6 +119,31 @@ test "a cook can't tell what another ruled out, or was dealt" with scenarios {
       () => bo.post_call(Server.volunteering.volunteer(id, seen, [brown_butter])),
     )
     _ = cy.send(first_rating(id, batches_of(cy, id)[0].code, 5))
+  })
+}
+
+// The other changes have a cook each, so Bo tests browning whatever he rules out. For what the
+// writer can work out when that isn't so, see progress.tests.
+test "not even the writer can tell what a cook ruled out, if they test the same change"
+    with scenarios {
+  set_time_limit(10m)
+  is_closed = each(false, true)
+  two_worlds.run(play, worlds => {
+    (ann, bo, cy, later) = (joined("ann"), joined("bo"), joined("cy"), joined("ed"))
+    id = open_cookies(ann)
+    bake(cy, id, chill, usual: 5, changed: 6)
+    bake(joined("di"), id, walnuts)
+    seen: Seen<List<Change>> = Seen.of(cookies.example().changes)
+    _ = worlds.secretly_either(
+      owner: bo,
+      outsiders: [ann, later],
+      () => bo.post_call(Server.volunteering.volunteer(id, seen, [chill, walnuts])),
+      () => bo.post_call(Server.volunteering.volunteer(id, seen, [])),
+    )
+    for batch in batches_of(bo, id) { _ = bo.send(first_rating(id, batch.code, 7)) }
+    join_cookies(later, id)
+    _ = later.send(first_rating(id, batches_of(later, id)[0].code, 5))
+    if is_closed { ann.send(Server.running.close(id)) }
   })
 }
 

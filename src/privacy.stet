@@ -9,7 +9,7 @@ import ./drafting
 import ./listings
 import ./progress { Progress }
 import ./results { Results }
-import ./state { EntryKey, SavedRating, State }
+import ./state { Entry, EntryKey, SavedRating, State }
 import ./trial_page
 
 // Two stores agree on all that the viewer may know of the cooks. Anything else about a pair or a
@@ -23,7 +23,7 @@ spec fn look_alike(one: State, other: State, viewer_id: Text) -> Bool {
 
 spec fn trial_looks_alike(one: State, other: State, viewer_id: Text, id: Text) -> Bool {
   trial = one.trials.row(id)
-  one.cook_count(id) == other.cook_count(id)
+  one.cook_keys(id).size == other.cook_keys(id).size
     and has_same_part(one, other, id, viewer_id)
     and if trial?.writer_id == viewer_id { has_same_progress(one, other, id) }
     and if trial?.stage is some(:closed(_)) { one.saved_tastings(id) == other.saved_tastings(id) }
@@ -71,10 +71,46 @@ pub fn ratings_are_hidden(
   prove identical(was.names, db.names) and identical(was.trials, db.trials)
   prove every asked: Text { trial_looks_alike(was, db, viewer_id, asked) } by {
     prove every rater: Text { has_rated_as_many(was, db, asked, rater) }
-    prove was.cook_count(asked) == db.cook_count(asked)
+    same_cooks(was, db, asked)
     prove has_same_part(was, db, asked, viewer_id)
     prove has_same_progress(was, db, asked)
     if asked != id { same_tastings(was, db, asked) }
+  }
+}
+
+// Nobody else may ever know what a cook ruled out, or what's in both their batches, not even the
+// writer. The change that they test is as it was, and she can draw conclusions from that.
+pub fn ticks_are_hidden(edit db: State, viewer_id: Text, id: Text, cook_id: Text, other: Entry) {
+  proved require cook_id != viewer_id
+  proved require db.saved_entry(id, cook_id) is some(entry)
+    and other.has_left == entry.has_left
+    and other.pair.tested == entry.pair.tested
+    and other.pair.usual_code == entry.pair.usual_code
+    and other.pair.changed_code == entry.pair.changed_code
+  claim look_alike(old db, db, viewer_id)
+
+  db.entries.put((id, cook_id), Private(cook_id, other))
+  spec was = old db
+  prove identical(was.names, db.names) and identical(was.trials, db.trials)
+  prove identical(was.ratings, db.ratings)
+  prove identical(db.saved_entry(id, cook_id), some(other))
+  prove was.saved_rating(id, cook_id, other.pair.usual_code)
+    == db.saved_rating(id, cook_id, other.pair.usual_code)
+  prove was.saved_rating(id, cook_id, other.pair.changed_code)
+    == db.saved_rating(id, cook_id, other.pair.changed_code)
+  prove was.saved_tasting(id, cook_id) == db.saved_tasting(id, cook_id)
+  prove every key: EntryKey { was.change_tested(key) == db.change_tested(key) }
+  prove every asked: Text { trial_looks_alike(was, db, viewer_id, asked) } by {
+    same_cooks(was, db, asked)
+    prove has_same_part(was, db, asked, viewer_id)
+    prove has_same_progress(was, db, asked)
+    prove every rater: Text {
+      was.saved_tasting(asked, rater) == db.saved_tasting(asked, rater)
+    } by {
+      cases asked == id and rater == cook_id
+    }
+
+    same_tastings(was, db, asked)
   }
 }
 

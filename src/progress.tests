@@ -41,6 +41,19 @@ test "the writer sees who has rated, and what closing now would lose" with test_
   })
 }
 
+// Cy would have been dealt a change with no cook, unless he'd ruled it out. NOTES.md says so, and
+// he's warned before he ticks anything.
+test "the writer's counts can give away what a cook ruled out" with test_tabs {
+  play(() => {
+    (ann, cy) = (joined("ann"), joined("cy"))
+    id = open_cookies(ann)
+    join_cookies(joined("bo"), id, [chill, walnuts])
+    expect cy.open_tab("/trials/{id}").has_text(css("aside"), "may give away what you ruled out")
+    join_cookies(cy, id, [chill, walnuts])
+    expect progress_of(ann, id).changes.map(change => change.dealt) == [2, 0, 0]
+  })
+}
+
 test "six cooks who volunteer at once are spread evenly, and a double press deals one pair" {
   play(() => {
     ann = joined("ann")

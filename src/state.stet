@@ -81,8 +81,10 @@ pub State is store.Tables
 
 pub fn State.cook_count(self, trial_id: Str) -> Int {
   spec counted = @entries.rows_with(it => it.trial, trial_id)
-  claim result == min(counted.size(), 1 << 50)
   claim every key: EntryKey { counted.has(key) == (key.0 == trial_id and @is_cooking(key)) }
+  claim result == min(@cook_keys(trial_id).size, 1 << 50) by {
+    same_size(counted.keys(), @cook_keys(trial_id))
+  }
 
   @entries.count_by(it => it.trial, trial_id)
 }

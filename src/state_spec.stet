@@ -91,3 +91,13 @@ pub proof fn same_keys(one: [EntryKey], other: [EntryKey]) {
 
   same_members_sorted(one, other, (a, b) => a < b)
 }
+
+proof fn same_size<T: Exact>(one: [T], other: [T]) {
+  require one.all_distinct(item => item) and other.all_distinct(item => item)
+
+  spec have_same_items = every item in one { other.has(item) }
+    and every item in other { one.has(item) }
+  claim if have_same_items { one.size == other.size }
+
+  if have_same_items { prove is_permutation(one, other) }
+}

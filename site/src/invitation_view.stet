@@ -46,7 +46,7 @@ pub view InvitationView(notice: Notice, already_ruled_out: List<Int>) {
         <li>"Find out which was which when the trial closes."</li>
       </ol>
       <p class="muted">
-        "{notice.writer} will see your name and how many batches you've rated. If the recipes don't suit you, you can hand them back."
+        "{notice.writer} will see your name and how many batches you've rated, and can work out which change you're testing. Nobody is shown your ticks, but that may give away what you ruled out. If the recipes don't suit you, you can hand them back."
       </p>
     </aside>
   </div>
