@@ -46,6 +46,10 @@ Offer is backend.Change {
       db.held_pair(@id, user.id) is some(pair) and is_fair_deal(pair, old db, @id)
     }
 
+    claim if succeeds {
+      db.saved_entry(@id, user.id) is some(entry) and reuses_no_code(entry, was)
+    }
+
     // A valid offer isn't refused.
     claim if (old db).trials.row(@id) is some(trial)
         and trial.is_running(old tx.now)
@@ -84,8 +88,8 @@ Offer is backend.Change {
 // `seen_rated` is how many ratings the cook agreed to lose.
 export mutation leave(user: User, edit db: State, edit tx: Tx, id: Text, seen_rated: Seen<Int>) {
   claim if succeeds {
-    db.held_pair(id, user.id) is none
-      and db.saved_entry(id, user.id)?.pair == (old db).held_pair(id, user.id)
+    (old db).saved_entry(id, user.id) is some(was)
+      and db.saved_entry(id, user.id) == Entry { ..was, has_left: true }
   }
 
   entry = access.entry_to_change(db, user, id, tx.now)
@@ -111,6 +115,7 @@ fn next_entry(earlier: Entry?, loads: [Load], asked: [Int], edit rng: Rng) -> En
     }
   }
 
+  claim if succeeds { reuses_no_code(result, earlier) }
   claim if fails {
     every load in loads { is_ruled_out(load.change_id, earlier, asked) }
   }
@@ -165,5 +170,19 @@ spec fn is_fair_deal(pair: Pair, db: State, id: Str) -> Bool {
     and every other in plan.changes {
       pair.ruled_out.has(other.id)
         or db.cooks_testing(id, pair.tested) <= db.cooks_testing(id, other.id)
+    }
+}
+
+// A new pair has codes that its cook has never held, so a rating from an old screen can't land on
+// it.
+spec fn reuses_no_code(entry: Entry, earlier: Entry?) -> Bool {
+  used = earlier?.used_codes else []
+  if earlier is some(was) and has_same_batches(entry.pair, was.pair) and entry.used_codes == used {
+    return true
+  }
+
+  every code in used { entry.used_codes.has(code) }
+    and every code in [entry.pair.usual_code, entry.pair.changed_code] {
+      entry.used_codes.has(code) and not used.has(code)
     }
 }
