@@ -6,16 +6,20 @@ import ./trial { Stage }
 const now = Moment.epoch() + 24h
 
 // Ann has written a trial at each stage, whose id is its stage. Bo is cooking in all but the
-// draft, and has ruled out change 2. Di has rated one batch of the open one.
+// draft, and has ruled out change 2. Di has rated one batch of the open one, and Ed has left it.
+// One more, "ignored", is overdue and has had no cooks.
 fn sample_state() -> State {
   var sample = State {}
   sample.trials.insert("draft", trial_by("ann", :draft))
   sample.trials.insert("open", trial_by("ann", :open(Moment.epoch(), now + 1ms)))
   sample.trials.insert("overdue", trial_by("ann", :open(Moment.epoch(), now)))
   sample.trials.insert("closed", trial_by("ann", :closed(now)))
+  sample.trials.insert("ignored", trial_by("ann", :open(Moment.epoch(), now)))
   for id in ["open", "overdue", "closed"] { enter(edit sample, id, "bo", [2]) }
   enter(edit sample, "open", "di", [])
   rate(edit sample, "open", "di", 111)
+  left = Entry { pair: pair_without([]), used_codes: [], has_left: true }
+  sample.entries.put(("open", "ed"), Private("ed", left))
   sample
 }
 
@@ -63,6 +67,13 @@ test "a job can close a trial at its deadline, but no sooner, and can change not
   expect is_allowed("", db => db.trials.put("overdue", closed))
   expect not is_allowed("", db => db.trials.put("open", closed))
   expect not is_allowed("", db => db.trials.put("overdue", Trial { ..closed, writer_id: "bo" }))
+  expect not is_allowed("", db => db.trials.put("overdue", trial_by("ann", :open(now, none))))
+
+  // With no cooks, no other rule fixes the wording.
+  var reworded = copy closed
+  reworded.plan.title = "Burnt toast"
+  expect is_allowed("", db => db.trials.put("ignored", closed))
+  expect not is_allowed("", db => db.trials.put("ignored", reworded))
 }
 
 test "a closed trial never changes" {
@@ -135,4 +146,12 @@ test "a rating belongs to the recipe that was rated" {
   expect not is_allowed("bo", db => rate(edit db, "open", "bo", 333))
   expect not is_allowed("cy", db => rate(edit db, "open", "cy", 111))
   expect not is_allowed("di", db => enter(edit db, "open", "di", [3]))
+  expect not is_allowed("ed", db => rate(edit db, "open", "ed", 111))
+}
+
+test "a cook can't save a pair or a rating for someone else to read" {
+  entry = Private("ann", Entry { pair: pair_without([]), used_codes: [] })
+  rating = Private("ann", SavedRating { score: 5, note: "" })
+  expect not is_allowed("cy", db => db.entries.put(("open", "cy"), entry))
+  expect not is_allowed("bo", db => db.ratings.put(("open", "bo", 111), rating))
 }
