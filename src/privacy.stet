@@ -192,3 +192,15 @@ pub fn editor_tells_no_more(one: State, other: State, user: User, id: Text) -> P
   second = outcome(() => drafting.plan_to_edit(user, other, id))
   proof_only(identical(first, second))
 }
+
+// Mutations call this too, and it's the only way to another cook's ratings.
+pub fn unsealing_tells_no_more(one: State, other: State, user: User, id: Text) -> ProofOnly<Bool>
+    fails nothing {
+  proved require look_alike(one, other, user.id)
+  claim result
+
+  prove trial_looks_alike(one, other, user.id, id)
+  first = outcome(() => access.unsealed(one, user, id))
+  second = outcome(() => access.unsealed(other, user, id))
+  proof_only(identical(first, second))
+}
