@@ -8,6 +8,7 @@ import server/private_rows { Private }
 import ../share/plan { Change }
 import ./access
 import ./dealing { Load, Pair }
+import ./rules
 import ./state { Entry, State }
 import ./trial_page
 
@@ -48,6 +49,13 @@ Offer is backend.Change {
 
     claim if succeeds {
       db.saved_entry(@id, user.id) is some(entry) and reuses_no_code(entry, was)
+    }
+
+    // These follow from the claims above, and spare the proof of `State.rules` a long search.
+    claim if succeeds and db.saved_entry(@id, user.id) is some(entry) {
+      rules.keeps_ruling_out(was, entry)
+        and rules.keeps_pair(was, entry)
+        and rules.is_dealt_from(db.trials.row(@id), was, entry)
     }
 
     // A valid offer isn't refused.
