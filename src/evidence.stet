@@ -137,8 +137,4 @@ proof fn few_are_never_clear(points: [Int]) {
   }
 }
 
-proof fn square_of_sum(a: Int, b: Int) {
-  claim (a + b) * (a + b) <= 2 * (a * a + b * b)
-
-  prove (a - b) * (a - b) >= 0
-}
+proof fn square_of_sum(a: Int, b: Int) { claim (a + b) * (a + b) <= 2 * (a * a + b * b) }

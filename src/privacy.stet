@@ -68,12 +68,7 @@ pub fn ratings_are_hidden(
 
   db.ratings.put((id, cook_id, code), Private(cook_id, other))
   spec was = old db
-  prove identical(was.names, db.names) and identical(was.trials, db.trials)
   prove every asked: Text { trial_looks_alike(was, db, viewer_id, asked) } by {
-    prove every rater: Text { has_rated_as_many(was, db, asked, rater) }
-    same_cooks(was, db, asked)
-    prove has_same_part(was, db, asked, viewer_id)
-    prove has_same_progress(was, db, asked)
     if asked != id { same_tastings(was, db, asked) }
   }
 }
@@ -91,25 +86,9 @@ pub fn ticks_are_hidden(edit db: State, viewer_id: Text, id: Text, cook_id: Text
 
   db.entries.put((id, cook_id), Private(cook_id, other))
   spec was = old db
-  prove identical(was.names, db.names) and identical(was.trials, db.trials)
-  prove identical(was.ratings, db.ratings)
   prove identical(db.saved_entry(id, cook_id), some(other))
-  prove was.saved_rating(id, cook_id, other.pair.usual_code)
-    == db.saved_rating(id, cook_id, other.pair.usual_code)
-  prove was.saved_rating(id, cook_id, other.pair.changed_code)
-    == db.saved_rating(id, cook_id, other.pair.changed_code)
-  prove was.saved_tasting(id, cook_id) == db.saved_tasting(id, cook_id)
-  prove every key: EntryKey { was.change_tested(key) == db.change_tested(key) }
   prove every asked: Text { trial_looks_alike(was, db, viewer_id, asked) } by {
     same_cooks(was, db, asked)
-    prove has_same_part(was, db, asked, viewer_id)
-    prove has_same_progress(was, db, asked)
-    prove every rater: Text {
-      was.saved_tasting(asked, rater) == db.saved_tasting(asked, rater)
-    } by {
-      cases asked == id and rater == cook_id
-    }
-
     same_tastings(was, db, asked)
   }
 }
@@ -132,10 +111,8 @@ pub fn trial_page_tells_no_more(one: State, other: State, user: User, id: Text) 
   first = outcome(() => trial_page.get(user, one, id))
   second = outcome(() => trial_page.get(user, other, id))
   prove (first is :refused(_)) == (second is :refused(_))
-  prove if first is :refused(_) { identical(first, second) }
   if (first, second) is (:replied(a), :replied(b)) {
     prove identical(a.notice, b.notice)
-    prove identical(a.content, b.content) by { cases a.content }
   }
 
   proof_only(identical(first, second))
@@ -199,7 +176,6 @@ pub fn unsealing_tells_no_more(one: State, other: State, user: User, id: Text) -
   proved require look_alike(one, other, user.id)
   claim result
 
-  prove trial_looks_alike(one, other, user.id, id)
   first = outcome(() => access.unsealed(one, user, id))
   second = outcome(() => access.unsealed(other, user, id))
   proof_only(identical(first, second))

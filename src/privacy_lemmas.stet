@@ -28,10 +28,6 @@ proof fn same_cooks(one: State, other: State, id: Text) {
     one.tester_keys(id, change_id) == other.tester_keys(id, change_id)
   }
 
-  prove every key: EntryKey {
-    if key.0 == id { one.change_tested(key) == other.change_tested(key) }
-  }
-
   state.same_keys(one.cook_keys(id), other.cook_keys(id))
   prove every change_id: Int {
     one.tester_keys(id, change_id) == other.tester_keys(id, change_id)
@@ -64,12 +60,6 @@ proof fn same_trials_cooked(one: State, other: State, cook_id: Text) {
   require look_alike(one, other, cook_id)
   claim one.cooked_keys(cook_id) == other.cooked_keys(cook_id)
 
-  prove every key: EntryKey {
-    if key.1 == cook_id { one.is_cooking(key) == other.is_cooking(key) }
-  } by {
-    prove trial_looks_alike(one, other, cook_id, key.0)
-  }
-
   state.same_keys(one.cooked_keys(cook_id), other.cooked_keys(cook_id))
 }
 
@@ -77,12 +67,6 @@ proof fn same_notices(one: State, other: State, user: User) {
   require look_alike(one, other, user.id)
   claim every id: Text {
     has_same_part(one, other, id, user.id) and one.cook_count(id) == other.cook_count(id)
-  }
-
-  prove every id: Text {
-    has_same_part(one, other, id, user.id) and one.cook_count(id) == other.cook_count(id)
-  } by {
-    prove trial_looks_alike(one, other, user.id, id)
   }
 }
 

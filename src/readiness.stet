@@ -37,11 +37,9 @@ fn is_always_complete(plan: Plan) -> Bool {
   ids = plan.change_ids()
   mixes = all_mixes(ids)
   if not mixes.all(mix => Recipe(plan, mix).is_complete()) { return false }
-  prove every mix in mixes { has_lines(plan, mix) }
   prove every mix: List<Int> {
     if is_mix_of(plan, mix) { has_lines(plan, mix) }
   } by {
-    prove has_mix(mixes, ids, mix)
     recipe.order_of_mix_is_ignored(plan, mix, ids.filter(id => mix.has(id)))
   }
 
@@ -55,12 +53,10 @@ fn always_makes_a_difference(plan: Plan, change_id: Int) -> Bool {
   others = plan.change_ids().filter(id => id != change_id)
   mixes = all_mixes(others)
   if not mixes.all(mix => Recipe(plan, mix) != Recipe(plan, mix + [change_id])) { return false }
-  prove every mix in mixes { shows(plan, mix, change_id) }
   prove every mix: List<Int> {
     if is_mix_of(plan, mix) and not mix.has(change_id) { shows(plan, mix, change_id) }
   } by {
     spec tried = others.filter(id => mix.has(id))
-    prove has_mix(mixes, others, mix)
     recipe.order_of_mix_is_ignored(plan, mix, tried)
     recipe.order_of_mix_is_ignored(plan, mix + [change_id], tried + [change_id])
   }
@@ -72,12 +68,7 @@ fn all_mixes(change_ids: [Int]) -> List<List<Int>> {
   claim every wanted: List<Int> { has_mix(result, change_ids, wanted) }
 
   var mixes: List<List<Int>> = [[]]
-  for done, id in change_ids {
-    invariant every wanted: List<Int> { has_mix(mixes, change_ids[..done], wanted) }
-
-    mixes.append(mixes.map(mix => mix + [id]))
-  }
-
+  for id in change_ids { mixes.append(mixes.map(mix => mix + [id])) }
   mixes
 }
 
