@@ -1,11 +1,14 @@
+import calls { Seen }
 import test_tabs { css }
 import server/scenarios
 import ../share/rating { Rating, Score }
 import ../share/recipe { Recipe, toast }
 import ./account { joined }
+import ./cookies
 import ./drafting
 import ./main { play }
 import ./readiness
+import ./results { closed_cookies, results_of }
 import ./running { open_cookies }
 
 fn tastings_of(change_id: Int, cooks: Size, changed_score: Score) -> List<Tasting> {
@@ -43,5 +46,17 @@ test "only its writer can draft another round, and only after closing" with scen
     expect tab.value("Change 3") == "Add walnuts"
     tab.click("My kitchen")
     expect tab.texts(css("#writing .status")) == ["Draft", "Results are in"]
+  })
+}
+
+test "another round starts with no ratings, and leaves the last one as it was" with scenarios {
+  play(() => {
+    (ann, _, id) = closed_cookies()
+    last = results_of(ann, id)
+    next = ann.send(Server.drafting.start_next_round(id))
+    ann.send(Server.running.open(next, Seen.of(cookies.example()), none))
+    ann.send(Server.running.close(next))
+    expect results_of(ann, next).findings.map(finding => finding.effect.testers) == [0, 0, 0]
+    expect results_of(ann, id) == last
   })
 }

@@ -29,7 +29,7 @@ pub fn closed_cookies() -> (TestClient, TestClient, Text) {
   (ann, bo, id)
 }
 
-fn results_of(reader: TestClient, id: Str) -> Results {
+pub fn results_of(reader: TestClient, id: Str) -> Results {
   :closed(results) = reader.send(Server.trial_page.get(id)).content else panic("it isn't closed")
   results
 }
