@@ -35,12 +35,13 @@ Anyone who is signed in can write a trial, and can cook in someone else's. Staff
 
 ## Other rules
 - A trial has at most 6 changes, 40 ingredients and 40 steps. A change may reword, add or drop several lines, but no line belongs to two changes.
+- A wording that has only spaces, even invisible ones, leaves its line out.
 - A draft opens only if its changes have different names, each always makes a difference, and every mix of them has an ingredient and a step.
 - An open trial can go back to being a draft until its first cook volunteers. Its deadline is optional, and can be moved or removed until it passes.
 - A volunteer tests whichever change has the fewest cooks, of those that they haven't ruled out. Ties, the codes, and which batch comes first are left to chance.
 - Someone who rules out every change isn't dealt anything.
 - A score is from 1 to 9. A cook can revise it, and its note, until closing.
-- A cook can hand their recipes back, which removes their ratings. If they volunteer again, what they ruled out stays ruled out, and they get the same pair unless they now rule out something in it.
+- A cook can hand their recipes back, which removes their ratings. If they volunteer again, what they ruled out stays ruled out, and they get the same pair unless they now rule out something in it. A new pair has new codes.
 - The most promising recipe has every change whose average effect is above zero. A tie keeps the usual wording. It may be a mix that nobody baked.
 - A change "clearly" helped or hurt if the sum of its differences is over twice the root of the sum of their squares, which takes at least five testers. Otherwise it "may have".
 - The notes of an unfinished pair are never shown to anyone else.

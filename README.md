@@ -11,30 +11,49 @@ To try it, create an account, choose "New trial" and then "Try the cookie exampl
 Anyone can join, with a code that's mailed to them. Staff can invite members and disable them. Admins also give roles, and can demote or disable each other.
 
 ## What's proved
-For every call that saves anything (src/state.stet and src/rules.stet):
+The proofs are about the server, from a call's arguments to its result. They trust Stet's store and sign-in, and say nothing of the page, of timing, or of a call that panics.
+
+**For every call that saves anything** (src/state.stet and src/rules.stet). These are also checked at run time. They're about changes, so they don't vouch for rows that an earlier release saved.
 - Only its writer changes a trial, apart from closing it at its deadline. An open trial that has had a volunteer is never reworded, deleted or made a draft again, and a closed one never changes.
+- A draft opens only if every mix of its changes has an ingredient and a step, and reads differently when any other change is added (src/readiness.stet). A pair has only its own trial's changes, so its two recipes never have the same text.
 - Only its cook changes a pair or a rating, only before closing and the deadline, and never in their own trial.
-- A change that a cook has ruled out stays ruled out.
+- A change that a cook has ruled out stays ruled out. Their pair keeps its changes and codes, even if they leave and come back, until they rule out something in it.
 - A rating is for one of the two batches that its cook holds, and doesn't outlive that pair.
 
-For dealing (src/dealing.stet):
-- In both recipes of any pair, each line of a ruled-out change has its usual wording. The tested change's lines are usual in one recipe and changed in the other, and no other line differs. Passing on a cook's ticks, and putting the lines together into the recipes that they're sent, are only tested.
-- A pair is dealt unless every change is ruled out, and it tests an allowed change with the fewest cooks. Counting those cooks is only tested.
+**From a cook's ticks to their recipes** (src/volunteering.stet, src/ticks_to_recipes.stet and src/trial_page.stet):
+- A valid offer to cook is accepted. The pair that's saved rules out just what the cook has ticked, now or before.
+- A new pair tests an allowed change with the fewest cooks, and has codes that the cook hasn't had in that trial.
+- Until closing, a cook is sent the two whole recipes of their saved pair, with their own ratings. One has exactly one change more than the other, and neither has a change that they ruled out.
 
-For the results (src/evidence.stet):
-- A change's testers are its completed pairs, and its effect is the average difference within them, to the nearest hundredth. It's untested exactly when it has none.
-- The changes that are chosen for the most promising recipe are exactly those with an average above zero.
-- Matching the saved ratings to their pairs, and whether a result is called clear, are only tested.
+**From the ratings to the results** (src/tasting.stet, src/evidence.stet, src/results.stet and src/trial_page.stet):
+- A valid rating is accepted, and saved as it was sent, for that batch alone.
+- Everyone who is signed in is sent the results of a closed trial, and of no other. They count each pair that's still held once, with the usual and the changed rating the right way round.
+- Every change has a finding. Its testers are its completed pairs, and its effect is the average difference within them, to the nearest hundredth. It's untested exactly when it has none. Its verdict follows the rule in NOTES.md, and is never clear with fewer than five testers. Any note that it shows is from one of those pairs.
+- The most promising recipe is the whole recipe with exactly the changes whose average, before rounding, is above zero.
+- A cook who is told which batch was which is told the truth.
+- Another round has just the changes with no clear result (src/follow_up.stet and src/drafting.stet). Any mix of them reads as it did before, with all that clearly helped and nothing that clearly hurt.
 
-For privacy (src/access.stet): apart from the store's own rules and indexes, code can look inside a pair or a rating only as its cook, or through one function that refuses unless the trial has closed.
+**For privacy** (src/privacy.stet). Of all the pairs and ratings, the replies and refusals of the five queries about trials depend only on:
+- the caller's own, and how many cooks each trial has;
+- for its writer, whether anyone has volunteered, who is cooking, which change each tests and how many batches they've rated;
+- once it has closed, and not just passed its deadline, each pair's tested change and ratings.
+
+So those replies depend on someone else's ticks only through the change that they test. **That can still give the ticks away,** as the first question in NOTES.md explains. A query that's added later needs a proof of its own.
+
+The trial's page sends a draft, or the plan of an open trial, only to its writer. Apart from the store's rules and indexes, code can look inside a pair or a rating only as its cook, or through one function that refuses unless the trial has closed (src/main.stet and src/access.stet).
 
 ## What's only tested
-- That no reply gives away a score or a note before closing, or shows a cook another's pair or a wording that they weren't dealt. src/access.tests plays each scene twice with a different secret, and compares the replies.
-- That drafts are hidden, that only a finished one opens, and that the coin tosses are fair.
-- Every screen and its figures, the mail, and what happens with stale screens, races, lost replies, crashes and restarts.
+- That no mutation's reply gives away a rating or a cook's ticks, and that no reply before closing shows a cook a wording that they weren't dealt. src/access.tests plays each scene twice with a different secret, and compares the replies. Its scenes include the writer, cooks who left or came back, and a trial that's past its deadline and not yet closed.
+- That the coin tosses are fair, which is what keeps a batch's code from telling whether it has the change.
+- That the lists hide drafts, that a finished draft does open, and that its changes have different names.
+- The writer's figures of progress. src/trial_page.tests compares those, each cook's page and the results with a plain model, on generated stories.
+- In the results, the order of everything, that no note is missing, each change's wordings, the marked lines, and that a cook is shown their own pair and its changes' names. Also, that another round starts with no ratings.
+- Every screen and its figures, including that the form sends the boxes that were ticked, the mail, and what happens with stale screens, races, lost replies, crashes and restarts.
+
+That only staff can set someone else's name is checked at run time.
 
 ## Reading the code
-Start with share/plan.stet, which is what a writer enters, and then src/dealing.stet and src/evidence.stet. src/access.stet says who may see and do what, and src/trial_page.stet picks what each person is shown. The page starts in site/src/app.stet.
+Start with share/plan.stet, which is what a writer enters, and then src/dealing.stet and src/evidence.stet. src/access.stet says who may see and do what, and src/trial_page.stet picks what each person is shown. Claims speak of the saved rows through src/state_spec.stet. The page starts in site/src/app.stet.
 
 The page uses Stet's look, data_table, sortable, diff_view, tabs, dialog, toasts, tooltips, avatar and icons. It leaves out combobox, since a cook should read every change and its warning before ruling any out, and menus and shortcuts, since no screen has more than a few actions. Stet has no part for charts, so the bars and the dot plots are CSS.
 
