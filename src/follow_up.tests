@@ -10,6 +10,8 @@ import ./main { play }
 import ./readiness
 import ./results { closed_cookies, results_of }
 import ./running { open_cookies }
+import ./tasting { bake }
+import ./volunteering { join_cookies }
 
 fn tastings_of(change_id: Int, cooks: Size, changed_score: Score) -> List<Tasting> {
   List.filled(cooks, Tasting {
@@ -58,5 +60,25 @@ test "another round starts with no ratings, and leaves the last one as it was" w
     ann.send(Server.running.close(next))
     expect results_of(ann, next).findings.map(finding => finding.effect.testers) == [0, 0, 0]
     expect results_of(ann, id) == last
+  })
+}
+
+test "a cook who ruled out walnuts is warned when the next round has them in every recipe"
+    with scenarios, test_tabs {
+  play(() => {
+    (ann, bo) = (joined("ann"), joined("bo"))
+    id = open_cookies(ann)
+    join_cookies(bo, id, [cookies.walnuts])
+    for number in 0..5 {
+      bake(joined("cook{number}"), id, cookies.walnuts, usual: 5, changed: 7)
+    }
+
+    ann.send(Server.running.close(id))
+    next = ann.send(Server.drafting.start_next_round(id))
+    plan = ann.send(Server.drafting.plan_to_edit(next))
+    expect Recipe(plan, []).steps.has("Fold in the walnuts.")
+
+    ann.send(Server.running.open(next, Seen.of(plan), none))
+    expect bo.open_tab("/trials/{next}").has_text(css("main"), "Contains tree nuts")
   })
 }
