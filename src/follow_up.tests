@@ -1,6 +1,7 @@
 import calls { Seen }
 import test_tabs { css }
 import server/scenarios
+import ../share/plan { Change }
 import ../share/rating { Rating, Score }
 import ../share/recipe { Recipe, toast }
 import ./account { joined }
@@ -31,6 +32,26 @@ test "a settled change's lines are gone if it leaves them out" {
   next = next_round(toast(), tastings_of(2, 5, 3) + tastings_of(3, 5, 7))
   expect next.change_ids() == [1]
   expect next.ingredients == [toast().ingredients[0]] and next.steps == [toast().steps[0]]
+}
+
+type Length = Int where 0 <= it <= 1_000
+
+// Before volunteering, a cook is shown only the introduction and the changes.
+test "cooks are told of each of the last round's changes that they could be dealt" (
+  scores: (Score, Score, Score),
+  length: Length,
+) {
+  last = Plan { ..toast(), introduction: "é".repeat(length) }
+  tastings = tastings_of(1, 5, scores.0) + tastings_of(2, 5, scores.1) + tastings_of(3, 5, scores.2)
+  next = next_round(last, tastings)
+  expect next.introduction.starts_with(last.introduction)
+
+  usual = Recipe(next, []).ingredients
+  is_in_usual = [usual.has("rye bread"), usual.has("jam"), not usual.has("salt")]
+  for i, change in last.changes {
+    is_told = next.introduction.contains(change.name) and next.introduction.contains(change.warning)
+    expect is_told == is_in_usual[i]
+  }
 }
 
 test "only its writer can draft another round, and only after closing" with scenarios, test_tabs {
