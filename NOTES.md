@@ -46,4 +46,4 @@ Anyone who is signed in can write a trial, and can cook in someone else's. Staff
 - A change "clearly" helped or hurt if the sum of its differences is over twice the root of the sum of their squares, which takes at least five testers. Otherwise it "may have".
 - The notes of an unfinished pair are never shown to anyone else.
 - At closing, each cook who hasn't left is mailed a link to the results.
-- Another round keeps what clearly helped, drops what clearly hurt, and tries the rest again. It starts with no ratings.
+- Another round keeps what clearly helped, drops what clearly hurt, and tries the rest again. It starts with no ratings. Its introduction gains the name and warning of each change that it keeps, and if those don't fit, the changes are tried again instead.

@@ -31,7 +31,7 @@ The proofs are about the server, from a call's arguments to its result. They tru
 - Every change has a finding. Its testers are its completed pairs, and its effect is the average difference within them, to the nearest hundredth. It's untested exactly when it has none. Its verdict follows the rule in NOTES.md, and is never clear with fewer than five testers. Any note that it shows is from one of those pairs.
 - The most promising recipe is the whole recipe with exactly the changes whose average, before rounding, is above zero.
 - A cook who is told which batch was which is told the truth.
-- Another round has just the changes with no clear result (src/follow_up.stet and src/drafting.stet). Any mix of them reads as it did before, with all that clearly helped and nothing that clearly hurt.
+- Another round drops what clearly hurt, adopts what clearly helped unless there's no room to announce it, and has just the other changes (src/follow_up.stet and src/drafting.stet). Any mix of them reads as it did before, with the adopted ones added. What the announcement says, and whether it fits, is only tested.
 
 **For privacy** (src/privacy.stet). Of all the pairs and ratings, the replies and refusals of the five queries about trials depend only on:
 - the caller's own, and how many cooks each trial has;

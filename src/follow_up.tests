@@ -34,6 +34,16 @@ test "a settled change's lines are gone if it leaves them out" {
   expect next.ingredients == [toast().ingredients[0]] and next.steps == [toast().steps[0]]
 }
 
+test "a change that helped stays a change if the introduction has no room for its warning" {
+  announcement = "\nNow part of every recipe: Jam (Has strawberries)"
+  roomy = Plan { ..toast(), introduction: "é".repeat(1_000 - announcement.size) }
+  next = next_round(roomy, tastings_of(2, 5, 7))
+  expect next.introduction == "{roomy.introduction}{announcement}" and next.change_ids() == [1, 3]
+
+  full = Plan { ..roomy, introduction: "{roomy.introduction}é" }
+  expect next_round(full, tastings_of(2, 5, 7)) == full
+}
+
 type Length = Int where 0 <= it <= 1_000
 
 // Before volunteering, a cook is shown only the introduction and the changes.
