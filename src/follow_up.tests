@@ -113,3 +113,13 @@ test "a cook who ruled out walnuts is warned when the next round has them in eve
     expect bo.open_tab("/trials/{next}").has_text(css("main"), "Contains tree nuts")
   })
 }
+
+test "a writer can't fill the server with copies of a closed trial" with scenarios {
+  play(() => {
+    mal = joined("mal")
+    id = open_cookies(mal)
+    mal.send(Server.running.close(id))
+    for _ in 0..99 { _ = mal.send(Server.drafting.start_next_round(id)) }
+    expect mal.send(Server.drafting.start_next_round(id)) fails e and e.kind is :invalid
+  })
+}
