@@ -1,7 +1,14 @@
 // How the saved data may change. `State.rules` applies each of these to every change.
 import ./readiness
 import ./state { Entry, State }
-import ./trial { Trial }
+import ./trial { Trial, max_recent_trials }
+
+pub fn new_trials_are_limited(before: State, after: State, now: Moment) -> Bool {
+  after.trials.all_changes(before.trials, (_, was, updated) => {
+    (none, some(added)) = (was, updated) else return true
+    after.recent_trial_count(added.writer_id, now) <= max_recent_trials
+  })
+}
 
 pub fn only_writers_change_trials(before: State, after: State, user_id: Str, now: Moment) -> Bool {
   after.trials.all_changes(before.trials, (_, was, updated) => {

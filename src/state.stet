@@ -145,6 +145,11 @@ pub fn State.rated_count(self, trial_id: Str, cook_id: Str) -> Int {
   @ratings.count_under((trial_id, cook_id))
 }
 
+pub fn State.recent_trial_count(self, writer_id: Str, now: Moment) -> Int {
+  ids = @trials.all_with_key(it => it.writer, writer_id).keys()
+  ids.count(id => @trials.read(id, trial => trial.is_recent(now)) == true)
+}
+
 // This stays true even if they've all left.
 pub fn State.has_had_cooks(self, trial_id: Str) -> Bool { @entries.count_under(trial_id) > 0 }
 
@@ -173,6 +178,11 @@ pub State is saved_state.Stored {
     tx.guard_rule(
       "only staff can set someone else's name",
       only_own_name or tx.role >= Role.staff.rank(),
+    )
+
+    tx.guard_rule(
+      "a writer can't add a trial beyond her limit",
+      rules.new_trials_are_limited(before, after, tx.now),
     )
 
     kept_writers = tx.keeps_rule(

@@ -55,6 +55,17 @@ test "only staff can set someone else's name" {
   expect is_allowed("bo", Role.staff.rank(), db => db.names.put("ann", "Ann"))
 }
 
+test "a writer can't add a trial beyond her limit" {
+  // Ann already has five.
+  expect is_allowed("ann", db => add_drafts(edit db, "ann", 95))
+  expect not is_allowed("ann", db => add_drafts(edit db, "ann", 96))
+  expect is_allowed("bo", db => add_drafts(edit db, "bo", 100))
+}
+
+fn add_drafts(edit db: State, writer_id: Str, count: Int) {
+  for number in 0..count { db.trials.insert("new{number}", trial_by(writer_id, :draft)) }
+}
+
 test "only its writer can change a trial" {
   expect is_allowed("ann", db => db.trials.remove("draft"))
   expect not is_allowed("bo", each(0, Role.admin.rank()), db => db.trials.remove("draft"))
