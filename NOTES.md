@@ -34,6 +34,7 @@ Anyone who is signed in can write a trial, and can cook in someone else's. Staff
 - A change with no completed pair is reported as untested, and is never in the most promising recipe.
 
 ## Other rules
+- A writer can't start a trial while she has 100 that are drafts, open, or closed within the last 24 hours.
 - A trial has at most 6 changes, 40 ingredients and 40 steps. A change may reword, add or drop several lines, but no line belongs to two changes.
 - A wording that has only spaces, even invisible ones, leaves its line out.
 - A draft opens only if its changes have different names, each always makes a difference, and every mix of them has an ingredient and a step.

@@ -50,7 +50,7 @@ The trial's page sends a draft, or the plan of an open trial, only to its writer
 - In the results, the order of everything, that no note is missing, each change's wordings, the marked lines, and that a cook is shown their own pair and its changes' names. Also, that another round starts with no ratings.
 - Every screen and its figures, including that the form sends the boxes that were ticked, the mail, and what happens with stale screens, races, lost replies, crashes and restarts.
 
-That only staff can set someone else's name is checked at run time.
+Two rules are checked on every call that saves anything, and aren't proved: only staff can set someone else's name, and a writer can't add a trial beyond her limit.
 
 ## Reading the code
 Start with share/plan.stet, which is what a writer enters, and then src/dealing.stet and src/evidence.stet. src/access.stet says who may see and do what, and src/trial_page.stet picks what each person is shown. Claims speak of the saved rows through src/state_spec.stet. The page starts in site/src/app.stet.

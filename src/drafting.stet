@@ -7,7 +7,7 @@ import ./cookies
 import ./follow_up
 import ./pasted
 import ./state { State }
-import ./trial { Trial }
+import ./trial { Trial, max_recent_trials }
 
 export query plan_to_edit(user: User, db: State, id: Text) -> Plan {
   access.own_draft(db, user, id).plan
@@ -33,7 +33,8 @@ export mutation start_from_example(edit db: State, edit tx: Tx) -> Text {
 export mutation start_next_round(user: User, edit db: State, edit tx: Tx, id: Text) -> Text {
   claim if (old db).trials.row(id) is some(last)
       and last.stage is :closed(_)
-      and last.writer_id == user.id {
+      and last.writer_id == user.id
+      and (old db).recent_trial_count(old tx.user_id, old tx.now) < max_recent_trials {
     succeeds
       and db.trials.row(result) is some(next)
       and next.stage is :draft
@@ -60,6 +61,12 @@ export mutation delete(user: User, edit db: State, id: Text, seen: Seen<Plan>) {
 }
 
 fn add_draft(edit db: State, edit tx: Tx, take plan: Plan) -> Text {
+  if db.recent_trial_count(tx.user_id, tx.now) >= max_recent_trials {
+    fail calls.invalid(
+      "You can have {max_recent_trials} trials at a time. Delete a draft, or close a trial and wait a day."
+    )
+  }
+
   id = tx.new_id()
   db.trials.insert(id, Trial { writer_id: tx.user_id, plan })
   id

@@ -1,7 +1,8 @@
 import test_tabs { css }
-import server/scenarios
+import server/scenarios { wait }
 import ./account { joined, signed_in }
 import ./main { play }
+import ./running { open_cookies }
 import ./trial_page
 import ./listings
 
@@ -116,5 +117,26 @@ test "an edit from a screen that's behind doesn't overwrite a newer one" {
     }))) fails _
 
     expect ann.send(Server.drafting.plan_to_edit(id)).title == "Laptop"
+  })
+}
+
+test "a writer with 100 trials can still run them, and deleting or closing one makes room" {
+  play(() => {
+    ann = joined("ann")
+    ids = List.filled_by(100, _ => open_cookies(ann))
+    starting = each(Server.drafting.start("Toast", "", ""), Server.drafting.start_from_example())
+    expect ann.send(starting) fails e and e.message.starts_with("You can have 100 trials")
+    _ = joined("bo").send(starting)
+
+    ann.send(Server.running.return_to_draft(ids[0]))
+    ann.send(Server.drafting.delete(ids[0], Seen.of(cookies.example())))
+    _ = ann.send(starting)
+
+    ann.send(Server.running.close(ids[1]))
+    wait(24h - 1m)
+    expect ann.send(starting) fails e and e.kind is :invalid
+    wait(1m)
+    _ = ann.send(starting)
+    expect ann.send(Server.listings.kitchen()).writing.size == 101
   })
 }
