@@ -26,31 +26,51 @@ def call(export, **arguments):
         return json.loads(reply.read() or "null")
 
 
-def largest_lines(first_id):
-    # Each of these characters takes four bytes.
-    return [
-        {"id": first_id + i, "usual": "🧈" * 800, "change_id": i % 6, "changed": "🍪" * 800}
-        for i in range(40)
-    ]
-
-
-def run_trial():
-    plan = {
+def largest_plan(usual, changed):
+    lines = [{"id": i, "usual": usual, "change_id": i % 6, "changed": changed} for i in range(80)]
+    return {
         "title": "🍪" * 100,
         "introduction": "🍪" * 1000,
         "changes": [{"id": i, "name": "🍪" * 59 + str(i), "warning": "🥜" * 140} for i in range(6)],
-        "ingredients": largest_lines(0),
-        "steps": largest_lines(40),
+        "ingredients": lines[:40],
+        "steps": lines[40:],
     }
-    call("account/sign_in", email="ann@example.com", password="a-long-password")
+
+
+def draft_of(plan):
     trial = call("drafting/start_from_example")
     example = call("drafting/plan_to_edit", id=trial)
     call("drafting/save", id=trial, plan={"was": example, "now": plan})
+    return trial
+
+
+def run_trial():
+    # Each of these characters takes four bytes.
+    plan = largest_plan("🧈" * 800, "🍪" * 800)
+    trial = draft_of(plan)
     assert call("drafting/save", id=trial, plan={"was": plan, "now": plan}) == plan
     call("running/open", id=trial, seen=plan)
     call("running/close", id=trial)
     page = json.dumps(call("trial_page/get", id=trial))
     assert page.count('"untested"') == 6
+
+
+def seconds_to_open(plan):
+    trial = draft_of(plan)
+    times = []
+    for _ in range(5):
+        start = time.monotonic()
+        call("running/open", id=trial, seen=plan)
+        times.append(time.monotonic() - start)
+        call("running/return_to_draft", id=trial)
+    return min(times)
+
+
+def check_opening_times():
+    """Nobody else can save while a trial opens, so no wording should make that slow."""
+    plain = seconds_to_open(largest_plan("🧈" * 800, "🍪" * 800))
+    padded = seconds_to_open(largest_plan("\u3000" * 799 + "a", "\u3000" * 799 + "b"))
+    assert padded < 8 * plain, f"{padded:.3f} s, against {plain:.3f} s"
 
 
 def wait_for_server():
@@ -66,6 +86,8 @@ settings = {"ADMIN_EMAIL": "ann@example.com", "ADMIN_PASSWORD": "a-long-password
 with subprocess.Popen([os.environ["PROGRAM"]], env={**os.environ, **settings}) as server:
     try:
         wait_for_server()
+        call("account/sign_in", email="ann@example.com", password="a-long-password")
         run_trial()
+        check_opening_times()
     finally:
         server.terminate()
