@@ -69,8 +69,20 @@ def seconds_to_open(plan):
 def check_opening_times():
     """Nobody else can save while a trial opens, so no wording should make that slow."""
     plain = seconds_to_open(largest_plan("🧈" * 800, "🍪" * 800))
-    padded = seconds_to_open(largest_plan("\u3000" * 799 + "a", "\u3000" * 799 + "b"))
-    assert padded < 8 * plain, f"{padded:.3f} s, against {plain:.3f} s"
+    fillings = {
+        "spaces": "  ",
+        "wide spaces": "\u3000\u00a0",
+        "invisible characters": "\u200b\u2060",
+        "short words": "a ",
+        "accents out of order": "\u0301\u0323",
+        "characters that expand": "\ufb2c\U0001d160",
+    }
+    times = {
+        kind: seconds_to_open(largest_plan(filling * 399 + "a", filling * 399 + "b"))
+        for kind, filling in fillings.items()
+    }
+    slow = [f"{kind} took {took:.3f} s" for kind, took in times.items() if took > 8 * plain]
+    assert not slow, f"{slow}, against {plain:.3f} s"
 
 
 def wait_for_server():
