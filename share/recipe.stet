@@ -11,8 +11,6 @@ pub fn Recipe.new(plan: Plan, mix: [Int]) -> Recipe {
   Recipe { ingredients: write_out(plan.ingredients, mix), steps: write_out(plan.steps, mix) }
 }
 
-pub fn Recipe.is_complete(self) -> Bool { not @ingredients.is_empty() and not @steps.is_empty() }
-
 pub fn Recipe.lines_missing_from(self, other: Recipe) -> List<Text> {
   theirs = other.ingredients + other.steps
   (@ingredients + @steps).filter(line => not theirs.has(line))
@@ -21,10 +19,12 @@ pub fn Recipe.lines_missing_from(self, other: Recipe) -> List<Text> {
 fn write_out(lines: [Line], mix: [Int]) -> List<Text> {
   claim result == as_read(lines, mix)
 
-  lines.filter_map(line => {
-    text = wording(line, mix)
-    if text.is_blank() { none } else { some(Text(unicode.trim(text))) }
-  })
+  lines.filter_map(line => tidy(wording(line, mix)))
+}
+
+// Returns none if the wording leaves its line out.
+pub fn tidy(text: Str) -> Text? {
+  if text.is_blank() { none } else { Text(unicode.trim(text)) }
 }
 
 pub fn wording(line: Line, mix: [Int]) -> Text {

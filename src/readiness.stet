@@ -1,21 +1,22 @@
 // A draft can be saved half finished. This says what has to be mended before cooks can be dealt it.
 import unicode
-import ../share/plan { Change, Plan }
-import ../share/recipe { Recipe, as_read }
+import ../share/plan { Change, Line, Plan }
+import ../share/recipe { as_read }
 
 // Each problem is a sentence for the writer. With none, the trial can open.
 pub fn problems(plan: Plan) -> List<Text> {
   claim if result.is_empty() { is_fit_to_deal(plan) }
 
+  prepared = Prepared(plan)
   var found = List<Text>()
   if plan.changes.is_empty() { found.push("Add at least one change to try.") }
   if has_twins(plan.changes) { found.push("Give each change a name of its own.") }
-  if not is_always_complete(plan) {
+  if not is_always_complete(plan, prepared) {
     found.push("Every version of the recipe needs at least one ingredient and one step.")
   }
 
   for change in plan.changes {
-    if not always_makes_a_difference(plan, change.id) {
+    if not always_makes_a_difference(plan, prepared, change.id) {
       found.push(
         "Reword an ingredient or a step for “{change.name}”, so that it makes a difference."
       )
@@ -31,12 +32,17 @@ fn has_twins(changes: [Change]) -> Bool {
   names.size < changes.size or ids.size < changes.size
 }
 
-fn is_always_complete(plan: Plan) -> Bool {
+fn is_always_complete(plan: Plan, prepared: Prepared) -> Bool {
+  proved require prepared.is_of(plan)
   claim if result { never_empty(plan) }
 
   ids = plan.change_ids()
   mixes = all_mixes(ids)
-  if not mixes.all(mix => Recipe(plan, mix).is_complete()) { return false }
+  is_complete = mixes.all(mix => {
+    not pick(prepared.ingredients, mix).is_empty() and not pick(prepared.steps, mix).is_empty()
+  })
+
+  if not is_complete { return false }
   prove every mix: List<Int> {
     if is_mix_of(plan, mix) { has_lines(plan, mix) }
   } by {
@@ -47,12 +53,18 @@ fn is_always_complete(plan: Plan) -> Bool {
 }
 
 // It isn't enough that a wording differs, since one line may add what the next one removes.
-fn always_makes_a_difference(plan: Plan, change_id: Int) -> Bool {
+fn always_makes_a_difference(plan: Plan, prepared: Prepared, change_id: Int) -> Bool {
+  proved require prepared.is_of(plan)
   claim if result { always_shows(plan, change_id) }
 
   others = plan.change_ids().filter(id => id != change_id)
   mixes = all_mixes(others)
-  if not mixes.all(mix => Recipe(plan, mix) != Recipe(plan, mix + [change_id])) { return false }
+  differs = mixes.all(mix => {
+    pick(prepared.ingredients, mix) != pick(prepared.ingredients, mix + [change_id])
+      or pick(prepared.steps, mix) != pick(prepared.steps, mix + [change_id])
+  })
+
+  if not differs { return false }
   prove every mix: List<Int> {
     if is_mix_of(plan, mix) and not mix.has(change_id) { shows(plan, mix, change_id) }
   } by {
@@ -62,6 +74,41 @@ fn always_makes_a_difference(plan: Plan, change_id: Int) -> Bool {
   }
 
   true
+}
+
+// Hundreds of recipes are compared while other saves wait, so each wording is prepared just once.
+data Prepared { ingredients: List<Choice>, steps: List<Choice> }
+data Choice { change_id: Int?, usual: Text?, changed: Text? }
+
+fn Prepared.new(plan: Plan) -> Prepared {
+  claim result.is_of(plan)
+
+  Prepared { ingredients: choices_in(plan.ingredients), steps: choices_in(plan.steps) }
+}
+
+fn choices_in(lines: [Line]) -> List<Choice> {
+  claim every mix: List<Int> { pick(result, mix) == as_read(lines, mix) }
+
+  lines.map(line => Choice {
+    change_id: line.change_id,
+    usual: recipe.tidy(line.usual),
+    changed: recipe.tidy(line.changed),
+  })
+}
+
+fn pick(choices: [Choice], mix: [Int]) -> List<Text> {
+  choices.filter_map(it => if it.change_id is some(id) and mix.has(id) {
+    it.changed
+  } else {
+    it.usual
+  })
+}
+
+spec fn Prepared.is_of(self, plan: Plan) -> Bool {
+  every mix: List<Int> {
+    pick(@ingredients, mix) == as_read(plan.ingredients, mix)
+      and pick(@steps, mix) == as_read(plan.steps, mix)
+  }
 }
 
 fn all_mixes(change_ids: [Int]) -> List<List<Int>> {
