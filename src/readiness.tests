@@ -24,6 +24,12 @@ test "a change that only adds a space makes no difference" {
   expect problems(plan) == [rye_does_nothing]
 }
 
+test "a change that only doubles a space between words makes no difference" {
+  var plan = toast()
+  plan.ingredients[0].changed = "white  bread"
+  expect problems(plan) == [rye_does_nothing]
+}
+
 test "a change that only adds an invisible line makes no difference" {
   var plan = toast()
   plan.ingredients[0].change_id = none
