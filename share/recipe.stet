@@ -16,7 +16,7 @@ pub fn Recipe.lines_missing_from(self, other: Recipe) -> List<Text> {
   (@ingredients + @steps).filter(line => not theirs.has(line))
 }
 
-fn write_out(lines: [Line], mix: [Int]) -> List<Text> {
+pub fn write_out(lines: [Line], mix: [Int]) -> List<Text> {
   claim result == as_read(lines, mix)
 
   lines.filter_map(line => tidy(wording(line, mix)))

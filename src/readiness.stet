@@ -27,7 +27,7 @@ pub fn problems(plan: Plan) -> List<Text> {
 }
 
 fn has_twins(changes: [Change]) -> Bool {
-  names = Set.of(changes.map(change => unicode.name_key(change.name)))
+  names = Set.of(changes.map(change => unicode.name_key(appearance(change.name))))
   ids = Set.of(changes.map(change => change.id))
   names.size < changes.size or ids.size < changes.size
 }
@@ -87,27 +87,53 @@ fn Prepared.new(plan: Plan) -> Prepared {
 }
 
 fn choices_in(lines: [Line]) -> List<Choice> {
-  claim every mix: List<Int> { pick(result, mix) == as_read(lines, mix) }
+  claim every mix: List<Int> { pick(result, mix) == as_seen(lines, mix) }
 
-  lines.map(line => Choice {
+  choices = lines.map(line => Choice(line))
+  prove every mix: List<Int> { pick(choices, mix) == as_seen(lines, mix) } by {
+    picks_what_is_seen(lines, mix)
+  }
+
+  choices
+}
+
+fn Choice.new(line: Line) -> Choice {
+  claim every mix: List<Int> {
+    identical(result.in_mix(mix), visible(recipe.tidy(recipe.wording(line, mix))))
+  }
+
+  Choice {
     change_id: line.change_id,
-    usual: recipe.tidy(line.usual),
-    changed: recipe.tidy(line.changed),
-  })
+    usual: visible(recipe.tidy(line.usual)),
+    changed: visible(recipe.tidy(line.changed)),
+  }
+}
+
+fn Choice.in_mix(self, mix: [Int]) -> Text? {
+  if @change_id is some(id) and mix.has(id) { @changed } else { @usual }
 }
 
 fn pick(choices: [Choice], mix: [Int]) -> List<Text> {
-  choices.filter_map(it => if it.change_id is some(id) and mix.has(id) {
-    it.changed
-  } else {
-    it.usual
-  })
+  choices.filter_map(choice => choice.in_mix(mix))
+}
+
+// Returns none if the line is left out, or nothing of it would show.
+fn visible(line: Text?) -> Text? {
+  shown = appearance(try line)
+  if shown.is_empty() { none } else { shown }
+}
+
+// This is the same for texts that differ only in their spacing, in invisible characters, or in how
+// an accent was typed.
+fn appearance(text: Str) -> Text {
+  shown = unicode.split_where(text, unicode.is_default_ignorable).join("")
+  unicode.nfc(unicode.words(shown).join(" "))
 }
 
 spec fn Prepared.is_of(self, plan: Plan) -> Bool {
   every mix: List<Int> {
-    pick(@ingredients, mix) == as_read(plan.ingredients, mix)
-      and pick(@steps, mix) == as_read(plan.steps, mix)
+    pick(@ingredients, mix) == as_seen(plan.ingredients, mix)
+      and pick(@steps, mix) == as_seen(plan.steps, mix)
   }
 }
 
@@ -117,6 +143,17 @@ fn all_mixes(change_ids: [Int]) -> List<List<Int>> {
   var mixes: List<List<Int>> = [[]]
   for id in change_ids { mixes.append(mixes.map(mix => mix + [id])) }
   mixes
+}
+
+spec fn as_seen(lines: [Line], mix: [Int]) -> List<Text> {
+  recipe.write_out(lines, mix).filter_map(line => visible(line))
+}
+
+proof fn picks_what_is_seen(lines: [Line], mix: [Int]) {
+  require every line in lines { Choice(line) returns _ }
+  claim pick(lines.map(line => Choice(line)), mix) == as_seen(lines, mix)
+
+  if lines.size > 0 { picks_what_is_seen(lines[..lines.size - 1], mix) }
 }
 
 // Whichever pair is dealt, each recipe has an ingredient and a step, and the two read differently.
