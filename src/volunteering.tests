@@ -1,5 +1,6 @@
 import test_tabs { css }
 import server/scenarios { TestClient, wait }
+import ../share/plan { Line, Plan }
 import ./account { joined }
 import ./cookies { brown_butter, chill, walnuts }
 import ./main { play }
@@ -95,6 +96,31 @@ test "a cook rules out two changes, and is dealt two whole recipes that differ i
       "Rest the dough on the counter for 15 minutes.",
     ]
     expect not tab.received_text().contains("amber") and not tab.received_text().contains("Fold in")
+  })
+}
+
+test "a step that one batch repeats is marked" with test_tabs {
+  play(() => {
+    plan = Plan {
+      title: "Bread",
+      changes: [Change { id: 1, name: "An extra fold" }],
+      ingredients: [Line { id: 1, usual: "dough" }],
+      steps: [
+        Line { id: 2, usual: "Fold it." },
+        Line { id: 3, usual: "Rest it." },
+        Line { id: 4, usual: "", change_id: 1, changed: "Fold it." },
+      ],
+    }
+
+    ann = joined("ann")
+    id = ann.send(Server.drafting.start_from_example())
+    _ = ann.send(Server.drafting.save(id, calls.Edit.of(cookies.example(), plan)))
+    ann.send(Server.running.open(id, Seen.of(plan), none))
+    tab = joined("bo").open_tab("/trials/{id}")
+    tab.click("Deal my two recipes")
+    tab.click("Mark what the other batch doesn't have")
+    if tab.count(css(".steps li")) == 2 { tab.click(css("[role=tab]:last-child")) }
+    expect tab.count(css("mark")) == 1 and tab.texts(css("li:last-child mark")) == ["Fold it."]
   })
 }
 
