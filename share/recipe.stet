@@ -1,4 +1,5 @@
 // Writes out the recipe that a mix of changes makes. A mix is a list of the changes' ids.
+import diff
 import unicode
 import ./plan { Line, Plan }
 
@@ -11,9 +12,17 @@ pub fn Recipe.new(plan: Plan, mix: [Int]) -> Recipe {
   Recipe { ingredients: write_out(plan.ingredients, mix), steps: write_out(plan.steps, mix) }
 }
 
-pub fn Recipe.lines_missing_from(self, other: Recipe) -> List<Text> {
-  theirs = other.ingredients + other.steps
-  (@ingredients + @steps).filter(line => not theirs.has(line))
+// The positions of the lines that should stand out in a recipe.
+pub data Marks { ingredients: List<Int> = [], steps: List<Int> = [] }
+
+// A line that's repeated or moved counts, even though the other recipe has the same words.
+pub fn Recipe.lines_missing_from(self, other: Recipe) -> Marks {
+  Marks { ingredients: added(other.ingredients, @ingredients), steps: added(other.steps, @steps) }
+}
+
+fn added(before: [Text], after: [Text]) -> List<Int> {
+  diff.items(before, after)
+    .filter_map(item => if item is :added(at) { some(Int(at)) } else { none })
 }
 
 pub fn write_out(lines: [Line], mix: [Int]) -> List<Text> {

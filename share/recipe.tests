@@ -41,3 +41,28 @@ test "a wording that has only invisible spaces leaves its line out" {
   plan.ingredients[2].changed = "\u{200B} \u{2060}"
   expect Recipe(plan, [3]).ingredients == ["white bread"]
 }
+
+type Step = fold | rest | salt
+
+fn recipe_of(ingredients: [Step], steps: [Step]) -> Recipe {
+  Recipe {
+    ingredients: ingredients.map(it => Text(it.name)),
+    steps: steps.map(it => Text(it.name)),
+  }
+}
+
+test "two recipes have no marks between them just if they're the same" (
+  one: List<Step>,
+  other: List<Step>,
+) {
+  first = recipe_of(one, other)
+  for second in [
+    recipe_of(other, one),
+    recipe_of(one.reversed(), other),
+    recipe_of(one, other + other),
+  ] {
+    is_unmarked = first.lines_missing_from(second) == Marks {}
+      and second.lines_missing_from(first) == Marks {}
+    expect is_unmarked == (first == second)
+  }
+}

@@ -1,7 +1,7 @@
 // What everyone is shown once a trial has closed.
 import server/backend { User }
 import ../share/plan { Change, Plan }
-import ../share/recipe { Recipe }
+import ../share/recipe { Marks, Recipe }
 import ./access { Batch }
 import ./evidence { Effect, Tasting, came_out_ahead }
 import ./state { State }
@@ -26,7 +26,7 @@ pub data Remark { difference: Int, on_usual: Text, on_changed: Text }
 pub data OwnPair { tested: Text, shared: List<Text>, usual: Batch, changed: Batch }
 
 // `new_lines` are those that the usual recipe doesn't have.
-pub data BestRecipe { changes: List<Text>, recipe: Recipe, new_lines: List<Text> }
+pub data BestRecipe { changes: List<Text>, recipe: Recipe, new_lines: Marks }
 
 pub fn Results.new(db: State, user: User, id: Str) -> Results {
   claim if db.trials.row(id) is some(trial) and trial.stage is :closed(_) {

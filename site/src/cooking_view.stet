@@ -3,6 +3,7 @@ import calls
 import icons { Icon }
 import widgets/dialog
 import widgets/tabs
+import ../../share/recipe { Marks }
 import ../../src/access { Batch }
 import ../../src/volunteering
 import ./rating_form { RatingForm }
@@ -69,7 +70,7 @@ view BatchRecipe(batch: Batch, other: Batch) {
 
   <RecipeCard
     recipe={batch.recipe}
-    marked={if @marks_differences { batch.recipe.lines_missing_from(other.recipe) } else { [] }}
+    marked={if @marks_differences { batch.recipe.lines_missing_from(other.recipe) } else { Marks {} }}
   >
     <div class="row">
       <h2>"Batch " <span class="tape">"{batch.code}"</span></h2>
