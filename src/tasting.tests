@@ -94,6 +94,26 @@ test "a half-written rating is kept while the cook rates the other batch" with t
   })
 }
 
+test "a cook who tastes side by side keeps both unsent ratings through a reload" with test_tabs {
+  play(() => {
+    (bo, id) = (joined("bo"), open_cookies(joined("ann")))
+    join_cookies(bo, id)
+    tab = bo.open_tab("/trials/{id}")
+    tab.click("7: Like moderately")
+    tab.type("Tasting note", "Crisp")
+    tab.click(css("[role=tab]:last-child"))
+    tab.click("3: Dislike moderately")
+    tab.type("Tasting note", "Soggy")
+    tab.reload()
+
+    tab.click("Save my rating")
+    tab.click(css("[role=tab]:last-child"))
+    tab.click("Save my rating")
+    expect batches_of(bo, id).map(batch => batch.rating)
+      == [Rating { score: 7, note: "Crisp" }, Rating { score: 3, note: "Soggy" }]
+  })
+}
+
 test "nobody can rate a batch that isn't theirs, or rate late" {
   play(() => {
     (ann, bo) = (joined("ann"), joined("bo"))

@@ -144,3 +144,17 @@ test "a cook who can't make their recipes hands them back, and rules the change 
     expect batches.all(batch => batch.recipe.steps[3].contains("counter"))
   })
 }
+
+test "a cook's ticks are kept while the writer takes the trial down to mend it" with test_tabs {
+  play(() => {
+    ann = joined("ann")
+    id = open_cookies(ann)
+    tab = joined("bo").open_tab("/trials/{id}")
+    tab.click("Rule out Add walnuts")
+    ann.send(Server.running.return_to_draft(id))
+    wait(5s)
+    ann.send(Server.running.open(id, Seen.of(cookies.example()), none))
+    wait(5s)
+    expect tab.is_checked("Rule out Add walnuts")
+  })
+}
