@@ -8,7 +8,7 @@ import ./account { joined }
 import ./cookies
 import ./main { play }
 import ./running { open_cookies }
-import ./volunteering { join_cookies }
+import ./volunteering { Interruption, interrupt, join_cookies }
 import ./trial_page
 
 with scenarios
@@ -94,17 +94,18 @@ test "a half-written rating is kept while the cook rates the other batch" with t
   })
 }
 
-test "a cook who tastes side by side keeps both unsent ratings through a reload" with test_tabs {
+test "a cook who tastes side by side keeps both unsent ratings, whatever interrupts them"
+    with test_tabs {
   play(() => {
     (bo, id) = (joined("bo"), open_cookies(joined("ann")))
     join_cookies(bo, id)
-    tab = bo.open_tab("/trials/{id}")
+    var tab = bo.open_tab("/trials/{id}")
     tab.click("7: Like moderately")
     tab.type("Tasting note", "Crisp")
     tab.click(css("[role=tab]:last-child"))
     tab.click("3: Dislike moderately")
     tab.type("Tasting note", "Soggy")
-    tab.reload()
+    tab = interrupt(bo, tab, Interruption.all[each(0..4)])
 
     tab.click("Save my rating")
     tab.click(css("[role=tab]:last-child"))

@@ -1,4 +1,4 @@
-import test_tabs { css }
+import test_tabs { BrowserTab, css }
 import server/scenarios { TestClient, wait }
 import ../share/plan { Line, Plan }
 import ./account { joined }
@@ -156,5 +156,52 @@ test "a cook's ticks are kept while the writer takes the trial down to mend it" 
     ann.send(Server.running.open(id, Seen.of(cookies.example()), none))
     wait(5s)
     expect tab.is_checked("Rule out Add walnuts")
+  })
+}
+
+pub type Interruption = reload | go_back | follow_link | close_tab
+
+// Takes a cook away from a trial's page and back, and returns the tab that they end up in.
+pub fn interrupt(cook: TestClient, take tab: BrowserTab, how: Interruption) -> BrowserTab {
+  address = tab.address()
+  match how {
+    :reload => tab.reload()
+    :go_back => {
+      tab.click("My kitchen")
+      tab.back()
+    }
+    :follow_link => {
+      tab.click("Volunteer")
+      tab.click("Chocolate chip cookies")
+    }
+    :close_tab => {
+      tab.close()
+      return cook.open_tab(address)
+    }
+  }
+
+  tab
+}
+
+test "whatever interrupts a cook, what they ticked is what's ruled out" with test_tabs {
+  play(() => {
+    (ann, bo) = (joined("ann"), joined("bo"))
+    id = open_cookies(ann)
+    var tab = bo.open_tab("/trials/{id}")
+    tab.click("Rule out Add walnuts")
+    if each(false, true) {
+      var reordered = cookies.example()
+      reordered.changes.reverse()
+      ann.send(Server.running.return_to_draft(id))
+      wait(5s)
+      _ = ann.send(Server.drafting.save(id, calls.Edit.of(cookies.example(), reordered)))
+      ann.send(Server.running.open(id, Seen.of(reordered), none))
+      wait(5s)
+    }
+
+    tab = interrupt(bo, tab, Interruption.all[each(0..4)])
+    tab.click("Deal my two recipes")
+    bo.send(Server.volunteering.leave(id, Seen.of(0)))
+    expect bo.send(Server.trial_page.get(id)).content == :invitation([walnuts])
   })
 }
