@@ -42,6 +42,7 @@ Anyone who is signed in can write a trial, and can cook in someone else's. Staff
 - A volunteer tests whichever change has the fewest cooks, of those that they haven't ruled out. Ties, the codes, and which batch comes first are left to chance.
 - Someone who rules out every change isn't dealt anything.
 - A score is from 1 to 9. A cook can revise it, and its note, until closing.
+- Ticks and ratings that a cook hasn't sent are kept on their device for their account, even through a sign-out, until they're sent or discarded.
 - A cook can hand their recipes back, which removes their ratings. If they volunteer again, what they ruled out stays ruled out, and they get the same pair unless they now rule out something in it. A new pair has new codes.
 - The most promising recipe has every change whose average effect is above zero. A tie keeps the usual wording. It may be a mix that nobody baked.
 - A change "clearly" helped or hurt if the sum of its differences is over twice the root of the sum of their squares, which takes at least five testers. Otherwise it "may have".

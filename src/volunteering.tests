@@ -1,6 +1,6 @@
 import test_tabs { BrowserTab, css }
 import server/scenarios { TestClient, wait }
-import ../share/plan { Line, Plan }
+import ../share/plan { Changes, Line, Plan }
 import ./account { joined }
 import ./cookies { brown_butter, chill, walnuts }
 import ./main { play }
@@ -151,12 +151,33 @@ test "a cook's ticks are kept while the writer takes the trial down to mend it" 
     id = open_cookies(ann)
     tab = joined("bo").open_tab("/trials/{id}")
     tab.click("Rule out Add walnuts")
-    ann.send(Server.running.return_to_draft(id))
-    wait(5s)
-    ann.send(Server.running.open(id, Seen.of(cookies.example()), none))
-    wait(5s)
+    reopen_with(ann, id, cookies.example().changes)
     expect tab.is_checked("Rule out Add walnuts")
   })
+}
+
+test "a tick for a change that the writer has removed doesn't stop a cook" with test_tabs {
+  play(() => {
+    (ann, bo) = (joined("ann"), joined("bo"))
+    id = open_cookies(ann)
+    tab = bo.open_tab("/trials/{id}")
+    tab.click("Rule out Chill the dough")
+    tab.click("Rule out Add walnuts")
+    reopen_with(ann, id, cookies.example().changes[..2])
+    tab.click("Deal my two recipes")
+    bo.send(Server.volunteering.leave(id, Seen.of(0)))
+    expect bo.send(Server.trial_page.get(id)).content == :invitation([chill])
+  })
+}
+
+// The writer takes her cookies down for long enough that a cook's page notices.
+fn reopen_with(writer: TestClient, id: Str, changes: Changes) {
+  plan = Plan { ..cookies.example(), changes }
+  writer.send(Server.running.return_to_draft(id))
+  wait(5s)
+  _ = writer.send(Server.drafting.save(id, calls.Edit.of(cookies.example(), plan)))
+  writer.send(Server.running.open(id, Seen.of(plan), none))
+  wait(5s)
 }
 
 pub type Interruption = reload | go_back | follow_link | close_tab
@@ -189,16 +210,7 @@ test "whatever interrupts a cook, what they ticked is what's ruled out" with tes
     id = open_cookies(ann)
     var tab = bo.open_tab("/trials/{id}")
     tab.click("Rule out Add walnuts")
-    if each(false, true) {
-      var reordered = cookies.example()
-      reordered.changes.reverse()
-      ann.send(Server.running.return_to_draft(id))
-      wait(5s)
-      _ = ann.send(Server.drafting.save(id, calls.Edit.of(cookies.example(), reordered)))
-      ann.send(Server.running.open(id, Seen.of(reordered), none))
-      wait(5s)
-    }
-
+    if each(false, true) { reopen_with(ann, id, cookies.example().changes.reversed()) }
     tab = interrupt(bo, tab, Interruption.all[each(0..4)])
     tab.click("Deal my two recipes")
     bo.send(Server.volunteering.leave(id, Seen.of(0)))

@@ -1,32 +1,39 @@
 // An open trial, for someone who could volunteer.
 import calls
+import drafts
+import editing { Draft }
 import icons { Icon }
 import ../../src/access { Notice }
 import ../../src/volunteering
 
 pub view InvitationView(notice: Notice, already_ruled_out: List<Int>) {
   live decision = calls.deciding_on(notice.changes)
+  var ticks = Draft.of(already_ruled_out)
 
   <div class="with-aside">
     <form
       class="card"
-      on.submit={await Server.volunteering.volunteer(notice.id, @decision.seen, form)}
+      edits={edit @ticks}
+      key={notice.id}
+      on.submit={
+        // A stored tick may be for a change that the writer has since removed.
+        @ticks.retain(tick => notice.changes.any(change => change.id == tick.value()))
+        await Server.volunteering.volunteer(notice.id, @decision.seen, form)
+      }
     >
       <hgroup>
         <h2>"Is there anything that you can't make or eat?"</h2>
         <p>"Tick a change to rule it out, and it won't be in either of your recipes."</p>
       </hgroup>
       for change in notice.changes {
-        is_settled = already_ruled_out.has(change.id)
         <label class="change">
           <input
             type="checkbox"
-            name="ruled_out"
             value="{change.id}"
             aria-label="Rule out {change.name}"
             aria-describedby="warning-{change.id}"
-            checked={is_settled}
-            disabled={is_settled}
+            checked={edit @ticks}
+            disabled={already_ruled_out.has(change.id)}
           />
           <span>
             <strong>{change.name}</strong><small id="warning-{change.id}">{change.warning}</small>
@@ -34,6 +41,7 @@ pub view InvitationView(notice: Notice, already_ruled_out: List<Int>) {
           <span class="badge danger">"Ruled out"</span>
         </label>
       }
+      <drafts.Autosave name="ticks"/>
       <button class="primary"><Icon name={icons.shuffle}/>"Deal my two recipes"</button>
     </form>
     <aside class="card stack">

@@ -1,4 +1,5 @@
 // The form in which a cook rates one batch, or revises their rating.
+import drafts
 import editing { Draft }
 import widgets/toasts
 import ../../share/rating { describe }
@@ -47,6 +48,7 @@ pub view RatingForm(id: Text, batch: Batch) {
       </label>
       <small class="muted">"Private until closing. Then it's shown without your name."</small>
     </div>
+    <drafts.Autosave name="rating {batch.code}"/>
     <button class="primary">
       if batch.rating is none { "Save my rating" } else { "Update my rating" }
     </button>
