@@ -41,6 +41,28 @@ test "the writer sees who has rated, and what closing now would lose" with test_
   })
 }
 
+test "a writer isn't held to a warning that went out of date while she read it" with test_tabs {
+  play(() => {
+    (ann, bo) = (joined("ann"), joined("bo"))
+    id = open_cookies(ann)
+    for (cook, change) in [(bo, walnuts), (joined("cy"), chill), (joined("di"), brown_butter)] {
+      bake(cook, id, change, usual: 5, changed: 7)
+    }
+
+    tab = ann.open_tab("/trials/{id}")
+    tab.click("Close the trial")
+    expect not tab.has_text(css("dialog"), "untested")
+    bo.send(Server.volunteering.leave(id, Seen.of(2)))
+    tab.click("Close and show results")
+    expect ann.send(Server.trial_page.get(id)).notice.stage is :open(_, _)
+
+    tab.click("Close the trial")
+    expect tab.has_text(css("dialog"), "This would leave “Add walnuts” untested.")
+    tab.click("Close and show results")
+    expect tab.is_visible("What the cooks found")
+  })
+}
+
 // Cy would have been dealt a change with no cook, unless he'd ruled it out. NOTES.md says so, and
 // he's warned before he ticks anything.
 test "the writer's counts can give away what a cook ruled out" with test_tabs {
