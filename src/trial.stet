@@ -22,8 +22,8 @@ pub fn Trial.is_running(self, now: Moment) -> Bool {
   @stage is :open(_, _) and not @is_overdue(now)
 }
 
-// A plan can take half a megabyte of memory, and a closed one is kept for good. This limits what one
-// account can add in a day.
+// A plan can take half a megabyte of memory, and a closed one is kept for good. This limits what
+// one account can add in a day.
 pub const max_recent_trials = 100
 
 pub fn Trial.is_recent(self, now: Moment) -> Bool {

@@ -70,7 +70,9 @@ view BatchRecipe(batch: Batch, other: Batch) {
 
   <RecipeCard
     recipe={batch.recipe}
-    marked={if @marks_differences { batch.recipe.lines_missing_from(other.recipe) } else { Marks {} }}
+    marked={
+      if @marks_differences { batch.recipe.lines_missing_from(other.recipe) } else { Marks {} }
+    }
   >
     <div class="row">
       <h2>"Batch " <span class="tape">"{batch.code}"</span></h2>

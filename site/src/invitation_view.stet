@@ -8,6 +8,8 @@ import ../../src/volunteering
 
 pub view InvitationView(notice: Notice, already_ruled_out: List<Int>) {
   live decision = calls.deciding_on(notice.changes)
+
+  // allow(unchecked-edit): the server only ever adds to what a cook has ruled out.
   var ticks = Draft.of(already_ruled_out)
 
   <div class="with-aside">
