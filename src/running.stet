@@ -54,7 +54,14 @@ export mutation return_to_draft(user: User, edit db: State, edit tx: Tx, id: Tex
   db.trials.put(id, trial)
 }
 
-export mutation close(user: User, edit db: State, edit tx: Tx, id: Text) {
+// What closing would cost: how many cooks haven't finished, and the ids of the untested changes.
+pub data Loss { unfinished: Int, untested: List<Int> }
+
+// `accepted` is what the writer was warned of. With none, the trial closes whatever that costs.
+export mutation close(user: User, edit db: State, edit tx: Tx, id: Text, accepted: Loss? = none) {
+  claim if succeeds { db.trials.row(id)?.stage is some(:closed(_)) }
+  claim if succeeds and accepted is some(loss) { loses_at_most(loss, old db, id) }
+
   trial = access.own_running_trial(db, user, id, tx.now)
   save_closed(edit db, edit tx, id, trial, tx.now)
 }
@@ -80,4 +87,13 @@ fn save_closed(edit db: State, edit tx: saved_state.Tx, id: Str, take trial: Tri
   results_mail.queue_for_cooks(db, edit tx, id, trial.plan.title)
   trial.stage = :closed(at)
   db.trials.put(id, trial)
+}
+
+spec fn loses_at_most(loss: Loss, db: State, id: Str) -> Bool {
+  plan = db.trials.row(id)?.plan else return false
+  db.cook_ids(id).count(cook_id => db.rated_count(id, cook_id) < 2) <= loss.unfinished
+    and every change in plan.changes {
+      loss.untested.has(change.id)
+        or any key in db.tester_keys(id, change.id) { db.rated_count(id, key.1) == 2 }
+    }
 }

@@ -8,7 +8,7 @@ import widgets/toasts
 import ../../share/plan { Plan }
 import ../../src/access { Notice }
 import ../../src/progress { Progress }
-import ../../src/running { Schedule }
+import ../../src/running { Loss, Schedule }
 import ./layout { Field }
 import ./preview { Preview }
 import ./progress_view { ProgressView }
@@ -69,20 +69,24 @@ fn copy_link(id: Str) {
 }
 
 fn close(id: Str, progress: Progress) {
-  detail = cost_of_closing(progress)
+  loss = Loss {
+    unfinished: progress.cooks.count(cook => cook.rated < 2),
+    untested: progress.changes.filter(change => change.completed == 0).map(change => change.id),
+  }
+
+  detail = cost_of_closing(loss, progress)
   if await dialog.confirm("Close the trial?", detail: detail, accept: "Close and show results") {
-    await Server.running.close(id)
+    await Server.running.close(id, accepted: loss)
   }
 }
 
-fn cost_of_closing(progress: Progress) -> Text {
-  unfinished = progress.cooks.count(cook => cook.rated < 2)
+fn cost_of_closing(loss: Loss, progress: Progress) -> Text {
   untested =
-    progress.changes.filter(change => change.completed == 0).map(change => "“{change.name}”")
+    progress.changes.filter(change => loss.untested.has(change.id)).map(change => "“{change.name}”")
 
   var detail = ""
-  if unfinished > 0 {
-    detail.add("{unfinished.with_noun("cook hasn't", "cooks haven't")} finished. ")
+  if loss.unfinished > 0 {
+    detail.add("{loss.unfinished.with_noun("cook hasn't", "cooks haven't")} finished. ")
   }
 
   if not untested.is_empty() {
