@@ -47,5 +47,6 @@ Anyone who is signed in can write a trial, and can cook in someone else's. Staff
 - The most promising recipe has every change whose average effect is above zero. A tie keeps the usual wording. It may be a mix that nobody baked.
 - A change "clearly" helped or hurt if the sum of its differences is over twice the root of the sum of their squares, which takes at least five testers. Otherwise it "may have".
 - The notes of an unfinished pair are never shown to anyone else.
+- Before closing early, the writer is told how many cooks haven't finished and which changes would be untested. If either gets worse before she confirms, the trial stays open.
 - At closing, each cook who hasn't left is mailed a link to the results.
 - Another round keeps what clearly helped, drops what clearly hurt, and tries the rest again. It starts with no ratings. Its introduction gains the name and warning of each change that it keeps, and if those don't fit, the changes are tried again instead.

@@ -27,6 +27,7 @@ The proofs are about the server, from a call's arguments to its result. They tru
 
 **From the ratings to the results** (src/tasting.stet, src/evidence.stet, src/results.stet and src/trial_page.stet):
 - A valid rating is accepted, and saved as it was sent, for that batch alone.
+- If a writer's call to close says how many unfinished cooks and which untested changes she accepts, the trial closes with no more than those.
 - Everyone who is signed in is sent the results of a closed trial, and of no other. They count each pair that's still held once, with the usual and the changed rating the right way round.
 - Every change has a finding. Its testers are its completed pairs, and its effect is the average difference within them, to the nearest hundredth. It's untested exactly when it has none. Its verdict follows the rule in NOTES.md, and is never clear with fewer than five testers. Any note that it shows is from one of those pairs.
 - The most promising recipe is the whole recipe with exactly the changes whose average, before rounding, is above zero.
@@ -45,7 +46,7 @@ The trial's page sends a draft, or the plan of an open trial, only to its writer
 ## What's only tested
 - That no mutation's reply gives away a rating or a cook's ticks, and that no reply before closing shows a cook a wording that they weren't dealt. src/access.tests plays each scene twice with a different secret, and compares the replies. Its scenes include the writer, cooks who left or came back, and a trial that's past its deadline and not yet closed. A full disk holds that last one open, so no mutation is saved in it.
 - That the coin tosses are fair, which is what keeps a batch's code from telling whether it has the change.
-- That the lists hide drafts, that a finished draft does open, that its changes have different names, and that a difference is more than spacing or invisible characters. Letters that look alike, such as a Latin and a Cyrillic a, count as different.
+- That the lists hide drafts, that a finished draft does open and an open trial does close, that its changes have different names, and that a difference is more than spacing or invisible characters. Letters that look alike, such as a Latin and a Cyrillic a, count as different.
 - The writer's figures of progress. src/trial_page.tests compares those, each cook's page and the results with a plain model, on generated stories.
 - In the results, the order of everything, that no note is missing, each change's wordings, the marked lines, and that a cook is shown their own pair and its changes' names. Also, that another round starts with no ratings.
 - Every screen and its figures, including that the form sends the boxes that were ticked, the mail, and what happens with stale screens, races, lost replies, crashes and restarts.

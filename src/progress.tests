@@ -5,7 +5,7 @@ import server/scenarios { TestClient, becomes_true }
 import ./account { joined }
 import ./cookies { brown_butter, chill, walnuts }
 import ./main { play }
-import ./running { open_cookies }
+import ./running { Loss, open_cookies }
 import ./tasting { bake }
 import ./volunteering { join_cookies }
 import ./trial_page
@@ -60,6 +60,19 @@ test "a writer isn't held to a warning that went out of date while she read it" 
     expect tab.has_text(css("dialog"), "This would leave “Add walnuts” untested.")
     tab.click("Close and show results")
     expect tab.is_visible("What the cooks found")
+  })
+}
+
+test "closing is stopped by a cook who has just joined, and not by one who has just finished" {
+  play(() => {
+    ann = joined("ann")
+    id = open_cookies(ann)
+    bake(joined("bo"), id, chill, usual: 5, changed: 7)
+    bake(joined("cy"), id, chill, usual: 5)
+    untested: List<Int> = [brown_butter, chill, walnuts]
+    expect ann.send(Server.running.close(id, accepted: Loss { unfinished: 0, untested })) fails e
+      and e.message.contains("still open")
+    ann.send(Server.running.close(id, accepted: Loss { unfinished: each(1, 2), untested }))
   })
 }
 

@@ -5,6 +5,7 @@ import server/jobs
 import server/saved_state
 import ../share/plan { Plan }
 import ./access
+import ./progress { Progress }
 import ./readiness
 import ./results_mail
 import ./state { database, State }
@@ -63,7 +64,17 @@ export mutation close(user: User, edit db: State, edit tx: Tx, id: Text, accepte
   claim if succeeds and accepted is some(loss) { loses_at_most(loss, old db, id) }
 
   trial = access.own_running_trial(db, user, id, tx.now)
+  if accepted is some(loss) and not loss.covers(Progress(db, user, id)) {
+    fail calls.invalid("A cook has just joined or left, so the trial is still open. Please look again.")
+  }
+
   save_closed(edit db, edit tx, id, trial, tx.now)
+}
+
+// A cook who has finished since the warning is no reason to stop.
+fn Loss.covers(self, progress: Progress) -> Bool {
+  progress.cooks.count(cook => cook.rated < 2) <= @unfinished
+    and progress.changes.all(change => change.completed > 0 or @untested.has(change.id))
 }
 
 fn check_is_ahead(deadline: Moment?, now: Moment) {
