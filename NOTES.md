@@ -36,6 +36,7 @@ Anyone who is signed in can write a trial, and can cook in someone else's. Staff
 ## Other rules
 - A writer can't start a trial while she has 100 that are drafts, open, or closed within the last 24 hours.
 - A trial has at most 6 changes, 40 ingredients and 40 steps. A change may reword, add or drop several lines, but no line belongs to two changes.
+- A pasted list loses its blank lines, its bullets, and any number up to 40 that starts a line with "." or ")" after it.
 - A wording that has only spaces, even invisible ones, leaves its line out.
 - A draft opens only if its changes have different names, each always makes a difference, and every mix of them has an ingredient and a step. Spacing, invisible characters and how an accent was typed aren't a difference.
 - An open trial can go back to being a draft until its first cook volunteers. Its deadline is optional, and can be moved or removed until it passes.
