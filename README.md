@@ -41,10 +41,12 @@ The proofs are about the server, from a call's arguments to its result. They tru
 
 So those replies depend on someone else's ticks only through the change that they test. **That can still give the ticks away,** as the first question in NOTES.md explains. A query that's added later needs a proof of its own.
 
+**For blindness** (src/blindness.stet). Until closing, what a trial's page sends a cook depends on their pair and the plan's lines only through their two codes and the recipe under each. So it adds no hint of which batch has the change, and no wording that they weren't dealt. **The recipes themselves often give the change away,** as NOTES.md explains.
+
 The trial's page sends a draft, or the plan of an open trial, only to its writer. Apart from the store's rules and indexes, code can look inside a pair or a rating only as its cook, or through one function that refuses unless the trial has closed (src/main.stet and src/access.stet).
 
 ## What's only tested
-- That no mutation's reply gives away a rating or a cook's ticks, and that no reply before closing shows a cook a wording that they weren't dealt. src/access.tests plays each scene twice with a different secret, and compares the replies. Its scenes include the writer, cooks who left or came back, and a trial that's past its deadline and not yet closed. A full disk holds that last one open, so no mutation is saved in it.
+- That no mutation's reply gives away a rating or a cook's ticks, and that no other reply before closing shows a cook a wording that they weren't dealt. src/access.tests plays each scene twice with a different secret, and compares the replies. Its scenes include the writer, cooks who left or came back, and a trial that's past its deadline and not yet closed. A full disk holds that last one open, so no mutation is saved in it.
 - That the coin tosses are fair, which is what keeps a batch's code from telling whether it has the change.
 - That the lists hide drafts, that a finished draft does open and an open trial does close, that its changes have different names, and that a difference is more than spacing or invisible characters. Letters that look alike, such as a Latin and a Cyrillic a, count as different.
 - The writer's figures of progress. src/trial_page.tests compares those, each cook's page and the results with a plain model, on generated stories.

@@ -65,7 +65,9 @@ export mutation close(user: User, edit db: State, edit tx: Tx, id: Text, accepte
 
   trial = access.own_running_trial(db, user, id, tx.now)
   if accepted is some(loss) and not loss.covers(Progress(db, user, id)) {
-    fail calls.invalid("A cook has just joined or left, so the trial is still open. Please look again.")
+    fail calls.invalid(
+      "A cook has just joined or left, so the trial is still open. Please look again."
+    )
   }
 
   save_closed(edit db, edit tx, id, trial, tx.now)
