@@ -45,6 +45,21 @@ fn scores_of(cook: TestClient, id: Str) -> List<Score?> {
   batches_of(cook, id).map(batch => batch.rating?.score)
 }
 
+// dealing.tests tries the coin. This tries that the server tosses it afresh for each cook.
+test "about half of the cooks bake the changed batch first" {
+  play(() => {
+    id = open_cookies(joined("ann"))
+    var changed_first = 0
+    for number in 0..40 {
+      cook = joined("cook{number}")
+      bake(cook, id, cookies.chill)
+      if batches_of(cook, id)[0].recipe != Recipe(cookies.example(), []) { changed_first += 1 }
+    }
+
+    expect 8 <= changed_first <= 32
+  })
+}
+
 test "a cook rates both batches, and revises one" with test_tabs {
   play(() => {
     (bo, id) = (joined("bo"), open_cookies(joined("ann")))
