@@ -1,6 +1,9 @@
-import calls { Seen }
+import calls { Edit, Seen }
 import server/scenarios { checkpoint, last_as_reply, wait }
+import ../share/plan { Plan }
 import ./account { joined }
+import ./cookies
+import ./drafting
 import ./main { play }
 import ./running { open_cookies }
 import ./volunteering { join_cookies }
@@ -19,5 +22,24 @@ test "however a trial closes, each cook who stayed is mailed a link once" with s
     to_bo = since.outgoing_calls("MAIL bo@example.com")
     expect to_bo.size == 1 and last_as_reply(to_bo).contains("https://app.example/trials/{id}")
     expect since.outgoing_calls("MAIL cy@example.com").is_empty()
+  })
+}
+
+test "every cook is mailed, whatever is in the title" with scenarios {
+  play(() => {
+    ann = joined("ann")
+    plan = Plan { ..cookies.example(), title: each("Crêpes 🥞", "a\r\n.\r\nQUIT", "a\u{0}b\rc") }
+    id = ann.send(Server.drafting.start_from_example())
+    _ = ann.send(Server.drafting.save(id, Edit.of(cookies.example(), plan)))
+    ann.send(Server.running.open(id, Seen.of(plan), none))
+    names = ["bo", "cy", "di"]
+    for name in names { join_cookies(joined(name), id) }
+
+    since = checkpoint()
+    ann.send(Server.running.close(id))
+    wait(2m)
+    for name in names {
+      expect since.outgoing_calls("MAIL {name}@example.com").size == 1
+    }
   })
 }
