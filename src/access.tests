@@ -7,7 +7,7 @@ import ./cookies { brown_butter, chill, walnuts }
 import ./drafting
 import ./main { play }
 import ./people { invited }
-import ./running { Schedule, open_cookies }
+import ./running { Loss, Schedule, open_cookies }
 import ./tasting { bake, batches_of, first_rating }
 import ./volunteering { join_cookies }
 
@@ -31,6 +31,7 @@ test "only staff can tell what a member's email address is" with scenarios {
   set_time_limit(5m)
   two_worlds.run(play, worlds => {
     (admin, (bo, _)) = (signed_in("admin"), invited("bo"))
+    bake(bo, open_cookies(admin), chill, usual: 5)
     _ = worlds.secretly_either(
       owner: admin,
       outsiders: [bo, anonymous()],
@@ -40,12 +41,13 @@ test "only staff can tell what a member's email address is" with scenarios {
   })
 }
 
+// The writer is invited in these, so that two_worlds has a call of reset/set_password to copy.
 test "until closing, nobody else can tell how a cook rated" with scenarios {
   set_time_limit(10m)
   two_worlds.run(
     play,
     worlds => {
-      (ann, bo, cy) = (joined("ann"), joined("bo"), joined("cy"))
+      (ann, bo, cy) = (invited("ann").0, joined("bo"), joined("cy"))
       id = open_cookies(ann)
       bake(cy, id, chill, usual: 5, changed: 6)
       bake(bo, id, chill, usual: 5)
@@ -60,7 +62,7 @@ test "leaving and coming back tells a cook nothing of another's rating" with sce
   two_worlds.run(
     play,
     worlds => {
-      (ann, bo, returner, leaver) = (joined("ann"), joined("bo"), joined("cy"), joined("di"))
+      (ann, bo, returner, leaver) = (invited("ann").0, joined("bo"), joined("cy"), joined("di"))
       id = open_cookies(ann)
       for cook in [bo, returner, leaver] {
         bake(cook, id, chill, usual: 5, changed: 6)
@@ -79,7 +81,7 @@ test "leaving and coming back tells a cook nothing of another's rating" with sce
 test "a rating stays sealed between the deadline and the closing" with scenarios {
   set_time_limit(10m)
   two_worlds.run(play, worlds => {
-    (ann, bo, cy, onlooker) = (joined("ann"), joined("bo"), joined("cy"), joined("di"))
+    (ann, bo, cy, onlooker) = (invited("ann").0, joined("bo"), joined("cy"), joined("di"))
     id = open_cookies(ann, Clock.now() + 10m)
     bake(cy, id, chill, usual: 5, changed: 6)
     bake(bo, id, chill, usual: 5)
@@ -109,7 +111,7 @@ fn finish_in_secret(edit worlds: Worlds, cook: TestClient, id: Str, outsiders: [
 test "until closing, a cook who has a pair can't tell what another is dealt" with scenarios {
   set_time_limit(10m)
   two_worlds.run(play, worlds => {
-    (bo, cy, id) = (joined("bo"), joined("cy"), open_cookies(joined("ann")))
+    (bo, cy, id) = (joined("bo"), joined("cy"), open_cookies(invited("ann").0))
     join_cookies(cy, id)
     seen: Seen<List<Change>> = Seen.of(cookies.example().changes)
     _ = worlds.secretly_either(
@@ -129,7 +131,7 @@ test "not even the writer can tell what a cook ruled out, if they test the same 
   set_time_limit(10m)
   is_closed = each(false, true)
   two_worlds.run(play, worlds => {
-    (ann, bo, cy, later) = (joined("ann"), joined("bo"), joined("cy"), joined("ed"))
+    (ann, bo, cy, later) = (invited("ann").0, joined("bo"), joined("cy"), joined("ed"))
     id = open_cookies(ann)
     bake(cy, id, chill, usual: 5, changed: 6)
     bake(joined("di"), id, walnuts)
@@ -151,7 +153,7 @@ test "until closing, a cook can't tell the wording of a change that they weren't
     with scenarios {
   set_time_limit(10m)
   two_worlds.run(play, worlds => {
-    (ann, bo) = (joined("ann"), joined("bo"))
+    (ann, bo) = (invited("ann").0, joined("bo"))
     id = ann.send(Server.drafting.start_from_example())
     _ = worlds.secretly_either(
       owner: ann,
@@ -211,5 +213,8 @@ fn set_up_trials(name: Str, writer: TestClient, cook: TestClient) {
   no_deadline = Edit.of(Schedule { deadline }, Schedule { deadline: none })
   _ = writer.send(Server.running.reschedule(ids[1], no_deadline))
   bake(cook, ids[2], chill, changed: 7, note_on_changed: "Tasted by {name}")
-  writer.send(Server.running.close(ids[3]))
+  writer.send(Server.running.close(ids[3], accepted: Loss {
+    unfinished: 0,
+    untested: plan.change_ids(),
+  }))
 }
