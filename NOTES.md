@@ -6,6 +6,9 @@
 - **What about the changes that a pair doesn't test?** Each is in both recipes or in neither, by a coin toss, unless the cook ruled it out. So a change's average is taken over mixes like the most promising recipe, and not only over the usual one.
 - **Who is "everyone" after closing?** Everyone who is signed in. They see differences and tasting notes with no names. The writer sees who joins and how many pairs each change has, so she may still work out whose they are.
 - **May the writer see ratings before closing?** No. She could otherwise close the trial just when the numbers please her.
+- **Should ruling a change out last into another round?** Today it doesn't. If walnuts clearly helped, the next round has them in every recipe, and a cook who ruled them out is only warned, in an introduction that the writer can edit. The alternative is never to adopt a change, so that it can always be ruled out.
+- **Should anyone be able to undo abuse?** Anyone can join, so a writer can cook in her own trial from a second account, and five accounts can make a change "clearly" help. Disabling an account leaves its ratings counted and its trials listed, and nobody can then close one that has no deadline. The alternatives are invitations only, or letting staff close and remove trials.
+- **Is 100 trials at a time enough for a writer?** The spec gives no limit. This one lets an account add about 55 MB of recipes a day, and doesn't stop someone who has many accounts.
 
 ## Rules that always hold
 Anyone who is signed in can write a trial, and can cook in someone else's. Staff and admins look after accounts, and have no more rights over a trial than anyone else.
@@ -41,7 +44,7 @@ Anyone who is signed in can write a trial, and can cook in someone else's. Staff
 - A draft opens only if its changes have different names, each always makes a difference, and every mix of them has an ingredient and a step. Spacing, invisible characters and how an accent was typed aren't a difference.
 - An open trial can go back to being a draft until its first cook volunteers. Its deadline is optional, and can be moved or removed until it passes.
 - A volunteer tests whichever change has the fewest cooks, of those that they haven't ruled out. Ties, the codes, and which batch comes first are left to chance.
-- Someone who rules out every change isn't dealt anything.
+- Someone who rules out every change isn't dealt anything, and the server doesn't keep those ticks.
 - A score is from 1 to 9. A cook can revise it, and its note, until closing.
 - Ticks and ratings that a cook hasn't sent are kept on their device for their account, even through a sign-out, until they're sent or discarded.
 - A cook can hand their recipes back, which removes their ratings. If they volunteer again, what they ruled out stays ruled out, and they get the same pair unless they now rule out something in it. A new pair has new codes.

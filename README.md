@@ -21,7 +21,7 @@ The proofs are about the server, from a call's arguments to its result. They tru
 - A rating is for one of the two batches that its cook holds, and doesn't outlive that pair.
 
 **From a cook's ticks to their recipes** (src/volunteering.stet, src/ticks_to_recipes.stet and src/trial_page.stet):
-- A valid offer to cook is accepted. The pair that's saved rules out just what the cook has ticked, now or before.
+- A valid offer to cook is accepted. The pair that's saved rules out just what the cook has ticked, in this offer or an earlier one that was accepted for that trial.
 - A new pair tests an allowed change with the fewest cooks, and has codes that the cook hasn't had in that trial.
 - Until closing, a cook is sent the two whole recipes of their saved pair, with their own ratings. One has exactly one change more than the other, and neither has a change that they ruled out.
 
