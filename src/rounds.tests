@@ -1,0 +1,177 @@
+// Follows what a cook ruled out from one round of a trial into the next.
+import calls { Edit, Seen }
+import test_tabs { css }
+import server/scenarios { TestClient, kill, start }
+import ../share/plan { Plan }
+import ./account { joined }
+import ./cookies { brown_butter, chill, walnuts }
+import ./drafting
+import ./main { play }
+import ./results { results_of }
+import ./running { open_cookies }
+import ./tasting { bake, batches_of }
+import ./trial_page
+import ./volunteering { join_cookies }
+
+with scenarios
+
+// Bo rules out walnuts, and Cy nothing. Returns Ann, Bo, Cy and the trial, which is still open.
+fn round_one() -> (TestClient, TestClient, TestClient, Text) {
+  (ann, bo, cy) = (joined("ann"), joined("bo"), joined("cy"))
+  id = open_cookies(ann)
+  join_cookies(bo, id, [walnuts])
+  join_cookies(cy, id)
+  (ann, bo, cy, id)
+}
+
+pub fn make_walnuts_help(id: Str) {
+  for number in 0..5 {
+    bake(joined("cook{number}"), id, walnuts, usual: 5, changed: 7)
+  }
+}
+
+// Closes a trial, and returns the id of its next round.
+fn draft_next(writer: TestClient, id: Str) -> Text {
+  writer.send(Server.running.close(id))
+  writer.send(Server.drafting.start_next_round(id))
+}
+
+pub fn open_next(writer: TestClient, id: Str) -> Text {
+  next = draft_next(writer, id)
+  open_draft(writer, next)
+  next
+}
+
+pub fn edit_draft(writer: TestClient, id: Str, make_edit: fn(edit Plan)) {
+  saved = writer.send(Server.drafting.plan_to_edit(id))
+  var plan = copy saved
+  make_edit(edit plan)
+  _ = writer.send(Server.drafting.save(id, Edit.of(saved, plan)))
+}
+
+pub fn open_draft(writer: TestClient, id: Str) {
+  writer.send(Server.running.open(id, Seen.of(writer.send(Server.drafting.plan_to_edit(id))), none))
+}
+
+pub fn offer(cook: TestClient, id: Str, ticks: [Int] = []) {
+  changes = cook.send(Server.trial_page.get(id)).notice.changes
+  cook.send(Server.volunteering.volunteer(id, Seen.of(changes), ticks))
+}
+
+pub fn batches_with(word: Str, cook: TestClient, id: Str) -> Int {
+  batches_of(cook, id).count(batch => batch.recipe.steps.any(step => step.contains(word)))
+}
+
+test "a change that's tried again is ticked and locked for the cook who ruled it out"
+    with test_tabs {
+  play(() => {
+    (ann, bo, cy, first) = round_one()
+    second = open_next(ann, first)
+    expect cy.send(Server.trial_page.get(second)).content == :invitation([])
+    tab = bo.open_tab("/trials/{second}")
+    expect tab.is_checked("Rule out Add walnuts") and tab.is_disabled("Rule out Add walnuts")
+    expect not tab.is_checked("Rule out Chill the dough")
+
+    // Walnuts are now the change that most needs a cook.
+    bake(cy, second, chill)
+    bake(joined("di"), second, brown_butter)
+    if each(false, true) { tab.click("Deal my two recipes") } else { offer(bo, second) }
+    expect batches_with("walnuts", bo, second) == 0
+  })
+}
+
+test "a tick outlasts handing back, a skipped round, a new name and a restart" with test_tabs {
+  play(() => {
+    (ann, bo, _, first) = round_one()
+    bo.send(Server.volunteering.leave(first, Seen.of(0)))
+    third = draft_next(ann, open_next(ann, first))
+    edit_draft(ann, third, plan => { plan.changes[2].name = "Nuts" })
+    open_draft(ann, third)
+    expect bo.send(Server.trial_page.get(third)).content == :invitation([walnuts])
+
+    kill()
+    start([])
+    tab = bo.open_tab("/trials/{third}")
+    expect tab.is_checked("Rule out Nuts") and tab.is_disabled("Rule out Nuts")
+  })
+}
+
+test "a cook can't volunteer once a change that they ruled out is in the usual recipe"
+    with test_tabs {
+  play(() => {
+    (ann, bo, cy, first) = round_one()
+    make_walnuts_help(first)
+    second = draft_next(ann, first)
+    edit_draft(ann, second, plan => { plan.introduction = cookies.example().introduction })
+    open_draft(ann, second)
+
+    expect offer(bo, second) fails e
+      and e.kind is :forbidden
+      and e.message.contains("“Add walnuts”")
+    expect ann.send(Server.trial_page.get(second)).notice.cooks == 0
+    tab = bo.open_tab("/trials/{second}")
+    expect tab.is_visible("You can't cook in this round")
+    expect tab.texts(css("#adopted li")) == ["Add walnuts"]
+    expect not tab.is_visible("Deal my two recipes")
+
+    expect not cy.open_tab("/trials/{second}").received_text().contains("walnuts")
+    offer(cy, second)
+    expect batches_with("walnuts", cy, second) == 2
+  })
+}
+
+test "an adopted change keeps its cook out of each later round, but not out of a fresh trial" {
+  play(() => {
+    (ann, bo, _, first) = round_one()
+    make_walnuts_help(first)
+    second = open_next(ann, first)
+    third = open_next(ann, second)
+    expect offer(bo, third) fails e and e.kind is :forbidden and e.message.contains("“Add walnuts”")
+    expect results_of(bo, second) == results_of(ann, second)
+
+    fresh = open_cookies(ann)
+    expect bo.send(Server.trial_page.get(fresh)).content == :invitation([])
+    offer(bo, fresh)
+  })
+}
+
+test "a change that the writer adds is a new one, even with the name and place of an old one"
+    with test_tabs {
+  play(() => {
+    (ann, bo, _, first) = round_one()
+    second = draft_next(ann, first)
+    editor = ann.open_tab("/trials/{second}/edit")
+    editor.click("Remove change 3")
+    editor.click("Add a change")
+    name = each("Add sea salt", "Add walnuts")
+    editor.type("Change 3", name)
+    editor.click("Add step")
+    editor.type("Change for step 6", name)
+    editor.type("Changed wording of step 6", "Sprinkle with sea salt.")
+    editor.click("Save the draft")
+    open_draft(ann, second)
+
+    expect bo.send(Server.trial_page.get(second)).content == :invitation([])
+    offer(bo, second, [brown_butter, chill])
+    expect batches_with("sea salt", bo, second) == 1
+  })
+}
+
+test "a cook who rules out the rest is dealt nothing, and those ticks aren't kept" with test_tabs {
+  play(() => {
+    (ann, bo, _, first) = round_one()
+    second = open_next(ann, first)
+    expect offer(bo, second, [brown_butter, chill]) fails e and e.kind is :invalid
+
+    tab = bo.open_tab("/trials/{second}")
+    the_rest = ["Rule out Brown the butter", "Rule out Chill the dough"]
+    for box in the_rest { tab.click(box) }
+    tab.click("Deal my two recipes")
+    expect tab.is_visible("You've ruled out every change, so there's nothing for you to test.")
+    expect bo.send(Server.trial_page.get(second)).content == :invitation([walnuts])
+
+    for box in the_rest { tab.click(box) }
+    tab.click("Deal my two recipes")
+    expect batches_with("walnuts", bo, second) == 0
+  })
+}
