@@ -1,0 +1,175 @@
+// Plays generated families of rounds on the real server, beside a plain model. Each change adds a
+// spice of its own. The model knows a change only by that spice, as a cook with an allergy would.
+import calls { Seen }
+import server/scenarios { TestClient }
+import ../share/plan { Change, ChangeName, Line, Plan, Wording }
+import ./account { joined }
+import ./drafting
+import ./main { play }
+import ./rounds { batches_with, edit_draft, offer, open_draft }
+import ./running
+import ./tasting { batches_of, first_rating }
+import ./trial_page
+import ./volunteering
+
+// Every round has three changes, whose ids are their places. So a new change takes the id and the
+// name of one that was adopted, dropped or removed.
+type Place = Int where 0 <= it <= 2
+type Places = List<Place> where it.size <= 3
+
+type Outcome = unclear | helps(Place) | hurts(Place)
+type Visit = skips | cooks(Places) | hands_back(Places)
+
+// `back` says which round it's started from, counting from the newest.
+data Step { back: Place, renamed: Place?, replaced: Place?, bo: Visit, cy: Visit, outcome: Outcome }
+
+type Story = List<Step> where it.size <= 4
+
+data Spice { word: Text, name: Text }
+
+// `avoided` has what each cook has ruled out, in this round and its earlier ones.
+data Round {
+  id: Text,
+  tried: List<Spice> = [],
+  adopted: List<Spice> = [],
+  avoided: List<List<Text>> = [[], []],
+}
+
+test "no cook gets what they ruled out in an earlier round, or is kept from anything else" (
+  first: Step,
+  second: Step,
+  rest: Story,
+) with scenarios {
+  set_time_limit(5m)
+  tell([first, second] + rest)
+}
+
+const quiet = Step {
+  back: 0,
+  renamed: none,
+  replaced: none,
+  bo: :skips,
+  cy: :skips,
+  outcome: :unclear,
+}
+
+test "a tick doesn't reach a round that was started from the same one" with scenarios {
+  tell([
+    quiet,
+    Step { ..quiet, bo: :cooks([1]), outcome: each(:unclear, :helps(1)) },
+    Step { ..quiet, back: 1, bo: :cooks([0, 2]) },
+    Step { ..quiet, back: 1, bo: :cooks([0, 2]) },
+  ])
+}
+
+test "a tick doesn't pass to a new change with the same id, even once that's adopted"
+    with scenarios {
+  tell([
+    Step { ..quiet, bo: :cooks([1]), outcome: each(:unclear, :hurts(1)) },
+    Step { ..quiet, replaced: 1, outcome: each(:unclear, :helps(1)) },
+    Step { ..quiet, bo: :cooks([0, 2]) },
+  ])
+}
+
+test "changes that are adopted while a cook is away are all named" with scenarios {
+  tell([
+    Step { ..quiet, bo: :hands_back([0]) },
+    Step { ..quiet, bo: :cooks([1]), cy: :cooks([1]) },
+    Step { ..quiet, renamed: 0, outcome: :helps(0) },
+    Step { ..quiet, cy: :cooks([]), outcome: :helps(1) },
+    Step { ..quiet, bo: :cooks([]), cy: :cooks([]) },
+  ])
+}
+
+fn tell(story: [Step]) {
+  play(() => {
+    (ann, cooks) = (joined("ann"), [joined("bo"), joined("cy")])
+    var rounds = List<Round>()
+    for number, step in story {
+      var round = if number == 0 {
+        Round { id: ann.send(Server.drafting.start("Buns", "dough", "")) }
+      } else {
+        last = rounds[number - 1 - step.back % number]
+        Round { ..last, id: ann.send(Server.drafting.start_next_round(last.id)) }
+      }
+
+      round.write(ann, step, number)
+      open_draft(ann, round.id)
+      for who, visit in [step.bo, step.cy] { round.receive(cooks[who], who, visit) }
+      round.decide(step.outcome, number)
+      ann.send(Server.running.close(round.id))
+      rounds.push(round)
+    }
+  })
+}
+
+fn Round.write(edit self, writer: TestClient, step: Step, number: Int) {
+  if step.replaced is some(place) {
+    edit_draft(writer, @id, plan => {
+      plan.changes = plan.changes.filter(change => change.id != place)
+    })
+  }
+
+  kept = writer.send(Server.drafting.plan_to_edit(@id)).change_ids()
+  @tried = List.filled_by(3, place => if kept.has(place) {
+    copy @tried[place]
+  } else {
+    Spice { word: "spice {number}-{place}", name: "Change {place}" }
+  })
+
+  if step.renamed is some(place) { @tried[place].name = "Renamed in round {number}" }
+
+  // She rewords every line in every round.
+  edit_draft(writer, @id, plan => {
+    plan = Plan { title: plan.title, ingredients: plan.ingredients }
+    usual = "Knead in: {@adopted.map(spice => spice.word).join(", ")}."
+    plan.steps.push(Line { id: 10, usual: Wording.of(usual) else never })
+    for place, spice in @tried {
+      plan.changes.push(Change { id: place, name: ChangeName.of(spice.name) else never })
+      changed = Wording.of("Add {number + 1} g of {spice.word}.") else never
+      plan.steps.push(Line { id: 11 + place, usual: "", change_id: place, changed })
+    }
+  })
+}
+
+fn Round.receive(edit self, cook: TestClient, who: Int, visit: Visit) {
+  in_every_recipe = @adopted.filter(spice => @avoided[who].has(spice.word))
+  locked = [0, 1, 2].filter(place => @avoided[who].has(@tried[place].word))
+  content = cook.send(Server.trial_page.get(@id)).content
+  if in_every_recipe.is_empty() {
+    expect content is :invitation(shown) and shown.sorted() == locked
+  } else {
+    expect content is not :invitation(_)
+  }
+
+  :cooks(ticks) | :hands_back(ticks) = visit else return
+  if not in_every_recipe.is_empty() {
+    expect offer(cook, @id, ticks) fails e
+      and e.kind is :forbidden
+      and in_every_recipe.all(spice => e.message.contains(spice.name))
+  } else if Set.of(locked + ticks).size == 3 {
+    expect offer(cook, @id, ticks) fails e and e.message.contains("nothing for you to test")
+  } else {
+    offer(cook, @id, ticks)
+    for place in ticks { @avoided[who].push(@tried[place].word) }
+    for word in @avoided[who] { expect batches_with(word, cook, @id) == 0 }
+    if visit is :hands_back(_) { cook.send(Server.volunteering.leave(@id, Seen.of(0))) }
+  }
+}
+
+// Five newcomers agree about one change.
+fn Round.decide(edit self, outcome: Outcome, number: Int) {
+  :helps(place) | :hurts(place) = outcome else return
+  spice = @tried[place]
+  for count in 0..5 {
+    cook = joined("cook{number}-{count}")
+    offer(cook, @id, [0, 1, 2].filter(other => other != place))
+    for batch in batches_of(cook, @id) {
+      is_spiced = batch.recipe.steps.any(step => step.contains(spice.word))
+      is_better = is_spiced == (outcome is :helps(_))
+      _ = cook.send(first_rating(@id, batch.code, if is_better { 7 } else { 5 }))
+    }
+  }
+
+  if outcome is :helps(_) { @adopted.push(spice) }
+}
