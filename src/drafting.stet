@@ -7,7 +7,7 @@ import ./cookies
 import ./follow_up
 import ./pasted
 import ./state { State }
-import ./trial { Trial, max_recent_trials }
+import ./trial { Origin, Trial, max_recent_trials }
 
 export query plan_to_edit(user: User, db: State, id: Text) -> Plan {
   access.own_draft(db, user, id).plan
@@ -39,18 +39,22 @@ export mutation start_next_round(user: User, edit db: State, edit tx: Tx, id: Te
       and db.trials.row(result) is some(next)
       and next.stage is :draft
       and follow_up.follows_up(next.plan, last.plan, (old db).saved_tastings(id))
+      and next.origin is some(origin)
+      and follow_up.is_origin(origin, id, last.plan, (old db).saved_tastings(id), next.plan)
   } else {
     fails
   }
 
   plan = access.own_trial(db, user, id).plan
   (_, tastings) = access.unsealed(db, user, id)
-  add_draft(edit db, edit tx, follow_up.next_round(plan, tastings))
+  next_plan = follow_up.next_round(plan, tastings)
+  add_draft(edit db, edit tx, next_plan, origin: follow_up.origin(id, plan, tastings, next_plan))
 }
 
 export mutation save(user: User, edit db: State, id: Text, plan: Edit<Plan>) -> Plan {
   var trial = access.own_draft(db, user, id)
   trial.plan = plan.over(trial.plan)
+  trial.origin = trial.origin?.narrowed_to(trial.plan)
   db.trials.put(id, trial)
   trial.plan
 }
@@ -60,7 +64,7 @@ export mutation delete(user: User, edit db: State, id: Text, seen: Seen<Plan>) {
   db.trials.remove(id)
 }
 
-fn add_draft(edit db: State, edit tx: Tx, take plan: Plan) -> Text {
+fn add_draft(edit db: State, edit tx: Tx, take plan: Plan, take origin: Origin? = none) -> Text {
   if db.recent_trial_count(tx.user_id, tx.now) >= max_recent_trials {
     fail calls.invalid(
       "You can have {max_recent_trials} trials at a time. Delete a draft, or close a trial and wait a day."
@@ -68,7 +72,7 @@ fn add_draft(edit db: State, edit tx: Tx, take plan: Plan) -> Text {
   }
 
   id = tx.new_id()
-  db.trials.insert(id, Trial { writer_id: tx.user_id, plan })
+  db.trials.insert(id, Trial { writer_id: tx.user_id, plan, origin })
   id
 }
 

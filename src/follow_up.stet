@@ -2,17 +2,14 @@
 import ../share/plan { Introduction, Line, Lines, Plan }
 import ../share/recipe { as_read }
 import ./evidence { Tasting, Verdict, verdict_on }
+import ./trial { Origin }
 
 // A change that clearly helped becomes the usual wording, and one that clearly hurt is dropped.
 // The rest are tried again.
 pub fn next_round(plan: Plan, tastings: [Tasting]) -> Plan {
   claim follows_up(result, plan, tastings)
 
-  helped = ids_with(:helped, plan, tastings)
-  introduction = announcing(plan, helped)
-
-  // If there's no room to tell cooks of them, they stay changes that can be ruled out.
-  adopted: List<Int> = if introduction is none { [] } else { helped }
+  (adopted, introduction) = adopt(plan, tastings)
   settled = adopted + ids_with(:hurt, plan, tastings)
   prove every change in plan.changes {
     settled.has(change.id) == (adopted.has(change.id) or verdict_on(tastings, change.id) is :hurt)
@@ -20,11 +17,32 @@ pub fn next_round(plan: Plan, tastings: [Tasting]) -> Plan {
 
   Plan {
     ..plan,
-    introduction: introduction else plan.introduction,
+    introduction,
     changes: plan.changes.filter(change => not settled.has(change.id)),
     ingredients: settle(plan.ingredients, settled, adopted),
     steps: settle(plan.steps, settled, adopted),
   }
+}
+
+// Links `next` to the closed trial that it follows up.
+pub fn origin(last_id: Str, last: Plan, tastings: [Tasting], next: Plan) -> Origin {
+  claim is_origin(result, last_id, last, tastings, next)
+
+  (adopted, _) = adopt(last, tastings)
+  Origin {
+    trial_id: last_id,
+    retried: next.change_ids(),
+    adopted: last.changes.filter(change => adopted.has(change.id)),
+  }
+}
+
+// Returns the ids of the changes to adopt, and the introduction that announces them.
+fn adopt(plan: Plan, tastings: [Tasting]) -> (List<Int>, Introduction) {
+  helped = ids_with(:helped, plan, tastings)
+
+  // If there's no room to tell cooks of them, they stay changes that can be ruled out.
+  introduction = announcing(plan, helped) else return ([], plan.introduction)
+  (helped, introduction)
 }
 
 // A cook can't rule out what's in the usual recipe, so the introduction has to warn them of it.
@@ -64,9 +82,8 @@ fn settle(lines: Lines, settled: [Int], adopted: [Int]) -> Lines {
 // The next round adopts all that clearly helped, if it can announce them, and has the other changes
 // that didn't clearly hurt. Any mix of those reads as it did before, with the adopted ones added.
 pub spec fn follows_up(next: Plan, last: Plan, tastings: [Tasting]) -> Bool {
-  helped = judged(:helped, last, tastings)
-  announced = announcing(last, helped)
-  adopted: List<Int> = if announced is none { [] } else { helped }
+  announced = announcing(last, judged(:helped, last, tastings))
+  adopted = adopted_from(last, tastings)
   next.title == last.title
     and next.introduction == (announced else last.introduction)
     and next.changes == last.changes.filter(
@@ -78,6 +95,24 @@ pub spec fn follows_up(next: Plan, last: Plan, tastings: [Tasting]) -> Bool {
           and as_read(next.steps, mix) == as_read(last.steps, adopted + mix)
       }
     }
+}
+
+// The origin lists every change of the last round that `follows_up` leaves in the next one.
+pub spec fn is_origin(
+  link: Origin,
+  last_id: Str,
+  last: Plan,
+  tastings: [Tasting],
+  next: Plan,
+) -> Bool {
+  link.trial_id == last_id
+    and link.retried == next.changes.map(change => change.id)
+    and link.adopted == last.changes.filter(it => adopted_from(last, tastings).has(it.id))
+}
+
+spec fn adopted_from(last: Plan, tastings: [Tasting]) -> List<Int> {
+  helped = judged(:helped, last, tastings)
+  if announcing(last, helped) is none { [] } else { helped }
 }
 
 spec fn judged(verdict: Verdict, plan: Plan, tastings: [Tasting]) -> List<Int> {

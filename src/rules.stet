@@ -48,6 +48,20 @@ pub fn opened_plans_are_finished(before: State, after: State) -> Bool {
   })
 }
 
+// A closed trial never changes, so neither do a round's earlier rounds, and none leads back to it.
+pub fn rounds_keep_their_origins(before: State, after: State) -> Bool {
+  after.trials.all_changes(before.trials, (_, was, updated) => {
+    trial = updated else return true
+    if was is some(earlier) {
+      return trial.origin == earlier.origin?.narrowed_to(trial.plan)
+        or (trial.origin == earlier.origin and trial.plan.changes == earlier.plan.changes)
+    }
+
+    origin = trial.origin else return true
+    before.trials.get(origin.trial_id)?.stage is some(:closed(_))
+  })
+}
+
 pub fn only_cooks_change_entries(before: State, after: State, user_id: Str, now: Moment) -> Bool {
   after.entries.all_changes(before.entries, (key, _, updated) => {
     (trial_id, cook_id) = key

@@ -205,6 +205,12 @@ pub State is saved_state.Stored {
       tx.keeps_rule("only a finished draft opens", rules.opened_plans_are_finished(before, after))
     proved require kept_finished
 
+    kept_origins = tx.keeps_rule(
+      "a round stays linked to the closed one that it was started from",
+      rules.rounds_keep_their_origins(before, after),
+    )
+    proved require kept_origins
+
     kept_entries = tx.keeps_rule(
       "only its cook can change a pair, while someone else's trial is open",
       rules.only_cooks_change_entries(before, after, tx.user_id, tx.now),

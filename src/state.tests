@@ -1,7 +1,7 @@
 // These tests break each rule in `State.rules` on purpose. The mutations never do, so nothing else
 // would notice if a rule were weakened or removed.
 import ../share/recipe { toast }
-import ./trial { Stage }
+import ./trial { Origin, Stage }
 
 const now = Moment.epoch() + 24h
 
@@ -42,7 +42,10 @@ fn hold(edit db: State, id: Str, cook_id: Str, pair: Pair) {
 fn trial_by(writer_id: Str, stage: Stage) -> Trial { Trial { writer_id, plan: toast(), stage } }
 
 fn is_allowed(user_id: Str, role: Int = 0, make_edit: fn(edit State)) -> Bool {
-  before = sample_state()
+  is_allowed_in(sample_state(), user_id, role, make_edit)
+}
+
+fn is_allowed_in(before: State, user_id: Str, role: Int = 0, make_edit: fn(edit State)) -> Bool {
   var after = copy before, tx = saved_state.fake_tx(user_id, now, role)
   make_edit(edit after)
   saved_state.run_rules(before, after, edit tx)
@@ -108,6 +111,40 @@ test "only a finished draft opens" {
   trial.plan.ingredients[0].changed = "white bread"
   expect not is_allowed("ann", db => db.trials.put(id, trial))
   expect is_allowed("ann", db => db.trials.put(id, Trial { ..trial, stage: :draft }))
+}
+
+fn retrying(ids: [Int]) -> Origin { Origin { trial_id: "closed", retried: ids, adopted: [] } }
+
+fn with_next_round(trial: Trial) -> State {
+  var sample = sample_state()
+  sample.trials.insert("next", trial)
+  sample
+}
+
+test "a round is only started from a closed one" {
+  trial_id = each("closed", "draft", "open", "overdue", "gone", "next")
+  next = Trial { ..trial_by("ann", :draft), origin: Origin { ..retrying([]), trial_id } }
+  expect is_allowed("ann", db => db.trials.put("next", next)) == (trial_id == "closed")
+}
+
+test "a round's origin loses the changes that are removed, and nothing else" {
+  origin = Origin { ..retrying([1, 2]), adopted: [toast().changes[2]] }
+  var next = Trial { ..trial_by("ann", :draft), origin }
+  before = with_next_round(next)
+  next.plan.changes = toast().changes[1..]
+  narrowed = Origin { ..origin, retried: [2] }
+  next.origin = narrowed
+  expect is_allowed_in(before, "ann", db => db.trials.put("next", next))
+
+  next.origin = each(
+    none,
+    some(origin),
+    some(Origin { ..narrowed, retried: [] }),
+    some(Origin { ..narrowed, retried: [2, 3] }),
+    some(Origin { ..narrowed, adopted: [] }),
+    some(Origin { ..narrowed, trial_id: "open" }),
+  )
+  expect not is_allowed_in(before, "ann", db => db.trials.put("next", next))
 }
 
 test "only its cook can change a pair, while someone else's trial is open" {

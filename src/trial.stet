@@ -1,9 +1,21 @@
 // A trial as it's saved, and the stages that it goes through.
-import ../share/plan { Plan }
+import ../share/plan { Change, Plan }
 
 pub type Stage = draft | open(since: Moment, deadline: Moment?) | closed(at: Moment)
 
-pub data Trial { writer_id: Text, plan: Plan, stage: Stage = :draft }
+// The round that a trial was started from, and what became of that round's changes. `retried` has
+// the ids of those that this trial still has, and `adopted` has those that are in its usual recipe.
+pub data Origin { trial_id: Text, retried: List<Int>, adopted: List<Change> }
+
+pub data Trial { writer_id: Text, plan: Plan, stage: Stage = :draft, origin: Origin? = none }
+
+// A change that's removed is gone for good, so one that later takes its id is a new one.
+pub fn Origin.narrowed_to(self, plan: Plan) -> Origin {
+  claim result.trial_id == @trial_id and result.adopted == @adopted
+  claim every id: Int { result.retried.has(id) == (@retried.has(id) and plan.has_change(id)) }
+
+  Origin { ..self, retried: @retried.filter(id => plan.has_change(id)) }
+}
 
 // A trial that's past its deadline stays :open until the job that closes it has run. In that gap it
 // takes no ratings, and shows no results either.
