@@ -6,7 +6,6 @@
 - **What about the changes that a pair doesn't test?** Each is in both recipes or in neither, by a coin toss, unless the cook ruled it out. So a change's average is taken over mixes like the most promising recipe, and not only over the usual one.
 - **Who is "everyone" after closing?** Everyone who is signed in. They see differences and tasting notes with no names. The writer sees who joins and how many pairs each change has, so she may still work out whose they are.
 - **May the writer see ratings before closing?** No. She could otherwise close the trial just when the numbers please her.
-- **Should ruling a change out last into another round?** Today it doesn't. If walnuts clearly helped, the next round has them in every recipe, and a cook who ruled them out is only warned, in an introduction that the writer can edit. The alternative is never to adopt a change, so that it can always be ruled out.
 - **Should anyone be able to undo abuse?** Anyone can join, so a writer can cook in her own trial from a second account, and five accounts can make a change "clearly" help. Disabling an account leaves its ratings counted and its trials listed, and nobody can then close one that has no deadline. The alternatives are invitations only, or letting staff close and remove trials.
 - **Is 100 trials at a time enough for a writer?** The spec gives no limit. This one lets an account add about 55 MB of recipes a day, and doesn't stop someone who has many accounts.
 
@@ -18,7 +17,7 @@ Anyone who is signed in can write a trial, and can cook in someone else's. Staff
 - While a trial is open, everyone sees its title, its introduction, the names and warnings of its changes, and how many cooks it has.
 - Until closing, a cook sees only their own two recipes and their own ratings, and isn't told which recipe has the change.
 - Until closing, the writer sees who is cooking and how far along they are, but no score and no tasting note. She also sees how many pairs each change has, and by watching that can tell who tests which.
-- Nobody is shown what someone else ruled out, not even the writer. What others are sent depends on a cook's ticks only through which change, if any, that cook tests.
+- Nobody is shown what someone else ruled out, in any round, not even the writer. What others are sent depends on a cook's ticks only through which change, if any, that cook tests.
 - After closing, everyone sees each change's average effect, its number of testers, and the most promising recipe.
 
 ### Who does what
@@ -27,7 +26,7 @@ Anyone who is signed in can write a trial, and can cook in someone else's. Staff
 - A closed trial stays closed, and none of its pairs or ratings ever changes.
 - Nobody cooks in their own trial.
 - A cook has one pair of recipes in a trial. They have different codes, and differ in exactly one change.
-- A cook never gets a change that they ruled out, in either recipe.
+- A cook never gets a change that they ruled out in this round or an earlier one, in either recipe, whether it's being tested or has been adopted.
 - Only its cook can change a pair or rate a batch, and only while the trial is open.
 - A rating always belongs to the recipe that was rated.
 
@@ -44,7 +43,7 @@ Anyone who is signed in can write a trial, and can cook in someone else's. Staff
 - A draft opens only if its changes have different names, each always makes a difference, and every mix of them has an ingredient and a step. Spacing, invisible characters and how an accent was typed aren't a difference.
 - An open trial can go back to being a draft until its first cook volunteers. Its deadline is optional, and can be moved or removed until it passes.
 - A volunteer tests whichever change has the fewest cooks, of those that they haven't ruled out. Ties, the codes, and which batch comes first are left to chance.
-- Someone who rules out every change isn't dealt anything, and the server doesn't keep those ticks.
+- Someone who rules out every change, counting earlier rounds, is told so and isn't dealt anything. The server doesn't keep the ticks of a refused offer.
 - A score is from 1 to 9. A cook can revise it, and its note, until closing.
 - Ticks and ratings that a cook hasn't sent are kept on their device for their account, even through a sign-out, until they're sent or discarded.
 - A cook can hand their recipes back, which removes their ratings. If they volunteer again, what they ruled out stays ruled out, and they get the same pair unless they now rule out something in it. A new pair has new codes.
@@ -53,4 +52,8 @@ Anyone who is signed in can write a trial, and can cook in someone else's. Staff
 - The notes of an unfinished pair are never shown to anyone else.
 - Before closing early, the writer is told how many cooks haven't finished and which changes would be untested. If either gets worse before she confirms, the trial stays open.
 - At closing, each cook who hasn't left is mailed a link to the results.
-- Another round keeps what clearly helped, drops what clearly hurt, and tries the rest again. It starts with no ratings. Its introduction gains the name and warning of each change that it keeps, and if those don't fit, the changes are tried again instead.
+- Another round keeps what clearly helped, drops what clearly hurt, and tries the rest again. It starts with no cooks and no ratings. Its introduction gains the name and warning of each change that it keeps, and if those don't fit, the changes are tried again instead.
+- A trial's earlier rounds are the one that it was started from, the one that that was started from, and so on. Two rounds that were started from the same one don't share their ticks.
+- What a cook ruled out in an earlier round stays ruled out, even if they handed their recipes back or skipped a round. If it's tried again, they find it ticked and locked, and may rule out more.
+- If it has been adopted, in this round or an earlier one, they can't volunteer. The trial's page tells them alone, by the name that the change had when it was adopted. They can still read the results.
+- A change that's renamed or reworded is the same change. Once a draft is saved without it, it's gone, and any that's added is a new one, even with its name or place.

@@ -11,6 +11,7 @@ import ../share/recipe { Recipe }
 import ./account
 import ./dealing { Code }
 import ./evidence { Tasting }
+import ./rounds { Carried }
 import ./state { Entry, State }
 import ./trial { Stage, Trial }
 
@@ -66,6 +67,10 @@ pub fn own_entry(db: State, user: User, id: Str) -> Entry? {
 
 pub fn own_rating(db: State, user: User, id: Str, code: Code) -> Rating? {
   rating_by(db, id, reader_for(user), code)
+}
+
+pub fn carried_into(db: State, user: User, id: Str) -> Carried {
+  db.carried_into(id, reader_for(user))
 }
 
 // One of a cook's two recipes. Nothing in it says whether it's the one with the change.

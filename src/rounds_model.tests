@@ -139,7 +139,8 @@ fn Round.receive(edit self, cook: TestClient, who: Int, visit: Visit) {
   if in_every_recipe.is_empty() {
     expect content is :invitation(shown) and shown.sorted() == locked
   } else {
-    expect content is not :invitation(_)
+    expect content is :barred(names)
+      and names.sorted() == in_every_recipe.map(it => it.name).sorted()
   }
 
   :cooks(ticks) | :hands_back(ticks) = visit else return

@@ -1,5 +1,6 @@
 // How the saved data may change. `State.rules` applies each of these to every change.
 import ./readiness
+import ./rounds { Carried }
 import ./state { Entry, State }
 import ./trial { Trial, max_recent_trials }
 
@@ -76,6 +77,13 @@ fn may_cook(db: State, trial_id: Str, user_id: Str, now: Moment) -> Bool {
 pub fn keeps_ruling_out(was: Entry?, updated: Entry?) -> Bool {
   earlier = was else return true
   updated is some(entry) and earlier.pair.ruled_out.all(id => entry.pair.ruled_out.has(id))
+}
+
+// A cook can always hand their recipes back.
+pub fn honors(carried: Carried, updated: Entry?) -> Bool {
+  entry = updated else return false
+  entry.has_left
+    or (carried.adopted.is_empty() and carried.ruled_out.all(id => entry.pair.ruled_out.has(id)))
 }
 
 pub fn keeps_pair(was: Entry?, updated: Entry?) -> Bool {

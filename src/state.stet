@@ -3,15 +3,16 @@
 part state_spec
 
 import server/members
-import server/private_rows { Private }
+import server/private_rows { Private, Reader }
 import server/saved_state
 import server/store
 import ../share/rating { Note, Rating, Score }
 import ./dealing { Code, Pair }
 import ./evidence { Tasting }
 import ./roles { Role }
+import ./rounds { Carried, PastRound }
 import ./rules
-import ./trial { Trial }
+import ./trial { Origin, Trial }
 
 // A form shows the message that follows each `where`.
 pub type UserName = Text
@@ -153,6 +154,33 @@ pub fn State.recent_trial_count(self, writer_id: Str, now: Moment) -> Int {
 // This stays true even if they've all left.
 pub fn State.has_had_cooks(self, trial_id: Str) -> Bool { @entries.count_under(trial_id) > 0 }
 
+// What a cook brings to a trial from its earlier rounds, including those that they left.
+pub fn State.carried_into(self, trial_id: Str, cook: Reader) -> Carried {
+  claim result.is_from(@past_rounds(trial_id, cook.owner))
+
+  Carried(origins(@trials, trial_id).map(origin => {
+    stored = @entries.get((origin.trial_id, cook.owner))
+    PastRound { origin, ticks: stored?.read(cook)?.pair.ruled_out else [] }
+  }))
+}
+
+// The trial's origin, then that round's origin, and so on back to the first round.
+fn origins(
+  trials: store.Table<Text, Trial, store.InMemory, TrialIndexes>,
+  trial_id: Str,
+) -> List<Origin> {
+  claim result.first() == trials.row(trial_id)?.origin
+  claim every i in 0..result.size { result.get(i + 1) == trials.row(result[i].trial_id)?.origin }
+
+  var found = List<Origin>(), id = Text(trial_id)
+  while trials.read(id, trial => trial.origin) is some(some(origin)) {
+    id = origin.trial_id
+    found.push(origin)
+  }
+
+  found
+}
+
 pub const database = saved_state.Database<State>.new()
 
 // Users sign in with an email address that they've shown is theirs. Their session is in a cookie.
@@ -224,6 +252,15 @@ pub State is saved_state.Stored {
 
     kept_ruled_out = tx.keeps_rule("a change that's ruled out stays ruled out", stays_ruled_out)
     proved require kept_ruled_out
+
+    honors_past = after.entries.all_changes(before.entries, (key, _, updated) => {
+      reader = private_rows.read_as(key.1)
+      rules.honors(before.carried_into(key.0, reader), updated?.read(reader))
+    })
+
+    kept_past =
+      tx.keeps_rule("a cook never gets what they ruled out in an earlier round", honors_past)
+    proved require kept_past
 
     stays_dealt = after.entries.all_changes(before.entries, (key, was, updated) => {
       reader = private_rows.read_as(key.1)

@@ -162,6 +162,18 @@ test "a change that's ruled out stays ruled out" {
   expect not is_allowed("bo", db => enter(edit db, "open", "bo", [3]))
 }
 
+test "a cook never gets what they ruled out in an earlier round" {
+  next = trial_by("ann", :open(now, none))
+  retried = with_next_round(Trial { ..next, origin: retrying([1, 2]) })
+  expect is_allowed_in(retried, "bo", db => enter(edit db, "next", "bo", [2]))
+  expect not is_allowed_in(retried, "bo", db => enter(edit db, "next", "bo", [3]))
+
+  origin = Origin { ..retrying([1]), adopted: [toast().changes[1]] }
+  adopted = with_next_round(Trial { ..next, origin })
+  expect is_allowed_in(adopted, "cy", db => enter(edit db, "next", "cy", []))
+  expect not is_allowed_in(adopted, "bo", db => enter(edit db, "next", "bo", [2]))
+}
+
 test "a cook keeps their pair until they rule out part of it" {
   held = pair_without([2])
   other = each(

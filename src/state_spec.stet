@@ -13,6 +13,13 @@ pub spec fn State.held_pair(self, trial_id: Str, cook_id: Str) -> Pair? {
   if entry.has_left { none } else { entry.pair }
 }
 
+pub spec fn State.past_rounds(self, trial_id: Str, cook_id: Str) -> List<PastRound> {
+  origins(@trials, trial_id).map(origin => PastRound {
+    origin,
+    ticks: @saved_entry(origin.trial_id, cook_id)?.pair.ruled_out else [],
+  })
+}
+
 pub spec fn State.saved_rating(self, trial_id: Str, cook_id: Str, code: Int) -> Rating? {
   stored = try @ratings.row((trial_id, cook_id, code))
   saved = try stored.read(private_rows.read_as(cook_id))

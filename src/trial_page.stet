@@ -5,6 +5,7 @@ import ./access { Batch, Notice }
 import ./progress { Progress }
 import ./readiness
 import ./results { Results }
+import ./rounds
 import ./state { State }
 
 pub data TrialPage { notice: Notice, content: Content }
@@ -13,6 +14,7 @@ pub type Content =
   | draft(plan: Plan, problems: List<Text>)
   | running(plan: Plan, progress: Progress)
   | invitation(already_ruled_out: List<Int>)
+  | barred(adopted: List<Text>)
   | cooking(batches: List<Batch>)
   | closed(results: Results)
 
@@ -27,6 +29,14 @@ export query get(user: User, db: State, id: Text) -> TrialPage {
       and trial.writer_id != user.id
       and db.held_pair(id, user.id) is not none {
     succeeds and result.content is :cooking(_)
+  }
+
+  // Anyone else is told if they can't volunteer, and otherwise just what they've ruled out so far.
+  claim if db.trials.row(id) is some(trial)
+      and trial.stage is :open(_, _)
+      and trial.writer_id != user.id
+      and db.held_pair(id, user.id) is none {
+    succeeds and is_for_onlooker(result.content, db, id, user.id)
   }
 
   // Everyone is sent the results of a closed trial, and of no other.
@@ -58,9 +68,25 @@ export query get(user: User, db: State, id: Text) -> TrialPage {
     }
     (:open(_, _), :writer) => :running(access.own_trial(db, user, id).plan, Progress(db, user, id))
     (:open(_, _), :cook(_)) => :cooking(access.own_batches(db, user, id))
-    (:open(_, _), :onlooker) => :invitation(access.own_entry(db, user, id)?.pair.ruled_out else [])
+    (:open(_, _), :onlooker) => for_onlooker(db, user, id)
     (:closed(_), _) => :closed(Results(db, user, id))
   }
 
   TrialPage { notice, content }
+}
+
+fn for_onlooker(db: State, user: User, id: Str) -> Content {
+  carried = access.carried_into(db, user, id)
+  if not carried.adopted.is_empty() { return :barred(carried.adopted) }
+  ticks = access.own_entry(db, user, id)?.pair.ruled_out else []
+  :invitation(ticks + carried.ruled_out.filter(change_id => not ticks.has(change_id)))
+}
+
+spec fn is_for_onlooker(content: Content, db: State, id: Str, cook_id: Str) -> Bool {
+  past = db.past_rounds(id, cook_id)
+  if rounds.is_barred(past) { return content is :barred(_) }
+  ticks = db.saved_entry(id, cook_id)?.pair.ruled_out else []
+  content is :invitation(locked) and every change_id: Int {
+    locked.has(change_id) == (ticks.has(change_id) or rounds.was_ruled_out(past, change_id))
+  }
 }

@@ -8,6 +8,7 @@ import server/private_rows { Private }
 import ../share/plan { Change }
 import ./access
 import ./dealing { Load, Pair }
+import ./rounds { Carried }
 import ./rules
 import ./state { Entry, State }
 import ./trial_page
@@ -30,20 +31,28 @@ data Offer { id: Text, seen: Seen<List<Change>>, ruled_out: List<Int>, seed: Int
 Offer is backend.Change {
   fn save(self, user: User, edit db: State, edit tx: Tx) {
     spec was = (old db).saved_entry(@id, user.id)
+    spec past = (old db).past_rounds(@id, user.id)
+    spec ticks = @ruled_out + Carried(past).ruled_out
     claim if succeeds {
-      db.held_pair(@id, user.id) is some(pair) and rules_out_just(pair, was, @ruled_out)
+      db.held_pair(@id, user.id) is some(pair) and rules_out_just(pair, was, ticks)
     }
 
     // Nothing that the cook ticked is in either batch.
     claim if succeeds and db.held_pair(@id, user.id) is some(pair) {
-      every tick in @ruled_out { tick != pair.tested and not pair.shared.has(tick) }
+      every tick in ticks { tick != pair.tested and not pair.shared.has(tick) }
     }
 
-    claim if succeeds and kept_pair(was, @ruled_out) is some(kept) {
+    // Nor is anything that they ticked in an earlier round, whether it's tried again or adopted.
+    claim if succeeds and db.held_pair(@id, user.id) is some(pair) {
+      not rounds.is_barred(past)
+        and every dealt in pair.shared + [pair.tested] { not rounds.was_ruled_out(past, dealt) }
+    }
+
+    claim if succeeds and kept_pair(was, ticks) is some(kept) {
       db.held_pair(@id, user.id) is some(pair) and has_same_batches(pair, kept)
     }
 
-    claim if succeeds and kept_pair(was, @ruled_out) is none {
+    claim if succeeds and kept_pair(was, ticks) is none {
       db.held_pair(@id, user.id) is some(pair) and is_fair_deal(pair, old db, @id)
     }
 
@@ -63,13 +72,22 @@ Offer is backend.Change {
         and trial.is_running(old tx.now)
         and trial.writer_id != user.id
         and (old db).held_pair(@id, user.id) is none
+        and not rounds.is_barred(past)
         and @seen.value == trial.plan.changes
         and every tick in @ruled_out { trial.plan.has_change(tick) }
-        and any change in trial.plan.changes { not is_ruled_out(change.id, was, @ruled_out) } {
+        and any change in trial.plan.changes { not is_ruled_out(change.id, was, ticks) } {
       succeeds
     }
 
     changes = access.changes_to_cook(db, user, @id, tx.now)
+    carried = access.carried_into(db, user, @id)
+    if not carried.adopted.is_empty() {
+      names = carried.adopted.map(name => "“{name}”").join(" and ")
+      fail calls.forbidden(
+        "You can't cook in this round. Every recipe now has {names}, which you ruled out."
+      )
+    }
+
     @seen.check_unchanged(
       changes,
       message: "The writer has edited the changes. Please read them again.",
@@ -89,7 +107,8 @@ Offer is backend.Change {
       any load in loads { load.change_id == change.id }
     }
 
-    save_entry(edit db, user, @id, next_entry(earlier, loads, @ruled_out, edit rng))
+    entry = next_entry(earlier, loads, @ruled_out + carried.ruled_out, edit rng)
+    save_entry(edit db, user, @id, entry)
   }
 }
 
@@ -108,10 +127,6 @@ export mutation leave(user: User, edit db: State, edit tx: Tx, id: Text, seen_ra
 // A cook who comes back gets the same pair, unless they've now ruled out something in it. Otherwise
 // they could leave and rejoin until they were dealt the change that they wanted to vote for.
 fn next_entry(earlier: Entry?, loads: [Load], asked: [Int], edit rng: Rng) -> Entry {
-  proved require every id in asked {
-    any load in loads { load.change_id == id }
-  }
-
   claim if succeeds {
     not result.has_left and rules_out_just(result.pair, earlier, asked)
   }
@@ -128,9 +143,11 @@ fn next_entry(earlier: Entry?, loads: [Load], asked: [Int], edit rng: Rng) -> En
     every load in loads { is_ruled_out(load.change_id, earlier, asked) }
   }
 
-  already = earlier?.pair.ruled_out else []
-  added = loads.map(load => load.change_id).filter(id => asked.has(id) and not already.has(id))
-  ruled_out = already + added
+  var ruled_out: List<Int> = earlier?.pair.ruled_out else []
+  for id in asked {
+    if not ruled_out.has(id) { ruled_out.push(id) }
+  }
+
   if earlier is some(entry) and entry.pair.ruling_out(ruled_out) is some(pair) {
     return Entry { pair, used_codes: entry.used_codes }
   }

@@ -1,5 +1,6 @@
 // One trial, as the server says that this person may see it.
 import ../../src/trial_page
+import ./barred_view { BarredView }
 import ./cooking_view { CookingView }
 import ./draft_view { DraftView }
 import ./invitation_view { InvitationView }
@@ -21,6 +22,7 @@ view TrialScreen(id: Text) at "/trials/{id}" in Shell {
     :draft(plan, problems) => <DraftView id={id} plan={plan} problems={problems}/>
     :running(plan, progress) => <RunningView notice={@notice} plan={plan} progress={progress}/>
     :invitation(ruled_out) => <InvitationView notice={@notice} already_ruled_out={ruled_out}/>
+    :barred(adopted) => <BarredView adopted={adopted}/>
     :cooking(batches) => <CookingView id={id} batches={batches}/>
     :closed(results) => <ResultsView notice={@notice} results={results}/>
   }

@@ -1,0 +1,59 @@
+// Works out what a cook's ticks in a trial's earlier rounds mean for this one.
+import ./trial { Origin }
+
+// An earlier round, as the origin of the round after it, and what the cook ruled out there. In a
+// list of these, the latest comes first.
+pub data PastRound { origin: Origin, ticks: List<Int> }
+
+// `ruled_out` has the ids of this round's changes that the cook has already ruled out. `adopted`
+// names those that they ruled out and that are now in the usual recipe.
+pub data Carried { ruled_out: List<Int>, adopted: List<Text> }
+
+pub fn Carried.new(past: [PastRound]) -> Carried {
+  claim result.is_from(past)
+
+  retried = past.first()?.origin.retried else []
+  var adopted = List<Text>()
+  for age, round in past {
+    unwanted = round.origin.adopted.filter(
+      change => round.ticks.has(change.id) or is_carried(past[age + 1..], change.id)
+    )
+    adopted.append(unwanted.map(change => Text(change.name)))
+  }
+
+  Carried { ruled_out: retried.filter(id => is_carried(past, id)), adopted }
+}
+
+// This stops at the round where the change was added. Before that, its id meant something else.
+fn is_carried(past: [PastRound], change_id: Int) -> Bool {
+  claim result == was_ruled_out(past, change_id)
+
+  for round in past {
+    if not round.origin.retried.has(change_id) { return false }
+    if round.ticks.has(change_id) { return true }
+  }
+
+  false
+}
+
+pub spec fn Carried.is_from(self, past: [PastRound]) -> Bool {
+  every id: Int { @ruled_out.has(id) == was_ruled_out(past, id) }
+    and @adopted.is_empty() != is_barred(past)
+}
+
+// The cook ticked it in some round, and each round since has tried it again.
+pub spec fn was_ruled_out(past: [PastRound], change_id: Int) -> Bool {
+  any age in 0..past.size {
+    past[age].ticks.has(change_id)
+      and every since in 0..=age { past[since].origin.retried.has(change_id) }
+  }
+}
+
+// A change was adopted after some round, and the cook had ruled it out in that round or before.
+pub spec fn is_barred(past: [PastRound]) -> Bool {
+  any age in 0..past.size {
+    any change in past[age].origin.adopted {
+      past[age].ticks.has(change.id) or was_ruled_out(past[age + 1..], change.id)
+    }
+  }
+}
