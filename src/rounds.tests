@@ -175,3 +175,13 @@ test "a cook who rules out the rest is dealt nothing, and those ticks aren't kep
     expect batches_with("walnuts", bo, second) == 0
   })
 }
+
+test "an unsent tick is kept beside a locked one" with test_tabs {
+  play(() => {
+    (ann, bo, _, first) = round_one()
+    tab = bo.open_tab("/trials/{open_next(ann, first)}")
+    tab.click("Rule out Chill the dough")
+    tab.reload()
+    expect tab.is_checked("Rule out Chill the dough") and tab.is_checked("Rule out Add walnuts")
+  })
+}
