@@ -4,6 +4,7 @@ import ../share/plan { Changes, Line, Plan }
 import ./account { joined }
 import ./cookies { brown_butter, chill, walnuts }
 import ./main { play }
+import ./rounds { open_next }
 import ./running { open_cookies }
 import ./drafting
 import ./listings
@@ -215,5 +216,21 @@ test "whatever interrupts a cook, what they ticked is what's ruled out" with tes
     tab.click("Deal my two recipes")
     bo.send(Server.volunteering.leave(id, Seen.of(0)))
     expect bo.send(Server.trial_page.get(id)).content == :invitation([walnuts])
+  })
+}
+
+test "a locked tick doesn't cost an interrupted cook their others" with test_tabs {
+  play(() => {
+    (ann, bo) = (joined("ann"), joined("bo"))
+    first = open_cookies(ann)
+    join_cookies(bo, first, [chill])
+    bo.send(Server.volunteering.leave(first, Seen.of(0)))
+    id = if each(false, true) { open_next(ann, first) } else { first }
+    var tab = bo.open_tab("/trials/{id}")
+    tab.click("Rule out Add walnuts")
+    tab = interrupt(bo, tab, Interruption.all[each(0..4)])
+    tab.click("Deal my two recipes")
+    bo.send(Server.volunteering.leave(id, Seen.of(0)))
+    expect bo.send(Server.trial_page.get(id)).content == :invitation([chill, walnuts])
   })
 }
