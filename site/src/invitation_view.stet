@@ -29,14 +29,24 @@ pub view InvitationView(notice: Notice, already_ruled_out: List<Int>) {
       </hgroup>
       for change in notice.changes {
         <label class="change">
-          <input
-            type="checkbox"
-            value="{change.id}"
-            aria-label="Rule out {change.name}"
-            aria-describedby="warning-{change.id}"
-            checked={edit @ticks}
-            disabled={already_ruled_out.has(change.id)}
-          />
+          // A stored draft isn't put back if a disabled box is tied to it.
+          if already_ruled_out.has(change.id) {
+            <input
+              type="checkbox"
+              aria-label="Rule out {change.name}"
+              aria-describedby="warning-{change.id}"
+              checked
+              disabled
+            />
+          } else {
+            <input
+              type="checkbox"
+              value="{change.id}"
+              aria-label="Rule out {change.name}"
+              aria-describedby="warning-{change.id}"
+              checked={edit @ticks}
+            />
+          }
           <span>
             <strong>{change.name}</strong><small id="warning-{change.id}">{change.warning}</small>
           </span>
