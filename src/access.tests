@@ -7,6 +7,7 @@ import ./cookies { brown_butter, chill, walnuts }
 import ./drafting
 import ./main { play }
 import ./people { invited }
+import ./rounds { make_walnuts_help, offer, open_next }
 import ./running { Loss, Schedule, open_cookies }
 import ./tasting { bake, batches_of, first_rating }
 import ./volunteering { join_cookies }
@@ -146,6 +147,28 @@ test "not even the writer can tell what a cook ruled out, if they test the same 
     join_cookies(later, id)
     _ = later.send(first_rating(id, batches_of(later, id)[0].code, 5))
     if is_closed { ann.send(Server.running.close(id)) }
+  })
+}
+
+// Here too, Bo tests browning in the first round whatever he rules out.
+test "a later round tells nobody else what a cook ruled out" with scenarios {
+  set_time_limit(10m)
+  is_adopted = each(false, true)
+  two_worlds.run(play, worlds => {
+    (ann, bo, cy) = (invited("ann").0, joined("bo"), joined("cy"))
+    first = open_cookies(ann)
+    bake(cy, first, chill)
+    if is_adopted { make_walnuts_help(first) } else { bake(joined("di"), first, walnuts) }
+    (seen, later) = (Seen<List<Change>>.of(cookies.example().changes), joined("ed"))
+    _ = worlds.secretly_either(
+      owner: bo,
+      outsiders: [ann, later],
+      () => bo.post_call(Server.volunteering.volunteer(first, seen, [walnuts])),
+      () => bo.post_call(Server.volunteering.volunteer(first, seen, [])),
+    )
+    second = open_next(ann, first)
+    offer(later, second)
+    _ = later.send(first_rating(second, batches_of(later, second)[0].code, 5))
   })
 }
 

@@ -3,14 +3,16 @@ import calls { Edit, Seen }
 import test_tabs { css }
 import server/scenarios { TestClient, kill, start }
 import ../share/plan { Plan }
+import ./access { NoticePage }
 import ./account { joined }
 import ./cookies { brown_butter, chill, walnuts }
 import ./drafting
+import ./listings { Kitchen }
 import ./main { play }
 import ./results { results_of }
 import ./running { open_cookies }
 import ./tasting { bake, batches_of }
-import ./trial_page
+import ./trial_page { TrialPage }
 import ./volunteering { join_cookies }
 
 with scenarios
@@ -174,6 +176,27 @@ test "a cook who rules out the rest is dealt nothing, and those ticks aren't kep
     tab.click("Deal my two recipes")
     expect batches_with("walnuts", bo, second) == 0
   })
+}
+
+// two_worlds can't try this, since it needs a secret that leaves a trace for its owner.
+test "nobody else can tell that a cook was refused" {
+  play(() => {
+    (ann, bo, cy, first) = round_one()
+    make_walnuts_help(first)
+    second = open_next(ann, first)
+    if each(false, true) { offer(cy, second) }
+    before = [sent_about(second, ann), sent_about(second, cy)]
+    expect offer(bo, second) fails e and e.kind is :forbidden
+    expect [sent_about(second, ann), sent_about(second, cy)] == before
+  })
+}
+
+fn sent_about(id: Str, reader: TestClient) -> (TrialPage, Kitchen, NoticePage) {
+  (
+    reader.send(Server.trial_page.get(id)),
+    reader.send(Server.listings.kitchen()),
+    reader.send(Server.listings.open_trials("")),
+  )
 }
 
 test "an unsent tick is kept beside a locked one" with test_tabs {
