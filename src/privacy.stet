@@ -108,6 +108,7 @@ pub fn trial_page_tells_no_more(one: State, other: State, user: User, id: Text) 
   prove trial_looks_alike(one, other, user.id, id)
   proof same_progress(one, other, user, id)
   proof same_results(one, other, user, id)
+  proof same_past(one, other, user.id, id)
   first = outcome(() => trial_page.get(user, one, id))
   second = outcome(() => trial_page.get(user, other, id))
   prove (first is :refused(_)) == (second is :refused(_))

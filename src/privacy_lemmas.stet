@@ -56,6 +56,13 @@ proof fn same_batches(one: State, other: State, user: User, id: Text) {
   }
 }
 
+proof fn same_past(one: State, other: State, cook_id: Text, id: Text) {
+  require look_alike(one, other, cook_id)
+  claim identical(one.past_rounds(id, cook_id), other.past_rounds(id, cook_id))
+
+  prove every earlier: Text { has_same_part(one, other, earlier, cook_id) }
+}
+
 proof fn same_trials_cooked(one: State, other: State, cook_id: Text) {
   require look_alike(one, other, cook_id)
   claim one.cooked_keys(cook_id) == other.cooked_keys(cook_id)

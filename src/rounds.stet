@@ -15,6 +15,8 @@ pub fn Carried.new(past: [PastRound]) -> Carried {
   retried = past.first()?.origin.retried else []
   var adopted = List<Text>()
   for age, round in past {
+    invariant adopted.is_empty() != any later in 0..age { adopts_unwanted(past, later) }
+
     unwanted = round.origin.adopted.filter(
       change => round.ticks.has(change.id) or is_carried(past[age + 1..], change.id)
     )
@@ -43,17 +45,24 @@ pub spec fn Carried.is_from(self, past: [PastRound]) -> Bool {
 
 // The cook ticked it in some round, and each round since has tried it again.
 pub spec fn was_ruled_out(past: [PastRound], change_id: Int) -> Bool {
+  opaque
+
   any age in 0..past.size {
     past[age].ticks.has(change_id)
       and every since in 0..=age { past[since].origin.retried.has(change_id) }
   }
 }
 
-// A change was adopted after some round, and the cook had ruled it out in that round or before.
 pub spec fn is_barred(past: [PastRound]) -> Bool {
-  any age in 0..past.size {
-    any change in past[age].origin.adopted {
-      past[age].ticks.has(change.id) or was_ruled_out(past[age + 1..], change.id)
-    }
+  opaque
+
+  any age in 0..past.size { adopts_unwanted(past, age) }
+}
+
+// A change was adopted after that round, and the cook had ruled it out then or before.
+spec fn adopts_unwanted(past: [PastRound], age: Int) -> Bool {
+  round = past.get(age) else return false
+  any change in round.origin.adopted {
+    round.ticks.has(change.id) or was_ruled_out(past[age + 1..], change.id)
   }
 }

@@ -156,6 +156,7 @@ pub fn State.has_had_cooks(self, trial_id: Str) -> Bool { @entries.count_under(t
 
 // What a cook brings to a trial from its earlier rounds, including those that they left.
 pub fn State.carried_into(self, trial_id: Str, cook: Reader) -> Carried {
+  claim identical(result, Carried(@past_rounds(trial_id, cook.owner)))
   claim result.is_from(@past_rounds(trial_id, cook.owner))
 
   Carried(origins(@trials, trial_id).map(origin => {
@@ -174,6 +175,10 @@ fn origins(
 
   var found = List<Origin>(), id = Text(trial_id)
   while trials.read(id, trial => trial.origin) is some(some(origin)) {
+    invariant id == (found.last()?.trial_id else trial_id)
+    invariant found.is_empty() or found.first() == trials.row(trial_id)?.origin
+    invariant every i in 1..found.size { found[i] == trials.row(found[i - 1].trial_id)?.origin }
+
     id = origin.trial_id
     found.push(origin)
   }

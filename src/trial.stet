@@ -12,9 +12,11 @@ pub data Trial { writer_id: Text, plan: Plan, stage: Stage = :draft, origin: Ori
 // A change that's removed is gone for good, so one that later takes its id is a new one.
 pub fn Origin.narrowed_to(self, plan: Plan) -> Origin {
   claim result.trial_id == @trial_id and result.adopted == @adopted
-  claim every id: Int { result.retried.has(id) == (@retried.has(id) and plan.has_change(id)) }
+  claim every id: Int {
+    result.retried.has(id) == (@retried.has(id) and plan.has_change(id))
+  }
 
-  Origin { ..self, retried: @retried.filter(id => plan.has_change(id)) }
+  Origin { ..copy self, retried: @retried.filter(id => plan.has_change(id)) }
 }
 
 // A trial that's past its deadline stays :open until the job that closes it has run. In that gap it

@@ -107,7 +107,10 @@ Offer is backend.Change {
       any load in loads { load.change_id == change.id }
     }
 
-    entry = next_entry(earlier, loads, @ruled_out + carried.ruled_out, edit rng)
+    asked = @ruled_out + carried.ruled_out
+    entry = next_entry(earlier, loads, asked, edit rng)
+    prove identical(kept_pair(earlier, asked), kept_pair(was, ticks))
+    prove if kept_pair(was, ticks) is none { is_fair_deal(entry.pair, db, @id) }
     save_entry(edit db, user, @id, entry)
   }
 }
@@ -138,7 +141,7 @@ fn next_entry(earlier: Entry?, loads: [Load], asked: [Int], edit rng: Rng) -> En
     }
   }
 
-  claim if succeeds { reuses_no_code(result, earlier) }
+  claim if succeeds { reuses_no_code(result, earlier) and rules.keeps_pair(earlier, result) }
   claim if fails {
     every load in loads { is_ruled_out(load.change_id, earlier, asked) }
   }

@@ -7,6 +7,8 @@ pub view BarredView(adopted: List<Text>) {
     <ul id="adopted">
       for i, name in adopted key i { <li><strong>{name}</strong></li> }
     </ul>
-    <p class="muted">"Nobody else is shown this. You can read the results once the trial closes."</p>
+    <p class="muted">
+      "Nobody else is shown this. You can read the results once the trial closes."
+    </p>
   </section>
 }

@@ -25,7 +25,9 @@ pub view InvitationView(notice: Notice, already_ruled_out: List<Int>) {
     >
       <hgroup>
         <h2>"Is there anything that you can't make or eat?"</h2>
-        <p>"Tick a change to rule it out, and it won't be in either of your recipes, in this round or a later one."</p>
+        <p>
+          "Tick a change to rule it out, and it won't be in either of your recipes, in this round or a later one."
+        </p>
       </hgroup>
       for change in notice.changes {
         <label class="change">
