@@ -26,9 +26,9 @@ export mutation volunteer(
   After(Offer { id, seen, ruled_out, seed: Random.below(1 << 62) })
 }
 
-data Offer { id: Text, seen: Seen<List<Change>>, ruled_out: List<Int>, seed: Int }
+pub data Offer { id: Text, seen: Seen<List<Change>>, ruled_out: List<Int>, seed: Int }
 
-Offer is backend.Change {
+pub Offer is backend.Change {
   fn save(self, user: User, edit db: State, edit tx: Tx) {
     spec was = (old db).saved_entry(@id, user.id)
     spec past = (old db).past_rounds(@id, user.id)
