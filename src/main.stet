@@ -14,13 +14,23 @@ import server/private_rows
 import server/saved_state
 import ./access
 import ./blindness
+import ./listings
 import ./people
 import ./privacy
 import ./routes
 import ./state { database }
+import ./tasting
+import ./trial_page
+import ./volunteering
 
 // Only these can look inside a cook's saved rows. This doesn't cover a copy of what they return.
 claim never uses private_rows.read_as except [access.reader_for, access.unsealed, state.State.rules]
+
+// Only these can look inside the caller's own pair. Each needs a proof in blindness.stet.
+claim never uses access.reader_for except [
+  listings.kitchen, listings.open_trials, listings.closed_trials, trial_page.get,
+  volunteering.Offer.save, volunteering.leave, tasting.rate,
+]
 
 fn main() {
   system.private_file_modes()  // so that this machine's other users can't read what it saves

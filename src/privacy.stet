@@ -21,7 +21,7 @@ spec fn look_alike(one: State, other: State, viewer_id: Text) -> Bool {
     and every id: Text { trial_looks_alike(one, other, viewer_id, id) }
 }
 
-spec fn trial_looks_alike(one: State, other: State, viewer_id: Text, id: Text) -> Bool {
+pub spec fn trial_looks_alike(one: State, other: State, viewer_id: Text, id: Text) -> Bool {
   trial = one.trials.row(id)
   one.cook_keys(id).size == other.cook_keys(id).size
     and has_same_part(one, other, id, viewer_id)
@@ -94,9 +94,9 @@ pub fn ticks_are_hidden(edit db: State, viewer_id: Text, id: Text, cook_id: Text
 }
 
 // A refusal could give a secret away too.
-type Outcome<T, E> = replied(T) | refused(E)
+pub type Outcome<T, E> = replied(T) | refused(E)
 
-fn outcome<T, E>(call: fn() -> T fails E) -> Outcome<T, E> {
+pub fn outcome<T, E>(call: fn() -> T fails E) -> Outcome<T, E> {
   :replied(call() catch refusal { return :refused(refusal) })
 }
 

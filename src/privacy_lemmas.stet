@@ -1,13 +1,12 @@
 // The parts of each reply agree in two stores that look alike.
 part of privacy
 
-proof fn same_progress(one: State, other: State, user: User, id: Text) {
-  require look_alike(one, other, user.id)
+pub proof fn same_progress(one: State, other: State, user: User, id: Text) {
+  require identical(one.names, other.names) and identical(one.trials, other.trials)
+  require trial_looks_alike(one, other, user.id, id)
   claim if Progress(one, user, id) returns first and Progress(other, user, id) returns second {
     identical(first, second)
   }
-
-  prove trial_looks_alike(one, other, user.id, id)
 
   if one.trials.row(id)?.writer_id == user.id {
     same_cooks(one, other, id)
@@ -18,7 +17,7 @@ proof fn same_progress(one: State, other: State, user: User, id: Text) {
   }
 }
 
-proof fn same_cooks(one: State, other: State, id: Text) {
+pub proof fn same_cooks(one: State, other: State, id: Text) {
   require every cook_id: Text {
     one.change_tested((id, cook_id)) == other.change_tested((id, cook_id))
   }
@@ -36,16 +35,20 @@ proof fn same_cooks(one: State, other: State, id: Text) {
   }
 }
 
-proof fn same_results(one: State, other: State, user: User, id: Text) {
-  require look_alike(one, other, user.id)
+pub proof fn same_results(one: State, other: State, user: User, id: Text) {
+  require identical(one.names, other.names) and identical(one.trials, other.trials)
+  require trial_looks_alike(one, other, user.id, id)
   claim if Results(one, user, id) returns first and Results(other, user, id) returns second {
     identical(first, second)
   }
 
-  prove trial_looks_alike(one, other, user.id, id)
   prove has_same_part(one, other, id, user.id)
 
   same_batches(one, other, user, id)
+  if access.unsealed(one, user, id) returns first
+      and access.unsealed(other, user, id) returns second {
+    prove identical(first, second)
+  }
 }
 
 proof fn same_batches(one: State, other: State, user: User, id: Text) {
@@ -77,7 +80,7 @@ proof fn same_notices(one: State, other: State, user: User) {
   }
 }
 
-proof fn same_tastings(one: State, other: State, id: Text) {
+pub proof fn same_tastings(one: State, other: State, id: Text) {
   require every cook_id: Text {
     one.change_tested((id, cook_id)) == other.change_tested((id, cook_id))
   }

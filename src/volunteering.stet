@@ -109,6 +109,7 @@ pub Offer is backend.Change {
 
     asked = @ruled_out + carried.ruled_out
     entry = next_entry(earlier, loads, asked, edit rng)
+      else fail calls.invalid("You've ruled out every change, so there's nothing for you to test.")
     prove identical(kept_pair(earlier, asked), kept_pair(was, ticks))
     prove if kept_pair(was, ticks) is none { is_fair_deal(entry.pair, db, @id) }
     save_entry(edit db, user, @id, entry)
@@ -129,22 +130,26 @@ export mutation leave(user: User, edit db: State, edit tx: Tx, id: Text, seen_ra
 
 // A cook who comes back gets the same pair, unless they've now ruled out something in it. Otherwise
 // they could leave and rejoin until they were dealt the change that they wanted to vote for.
-fn next_entry(earlier: Entry?, loads: [Load], asked: [Int], edit rng: Rng) -> Entry {
-  claim if succeeds {
-    not result.has_left and rules_out_just(result.pair, earlier, asked)
+// Returns none if there's nothing left for them to test.
+fn next_entry(earlier: Entry?, loads: [Load], asked: [Int], edit rng: Rng) -> Entry? {
+  claim if result is some(next) {
+    not next.has_left and rules_out_just(next.pair, earlier, asked)
   }
 
-  claim if succeeds {
+  claim if result is some(next) {
     match kept_pair(earlier, asked) {
-      some(kept) => has_same_batches(result.pair, kept)
-      none => dealing.tests_neediest(result.pair, loads) and dealing.shares_only(result.pair, loads)
+      some(kept) => has_same_batches(next.pair, kept)
+      none => dealing.tests_neediest(next.pair, loads) and dealing.shares_only(next.pair, loads)
     }
   }
 
-  claim if succeeds { reuses_no_code(result, earlier) and rules.keeps_pair(earlier, result) }
-  claim if fails {
-    every load in loads { is_ruled_out(load.change_id, earlier, asked) }
+  claim if result is some(next) {
+    reuses_no_code(next, earlier) and rules.keeps_pair(earlier, next)
   }
+
+  claim (result is none)
+    == (kept_pair(earlier, asked) is none
+      and every load in loads { is_ruled_out(load.change_id, earlier, asked) })
 
   var ruled_out: List<Int> = earlier?.pair.ruled_out else []
   for id in asked {
@@ -156,8 +161,7 @@ fn next_entry(earlier: Entry?, loads: [Load], asked: [Int], edit rng: Rng) -> En
   }
 
   used_codes = earlier?.used_codes else []
-  pair = dealing.deal(loads, ruled_out, used_codes, edit rng)
-    else fail calls.invalid("You've ruled out every change, so there's nothing for you to test.")
+  pair = try dealing.deal(loads, ruled_out, used_codes, edit rng)
   Entry { pair, used_codes: used_codes + pair.codes() }
 }
 

@@ -24,11 +24,11 @@ const loads: List<Load> = [
 
 test "a cook who comes back gets the same pair, unless they rule it out" (seed: Int) {
   var rng = random.new(seed)
-  first = next_entry(none, loads, [3], edit rng)
+  first = next_entry(none, loads, [3], edit rng) else never
   left = Entry { ..first, has_left: true }
   expect next_entry(left, loads, [], edit rng) == first
 
-  second = next_entry(left, loads, [first.pair.tested], edit rng)
+  second = next_entry(left, loads, [first.pair.tested], edit rng) else never
   expect [first.pair.tested, second.pair.tested].sorted() == [1, 2]
     and second.pair.shared.is_empty()
   expect Set.of(second.used_codes).size == 4
