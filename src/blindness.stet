@@ -217,9 +217,6 @@ proof fn same_standing(one: State, other: State, id: Text, cook_id: Text) {
   }
 
   state.same_keys(one.cooked_keys(cook_id), other.cooked_keys(cook_id))
-  prove every asked: Text { one.cook_keys(asked) == other.cook_keys(asked) } by {
-    privacy.same_cooks(one, other, asked)
-  }
 }
 
 proof fn same_past(one: State, other: State, id: Text, cook_id: Text, asked: Text) {

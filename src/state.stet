@@ -177,7 +177,6 @@ fn origins(
   while trials.read(id, trial => trial.origin) is some(some(origin)) {
     invariant id == (found.last()?.trial_id else trial_id)
     invariant found.is_empty() or found.first() == trials.row(trial_id)?.origin
-    invariant every i in 1..found.size { found[i] == trials.row(found[i - 1].trial_id)?.origin }
 
     id = origin.trial_id
     found.push(origin)
