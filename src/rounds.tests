@@ -178,6 +178,19 @@ test "a cook who rules out the rest is dealt nothing, and those ticks aren't kep
   })
 }
 
+test "a cook whose every box is locked is told that there's nothing to test" with test_tabs {
+  play(() => {
+    (ann, bo, _, first) = round_one()
+    second = draft_next(ann, first)
+    edit_draft(ann, second, plan => { plan.changes = plan.changes[2..] })
+    open_draft(ann, second)
+    tab = bo.open_tab("/trials/{second}")
+    tab.click("Deal my two recipes")
+    expect tab.is_visible("You've ruled out every change, so there's nothing for you to test.")
+    expect ann.send(Server.trial_page.get(second)).notice.cooks == 0
+  })
+}
+
 // two_worlds can't try this, since it needs a secret that leaves a trace for its owner.
 test "nobody else can tell that a cook was refused" {
   play(() => {

@@ -53,6 +53,8 @@ def run_trial():
     call("running/close", id=trial)
     page = json.dumps(call("trial_page/get", id=trial))
     assert page.count('"untested"') == 6
+    next_round = call("drafting/start_next_round", id=trial)
+    assert call("drafting/save", id=next_round, plan={"was": plan, "now": plan}) == plan
 
 
 def seconds_to_open(plan):
