@@ -1,13 +1,7 @@
 # Notes
 
 ## Open questions
-- **May others work out what a cook ruled out?** Today they sometimes can, since a volunteer tests the neediest change that they allow. If Bo and then Cy rule out chilling and walnuts, the writer sees two pairs for browning and none for the others, and so knows just what Cy ruled out. A later volunteer's own deal is a weaker hint, and after closing everyone sees the numbers of testers. Hiding the writer's counts would only put this off until closing, so stopping it would also take hiding the cooks' names, or dealing unevenly. The spec doesn't ask for that, and cooks are warned before they volunteer.
-- **How blind can a cook be?** Cooks have to read the changes' names to rule any out, and they follow both recipes, so a curious one can work out which batch is the changed one. The app never says which it is, and asks them to have someone else plate the batches.
-- **What about the changes that a pair doesn't test?** Each is in both recipes or in neither, by a coin toss, unless the cook ruled it out. So a change's average is taken over mixes like the most promising recipe, and not only over the usual one.
-- **Who is "everyone" after closing?** Everyone who is signed in. They see differences and tasting notes with no names. The writer sees who joins and how many pairs each change has, so she may still work out whose they are.
-- **May the writer see ratings before closing?** No. She could otherwise close the trial just when the numbers please her.
-- **Should anyone be able to undo abuse?** Anyone can join, so a writer can cook in her own trial from a second account, and five accounts can make a change "clearly" help. Disabling an account leaves its ratings counted and its trials listed, and nobody can then close one that has no deadline. The alternatives are invitations only, or letting staff close and remove trials.
-- **Is 100 trials at a time enough for a writer?** The spec gives no limit. This one lets an account add about 55 MB of recipes a day, and doesn't stop someone who has many accounts.
+There are none.
 
 ## Rules that always hold
 Anyone who is signed in can write a trial, and can cook in someone else's. Staff and admins look after accounts, and have no more rights over a trial than anyone else.
@@ -57,3 +51,12 @@ Anyone who is signed in can write a trial, and can cook in someone else's. Staff
 - What a cook ruled out in an earlier round stays ruled out, even if they handed their recipes back or skipped a round. If it's tried again, they find it ticked and locked, and may rule out more.
 - If it has been adopted, in this round or an earlier one, they can't volunteer. The trial's page tells them alone, by the name that the change had when it was adopted. They can still read the results.
 - A change that's renamed or reworded is the same change. Once a draft is saved without it, it's gone, and any that's added is a new one, even with its name or place.
+
+### Decided by the owner
+- **Others can sometimes work out what a cook ruled out,** since a volunteer tests the neediest change that they allow. If Bo and then Cy rule out chilling and walnuts, the writer sees two pairs for browning and none for the others, and so knows just what Cy ruled out. A later volunteer's own deal is a weaker hint, and after closing everyone sees the numbers of testers. Ticks from earlier rounds steer a deal in the same way. Cooks are warned before they volunteer.
+- **A cook is only partly blind.** Cooks have to read the changes' names to rule any out, and they follow both recipes, so a curious one can work out which batch is the changed one. The app never says which it is before closing, and asks them to have someone else plate the batches.
+- **A change that a pair doesn't test is in both recipes or in neither,** by a coin toss, unless the cook ruled it out. So a change's average is taken over mixes like the most promising recipe, and not only over the usual one.
+- **"Everyone" after closing is everyone who is signed in.** They see differences and tasting notes with no names. The writer sees who joins and how many pairs each change has, so she may still work out whose they are.
+- **The writer sees no ratings before closing.** She could otherwise close the trial just when the numbers please her.
+- **Staff have no power over trials.** Anyone can join, so a writer can cook in her own trial from a second account, and five accounts can make a change "clearly" help. Disabling an account leaves its ratings counted and its trials listed, and nobody can then close one that has no deadline.
+- **A writer may have 100 trials at a time.** That lets an account add about 55 MB of recipes a day, and doesn't stop someone who has many accounts.
