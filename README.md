@@ -10,6 +10,11 @@ To try it, create an account, choose "New trial" and then "Try the cookie exampl
 
 Anyone can join, with a code that's mailed to them. Staff can invite members and disable them. Admins also give roles, and can demote or disable each other.
 
+## Later rounds
+A writer can start another round from a closed trial. What a cook ruled out stays ruled out in each later round, and if it has been adopted into the usual recipe, they can't volunteer. That has two limits:
+- **The app can't tell what a rewording means.** An adopted change counts as adopted however the writer then edits the lines or the introduction, so she starts a new trial to begin afresh. Nor does it notice if she writes walnuts into another line, or adds them as a new change.
+- **Rounds that were started before the app linked them count as new trials,** so no ticks carry into them. A round that's started from one of them now does get its ticks.
+
 ## What's proved
 The proofs are about the server, from a call's arguments to its result. They trust Stet's store and sign-in, and say nothing of the page, of timing, or of a call that panics.
 
@@ -18,10 +23,13 @@ The proofs are about the server, from a call's arguments to its result. They tru
 - A draft opens only if every mix of its changes has an ingredient and a step, and reads differently when any other change is added (src/readiness.stet). A pair has only its own trial's changes, so its two recipes never have the same text.
 - Only its cook changes a pair or a rating, only before closing and the deadline, and never in their own trial.
 - A change that a cook has ruled out stays ruled out. Their pair keeps its changes and codes, even if they leave and come back, until they rule out something in it.
+- A round's link is to a closed trial, and is never lost or moved. It forgets a change only when the writer removes that from the draft.
+- A pair that's dealt rules out all that its cook ruled out in earlier rounds and that's still being tried. None is dealt to a cook who ruled out a change that has since been adopted.
 - A rating is for one of the two batches that its cook holds, and doesn't outlive that pair.
 
-**From a cook's ticks to their recipes** (src/volunteering.stet, src/ticks_to_recipes.stet and src/trial_page.stet):
-- A valid offer to cook is accepted. The pair that's saved rules out just what the cook has ticked, in this offer or an earlier one that was accepted for that trial.
+**From a cook's ticks to their recipes** (src/rounds.stet, src/volunteering.stet, src/ticks_to_recipes.stet and src/trial_page.stet):
+- A valid offer to cook is accepted. The pair that's saved rules out just what the cook has ticked, in this offer, or in an accepted one for this trial or an earlier round.
+- Before volunteering, a cook is sent just those earlier ticks. They're told instead that they can't cook exactly when one has been adopted. Which changes that names is only tested.
 - A new pair tests an allowed change with the fewest cooks, and has codes that the cook hasn't had in that trial.
 - Until closing, a cook is sent the two whole recipes of their saved pair, with their own ratings. One has exactly one change more than the other, and neither has a change that they ruled out.
 
@@ -32,21 +40,25 @@ The proofs are about the server, from a call's arguments to its result. They tru
 - Every change has a finding. Its testers are its completed pairs, and its effect is the average difference within them, to the nearest hundredth. It's untested exactly when it has none. Its verdict follows the rule in NOTES.md, and is never clear with fewer than five testers. Any note that it shows is from one of those pairs.
 - The most promising recipe is the whole recipe with exactly the changes whose average, before rounding, is above zero.
 - A cook who is told which batch was which is told the truth.
-- Another round drops what clearly hurt, adopts what clearly helped unless there's no room to announce it, and has just the other changes (src/follow_up.stet and src/drafting.stet). Any mix of them reads as it did before, with the adopted ones added. What the announcement says, and whether it fits, is only tested.
+- Another round drops what clearly hurt, adopts what clearly helped unless there's no room to announce it, and has just the other changes (src/follow_up.stet and src/drafting.stet). Any mix of them reads as it did before, with the adopted ones added. Its link to the last round lists just the changes that were adopted, and those that are tried again. What the announcement says, and whether it fits, is only tested.
 
 **For privacy** (src/privacy.stet). Of all the pairs and ratings, the replies and refusals of the five queries about trials depend only on:
 - the caller's own, and how many cooks each trial has;
 - for its writer, whether anyone has volunteered, who is cooking, which change each tests and how many batches they've rated;
 - once it has closed, and not just passed its deadline, each pair's tested change and ratings.
 
-So those replies depend on someone else's ticks only through the change that they test. **That can still give the ticks away,** as the first question in NOTES.md explains. A query that's added later needs a proof of its own.
+So those replies depend on someone else's ticks only through the change that they test. **That can still give the ticks away,** as NOTES.md explains. A query that's added later needs a proof of its own.
 
-**For blindness** (src/blindness.stet). Until closing, what a trial's page sends a cook depends on their pair and the plan's lines only through their two codes and the recipe under each. So it adds no hint of which batch has the change, and no wording that they weren't dealt. **The recipes themselves often give the change away,** as NOTES.md explains.
+**For blindness** (src/blindness.stet). Until closing, what a trial's page sends a cook depends on their pair and the plan's lines only through their two codes and the recipe under each. So it adds no hint of which batch has the change, and no wording that they weren't dealt.
+
+Swapping which of their codes has the change makes no difference to any reply or refusal from their kitchen, the lists, another trial's page, this one's once they've left, or volunteering, rating or leaving. Nor does the reply to volunteering depend on what they're dealt. The compiler refuses any other call that looks inside the caller's pair in an open trial (src/main.stet). **The recipes themselves often give the change away,** as NOTES.md explains.
 
 The trial's page sends a draft, or the plan of an open trial, only to its writer. Apart from the store's rules and indexes, code can look inside a pair or a rating only as its cook, or through one function that refuses unless the trial has closed (src/main.stet and src/access.stet).
 
 ## What's only tested
 - That no mutation's reply gives away a rating or a cook's ticks, and that no other reply before closing shows a cook a wording that they weren't dealt. src/access.tests plays each scene twice with a different secret, and compares the replies. Its scenes include the writer, cooks who left or came back, and a trial that's past its deadline and not yet closed. A full disk holds that last one open, so no mutation is saved in it.
+- That the lists, and the replies to volunteering, rating and leaving, don't say which wording is the usual one (src/blindness.tests).
+- That the steps proved for rounds add up over a whole family of them. src/rounds_model.tests reads each cook's recipes in generated stories, where changes are adopted, dropped, renamed and replaced.
 - That the coin tosses are fair, which is what keeps a batch's code from telling whether it has the change.
 - That the lists hide drafts, that a finished draft does open and an open trial does close, that its changes have different names, and that a difference is more than spacing or invisible characters. Letters that look alike, such as a Latin and a Cyrillic a, count as different.
 - The writer's figures of progress. src/trial_page.tests compares those, each cook's page and the results with a plain model, on generated stories.
@@ -56,7 +68,7 @@ The trial's page sends a draft, or the plan of an open trial, only to its writer
 Two rules are checked on every call that saves anything, and aren't proved: only staff can set someone else's name, and a writer can't add a trial beyond her limit.
 
 ## Reading the code
-Start with share/plan.stet, which is what a writer enters, and then src/dealing.stet and src/evidence.stet. src/access.stet says who may see and do what, and src/trial_page.stet picks what each person is shown. Claims speak of the saved rows through src/state_spec.stet. The page starts in site/src/app.stet.
+Start with share/plan.stet, which is what a writer enters, and then src/dealing.stet, src/rounds.stet and src/evidence.stet. src/access.stet says who may see and do what, and src/trial_page.stet picks what each person is shown. Claims speak of the saved rows through src/state_spec.stet. The page starts in site/src/app.stet.
 
 The page uses Stet's look, data_table, sortable, diff_view, tabs, dialog, toasts, tooltips, avatar and icons. It leaves out combobox, since a cook should read every change and its warning before ruling any out, and menus and shortcuts, since no screen has more than a few actions. Stet has no part for charts, so the bars and the dot plots are CSS.
 
@@ -66,6 +78,6 @@ Stet's pages are experimental, and `stet doc KNOWN.pages` lists their known bugs
 For a hosting service, run `stet release --verify --target x86_64-linux-gnu` and then `stet deploy docker`, which adds a Dockerfile and out/backup. Ship everything in out/, and give it these settings. `stet doc DEPLOY BACKUPS` has the rest.
 - HOST=0.0.0.0 serves other machines, and PORT is 8080 by default. HOSTS lists the names that people call it by, separated by commas, such as notes.example.com or a router's nas.lan or nas.fritz.box. The server refuses any other, apart from an address or a local name such as localhost.
 - STET_BEHIND_PROXY=https says that a proxy in front of it handles TLS. With no proxy, as on a local network, set it to `none`. Passwords and cookies then travel unencrypted.
-- DATA is the folder that it saves in, which has to be on a disk that lasts. After the first start, set DATA_THERE=1, so that it won't start empty if that disk is missing. Back it up with `out/backup --from FOLDER --to NEW_FOLDER`, and never with cp.
+- DATA is the folder that it saves in, which has to be on a disk that lasts. After the first start, set DATA_THERE=1, so that it won't start empty if that disk is missing. Back it up with `out/backup --from FOLDER --to NEW_FOLDER`, and never with cp. Do that before an upgrade too, since an earlier release may refuse what a later one has saved.
 - ADMIN_EMAIL and ADMIN_PASSWORD add an admin. Use an address that's yours, since its mail can reset the password. If no admin can sign in, a new address adds another.
 - SMTP is the mail relay's HOST:PORT, and SMTP_LOGIN is user:password@HOST if it needs a login. MAIL_FROM is the sender's address, and SITE_URL is where a mail's links lead.
