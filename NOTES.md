@@ -9,15 +9,16 @@ Anyone who is signed in can write a trial, and can cook in someone else's. Staff
 ### Who sees what
 - A visitor sees no trial, and only its writer sees a draft.
 - While a trial is open, everyone sees its title, its introduction, the names and warnings of its changes, and how many cooks it has.
-- Until closing, a cook sees only their own two recipes and their own ratings, and isn't told which recipe has the change.
-- Until closing, the writer sees who is cooking and how far along they are, but no score and no tasting note. She also sees how many pairs each change has, and by watching that can tell who tests which.
+- Until a round closes, a cook sees only their own two recipes and their own ratings in it, and isn't told which recipe has the change.
+- Until a round closes, the writer sees who is cooking and how far along they are, but none of its scores or tasting notes. She also sees how many pairs each change has, and by watching that can tell who tests which.
 - Nobody is shown what someone else ruled out, in any round, not even the writer. What others are sent depends on a cook's ticks only through which change, if any, that cook tests.
+- Only the cook is shown which changes they've already tested.
 - After closing, everyone sees each change's average effect, its number of testers, and the most promising recipe.
 
 ### Who does what
 - Only its writer can edit, open, close or delete a trial. A trial also closes by itself at its deadline.
 - Once someone has volunteered, the recipe can't be reworded and the trial can't be deleted.
-- A closed trial stays closed, and none of its pairs or ratings ever changes.
+- A closed trial stays closed, and none of its pairs, ratings or results ever changes, whatever happens in another round.
 - Nobody cooks in their own trial.
 - A cook has one pair of recipes in a trial. They have different codes, and differ in exactly one change.
 - A cook never gets a change that they ruled out in this round or an earlier one, in either recipe, whether it's being tested or has been adopted.
@@ -27,7 +28,9 @@ Anyone who is signed in can write a trial, and can cook in someone else's. Staff
 ### What counts
 - Only the difference between one cook's two batches is evidence, so a generous cook counts the same as a harsh one.
 - A pair counts only if both batches are rated, and only for the change that it tests.
-- A change with no completed pair is reported as untested, and is never in the most promising recipe.
+- A pair counts only for the wordings that it tested.
+- No cook counts twice for a change, so none tests a change that has brought a pair of theirs.
+- A change with no completed pair, of this round's or brought, is reported as untested, and is never in the most promising recipe.
 
 ## Other rules
 - A writer can't start a trial while she has 100 that are drafts, open, or closed within the last 24 hours.
@@ -36,21 +39,33 @@ Anyone who is signed in can write a trial, and can cook in someone else's. Staff
 - A wording that has only spaces, even invisible ones, leaves its line out.
 - A draft opens only if its changes have different names, each always makes a difference, and every mix of them has an ingredient and a step. Spacing, invisible characters and how an accent was typed aren't a difference.
 - An open trial can go back to being a draft until its first cook volunteers. Its deadline is optional, and can be moved or removed until it passes.
-- A volunteer tests whichever change has the fewest cooks, of those that they haven't ruled out. Ties, the codes, and which batch comes first are left to chance.
-- Someone who rules out every change, counting earlier rounds, is told so and isn't dealt anything. The server doesn't keep the ticks of a refused offer.
+- A volunteer tests whichever change has the fewest cooks in this round plus pairs brought, of those that they haven't ruled out or already tested. Ties, the codes, and which batch comes first are left to chance.
+- Someone who has ruled out or already tested every change, counting earlier rounds, is told so and isn't dealt anything. If that's so before they tick anything, the trial's page says so in place of its button. The server doesn't keep the ticks of a refused offer.
 - A score is from 1 to 9. A cook can revise it, and its note, until closing.
 - Ticks and ratings that a cook hasn't sent are kept on their device for their account, even through a sign-out, until they're sent or discarded.
 - A cook can hand their recipes back, which removes their ratings. If they volunteer again, what they ruled out stays ruled out, and they get the same pair unless they now rule out something in it. A new pair has new codes.
 - The most promising recipe has every change whose average effect is above zero. A tie keeps the usual wording. It may be a mix that nobody baked.
 - A change "clearly" helped or hurt if the sum of its differences is over twice the root of the sum of their squares, which takes at least five testers. Otherwise it "may have".
 - The notes of an unfinished pair are never shown to anyone else.
-- Before closing early, the writer is told how many cooks haven't finished and which changes would be untested. If either gets worse before she confirms, the trial stays open.
+- Before closing early, the writer is told how many cooks haven't finished and which changes would be untested, which none is if it brought a pair. If either gets worse before she confirms, the trial stays open.
 - At closing, each cook who hasn't left is mailed a link to the results.
-- Another round keeps what clearly helped, drops what clearly hurt, and tries the rest again. It starts with no cooks and no ratings. Its introduction gains the name and warning of each change that it keeps, and if those don't fit, the changes are tried again instead.
-- A trial's earlier rounds are the one that it was started from, the one that that was started from, and so on. Two rounds that were started from the same one don't share their ticks.
+- Another round keeps what clearly helped, drops what clearly hurt, and tries the rest again. It starts with no cooks. Its introduction gains the name and warning of each change that it keeps, and if those don't fit, the changes are tried again instead.
+- A trial's earlier rounds are the one that it was started from, the one that that was started from, and so on. Two rounds that were started from the same one don't share their ticks or their pairs.
+- A trial with earlier rounds has "Round 2", and so on, beside its title on its page and in the lists. Two that were started from the same one have the same number.
 - What a cook ruled out in an earlier round stays ruled out, even if they handed their recipes back or skipped a round. If it's tried again, they find it ticked and locked, and may rule out more.
 - If it has been adopted, in this round or an earlier one, they can't volunteer. The trial's page tells them alone, by the name that the change had when it was adopted. They can still read the results.
-- A change that's renamed or reworded is the same change. Once a draft is saved without it, it's gone, and any that's added is a new one, even with its name or place.
+- A change that's renamed or reworded is the same change. Once a draft is saved without it, it's gone, and any that's added is a new one, even with its name or place. The editor warns of that before she removes one that's being tried again.
+
+### Pairs from earlier rounds
+- A change that's tried again brings every completed pair that counted for it in the round before, including those that it brought there.
+- It brings them only if its own ingredients, and its own steps, have the same usual and changed wordings as in that round, in the same order, with none added or dropped. Spacing, invisible characters and how an accent was typed aren't a difference, and nor is a row with both wordings blank, which is in no recipe. Its name, its warning and other lines may be edited.
+- Otherwise it starts from nothing, and later rounds don't get the lost pairs back. Its ticks still carry.
+- As she types, the editor shows how many pairs each change brings, or that her rewording has lost them. Putting the wording back in the draft restores them, even after a save.
+- A change that a cook has already tested is one that has brought a pair of theirs, so an unfinished or handed-back pair isn't one. It's marked for them before they volunteer. It may be in both of their recipes, and they may rule it out, which leaves their pair counted.
+- In a later round, the writer's progress shows each change's brought pairs beside this round's.
+- A change's testers, average, verdict, dots and notes cover this round's completed pairs and those that it brought, each weighing the same. So do the most promising recipe, and what the next round keeps and drops. "5 of 6 cooks rated both batches" counts this round alone.
+- A change that brought pairs lists each round that gave it any, oldest first, with that round's own testers and average, and a link to its results. A note from an earlier round says which.
+- A round that was started before the app carried pairs brings none, even if it's still a draft. Its own pairs carry onward.
 
 ### Decided by the owner
 - **Others can sometimes work out what a cook ruled out,** since a volunteer tests the neediest change that they allow. If Bo and then Cy rule out chilling and walnuts, the writer sees two pairs for browning and none for the others, and so knows just what Cy ruled out. A later volunteer's own deal is a weaker hint, and after closing everyone sees the numbers of testers. Ticks from earlier rounds steer a deal in the same way. Cooks are warned before they volunteer.
