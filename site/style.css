@@ -25,6 +25,7 @@ h3 { font-size: 1.15rem }
 .toasts { --toasts-inset: 4rem 1rem auto auto }
 .brand { font-family: var(--font-heading); font-size: 1.15rem }
 .account-link { display: flex; text-decoration: none }
+.titled { display: flex; flex-wrap: wrap; align-items: center; gap: 0.2rem 0.6rem }
 .short-form { max-width: 28rem }
 
 .eyebrow {

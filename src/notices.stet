@@ -5,6 +5,7 @@ part of access
 pub data Notice {
   key id: Text,
   title: Text,
+  round: Int,
   introduction: Text,
   writer: Text,
   changes: List<Change>,
@@ -19,6 +20,7 @@ fn Notice.new(db: State, user: User, id: Str, trial: Trial) -> Notice {
   Notice {
     id,
     title: trial.plan.title,
+    round: db.round_number(id),
     introduction: trial.plan.introduction,
     writer: account.name_of(db, trial.writer_id),
     changes: trial.plan.changes,

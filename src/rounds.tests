@@ -221,3 +221,20 @@ test "an unsent tick is kept beside a locked one" with test_tabs {
     expect tab.is_checked("Rule out Chill the dough") and tab.is_checked("Rule out Add walnuts")
   })
 }
+
+test "a trial with earlier rounds has its number beside its title" with test_tabs {
+  play(() => {
+    (ann, bo, _, first) = round_one()
+    second = open_next(ann, first)
+    third = open_next(ann, second)
+    _ = ann.send(Server.drafting.start_next_round(first))
+    offer(bo, third)
+
+    expect bo.open_tab("/trials/{first}").count(css(".round")) == 0
+    expect bo.open_tab("/trials/{third}").texts(css("h1 + .round")) == ["Round 3"]
+    expect bo.open_tab("/open").texts(css("h3 + .round")) == ["Round 3"]
+    expect bo.open_tab("/results").texts(css("h3 + .round")) == ["Round 2"]
+    expect bo.open_tab("/").texts(css("h3 + .round")) == ["Round 3"]
+    expect ann.open_tab("/").texts(css("h3 + .round")) == ["Round 2", "Round 3", "Round 2"]
+  })
+}

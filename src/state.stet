@@ -154,6 +154,9 @@ pub fn State.recent_trial_count(self, writer_id: Str, now: Moment) -> Int {
 // This stays true even if they've all left.
 pub fn State.has_had_cooks(self, trial_id: Str) -> Bool { @entries.count_under(trial_id) > 0 }
 
+// It's 1 for a trial with no earlier rounds.
+pub fn State.round_number(self, trial_id: Str) -> Int { origins(@trials, trial_id).size + 1 }
+
 // What a cook brings to a trial from its earlier rounds, including those that they left.
 pub fn State.carried_into(self, trial_id: Str, cook: Reader) -> Carried {
   claim identical(result, Carried(@past_rounds(trial_id, cook.owner)))

@@ -15,7 +15,10 @@ pub view TrialCards(notices: List<Notice>, empty: Str) {
 view TrialCard(notice: Notice) {
   <li class="card">
     <div>
-      <h3><a href="/trials/{notice.id}">{notice.title}</a></h3>
+      <div class="titled">
+        <h3><a href="/trials/{notice.id}">{notice.title}</a></h3>
+        <RoundBadge notice={notice}/>
+      </div>
       <small class="muted">{byline(notice)}</small>
     </div>
     <p class="changes">
@@ -28,6 +31,10 @@ view TrialCard(notice: Notice) {
       }
     </p>
   </li>
+}
+
+pub view RoundBadge(notice: Notice) {
+  if notice.round > 1 { <span class="badge round">"Round {notice.round}"</span> }
 }
 
 view Standing(notice: Notice) {

@@ -7,7 +7,7 @@ import ./invitation_view { InvitationView }
 import ./layout { Shell }
 import ./results_view { ResultsView }
 import ./running_view { RunningView }
-import ./trial_cards { byline }
+import ./trial_cards { RoundBadge, byline }
 
 view TrialScreen(id: Text) at "/trials/{id}" in Shell {
   live trial = await Server.trial_page.get(id)
@@ -15,7 +15,10 @@ view TrialScreen(id: Text) at "/trials/{id}" in Shell {
 
   <title>{@notice.title}</title>
   <header>
-    <hgroup><h1>{@notice.title}</h1><p id="byline">{byline(@notice)}</p></hgroup>
+    <div>
+      <div class="titled"><h1>{@notice.title}</h1><RoundBadge notice={@notice}/></div>
+      <p id="byline" class="muted">{byline(@notice)}</p>
+    </div>
   </header>
   if not @notice.introduction.is_blank() { <p class="introduction">{@notice.introduction}</p> }
   match @trial.content {
