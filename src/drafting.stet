@@ -54,7 +54,7 @@ export mutation start_next_round(user: User, edit db: State, edit tx: Tx, id: Te
 export mutation save(user: User, edit db: State, id: Text, plan: Edit<Plan>) -> Plan {
   var trial = access.own_draft(db, user, id)
   trial.plan = plan.over(trial.plan)
-  trial.origin = trial.origin?.narrowed_to(trial.plan)
+  trial.origin = db.revised_origin(trial.origin, trial.plan)
   db.trials.put(id, trial)
   trial.plan
 }

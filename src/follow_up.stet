@@ -33,6 +33,7 @@ pub fn origin(last_id: Str, last: Plan, tastings: [Tasting], next: Plan) -> Orig
     trial_id: last_id,
     retried: next.change_ids(),
     adopted: last.changes.filter(change => adopted.has(change.id)),
+    continued: next.change_ids(),
   }
 }
 
@@ -107,6 +108,7 @@ pub spec fn is_origin(
 ) -> Bool {
   link.trial_id == last_id
     and link.retried == next.changes.map(change => change.id)
+    and link.continued == link.retried
     and link.adopted == last.changes.filter(it => adopted_from(last, tastings).has(it.id))
 }
 

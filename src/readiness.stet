@@ -2,6 +2,7 @@
 import unicode
 import ../share/plan { Change, Line, Plan }
 import ../share/recipe { as_read }
+import ../share/wordings { appearance }
 
 // Each problem is a sentence for the writer. With none, the trial can open.
 pub fn problems(plan: Plan) -> List<Text> {
@@ -121,13 +122,6 @@ fn pick(choices: [Choice], mix: [Int]) -> List<Text> {
 fn visible(line: Text?) -> Text? {
   shown = appearance(try line)
   if shown.is_empty() { none } else { shown }
-}
-
-// This is the same for texts that differ only in their spacing, in invisible characters, or in how
-// an accent was typed.
-fn appearance(text: Str) -> Text {
-  shown = unicode.split_where(text, unicode.is_default_ignorable).join("")
-  unicode.nfc(unicode.words(shown).join(" "))
 }
 
 spec fn Prepared.is_of(self, plan: Plan) -> Bool {

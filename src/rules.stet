@@ -1,4 +1,5 @@
 // How the saved data may change. `State.rules` applies each of these to every change.
+import ../share/wordings { wordings_in }
 import ./readiness
 import ./rounds { Carried }
 import ./state { Entry, State }
@@ -37,7 +38,10 @@ pub fn dealt_plans_are_fixed(before: State, after: State) -> Bool {
   after.trials.all_changes(before.trials, (id, was, updated) => {
     earlier = was else return true
     if earlier.stage is :draft or not after.has_had_cooks(id) { return true }
-    updated is some(trial) and trial.stage is not :draft and trial.plan == earlier.plan
+    updated is some(trial)
+      and trial.stage is not :draft
+      and trial.plan == earlier.plan
+      and trial.origin == earlier.origin
   })
 }
 
@@ -54,12 +58,27 @@ pub fn rounds_keep_their_origins(before: State, after: State) -> Bool {
   after.trials.all_changes(before.trials, (_, was, updated) => {
     trial = updated else return true
     if was is some(earlier) {
-      return trial.origin == earlier.origin?.narrowed_to(trial.plan)
+      return trial.origin == before.revised_origin(earlier.origin, trial.plan)
         or (trial.origin == earlier.origin and trial.plan.changes == earlier.plan.changes)
     }
 
     origin = trial.origin else return true
     before.trials.get(origin.trial_id)?.stage is some(:closed(_))
+  })
+}
+
+pub fn pairs_follow_their_wordings(before: State, after: State) -> Bool {
+  after.trials.all_changes(before.trials, (_, was, updated) => {
+    (some(trial), some(origin)) = (updated, updated?.origin) else return true
+    if was is some(earlier) and earlier.origin == origin and earlier.plan == trial.plan {
+      return true
+    }
+
+    last = before.trials.get(origin.trial_id) else return false
+    continued = origin.continued else return true
+    continued.all(
+      id => origin.retried.has(id) and wordings_in(trial.plan, id) == wordings_in(last.plan, id)
+    )
   })
 }
 

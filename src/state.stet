@@ -6,6 +6,7 @@ import server/members
 import server/private_rows { Private, Reader }
 import server/saved_state
 import server/store
+import ../share/plan { Plan }
 import ../share/rating { Note, Rating, Score }
 import ./dealing { Code, Pair }
 import ./evidence { Tasting }
@@ -157,6 +158,13 @@ pub fn State.has_had_cooks(self, trial_id: Str) -> Bool { @entries.count_under(t
 // It's 1 for a trial with no earlier rounds.
 pub fn State.round_number(self, trial_id: Str) -> Int { origins(@trials, trial_id).size + 1 }
 
+// What a draft's origin becomes when it's saved with this plan.
+pub fn State.revised_origin(self, origin: Origin?, plan: Plan) -> Origin? {
+  link = try origin
+  @trials.read(link.trial_id, last => link.revised_for(plan, last.plan))
+    else panic("an earlier round is never deleted")
+}
+
 // What a cook brings to a trial from its earlier rounds, including those that they left.
 pub fn State.carried_into(self, trial_id: Str, cook: Reader) -> Carried {
   claim identical(result, Carried(@past_rounds(trial_id, cook.owner)))
@@ -245,6 +253,12 @@ pub State is saved_state.Stored {
       rules.rounds_keep_their_origins(before, after),
     )
     proved require kept_origins
+
+    kept_evidence = tx.keeps_rule(
+      "a pair counts only for the wordings that it tested",
+      rules.pairs_follow_their_wordings(before, after),
+    )
+    proved require kept_evidence
 
     kept_entries = tx.keeps_rule(
       "only its cook can change a pair, while someone else's trial is open",

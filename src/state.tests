@@ -147,6 +147,38 @@ test "a round's origin loses the changes that are removed, and nothing else" {
   expect not is_allowed_in(before, "ann", db => db.trials.put("next", next))
 }
 
+fn continuing(ids: List<Int>) -> Origin { Origin { ..retrying([1, 2]), continued: ids } }
+
+test "a pair counts only for the wordings that it tested" {
+  var next = Trial { ..trial_by("ann", :draft), origin: continuing([1, 2]) }
+  before = each(sample_state(), with_next_round(next))
+  expect is_allowed_in(before, "ann", db => db.trials.put("next", next))
+
+  next.plan.ingredients[0].changed = "brioche"
+  expect not is_allowed_in(before, "ann", db => db.trials.put("next", next))
+  next.origin = continuing([2])
+  expect is_allowed_in(before, "ann", db => db.trials.put("next", next))
+
+  // Change 3 reads the same, but isn't the one that was tested.
+  next.origin = continuing([2, 3])
+  expect not is_allowed_in(before, "ann", db => db.trials.put("next", next))
+}
+
+test "a round that was started before pairs carried never brings any" {
+  next = Trial { ..trial_by("ann", :draft), origin: retrying([1, 2]) }
+  continued = Trial { ..next, origin: continuing([1, 2]) }
+  expect not is_allowed_in(with_next_round(next), "ann", db => db.trials.put("next", continued))
+}
+
+test "what a round brings is fixed once someone has volunteered" {
+  next = Trial { ..trial_by("ann", :open(now, none)), origin: continuing([2]) }
+  continued = Trial { ..next, origin: continuing([1, 2]) }
+  var before = with_next_round(next)
+  expect is_allowed_in(before, "ann", db => db.trials.put("next", continued))
+  enter(edit before, "next", "cy", [])
+  expect not is_allowed_in(before, "ann", db => db.trials.put("next", continued))
+}
+
 test "only its cook can change a pair, while someone else's trial is open" {
   expect is_allowed("cy", db => enter(edit db, "open", "cy", []))
   expect not is_allowed(each("ann", "cy"), db => enter(edit db, "open", "bo", [2, 3]))

@@ -1,22 +1,46 @@
 // A trial as it's saved, and the stages that it goes through.
 import ../share/plan { Change, Plan }
+import ../share/wordings { wordings_in }
 
 pub type Stage = draft | open(since: Moment, deadline: Moment?) | closed(at: Moment)
 
 // The round that a trial was started from, and what became of that round's changes. `retried` has
 // the ids of those that this trial still has, and `adopted` has those that are in its usual recipe.
-pub data Origin { trial_id: Text, retried: List<Int>, adopted: List<Change> }
+// `continued` has those of `retried` that are still worded as they were, and so bring their pairs.
+// It's none in a round that was started before the app carried pairs, which never brings any.
+pub data Origin {
+  trial_id: Text,
+  retried: List<Int>,
+  adopted: List<Change>,
+  continued: List<Int>? = none,
+}
 
 pub data Trial { writer_id: Text, plan: Plan, stage: Stage = :draft, origin: Origin? = none }
 
-// A change that's removed is gone for good, so one that later takes its id is a new one.
-pub fn Origin.narrowed_to(self, plan: Plan) -> Origin {
+pub fn Origin.continues(self, change_id: Int) -> Bool {
+  @continued is some(ids) and ids.has(change_id)
+}
+
+// The origin of a draft that's saved as `plan`, where `last` is the plan of the round before. A
+// change that's removed is gone for good, so one that later takes its id is a new one. One that's
+// reworded has only lost its pairs until the wording is put back.
+pub fn Origin.revised_for(self, plan: Plan, last: Plan) -> Origin {
   claim result.trial_id == @trial_id and result.adopted == @adopted
   claim every id: Int {
     result.retried.has(id) == (@retried.has(id) and plan.has_change(id))
   }
 
-  Origin { ..copy self, retried: @retried.filter(id => plan.has_change(id)) }
+  claim (result.continued is none) == (@continued is none)
+  claim every id: Int {
+    result.continues(id) == (@continued is not none
+      and result.retried.has(id)
+      and wordings_in(plan, id) == wordings_in(last, id))
+  }
+
+  retried = @retried.filter(id => plan.has_change(id))
+  continued =
+    @continued.map(_ => retried.filter(id => wordings_in(plan, id) == wordings_in(last, id)))
+  Origin { ..copy self, retried, continued }
 }
 
 // A trial that's past its deadline stays :open until the job that closes it has run. In that gap it
