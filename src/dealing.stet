@@ -39,12 +39,14 @@ pub fn Pair.ruling_out(self, ruled_out: [Int]) -> Pair? {
   Pair { ..self, ruled_out }
 }
 
-// A change, and how many cooks are testing it.
-pub data Load { change_id: Int, cooks: Int }
+// A change, and how many cooks are testing it. It's a repeat if the volunteer has already tested
+// it, and then it can only be in both of their batches or in neither.
+pub data Load { change_id: Int, cooks: Int, is_repeat: Bool = false }
 
-// Returns none if every change is ruled out. The pair gets neither of its codes from `used_codes`.
+// Returns none if every change is ruled out or a repeat. The pair gets neither of its codes from
+// `used_codes`.
 pub fn deal(loads: [Load], ruled_out: [Int], used_codes: [Code], edit rng: Rng) -> Pair? {
-  claim (result is none) == every load in loads { ruled_out.has(load.change_id) }
+  claim (result is none) == every load in loads { load.is_repeat or ruled_out.has(load.change_id) }
   claim if result is some(pair) { pair.ruled_out == ruled_out and tests_neediest(pair, loads) }
   claim if result is some(pair) { shares_only(pair, loads) }
   claim if result is some(pair) {
@@ -52,8 +54,9 @@ pub fn deal(loads: [Load], ruled_out: [Int], used_codes: [Code], edit rng: Rng) 
   }
 
   allowed = loads.filter(load => not ruled_out.has(load.change_id))
-  fewest = (try allowed.min_by(load => load.cooks)).cooks
-  neediest = allowed.filter(load => load.cooks == fewest)
+  testable = allowed.filter(load => not load.is_repeat)
+  fewest = (try testable.min_by(load => load.cooks)).cooks
+  neediest = testable.filter(load => load.cooks == fewest)
   tested = neediest[rng.below(neediest.size)].change_id
 
   var shared = List<Int>()
@@ -66,11 +69,11 @@ pub fn deal(loads: [Load], ruled_out: [Int], used_codes: [Code], edit rng: Rng) 
   Pair { ruled_out, tested, shared, usual_code, changed_code }
 }
 
-// Of the changes that the cook can make, they test one that has the fewest cooks.
+// Of the changes that the cook can make and hasn't tested, they test one that has the fewest cooks.
 pub spec fn tests_neediest(pair: Pair, loads: [Load]) -> Bool {
   any chosen in loads {
-    chosen.change_id == pair.tested and every other in loads {
-      pair.ruled_out.has(other.change_id) or chosen.cooks <= other.cooks
+    chosen.change_id == pair.tested and not chosen.is_repeat and every other in loads {
+      other.is_repeat or pair.ruled_out.has(other.change_id) or chosen.cooks <= other.cooks
     }
   }
 }

@@ -19,6 +19,15 @@ test "a change that's ruled out isn't dealt, however much it needs a tester" (se
   expect deal([], [], [], edit rng) is none
 }
 
+test "a change that the cook has tested is never tested again, but may be in both batches" {
+  var rng = random.new(1), loads = loads_of([0, 7, 5])
+  loads[0].is_repeat = true
+  pairs = List.filled_by(2_000, _ => deal(loads, [], [], edit rng) else never)
+  expect pairs.all(pair => pair.tested == 2)
+  expect 900 < pairs.count(pair => pair.shared.has(0)) < 1_100
+  expect deal(loads, [1, 2], [], edit rng) is none
+}
+
 test "a cook isn't given a code that they've had before" (seed: Int) {
   var rng = random.new(seed), same_rng = random.new(seed)
   first = deal(loads_of([0]), [], [], edit rng) else never

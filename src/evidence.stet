@@ -109,6 +109,10 @@ pub spec fn gains(tastings: [Tasting], change_id: Int) -> List<Int> {
     .map(tasting => gain(tasting, change_id))
 }
 
+pub spec fn Tasting.counts_for(self) -> Int? {
+  if is_evidence(self, @change_id) { @change_id } else { none }
+}
+
 spec fn is_evidence(tasting: Tasting, change_id: Int) -> Bool {
   tasting.change_id == change_id and tasting.usual is not none and tasting.changed is not none
 }

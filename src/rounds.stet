@@ -1,13 +1,15 @@
-// Works out what a cook's ticks in a trial's earlier rounds mean for this one.
+// Works out what a cook's ticks and pairs in a trial's earlier rounds mean for this one.
 import ./trial { Origin }
 
-// An earlier round, as the origin of the round after it, and what the cook ruled out there. In a
-// list of these, the latest comes first.
-pub data PastRound { origin: Origin, ticks: List<Int> }
+// An earlier round, as the origin of the round after it, and what the cook ruled out there.
+// `completed` is the change that they tested, if they rated both batches. In a list of these, the
+// latest comes first.
+pub data PastRound { origin: Origin, ticks: List<Int>, completed: Int? }
 
 // `ruled_out` has the ids of this round's changes that the cook has already ruled out. `adopted`
-// names those that they ruled out and that are now in the usual recipe.
-pub data Carried { ruled_out: List<Int>, adopted: List<Text> }
+// names those that they ruled out and that are now in the usual recipe. `tested` has the ids of
+// those that have brought a pair of theirs.
+pub data Carried { ruled_out: List<Int>, adopted: List<Text>, tested: List<Int> }
 
 pub fn Carried.new(past: [PastRound]) -> Carried {
   claim result.is_from(past)
@@ -23,7 +25,11 @@ pub fn Carried.new(past: [PastRound]) -> Carried {
     adopted.append(unwanted.map(change => Text(change.name)))
   }
 
-  Carried { ruled_out: retried.filter(id => is_carried(past, id)), adopted }
+  Carried {
+    ruled_out: retried.filter(id => is_carried(past, id)),
+    adopted,
+    tested: (past.first()?.origin.continued else []).filter(id => brings_own_pair(past, id)),
+  }
 }
 
 // This stops at the round where the change was added. Before that, its id meant something else.
@@ -38,8 +44,20 @@ fn is_carried(past: [PastRound], change_id: Int) -> Bool {
   false
 }
 
+fn brings_own_pair(past: [PastRound], change_id: Int) -> Bool {
+  claim result == was_tested(past, change_id)
+
+  for round in past {
+    if not round.origin.continues(change_id) { return false }
+    if round.completed == change_id { return true }
+  }
+
+  false
+}
+
 pub spec fn Carried.is_from(self, past: [PastRound]) -> Bool {
   every id: Int { @ruled_out.has(id) == was_ruled_out(past, id) }
+    and every id: Int { @tested.has(id) == was_tested(past, id) }
     and @adopted.is_empty() != is_barred(past)
 }
 
@@ -50,6 +68,16 @@ pub spec fn was_ruled_out(past: [PastRound], change_id: Int) -> Bool {
   any age in 0..past.size {
     past[age].ticks.has(change_id)
       and every since in 0..=age { past[since].origin.retried.has(change_id) }
+  }
+}
+
+// The cook completed a pair for it in some round, and each round since has kept its wordings.
+pub spec fn was_tested(past: [PastRound], change_id: Int) -> Bool {
+  opaque
+
+  any age in 0..past.size {
+    past[age].completed == change_id
+      and every since in 0..=age { past[since].origin.continues(change_id) }
   }
 }
 

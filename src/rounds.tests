@@ -1,4 +1,4 @@
-// Follows what a cook ruled out from one round of a trial into the next.
+// Follows what a cook ruled out, and what they tested, from one round of a trial into the next.
 import calls { Edit, Seen }
 import test_tabs { css }
 import server/scenarios { TestClient, kill, start }
@@ -11,7 +11,7 @@ import ./listings { Kitchen }
 import ./main { play }
 import ./results { results_of }
 import ./running { open_cookies }
-import ./tasting { bake, batches_of }
+import ./tasting { bake, batches_of, first_rating }
 import ./trial_page { TrialPage }
 import ./volunteering { join_cookies }
 
@@ -33,7 +33,7 @@ pub fn make_walnuts_help(id: Str) {
 }
 
 // Closes a trial, and returns the id of its next round.
-fn draft_next(writer: TestClient, id: Str) -> Text {
+pub fn draft_next(writer: TestClient, id: Str) -> Text {
   writer.send(Server.running.close(id))
   writer.send(Server.drafting.start_next_round(id))
 }
@@ -69,7 +69,7 @@ test "a change that's tried again is ticked and locked for the cook who ruled it
   play(() => {
     (ann, bo, cy, first) = round_one()
     second = open_next(ann, first)
-    expect cy.send(Server.trial_page.get(second)).content == :invitation([])
+    expect cy.send(Server.trial_page.get(second)).content == :invitation([], [])
     tab = bo.open_tab("/trials/{second}")
     expect tab.is_checked("Rule out Add walnuts") and tab.is_disabled("Rule out Add walnuts")
     expect not tab.is_checked("Rule out Chill the dough")
@@ -89,7 +89,7 @@ test "a tick outlasts handing back, a skipped round, a new name and a restart" w
     third = draft_next(ann, open_next(ann, first))
     edit_draft(ann, third, plan => { plan.changes[2].name = "Nuts" })
     open_draft(ann, third)
-    expect bo.send(Server.trial_page.get(third)).content == :invitation([walnuts])
+    expect bo.send(Server.trial_page.get(third)).content == :invitation([walnuts], [])
 
     kill()
     start([])
@@ -132,7 +132,7 @@ test "an adopted change keeps its cook out of each later round, but not out of a
     expect results_of(bo, second) == results_of(ann, second)
 
     fresh = open_cookies(ann)
-    expect bo.send(Server.trial_page.get(fresh)).content == :invitation([])
+    expect bo.send(Server.trial_page.get(fresh)).content == :invitation([], [])
     offer(bo, fresh)
   })
 }
@@ -153,7 +153,7 @@ test "a change that the writer adds is a new one, even with the name and place o
     editor.click("Save the draft")
     open_draft(ann, second)
 
-    expect bo.send(Server.trial_page.get(second)).content == :invitation([])
+    expect bo.send(Server.trial_page.get(second)).content == :invitation([], [])
     offer(bo, second, [brown_butter, chill])
     expect batches_with("sea salt", bo, second) == 1
   })
@@ -170,7 +170,7 @@ test "a cook who rules out the rest is dealt nothing, and those ticks aren't kep
     for box in the_rest { tab.click(box) }
     tab.click("Deal my two recipes")
     expect tab.is_visible("You've ruled out every change, so there's nothing for you to test.")
-    expect bo.send(Server.trial_page.get(second)).content == :invitation([walnuts])
+    expect bo.send(Server.trial_page.get(second)).content == :invitation([walnuts], [])
 
     for box in the_rest { tab.click(box) }
     tab.click("Deal my two recipes")
@@ -185,8 +185,10 @@ test "a cook whose every box is locked is told that there's nothing to test" wit
     edit_draft(ann, second, plan => { plan.changes = plan.changes[2..] })
     open_draft(ann, second)
     tab = bo.open_tab("/trials/{second}")
-    tab.click("Deal my two recipes")
-    expect tab.is_visible("You've ruled out every change, so there's nothing for you to test.")
+    expect tab.is_visible("There's nothing left for you to test")
+    expect not tab.is_visible("Deal my two recipes")
+    expect offer(bo, second) fails e
+      and e.message == "You've ruled out every change, so there's nothing for you to test."
     expect ann.send(Server.trial_page.get(second)).notice.cooks == 0
   })
 }
@@ -236,5 +238,67 @@ test "a trial with earlier rounds has its number beside its title" with test_tab
     expect bo.open_tab("/results").texts(css("h3 + .round")) == ["Round 2"]
     expect bo.open_tab("/").texts(css("h3 + .round")) == ["Round 3"]
     expect ann.open_tab("/").texts(css("h3 + .round")) == ["Round 2", "Round 3", "Round 2"]
+  })
+}
+
+// Rates both of a cook's batches, and returns the word for the change that they tested.
+pub fn finish_cookies(cook: TestClient, id: Str) -> Text {
+  for batch in batches_of(cook, id) { _ = cook.send(first_rating(id, batch.code, 5)) }
+  tested_word(cook, id)
+}
+
+pub fn tested_word(cook: TestClient, id: Str) -> Text {
+  ["amber", "fridge", "walnuts"].first_where(word => batches_with(word, cook, id) == 1) else never
+}
+
+test "a cook tests a different change in each round, until nothing is left" with test_tabs {
+  play(() => {
+    (ann, bo, cy) = (joined("ann"), joined("bo"), joined("cy"))
+    var id = open_cookies(ann), tested = List<Text>()
+    for round in 0..3 {
+      tab = bo.open_tab("/trials/{id}")
+      expect tab.count(css(".tested")) == round
+      tab.click("Deal my two recipes")
+      tested.push(finish_cookies(bo, id))
+      id = open_next(ann, id)
+    }
+
+    expect tested.sorted() == ["amber", "fridge", "walnuts"]
+    tab = bo.open_tab("/trials/{id}")
+    expect tab.count(css(".tested")) == 3 and not tab.is_visible("Deal my two recipes")
+    expect tab.is_visible("There's nothing left for you to test")
+    expect offer(bo, id) fails e
+      and e.message
+        == "You've already tested or ruled out every change, so there's nothing for you to test."
+
+    newcomer = cy.open_tab("/trials/{id}")
+    expect newcomer.count(css(".tested")) == 0
+    newcomer.click("Deal my two recipes")
+    expect batches_of(cy, id).size == 2
+  })
+}
+
+test "a cook may rule out what they've tested, and that and their ticks may leave nothing"
+    with test_tabs {
+  play(() => {
+    (ann, bo) = (joined("ann"), joined("bo"))
+    first = open_cookies(ann)
+    bake(joined("cy"), first, brown_butter)
+    join_cookies(bo, first, [walnuts])
+    expect finish_cookies(bo, first) == "fridge"
+
+    second = open_next(ann, first)
+    tab = bo.open_tab("/trials/{second}")
+    expect tab.count(css(".tested")) == 1
+    expect tab.has_text(css(".change:nth-of-type({chill})"), "You've already tested this")
+    expect offer(bo, second, [brown_butter]) fails e and e.kind is :invalid
+    tab.click("Rule out Chill the dough")
+    tab.click("Deal my two recipes")
+    expect batches_with("fridge", bo, second) == 0 and finish_cookies(bo, second) == "amber"
+
+    third = open_next(ann, second)
+    expect bo.send(Server.trial_page.get(third)).content
+      == :invitation([chill, walnuts], [brown_butter, chill])
+    expect bo.open_tab("/trials/{third}").is_visible("There's nothing left for you to test")
   })
 }

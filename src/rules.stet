@@ -105,6 +105,12 @@ pub fn honors(carried: Carried, updated: Entry?) -> Bool {
     or (carried.adopted.is_empty() and carried.ruled_out.all(id => entry.pair.ruled_out.has(id)))
 }
 
+// A change that the cook goes on testing passed this when it was dealt.
+pub fn tests_anew(carried: Carried, was: Entry?, updated: Entry?) -> Bool {
+  tested = updated?.pair.tested else return false
+  was?.pair.tested == tested or not carried.tested.has(tested)
+}
+
 pub fn keeps_pair(was: Entry?, updated: Entry?) -> Bool {
   earlier = was?.pair else return true
   pair = updated?.pair else return false

@@ -172,8 +172,25 @@ pub fn State.carried_into(self, trial_id: Str, cook: Reader) -> Carried {
 
   Carried(origins(@trials, trial_id).map(origin => {
     stored = @entries.get((origin.trial_id, cook.owner))
-    PastRound { origin, ticks: stored?.read(cook)?.pair.ruled_out else [] }
+    PastRound {
+      origin,
+      ticks: stored?.read(cook)?.pair.ruled_out else [],
+      completed: @completed_by(origin.trial_id, cook),
+    }
   }))
+}
+
+// The change that a cook tests in a trial, if they've rated both batches.
+fn State.completed_by(self, trial_id: Str, cook: Reader) -> Int? {
+  claim result == @saved_tasting(trial_id, cook.owner)?.counts_for()
+
+  stored = try @entries.get((trial_id, cook.owner))
+  entry = try stored.read(cook)
+  is_rated = entry.pair.codes().all(code => {
+    @ratings.get((trial_id, cook.owner, code))?.owner == cook.owner
+  })
+
+  if is_rated and not entry.has_left { entry.pair.tested } else { none }
 }
 
 // The trial's origin, then that round's origin, and so on back to the first round.
@@ -282,6 +299,14 @@ pub State is saved_state.Stored {
     kept_past =
       tx.keeps_rule("a cook never gets what they ruled out in an earlier round", honors_past)
     proved require kept_past
+
+    is_first_test = after.entries.all_changes(before.entries, (key, was, updated) => {
+      reader = private_rows.read_as(key.1)
+      rules.tests_anew(before.carried_into(key.0, reader), was?.read(reader), updated?.read(reader))
+    })
+
+    kept_once = tx.keeps_rule("no cook counts twice for a change", is_first_test)
+    proved require kept_once
 
     stays_dealt = after.entries.all_changes(before.entries, (key, was, updated) => {
       reader = private_rows.read_as(key.1)

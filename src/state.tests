@@ -206,6 +206,19 @@ test "a cook never gets what they ruled out in an earlier round" {
   expect not is_allowed_in(adopted, "bo", db => enter(edit db, "next", "bo", [2]))
 }
 
+test "no cook counts twice for a change" {
+  (is_continued, is_complete) = (each(false, true), each(false, true))
+  origin = continuing(if is_continued { [1, 2] } else { [2] })
+  var before = with_next_round(Trial { ..trial_by("ann", :open(now, none)), origin })
+  rate(edit before, "closed", "bo", 111)
+  if is_complete { rate(edit before, "closed", "bo", 222) }
+  expect is_allowed_in(before, "bo", db => enter(edit db, "next", "bo", [2]))
+    != (is_continued and is_complete)
+
+  other = Pair { ..pair_without([2]), tested: 3, shared: [1] }
+  expect is_allowed_in(before, "bo", db => hold(edit db, "next", "bo", other))
+}
+
 test "a cook keeps their pair until they rule out part of it" {
   held = pair_without([2])
   other = each(

@@ -17,6 +17,7 @@ pub spec fn State.past_rounds(self, trial_id: Str, cook_id: Str) -> List<PastRou
   origins(@trials, trial_id).map(origin => PastRound {
     origin,
     ticks: @saved_entry(origin.trial_id, cook_id)?.pair.ruled_out else [],
+    completed: @saved_tasting(origin.trial_id, cook_id)?.counts_for(),
   })
 }
 

@@ -13,7 +13,7 @@ pub data TrialPage { notice: Notice, content: Content }
 pub type Content =
   | draft(plan: Plan, problems: List<Text>)
   | running(plan: Plan, progress: Progress)
-  | invitation(already_ruled_out: List<Int>)
+  | invitation(already_ruled_out: List<Int>, already_tested: List<Int>)
   | barred(adopted: List<Text>)
   | cooking(batches: List<Batch>)
   | closed(results: Results)
@@ -31,7 +31,8 @@ export query get(user: User, db: State, id: Text) -> TrialPage {
     succeeds and result.content is :cooking(_)
   }
 
-  // Anyone else is told if they can't volunteer, and otherwise just what they've ruled out so far.
+  // Anyone else is told if they can't volunteer, and otherwise just what they've ruled out and
+  // tested so far.
   claim if db.trials.row(id) is some(trial)
       and trial.stage is :open(_, _)
       and trial.writer_id != user.id
@@ -79,14 +80,15 @@ fn for_onlooker(db: State, user: User, id: Str) -> Content {
   carried = access.carried_into(db, user, id)
   if not carried.adopted.is_empty() { return :barred(carried.adopted) }
   ticks = access.own_entry(db, user, id)?.pair.ruled_out else []
-  :invitation(ticks + carried.ruled_out.filter(change_id => not ticks.has(change_id)))
+  :invitation(ticks + carried.ruled_out.filter(change_id => not ticks.has(change_id)), carried.tested)
 }
 
 spec fn is_for_onlooker(content: Content, db: State, id: Str, cook_id: Str) -> Bool {
   past = db.past_rounds(id, cook_id)
   if rounds.is_barred(past) { return content is :barred(_) }
   ticks = db.saved_entry(id, cook_id)?.pair.ruled_out else []
-  content is :invitation(locked) and every change_id: Int {
+  content is :invitation(locked, marked) and every change_id: Int {
     locked.has(change_id) == (ticks.has(change_id) or rounds.was_ruled_out(past, change_id))
+      and marked.has(change_id) == rounds.was_tested(past, change_id)
   }
 }

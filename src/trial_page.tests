@@ -110,7 +110,7 @@ fn check_own_page(cook: Cook, id: Str) {
   if cook.is_cooking {
     expect content == :cooking(cook.batches)
   } else {
-    expect content is :invitation(ruled_out) and Set.of(ruled_out) == Set.of(cook.ticked)
+    expect content is :invitation(ruled_out, []) and Set.of(ruled_out) == Set.of(cook.ticked)
   }
 }
 

@@ -8,7 +8,7 @@ import server/private_rows { Private }
 import ../share/plan { Change }
 import ./access
 import ./dealing { Load, Pair }
-import ./rounds { Carried }
+import ./rounds { Carried, PastRound }
 import ./rules
 import ./state { Entry, State }
 import ./trial_page
@@ -53,7 +53,7 @@ pub Offer is backend.Change {
     }
 
     claim if succeeds and kept_pair(was, ticks) is none {
-      db.held_pair(@id, user.id) is some(pair) and is_fair_deal(pair, old db, @id)
+      db.held_pair(@id, user.id) is some(pair) and is_fair_deal(pair, old db, @id, past)
     }
 
     claim if succeeds {
@@ -75,7 +75,9 @@ pub Offer is backend.Change {
         and not rounds.is_barred(past)
         and @seen.value == trial.plan.changes
         and every tick in @ruled_out { trial.plan.has_change(tick) }
-        and any change in trial.plan.changes { not is_ruled_out(change.id, was, ticks) } {
+        and any change in trial.plan.changes {
+          not is_ruled_out(change.id, was, ticks) and not rounds.was_tested(past, change.id)
+        } {
       succeeds
     }
 
@@ -100,20 +102,29 @@ pub Offer is backend.Change {
     if earlier?.has_left == false { fail calls.invalid("You already have your two recipes.") }
 
     var rng = random.new(@seed)
-    loads =
-      changes.map(change => Load { change_id: change.id, cooks: db.cooks_testing(@id, change.id) })
+    loads = changes.map(change => Load {
+      change_id: change.id,
+      cooks: db.cooks_testing(@id, change.id),
+      is_repeat: carried.tested.has(change.id),
+    })
+
     prove every load in loads { load.cooks == db.cooks_testing(@id, load.change_id) }
     prove every change in changes {
       any load in loads { load.change_id == change.id }
     }
 
     asked = @ruled_out + carried.ruled_out
-    entry = next_entry(earlier, loads, asked, edit rng)
-      else fail calls.invalid("You've ruled out every change, so there's nothing for you to test.")
+    entry =
+      next_entry(earlier, loads, asked, edit rng) else fail calls.invalid(nothing_to_test(carried))
     prove identical(kept_pair(earlier, asked), kept_pair(was, ticks))
-    prove if kept_pair(was, ticks) is none { is_fair_deal(entry.pair, db, @id) }
+    prove if kept_pair(was, ticks) is none { is_fair_deal(entry.pair, db, @id, past) }
     save_entry(edit db, user, @id, entry)
   }
+}
+
+fn nothing_to_test(carried: Carried) -> Text {
+  done = if carried.tested.is_empty() { "ruled out" } else { "already tested or ruled out" }
+  "You've {done} every change, so there's nothing for you to test."
 }
 
 // `seen_rated` is how many ratings the cook agreed to lose.
@@ -148,8 +159,9 @@ fn next_entry(earlier: Entry?, loads: [Load], asked: [Int], edit rng: Rng) -> En
   }
 
   claim (result is none)
-    == (kept_pair(earlier, asked) is none
-      and every load in loads { is_ruled_out(load.change_id, earlier, asked) })
+    == (kept_pair(earlier, asked) is none and every load in loads {
+      load.is_repeat or is_ruled_out(load.change_id, earlier, asked)
+    })
 
   var ruled_out: List<Int> = earlier?.pair.ruled_out else []
   for id in asked {
@@ -193,14 +205,16 @@ spec fn has_same_batches(pair: Pair, other: Pair) -> Bool {
     and pair.changed_code == other.changed_code
 }
 
-// The pair has only the trial's changes. Of those that aren't ruled out, it tests one that has the
-// fewest cooks.
-spec fn is_fair_deal(pair: Pair, db: State, id: Str) -> Bool {
+// The pair has only the trial's changes. Of those that its cook hasn't ruled out or already tested,
+// it tests one that has the fewest cooks.
+spec fn is_fair_deal(pair: Pair, db: State, id: Str, past: [PastRound]) -> Bool {
   plan = db.trials.row(id)?.plan else return false
   plan.has_change(pair.tested)
+    and not rounds.was_tested(past, pair.tested)
     and every shared in pair.shared { plan.has_change(shared) }
     and every other in plan.changes {
       pair.ruled_out.has(other.id)
+        or rounds.was_tested(past, other.id)
         or db.cooks_testing(id, pair.tested) <= db.cooks_testing(id, other.id)
     }
 }

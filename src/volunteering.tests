@@ -167,7 +167,7 @@ test "a tick for a change that the writer has removed doesn't stop a cook" with 
     reopen_with(ann, id, cookies.example().changes[..2])
     tab.click("Deal my two recipes")
     bo.send(Server.volunteering.leave(id, Seen.of(0)))
-    expect bo.send(Server.trial_page.get(id)).content == :invitation([chill])
+    expect bo.send(Server.trial_page.get(id)).content == :invitation([chill], [])
   })
 }
 
@@ -215,7 +215,7 @@ test "whatever interrupts a cook, what they ticked is what's ruled out" with tes
     tab = interrupt(bo, tab, Interruption.all[each(0..4)])
     tab.click("Deal my two recipes")
     bo.send(Server.volunteering.leave(id, Seen.of(0)))
-    expect bo.send(Server.trial_page.get(id)).content == :invitation([walnuts])
+    expect bo.send(Server.trial_page.get(id)).content == :invitation([walnuts], [])
   })
 }
 
@@ -231,6 +231,6 @@ test "a locked tick doesn't cost an interrupted cook their others" with test_tab
     tab = interrupt(bo, tab, Interruption.all[each(0..4)])
     tab.click("Deal my two recipes")
     bo.send(Server.volunteering.leave(id, Seen.of(0)))
-    expect bo.send(Server.trial_page.get(id)).content == :invitation([chill, walnuts])
+    expect bo.send(Server.trial_page.get(id)).content == :invitation([chill, walnuts], [])
   })
 }

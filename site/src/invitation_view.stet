@@ -6,8 +6,10 @@ import icons { Icon }
 import ../../src/access { Notice }
 import ../../src/volunteering
 
-pub view InvitationView(notice: Notice, already_ruled_out: List<Int>) {
+pub view InvitationView(notice: Notice, already_ruled_out: List<Int>, already_tested: List<Int>) {
   live decision = calls.deciding_on(notice.changes)
+  live is_any_left =
+    notice.changes.any(it => not already_ruled_out.has(it.id) and not already_tested.has(it.id))
 
   // allow(unchecked-edit): the server only ever adds to what a cook has ruled out.
   var ticks = Draft.of(already_ruled_out)
@@ -24,20 +26,27 @@ pub view InvitationView(notice: Notice, already_ruled_out: List<Int>) {
       }
     >
       <hgroup>
-        <h2>"Is there anything that you can't make or eat?"</h2>
-        <p>
-          "Tick a change to rule it out, and it won't be in either of your recipes, in this round or a later one."
-        </p>
+        if @is_any_left {
+          <h2>"Is there anything that you can't make or eat?"</h2>
+          <p>
+            "Tick a change to rule it out, and it won't be in either of your recipes, in this round or a later one."
+          </p>
+        } else {
+          <h2>"There's nothing left for you to test"</h2>
+          <p>
+            "You've already tested or ruled out every change. You can read the results once the trial closes."
+          </p>
+        }
       </hgroup>
       for change in notice.changes {
         <label class="change">
           // A stored draft isn't put back if a disabled box is tied to it.
-          if already_ruled_out.has(change.id) {
+          if already_ruled_out.has(change.id) or not @is_any_left {
             <input
               type="checkbox"
               aria-label="Rule out {change.name}"
               aria-describedby="warning-{change.id}"
-              checked
+              checked={already_ruled_out.has(change.id)}
               disabled
             />
           } else {
@@ -51,12 +60,22 @@ pub view InvitationView(notice: Notice, already_ruled_out: List<Int>) {
           }
           <span>
             <strong>{change.name}</strong><small id="warning-{change.id}">{change.warning}</small>
+            if already_tested.has(change.id) {
+              <span class="status success tested">"You've already tested this"</span>
+            }
           </span>
           <span class="badge danger">"Ruled out"</span>
         </label>
       }
       <drafts.Autosave name="ticks"/>
-      <button class="primary"><Icon name={icons.shuffle}/>"Deal my two recipes"</button>
+      if @is_any_left {
+        if not already_tested.is_empty() {
+          <p class="muted">
+            "Your earlier pair still counts, so you won't test that change again. It may be in both of your recipes, unless you rule it out."
+          </p>
+        }
+        <button class="primary"><Icon name={icons.shuffle}/>"Deal my two recipes"</button>
+      }
     </form>
     <aside class="card stack">
       <h2>"What you'd do"</h2>
