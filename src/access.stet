@@ -9,6 +9,7 @@ import ../share/plan { Change, Plan }
 import ../share/rating { Rating }
 import ../share/recipe { Recipe }
 import ./account
+import ./carryover { Round }
 import ./dealing { Code }
 import ./evidence { Tasting }
 import ./rounds { Carried }
@@ -140,6 +141,27 @@ pub fn unsealed(db: State, user: User, id: Str) -> (Plan, List<Tasting>) {
 
   tastings = db.cook_ids(id).filter_map(cook_id => tasting(db, id, private_rows.read_as(cook_id)))
   (trial.plan, tastings)
+}
+
+// What a trial's changes bring from its earlier rounds, oldest first. Those have all closed.
+pub fn brought(db: State, user: User, id: Str) -> List<Round> {
+  claim result == db.brought_rounds(id)
+
+  db.sources(id).map(source => {
+    (_, tastings) =
+      unsealed(db, user, source.trial_id) catch _ { panic("an earlier round has closed") }
+    Round {
+      number: source.number,
+      trial_id: source.trial_id,
+      tastings: tastings.filter(tasting => source.change_ids.has(tasting.change_id)),
+    }
+  })
+}
+
+// A closed trial's wordings, and the rounds that its results cover. Its own is the last.
+pub fn counted(db: State, user: User, id: Str) -> (Plan, List<Round>) {
+  (plan, tastings) = unsealed(db, user, id)
+  (plan, brought(db, user, id) + [Round { number: db.round_number(id), trial_id: id, tastings }])
 }
 
 fn tasting(db: State, id: Str, cook: Reader) -> Tasting? {

@@ -3,6 +3,7 @@ import calls { Edit, Seen }
 import server/backend { Tx, User }
 import ../share/plan { Line, Lines, Plan, Title, Wording }
 import ./access
+import ./carryover
 import ./cookies
 import ./follow_up
 import ./pasted
@@ -38,15 +39,15 @@ export mutation start_next_round(user: User, edit db: State, edit tx: Tx, id: Te
     succeeds
       and db.trials.row(result) is some(next)
       and next.stage is :draft
-      and follow_up.follows_up(next.plan, last.plan, (old db).saved_tastings(id))
+      and follow_up.follows_up(next.plan, last.plan, (old db).counted_tastings(id))
       and next.origin is some(origin)
-      and follow_up.is_origin(origin, id, last.plan, (old db).saved_tastings(id), next.plan)
+      and follow_up.is_origin(origin, id, last.plan, (old db).counted_tastings(id), next.plan)
   } else {
     fails
   }
 
   plan = access.own_trial(db, user, id).plan
-  (_, tastings) = access.unsealed(db, user, id)
+  tastings = carryover.pooled(access.counted(db, user, id).1)
   next_plan = follow_up.next_round(plan, tastings)
   add_draft(edit db, edit tx, next_plan, origin: follow_up.origin(id, plan, tastings, next_plan))
 }

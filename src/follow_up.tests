@@ -82,14 +82,16 @@ test "only its writer can draft another round, and only after closing" with scen
   })
 }
 
-test "another round starts with no ratings, and leaves the last one as it was" with scenarios {
+test "another round starts with no cooks, keeps the pairs, and leaves the last one as it was"
+    with scenarios {
   play(() => {
     (ann, _, id) = closed_cookies()
     last = results_of(ann, id)
     next = ann.send(Server.drafting.start_next_round(id))
     ann.send(Server.running.open(next, Seen.of(cookies.example()), none))
     ann.send(Server.running.close(next))
-    expect results_of(ann, next).findings.map(finding => finding.effect.testers) == [0, 0, 0]
+    expect results_of(ann, next).findings.map(finding => finding.effect.testers) == [3, 2, 0]
+    expect results_of(ann, next).finishers == 0
     expect results_of(ann, id) == last
   })
 }

@@ -3,10 +3,12 @@ import server/backend { User }
 import ../share/plan { Change, Plan }
 import ../share/recipe { Marks, Recipe }
 import ./access { Batch }
+import ./carryover
 import ./evidence { Effect, Tasting, came_out_ahead }
 import ./state { State }
 
-pub data Results { findings: List<Finding>, best: BestRecipe, own_pair: OwnPair? }
+// `finishers` is how many of this round's own cooks rated both batches.
+pub data Results { findings: List<Finding>, finishers: Int, best: BestRecipe, own_pair: OwnPair? }
 
 pub data Finding {
   key id: Int,
@@ -30,17 +32,25 @@ pub data BestRecipe { changes: List<Text>, recipe: Recipe, new_lines: Marks }
 
 pub fn Results.new(db: State, user: User, id: Str) -> Results {
   claim if db.trials.row(id) is some(trial) and trial.stage is :closed(_) {
-    succeeds and result.are_of(trial.plan, db.saved_tastings(id))
+    succeeds
+      and result.are_of(trial.plan, db.counted_tastings(id))
+      and result.finishers == db.saved_tastings(id).count(it => it.counts_for() is not none)
   }
 
   claim if succeeds and result.own_pair is some(told) { told.is_of(db, id, user.id) }
 
-  (plan, tastings) = access.unsealed(db, user, id)
+  (plan, rounds) = access.counted(db, user, id)
+  tastings = carryover.pooled(rounds)
   var findings = plan.changes.map(change => Finding(plan, change, tastings))
 
   // The best come first, and the untested last.
   findings.sort_by(it => (it.effect.average is none, -(it.effect.average?.units else 0)))
-  Results { findings, best: BestRecipe(plan, tastings), own_pair: own_pair(db, user, id, plan) }
+  Results {
+    findings,
+    finishers: rounds[rounds.size - 1].tastings.count(it => it.difference() is not none),
+    best: BestRecipe(plan, tastings),
+    own_pair: own_pair(db, user, id, plan),
+  }
 }
 
 // Tastings come in the order of their cooks' ids, which could tell whose they are. So the lists

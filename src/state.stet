@@ -8,6 +8,7 @@ import server/saved_state
 import server/store
 import ../share/plan { Plan }
 import ../share/rating { Note, Rating, Score }
+import ./carryover { Round, Source }
 import ./dealing { Code, Pair }
 import ./evidence { Tasting }
 import ./roles { Role }
@@ -157,6 +158,11 @@ pub fn State.has_had_cooks(self, trial_id: Str) -> Bool { @entries.count_under(t
 
 // It's 1 for a trial with no earlier rounds.
 pub fn State.round_number(self, trial_id: Str) -> Int { origins(@trials, trial_id).size + 1 }
+
+// The earlier rounds that a trial's changes bring pairs from, oldest first.
+pub fn State.sources(self, trial_id: Str) -> List<Source> {
+  carryover.sources(origins(@trials, trial_id)).reversed()
+}
 
 // What a draft's origin becomes when it's saved with this plan.
 pub fn State.revised_origin(self, origin: Origin?, plan: Plan) -> Origin? {

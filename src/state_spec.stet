@@ -32,6 +32,23 @@ pub spec fn State.saved_tastings(self, trial_id: Str) -> List<Tasting> {
   @cook_keys(trial_id).filter_map(key => @saved_tasting(trial_id, key.1))
 }
 
+pub spec fn State.brought_rounds(self, trial_id: Str) -> List<Round> {
+  @sources(trial_id).map(source => Round {
+    number: source.number,
+    trial_id: source.trial_id,
+    tastings: @saved_tastings(source.trial_id).filter(it => source.change_ids.has(it.change_id)),
+  })
+}
+
+pub spec fn State.counted_rounds(self, trial_id: Str) -> List<Round> {
+  own = Round { number: @round_number(trial_id), trial_id, tastings: @saved_tastings(trial_id) }
+  @brought_rounds(trial_id) + [own]
+}
+
+pub spec fn State.counted_tastings(self, trial_id: Str) -> List<Tasting> {
+  @counted_rounds(trial_id).flat_map(round => round.tastings)
+}
+
 pub spec fn State.saved_tasting(self, trial_id: Str, cook_id: Str) -> Tasting? {
   pair = try @held_pair(trial_id, cook_id)
   Tasting {

@@ -12,6 +12,7 @@ import ./recipe_card { RecipeCard }
 
 pub view ResultsView(notice: Notice, results: Results) {
   live pairs = results.findings.sum(finding => finding.effect.testers)
+  live brought = @pairs - results.finishers
   live differences = results.findings.flat_map(finding => finding.differences)
   live reach = max(3, @differences.map(points => points.abs()).max() else 0)
 
@@ -19,8 +20,13 @@ pub view ResultsView(notice: Notice, results: Results) {
     <hgroup>
       <h2>"What the cooks found"</h2>
       <p id="turnout">
-        "{@pairs} of {notice.cooks.with_noun("cook", "cooks")} rated both batches."
+        "{results.finishers} of {notice.cooks.with_noun("cook", "cooks")} rated both batches."
       </p>
+      if @brought > 0 {
+        <p id="brought">
+          "These results also count {@brought.with_noun("pair", "pairs")} from earlier rounds."
+        </p>
+      }
     </hgroup>
     <EffectTable findings={results.findings}/>
     <p class="muted">
@@ -46,7 +52,7 @@ view NextRound(id: Text) {
       <hgroup>
         <h2>"Still wondering?"</h2>
         <p>
-          "Another round keeps what clearly helped, drops what clearly hurt, and tries the rest again."
+          "Another round keeps what clearly helped, drops what clearly hurt, and tries the rest again, building on the pairs that they have so far."
         </p>
       </hgroup>
       <button

@@ -1,0 +1,160 @@
+// Follows a change's pairs from one round of a trial into the next.
+import test_tabs { BrowserTab, css }
+import server/scenarios { TestClient, kill, start }
+import ../share/plan { Line, Plan }
+import ../share/rating { Note }
+import ../share/recipe { Recipe }
+import ./account { joined }
+import ./cookies { chill }
+import ./drafting
+import ./evidence { Effect }
+import ./main { play }
+import ./results { results_of }
+import ./rounds { draft_next, edit_draft, offer, open_draft, open_next }
+import ./running
+import ./tasting { batches_of, first_rating }
+
+with scenarios
+
+// The cookie example, with chilling as its only change.
+fn chilled_cookies() -> Plan {
+  plan = cookies.example()
+  Plan {
+    ..plan,
+    changes: [plan.changes[1]],
+    ingredients: plan.ingredients[..6],
+    steps: plan.steps.filter(step => not step.usual.is_empty()).map(step => {
+      if step.change_id == chill { copy step } else { Line { id: step.id, usual: step.usual } }
+    }),
+  }
+}
+
+const chilling_step = 3
+
+fn open_chilled(writer: TestClient) -> Text {
+  id = writer.send(Server.drafting.start_from_example())
+  edit_draft(writer, id, plan => { plan = chilled_cookies() })
+  open_draft(writer, id)
+  id
+}
+
+// The cook scores the chilled batch that many points above the other.
+fn give(cook: TestClient, id: Str, points: Int, note: Note = "") {
+  offer(cook, id)
+  for batch in batches_of(cook, id) {
+    is_chilled = batch.recipe.steps[chilling_step].contains("fridge")
+    usual = if points < 0 { 8 } else { 2 }
+    rating = if is_chilled {
+      first_rating(id, batch.code, usual + points, note)
+    } else {
+      first_rating(id, batch.code, usual)
+    }
+
+    _ = cook.send(rating)
+  }
+}
+
+// Bo, Cy and Di give +2, +1 and +2. Returns Ann, Bo and the trial, which is still open.
+fn round_one() -> (TestClient, TestClient, Text) {
+  (ann, bo) = (joined("ann"), joined("bo"))
+  id = open_chilled(ann)
+  for (cook, points) in [(bo, 2), (joined("cy"), 1), (joined("di"), 2)] { give(cook, id, points) }
+  (ann, bo, id)
+}
+
+// Three new cooks give +1, +2 and +1. Returns the id of that round, which has closed.
+fn round_two(ann: TestClient, first: Str) -> Text {
+  id = open_next(ann, first)
+  for (name, points) in [("ed", 1), ("flo", 2), ("gus", 1)] { give(joined(name), id, points) }
+  ann.send(Server.running.close(id))
+  id
+}
+
+// Chilling's average, testers and verdict.
+fn figures(tab: BrowserTab) -> List<Text> { tab.texts(css(".effects td"))[2..] }
+
+test "two rounds of three cooks settle a change" with test_tabs {
+  play(() => {
+    (ann, bo, first) = round_one()
+    second = round_two(ann, first)
+    tab = bo.open_tab("/trials/{second}")
+    expect figures(tab) == ["+1.50", "6", "Clearly helped"] and tab.count(css(".dot")) == 6
+    expect tab.texts(css("#turnout")) == ["3 of 3 cooks rated both batches."]
+    expect tab.texts(css("#brought")) == ["These results also count 3 pairs from earlier rounds."]
+
+    tab.visit("/trials/{first}")
+    expect figures(tab) == ["+1.67", "3", "May have helped"] and tab.count(css("#brought")) == 0
+
+    third = ann.send(Server.drafting.start_next_round(second))
+    plan = ann.send(Server.drafting.plan_to_edit(third))
+    expect plan.changes.is_empty() and Recipe(plan, []) == Recipe(chilled_cookies(), [chill])
+  })
+}
+
+test "two rounds that were started from the same one don't count each other's pairs"
+    with test_tabs {
+  play(() => {
+    (ann, _, first) = round_one()
+    second = round_two(ann, first)
+    before = [results_of(ann, first), results_of(ann, second)]
+
+    (other, half) = (ann.send(Server.drafting.start_next_round(first)), joined("ivy"))
+    open_draft(ann, other)
+    give(joined("hal"), other, -3)
+    offer(half, other)
+    _ = half.send(first_rating(other, batches_of(half, other)[0].code, 9))
+    ann.send(Server.running.close(other))
+
+    tab = ann.open_tab("/trials/{other}")
+    expect figures(tab) == ["+0.50", "4", "May have helped"]
+    expect tab.is_visible("The usual recipe, with what came out ahead: “Chill the dough”.")
+    expect tab.texts(css("#turnout")) == ["1 of 2 cooks rated both batches."]
+    expect [results_of(ann, first), results_of(ann, second)] == before
+  })
+}
+
+test "pairs outlast a round with no cooks, and a restart" with test_tabs {
+  play(() => {
+    (ann, _, first) = round_one()
+    second = open_next(ann, first)
+    tab = ann.open_tab("/trials/{second}")
+    tab.click("Close the trial")
+    tab.click("Close and show results")
+    expect figures(tab) == ["+1.67", "3", "May have helped"]
+    expect tab.is_visible("The usual recipe, with what came out ahead: “Chill the dough”.")
+
+    kill()
+    start([])
+    third = ann.send(Server.drafting.start_next_round(second))
+    open_draft(ann, third)
+    give(joined("ed"), third, -5)
+    ann.send(Server.running.close(third))
+    tab.visit("/trials/{third}")
+    expect tab.is_visible("Round 3") and figures(tab) == ["0.00", "4", "No difference"]
+    expect tab.is_visible("No change came out ahead, so this is the usual recipe.")
+  })
+}
+
+fn chill_for(time: Str, edit plan: Plan) {
+  plan.steps[chilling_step].changed = "Rest the dough in the fridge for {time}."
+}
+
+test "a reworded change starts from nothing, and later rounds don't get its pairs back" {
+  play(() => {
+    (ann, bo, first) = round_one()
+    second = draft_next(ann, first)
+    edit_draft(ann, second, plan => chill_for("48 hours", edit plan))
+    open_draft(ann, second)
+    give(bo, second, -1)
+
+    third = draft_next(ann, second)
+    expect results_of(ann, second).findings[0].effect
+      == Effect { testers: 1, average: -1.00, verdict: :doubtful }
+    time = each("24 hours", "48 hours")
+    edit_draft(ann, third, plan => chill_for(time, edit plan))
+    open_draft(ann, third)
+    ann.send(Server.running.close(third))
+    expect results_of(ann, third).findings[0].differences
+      == if time == "48 hours" { [-1] } else { [] }
+  })
+}
