@@ -1,18 +1,27 @@
 // Follows a change's pairs from one round of a trial into the next.
+import calls { Edit, Seen }
 import test_tabs { BrowserTab, css }
+import server/backend
+import server/private_rows { Private }
+import server/saved_state
 import server/scenarios { TestClient, kill, start }
 import ../share/plan { Line, Plan }
-import ../share/rating { Note }
+import ../share/rating { Note, Score }
 import ../share/recipe { Recipe }
 import ./account { joined }
 import ./cookies { chill }
+import ./dealing { Pair }
 import ./drafting
 import ./evidence { Effect }
 import ./main { play }
-import ./results { results_of }
+import ./results { Results, results_of }
 import ./rounds { draft_next, edit_draft, offer, open_draft, open_next }
 import ./running
+import ./state { Entry, SavedRating, State }
 import ./tasting { batches_of, first_rating }
+import ./trial { Stage, Trial }
+import ./trial_page
+import ./volunteering
 
 with scenarios
 
@@ -73,6 +82,8 @@ fn round_two(ann: TestClient, first: Str) -> Text {
 // Chilling's average, testers and verdict.
 fn figures(tab: BrowserTab) -> List<Text> { tab.texts(css(".effects td"))[2..] }
 
+fn shares(tab: BrowserTab) -> List<Text> { tab.texts(css(".rounds li")) }
+
 test "two rounds of three cooks settle a change" with test_tabs {
   play(() => {
     (ann, bo, first) = round_one()
@@ -81,8 +92,10 @@ test "two rounds of three cooks settle a change" with test_tabs {
     expect figures(tab) == ["+1.50", "6", "Clearly helped"] and tab.count(css(".dot")) == 6
     expect tab.texts(css("#turnout")) == ["3 of 3 cooks rated both batches."]
     expect tab.texts(css("#brought")) == ["These results also count 3 pairs from earlier rounds."]
+    expect shares(tab) == ["Round 1: 3 testers, average +1.67", "Round 2: 3 testers, average +1.33"]
 
-    tab.visit("/trials/{first}")
+    tab.click(css(".rounds a", text: "Round 1"))
+    expect tab.address() == "/trials/{first}" and shares(tab).is_empty()
     expect figures(tab) == ["+1.67", "3", "May have helped"] and tab.count(css("#brought")) == 0
 
     third = ann.send(Server.drafting.start_next_round(second))
@@ -122,6 +135,7 @@ test "pairs outlast a round with no cooks, and a restart" with test_tabs {
     tab.click("Close and show results")
     expect figures(tab) == ["+1.67", "3", "May have helped"]
     expect tab.is_visible("The usual recipe, with what came out ahead: “Chill the dough”.")
+    expect shares(tab) == ["Round 1: 3 testers, average +1.67"]
 
     kill()
     start([])
@@ -131,6 +145,7 @@ test "pairs outlast a round with no cooks, and a restart" with test_tabs {
     ann.send(Server.running.close(third))
     tab.visit("/trials/{third}")
     expect tab.is_visible("Round 3") and figures(tab) == ["0.00", "4", "No difference"]
+    expect shares(tab) == ["Round 1: 3 testers, average +1.67", "Round 3: 1 tester, average −5.00"]
     expect tab.is_visible("No change came out ahead, so this is the usual recipe.")
   })
 }
@@ -157,4 +172,82 @@ test "a reworded change starts from nothing, and later rounds don't get its pair
     expect results_of(ann, third).findings[0].differences
       == if time == "48 hours" { [-1] } else { [] }
   })
+}
+
+test "only a completed pair carries, and its note says which round it's from" with test_tabs {
+  play(() => {
+    (ann, bo, cy, di) = (joined("ann"), joined("bo"), joined("cy"), joined("di"))
+    first = open_chilled(ann)
+    give(bo, first, 2, "Thicker")
+    offer(cy, first)
+    _ = cy.send(first_rating(first, batches_of(cy, first)[0].code, 9, "Half a pair"))
+    give(di, first, 3, "Handed back")
+    di.send(Server.volunteering.leave(first, Seen.of(2)))
+
+    second = open_next(ann, first)
+    expect offer(bo, second) fails e and e.message.contains("already tested")
+    give(cy, second, 1, "Chewy")
+    offer(di, second)
+    ann.send(Server.running.close(second))
+
+    tab = joined("ed").open_tab("/trials/{second}")
+    expect figures(tab) == ["+1.50", "2", "May have helped"]
+    expect tab.texts(css(".remarks p")) == ["With it: Thicker", "With it: Chewy"]
+    expect tab.texts(css(".remarks small")) == ["From round 1"]
+    expect tab.has_text(css(".remarks li:first-child"), "From round 1")
+    for secret in ["Half a pair", "Handed back", `"bo"`] {
+      expect not tab.received_text().contains(secret)
+    }
+  })
+}
+
+// As the app saved it before pairs carried. Bo gave +2 in round one, and Ann has started round two.
+fn old_rounds(second_stage: Stage) -> State {
+  var db = State {}
+  first = Trial { writer_id: "ann", plan: chilled_cookies(), stage: :closed(Moment.epoch()) }
+  origin = Origin { trial_id: "one", retried: [chill], adopted: [] }
+  db.trials.insert("two", Trial { ..first, stage: second_stage, origin })
+  db.trials.insert("one", first)
+  save_bos_pair(edit db, "one", changed: 7)
+  db
+}
+
+fn save_bos_pair(edit db: State, id: Str, changed: Score) {
+  pair = Pair { ruled_out: [], tested: chill, shared: [], usual_code: 111, changed_code: 222 }
+  db.entries.insert((id, "bo"), Private("bo", Entry { pair, used_codes: pair.codes() }))
+  db.ratings.insert((id, "bo", 111), Private("bo", SavedRating { score: 5, note: "" }))
+  db.ratings.insert((id, "bo", 222), Private("bo", SavedRating { score: changed, note: "" }))
+}
+
+fn bo_volunteers(edit db: State, id: Text) {
+  var tx = saved_state.fake_tx("bo", Moment.epoch())
+  bo = backend.fake_user("bo")
+  sent = volunteering.volunteer(bo, id, Seen.of(chilled_cookies().changes), [])
+  sent.value.save(bo, edit db, edit tx)
+}
+
+test "a round that was saved before pairs carried brings none, and passes on its own" {
+  var db = old_rounds(:closed(Moment.epoch())), tx = saved_state.fake_tx("ann", Moment.epoch())
+  save_bos_pair(edit db, "two", changed: 6)
+  ann = backend.fake_user("ann")
+  just_one = Effect { testers: 1, average: 1.00, verdict: :promising }
+  expect Results(db, ann, "two").findings[0].effect == just_one
+
+  third = drafting.start_next_round(ann, edit db, edit tx, "two")
+  running.open(ann, edit db, edit tx, third, Seen.of(chilled_cookies()), none)
+  expect bo_volunteers(edit db, third) fails calls.CallError(e)
+    and e.message.contains("already tested")
+  running.close(ann, edit db, edit tx, third)
+  finding = Results(db, ann, third).findings[0]
+  expect finding.effect == just_one and finding.shares.map(share => share.round) == [2]
+}
+
+test "a draft that was started before pairs carried brings none, even once it's saved again" {
+  var db = old_rounds(:draft), tx = saved_state.fake_tx("ann", Moment.epoch())
+  (ann, plan) = (backend.fake_user("ann"), Plan { ..chilled_cookies(), title: "Cookies" })
+  _ = drafting.save(ann, edit db, "two", Edit.of(chilled_cookies(), plan))
+  running.open(ann, edit db, edit tx, "two", Seen.of(plan), none)
+  bo_volunteers(edit db, "two")
+  running.close(ann, edit db, edit tx, "two")
+  expect Results(db, ann, "two").findings[0].effect.verdict is :untested
 }

@@ -44,7 +44,7 @@ export query get(user: User, db: State, id: Text) -> TrialPage {
   claim if db.trials.row(id) is some(trial) and trial.stage is :closed(_) {
     succeeds
       and result.content is :closed(shown)
-      and shown.are_of(trial.plan, db.counted_tastings(id))
+      and shown.are_of(trial.plan, db.counted_rounds(id))
       and shown.finishers == db.saved_tastings(id).count(it => it.counts_for() is not none)
   } else {
     if succeeds { result.content is not :closed(_) }

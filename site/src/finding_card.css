@@ -14,6 +14,9 @@ figcaption { margin-top: 0.4rem; font-size: 0.8rem; text-align: center }
 .dots { display: flex; flex-wrap: wrap-reverse; justify-content: center; gap: 3px; max-width: 2.2rem; min-height: 2rem; align-content: flex-start; margin: 0 auto 4px }
 .dot { width: 0.95rem; height: 0.95rem; border-radius: 50%; background: currentColor }
 
+.rounds { display: flex; flex-wrap: wrap; gap: 0.4rem 2rem; padding: 1rem 0 0; border-top: 1px solid var(--border); list-style: none }
+.rounds li { margin: 0 }
+
 .remarks {
   display: grid;
   grid-template-columns: repeat(auto-fill, minmax(min(20rem, 100%), 1fr));

@@ -1,11 +1,11 @@
 // One change in full: its wording, each tester's difference, and what they wrote.
 import extra/diff_view
 import extra/prose_diff
-import ../../src/results { Finding, Remark }
+import ../../src/results { Finding, Remark, Share }
 import ./effect_table { VerdictBadge, signed }
 
 // The plot runs from `-reach` to `reach`, which is the same for all of a trial's changes.
-pub view FindingCard(finding: Finding, reach: Int) {
+pub view FindingCard(finding: Finding, round: Int, reach: Int) {
   <article class="card stack" id="change-{finding.id}">
     <div class="row"><h3>{finding.name}</h3><VerdictBadge verdict={finding.effect.verdict}/></div>
     <div class="columns">
@@ -26,9 +26,14 @@ pub view FindingCard(finding: Finding, reach: Int) {
         <DotPlot differences={finding.differences} reach={reach}/>
       }
     </div>
+    if finding.shares.any(share => share.round < round) {
+      <ul class="rounds" aria-label="Round by round">
+        for share in finding.shares { <ShareRow share={share}/> }
+      </ul>
+    }
     if not finding.remarks.is_empty() {
       <ul class="remarks" aria-label="Tasting notes">
-        for i, remark in finding.remarks key i { <RemarkRow remark={remark}/> }
+        for i, remark in finding.remarks key i { <RemarkRow remark={remark} is_earlier={remark.round < round}/> }
       </ul>
     }
   </article>
@@ -54,7 +59,17 @@ view DotPlot(differences: List<Int>, reach: Int) {
   </figure>
 }
 
-view RemarkRow(remark: Remark) {
+view ShareRow(share: Share) {
+  average = share.effect.average else return
+
+  <li>
+    <a href="/trials/{share.trial_id}">"Round {share.round}"</a>
+    <span class="muted">": {share.effect.testers.with_noun("tester", "testers")}, average "</span>
+    <strong>{signed("{average}", average.units)}</strong>
+  </li>
+}
+
+view RemarkRow(remark: Remark, is_earlier: Bool) {
   <li>
     <span class="badge" class.success={remark.difference > 0} class.danger={remark.difference < 0}>
       {signed("{remark.difference}", remark.difference)}
@@ -66,6 +81,7 @@ view RemarkRow(remark: Remark) {
       if not remark.on_usual.is_blank() {
         <p><span class="muted">"Without it: "</span>{remark.on_usual}</p>
       }
+      if is_earlier { <small class="muted">"From round {remark.round}"</small> }
     </div>
   </li>
 }
