@@ -132,6 +132,7 @@ test "pairs outlast a round with no cooks, and a restart" with test_tabs {
     second = open_next(ann, first)
     tab = ann.open_tab("/trials/{second}")
     tab.click("Close the trial")
+    expect not tab.has_text(css("dialog"), "untested")
     tab.click("Close and show results")
     expect figures(tab) == ["+1.67", "3", "May have helped"]
     expect tab.is_visible("The usual recipe, with what came out ahead: “Chill the dough”.")

@@ -39,7 +39,7 @@ pub fn Pair.ruling_out(self, ruled_out: [Int]) -> Pair? {
   Pair { ..self, ruled_out }
 }
 
-// A change, and how many cooks are testing it. It's a repeat if the volunteer has already tested
+// A change, and how many cooks are testing it or have a pair that it brought. It's a repeat if the volunteer has already tested
 // it, and then it can only be in both of their batches or in neither.
 pub data Load { change_id: Int, cooks: Int, is_repeat: Bool = false }
 

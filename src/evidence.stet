@@ -30,6 +30,12 @@ pub fn differences(tastings: [Tasting], change_id: Int) -> List<Difference> {
   found
 }
 
+pub fn pair_count(tastings: [Tasting], change_id: Int) -> Size {
+  claim result == gains(tastings, change_id).size
+
+  differences(tastings, change_id).size
+}
+
 pub fn effect(tastings: [Tasting], change_id: Int) -> Effect {
   claim result.is_of(tastings, change_id)
 

@@ -1,11 +1,13 @@
-// How far an open trial has come, for its writer. It's made from counts alone, and reads no pair or
-// rating.
+// How far an open trial has come, for its writer. It's made from counts alone, and reads none of
+// this round's pairs or ratings.
 import server/backend { User }
 import ./access
 import ./account
+import ./carryover
+import ./evidence
 import ./state { State }
 
-pub data ChangeProgress { key id: Int, name: Text, dealt: Int, completed: Int }
+pub data ChangeProgress { key id: Int, name: Text, brought: Int, dealt: Int, completed: Int }
 pub data CookProgress { name: Text, rated: Int }
 
 pub data Progress {
@@ -15,10 +17,13 @@ pub data Progress {
 }
 
 pub fn Progress.new(db: State, user: User, id: Str) -> Progress {
-  changes = access.own_trial(db, user, id).plan.changes.map(change => {
+  plan = access.own_trial(db, user, id).plan
+  earlier = carryover.pooled(access.brought(db, user, id))
+  changes = plan.changes.map(change => {
+    brought = evidence.pair_count(earlier, change.id)
     testers = db.testers(id, change.id)
     completed = testers.count(((_, cook_id)) => db.rated_count(id, cook_id) == 2)
-    ChangeProgress { id: change.id, name: change.name, dealt: testers.size, completed }
+    ChangeProgress { id: change.id, name: change.name, brought, dealt: testers.size, completed }
   })
 
   cooks = db.cook_ids(id).map(cook_id => {

@@ -5,6 +5,7 @@ import server/scenarios { TestClient, becomes_true }
 import ./account { joined }
 import ./cookies { brown_butter, chill, walnuts }
 import ./main { play }
+import ./rounds { offer, open_next, tested_word }
 import ./running { Loss, open_cookies }
 import ./tasting { bake }
 import ./volunteering { join_cookies }
@@ -94,10 +95,56 @@ test "six cooks who volunteer at once are spread evenly, and a double press deal
     ann = joined("ann")
     id = open_cookies(ann)
     cooks = ["bo", "cy", "di", "ed", "flo", "gus"].map(name => joined(name))
-    offer = Server.volunteering.volunteer(id, Seen.of(cookies.example().changes), [])
-    replies = simulate(only: [], () => tasks.map_index(7, i => cooks[i % 6].post_call(offer)))
+    call = Server.volunteering.volunteer(id, Seen.of(cookies.example().changes), [])
+    replies = simulate(only: [], () => tasks.map_index(7, i => cooks[i % 6].post_call(call)))
     expect replies.count(reply => reply.status() == 200) == 6
     expect progress_of(ann, id).changes.map(change => change.dealt) == [2, 2, 2]
+  })
+}
+
+// Round one ends with two completed pairs for browning and one for chilling. Nobody finishes with
+// walnuts. Returns round two, which is open.
+fn second_round(ann: TestClient) -> Text {
+  first = open_cookies(ann)
+  for (name, change) in [("hal", brown_butter), ("ivy", brown_butter), ("jo", chill)] {
+    bake(joined(name), first, change, usual: 5, changed: 7)
+  }
+
+  bake(joined("kim"), first, walnuts, usual: 5)
+  open_next(ann, first)
+}
+
+test "volunteers go where this round's cooks and the brought pairs are fewest" with test_tabs {
+  play(() => {
+    ann = joined("ann")
+    id = second_round(ann)
+    cooks = ["bo", "cy", "di"].map(name => joined(name))
+    for cook in cooks { offer(cook, id) }
+    tested = cooks.map(cook => tested_word(cook, id))
+    expect tested[0] == "walnuts" and tested[1..].sorted() == ["fridge", "walnuts"]
+
+    tab = ann.open_tab("/trials/{id}")
+    expect tab.texts(css("th")) == ["Change", "Brought", "Dealt", "Completed"]
+    expect tab.texts(css("td")) == [
+      "Brown the butter", "2", "0", "0",
+      "Chill the dough", "1", "1", "0",
+      "Add walnuts", "0", "2", "0",
+    ]
+    tab.click("Close the trial")
+    expect tab.has_text(css("dialog"), "This would leave “Add walnuts” untested.")
+    tab.click("Close and show results")
+    expect tab.is_visible("What the cooks found")
+  })
+}
+
+test "six cooks who volunteer at once even out the pairs that were brought" {
+  play(() => {
+    ann = joined("ann")
+    id = second_round(ann)
+    cooks = ["bo", "cy", "di", "ed", "flo", "gus"].map(name => joined(name))
+    call = Server.volunteering.volunteer(id, Seen.of(cookies.example().changes), [])
+    _ = simulate(only: [], () => tasks.map_index(6, i => cooks[i].post_call(call)))
+    expect progress_of(ann, id).changes.map(change => change.dealt) == [1, 2, 3]
   })
 }
 

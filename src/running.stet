@@ -76,7 +76,7 @@ export mutation close(user: User, edit db: State, edit tx: Tx, id: Text, accepte
 // A cook who has finished since the warning is no reason to stop.
 fn Loss.covers(self, progress: Progress) -> Bool {
   progress.cooks.count(cook => cook.rated < 2) <= @unfinished
-    and progress.changes.all(change => change.completed > 0 or @untested.has(change.id))
+    and progress.changes.all(change => change.brought > 0 or change.completed > 0 or @untested.has(change.id))
 }
 
 fn check_is_ahead(deadline: Moment?, now: Moment) {
@@ -107,6 +107,7 @@ spec fn loses_at_most(loss: Loss, db: State, id: Str) -> Bool {
   db.cook_ids(id).count(cook_id => db.rated_count(id, cook_id) < 2) <= loss.unfinished
     and every change in plan.changes {
       loss.untested.has(change.id)
+        or db.pairs_brought(id, change.id) > 0
         or any key in db.tester_keys(id, change.id) { db.rated_count(id, key.1) == 2 }
     }
 }

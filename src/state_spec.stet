@@ -40,6 +40,10 @@ pub spec fn State.brought_rounds(self, trial_id: Str) -> List<Round> {
   })
 }
 
+pub spec fn State.pairs_brought(self, trial_id: Str, change_id: Int) -> Int {
+  evidence.gains(@brought_rounds(trial_id).flat_map(round => round.tastings), change_id).size
+}
+
 pub spec fn State.counted_rounds(self, trial_id: Str) -> List<Round> {
   own = Round { number: @round_number(trial_id), trial_id, tastings: @saved_tastings(trial_id) }
   @brought_rounds(trial_id) + [own]

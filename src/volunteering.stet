@@ -7,7 +7,9 @@ import server/backend { After, Tx, User }
 import server/private_rows { Private }
 import ../share/plan { Change }
 import ./access
+import ./carryover
 import ./dealing { Load, Pair }
+import ./evidence
 import ./rounds { Carried, PastRound }
 import ./rules
 import ./state { Entry, State }
@@ -102,13 +104,14 @@ pub Offer is backend.Change {
     if earlier?.has_left == false { fail calls.invalid("You already have your two recipes.") }
 
     var rng = random.new(@seed)
+    brought = carryover.pooled(access.brought(db, user, @id))
     loads = changes.map(change => Load {
       change_id: change.id,
-      cooks: db.cooks_testing(@id, change.id),
+      cooks: db.cooks_testing(@id, change.id) + evidence.pair_count(brought, change.id),
       is_repeat: carried.tested.has(change.id),
     })
 
-    prove every load in loads { load.cooks == db.cooks_testing(@id, load.change_id) }
+    prove every load in loads { load.cooks == coverage(db, @id, load.change_id) }
     prove every change in changes {
       any load in loads { load.change_id == change.id }
     }
@@ -206,7 +209,7 @@ spec fn has_same_batches(pair: Pair, other: Pair) -> Bool {
 }
 
 // The pair has only the trial's changes. Of those that its cook hasn't ruled out or already tested,
-// it tests one that has the fewest cooks.
+// it tests one that has the least coverage.
 spec fn is_fair_deal(pair: Pair, db: State, id: Str, past: [PastRound]) -> Bool {
   plan = db.trials.row(id)?.plan else return false
   plan.has_change(pair.tested)
@@ -215,8 +218,12 @@ spec fn is_fair_deal(pair: Pair, db: State, id: Str, past: [PastRound]) -> Bool 
     and every other in plan.changes {
       pair.ruled_out.has(other.id)
         or rounds.was_tested(past, other.id)
-        or db.cooks_testing(id, pair.tested) <= db.cooks_testing(id, other.id)
+        or coverage(db, id, pair.tested) <= coverage(db, id, other.id)
     }
+}
+
+spec fn coverage(db: State, id: Str, change_id: Int) -> Int {
+  db.cooks_testing(id, change_id) + db.pairs_brought(id, change_id)
 }
 
 // A new pair has codes that its cook has never held, so a rating from an old screen can't land on

@@ -4,19 +4,21 @@ import fields
 import extra/data_table
 import ../../src/progress { CookProgress, Progress }
 
-data ChangeRow { id: Int, name: Text, dealt: Int, completed: Int }
+data ChangeRow { id: Int, name: Text, brought: Int, dealt: Int, completed: Int }
 
 ChangeRow is fields.Fields
 
-pub view ProgressView(progress: Progress) {
+pub view ProgressView(progress: Progress, is_later_round: Bool) {
   live columns = [
     data_table.column("name", "Change", cell_class: "wrap"),
+    data_table.column("brought", "Brought", hidden: not is_later_round),
     data_table.column("dealt", "Dealt"),
     data_table.column("completed", "Completed"),
   ]
   live rows = progress.changes.map(it => ChangeRow {
     id: it.id,
     name: it.name,
+    brought: it.brought,
     dealt: it.dealt,
     completed: it.completed,
   })
@@ -29,6 +31,9 @@ pub view ProgressView(progress: Progress) {
     <div><dt>"Finished"</dt><dd>"{progress.cooks.count(cook => cook.rated == 2)}"</dd></div>
   </dl>
   <data_table.Table table={@changes} label="Progress of each change" cards={false}/>
+  if is_later_round {
+    <small class="muted">"Brought pairs were completed in earlier rounds, and count in this one."</small>
+  }
   <h2>"Your cooks"</h2>
   if progress.cooks.is_empty() {
     <p class="empty">"Nobody is cooking yet. Send them the link."</p>

@@ -16,7 +16,7 @@ import ./progress_view { ProgressView }
 pub view RunningView(notice: Notice, plan: Plan, progress: Progress) {
   <div class="with-aside">
     <div class="stack">
-      <ProgressView progress={progress}/>
+      <ProgressView progress={progress} is_later_round={notice.round > 1}/>
     </div>
     <aside class="card stack">
       <h2>"Your trial is open"</h2>
@@ -71,7 +71,7 @@ fn copy_link(id: Str) {
 fn close(id: Str, progress: Progress) {
   loss = Loss {
     unfinished: progress.cooks.count(cook => cook.rated < 2),
-    untested: progress.changes.filter(change => change.completed == 0).map(change => change.id),
+    untested: progress.changes.filter(it => it.brought + it.completed == 0).map(it => it.id),
   }
 
   detail = cost_of_closing(loss, progress)
