@@ -9,16 +9,16 @@ import ../share/plan { Line, Plan }
 import ../share/rating { Note, Score }
 import ../share/recipe { Recipe }
 import ./account { joined }
-import ./cookies { chill }
+import ./cookies { brown_butter, chill, walnuts }
 import ./dealing { Pair }
 import ./drafting
 import ./evidence { Effect }
 import ./main { play }
-import ./results { Results, results_of }
+import ./results { Results, closed_cookies, results_of }
 import ./rounds { draft_next, edit_draft, offer, open_draft, open_next }
-import ./running
+import ./running { open_cookies }
 import ./state { Entry, SavedRating, State }
-import ./tasting { batches_of, first_rating }
+import ./tasting { bake, batches_of, first_rating }
 import ./trial { Stage, Trial }
 import ./trial_page
 import ./volunteering
@@ -175,6 +175,82 @@ test "a reworded change starts from nothing, and later rounds don't get its pair
   })
 }
 
+const brings_three = "Brings 3 pairs from earlier rounds."
+const brings_none = "Brings no pairs from earlier rounds."
+
+const lost_three =
+  "Your rewording has lost its 3 pairs from earlier rounds, until you put the wording back."
+
+fn brought(editor: BrowserTab) -> List<Text> { editor.texts(css(".brought")) }
+
+test "the editor follows whether a change brings its pairs, as she types and once it's saved"
+    with test_tabs {
+  play(() => {
+    (ann, bo, first) = round_one()
+    second = draft_next(ann, first)
+    editor = ann.open_tab("/trials/{second}/edit")
+    expect brought(editor) == [brings_three]
+    editor.type("Change 1", "Rest it overnight")
+    editor.type("Changed wording of step 4", "Rest the dough in the  fridge for 24 hours.")
+    editor.type("Wording of ingredient 4", "180 g bread flour")
+    expect brought(editor) == [brings_three]
+
+    editor.type("Changed wording of step 4", "Rest the dough in the fridge for 48 hours.")
+    expect brought(editor) == [lost_three]
+    editor.click("Save the draft")
+    editor.click("Edit the draft")
+    expect brought(editor) == [lost_three]
+
+    editor.type("Changed wording of step 4", "Rest the dough in the fridge for 24  hours.")
+    expect brought(editor) == [brings_three]
+    editor.click("Save the draft")
+    editor.click("Open the trial")
+    expect editor.texts(css("td")) == ["Rest it overnight", "3", "0", "0"]
+    expect offer(bo, second) fails e and e.message.contains("already tested")
+  })
+}
+
+test "the editor counts each change's own lines and pairs, from every round" with test_tabs {
+  play(() => {
+    (ann, _, first) = closed_cookies()
+    second = ann.send(Server.drafting.start_next_round(first))
+    open_draft(ann, second)
+    for name in ["jo", "kim", "lee"] { bake(joined(name), second, walnuts, usual: 5, changed: 4) }
+    bake(joined("max"), second, brown_butter, usual: 5, changed: 5)
+    editor = ann.open_tab("/trials/{draft_next(ann, second)}/edit")
+    expect brought(editor) == [brings_three, brings_three, brings_three]
+
+    editor.type("Wording of ingredient 1", "")
+    editor.click("Remove ingredient 7")
+    editor.click("Add a change")
+    expect brought(editor) == [brings_three, brings_three, lost_three, brings_none]
+
+    fresh = ann.send(Server.drafting.start_from_example())
+    expect brought(ann.open_tab("/trials/{fresh}/edit")).is_empty()
+  })
+}
+
+test "the writer is warned before she removes a change that's being tried again" with test_tabs {
+  play(() => {
+    ann = joined("ann")
+    editor = ann.open_tab("/trials/{draft_next(ann, open_cookies(ann))}/edit")
+    editor.click("Remove change 2")
+    expect editor.has_text(css("dialog"), "Remove “Chill the dough”?")
+    expect editor.has_text(css("dialog"), "any ticks that ruled it out, are forgotten, even if")
+    editor.click(css("dialog button", text: "Cancel"))
+    expect editor.value("Change 2") == "Chill the dough"
+
+    editor.click("Remove change 2")
+    editor.click("Remove it")
+    expect editor.value("Change 2") == "Add walnuts" and brought(editor).size == 2
+
+    // A change that she has only just added has nothing to forget.
+    editor.click("Add a change")
+    editor.click("Remove change 3")
+    expect editor.count(css("dialog")) == 0 and brought(editor).size == 2
+  })
+}
+
 test "only a completed pair carries, and its note says which round it's from" with test_tabs {
   play(() => {
     (ann, bo, cy, di) = (joined("ann"), joined("bo"), joined("cy"), joined("di"))
@@ -247,6 +323,7 @@ test "a draft that was started before pairs carried brings none, even once it's 
   var db = old_rounds(:draft), tx = saved_state.fake_tx("ann", Moment.epoch())
   (ann, plan) = (backend.fake_user("ann"), Plan { ..chilled_cookies(), title: "Cookies" })
   _ = drafting.save(ann, edit db, "two", Edit.of(chilled_cookies(), plan))
+  expect drafting.retried_changes(ann, db, "two")?.map(it => it.pairs) == [0]
   running.open(ann, edit db, edit tx, "two", Seen.of(plan), none)
   bo_volunteers(edit db, "two")
   running.close(ann, edit db, edit tx, "two")

@@ -2,9 +2,11 @@
 import calls { Edit, Seen }
 import server/backend { Tx, User }
 import ../share/plan { Line, Lines, Plan, Title, Wording }
+import ../share/wordings { Wordings, wordings_in }
 import ./access
 import ./carryover
 import ./cookies
+import ./evidence
 import ./follow_up
 import ./pasted
 import ./state { State }
@@ -12,6 +14,21 @@ import ./trial { Origin, Trial, max_recent_trials }
 
 export query plan_to_edit(user: User, db: State, id: Text) -> Plan {
   access.own_draft(db, user, id).plan
+}
+
+// A change that a draft tries again. It brings `pairs` for as long as it has these wordings.
+pub data Retried { change_id: Int, pairs: Int, wordings: Wordings }
+
+// Returns none if the draft has no earlier rounds.
+export query retried_changes(user: User, db: State, id: Text) -> List<Retried>? {
+  origin = try access.own_draft(db, user, id).origin
+  (last, rounds) = access.counted(db, user, origin.trial_id)
+  tastings = carryover.pooled(rounds)
+  origin.retried.map(change_id => Retried {
+    change_id,
+    pairs: if origin.continued is none { 0 } else { evidence.pair_count(tastings, change_id) },
+    wordings: wordings_in(last, change_id),
+  })
 }
 
 // `ingredients` and `steps` have an item on each line. Returns the new draft's id.

@@ -50,6 +50,7 @@ test "nobody else can see, edit or delete a draft, not even an admin" {
       expect other.send(Server.drafting.delete(id, Seen.of(cookies.example()))) fails e
         and e.kind is :not_found
       expect other.send(Server.drafting.plan_to_edit(id)) fails e and e.kind is :not_found
+      expect other.send(Server.drafting.retried_changes(id)) fails e and e.kind is :not_found
       renaming = Edit.of(cookies.example(), Plan { title: "Mine" })
       expect other.send(Server.drafting.save(id, renaming)) fails e and e.kind is :not_found
       expect other.send(Server.listings.kitchen()).writing.is_empty()

@@ -144,6 +144,7 @@ test "a change that the writer adds is a new one, even with the name and place o
     second = draft_next(ann, first)
     editor = ann.open_tab("/trials/{second}/edit")
     editor.click("Remove change 3")
+    editor.click("Remove it")
     editor.click("Add a change")
     name = each("Add sea salt", "Add walnuts")
     editor.type("Change 3", name)

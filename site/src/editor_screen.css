@@ -2,6 +2,8 @@ form { max-width: none }
 hgroup { margin-top: 1.25rem; padding-top: 1.25rem; border-top: 1px solid var(--border) }
 .change { display: grid; grid-template-columns: 1fr 1fr auto; align-items: start; gap: 0.75rem }
 .change button { margin-top: 1.75rem }
+.brought { grid-column: 1 / -1; margin-top: -0.35rem }
+.brought .status { white-space: normal }
 
 footer {
   position: sticky;

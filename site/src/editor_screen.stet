@@ -3,13 +3,16 @@ import drafts
 import editing { Draft }
 import icons { Icon }
 import router
+import widgets/dialog
 import ../../share/plan { Plan, max_changes }
-import ../../src/drafting
+import ../../share/wordings { Wordings }
+import ../../src/drafting { Retried }
 import ./layout { Field, Shell }
 import ./line_fields { LineList, forget_change, new_row_id }
 
 view EditorScreen(id: Text) at "/trials/{id}/edit" in Shell {
   live saved = await Server.drafting.plan_to_edit(id)
+  live retried = await Server.drafting.retried_changes(id)
   var draft = Draft.of(@saved)
 
   <title>"Edit {@saved.title}"</title>
@@ -32,7 +35,7 @@ view EditorScreen(id: Text) at "/trials/{id}/edit" in Shell {
         ></textarea>
       </label>
     </div>
-    <ChangeList draft={edit @draft}/>
+    <ChangeList draft={edit @draft} retried={@retried}/>
     <hgroup>
       <h2>"Ingredients"</h2>
       <p>
@@ -63,9 +66,14 @@ view EditorScreen(id: Text) at "/trials/{id}/edit" in Shell {
   </form>
 }
 
-view ChangeList(edit draft: Draft<Plan>) {
+view ChangeList(edit draft: Draft<Plan>, retried: List<Retried>?) {
   fn remove(index: Int) {
-    change_id = @draft.changes.remove(index).id.value() else return
+    change_id = @draft.changes[index].id.value() else return
+    if retried?.any(it => it.change_id == change_id) == true {
+      if not await confirm_forgetting(@draft.changes[index].name.text()) { return }
+    }
+
+    @draft.changes.retain(change => change.id.value() != change_id)
     forget_change(edit @draft.ingredients, change_id)
     forget_change(edit @draft.steps, change_id)
   }
@@ -74,7 +82,7 @@ view ChangeList(edit draft: Draft<Plan>) {
     <h2>"Changes to try"</h2>
     <p>"Cooks see each name and warning before they volunteer, so that they can rule it out."</p>
   </hgroup>
-  for i, _change in @draft.changes {
+  for i, change in @draft.changes {
     <div class="change">
       <Field
         label="Change {i + 1}"
@@ -90,10 +98,13 @@ view ChangeList(edit draft: Draft<Plan>) {
         type="button"
         class="ghost icon"
         aria-label="Remove change {i + 1}"
-        on.click={remove(i)}
+        on.click={await remove(i)}
       >
         <Icon name={icons.x}/>
       </button>
+      if retried is some(all) {
+        <BroughtPairs draft={@draft} retried={all.first_where(it => it.change_id == change.id.value())}/>
+      }
     </div>
   }
   if @draft.changes.size < max_changes {
@@ -103,4 +114,35 @@ view ChangeList(edit draft: Draft<Plan>) {
       </button>
     </div>
   }
+}
+
+fn confirm_forgetting(name: Text) -> Bool {
+  await dialog.confirm(
+    "Remove “{name}”?",
+    detail: "Its pairs from earlier rounds, and any ticks that ruled it out, are forgotten, even if you add it again.",
+    accept: "Remove it",
+    is_destructive: true,
+  )
+}
+
+// This follows her typing, and compares the wordings just as the server will when she saves.
+view BroughtPairs(draft: Draft<Plan>, retried: Retried?) {
+  live pairs = retried?.pairs else 0
+  live is_reworded = retried is some(change) and change.wordings != Wordings(
+    draft.ingredients.filter_map(line => line.value()),
+    draft.steps.filter_map(line => line.value()),
+    change.change_id,
+  )
+
+  <p class="brought" role="status">
+    if @pairs == 0 {
+      <span class="status">"Brings no pairs from earlier rounds."</span>
+    } else if @is_reworded {
+      <span class="status warning">
+        "Your rewording has lost its {@pairs.with_noun("pair", "pairs")} from earlier rounds, until you put the wording back."
+      </span>
+    } else {
+      <span class="status success">"Brings {@pairs.with_noun("pair", "pairs")} from earlier rounds."</span>
+    }
+  </p>
 }
