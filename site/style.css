@@ -26,6 +26,7 @@ h3 { font-size: 1.15rem }
 .brand { font-family: var(--font-heading); font-size: 1.15rem }
 .account-link { display: flex; text-decoration: none }
 .titled { display: flex; flex-wrap: wrap; align-items: center; gap: 0.2rem 0.6rem }
+.titled > * { margin: 0 }
 .short-form { max-width: 28rem }
 
 .eyebrow {

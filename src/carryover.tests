@@ -197,12 +197,13 @@ test "the editor follows whether a change brings its pairs, as she types and onc
 
     editor.type("Changed wording of step 4", "Rest the dough in the fridge for 48 hours.")
     expect brought(editor) == [lost_three]
+    expect editor.is_visible("Rewording loses the earlier pairs of “Rest it overnight”.")
     editor.click("Save the draft")
     editor.click("Edit the draft")
     expect brought(editor) == [lost_three]
 
     editor.type("Changed wording of step 4", "Rest the dough in the fridge for 24  hours.")
-    expect brought(editor) == [brings_three]
+    expect brought(editor) == [brings_three] and not editor.screen().contains("loses")
     editor.click("Save the draft")
     editor.click("Open the trial")
     expect editor.texts(css("td")) == ["Rest it overnight", "3", "0", "0"]

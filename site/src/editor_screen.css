@@ -13,6 +13,9 @@ footer {
   background: var(--background);
 }
 
+#lost { flex: 1 1 20rem; align-self: center; max-width: none; margin: 0 }
+#lost:empty { position: absolute }
+
 @media (max-width: 48rem) {
   .change { grid-template-columns: 1fr auto; margin-bottom: 0.75rem }
   .change button { grid-area: 1 / 2 / 3 }

@@ -2,9 +2,10 @@
 import drafts
 import editing { Draft }
 import icons { Icon }
+import locale
 import router
 import widgets/dialog
-import ../../share/plan { Plan, max_changes }
+import ../../share/plan { Changes, Plan, max_changes }
 import ../../share/wordings { Wordings }
 import ../../src/drafting { Retried }
 import ./layout { Field, Shell }
@@ -14,6 +15,7 @@ view EditorScreen(id: Text) at "/trials/{id}/edit" in Shell {
   live saved = await Server.drafting.plan_to_edit(id)
   live retried = await Server.drafting.retried_changes(id)
   var draft = Draft.of(@saved)
+  live lost = lost_by_rewording(@draft, @retried else [])
 
   <title>"Edit {@saved.title}"</title>
   <h1>"Edit the draft"</h1>
@@ -35,7 +37,7 @@ view EditorScreen(id: Text) at "/trials/{id}/edit" in Shell {
         ></textarea>
       </label>
     </div>
-    <ChangeList draft={edit @draft} retried={@retried}/>
+    <ChangeList draft={edit @draft} retried={@retried} lost={@lost}/>
     <hgroup>
       <h2>"Ingredients"</h2>
       <p>
@@ -52,6 +54,7 @@ view EditorScreen(id: Text) at "/trials/{id}/edit" in Shell {
     <LineList noun="step" lines={edit @draft.steps} changes={@draft.changes}/>
     <drafts.Autosave name="plan"/>
     <footer>
+      <LossNotice changes={@draft.changes} lost={@lost}/>
       <button class="primary">"Save the draft"</button>
       <button
         type="button"
@@ -66,7 +69,7 @@ view EditorScreen(id: Text) at "/trials/{id}/edit" in Shell {
   </form>
 }
 
-view ChangeList(edit draft: Draft<Plan>, retried: List<Retried>?) {
+view ChangeList(edit draft: Draft<Plan>, retried: List<Retried>?, lost: List<Int>) {
   fn remove(index: Int) {
     change_id = @draft.changes[index].id.value() else return
     if retried?.any(it => it.change_id == change_id) == true {
@@ -103,7 +106,10 @@ view ChangeList(edit draft: Draft<Plan>, retried: List<Retried>?) {
         <Icon name={icons.x}/>
       </button>
       if retried is some(all) {
-        <BroughtPairs draft={@draft} retried={all.first_where(it => it.change_id == change.id.value())}/>
+        <BroughtPairs
+          pairs={all.first_where(it => it.change_id == change.id.value())?.pairs else 0}
+          is_lost={lost.any(id => id == change.id.value())}
+        />
       }
     </div>
   }
@@ -125,24 +131,44 @@ fn confirm_forgetting(name: Text) -> Bool {
   )
 }
 
-// This follows her typing, and compares the wordings just as the server will when she saves.
-view BroughtPairs(draft: Draft<Plan>, retried: Retried?) {
-  live pairs = retried?.pairs else 0
-  live is_reworded = retried is some(change) and change.wordings != Wordings(
-    draft.ingredients.filter_map(line => line.value()),
-    draft.steps.filter_map(line => line.value()),
-    change.change_id,
-  )
-
-  <p class="brought" role="status">
-    if @pairs == 0 {
-      <span class="status">"Brings no pairs from earlier rounds."</span>
-    } else if @is_reworded {
-      <span class="status warning">
-        "Your rewording has lost its {@pairs.with_noun("pair", "pairs")} from earlier rounds, until you put the wording back."
-      </span>
-    } else {
-      <span class="status success">"Brings {@pairs.with_noun("pair", "pairs")} from earlier rounds."</span>
+// The ids of the changes whose pairs she has lost by rewording them. This follows her typing, and
+// compares the wordings just as the server will when she saves.
+fn lost_by_rewording(draft: Draft<Plan>, retried: [Retried]) -> List<Int> {
+  retried.filter_map(change => {
+    if change.pairs == 0 or not draft.changes.any(it => it.id.value() == change.change_id) {
+      return none
     }
+
+    ingredients = draft.ingredients.filter_map(line => line.value())
+    steps = draft.steps.filter_map(line => line.value())
+    is_same = Wordings(ingredients, steps, change.change_id) == change.wordings
+    if is_same { none } else { some(change.change_id) }
+  })
+}
+
+view BroughtPairs(pairs: Int, is_lost: Bool) {
+  live counted = pairs.with_noun("pair", "pairs")
+
+  <p class="brought">
+    if is_lost {
+      <span class="status warning">
+        "Your rewording has lost its {@counted} from earlier rounds, until you put the wording back."
+      </span>
+    } else if pairs == 0 {
+      <span class="status">"Brings no pairs from earlier rounds."</span>
+    } else {
+      <span class="status success">"Brings {@counted} from earlier rounds."</span>
+    }
+  </p>
+}
+
+// Her changes may be scrolled far out of sight while she rewords a line.
+view LossNotice(changes: Draft<Changes>, lost: List<Int>) {
+  live names = changes
+    .filter(change => lost.any(id => id == change.id.value()))
+    .map(change => "“{change.name.text()}”")
+
+  <p id="lost" class="warning" role="status">
+    if not @names.is_empty() { "Rewording loses the earlier pairs of {locale.list(@names)}." }
   </p>
 }

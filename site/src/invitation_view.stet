@@ -71,7 +71,7 @@ pub view InvitationView(notice: Notice, already_ruled_out: List<Int>, already_te
       if @is_any_left {
         if not already_tested.is_empty() {
           <p class="muted">
-            "Your earlier pair still counts, so you won't test that change again. It may be in both of your recipes, unless you rule it out."
+            "You won't test a change twice, since your earlier pair still counts. It may be in both of your recipes, unless you rule it out."
           </p>
         }
         <button class="primary"><Icon name={icons.shuffle}/>"Deal my two recipes"</button>

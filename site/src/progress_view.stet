@@ -30,7 +30,7 @@ pub view ProgressView(progress: Progress, is_later_round: Bool) {
     <div><dt>"Still baking"</dt><dd>"{progress.cooks.count(cook => cook.rated < 2)}"</dd></div>
     <div><dt>"Finished"</dt><dd>"{progress.cooks.count(cook => cook.rated == 2)}"</dd></div>
   </dl>
-  <data_table.Table table={@changes} label="Progress of each change" cards={false}/>
+  <data_table.Table table={@changes} label="Progress of each change" cards={is_later_round}/>
   if is_later_round {
     <small class="muted">"Brought pairs were completed in earlier rounds, and count in this one."</small>
   }
