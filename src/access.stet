@@ -148,8 +148,10 @@ pub fn brought(db: State, user: User, id: Str) -> List<Round> {
   claim result == db.brought_rounds(id)
 
   db.sources(id).map(source => {
-    (_, tastings) =
-      unsealed(db, user, source.trial_id) catch _ { panic("an earlier round has closed") }
+    (_, tastings) = unsealed(db, user, source.trial_id) catch _ {
+      panic("an earlier round has closed")
+    }
+
     Round {
       number: source.number,
       trial_id: source.trial_id,

@@ -7,7 +7,7 @@ import ./cookies { brown_butter, chill, walnuts }
 import ./drafting
 import ./main { play }
 import ./people { invited }
-import ./rounds { make_walnuts_help, offer, open_next }
+import ./rounds { make_walnuts_help, offer, open_draft, open_next }
 import ./running { Loss, Schedule, open_cookies }
 import ./tasting { bake, batches_of, first_rating }
 import ./volunteering { join_cookies }
@@ -172,6 +172,29 @@ test "a later round tells nobody else what a cook ruled out" with scenarios {
   })
 }
 
+// Bo and Cy have a pair each in the first round. Two more have been started from that, and one of
+// them has closed.
+test "no other round gives away a rating in one that's open" with scenarios {
+  set_time_limit(10m)
+  two_worlds.run(
+    play,
+    worlds => {
+      (ann, bo, cy, di) = (invited("ann").0, joined("bo"), joined("cy"), joined("di"))
+      first = open_cookies(ann)
+      for cook in [bo, cy] { bake(cook, first, chill, usual: 5, changed: 6) }
+      ann.send(Server.running.close(open_next(ann, first)))
+      open = ann.send(Server.drafting.start_next_round(first))
+      open_draft(ann, open)
+      bake(di, open, chill, usual: 5)
+      finish_in_secret(edit worlds, di, open, outsiders: [ann, bo])
+      _ = ann.send(
+        Server.drafting.retried_changes(ann.send(Server.drafting.start_next_round(first)))
+      )
+    },
+    except: ["POST /_calls/running/close"],
+  )
+}
+
 test "until closing, a cook can't tell the wording of a change that they weren't dealt"
     with scenarios {
   set_time_limit(10m)
@@ -220,9 +243,11 @@ fn set_up_users(name: Str) -> Customer {
   }
 }
 
-// Gives the writer a draft, an open trial with no cooks, one that's half rated and a closed one.
+// Gives the writer a draft, an open trial with no cooks, one that's half rated, a closed one and
+// a draft of its next round.
 fn set_up_trials(name: Str, writer: TestClient, cook: TestClient) {
-  plan = Plan { ..cookies.example(), title: "Cookies by {name}" }
+  var plan = Plan { ..cookies.example(), title: "Cookies by {name}" }
+  plan.steps[4].changed = "Chill it as {name} does."
   ids = List.filled_by(4, _ => writer.send(Server.drafting.start_from_example()))
   for id in ids {
     _ = writer.send(Server.drafting.save(id, Edit.of(cookies.example(), plan)))
@@ -240,4 +265,6 @@ fn set_up_trials(name: Str, writer: TestClient, cook: TestClient) {
     unfinished: 0,
     untested: plan.change_ids(),
   }))
+
+  _ = writer.send(Server.drafting.start_next_round(ids[3]))
 }

@@ -20,7 +20,6 @@ import ./running { open_cookies }
 import ./state { Entry, SavedRating, State }
 import ./tasting { bake, batches_of, first_rating }
 import ./trial { Stage, Trial }
-import ./trial_page
 import ./volunteering
 
 with scenarios

@@ -39,8 +39,8 @@ pub fn Pair.ruling_out(self, ruled_out: [Int]) -> Pair? {
   Pair { ..self, ruled_out }
 }
 
-// A change, and how many cooks are testing it or have a pair that it brought. It's a repeat if the volunteer has already tested
-// it, and then it can only be in both of their batches or in neither.
+// A change, and how many cooks are testing it or have a pair that it brought. It's a repeat if the
+// volunteer has already tested it, and then it can only be in both of their batches or in neither.
 pub data Load { change_id: Int, cooks: Int, is_repeat: Bool = false }
 
 // Returns none if every change is ruled out or a repeat. The pair gets neither of its codes from

@@ -76,7 +76,9 @@ export mutation close(user: User, edit db: State, edit tx: Tx, id: Text, accepte
 // A cook who has finished since the warning is no reason to stop.
 fn Loss.covers(self, progress: Progress) -> Bool {
   progress.cooks.count(cook => cook.rated < 2) <= @unfinished
-    and progress.changes.all(change => change.brought > 0 or change.completed > 0 or @untested.has(change.id))
+    and progress.changes.all(
+      change => change.brought > 0 or change.completed > 0 or @untested.has(change.id)
+    )
 }
 
 fn check_is_ahead(deadline: Moment?, now: Moment) {

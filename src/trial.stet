@@ -32,9 +32,10 @@ pub fn Origin.revised_for(self, plan: Plan, last: Plan) -> Origin {
 
   claim (result.continued is none) == (@continued is none)
   claim every id: Int {
-    result.continues(id) == (@continued is not none
-      and result.retried.has(id)
-      and wordings_in(plan, id) == wordings_in(last, id))
+    result.continues(id)
+      == (@continued is not none
+        and result.retried.has(id)
+        and wordings_in(plan, id) == wordings_in(last, id))
   }
 
   retried = @retried.filter(id => plan.has_change(id))

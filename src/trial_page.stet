@@ -81,7 +81,10 @@ fn for_onlooker(db: State, user: User, id: Str) -> Content {
   carried = access.carried_into(db, user, id)
   if not carried.adopted.is_empty() { return :barred(carried.adopted) }
   ticks = access.own_entry(db, user, id)?.pair.ruled_out else []
-  :invitation(ticks + carried.ruled_out.filter(change_id => not ticks.has(change_id)), carried.tested)
+  :invitation(
+    ticks + carried.ruled_out.filter(change_id => not ticks.has(change_id)),
+    carried.tested,
+  )
 }
 
 spec fn is_for_onlooker(content: Content, db: State, id: Str, cook_id: Str) -> Bool {

@@ -169,6 +169,8 @@ view LossNotice(changes: Draft<Changes>, lost: List<Int>) {
     .map(change => "“{change.name.text()}”")
 
   <p id="lost" class="warning" role="status">
-    if not @names.is_empty() { "Rewording loses the earlier pairs of {locale.list(@names)}." }
+    if not @names.is_empty() {
+      "Rewording loses the earlier pairs of {locale.list(@names)}."
+    }
   </p>
 }

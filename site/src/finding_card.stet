@@ -33,7 +33,9 @@ pub view FindingCard(finding: Finding, round: Int, reach: Int) {
     }
     if not finding.remarks.is_empty() {
       <ul class="remarks" aria-label="Tasting notes">
-        for i, remark in finding.remarks key i { <RemarkRow remark={remark} is_earlier={remark.round < round}/> }
+        for i, remark in finding.remarks key i {
+          <RemarkRow remark={remark} is_earlier={remark.round < round}/>
+        }
       </ul>
     }
   </article>

@@ -32,7 +32,9 @@ pub view ProgressView(progress: Progress, is_later_round: Bool) {
   </dl>
   <data_table.Table table={@changes} label="Progress of each change" cards={is_later_round}/>
   if is_later_round {
-    <small class="muted">"Brought pairs were completed in earlier rounds, and count in this one."</small>
+    <small class="muted">
+      "Brought pairs were completed in earlier rounds, and count in this one."
+    </small>
   }
   <h2>"Your cooks"</h2>
   if progress.cooks.is_empty() {

@@ -41,7 +41,9 @@ pub view ResultsView(notice: Notice, results: Results) {
   </div>
   <section class="screen-only">
     <h2>"Change by change"</h2>
-    for finding in results.findings { <FindingCard finding={finding} round={notice.round} reach={@reach}/> }
+    for finding in results.findings {
+      <FindingCard finding={finding} round={notice.round} reach={@reach}/>
+    }
   </section>
   if notice.my_part is :writer { <NextRound id={notice.id}/> }
 }

@@ -24,7 +24,11 @@ view TrialScreen(id: Text) at "/trials/{id}" in Shell {
   match @trial.content {
     :draft(plan, problems) => <DraftView id={id} plan={plan} problems={problems}/>
     :running(plan, progress) => <RunningView notice={@notice} plan={plan} progress={progress}/>
-    :invitation(ruled_out, tested) => <InvitationView notice={@notice} already_ruled_out={ruled_out} already_tested={tested}/>
+    :invitation(ruled_out, tested) => <InvitationView
+      notice={@notice}
+      already_ruled_out={ruled_out}
+      already_tested={tested}
+    />
     :barred(adopted) => <BarredView adopted={adopted}/>
     :cooking(batches) => <CookingView id={id} batches={batches}/>
     :closed(results) => <ResultsView notice={@notice} results={results}/>
