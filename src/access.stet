@@ -126,32 +126,22 @@ pub fn entry_to_change(db: State, user: User, id: Str, now: Moment) -> Entry {
 
 // ## Everyone, after closing
 
-// A closed trial's wordings, and every cook's ratings without their name. This is the only way to
-// another cook's ratings.
-pub fn unsealed(db: State, user: User, id: Str) -> (Plan, List<Tasting>) {
-  claim if succeeds { db.trials.row(id)?.stage is some(:closed(_)) }
-  claim if db.trials.row(id) is some(saved) and saved.stage is :closed(_) {
-    succeeds and result.0 == saved.plan and result.1 == db.saved_tastings(id)
-  }
+// Every cook's ratings in a trial, without their name, or none unless it has closed. This is the only
+// way to another cook's ratings.
+pub fn unsealed(db: State, id: Str) -> List<Tasting>? {
+  claim (result is not none) == (db.trials.row(id)?.stage is some(:closed(_)))
+  claim if result is some(tastings) { tastings == db.saved_tastings(id) }
 
-  trial = visible_trial(db, user, id)
-  if trial.stage is not :closed(_) {
-    fail calls.forbidden("The results are sealed until closing.")
-  }
-
-  tastings = db.cook_ids(id).filter_map(cook_id => tasting(db, id, private_rows.read_as(cook_id)))
-  (trial.plan, tastings)
+  if db.trials.read(id, trial => trial.stage) is not some(:closed(_)) { return none }
+  db.cook_ids(id).filter_map(cook_id => tasting(db, id, private_rows.read_as(cook_id)))
 }
 
-// What a trial's changes bring from its earlier rounds, oldest first. Those have all closed.
-pub fn brought(db: State, user: User, id: Str) -> List<Round> {
+// What a trial's changes bring from its earlier rounds, oldest first.
+pub fn brought(db: State, id: Str) -> List<Round> {
   claim result == db.brought_rounds(id)
 
   db.sources(id).map(source => {
-    (_, tastings) = unsealed(db, user, source.trial_id) catch _ {
-      panic("an earlier round has closed")
-    }
-
+    tastings = unsealed(db, source.trial_id) else panic("an earlier round has closed")
     Round {
       number: source.number,
       trial_id: source.trial_id,
@@ -162,8 +152,14 @@ pub fn brought(db: State, user: User, id: Str) -> List<Round> {
 
 // A closed trial's wordings, and the rounds that its results cover. Its own is the last.
 pub fn counted(db: State, user: User, id: Str) -> (Plan, List<Round>) {
-  (plan, tastings) = unsealed(db, user, id)
-  (plan, brought(db, user, id) + [Round { number: db.round_number(id), trial_id: id, tastings }])
+  claim if succeeds { db.trials.row(id)?.stage is some(:closed(_)) }
+  claim if db.trials.row(id) is some(saved) and saved.stage is :closed(_) {
+    succeeds and result.0 == saved.plan and result.1 == db.counted_rounds(id)
+  }
+
+  plan = visible_trial(db, user, id).plan
+  tastings = unsealed(db, id) else fail calls.forbidden("The results are sealed until closing.")
+  (plan, brought(db, id) + [Round { number: db.round_number(id), trial_id: id, tastings }])
 }
 
 fn tasting(db: State, id: Str, cook: Reader) -> Tasting? {

@@ -177,7 +177,7 @@ pub fn unsealing_tells_no_more(one: State, other: State, user: User, id: Text) -
   proved require look_alike(one, other, user.id)
   claim result
 
-  first = outcome(() => access.unsealed(one, user, id))
-  second = outcome(() => access.unsealed(other, user, id))
+  first = outcome(() => access.counted(one, user, id))
+  second = outcome(() => access.counted(other, user, id))
   proof_only(identical(first, second))
 }

@@ -45,8 +45,8 @@ pub proof fn same_results(one: State, other: State, user: User, id: Text) {
   prove has_same_part(one, other, id, user.id)
 
   same_batches(one, other, user, id)
-  if access.unsealed(one, user, id) returns first
-      and access.unsealed(other, user, id) returns second {
+  if access.counted(one, user, id) returns first
+      and access.counted(other, user, id) returns second {
     prove identical(first, second)
   }
 }

@@ -18,7 +18,7 @@ pub data Progress {
 
 pub fn Progress.new(db: State, user: User, id: Str) -> Progress {
   plan = access.own_trial(db, user, id).plan
-  earlier = carryover.pooled(access.brought(db, user, id))
+  earlier = carryover.pooled(access.brought(db, id))
   changes = plan.changes.map(change => {
     brought = evidence.pair_count(earlier, change.id)
     testers = db.testers(id, change.id)

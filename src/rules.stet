@@ -58,8 +58,8 @@ pub fn rounds_keep_their_origins(before: State, after: State) -> Bool {
   after.trials.all_changes(before.trials, (_, was, updated) => {
     trial = updated else return true
     if was is some(earlier) {
-      return trial.origin == before.revised_origin(earlier.origin, trial.plan)
-        or (trial.origin == earlier.origin and trial.plan.changes == earlier.plan.changes)
+      return (trial.origin == earlier.origin and trial.plan.changes == earlier.plan.changes)
+        or trial.origin == before.revised_origin(earlier.origin, trial.plan)
     }
 
     origin = trial.origin else return true

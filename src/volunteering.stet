@@ -104,7 +104,7 @@ pub Offer is backend.Change {
     if earlier?.has_left == false { fail calls.invalid("You already have your two recipes.") }
 
     var rng = random.new(@seed)
-    brought = carryover.pooled(access.brought(db, user, @id))
+    brought = carryover.pooled(access.brought(db, @id))
     loads = changes.map(change => Load {
       change_id: change.id,
       cooks: db.cooks_testing(@id, change.id) + evidence.pair_count(brought, change.id),

@@ -1,5 +1,6 @@
 #!/usr/bin/env python3
-"""Takes the largest plan that the editor allows through the built server, from draft to results."""
+"""Takes the largest plan that the editor allows through the built server, from draft to results,
+and then through a long line of rounds."""
 import http.cookiejar
 import json
 import os
@@ -57,6 +58,21 @@ def run_trial():
     assert call("drafting/save", id=next_round, plan={"was": plan, "now": plan}) == plan
 
 
+def run_rounds(count):
+    """No change is reworded, so each round's results look back through all the others."""
+    plan = largest_plan("🧈" * 800, "🍪" * 800)
+    trial = draft_of(plan)
+    for _ in range(count - 1):
+        call("running/open", id=trial, seen=plan)
+        call("running/close", id=trial)
+        trial = call("drafting/start_next_round", id=trial)
+    assert len(call("drafting/retried_changes", id=trial)) == 6
+    call("running/open", id=trial, seen=plan)
+    call("running/close", id=trial)
+    assert call("trial_page/get", id=trial)["notice"]["round"] == count
+    assert call("listings/kitchen")["writing"][0]["round"] == count
+
+
 def seconds_to_open(plan):
     trial = draft_of(plan)
     times = []
@@ -103,5 +119,6 @@ with subprocess.Popen([os.environ["PROGRAM"]], env={**os.environ, **settings}) a
         call("account/sign_in", email="ann@example.com", password="a-long-password")
         run_trial()
         check_opening_times()
+        run_rounds(90)
     finally:
         server.terminate()
