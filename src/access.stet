@@ -126,8 +126,8 @@ pub fn entry_to_change(db: State, user: User, id: Str, now: Moment) -> Entry {
 
 // ## Everyone, after closing
 
-// Every cook's ratings in a trial, without their name, or none unless it has closed. This is the only
-// way to another cook's ratings.
+// Every cook's ratings in a trial, without their name, or none unless it has closed. This is the
+// only way to another cook's ratings.
 pub fn unsealed(db: State, id: Str) -> List<Tasting>? {
   claim (result is not none) == (db.trials.row(id)?.stage is some(:closed(_)))
   claim if result is some(tastings) { tastings == db.saved_tastings(id) }
@@ -138,7 +138,7 @@ pub fn unsealed(db: State, id: Str) -> List<Tasting>? {
 
 // What a trial's changes bring from its earlier rounds, oldest first.
 pub fn brought(db: State, id: Str) -> List<Round> {
-  claim result == db.brought_rounds(id)
+  claim result == db.brought_rounds(id) and db.has_closed_sources(id)
 
   db.sources(id).map(source => {
     tastings = unsealed(db, source.trial_id) else panic("an earlier round has closed")
@@ -152,7 +152,10 @@ pub fn brought(db: State, id: Str) -> List<Round> {
 
 // A closed trial's wordings, and the rounds that its results cover. Its own is the last.
 pub fn counted(db: State, user: User, id: Str) -> (Plan, List<Round>) {
-  claim if succeeds { db.trials.row(id)?.stage is some(:closed(_)) }
+  claim if succeeds {
+    db.trials.row(id)?.stage is some(:closed(_)) and db.has_closed_sources(id)
+  }
+
   claim if db.trials.row(id) is some(saved) and saved.stage is :closed(_) {
     succeeds and result.0 == saved.plan and result.1 == db.counted_rounds(id)
   }

@@ -39,6 +39,7 @@ spec fn bakes_the_same(one: State, other: State, id: Text, cook_id: Text) -> Boo
   trial.stage is :open(_, _)
     and trial.writer_id != cook_id
     and are_announced_alike(trial, other_trial)
+    and one.round_number(id) == other.round_number(id)
     and identical(one.names, other.names)
     and identical(one.ratings, other.ratings)
     and one.cook_keys(id).size == other.cook_keys(id).size
@@ -234,6 +235,12 @@ proof fn same_figures(one: State, other: State, user: User, id: Text, asked: Tex
 
   claim if Results(one, user, asked) returns first and Results(other, user, asked) returns second {
     identical(first, second)
+  }
+
+  prove every closed: Text {
+    if closed != id { one.saved_tastings(closed) == other.saved_tastings(closed) }
+  } by {
+    if closed != id { privacy.same_tastings(one, other, closed) }
   }
 
   if asked != id {

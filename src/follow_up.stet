@@ -1,6 +1,7 @@
 // Plans another round of a closed trial, for the questions that it left open.
 import ../share/plan { Introduction, Line, Lines, Plan }
 import ../share/recipe { as_read }
+import ../share/wordings { wordings_in }
 import ./evidence { Tasting, Verdict, verdict_on }
 import ./trial { Origin }
 
@@ -8,6 +9,11 @@ import ./trial { Origin }
 // The rest are tried again.
 pub fn next_round(plan: Plan, tastings: [Tasting]) -> Plan {
   claim follows_up(result, plan, tastings)
+
+  // So a change that's tried again brings its pairs, unless the writer rewords it.
+  claim every change in result.changes {
+    wordings_in(result, change.id) == wordings_in(plan, change.id)
+  }
 
   (adopted, introduction) = adopt(plan, tastings)
   settled = adopted + ids_with(:hurt, plan, tastings)
@@ -70,6 +76,12 @@ fn settle(lines: Lines, settled: [Int], adopted: [Int]) -> Lines {
   claim every mix: List<Int> {
     if every id in mix { not settled.has(id) } {
       as_read(result, mix) == as_read(lines, adopted + mix)
+    }
+  }
+
+  claim every id: Int {
+    if not settled.has(id) {
+      result.filter(line => line.change_id == id) == lines.filter(line => line.change_id == id)
     }
   }
 

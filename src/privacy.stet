@@ -29,6 +29,14 @@ pub spec fn trial_looks_alike(one: State, other: State, viewer_id: Text, id: Tex
     and if trial?.stage is some(:closed(_)) { one.saved_tastings(id) == other.saved_tastings(id) }
 }
 
+pub spec fn have_same_closed_tastings(one: State, other: State) -> Bool {
+  identical(one.trials, other.trials) and every id: Text {
+    if one.trials.row(id)?.stage is some(:closed(_)) {
+      one.saved_tastings(id) == other.saved_tastings(id)
+    }
+  }
+}
+
 // Anyone may know their own pair and ratings.
 spec fn has_same_part(one: State, other: State, id: Text, cook_id: Text) -> Bool {
   one.is_cooking((id, cook_id)) == other.is_cooking((id, cook_id))
@@ -171,12 +179,29 @@ pub fn editor_tells_no_more(one: State, other: State, user: User, id: Text) -> P
   proof_only(identical(first, second))
 }
 
-// Mutations call this too, and it's the only way to another cook's ratings.
+pub fn retried_changes_tell_no_more(
+  one: State,
+  other: State,
+  user: User,
+  id: Text,
+) -> ProofOnly<Bool> fails nothing {
+  proved require look_alike(one, other, user.id)
+  claim result
+
+  spec last_id = one.trials.row(id)?.origin?.trial_id else ""
+  proof same_counted(one, other, user, last_id)
+  first = outcome(() => drafting.retried_changes(user, one, id))
+  second = outcome(() => drafting.retried_changes(user, other, id))
+  proof_only(identical(first, second))
+}
+
+// Mutations call this too.
 pub fn unsealing_tells_no_more(one: State, other: State, user: User, id: Text) -> ProofOnly<Bool>
     fails nothing {
   proved require look_alike(one, other, user.id)
   claim result
 
+  proof same_counted(one, other, user, id)
   first = outcome(() => access.counted(one, user, id))
   second = outcome(() => access.counted(other, user, id))
   proof_only(identical(first, second))

@@ -3,13 +3,14 @@ part of privacy
 
 pub proof fn same_progress(one: State, other: State, user: User, id: Text) {
   require identical(one.names, other.names) and identical(one.trials, other.trials)
-  require trial_looks_alike(one, other, user.id, id)
+  require trial_looks_alike(one, other, user.id, id) and have_same_closed_tastings(one, other)
   claim if Progress(one, user, id) returns first and Progress(other, user, id) returns second {
     identical(first, second)
   }
 
   if one.trials.row(id)?.writer_id == user.id {
     same_cooks(one, other, id)
+    same_brought(one, other, id)
     prove one.has_had_cooks(id) == other.has_had_cooks(id)
     prove every cook_id: Text {
       one.rated_count(id, cook_id) == other.rated_count(id, cook_id)
@@ -37,7 +38,7 @@ pub proof fn same_cooks(one: State, other: State, id: Text) {
 
 pub proof fn same_results(one: State, other: State, user: User, id: Text) {
   require identical(one.names, other.names) and identical(one.trials, other.trials)
-  require trial_looks_alike(one, other, user.id, id)
+  require trial_looks_alike(one, other, user.id, id) and have_same_closed_tastings(one, other)
   claim if Results(one, user, id) returns first and Results(other, user, id) returns second {
     identical(first, second)
   }
@@ -45,9 +46,27 @@ pub proof fn same_results(one: State, other: State, user: User, id: Text) {
   prove has_same_part(one, other, id, user.id)
 
   same_batches(one, other, user, id)
+  same_counted(one, other, user, id)
   if access.counted(one, user, id) returns first
       and access.counted(other, user, id) returns second {
     prove identical(first, second)
+  }
+}
+
+proof fn same_counted(one: State, other: State, user: User, id: Text) {
+  require have_same_closed_tastings(one, other)
+  claim if access.counted(one, user, id) returns first
+      and access.counted(other, user, id) returns second {
+    identical(first, second)
+  }
+
+  same_brought(one, other, id)
+}
+
+proof fn same_brought(one: State, other: State, id: Text) {
+  require have_same_closed_tastings(one, other)
+  claim if one.has_closed_sources(id) {
+    identical(one.brought_rounds(id), other.brought_rounds(id))
   }
 }
 

@@ -32,11 +32,14 @@ pub spec fn State.saved_tastings(self, trial_id: Str) -> List<Tasting> {
   @cook_keys(trial_id).filter_map(key => @saved_tasting(trial_id, key.1))
 }
 
+pub spec fn State.has_closed_sources(self, trial_id: Str) -> Bool {
+  every source in @sources(trial_id) { @trials.row(source.trial_id)?.stage is some(:closed(_)) }
+}
+
 pub spec fn State.brought_rounds(self, trial_id: Str) -> List<Round> {
-  @sources(trial_id).map(source => Round {
-    number: source.number,
-    trial_id: source.trial_id,
-    tastings: @saved_tastings(source.trial_id).filter(it => source.change_ids.has(it.change_id)),
+  @sources(trial_id).map(source => {
+    brought = @saved_tastings(source.trial_id).filter(it => source.change_ids.has(it.change_id))
+    round_of(source.number, source.trial_id, brought)
   })
 }
 
@@ -45,8 +48,17 @@ pub spec fn State.pairs_brought(self, trial_id: Str, change_id: Int) -> Int {
 }
 
 pub spec fn State.counted_rounds(self, trial_id: Str) -> List<Round> {
-  own = Round { number: @round_number(trial_id), trial_id, tastings: @saved_tastings(trial_id) }
-  @brought_rounds(trial_id) + [own]
+  @brought_rounds(trial_id)
+    + [round_of(@round_number(trial_id), trial_id, @saved_tastings(trial_id))]
+}
+
+// A proof's list can be longer than any that would fit in memory, and a Round's can't.
+spec fn round_of(number: Int, trial_id: Str, tastings: [Tasting]) -> Round {
+  Round {
+    number,
+    trial_id,
+    tastings: if tastings.size <= Size.max_items() { tastings } else { [] },
+  }
 }
 
 pub spec fn State.counted_tastings(self, trial_id: Str) -> List<Tasting> {
@@ -59,6 +71,27 @@ pub spec fn State.saved_tasting(self, trial_id: Str, cook_id: Str) -> Tasting? {
     change_id: pair.tested,
     usual: @saved_rating(trial_id, cook_id, pair.usual_code),
     changed: @saved_rating(trial_id, cook_id, pair.changed_code),
+  }
+}
+
+// Dealing and the results each look back through the rounds in their own way. Whenever the results
+// would count a cook's earlier pair for a change, dealing takes them to have tested it.
+pub proof fn brought_pairs_were_tested(db: State, trial_id: Str, cook_id: Str, change_id: Int) {
+  claim every source in db.sources(trial_id) {
+    if source.change_ids.has(change_id)
+        and db.saved_tasting(source.trial_id, cook_id)?.counts_for() == change_id {
+      rounds.was_tested(db.past_rounds(trial_id, cook_id), change_id)
+    }
+  }
+
+  spec links = origins(db.trials, trial_id)
+  spec past = db.past_rounds(trial_id, cook_id)
+  prove every age, source in carryover.sources(links) {
+    if source.change_ids.has(change_id)
+        and db.saved_tasting(source.trial_id, cook_id)?.counts_for() == change_id {
+      past[age].completed == change_id
+        and every since in 0..=age { past[since].origin.continues(change_id) }
+    }
   }
 }
 
