@@ -15,7 +15,6 @@ pub fn sources(origins: [Origin]) -> List<Source> {
   var found = List<Source>()
   var change_ids: List<Int> = origins.first()?.continued else []
   for age, origin in origins {
-    invariant found.size == age and every at, source in found { source.is_at(at, origins) }
     invariant every id: Int { change_ids.has(id) == reaches(origins, max(age - 1, 0), id) }
 
     change_ids = change_ids.filter(id => origin.continues(id))

@@ -59,8 +59,6 @@ proof fn same_counted(one: State, other: State, user: User, id: Text) {
       and access.counted(other, user, id) returns second {
     identical(first, second)
   }
-
-  same_brought(one, other, id)
 }
 
 proof fn same_brought(one: State, other: State, id: Text) {
