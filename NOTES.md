@@ -60,7 +60,7 @@ Anyone who is signed in can write a trial, and can cook in someone else's. Staff
 - A change that's tried again brings every completed pair that counted for it in the round before, including those that it brought there.
 - It brings them only if its own ingredients, and its own steps, have the same usual and changed wordings as in that round, in the same order, with none added or dropped. Spacing, invisible characters and how an accent was typed aren't a difference, and nor is a row with both wordings blank, which is in no recipe. Its name, its warning and other lines may be edited.
 - Otherwise it starts from nothing, and later rounds don't get the lost pairs back. Its ticks still carry.
-- As she types, the editor shows how many pairs each change brings, or that her rewording has lost them. Putting the wording back in the draft restores them, even after a save.
+- As she types, the editor shows how many pairs each change brings, or that her rewording has lost them, which it repeats beside Save. Putting the wording back in the draft restores them, even after a save.
 - A change that a cook has already tested is one that has brought a pair of theirs, so an unfinished or handed-back pair isn't one. It's marked for them before they volunteer. It may be in both of their recipes, and they may rule it out, which leaves their pair counted.
 - In a later round, the writer's progress shows each change's brought pairs beside this round's.
 - A change's testers, average, verdict, dots and notes cover this round's completed pairs and those that it brought, each weighing the same. So do the most promising recipe, and what the next round keeps and drops. "5 of 6 cooks rated both batches" counts this round alone.

@@ -15,34 +15,41 @@ A writer can start another round from a closed trial. What a cook ruled out stay
 - **The app can't tell what a rewording means.** An adopted change counts as adopted however the writer then edits the lines or the introduction, so she starts a new trial to begin afresh. Nor does it notice if she writes walnuts into another line, or adds them as a new change.
 - **Rounds that were started before the app linked them count as new trials,** so no ticks carry into them. A round that's started from one of them now does get its ticks.
 
+The evidence adds up too. A change that's tried again with the same wordings brings its completed pairs, and nobody tests it twice. A round that was started before the app carried pairs brings none, though its own carry onward. That also has two limits:
+- **The app can't tell whether editing other lines makes earlier pairs a poor guide.** If the writer halves the butter, browning it still brings its pairs. She starts a new trial if they shouldn't count.
+- **Judging after each round gives chance more tries at a clear verdict.** The bar is the same each time, so a change that does nothing is likelier to be called clear, and then kept or dropped, over several rounds than in one round with as many testers.
+
 ## What's proved
 The proofs are about the server, from a call's arguments to its result. They trust Stet's store and sign-in, and say nothing of the page, of timing, or of a call that panics.
 
 **For every call that saves anything** (src/state.stet and src/rules.stet). These are also checked at run time. They're about changes, so they don't vouch for rows that an earlier release saved.
-- Only its writer changes a trial, apart from closing it at its deadline. An open trial that has had a volunteer is never reworded, deleted or made a draft again, and a closed one never changes.
+- Only its writer changes a trial, apart from closing it at its deadline. An open trial that has had a volunteer is never reworded, deleted or made a draft again, what it brings is fixed, and a closed one never changes.
 - A draft opens only if every mix of its changes has an ingredient and a step, and reads differently when any other change is added (src/readiness.stet). A pair has only its own trial's changes, so its two recipes never have the same text.
 - Only its cook changes a pair or a rating, only before closing and the deadline, and never in their own trial.
 - A change that a cook has ruled out stays ruled out. Their pair keeps its changes and codes, even if they leave and come back, until they rule out something in it.
 - A round's link is to a closed trial, and is never lost or moved. It forgets a change only when the writer removes that from the draft.
+- A change brings pairs only if it's being tried again, with the wordings that it had in the round before. What counts as the same wordings (share/wordings.stet) is only tested.
+- A cook is never dealt a test of a change that has brought a pair of theirs.
 - A pair that's dealt rules out all that its cook ruled out in earlier rounds and that's still being tried. None is dealt to a cook who ruled out a change that has since been adopted.
 - A rating is for one of the two batches that its cook holds, and doesn't outlive that pair.
 
 **From a cook's ticks to their recipes** (src/rounds.stet, src/volunteering.stet, src/ticks_to_recipes.stet and src/trial_page.stet):
 - A valid offer to cook is accepted. The pair that's saved rules out just what the cook has ticked, in this offer, or in an accepted one for this trial or an earlier round.
-- Before volunteering, a cook is sent just those earlier ticks. They're told instead that they can't cook exactly when one has been adopted. Which changes that names is only tested.
-- A new pair tests an allowed change with the fewest cooks, and has codes that the cook hasn't had in that trial.
+- Before volunteering, a cook is sent just those earlier ticks, and just the changes that have brought a pair of theirs. They're told instead that they can't cook exactly when one has been adopted. Which changes that names is only tested.
+- Of the changes that its cook hasn't ruled out or already tested, a new pair tests one with the fewest cooks in this round plus pairs brought. It has codes that the cook hasn't had in that trial.
 - Until closing, a cook is sent the two whole recipes of their saved pair, with their own ratings. One has exactly one change more than the other, and neither has a change that they ruled out.
 
-**From the ratings to the results** (src/tasting.stet, src/evidence.stet, src/results.stet and src/trial_page.stet):
+**From the ratings to the results** (src/tasting.stet, src/carryover.stet, src/evidence.stet, src/results.stet and src/trial_page.stet):
 - A valid rating is accepted, and saved as it was sent, for that batch alone.
 - If a writer's call to close says how many unfinished cooks and which untested changes she accepts, the trial closes with no more than those.
 - Everyone who is signed in is sent the results of a closed trial, and of no other. They count each pair that's still held once, with the usual and the changed rating the right way round.
-- Every change has a finding. Its testers are its completed pairs, and its effect is the average difference within them, to the nearest hundredth. It's untested exactly when it has none. Its verdict follows the rule in NOTES.md, and is never clear with fewer than five testers. Any note that it shows is from one of those pairs.
+- They also count an earlier round's pairs for a change exactly when every round since has brought that change's pairs, and no others. Whenever they would count a cook's earlier pair, dealing takes that cook to have tested the change (src/state_spec.stet). The number who rated both batches is this round's alone.
+- Every change has a finding. Its testers are its completed pairs, including those that it brought, and its effect is the average difference within them, to the nearest hundredth. It's untested exactly when it has none. Its verdict follows the rule in NOTES.md, and is never clear with fewer than five testers. Any note that it shows is from one of those pairs, and has that pair's round. It has the figures of each round that gave it any.
 - The most promising recipe is the whole recipe with exactly the changes whose average, before rounding, is above zero.
 - A cook who is told which batch was which is told the truth.
-- Another round drops what clearly hurt, adopts what clearly helped unless there's no room to announce it, and has just the other changes (src/follow_up.stet and src/drafting.stet). Any mix of them reads as it did before, with the adopted ones added. Its link to the last round lists just the changes that were adopted, and those that are tried again. What the announcement says, and whether it fits, is only tested.
+- Another round drops what clearly hurt, adopts what clearly helped unless there's no room to announce it, and has just the other changes (src/follow_up.stet and src/drafting.stet). Any mix of them reads as it did before, with the adopted ones added. Its link to the last round lists just the changes that were adopted, and those that are tried again. Those keep their wordings, and so bring their pairs. What the announcement says, and whether it fits, is only tested.
 
-**For privacy** (src/privacy.stet). Of all the pairs and ratings, the replies and refusals of the five queries about trials depend only on:
+**For privacy** (src/privacy.stet). Of all the pairs and ratings, the replies and refusals of the six queries about trials depend only on:
 - the caller's own, and how many cooks each trial has;
 - for its writer, whether anyone has volunteered, who is cooking, which change each tests and how many batches they've rated;
 - once it has closed, and not just passed its deadline, each pair's tested change and ratings.
@@ -53,22 +60,24 @@ So those replies depend on someone else's ticks only through the change that the
 
 Swapping which of their codes has the change makes no difference to any reply or refusal from their kitchen, the lists, another trial's page, this one's once they've left, or volunteering, rating or leaving. Nor does the reply to volunteering depend on what they're dealt. The compiler refuses any other call that looks inside the caller's pair in an open trial (src/main.stet). **The recipes themselves often give the change away,** as NOTES.md explains.
 
-The trial's page sends a draft, or the plan of an open trial, only to its writer. Apart from the store's rules and indexes, code can look inside a pair or a rating only as its cook, or through one function that refuses unless the trial has closed (src/main.stet and src/access.stet).
+The trial's page sends a draft, or the plan of an open trial, only to its writer. Apart from the store's rules and indexes, code can look inside a pair or a rating only as its cook, or through one function that gives nothing unless the trial has closed (src/main.stet and src/access.stet).
 
 ## What's only tested
 - That no mutation's reply gives away a rating or a cook's ticks, and that no other reply before closing shows a cook a wording that they weren't dealt. src/access.tests plays each scene twice with a different secret, and compares the replies. Its scenes include the writer, cooks who left or came back, and a trial that's past its deadline and not yet closed. A full disk holds that last one open, so no mutation is saved in it.
 - That the lists, and the replies to volunteering, rating and leaving, don't say which wording is the usual one (src/blindness.tests).
 - That the steps proved for rounds add up over a whole family of them. src/rounds_model.tests reads each cook's recipes in generated stories, where changes are adopted, dropped, renamed and replaced.
+- That pairs add up over a whole family of rounds, so that no cook counts twice, each pair tested the wordings that it counts for, and a closed round's results never change. src/carryover_model.tests compares the deals and the results with a plain model, in generated stories where changes are reworded, put back, settled and replaced.
+- Each round's number, and the pairs that the editor says a change brings.
 - That the coin tosses are fair, which is what keeps a batch's code from telling whether it has the change.
 - That the lists hide drafts, that a finished draft does open and an open trial does close, that its changes have different names, and that a difference is more than spacing or invisible characters. Letters that look alike, such as a Latin and a Cyrillic a, count as different.
 - The writer's figures of progress. src/trial_page.tests compares those, each cook's page and the results with a plain model, on generated stories.
-- In the results, the order of everything, that no note is missing, each change's wordings, the marked lines, and that a cook is shown their own pair and its changes' names. Also, that another round starts with no ratings.
+- In the results, the order of everything, that no note is missing, each change's wordings, the marked lines, and that a cook is shown their own pair and its changes' names. Also, that another round starts with no cooks.
 - Every screen and its figures, including that the form sends the boxes that were ticked, the mail, and what happens with stale screens, races, lost replies, crashes and restarts.
 
 Two rules are checked on every call that saves anything, and aren't proved: only staff can set someone else's name, and a writer can't add a trial beyond her limit.
 
 ## Reading the code
-Start with share/plan.stet, which is what a writer enters, and then src/dealing.stet, src/rounds.stet and src/evidence.stet. src/access.stet says who may see and do what, and src/trial_page.stet picks what each person is shown. Claims speak of the saved rows through src/state_spec.stet. The page starts in site/src/app.stet.
+Start with share/plan.stet, which is what a writer enters, and then src/dealing.stet, src/rounds.stet, src/carryover.stet and src/evidence.stet. src/access.stet says who may see and do what, and src/trial_page.stet picks what each person is shown. Claims speak of the saved rows through src/state_spec.stet. The page starts in site/src/app.stet.
 
 The page uses Stet's look, data_table, sortable, diff_view, tabs, dialog, toasts, tooltips, avatar and icons. It leaves out combobox, since a cook should read every change and its warning before ruling any out, and menus and shortcuts, since no screen has more than a few actions. Stet has no part for charts, so the bars and the dot plots are CSS.
 
