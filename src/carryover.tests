@@ -283,17 +283,17 @@ fn old_rounds(second_stage: Stage) -> State {
   var db = State {}
   first = Trial { writer_id: "ann", plan: chilled_cookies(), stage: :closed(Moment.epoch()) }
   origin = Origin { trial_id: "one", retried: [chill], adopted: [] }
-  db.trials.insert("two", Trial { ..first, stage: second_stage, origin })
-  db.trials.insert("one", first)
+  db.trials.put("two", Trial { ..first, stage: second_stage, origin })
+  db.trials.put("one", first)
   save_bos_pair(edit db, "one", changed: 7)
   db
 }
 
 fn save_bos_pair(edit db: State, id: Str, changed: Score) {
   pair = Pair { ruled_out: [], tested: chill, shared: [], usual_code: 111, changed_code: 222 }
-  db.entries.insert((id, "bo"), Private("bo", Entry { pair, used_codes: pair.codes() }))
-  db.ratings.insert((id, "bo", 111), Private("bo", SavedRating { score: 5, note: "" }))
-  db.ratings.insert((id, "bo", 222), Private("bo", SavedRating { score: changed, note: "" }))
+  db.entries.put((id, "bo"), Private("bo", Entry { pair, used_codes: pair.codes() }))
+  db.ratings.put((id, "bo", 111), Private("bo", SavedRating { score: 5, note: "" }))
+  db.ratings.put((id, "bo", 222), Private("bo", SavedRating { score: changed, note: "" }))
 }
 
 fn bo_volunteers(edit db: State, id: Text) {
