@@ -1,7 +1,7 @@
 # Notes
 
 ## Open questions
-There are none.
+- **Should the writer be waiting for a cook who wasn't mailed?** For now she is. Leaving out one who can't volunteer would tell her what they ruled out or have tested, which she's never shown, and only staff are shown whose account is disabled. So her list may never empty, and her page warns her of that.
 
 ## Rules that always hold
 Anyone who is signed in can write a trial, and can cook in someone else's. Staff and admins look after accounts, and have no more rights over a trial than anyone else.
@@ -13,12 +13,15 @@ Anyone who is signed in can write a trial, and can cook in someone else's. Staff
 - Until a round closes, the writer sees who is cooking and how far along they are, but none of its scores or tasting notes. She also sees how many pairs each change has, and by watching that can tell who tests which.
 - Nobody is shown what someone else ruled out, in any round, not even the writer. What others are sent depends on a cook's ticks only through which change, if any, that cook tests.
 - Only the cook is shown which changes they've already tested.
+- Only a round's writer sees who she's waiting for, and she isn't told which of them were mailed.
+- An invitation to another round has none of the recipe's wording, and no other cook's name or address.
 - After closing, everyone sees each change's average effect, its number of testers, and the most promising recipe.
 
 ### Who does what
 - Only its writer can edit, open, close or delete a trial. A trial also closes by itself at its deadline.
 - Once someone has volunteered, the recipe can't be reworded and the trial can't be deleted.
 - A closed trial stays closed, and none of its pairs, ratings or results ever changes, whatever happens in another round.
+- Invitations to another round go out only when the writer of an open round asks, and only once for each closed round's cooks.
 - Nobody cooks in their own trial.
 - A cook has one pair of recipes in a trial. They have different codes, and differ in exactly one change.
 - A cook never gets a change that they ruled out in this round or an earlier one, in either recipe, whether it's being tested or has been adopted.
@@ -66,6 +69,13 @@ Anyone who is signed in can write a trial, and can cook in someone else's. Staff
 - A change's testers, average, verdict, dots and notes cover this round's completed pairs and those that it brought, each weighing the same. So do the most promising recipe, and what the next round keeps and drops. "5 of 6 cooks rated both batches" counts this round alone.
 - A change that brought pairs lists each round that gave it any, oldest first, with that round's own testers and average, and a link to its results. A note from an earlier round says which.
 - A round that was started before the app carried pairs brings none, even if it's still a draft. Its own pairs carry onward.
+
+### Inviting the last round's cooks
+- The last round's cooks are those who still held a pair, finished or not, at the close of the round that this one was started from. While this one is open, its writer has a button to invite them, unless there were none. Opening a round mails nobody.
+- Each is mailed "Another round has opened", with the title, the round's number and a link to it. A cook is skipped if they're already cooking in it, if they couldn't volunteer in it, or if their account is disabled. They couldn't volunteer if something that they ruled out has been adopted, or if they've ruled out or tested every change.
+- A mail that's delayed, as when the relay is down, is checked again at each try. It waits while the round is a draft, and is dropped once the round has closed or been deleted.
+- In place of the button, her page then says that the invitations have gone out, and names those of the last round's cooks who aren't cooking in this one, or says that she's waiting for nobody. Going back to a draft and opening again keeps the list, and queues no mail.
+- After that, no other round that's started from the same closed one has the button or the list, even if the one that invited them is deleted. Asking again is refused.
 
 ### Decided by the owner
 - **Others can sometimes work out what a cook ruled out,** since a volunteer tests the neediest change that they allow. If Bo and then Cy rule out chilling and walnuts, the writer sees two pairs for browning and none for the others, and so knows just what Cy ruled out. A later volunteer's own deal is a weaker hint, and after closing everyone sees the numbers of testers. Ticks from earlier rounds steer a deal in the same way. Cooks are warned before they volunteer.
