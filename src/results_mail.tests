@@ -21,6 +21,12 @@ test "however a trial closes, each cook who stayed is mailed a link once" with s
     wait(2m)
     to_bo = since.outgoing_calls("MAIL bo@example.com")
     expect to_bo.size == 1 and last_as_reply(to_bo).contains("https://app.example/trials/{id}")
+    expect to_bo[0].header("subject") == "The results are in"
+    expect to_bo[0].body.lines() == [
+      "“Chocolate chip cookies” has closed. See which batch was which, and what helped:",
+      "",
+      "https://app.example/trials/{id}",
+    ]
     expect since.outgoing_calls("MAIL cy@example.com").is_empty()
   })
 }
