@@ -48,6 +48,14 @@ pub fn own_running_trial(db: State, user: User, id: Str, now: Moment) -> Trial {
   trial
 }
 
+// The id of the round that a trial was started from, if anyone held a pair at its close. Only its
+// writer may know who they were.
+pub fn last_round_with_cooks(db: State, user: User, trial: Trial) -> Text? {
+  last_id = try trial.origin?.trial_id
+  is_own = db.trials.read(last_id, last => last.writer_id == user.id) == true
+  if is_own and db.cook_count(last_id) > 0 { last_id } else { none }
+}
+
 fn check_is_running(trial: Trial, now: Moment) {
   if trial.stage is :draft { fail calls.invalid("This trial hasn't opened yet.") }
   if not trial.is_running(now) { fail calls.invalid("This trial has closed.") }

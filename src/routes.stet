@@ -4,6 +4,8 @@ import server/http
 import ./account
 import ./account_mail
 import ./drafting
+import ./invitation_mail
+import ./inviting
 import ./listings
 import ./people
 import ./reset
@@ -25,6 +27,7 @@ pub fn config() -> http.Config {
 pub fn add(edit router: backend.Router) {
   account.add_routes(edit router)
   drafting.add_routes(edit router)
+  inviting.add_routes(edit router)
   listings.add_routes(edit router)
   people.add_routes(edit router)
   reset.add_routes(edit router)
@@ -37,6 +40,7 @@ pub fn add(edit router: backend.Router) {
   router.background(() => account_mail.send_links(database))
   router.background(() => running.close_at_deadlines())
   router.background(() => results_mail.send_queued())
+  router.background(() => invitation_mail.send_queued())
 }
 
 // Says who sent each request.

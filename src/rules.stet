@@ -82,6 +82,16 @@ pub fn pairs_follow_their_wordings(before: State, after: State) -> Bool {
   })
 }
 
+pub fn cooks_are_invited_once(before: State, after: State, user_id: Str, now: Moment) -> Bool {
+  after.invited_to.all_changes(before.invited_to, (last_id, was, updated) => {
+    (none, some(id)) = (was, updated) else return false
+    before.trials.get(id) is some(trial)
+      and trial.is_running(now)
+      and trial.writer_id == user_id
+      and trial.origin?.trial_id == last_id
+  })
+}
+
 pub fn only_cooks_change_entries(before: State, after: State, user_id: Str, now: Moment) -> Bool {
   after.entries.all_changes(before.entries, (key, _, updated) => {
     (trial_id, cook_id) = key

@@ -78,6 +78,9 @@ pub type State {
 
   // By trial, cook and batch.
   pub ratings: store.Table<(Text, Text, Int), Private<SavedRating>> = store.Table(),
+
+  // By a closed round's id, the round that its cooks were invited to. That may have been deleted.
+  pub invited_to: store.Table<Text, Text> = store.Table(),
 }
 
 pub State is store.Tables
@@ -282,6 +285,12 @@ pub State is saved_state.Stored {
       rules.pairs_follow_their_wordings(before, after),
     )
     proved require kept_evidence
+
+    kept_invitations = tx.keeps_rule(
+      "a closed round's cooks are invited once, by the writer of an open round that follows it",
+      rules.cooks_are_invited_once(before, after, tx.user_id, tx.now),
+    )
+    proved require kept_invitations
 
     kept_entries = tx.keeps_rule(
       "only its cook can change a pair, while someone else's trial is open",

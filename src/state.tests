@@ -179,6 +179,27 @@ test "what a round brings is fixed once someone has volunteered" {
   expect not is_allowed_in(before, "ann", db => db.trials.put("next", continued))
 }
 
+test "only the writer of an open round invites cooks, and only those of the round before" {
+  stage = each(Stage.open(now, none), :open(Moment.epoch(), now), :draft, :closed(now))
+  before = with_next_round(Trial { ..trial_by("ann", stage), origin: retrying([]) })
+  expect is_allowed_in(before, "ann", db => db.invited_to.put("closed", "next"))
+    == (stage is :open(_, none))
+  for other in ["bo", ""] {
+    expect not is_allowed_in(before, other, db => db.invited_to.put("closed", "next"))
+  }
+
+  for (last_id, id) in [("closed", "open"), ("closed", "gone"), ("overdue", "next")] {
+    expect not is_allowed_in(before, "ann", db => db.invited_to.put(last_id, id))
+  }
+}
+
+test "a closed round's cooks stay invited" {
+  var before = with_next_round(Trial { ..trial_by("ann", :open(now, none)), origin: retrying([]) })
+  before.invited_to.put("closed", "gone")
+  expect not is_allowed_in(before, "ann", db => db.invited_to.put("closed", "next"))
+  expect not is_allowed_in(before, "ann", db => db.invited_to.remove("closed"))
+}
+
 test "only its cook can change a pair, while someone else's trial is open" {
   expect is_allowed("cy", db => enter(edit db, "open", "cy", []))
   expect not is_allowed(each("ann", "cy"), db => enter(edit db, "open", "bo", [2, 3]))

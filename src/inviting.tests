@@ -1,0 +1,152 @@
+import calls { Seen }
+import tasks
+import server/scenarios { Checkpoint, TestClient, checkpoint, kill, start, wait }
+import ./account { joined, signed_in }
+import ./cookies
+import ./drafting
+import ./main { play }
+import ./rounds { draft_next, finish_cookies, offer, open_draft, open_next }
+import ./running { open_cookies }
+import ./tasting { batches_of, first_rating }
+import ./trial_page
+import ./volunteering
+
+with scenarios
+
+// Ann writes the trial, and the others are members.
+data Cast { ann: TestClient, bo: TestClient, cy: TestClient, ed: TestClient, first: Text }
+
+// Bo rates both batches, Cy rates one, Di hands her recipes back, and Ed doesn't volunteer. Returns
+// them and round two, which is open.
+fn round_two() -> (Cast, Text) {
+  (ann, bo, cy, di, ed) = (joined("ann"), joined("bo"), joined("cy"), joined("di"), joined("ed"))
+  first = open_cookies(ann)
+  for cook in [bo, cy, di] { offer(cook, first) }
+  _ = finish_cookies(bo, first)
+  _ = cy.send(first_rating(first, batches_of(cy, first)[0].code, 5))
+  di.send(Server.volunteering.leave(first, Seen.of(0)))
+  second = open_next(ann, first)
+  (Cast { ann, bo, cy, ed, first }, second)
+}
+
+pub fn invite(writer: TestClient, id: Str) { writer.send(Server.inviting.invite_back(id)) }
+
+// Gives the mail time to go out, and returns a name for each that isn't about a round's results.
+pub fn mailed(since: Checkpoint) -> List<Text> {
+  wait(1m)
+  mails = since.outgoing_calls("MAIL").filter(it => it.header("subject") != "The results are in")
+  mails.map(mail => Text(mail.text["MAIL ".size..].cut('@').0)).sorted()
+}
+
+fn open_another(writer: TestClient, last_id: Str) -> Text {
+  id = writer.send(Server.drafting.start_next_round(last_id))
+  open_draft(writer, id)
+  id
+}
+
+fn delete_round(writer: TestClient, id: Str) {
+  writer.send(Server.running.return_to_draft(id))
+  writer.send(Server.drafting.delete(id, Seen.of(writer.send(Server.drafting.plan_to_edit(id)))))
+}
+
+const already_invited = "The last round's cooks have already been invited."
+const no_cooks = "There are no cooks from a last round to invite."
+
+test "the cooks who still held a pair are mailed once she asks, and aren't dealt anything" {
+  play(() => {
+    (cast, _) = round_two()
+    since = checkpoint()
+    id = open_another(cast.ann, cast.first)
+    expect mailed(since).is_empty()
+
+    invite(cast.ann, id)
+    expect mailed(since) == ["bo", "cy"]
+    for (name, other) in [("bo", "cy"), ("cy", "bo")] {
+      mail = since.outgoing_calls("MAIL {name}@example.com")[0]
+      expect mail.header("subject") == "Another round has opened"
+      expect mail.body.lines() == [
+        "Round 2 of “Chocolate chip cookies” has opened. You cooked in the last one, and are invited back:",
+        "",
+        "https://app.example/trials/{id}",
+      ]
+      expect not mail.contains("{other}@")
+    }
+
+    for cook in [cast.bo, cast.cy] {
+      expect cook.send(Server.trial_page.get(id)).content is :invitation(_, _)
+    }
+  })
+}
+
+test "a closed round's cooks aren't invited to another, even if the first is deleted" {
+  play(() => {
+    (cast, second) = round_two()
+    sibling = open_another(cast.ann, cast.first)
+    invite(cast.ann, second)
+    wait(1m)
+
+    since = checkpoint()
+    delete_round(cast.ann, second)
+    for id in [sibling, open_another(cast.ann, cast.first)] {
+      expect invite(cast.ann, id) fails e and e.message == already_invited
+    }
+
+    expect mailed(since).is_empty()
+  })
+}
+
+test "only the cooks of the round just before are invited" {
+  play(() => {
+    (cast, second) = round_two()
+    if each(false, true) { invite(cast.ann, second) }
+    offer(cast.ed, second)
+    _ = finish_cookies(cast.ed, second)
+    wait(1m)
+
+    (since, third) = (checkpoint(), open_next(cast.ann, second))
+    invite(cast.ann, third)
+    expect mailed(since) == ["ed"]
+    expect since.outgoing_calls("MAIL ed@example.com").count(it => it.contains("Round 3 ")) == 1
+
+    fourth = open_next(cast.ann, third)
+    expect invite(cast.ann, fourth) fails e and e.message == no_cooks
+  })
+}
+
+test "only the writer of a later round that's open can ask" {
+  play(() => {
+    (cast, second) = round_two()
+    (ann, since) = (cast.ann, checkpoint())
+    for other in [cast.bo, signed_in("admin")] {
+      expect invite(other, second) fails e and e.kind is :forbidden
+    }
+
+    expect invite(ann, open_cookies(ann)) fails e and e.message == no_cooks
+    draft = ann.send(Server.drafting.start_next_round(cast.first))
+    expect invite(ann, draft) fails e and e.message == "This trial hasn't opened yet."
+    ann.send(Server.running.close(second))
+    for closed in [cast.first, second] {
+      expect invite(ann, closed) fails e and e.message == "This trial has closed."
+    }
+
+    expect mailed(since).is_empty()
+
+    // No refusal used the invitations up.
+    open_draft(ann, draft)
+    invite(ann, draft)
+    expect mailed(since) == ["bo", "cy"]
+  })
+}
+
+test "if she asks several times at once, in two rounds, each cook is mailed once" {
+  play(() => {
+    (cast, second) = round_two()
+    (ids, since) = ([second, open_another(cast.ann, cast.first)], checkpoint())
+    replies = simulate(only: [], () => tasks.map_index(4, i => {
+      cast.ann.post_call(Server.inviting.invite_back(ids[i % 2]))
+    }))
+
+    expect replies.count(reply => reply.status() == 200) == 1
+    expect mailed(since) == ["bo", "cy"]
+  })
+}
