@@ -132,6 +132,21 @@ pub fn entry_to_change(db: State, user: User, id: Str, now: Moment) -> Entry {
   fail calls.forbidden("You aren't cooking in this trial.")
 }
 
+// ## The mail to a cook
+
+// Whether an offer with no new ticks would be accepted. That gives away what the cook has ruled out
+// and tested, so nobody else may be told. One who handed a pair back can always have it again.
+pub fn could_volunteer(db: State, id: Str, cook_id: Str, now: Moment) -> Bool {
+  trial = db.trials.get(id) else return false
+  if not trial.is_running(now) or trial.writer_id == cook_id { return false }
+
+  cook = private_rows.read_as(cook_id)
+  if db.entries.get((id, cook_id))?.read(cook)?.has_left == false { return false }
+  carried = db.carried_into(id, cook)
+  carried.adopted.is_empty()
+    and trial.plan.changes.any(it => not carried.ruled_out.has(it.id) and not carried.tested.has(it.id))
+}
+
 // ## Everyone, after closing
 
 // Every cook's ratings in a trial, without their name, or none unless it has closed. This is the

@@ -2,8 +2,9 @@
 import json { Json }
 import server/jobs
 import server/saved_state { Tx }
+import ./access
 import ./cook_mail
-import ./state { database }
+import ./state { database, State }
 
 data Letter { trial_id: Text, cook_id: Text }
 
@@ -26,12 +27,28 @@ pub fn send_queued() { Letters {}.run_calls(database, :one_peer, job => send(job
 
 fn send(job: jobs.Job<Letter>) {
   letter = job.value
-  title = database.state().trials.get(letter.trial_id)?.plan.title else return
-  news = announcement(title, database.state().round_number(letter.trial_id))
-  cook_mail.send(letter.cook_id, letter.trial_id, subject, news, job.idempotency_key)
+  match fate(database.state(), letter, Clock.now()) {
+    :sent(news) => {
+      cook_mail.send(letter.cook_id, letter.trial_id, subject, news, job.idempotency_key)
+    }
+    :held => fail jobs.again_in(10m)
+    :dropped => {}
+  }
 }
 
 const subject = "Another round has opened"
+
+type Fate = sent(news: Text) | held | dropped
+
+// This is decided at each try, and not when the writer asks. So a late mail is still of use, and
+// nothing that she's sent depends on who can volunteer. A mail waits out a draft, since she can't
+// ask again once it has reopened.
+fn fate(db: State, letter: Letter, now: Moment) -> Fate {
+  trial = db.trials.get(letter.trial_id) else return :dropped
+  if trial.stage is :draft { return :held }
+  if not access.could_volunteer(db, letter.trial_id, letter.cook_id, now) { return :dropped }
+  :sent(announcement(trial.plan.title, db.round_number(letter.trial_id)))
+}
 
 fn announcement(title: Str, round: Int) -> Text {
   "Round {round} of “{title}” has opened. You cooked in the last one, and are invited back:"

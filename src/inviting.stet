@@ -14,5 +14,11 @@ export mutation invite_back(user: User, edit db: State, edit tx: Tx, id: Text) {
   }
 
   db.invited_to.insert(last_id, id)
-  invitation_mail.queue(edit tx, id, db.cook_ids(last_id))
+  invitation_mail.queue(edit tx, id, absent_cooks(db, last_id, id))
+}
+
+// The ids of the last round's cooks who aren't cooking in this one.
+fn absent_cooks(db: State, last_id: Str, id: Str) -> List<Text> {
+  cooking = Set.of(db.cook_ids(id))
+  db.cook_ids(last_id).filter(cook_id => not cooking.has(cook_id))
 }

@@ -1,13 +1,14 @@
 import calls { Seen }
 import tasks
-import server/scenarios { Checkpoint, TestClient, checkpoint, kill, start, wait }
+import server/scenarios { Checkpoint, TestClient, checkpoint, kill, set_peer, start, wait }
 import ./account { joined, signed_in }
-import ./cookies
+import ./cookies { brown_butter, chill, walnuts }
 import ./drafting
 import ./main { play }
-import ./rounds { draft_next, finish_cookies, offer, open_draft, open_next }
+import ./people { id_of }
+import ./rounds { edit_draft, finish_cookies, make_walnuts_help, offer, open_draft, open_next }
 import ./running { open_cookies }
-import ./tasting { batches_of, first_rating }
+import ./tasting { bake, batches_of, first_rating }
 import ./trial_page
 import ./volunteering
 
@@ -148,5 +149,106 @@ test "if she asks several times at once, in two rounds, each cook is mailed once
 
     expect replies.count(reply => reply.status() == 200) == 1
     expect mailed(since) == ["bo", "cy"]
+  })
+}
+
+fn disable(name: Str) {
+  admin = signed_in("admin")
+  admin.send(Server.people.set_disabled(id_of(admin, name), true))
+}
+
+test "a cook who is already cooking isn't mailed, unless they've handed their recipes back" {
+  play(() => {
+    (cast, second) = round_two()
+    offer(cast.bo, second)
+    has_left = each(false, true)
+    if has_left { cast.bo.send(Server.volunteering.leave(second, Seen.of(0))) }
+
+    since = checkpoint()
+    invite(cast.ann, second)
+    expect mailed(since).join(" ") == if has_left { "bo cy" } else { "cy" }
+  })
+}
+
+test "a cook whose account is disabled isn't mailed" {
+  play(() => {
+    (cast, second) = round_two()
+    disable("cy")
+    since = checkpoint()
+    invite(cast.ann, second)
+    expect mailed(since) == ["bo"]
+  })
+}
+
+// Walnuts are adopted. Bo ruled them out, Cy has tested chilling and ruled out browning, and Di has
+// done the same but not finished. The five who tested walnuts ruled out all the rest. Returns Ann
+// and round two, which is open.
+fn round_that_suits_only_di() -> (TestClient, Text) {
+  (ann, cy, di) = (joined("ann"), joined("cy"), joined("di"))
+  first = open_cookies(ann)
+  make_walnuts_help(first)
+  offer(joined("bo"), first, [walnuts])
+  for cook in [cy, di] { offer(cook, first, [brown_butter]) }
+  expect finish_cookies(cy, first) == "fridge"
+  (ann, open_next(ann, first))
+}
+
+test "a cook who couldn't volunteer isn't mailed" {
+  play(() => {
+    (ann, second) = round_that_suits_only_di()
+    since = checkpoint()
+    invite(ann, second)
+    expect mailed(since) == ["di"]
+  })
+}
+
+test "a mail that's delayed outlasts a restart, and is sent only if it's still of use" {
+  play(() => {
+    (cast, second) = round_two()
+    wait(1m)
+    since = checkpoint()
+    set_peer("smtp", :down)
+    invite(cast.ann, second)
+    expect mailed(since).is_empty()
+
+    var expected = ""
+    match each("bo volunteers", "cy is disabled", "it closes", "it's deleted") {
+      "bo volunteers" => {
+        offer(cast.bo, second)
+        expected = "cy"
+      }
+      "cy is disabled" => {
+        disable("cy")
+        expected = "bo"
+      }
+      "it closes" => cast.ann.send(Server.running.close(second))
+      else => delete_round(cast.ann, second)
+    }
+
+    kill()
+    start([])
+    set_peer("smtp", :ok, optional: true)
+    wait(30m)
+    expect mailed(since).join(" ") == expected
+  })
+}
+
+test "a mail that's delayed waits while its round is a draft" {
+  play(() => {
+    (cast, second) = round_two()
+    wait(1m)
+    since = checkpoint()
+    set_peer("smtp", :down)
+    invite(cast.ann, second)
+    cast.ann.send(Server.running.return_to_draft(second))
+    edit_draft(cast.ann, second, plan => { plan.title = "Better cookies" })
+    set_peer("smtp", :ok)
+    wait(100h)
+    expect mailed(since).is_empty()
+
+    open_draft(cast.ann, second)
+    wait(10m)
+    expect mailed(since) == ["bo", "cy"]
+    expect since.outgoing_calls("MAIL").all(mail => mail.body.contains("“Better cookies”"))
   })
 }

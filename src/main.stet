@@ -14,6 +14,7 @@ import server/private_rows
 import server/saved_state
 import ./access
 import ./blindness
+import ./invitation_mail
 import ./listings
 import ./people
 import ./privacy
@@ -24,7 +25,10 @@ import ./trial_page
 import ./volunteering
 
 // Only these can look inside a cook's saved rows. This doesn't cover a copy of what they return.
-claim never uses private_rows.read_as except [access.reader_for, access.unsealed, state.State.rules]
+claim never uses private_rows.read_as except [access.reader_for, access.unsealed, access.could_volunteer, state.State.rules]
+
+// Whether a cook could volunteer decides only whether they're mailed, so no reply can depend on it.
+claim never uses access.could_volunteer except [invitation_mail.send_queued]
 
 // Only these can look inside the caller's own pair. Each needs a proof in blindness.stet.
 claim never uses access.reader_for except [
