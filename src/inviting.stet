@@ -2,8 +2,22 @@
 import calls
 import server/backend { Tx, User }
 import ./access
+import ./account
 import ./invitation_mail
 import ./state { State }
+import ./trial { Trial }
+
+// They're unavailable if there's nobody to invite, or those cooks were invited to another round.
+pub type Invitations = unavailable | unsent | sent(waiting_for: List<Text>)
+
+// The writer waits even for a cook who wasn't mailed. Otherwise the list would tell her who can't
+// volunteer, and so what they ruled out.
+pub fn invitations(db: State, user: User, id: Str, trial: Trial) -> Invitations {
+  last_id = access.last_round_with_cooks(db, user, trial) else return :unavailable
+  invited_to = db.invited_to.get(last_id) else return :unsent
+  if invited_to != id { return :unavailable }
+  :sent(absent_cooks(db, last_id, id).map(cook_id => account.name_of(db, cook_id)).sorted())
+}
 
 export mutation invite_back(user: User, edit db: State, edit tx: Tx, id: Text) {
   trial = access.own_running_trial(db, user, id, tx.now)

@@ -1,11 +1,15 @@
 import calls { Seen }
 import tasks
-import server/scenarios { Checkpoint, TestClient, checkpoint, kill, set_peer, start, wait }
+import test_tabs { BrowserTab, css }
+import server/scenarios {
+  Checkpoint, TestClient, becomes_true, checkpoint, kill, set_peer, start, wait,
+}
 import ./account { joined, signed_in }
 import ./cookies { brown_butter, chill, walnuts }
 import ./drafting
 import ./main { play }
 import ./people { id_of }
+import ./progress { progress_of }
 import ./rounds { edit_draft, finish_cookies, make_walnuts_help, offer, open_draft, open_next }
 import ./running { open_cookies }
 import ./tasting { bake, batches_of, first_rating }
@@ -110,6 +114,7 @@ test "only the cooks of the round just before are invited" {
     expect since.outgoing_calls("MAIL ed@example.com").count(it => it.contains("Round 3 ")) == 1
 
     fourth = open_next(cast.ann, third)
+    expect progress_of(cast.ann, fourth).invitations is :unavailable
     expect invite(cast.ann, fourth) fails e and e.message == no_cooks
   })
 }
@@ -250,5 +255,122 @@ test "a mail that's delayed waits while its round is a draft" {
     wait(10m)
     expect mailed(since) == ["bo", "cy"]
     expect since.outgoing_calls("MAIL").all(mail => mail.body.contains("“Better cookies”"))
+  })
+}
+
+// ## The writer's page
+
+const button = "Invite the last round's cooks"
+
+fn awaited(tab: BrowserTab) -> List<Text> { tab.texts(css("#awaited li > div")) }
+
+fn comes_to_await(tab: BrowserTab, names: [Text]) -> Bool {
+  becomes_true(5s, () => awaited(tab) == names)
+}
+
+test "she presses the button, and then waits for each cook while they aren't cooking"
+    with test_tabs {
+  play(() => {
+    (cast, second) = round_two()
+    (tab, since) = (cast.ann.open_tab("/trials/{second}"), checkpoint())
+    expect awaited(tab).is_empty() and not tab.screen().contains("gone out")
+    tab.click(button)
+    expect mailed(since) == ["bo", "cy"] and not tab.is_visible(button)
+    expect tab.is_visible("The invitations have gone out. You're still waiting for:")
+    expect awaited(tab) == ["bo", "cy"] and tab.texts(css(".stats dd")) == ["0", "0", "0"]
+
+    offer(cast.bo, second)
+    expect comes_to_await(tab, ["cy"])
+    cast.bo.send(Server.volunteering.leave(second, Seen.of(0)))
+    expect comes_to_await(tab, ["bo", "cy"])
+    for cook in [cast.bo, cast.cy] { offer(cook, second) }
+    expect comes_to_await(tab, [])
+    expect tab.is_visible("The invitations have gone out. You're waiting for nobody.")
+    expect mailed(since) == ["bo", "cy"]
+  })
+}
+
+test "she waits for a cook who came before she asked only if he leaves" with test_tabs {
+  play(() => {
+    (cast, second) = round_two()
+    offer(cast.bo, second)
+    (tab, since) = (cast.ann.open_tab("/trials/{second}"), checkpoint())
+    tab.click(button)
+    expect mailed(since) == ["cy"] and awaited(tab) == ["cy"]
+
+    cast.bo.send(Server.volunteering.leave(second, Seen.of(0)))
+    expect comes_to_await(tab, ["bo", "cy"]) and mailed(since) == ["cy"]
+  })
+}
+
+test "a stale window, a draft and a restart keep the list, and send nothing" with test_tabs {
+  play(() => {
+    (cast, second) = round_two()
+    stale = cast.ann.open_tab("/trials/{second}", browser: "phone")
+    stale.set_network(:offline)
+    tab = cast.ann.open_tab("/trials/{second}")
+    tab.click(button)
+    wait(1m)
+
+    since = checkpoint()
+    stale.click(button)
+    stale.set_network(:ok)
+    expect becomes_true(20s, () => stale.is_visible(already_invited))
+    expect comes_to_await(stale, ["bo", "cy"])
+
+    tab.click("Back to draft")
+    kill()
+    start([])
+    tab.reload()
+    tab.click("Open the trial")
+    expect awaited(tab) == ["bo", "cy"] and not tab.is_visible(button)
+    expect mailed(since).is_empty()
+  })
+}
+
+test "a round with nobody to invite has neither the button nor the list" with test_tabs {
+  play(() => {
+    (cast, second) = round_two()
+    (ann, sibling) = (cast.ann, open_another(cast.ann, cast.first))
+    invite(ann, second)
+    delete_round(ann, second)
+
+    // Its only cook hands the recipes back.
+    deserted = open_cookies(ann)
+    offer(cast.bo, deserted)
+    cast.bo.send(Server.volunteering.leave(deserted, Seen.of(0)))
+
+    for id in [
+      sibling,
+      open_another(ann, cast.first),
+      open_next(ann, deserted),
+      open_cookies(ann),
+    ] {
+      tab = ann.open_tab("/trials/{id}")
+      expect tab.is_visible("Your trial is open") and tab.count(css("#last-cooks")) == 0
+    }
+  })
+}
+
+test "a cook's page has no list of those who were invited" with test_tabs {
+  play(() => {
+    (cast, second) = round_two()
+    invite(cast.ann, second)
+    if each(false, true) { offer(cast.bo, second) }
+    tab = cast.bo.open_tab("/trials/{second}")
+    expect tab.is_visible("Round 2") and tab.count(css("#last-cooks")) == 0
+    expect not tab.received_text().contains(`"cy"`)
+  })
+}
+
+test "her list doesn't tell her who couldn't volunteer, or whose account is disabled"
+    with test_tabs {
+  play(() => {
+    (ann, second) = round_that_suits_only_di()
+    disable("di")
+    (tab, since) = (ann.open_tab("/trials/{second}"), checkpoint())
+    tab.click(button)
+    expect mailed(since).is_empty()
+    expect awaited(tab) == ["bo", "cook0", "cook1", "cook2", "cook3", "cook4", "cy", "di"]
   })
 }

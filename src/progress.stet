@@ -5,6 +5,7 @@ import ./access
 import ./account
 import ./carryover
 import ./evidence
+import ./inviting { Invitations }
 import ./state { State }
 
 pub data ChangeProgress { key id: Int, name: Text, brought: Int, dealt: Int, completed: Int }
@@ -13,13 +14,14 @@ pub data CookProgress { name: Text, rated: Int }
 pub data Progress {
   changes: List<ChangeProgress>,
   cooks: List<CookProgress>,
+  invitations: Invitations,
   may_return_to_draft: Bool,
 }
 
 pub fn Progress.new(db: State, user: User, id: Str) -> Progress {
-  plan = access.own_trial(db, user, id).plan
+  trial = access.own_trial(db, user, id)
   earlier = carryover.pooled(access.brought(db, id))
-  changes = plan.changes.map(change => {
+  changes = trial.plan.changes.map(change => {
     brought = evidence.pair_count(earlier, change.id)
     testers = db.testers(id, change.id)
     completed = testers.count(((_, cook_id)) => db.rated_count(id, cook_id) == 2)
@@ -33,6 +35,7 @@ pub fn Progress.new(db: State, user: User, id: Str) -> Progress {
   Progress {
     changes,
     cooks: cooks.sorted_by(cook => (cook.rated, cook.name[..])),
+    invitations: inviting.invitations(db, user, id, trial),
     may_return_to_draft: not db.has_had_cooks(id),
   }
 }

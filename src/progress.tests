@@ -148,7 +148,7 @@ test "six cooks who volunteer at once even out the pairs that were brought" {
   })
 }
 
-fn progress_of(writer: TestClient, id: Str) -> Progress {
+pub fn progress_of(writer: TestClient, id: Str) -> Progress {
   :running(_, progress) = writer.send(Server.trial_page.get(id)).content else panic("it isn't open")
   progress
 }

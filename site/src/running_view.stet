@@ -9,6 +9,7 @@ import ../../share/plan { Plan }
 import ../../src/access { Notice }
 import ../../src/progress { Progress }
 import ../../src/running { Loss, Schedule }
+import ./last_cooks_view { LastCooksView }
 import ./layout { Field }
 import ./preview { Preview }
 import ./progress_view { ProgressView }
@@ -24,6 +25,7 @@ pub view RunningView(notice: Notice, plan: Plan, progress: Progress) {
       <button on.click={await copy_link(notice.id)}>
         <Icon name={icons.link}/>"Copy the link for cooks"
       </button>
+      <LastCooksView id={notice.id} invitations={progress.invitations}/>
       <hr/>
       if notice.stage is :open(_, deadline) {
         <DeadlineForm id={notice.id} schedule={Schedule { deadline }}/>
