@@ -144,7 +144,9 @@ pub fn could_volunteer(db: State, id: Str, cook_id: Str, now: Moment) -> Bool {
   if db.entries.get((id, cook_id))?.read(cook)?.has_left == false { return false }
   carried = db.carried_into(id, cook)
   carried.adopted.is_empty()
-    and trial.plan.changes.any(it => not carried.ruled_out.has(it.id) and not carried.tested.has(it.id))
+    and trial.plan.changes.any(
+      it => not carried.ruled_out.has(it.id) and not carried.tested.has(it.id)
+    )
 }
 
 // ## Everyone, after closing

@@ -5,12 +5,14 @@ import server/two_worlds { Worlds }
 import ./account { joined, signed_in }
 import ./cookies { brown_butter, chill, walnuts }
 import ./drafting
+import ./inviting { invite }
 import ./main { play }
 import ./people { invited }
 import ./rounds { make_walnuts_help, offer, open_draft, open_next }
 import ./running { Loss, Schedule, open_cookies }
 import ./tasting { bake, batches_of, first_rating }
 import ./volunteering { join_cookies }
+import ./trial_page
 
 // This fails if a user can see or change what's another's, or use what's only for staff. It finds
 // each export by itself. What the app is meant to share is listed here.
@@ -172,6 +174,29 @@ test "a later round tells nobody else what a cook ruled out" with scenarios {
   })
 }
 
+// Walnuts are adopted, so Bo is mailed in only one of the worlds.
+test "inviting the cooks back doesn't tell the writer which of them can volunteer" with scenarios {
+  set_time_limit(10m)
+  has_asked = each(false, true)
+  two_worlds.run(play, worlds => {
+    (ann, bo, cy) = (invited("ann").0, joined("bo"), joined("cy"))
+    first = open_cookies(ann)
+    bake(cy, first, chill)
+    make_walnuts_help(first)
+    seen: Seen<List<Change>> = Seen.of(cookies.example().changes)
+    _ = worlds.secretly_either(
+      owner: bo,
+      outsiders: [ann],
+      () => bo.post_call(Server.volunteering.volunteer(first, seen, [walnuts])),
+      () => bo.post_call(Server.volunteering.volunteer(first, seen, [])),
+    )
+    second = open_next(ann, first)
+    if has_asked { invite(ann, second) }
+    wait(1m)
+    _ = ann.send(Server.trial_page.get(second))
+  })
+}
+
 // Bo and Cy have a pair each in the first round. Two more have been started from that, and one of
 // them has closed.
 test "no other round gives away a rating in one that's open" with scenarios {
@@ -244,11 +269,11 @@ fn set_up_users(name: Str) -> Customer {
 }
 
 // Gives the writer a draft, an open trial with no cooks, one that's half rated, a closed one and
-// a draft of its next round.
+// a draft of its next round. Two later rounds are open, and she has invited the cook back to one.
 fn set_up_trials(name: Str, writer: TestClient, cook: TestClient) {
   var plan = Plan { ..cookies.example(), title: "Cookies by {name}" }
   plan.steps[4].changed = "Chill it as {name} does."
-  ids = List.filled_by(4, _ => writer.send(Server.drafting.start_from_example()))
+  ids = List.filled_by(6, _ => writer.send(Server.drafting.start_from_example()))
   for id in ids {
     _ = writer.send(Server.drafting.save(id, Edit.of(cookies.example(), plan)))
   }
@@ -267,4 +292,7 @@ fn set_up_trials(name: Str, writer: TestClient, cook: TestClient) {
   }))
 
   _ = writer.send(Server.drafting.start_next_round(ids[3]))
+  for id in ids[4..] { bake(cook, id, chill) }
+  invite(writer, open_next(writer, ids[4]))
+  _ = open_next(writer, ids[5])
 }

@@ -2,12 +2,14 @@
 // has a list of its pairs, and a new round copies that. Each cook signs their note, with the
 // wording that they baked, so the results also show whose pairs were counted and for what.
 import calls { Seen }
-import server/scenarios { TestClient }
+import server/scenarios { TestClient, checkpoint }
 import ../share/plan { Change, ChangeName, Line, Plan, Wording }
 import ../share/rating { Note }
 import ./account { joined }
 import ./drafting
+import ./inviting { invite, mailed }
 import ./main { play }
+import ./progress { progress_of }
 import ./results { Finding, Results, results_of }
 import ./rounds { batches_with, edit_draft, offer, open_draft }
 import ./running
@@ -26,15 +28,32 @@ type Ending = finishes | rates_one | hands_back
 data Visit { who: Who, tick: Place?, gain: Gain, ending: Ending }
 type Visits = List<Visit> where it.size <= 6
 
-// `back` says which round it's started from, counting from the newest.
-data Step { back: Place = 0, revisions: (Revision, Revision) = (:keeps, :keeps), visits: Visits }
+// `back` says which round it's started from, counting from the newest. The writer asks for
+// invitations after `invites_after` of the visits.
+data Step {
+  back: Place = 0,
+  revisions: (Revision, Revision) = (:keeps, :keeps),
+  visits: Visits,
+  invites_after: Who? = 0,
+}
+
 type Story = List<Step> where it.size <= 3
 
 data Vote { who: Int, round: Int, trial_id: Text, gain: Int }
 data Spice { grams: Int = 1, votes: List<Vote> = [], avoided_by: List<Int> = [], dealt: Int = 0 }
 
-// `barred` are the cooks who ruled out something that has been adopted.
-data Round { id: Text, number: Int, spices: List<Spice>, barred: List<Int> = [] }
+// `barred` are the cooks who ruled out something that has been adopted. `cooks` hold a pair, and
+// `last_cooks` did in the round before.
+data Round {
+  id: Text,
+  number: Int,
+  spices: List<Spice>,
+  barred: List<Int> = [],
+  cooks: List<Int> = [],
+  last_id: Text = "",
+  last_cooks: List<Int> = [],
+  has_invited: Bool = false,
+}
 
 test "the evidence adds up as it does in a plain model" (first: Step, second: Step, rest: Story)
     with scenarios {
@@ -61,7 +80,7 @@ test "six cooks settle two changes in two rounds, unless one is reworded or repl
 fn tell(story: [Step]) {
   play(() => {
     (ann, cooks) = (joined("ann"), List.filled_by(6, who => joined("cook{who}")))
-    var rounds = List<Round>(), shown = List<Results>()
+    var rounds = List<Round>(), shown = List<Results>(), invited = Set<Text>()
     for count, step in story {
       var round = if count == 0 {
         id = ann.send(Server.drafting.start("Buns", "dough", ""))
@@ -74,13 +93,16 @@ fn tell(story: [Step]) {
       round.revise(ann, 1, step.revisions.1)
       open_draft(ann, round.id)
       var visited = Set<Int>()
-      for visit in step.visits {
+      for turn in 0..=6 {
+        if step.invites_after == turn { round.ask_to_invite(ann, edit invited) }
+        visit = step.visits.get(turn) else continue
         if visited.has(visit.who) { continue }
         visited.add(visit.who)
         round.receive(cooks[visit.who], visit)
       }
 
       round.check_progress(ann)
+      round.check_invitations(ann, invited)
       ann.send(Server.running.close(round.id))
       shown.push(results_of(ann, round.id))
       round.check_results(shown[count])
@@ -94,7 +116,15 @@ fn tell(story: [Step]) {
 fn Round.next(self, writer: TestClient) -> Round {
   id = writer.send(Server.drafting.start_next_round(@id))
   retried = writer.send(Server.drafting.retried_changes(id)) else never
-  var next = Round { ..self, id, number: @number + 1 }
+  var next = Round {
+    id,
+    number: @number + 1,
+    spices: @spices,
+    barred: @barred,
+    last_id: @id,
+    last_cooks: @cooks,
+  }
+
   for place, spice in @spices {
     total = spice.votes.sum(vote => vote.gain)
     is_clear = total * total > 4 * spice.votes.sum(vote => vote.gain * vote.gain)
@@ -190,9 +220,43 @@ fn Round.rate(edit self, cook: TestClient, visit: Visit, place: Int) {
 
   if visit.ending is :hands_back { return cook.send(Server.volunteering.leave(@id, Seen.of(2))) }
   @spices[place].dealt += 1
+  @cooks.push(visit.who)
   if visit.ending is :finishes {
     vote = Vote { who: visit.who, round: @number, trial_id: @id, gain: visit.gain }
     @spices[place].votes.push(vote)
+  }
+}
+
+// `invited` has the ids of the rounds whose cooks have been invited.
+fn Round.ask_to_invite(edit self, writer: TestClient, edit invited: Set<Text>) {
+  since = checkpoint()
+  if @last_cooks.is_empty() or invited.has(@last_id) {
+    expect invite(writer, @id) fails e and e.kind is :invalid
+    expect mailed(since).is_empty()
+    return
+  }
+
+  invite(writer, @id)
+  invited.add(@last_id)
+  @has_invited = true
+  able = @absent().filter(who => {
+    not @barred.has(who)
+      and @spices.any(it => not it.avoided_by.has(who) and it.votes.all(vote => vote.who != who))
+  })
+
+  expect mailed(since) == able.map(who => "cook{who}")
+}
+
+fn Round.absent(self) -> List<Int> { @last_cooks.filter(who => not @cooks.has(who)).sorted() }
+
+fn Round.check_invitations(self, writer: TestClient, invited: Set<Text>) {
+  shown = progress_of(writer, @id).invitations
+  if @has_invited {
+    expect shown == :sent(@absent().map(who => "cook{who}"))
+  } else if @last_cooks.is_empty() or invited.has(@last_id) {
+    expect shown is :unavailable
+  } else {
+    expect shown is :unsent
   }
 }
 

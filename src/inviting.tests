@@ -157,6 +157,26 @@ test "if she asks several times at once, in two rounds, each cook is mailed once
   })
 }
 
+test "whatever goes wrong as she asks, asking again leaves each cook with one invitation" {
+  play(() => {
+    (cast, second) = round_two()
+    wait(1m)
+    (asking, since) = (Server.inviting.invite_back(second), checkpoint())
+    _ = simulate(() => cast.ann.post_call(asking))
+    _ = cast.ann.post_call(asking)
+    wait(30m)
+
+    // A crash can repeat a mail that the relay has taken, but then it's the same message.
+    for name in ["bo", "cy"] {
+      mails = since.outgoing_calls("MAIL {name}@example.com")
+      expect Set.of(mails.map(mail => mail.header("message-id"))).size == 1
+      expect not mails[0].header("message-id").is_empty()
+    }
+
+    expect progress_of(cast.ann, second).invitations == :sent(["bo", "cy"])
+  })
+}
+
 fn disable(name: Str) {
   admin = signed_in("admin")
   admin.send(Server.people.set_disabled(id_of(admin, name), true))
