@@ -137,6 +137,17 @@ pub fn entry_to_change(db: State, user: User, id: Str, now: Moment) -> Entry {
 // Whether an offer with no new ticks would be accepted. That gives away what the cook has ruled out
 // and tested, so nobody else may be told. One who handed a pair back can always have it again.
 pub fn could_volunteer(db: State, id: Str, cook_id: Str, now: Moment) -> Bool {
+  spec past = db.past_rounds(id, cook_id)
+  claim result
+    == (db.trials.row(id) is some(saved)
+      and saved.is_running(now)
+      and saved.writer_id != cook_id
+      and db.held_pair(id, cook_id) is none
+      and not rounds.is_barred(past)
+      and any change in saved.plan.changes {
+        not rounds.was_ruled_out(past, change.id) and not rounds.was_tested(past, change.id)
+      })
+
   trial = db.trials.get(id) else return false
   if not trial.is_running(now) or trial.writer_id == cook_id { return false }
 

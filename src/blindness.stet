@@ -69,6 +69,7 @@ spec fn differ_by_swap(one: State, other: State, id: Text, cook_id: Text) -> Boo
     and identical(one.names, other.names)
     and identical(one.trials, other.trials)
     and identical(one.ratings, other.ratings)
+    and identical(one.invited_to, other.invited_to)
     and other.entries.differs_only_at(one.entries, (id, cook_id))
     and swapped.has_left == entry.has_left
     and swapped.used_codes == entry.used_codes
@@ -241,6 +242,12 @@ proof fn same_figures(one: State, other: State, user: User, id: Text, asked: Tex
     if closed != id { one.saved_tastings(closed) == other.saved_tastings(closed) }
   } by {
     if closed != id { privacy.same_tastings(one, other, closed) }
+  }
+
+  prove every own: Text {
+    if own != id { one.cook_keys(own) == other.cook_keys(own) }
+  } by {
+    if own != id { privacy.same_cooks(one, other, own) }
   }
 
   if asked != id {

@@ -19,7 +19,9 @@ Letters is jobs.Queue {
 
 // Call this in the change that records the invitations, so that a crash can't lose or repeat them.
 pub fn queue(edit tx: Tx, trial_id: Str, cook_ids: [Text]) {
-  for cook_id in cook_ids { Letters {}.add(edit tx, trial_id, Letter { trial_id, cook_id }) }
+  for cook_id in cook_ids {
+    Letters {}.add(edit tx, trial_id, Letter { trial_id, cook_id })
+  }
 }
 
 // Runs until the server stops.
@@ -44,6 +46,14 @@ type Fate = sent(news: Text) | held | dropped
 // nothing that she's sent depends on who can volunteer. A mail waits out a draft, since she can't
 // ask again once it has reopened.
 fn fate(db: State, letter: Letter, now: Moment) -> Fate {
+  claim (result is :sent(_)) == access.could_volunteer(db, letter.trial_id, letter.cook_id, now)
+
+  // Of all that's saved, it has only the title and the round's number.
+  claim if result is :sent(news) {
+    db.trials.row(letter.trial_id) is some(saved)
+      and news == announcement(saved.plan.title, db.round_number(letter.trial_id))
+  }
+
   trial = db.trials.get(letter.trial_id) else return :dropped
   if trial.stage is :draft { return :held }
   if not access.could_volunteer(db, letter.trial_id, letter.cook_id, now) { return :dropped }

@@ -15,6 +15,7 @@ import server/saved_state
 import ./access
 import ./blindness
 import ./invitation_mail
+import ./inviting
 import ./listings
 import ./people
 import ./privacy
@@ -25,10 +26,18 @@ import ./trial_page
 import ./volunteering
 
 // Only these can look inside a cook's saved rows. This doesn't cover a copy of what they return.
-claim never uses private_rows.read_as except [access.reader_for, access.unsealed, access.could_volunteer, state.State.rules]
+claim never uses private_rows.read_as except [
+  access.reader_for,
+  access.unsealed,
+  access.could_volunteer,
+  state.State.rules,
+]
 
 // Whether a cook could volunteer decides only whether they're mailed, so no reply can depend on it.
 claim never uses access.could_volunteer except [invitation_mail.send_queued]
+
+// Invitations are queued only when a writer asks.
+claim never uses invitation_mail.queue except [inviting.invite_back]
 
 // Only these can look inside the caller's own pair. Each needs a proof in blindness.stet.
 claim never uses access.reader_for except [

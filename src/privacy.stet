@@ -18,6 +18,7 @@ import ./trial_page
 spec fn look_alike(one: State, other: State, viewer_id: Text) -> Bool {
   identical(one.names, other.names)
     and identical(one.trials, other.trials)
+    and identical(one.invited_to, other.invited_to)
     and every id: Text { trial_looks_alike(one, other, viewer_id, id) }
 }
 
@@ -27,6 +28,13 @@ pub spec fn trial_looks_alike(one: State, other: State, viewer_id: Text, id: Tex
     and has_same_part(one, other, id, viewer_id)
     and if trial?.writer_id == viewer_id { has_same_progress(one, other, id) }
     and if trial?.stage is some(:closed(_)) { one.saved_tastings(id) == other.saved_tastings(id) }
+}
+
+// A writer may know who held a pair in each of her trials.
+pub spec fn have_same_cooks_of(one: State, other: State, writer_id: Text) -> Bool {
+  every id: Text {
+    if one.trials.row(id)?.writer_id == writer_id { one.cook_keys(id) == other.cook_keys(id) }
+  }
 }
 
 pub spec fn have_same_closed_tastings(one: State, other: State) -> Bool {
@@ -114,6 +122,7 @@ pub fn trial_page_tells_no_more(one: State, other: State, user: User, id: Text) 
   claim result
 
   prove trial_looks_alike(one, other, user.id, id)
+  proof same_own_cooks(one, other, user.id)
   proof same_progress(one, other, user, id)
   proof same_results(one, other, user, id)
   proof same_past(one, other, user.id, id)

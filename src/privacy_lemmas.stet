@@ -4,6 +4,7 @@ part of privacy
 pub proof fn same_progress(one: State, other: State, user: User, id: Text) {
   require identical(one.names, other.names) and identical(one.trials, other.trials)
   require trial_looks_alike(one, other, user.id, id) and have_same_closed_tastings(one, other)
+  require identical(one.invited_to, other.invited_to) and have_same_cooks_of(one, other, user.id)
   claim if Progress(one, user, id) returns first and Progress(other, user, id) returns second {
     identical(first, second)
   }
@@ -33,6 +34,17 @@ pub proof fn same_cooks(one: State, other: State, id: Text) {
     one.tester_keys(id, change_id) == other.tester_keys(id, change_id)
   } by {
     state.same_keys(one.tester_keys(id, change_id), other.tester_keys(id, change_id))
+  }
+}
+
+proof fn same_own_cooks(one: State, other: State, writer_id: Text) {
+  require look_alike(one, other, writer_id)
+  claim have_same_cooks_of(one, other, writer_id)
+
+  prove every id: Text {
+    if one.trials.row(id)?.writer_id == writer_id { one.cook_keys(id) == other.cook_keys(id) }
+  } by {
+    if one.trials.row(id)?.writer_id == writer_id { same_cooks(one, other, id) }
   }
 }
 
