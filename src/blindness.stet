@@ -251,7 +251,6 @@ proof fn same_figures(one: State, other: State, user: User, id: Text, asked: Tex
   }
 
   if asked != id {
-    privacy.same_cooks(one, other, asked)
     privacy.same_progress(one, other, user, asked)
     privacy.same_results(one, other, user, asked)
   }
