@@ -1,29 +1,53 @@
 #!/usr/bin/env python3
 """Takes the largest plan that the editor allows through the built server, from draft to results,
-and then through a long line of rounds."""
+then through a long line of rounds, and then through inviting many cooks back."""
+import email.policy
 import http.cookiejar
 import json
 import os
+import queue
+import socketserver
 import subprocess
 import sys
+import threading
 import time
 import urllib.request
 import uuid
 
 URL = os.environ["URL"]
-browser = urllib.request.build_opener(
-    urllib.request.ProxyHandler({}),
-    urllib.request.HTTPCookieProcessor(http.cookiejar.CookieJar()),
-)
 
 
-def call(export, **arguments):
+def new_browser():
+    return urllib.request.build_opener(
+        urllib.request.ProxyHandler({}),
+        urllib.request.HTTPCookieProcessor(http.cookiejar.CookieJar()),
+    )
+
+
+browser = new_browser()
+mailbox = queue.Queue()
+
+
+class Relay(socketserver.StreamRequestHandler):
+    """Accepts any mail, and puts it in the mailbox."""
+
+    def handle(self):
+        self.wfile.write(b"220 ready\r\n")
+        for command in self.rfile:
+            if command == b"DATA\r\n":
+                self.wfile.write(b"354 go on\r\n")
+                text = b"".join(iter(self.rfile.readline, b".\r\n"))
+                mailbox.put(email.message_from_bytes(text, policy=email.policy.default))
+            self.wfile.write(b"221 bye\r\n" if command == b"QUIT\r\n" else b"250 ok\r\n")
+
+
+def call(export, by=browser, **arguments):
     request = urllib.request.Request(
         f"{URL}/_calls/{export}",
         json.dumps(arguments, ensure_ascii=False).encode(),
         {"Content-Type": "application/json", "Idempotency-Key": str(uuid.uuid4())},
     )
-    with browser.open(request, timeout=30) as reply:
+    with by.open(request, timeout=30) as reply:
         return json.loads(reply.read() or "null")
 
 
@@ -38,10 +62,10 @@ def largest_plan(usual, changed):
     }
 
 
-def draft_of(plan):
-    trial = call("drafting/start_from_example")
-    example = call("drafting/plan_to_edit", id=trial)
-    call("drafting/save", id=trial, plan={"was": example, "now": plan})
+def draft_of(plan, by=browser):
+    trial = call("drafting/start_from_example", by=by)
+    example = call("drafting/plan_to_edit", by=by, id=trial)
+    call("drafting/save", by=by, id=trial, plan={"was": example, "now": plan})
     return trial
 
 
@@ -71,6 +95,38 @@ def run_rounds(count):
     call("running/close", id=trial)
     assert call("trial_page/get", id=trial)["notice"]["round"] == count
     assert call("listings/kitchen")["writing"][0]["round"] == count
+
+
+def join(number):
+    cook = new_browser()
+    details = {"name": "🍳" * 100, "email": f"cook{number}@example.com", "password": "a-long-password"}
+    call("account/join", by=cook, **details)
+    code = mailbox.get(timeout=30).get_content().split()[0]
+    call("account/join", by=cook, code=code, **details)
+    return cook
+
+
+def run_invitations(count):
+    """The last of the cooks is back before she asks, and so isn't mailed."""
+    writer, *cooks = [join(number) for number in range(count + 1)]
+    plan = largest_plan("🧈" * 800, "🍪" * 800)
+    offer = {"seen": plan["changes"], "ruled_out": []}
+    first = draft_of(plan, by=writer)
+    call("running/open", by=writer, id=first, seen=plan)
+    for cook in cooks:
+        call("volunteering/volunteer", by=cook, id=first, **offer)
+    call("running/close", by=writer, id=first)
+    assert {mailbox.get(timeout=30)["subject"] for _ in cooks} == {"The results are in"}
+
+    second = call("drafting/start_next_round", by=writer, id=first)
+    call("running/open", by=writer, id=second, seen=plan)
+    call("volunteering/volunteer", by=cooks[-1], id=second, **offer)
+    call("inviting/invite_back", by=writer, id=second)
+    mails = [mailbox.get(timeout=30) for _ in cooks[:-1]]
+    assert {mail["to"] for mail in mails} == {f"cook{n}@example.com" for n in range(1, count)}
+    assert all(f"Round 2 of “{plan['title']}”" in mail.get_content() for mail in mails)
+    _, progress = call("trial_page/get", by=writer, id=second)["content"]["running"]
+    assert progress["invitations"] == {"sent": ["🍳" * 100] * (count - 1)}
 
 
 def seconds_to_open(plan):
@@ -112,7 +168,16 @@ def wait_for_server():
     sys.exit("The server didn't start.")
 
 
-settings = {"ADMIN_EMAIL": "ann@example.com", "ADMIN_PASSWORD": "a-long-password"}
+relay = socketserver.ThreadingTCPServer(("127.0.0.1", 0), Relay)
+relay.daemon_threads = True
+threading.Thread(target=relay.serve_forever, daemon=True).start()
+settings = {
+    "ADMIN_EMAIL": "ann@example.com",
+    "ADMIN_PASSWORD": "a-long-password",
+    "SMTP": f"127.0.0.1:{relay.server_address[1]}",
+    "MAIL_FROM": "app@example.com",
+    "SITE_URL": URL,
+}
 with subprocess.Popen([os.environ["PROGRAM"]], env={**os.environ, **settings}) as server:
     try:
         wait_for_server()
@@ -120,5 +185,6 @@ with subprocess.Popen([os.environ["PROGRAM"]], env={**os.environ, **settings}) a
         run_trial()
         check_opening_times()
         run_rounds(90)
+        run_invitations(50)
     finally:
         server.terminate()
