@@ -19,6 +19,10 @@ The evidence adds up too. A change that's tried again with the same wordings bri
 - **The app can't tell whether editing other lines makes earlier pairs a poor guide.** If the writer halves the butter, browning it still brings its pairs. She starts a new trial if they shouldn't count.
 - **Judging after each round gives chance more tries at a clear verdict.** The bar is the same each time, so a change that does nothing is likelier to be called clear, and then kept or dropped, over several rounds than in one round with as many testers.
 
+While a later round is open, its writer can invite the last round's cooks back by mail, once. Her page then lists those who aren't cooking yet. That has two limits as well:
+- **She may be waiting for someone who can't come.** A cook who can't volunteer, or whose account is disabled, isn't mailed but stays on her list. Leaving them out would give away what they ruled out.
+- **"Gone out" means that the mail is queued.** She isn't told if it can't be delivered, and it's given up after three days of failures. A crash just as the relay takes a mail can repeat it, with the same Message-ID.
+
 ## What's proved
 The proofs are about the server, from a call's arguments to its result. They trust Stet's store and sign-in, and say nothing of the page, of timing, or of a call that panics.
 
@@ -29,6 +33,7 @@ The proofs are about the server, from a call's arguments to its result. They tru
 - A change that a cook has ruled out stays ruled out. Their pair keeps its changes and codes, even if they leave and come back, until they rule out something in it.
 - A round's link is to a closed trial, and is never lost or moved. It forgets a change only when the writer removes that from the draft.
 - A change brings pairs only if it's being tried again, with the wordings that it had in the round before. What counts as the same wordings (share/wordings.stet) is only tested.
+- A closed round's cooks are recorded as invited only by the writer of an open round that was started from it, before its deadline. That record is never changed or removed.
 - A cook is never dealt a test of a change that has brought a pair of theirs.
 - A pair that's dealt rules out all that its cook ruled out in earlier rounds and that's still being tried. None is dealt to a cook who ruled out a change that has since been adopted.
 - A rating is for one of the two batches that its cook holds, and doesn't outlive that pair.
@@ -49,24 +54,30 @@ The proofs are about the server, from a call's arguments to its result. They tru
 - A cook who is told which batch was which is told the truth.
 - Another round drops what clearly hurt, adopts what clearly helped unless there's no room to announce it, and has just the other changes (src/follow_up.stet and src/drafting.stet). Any mix of them reads as it did before, with the adopted ones added. Its link to the last round lists just the changes that were adopted, and those that are tried again. Those keep their wordings, and so bring their pairs. What the announcement says, and whether it fits, is only tested.
 
+**For invitations** (src/inviting.stet, src/invitation_mail.stet and src/access.stet):
+- Asking for them succeeds exactly when the caller's round is open and before its deadline, and her round before it had cooks who haven't been invited. It then records that, and hands the mail queue each of them who isn't cooking in this round, once. A refused call queues nothing, and the compiler refuses any other code that calls that queue's function (src/main.stet).
+- At each try, a queued mail is passed on for sending exactly when its cook could volunteer. Its news is made from the title and the round's number alone. Addressing it, adding the link, skipping a disabled account and sending it are only tested.
+- The list that's worked out for the writer names just the last round's cooks who aren't cooking in this one, and only in the round that invited them. That her page is given that list is only tested.
+
 **For privacy** (src/privacy.stet). Of all the pairs and ratings, the replies and refusals of the six queries about trials depend only on:
 - the caller's own, and how many cooks each trial has;
 - for its writer, whether anyone has volunteered, who is cooking, which change each tests and how many batches they've rated;
 - once it has closed, and not just passed its deadline, each pair's tested change and ratings.
 
-So those replies depend on someone else's ticks only through the change that they test. **That can still give the ticks away,** as NOTES.md explains. A query that's added later needs a proof of its own.
+So those replies, including the list of cooks that a writer is waiting for, depend on someone else's ticks only through the change that they test. **That can still give the ticks away,** as NOTES.md explains. A query that's added later needs a proof of its own.
 
 **For blindness** (src/blindness.stet). Until closing, what a trial's page sends a cook depends on their pair and the plan's lines only through their two codes and the recipe under each. So it adds no hint of which batch has the change, and no wording that they weren't dealt.
 
 Swapping which of their codes has the change makes no difference to any reply or refusal from their kitchen, the lists, another trial's page, this one's once they've left, or volunteering, rating or leaving. Nor does the reply to volunteering depend on what they're dealt. The compiler refuses any other call that looks inside the caller's pair in an open trial (src/main.stet). **The recipes themselves often give the change away,** as NOTES.md explains.
 
-The trial's page sends a draft, or the plan of an open trial, only to its writer. Apart from the store's rules and indexes, code can look inside a pair or a rating only as its cook, or through one function that gives nothing unless the trial has closed (src/main.stet and src/access.stet).
+The trial's page sends a draft, or the plan of an open trial, only to its writer. Apart from the store's rules and indexes, code can look inside a pair or a rating only as its cook, through one function that gives nothing unless the trial has closed, or through one that says whether a cook could volunteer. Only the job that mails invitations can call the last (src/main.stet and src/access.stet).
 
 ## What's only tested
 - That no mutation's reply gives away a rating or a cook's ticks, and that no other reply before closing shows a cook a wording that they weren't dealt. src/access.tests plays each scene twice with a different secret, and compares the replies. Its scenes include the writer, cooks who left or came back, and a trial that's past its deadline and not yet closed. A full disk holds that last one open, so no mutation is saved in it.
 - That the lists, and the replies to volunteering, rating and leaving, don't say which wording is the usual one (src/blindness.tests).
 - That the steps proved for rounds add up over a whole family of them. src/rounds_model.tests reads each cook's recipes in generated stories, where changes are adopted, dropped, renamed and replaced.
 - That pairs add up over a whole family of rounds, so that no cook counts twice, each pair tested the wordings that it counts for, and a closed round's results never change. src/carryover_model.tests compares the deals and the results with a plain model, in generated stories where changes are reworded, put back, settled and replaced.
+- That over a whole family of rounds, the right cooks are mailed and waited for. src/carryover_model.tests compares those with its model too.
 - Each round's number, and the pairs that the editor says a change brings.
 - That the coin tosses are fair, which is what keeps a batch's code from telling whether it has the change.
 - That the lists hide drafts, that a finished draft does open and an open trial does close, that its changes have different names, and that a difference is more than spacing or invisible characters. Letters that look alike, such as a Latin and a Cyrillic a, count as different.
