@@ -56,7 +56,7 @@ The proofs are about the server, from a call's arguments to its result. They tru
 
 **For invitations** (src/inviting.stet, src/invitation_mail.stet and src/access.stet):
 - Asking for them succeeds exactly when the caller's round is open and before its deadline, and her round before it had cooks who haven't been invited. It then records that, and hands the mail queue each of them who isn't cooking in this round, once. A refused call queues nothing, and the compiler refuses any other code that calls that queue's function (src/main.stet).
-- At each try, a queued mail is passed on for sending exactly when its cook could volunteer. Its news is made from the title and the round's number alone. Addressing it, adding the link, skipping a disabled account and sending it are only tested.
+- At each try, a queued mail is judged worth sending exactly when its cook could volunteer, and its news is made from the title and the round's number alone. What's then done with it is only tested: adding the address and the link, skipping a disabled account, and sending it.
 - The list that's worked out for the writer names just the last round's cooks who aren't cooking in this one, and only in the round that invited them. That her page is given that list is only tested.
 
 **For privacy** (src/privacy.stet). Of all the pairs and ratings, the replies and refusals of the six queries about trials depend only on:
