@@ -26,51 +26,69 @@ While a later round is open, its writer can invite the last round's cooks back b
 ## What's proved
 The proofs are about the server, from a call's arguments to its result. They trust Stet's store and sign-in, and say nothing of the page, of timing, or of a call that panics.
 
-**For every call that saves anything** (src/state.stet and src/rules.stet). These are also checked at run time. They're about changes, so they don't vouch for rows that an earlier release saved.
-- Only its writer changes a trial, apart from closing it at its deadline. An open trial that has had a volunteer is never reworded, deleted or made a draft again, what it brings is fixed, and a closed one never changes.
+A cook's *pair* is their two recipes, and their *ticks* are the changes that they ruled out. A later round has a *link* to the one before, which lists the changes that were adopted and those that are tried again. A change *brings* a pair if that was completed in an earlier round and counts in this one.
+
+**Two steps between rounds are only tested,** and what's proved of earlier ticks and pairs relies on them. One keeps a round's link when its draft is saved, and the other hands the results their list of earlier rounds. A slip there could lose ticks or pairs and leave every proof true, since the claims use the same code (`State.revised_origin` and `State.sources` in src/state.stet).
+
+**For every call that saves anything** (src/state.stet and src/rules.stet). These are also checked at run time. They don't vouch for what an earlier release saved.
+- Only its writer changes a trial, apart from closing it at its deadline. A closed one never changes.
+- Once a trial has had a volunteer, it's never reworded, deleted or made a draft again, and the pairs that it brings are fixed.
 - A draft opens only if every mix of its changes has an ingredient and a step, and reads differently when any other change is added (src/readiness.stet). A pair has only its own trial's changes, so its two recipes never have the same text.
 - Only its cook changes a pair or a rating, only before closing and the deadline, and never in their own trial.
 - A change that a cook has ruled out stays ruled out. Their pair keeps its changes and codes, even if they leave and come back, until they rule out something in it.
-- A round's link is to a closed trial, and is never lost or moved. It forgets a change only when the writer removes that from the draft.
+- A round is started only from a closed trial. Its link is never lost or moved, and forgets a change only when the writer removes that from the draft, but this relies on the first of those two steps.
 - A change brings pairs only if it's being tried again, with the wordings that it had in the round before. What counts as the same wordings (share/wordings.stet) is only tested.
 - A closed round's cooks are recorded as invited only by the writer of an open round that was started from it, before its deadline. That record is never changed or removed.
 - A cook is never dealt a test of a change that has brought a pair of theirs.
-- A pair that's dealt rules out all that its cook ruled out in earlier rounds and that's still being tried. None is dealt to a cook who ruled out a change that has since been adopted.
+- What a cook ruled out in an earlier round stays ruled out while it's being tried again. If it has been adopted, they aren't dealt a pair.
 - A rating is for one of the two batches that its cook holds, and doesn't outlive that pair.
 
 **From a cook's ticks to their recipes** (src/rounds.stet, src/volunteering.stet, src/ticks_to_recipes.stet and src/trial_page.stet):
-- A valid offer to cook is accepted. The pair that's saved rules out just what the cook has ticked, in this offer, or in an accepted one for this trial or an earlier round.
-- Before volunteering, a cook is sent just those earlier ticks, and just the changes that have brought a pair of theirs. They're told instead that they can't cook exactly when one has been adopted. Which changes that names is only tested.
+- A valid offer to cook is accepted. The pair that's saved rules out just what the cook ticked in this offer, in an accepted one for this trial, or in an earlier round for a change that's still being tried.
+- Before volunteering, a cook is sent just the changes that they've already ruled out, and those that have brought a pair of theirs.
+- They're told instead that they can't cook exactly when a change that they ruled out has been adopted. Which changes that message names is only tested.
 - Of the changes that its cook hasn't ruled out or already tested, a new pair tests one with the fewest cooks in this round plus pairs brought. It has codes that the cook hasn't had in that trial.
 - Until closing, a cook is sent the two whole recipes of their saved pair, with their own ratings. One has exactly one change more than the other, and neither has a change that they ruled out.
 
 **From the ratings to the results** (src/tasting.stet, src/carryover.stet, src/evidence.stet, src/results.stet and src/trial_page.stet):
 - A valid rating is accepted, and saved as it was sent, for that batch alone.
-- If a writer's call to close says how many unfinished cooks and which untested changes she accepts, the trial closes with no more than those.
-- Everyone who is signed in is sent the results of a closed trial, and of no other. They count each pair that's still held once, with the usual and the changed rating the right way round.
-- They also count an earlier round's pairs for a change exactly when every round since has brought that change's pairs, and no others. Whenever they would count a cook's earlier pair, dealing takes that cook to have tested the change (src/state_spec.stet). The number who rated both batches is this round's alone.
-- Every change has a finding. Its testers are its completed pairs, including those that it brought, and its effect is the average difference within them, to the nearest hundredth. It's untested exactly when it has none. Its verdict follows the rule in NOTES.md, and is never clear with fewer than five testers. Any note that it shows is from one of those pairs, and has that pair's round. It has the figures of each round that gave it any.
+- When a writer closes a trial early, she can say how many unfinished cooks and which untested changes she accepts. It then closes with no more than those.
+- Everyone who is signed in is sent the results of a closed trial, and of no other. Each pair that wasn't handed back counts once, with its usual and changed ratings the right way round.
+- An earlier round's pairs count for a change exactly when every round since has brought them. A cook whose earlier pair counts is taken to have tested that change (src/state_spec.stet). The number who rated both batches is this round's alone.
+- Every change is reported. Its testers are its completed pairs, including those that it brought, and it's untested exactly when it has none. Its effect is the average difference within them, to the nearest hundredth.
+- Its verdict follows the rule in NOTES.md, and is never clear with fewer than five testers.
+- It has the figures of each round that gave it a pair. Any note that it shows is from one of its completed pairs, and has that pair's round.
 - The most promising recipe is the whole recipe with exactly the changes whose average, before rounding, is above zero.
 - A cook who is told which batch was which is told the truth.
-- Another round drops what clearly hurt, adopts what clearly helped unless there's no room to announce it, and has just the other changes (src/follow_up.stet and src/drafting.stet). Any mix of them reads as it did before, with the adopted ones added. Its link to the last round lists just the changes that were adopted, and those that are tried again. Those keep their wordings, and so bring their pairs. What the announcement says, and whether it fits, is only tested.
+- Another round drops what clearly hurt, adopts what clearly helped, and tries the rest again (src/follow_up.stet and src/drafting.stet). If the introduction has no room to announce what helped, that's tried again too. What the announcement says, and whether it fits, is only tested.
+- In that round's new draft, any mix of changes reads as it did before, with the adopted ones added. Its link is right, and each change that's tried again keeps its wordings, and so brings its pairs.
 
 **For invitations** (src/inviting.stet, src/invitation_mail.stet and src/access.stet):
-- Asking for them succeeds exactly when the caller's round is open and before its deadline, and her round before it had cooks who haven't been invited. It then records that, and hands the mail queue each of them who isn't cooking in this round, once. A refused call queues nothing, and the compiler refuses any other code that calls that queue's function (src/main.stet).
-- At each try, a queued mail is judged worth sending exactly when its cook could volunteer, and its news is made from the title and the round's number alone. What's then done with it is only tested: adding the address and the link, skipping a disabled account, and sending it.
-- The list that's worked out for the writer names just the last round's cooks who aren't cooking in this one, and only in the round that invited them. That her page is given that list is only tested.
+- Asking for them succeeds exactly when the caller's round is open and before its deadline, and her round before it had cooks who haven't been invited. They're then recorded as invited.
+- The cooks who are picked for a mail are just those of them who aren't cooking in this round, once each. A refused call picks nobody. The compiler lets no other code call the function that queues their mail (src/main.stet).
+- At each try, a mail is judged worth sending exactly when its cook could volunteer. Its message is made from the title and the round's number alone.
+- The list that's worked out for the writer names just the last round's cooks who aren't cooking in this one, and only in the round that invited them.
 
-**For privacy** (src/privacy.stet). Of all the pairs and ratings, the replies and refusals of the six queries about trials depend only on:
+The mail itself is only tested: queueing one for each cook who was picked, adding the address and the link, skipping a disabled account, and sending it. So is giving her page the list.
+
+**For privacy** (src/privacy.stet). Six queries tell people about trials. Of all that's saved of pairs and ratings, their replies and refusals depend only on:
 - the caller's own, and how many cooks each trial has;
-- for its writer, whether anyone has volunteered, who is cooking, which change each tests and how many batches they've rated;
-- once it has closed, and not just passed its deadline, each pair's tested change and ratings.
+- for a trial's writer, whether anyone has volunteered, who is cooking, which change each tests and how many batches they've rated;
+- once a trial has closed, and not just passed its deadline, each pair's tested change and ratings.
 
-So those replies, including the list of cooks that a writer is waiting for, depend on someone else's ticks only through the change that they test. **That can still give the ticks away,** as NOTES.md explains. A query that's added later needs a proof of its own.
+So those replies, including the list of cooks that a writer is waiting for, depend on someone else's ticks only through the change that they test. **That can still give the ticks away,** as NOTES.md explains. **That the results don't tell the writer who gave which rating is only tested.** A query that's added later needs a proof of its own.
 
-**For blindness** (src/blindness.stet). Until closing, what a trial's page sends a cook depends on their pair and the plan's lines only through their two codes and the recipe under each. So it adds no hint of which batch has the change, and no wording that they weren't dealt.
+**For blindness** (src/blindness.stet). Until closing:
+- A trial's page tells a cook nothing of their pair or of the wordings but their two codes and the recipe under each. So it adds no hint of which batch has the change.
+- Swapping which of their codes has the change makes no difference to any other reply or refusal. That covers their kitchen, the lists, another trial's page, this one's once they've left, and volunteering, rating and leaving.
+- The reply to volunteering doesn't depend on what they're dealt.
+- The compiler refuses any other call that looks inside the caller's pair (src/main.stet).
 
-Swapping which of their codes has the change makes no difference to any reply or refusal from their kitchen, the lists, another trial's page, this one's once they've left, or volunteering, rating or leaving. Nor does the reply to volunteering depend on what they're dealt. The compiler refuses any other call that looks inside the caller's pair in an open trial (src/main.stet). **The recipes themselves often give the change away,** as NOTES.md explains.
+**The recipes themselves often give the change away,** as NOTES.md explains. In a later round, so do the last round's results, which show each change's two wordings.
 
-The trial's page sends a draft, or the plan of an open trial, only to its writer. Apart from the store's rules and indexes, code can look inside a pair or a rating only as its cook, through one function that gives nothing unless the trial has closed, or through one that says whether a cook could volunteer. Only the job that mails invitations can call the last (src/main.stet and src/access.stet).
+**For access** (src/trial_page.stet, src/access.stet and src/main.stet):
+- Only its writer is sent a draft's page, or the writer's view of an open trial, which has all the wordings.
+- Apart from the store's rules and indexes, code has three ways to look inside a pair or a rating. One is as its cook, and one gives nothing until the trial has closed. The third says whether a cook could volunteer, and only the job that mails invitations can use it.
 
 ## What's only tested
 - That no mutation's reply gives away a rating or a cook's ticks, and that no other reply before closing shows a cook a wording that they weren't dealt. src/access.tests plays each scene twice with a different secret, and compares the replies. Its scenes include the writer, cooks who left or came back, and a trial that's past its deadline and not yet closed. A full disk holds that last one open, so no mutation is saved in it.
@@ -80,7 +98,7 @@ The trial's page sends a draft, or the plan of an open trial, only to its writer
 - That over a whole family of rounds, the right cooks are mailed and waited for. src/carryover_model.tests compares those with its model too.
 - Each round's number, and the pairs that the editor says a change brings.
 - That the coin tosses are fair, which is what keeps a batch's code from telling whether it has the change.
-- That the lists hide drafts, that a finished draft does open and an open trial does close, that its changes have different names, and that a difference is more than spacing or invisible characters. Letters that look alike, such as a Latin and a Cyrillic a, count as different.
+- That the lists and the editor hide a draft from everyone but its writer, that a finished draft does open and an open trial does close, that its changes have different names, and that a difference is more than spacing or invisible characters. Letters that look alike, such as a Latin and a Cyrillic a, count as different.
 - The writer's figures of progress. src/trial_page.tests compares those, each cook's page and the results with a plain model, on generated stories.
 - In the results, the order of everything, that no note is missing, each change's wordings, the marked lines, and that a cook is shown their own pair and its changes' names. Also, that another round starts with no cooks.
 - Every screen and its figures, including that the form sends the boxes that were ticked, the mail, and what happens with stale screens, races, lost replies, crashes and restarts.
