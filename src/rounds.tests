@@ -1,6 +1,6 @@
 // Follows what a cook ruled out, and what they tested, from one round of a trial into the next.
 import calls { Edit, Seen }
-import test_tabs { css }
+import test_tabs { BrowserTab, css }
 import server/scenarios { TestClient, kill, start }
 import ../share/plan { Plan }
 import ./access { NoticePage }
@@ -301,5 +301,62 @@ test "a cook may rule out what they've tested, and that and their ticks may leav
     expect bo.send(Server.trial_page.get(third)).content
       == :invitation([chill, walnuts], [brown_butter, chill])
     expect bo.open_tab("/trials/{third}").is_visible("There's nothing left for you to test")
+  })
+}
+
+pub const when_ticks_are_kept = "Your ticks are kept once you're dealt recipes, and carry only to rounds that follow from this one."
+
+// What the form says just above its button.
+pub fn last_warning(tab: BrowserTab) -> Text { tab.texts(css("p:has(+ button.primary)")).join("") }
+
+pub const first_round_warning =
+  "Ticks don't cover the usual recipe, so read both of your recipes before you bake."
+
+pub const later_round_warning =
+  "{first_round_warning} The usual recipe may now have something that you ruled out before."
+
+test "a cook is told when ticks are kept, and that a refused offer's weren't" with test_tabs {
+  play(() => {
+    (bo, id) = (joined("bo"), open_cookies(joined("ann")))
+    tab = bo.open_tab("/trials/{id}")
+    expect tab.has_text(css("form"), when_ticks_are_kept)
+    expect last_warning(tab) == first_round_warning
+    expect not tab.screen().contains("ruled out before") and not tab.screen().contains("later one")
+
+    for change in cookies.example().changes { tab.click("Rule out {change.name}") }
+    tab.click("Deal my two recipes")
+    expect tab.is_visible(
+      "You've ruled out every change, so there's nothing for you to test. Your new ticks weren't kept."
+    )
+
+    tab.click("Rule out Brown the butter")
+    tab.click("Deal my two recipes")
+    expect tested_word(bo, id) == "amber"
+  })
+}
+
+test "every cook in a later round is warned of what the writer may have made usual by hand"
+    with test_tabs {
+  play(() => {
+    (ann, bo) = (joined("ann"), joined("bo"))
+    first = open_cookies(ann)
+    join_cookies(bo, first, [walnuts])
+    second = draft_next(ann, first)
+    editor = ann.open_tab("/trials/{second}/edit")
+    editor.click("Remove change 3")
+    editor.click("Remove it")
+    editor.click("Add ingredient")
+    editor.type("Wording of ingredient 7", "60 g walnuts, chopped")
+    editor.click("Save the draft")
+    open_draft(ann, second)
+
+    for cook in [bo, joined("cy")] {
+      tab = cook.open_tab("/trials/{second}")
+      expect last_warning(tab) == later_round_warning
+      tab.click("Deal my two recipes")
+      expect batches_of(cook, second)
+          .count(batch => batch.recipe.ingredients.has("60 g walnuts, chopped"))
+        == 2
+    }
   })
 }
