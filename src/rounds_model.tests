@@ -1,16 +1,24 @@
 // Plays generated families of rounds on the real server, beside a plain model. Each change adds a
 // spice of its own. The model knows a change only by that spice, as a cook with an allergy would.
+// Wherever a tick wouldn't protect that cook, the form or the refusal has to have told them so.
 import calls { Seen }
+import test_tabs { css }
 import server/scenarios { TestClient }
 import ../share/plan { Change, ChangeName, Line, Plan, Wording }
 import ./account { joined }
 import ./drafting
 import ./main { play }
-import ./rounds { batches_with, edit_draft, offer, open_draft }
+import ./rounds {
+  batches_with, edit_draft, first_round_warning, last_warning, later_round_warning, offer,
+  open_draft, when_ticks_are_kept,
+}
 import ./running
 import ./tasting { batches_of, first_rating }
 import ./trial_page
 import ./volunteering
+
+with scenarios
+with test_tabs
 
 // Every round has three changes, whose ids are their places. So a new change takes the id and the
 // name of one that was adopted, dropped or removed.
@@ -20,8 +28,17 @@ type Places = List<Place> where it.size <= 3
 type Outcome = unclear | helps(Place) | hurts(Place)
 type Visit = skips | cooks(Places) | hands_back(Places)
 
-// `back` says which round it's started from, counting from the newest.
-data Step { back: Place, renamed: Place?, replaced: Place?, bo: Visit, cy: Visit, outcome: Outcome }
+// `back` says which round it's started from, counting from the newest. `is_made_usual` says that
+// the writer puts the spice of the change that she replaces into the usual recipe by hand.
+data Step {
+  back: Place,
+  renamed: Place?,
+  replaced: Place?,
+  is_made_usual: Bool,
+  bo: Visit,
+  cy: Visit,
+  outcome: Outcome,
+}
 
 type Story = List<Step> where it.size <= 4
 
@@ -30,8 +47,10 @@ data Spice { word: Text, name: Text }
 // `avoided` has what each cook has ruled out, in this round and its earlier ones.
 data Round {
   id: Text,
+  is_first: Bool = true,
   tried: List<Spice> = [],
   adopted: List<Spice> = [],
+  made_usual: List<Text> = [],
   avoided: List<List<Text>> = [[], []],
 }
 
@@ -39,7 +58,7 @@ test "no cook gets what they ruled out in an earlier round, or is kept from anyt
   first: Step,
   second: Step,
   rest: Story,
-) with scenarios {
+) {
   set_time_limit(5m)
   tell([first, second] + rest)
 }
@@ -48,12 +67,13 @@ const quiet = Step {
   back: 0,
   renamed: none,
   replaced: none,
+  is_made_usual: false,
   bo: :skips,
   cy: :skips,
   outcome: :unclear,
 }
 
-test "a tick doesn't reach a round that was started from the same one" with scenarios {
+test "a tick doesn't reach a round that was started from the same one" {
   tell([
     quiet,
     Step { ..quiet, bo: :cooks([1]), outcome: each(:unclear, :helps(1)) },
@@ -62,8 +82,7 @@ test "a tick doesn't reach a round that was started from the same one" with scen
   ])
 }
 
-test "a tick doesn't pass to a new change with the same id, even once that's adopted"
-    with scenarios {
+test "a tick doesn't pass to a new change with the same id, even once that's adopted" {
   tell([
     Step { ..quiet, bo: :cooks([1]), outcome: each(:unclear, :hurts(1)) },
     Step { ..quiet, replaced: 1, outcome: each(:unclear, :helps(1)) },
@@ -71,12 +90,20 @@ test "a tick doesn't pass to a new change with the same id, even once that's ado
   ])
 }
 
-test "changes that are adopted while a cook is away are all named" with scenarios {
+test "changes that are adopted while a cook is away are all named" {
   tell([
     Step { ..quiet, bo: :hands_back([0]) },
     Step { ..quiet, bo: :cooks([1]), cy: :cooks([1]) },
     Step { ..quiet, renamed: 0, outcome: :helps(0) },
     Step { ..quiet, cy: :cooks([]), outcome: :helps(1) },
+    Step { ..quiet, bo: :cooks([]), cy: :cooks([]) },
+  ])
+}
+
+test "a cook is warned of a spice that's made usual by hand, however many rounds later" {
+  tell([
+    Step { ..quiet, bo: :cooks([1]), cy: :cooks([0, 1, 2]) },
+    Step { ..quiet, replaced: 1, is_made_usual: true, bo: each(:skips, :cooks([])) },
     Step { ..quiet, bo: :cooks([]), cy: :cooks([]) },
   ])
 }
@@ -90,7 +117,7 @@ fn tell(story: [Step]) {
         Round { id: ann.send(Server.drafting.start("Buns", "dough", "")) }
       } else {
         last = rounds[number - 1 - step.back % number]
-        Round { ..last, id: ann.send(Server.drafting.start_next_round(last.id)) }
+        Round { ..last, id: ann.send(Server.drafting.start_next_round(last.id)), is_first: false }
       }
 
       round.write(ann, step, number)
@@ -105,6 +132,7 @@ fn tell(story: [Step]) {
 
 fn Round.write(edit self, writer: TestClient, step: Step, number: Int) {
   if step.replaced is some(place) {
+    if step.is_made_usual and @tried.get(place) is some(spice) { @made_usual.push(spice.word) }
     edit_draft(writer, @id, plan => {
       plan.changes = plan.changes.filter(change => change.id != place)
     })
@@ -122,7 +150,7 @@ fn Round.write(edit self, writer: TestClient, step: Step, number: Int) {
   // She rewords every line in every round.
   edit_draft(writer, @id, plan => {
     plan = Plan { title: plan.title, ingredients: plan.ingredients }
-    usual = "Knead in: {@adopted.map(spice => spice.word).join(", ")}."
+    usual = "Knead in: {(@adopted.map(spice => spice.word) + @made_usual).join(", ")}."
     plan.steps.push(Line { id: 10, usual: Wording.of(usual) else never })
     for place, spice in @tried {
       plan.changes.push(Change { id: place, name: ChangeName.of(spice.name) else never })
@@ -149,13 +177,29 @@ fn Round.receive(edit self, cook: TestClient, who: Int, visit: Visit) {
       and e.kind is :forbidden
       and in_every_recipe.all(spice => e.message.contains(spice.name))
   } else if Set.of(locked + ticks).size == 3 {
-    expect offer(cook, @id, ticks) fails e and e.message.contains("nothing for you to test")
+    expect offer(cook, @id, ticks) fails e
+      and e.message.ends_with("nothing for you to test. Your new ticks weren't kept.")
   } else {
+    @read_form(cook)
     offer(cook, @id, ticks)
     for place in ticks { @avoided[who].push(@tried[place].word) }
-    for word in @avoided[who] { expect batches_with(word, cook, @id) == 0 }
+    for word in @avoided[who] {
+      expect batches_with(word, cook, @id) == if @made_usual.has(word) { 2 } else { 0 }
+    }
+
     if visit is :hands_back(_) { cook.send(Server.volunteering.leave(@id, Seen.of(0))) }
   }
+}
+
+// The form promises just what `avoided` keeps, and owns up to `made_usual`. It's the same for
+// everyone, since the app can't tell whom a line of the usual recipe would harm.
+fn Round.read_form(self, cook: TestClient) {
+  tab = cook.open_tab("/trials/{@id}")
+  expect tab.texts(css("form hgroup p")) == [
+    "Tick a change to rule it out, and it won't be in either of your recipes. {when_ticks_are_kept}",
+  ]
+  expect last_warning(tab) == if @is_first { first_round_warning } else { later_round_warning }
+  tab.close()
 }
 
 // Five newcomers agree about one change.
