@@ -25,6 +25,7 @@ Anyone who is signed in can write a trial, and can cook in someone else's. Staff
 - Nobody cooks in their own trial.
 - A cook has one pair of recipes in a trial. They have different codes, and differ in exactly one change.
 - A cook never gets a change that they ruled out in this round or an earlier one, in either recipe, whether it's being tested or has been adopted.
+- A cook is promised no more about their ticks than the app keeps.
 - Only its cook can change a pair or rate a batch, and only while the trial is open.
 - A rating always belongs to the recipe that was rated.
 
@@ -43,7 +44,8 @@ Anyone who is signed in can write a trial, and can cook in someone else's. Staff
 - A draft opens only if its changes have different names, each always makes a difference, and every mix of them has an ingredient and a step. Spacing, invisible characters and how an accent was typed aren't a difference.
 - An open trial can go back to being a draft until its first cook volunteers. Its deadline is optional, and can be moved or removed until it passes.
 - A volunteer tests whichever change has the fewest cooks in this round plus pairs brought, of those that they haven't ruled out or already tested. Ties, the codes, and which batch comes first are left to chance.
-- Someone who has ruled out or already tested every change, counting earlier rounds, is told so and isn't dealt anything. If that's so before they tick anything, the trial's page says so in place of its button. The server doesn't keep the ticks of a refused offer.
+- Someone who has ruled out or already tested every change, counting earlier rounds, is told so and isn't dealt anything. If that's so before they tick anything, the trial's page says so in place of its button. The server doesn't keep the new ticks of a refused offer, and one that's refused for leaving nothing to test says so.
+- The form says that ticks are kept once a cook is dealt recipes, and carry only to rounds that follow from this one. Above its button, it says that ticks don't cover the usual recipe, so they should read both recipes before baking. In every later round it adds, for everyone, that the usual recipe may now have something that they ruled out before.
 - A score is from 1 to 9. A cook can revise it, and its note, until closing.
 - Ticks and ratings that a cook hasn't sent are kept on their device for their account, even through a sign-out, until they're sent or discarded.
 - A cook can hand their recipes back, which removes their ratings. If they volunteer again, what they ruled out stays ruled out, and they get the same pair unless they now rule out something in it. A new pair has new codes.

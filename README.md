@@ -11,8 +11,8 @@ To try it, create an account, choose "New trial" and then "Try the cookie exampl
 Anyone can join, with a code that's mailed to them. Staff can invite members and disable them. Admins also give roles, and can demote or disable each other.
 
 ## Later rounds
-A writer can start another round from a closed trial. What a cook ruled out stays ruled out in each later round, and if it has been adopted into the usual recipe, they can't volunteer. That has two limits:
-- **The app can't tell what a rewording means.** An adopted change counts as adopted however the writer then edits the lines or the introduction, so she starts a new trial to begin afresh. Nor does it notice if she writes walnuts into another line, or adds them as a new change.
+A writer can start another round from a closed trial. What a cook ruled out, in an offer that was accepted, stays ruled out in each round that follows from that one, and if it has been adopted into the usual recipe, they can't volunteer. That has two limits:
+- **The app can't tell what a rewording means.** An adopted change counts as adopted however the writer then edits the lines or the introduction, so she starts a new trial to begin afresh. Nor does it notice if she writes walnuts into another line, or adds them as a new change. So every later round's form warns that the usual recipe may now have something that the cook ruled out.
 - **Rounds that were started before the app linked them count as new trials,** so no ticks carry into them. A round that's started from one of them now does get its ticks.
 
 The evidence adds up too. A change that's tried again with the same wordings brings its completed pairs, and nobody tests it twice. A round that was started before the app carried pairs brings none, though its own carry onward. That also has two limits:
@@ -93,7 +93,7 @@ So those replies, including the list of cooks that a writer is waiting for, depe
 ## What's only tested
 - That no mutation's reply gives away a rating or a cook's ticks, and that no other reply before closing shows a cook a wording that they weren't dealt. src/access.tests plays each scene twice with a different secret, and compares the replies. Its scenes include the writer, cooks who left or came back, and a trial that's past its deadline and not yet closed. A full disk holds that last one open, so no mutation is saved in it.
 - That the lists, and the replies to volunteering, rating and leaving, don't say which wording is the usual one (src/blindness.tests).
-- That the steps proved for rounds add up over a whole family of them. src/rounds_model.tests reads each cook's recipes in generated stories, where changes are adopted, dropped, renamed and replaced.
+- That the steps proved for rounds add up over a whole family of them. src/rounds_model.tests reads each cook's recipes in generated stories, where changes are adopted, dropped, renamed, replaced and made usual by hand. It also reads what the form and a refusal tell them of their ticks.
 - That pairs add up over a whole family of rounds, so that no cook counts twice, each pair tested the wordings that it counts for, and a closed round's results never change. src/carryover_model.tests compares the deals and the results with a plain model, in generated stories where changes are reworded, put back, settled and replaced.
 - That over a whole family of rounds, the right cooks are mailed and waited for. src/carryover_model.tests compares those with its model too.
 - Each round's number, and the pairs that the editor says a change brings.

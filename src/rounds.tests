@@ -170,7 +170,9 @@ test "a cook who rules out the rest is dealt nothing, and those ticks aren't kep
     the_rest = ["Rule out Brown the butter", "Rule out Chill the dough"]
     for box in the_rest { tab.click(box) }
     tab.click("Deal my two recipes")
-    expect tab.is_visible("You've ruled out every change, so there's nothing for you to test.")
+    expect tab.is_visible(
+      "You've ruled out every change, so there's nothing for you to test. Your new ticks weren't kept."
+    )
     expect bo.send(Server.trial_page.get(second)).content == :invitation([walnuts], [])
 
     for box in the_rest { tab.click(box) }
@@ -189,7 +191,8 @@ test "a cook whose every box is locked is told that there's nothing to test" wit
     expect tab.is_visible("There's nothing left for you to test")
     expect not tab.is_visible("Deal my two recipes")
     expect offer(bo, second) fails e
-      and e.message == "You've ruled out every change, so there's nothing for you to test."
+      and e.message
+        == "You've ruled out every change, so there's nothing for you to test. Your new ticks weren't kept."
     expect ann.send(Server.trial_page.get(second)).notice.cooks == 0
   })
 }
@@ -270,7 +273,7 @@ test "a cook tests a different change in each round, until nothing is left" with
     expect tab.is_visible("There's nothing left for you to test")
     expect offer(bo, id) fails e
       and e.message
-        == "You've already tested or ruled out every change, so there's nothing for you to test."
+        == "You've already tested or ruled out every change, so there's nothing for you to test. Your new ticks weren't kept."
 
     newcomer = cy.open_tab("/trials/{id}")
     expect newcomer.count(css(".tested")) == 0

@@ -127,7 +127,7 @@ pub Offer is backend.Change {
 
 fn nothing_to_test(carried: Carried) -> Text {
   done = if carried.tested.is_empty() { "ruled out" } else { "already tested or ruled out" }
-  "You've {done} every change, so there's nothing for you to test."
+  "You've {done} every change, so there's nothing for you to test. Your new ticks weren't kept."
 }
 
 // `seen_rated` is how many ratings the cook agreed to lose.

@@ -29,7 +29,7 @@ pub view InvitationView(notice: Notice, already_ruled_out: List<Int>, already_te
         if @is_any_left {
           <h2>"Is there anything that you can't make or eat?"</h2>
           <p>
-            "Tick a change to rule it out, and it won't be in either of your recipes, in this round or a later one."
+            "Tick a change to rule it out, and it won't be in either of your recipes. Your ticks are kept once you're dealt recipes, and carry only to rounds that follow from this one."
           </p>
         } else {
           <h2>"There's nothing left for you to test"</h2>
@@ -74,6 +74,13 @@ pub view InvitationView(notice: Notice, already_ruled_out: List<Int>, already_te
             "You won't test a change twice, since your earlier pair still counts. It may be in both of your recipes, unless you rule it out."
           </p>
         }
+        // The writer can put anything in the usual recipe, and the app can't tell what it means.
+        <p class="alert warning">
+          "Ticks don't cover the usual recipe, so read both of your recipes before you bake."
+          if notice.round > 1 {
+            " The usual recipe may now have something that you ruled out before."
+          }
+        </p>
         <button class="primary"><Icon name={icons.shuffle}/>"Deal my two recipes"</button>
       }
     </form>
