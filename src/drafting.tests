@@ -2,7 +2,9 @@ import test_tabs { css }
 import server/scenarios { wait }
 import ./account { joined, signed_in }
 import ./main { play }
+import ./rounds { offer, open_draft }
 import ./running { open_cookies }
+import ./tasting { batches_of }
 import ./trial_page
 import ./listings
 
@@ -91,6 +93,32 @@ test "a new line with no usual wording is only in the changed recipe" with test_
     expect tab.count(css(".ingredients li")) == 6
     tab.click("Brown the butter")
     expect tab.texts(css(".ingredients li"))[6..] == ["1 tbsp milk"]
+  })
+}
+
+test "a line that a change leaves out stays out, whatever is picked in its list" with test_tabs {
+  play(() => {
+    (ann, bo) = (joined("ann"), joined("bo"))
+    id = ann.send(Server.drafting.start_from_example())
+    tab = ann.open_tab("/trials/{id}/edit")
+    tab.type("Change for ingredient 6", "Add walnuts")
+    expect tab.value("Changed wording of ingredient 6") == "140 g dark chocolate, chopped"
+    tab.type("Changed wording of ingredient 6", "")
+    if each(true, false) {
+      tab.click("Save the draft")
+      tab.click("Edit the draft")
+    }
+
+    for choice in ["Chill the dough", "Never changes", "Add walnuts"] {
+      tab.type("Change for ingredient 6", choice)
+    }
+
+    expect tab.value("Changed wording of ingredient 6") == ""
+    tab.click("Save the draft")
+    open_draft(ann, id)
+    offer(bo, id, [cookies.brown_butter, cookies.chill])
+    expect batches_of(bo, id).map(batch => batch.recipe.ingredients[5..].join("; ")).sorted()
+      == ["140 g dark chocolate, chopped", "60 g walnuts, chopped"]
   })
 }
 
