@@ -122,6 +122,22 @@ test "a line that a change leaves out stays out, whatever is picked in its list"
   })
 }
 
+test "a blanked wording outlasts the arrow keys, and its line being moved" with test_tabs {
+  play(() => {
+    ann = joined("ann")
+    tab = ann.open_tab("/trials/{ann.send(Server.drafting.start_from_example())}/edit")
+    tab.press_in("Change for ingredient 6", "down")
+    expect tab.value("Changed wording of ingredient 6") == "140 g dark chocolate, chopped"
+    tab.type("Changed wording of ingredient 6", "")
+    tab.press_in("Change for ingredient 6", "up")
+    tab.drag("Move ingredient 6", css(".ingredient-lines li:nth-child(2)"))
+    tab.click("Remove ingredient 1")
+    tab.press_in("Change for ingredient 1", "down")
+    expect tab.value("Wording of ingredient 1") == "140 g dark chocolate, chopped"
+    expect tab.value("Changed wording of ingredient 1") == ""
+  })
+}
+
 test "removing a change takes its wordings, and the lines that it added" with test_tabs {
   play(() => {
     ann = joined("ann")
