@@ -19,6 +19,7 @@ Anyone who is signed in can write a trial, and can cook in someone else's. Staff
 
 ### Who does what
 - Only its writer can edit, open, close or delete a trial. A trial also closes by itself at its deadline.
+- Picking a change in the editor never undoes a wording that the writer typed or blanked.
 - Once someone has volunteered, the recipe can't be reworded and the trial can't be deleted.
 - A closed trial stays closed, and none of its pairs, ratings or results ever changes, whatever happens in another round.
 - Invitations to another round go out only when the writer of an open round asks, and only once for each closed round's cooks.
@@ -41,6 +42,7 @@ Anyone who is signed in can write a trial, and can cook in someone else's. Staff
 - A trial has at most 6 changes, 40 ingredients and 40 steps. A change may reword, add or drop several lines, but no line belongs to two changes.
 - A pasted list loses its blank lines, its bullets, and any number up to 40 that starts a line with "." or ")" after it.
 - A wording that has only spaces, even invisible ones, leaves its line out.
+- When a line first gets a change, an empty changed wording starts as a copy of the usual one. From then on, picking in its list alters neither, even by way of "Never changes". It may be copied again once the line has been saved as never changing, or its change removed. A line that's saved as never changing, and is back on that when the editor is reloaded, starts afresh too.
 - A draft opens only if its changes have different names, each always makes a difference, and every mix of them has an ingredient and a step. Spacing, invisible characters and how an accent was typed aren't a difference.
 - An open trial can go back to being a draft until its first cook volunteers. Its deadline is optional, and can be moved or removed until it passes.
 - A volunteer tests whichever change has the fewest cooks in this round plus pairs brought, of those that they haven't ruled out or already tested. Ties, the codes, and which batch comes first are left to chance.

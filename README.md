@@ -96,6 +96,7 @@ So those replies, including the list of cooks that a writer is waiting for, depe
 - That the steps proved for rounds add up over a whole family of them. src/rounds_model.tests reads each cook's recipes in generated stories, where changes are adopted, dropped, renamed, replaced and made usual by hand. It also reads what the form and a refusal tell them of their ticks.
 - That pairs add up over a whole family of rounds, so that no cook counts twice, each pair tested the wordings that it counts for, and a closed round's results never change. src/carryover_model.tests compares the deals and the results with a plain model, in generated stories where changes are reworded, put back, settled and replaced.
 - That over a whole family of rounds, the right cooks are mailed and waited for. src/carryover_model.tests compares those with its model too.
+- That picking a change in the editor never undoes a wording. src/editor_model.tests compares both wordings with a plain model, in generated edits with saves and reloads between them.
 - Each round's number, and the pairs that the editor says a change brings.
 - That the coin tosses are fair, which is what keeps a batch's code from telling whether it has the change.
 - That the lists and the editor hide a draft from everyone but its writer, that a finished draft does open and an open trial does close, that its changes have different names, and that a difference is more than spacing or invisible characters. Letters that look alike, such as a Latin and a Cyrillic a, count as different.

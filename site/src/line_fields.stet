@@ -38,6 +38,7 @@ pub view LineList(noun: Literal, edit lines: Draft<Lines>, changes: Draft<Change
         <LineFields
           name="{noun} {i + 1}"
           line={edit @lines[i]}
+          drawn_change_id={@lines[i].change_id.value()}
           changes={changes}
           on.remove={_ = @lines.remove(i)}
         />
@@ -53,8 +54,31 @@ pub view LineList(noun: Literal, edit lines: Draft<Lines>, changes: Draft<Change
   }
 }
 
-view LineFields(name: Str, edit line: Draft<Line>, changes: Draft<Changes>, on.remove) {
+// In a handler, `line` already has the change that was picked, and `drawn_change_id` has the one
+// before.
+view LineFields(
+  name: Str,
+  edit line: Draft<Line>,
+  drawn_change_id: Int?,
+  changes: Draft<Changes>,
+  on.remove,
+) {
   live is_varied = @line.change_id.value() is not none
+
+  // The change that it was saved with, or was last given. Picking "Never changes" doesn't clear it.
+  var last_change_id = drawn_change_id
+
+  // Most changes reword only a few words, so the changed wording starts as the usual one. After
+  // that, a blank one is the writer's own, and leaves the line out.
+  fn note_pick() {
+    earlier = drawn_change_id else @last_change_id
+    is_first = @is_varied and not changes.any(change => change.id.value() == earlier)
+    if is_first and @line.changed.text().is_empty() {
+      @line.changed.set(@line.usual.value() else "")
+    }
+
+    @last_change_id = @line.change_id.value() else earlier
+  }
 
   <div class="line">
     <div class="wordings">
@@ -84,14 +108,7 @@ view LineFields(name: Str, edit line: Draft<Line>, changes: Draft<Changes>, on.r
         </div>
       }
     </div>
-    // Most changes reword only a few words, so the changed wording starts as the usual one.
-    <select
-      aria-label="Change for {name}"
-      value={edit @line.change_id}
-      on.change={
-        if @line.changed.text().is_empty() { @line.changed.set(@line.usual.value() else "") }
-      }
-    >
+    <select aria-label="Change for {name}" value={edit @line.change_id} on.change={note_pick()}>
       <option value="">"Never changes"</option>
       for i, change in changes {
         <option value={change.id.text()}>
