@@ -1,4 +1,5 @@
-import test_tabs { css }
+import test_tabs { BrowserTab, css }
+import time
 import server/scenarios { TestClient, kill, start, wait }
 import ./account { joined, signed_in }
 import ./cookies
@@ -103,5 +104,68 @@ test "a writer opens a trial, moves its deadline and closes it early" with test_
     tab.click("Close the trial")
     tab.click("Close and show results")
     expect tab.texts(css("#byline")) == ["By ann · Closed Mar 1, 2027"]
+  })
+}
+
+// Ann opens the cookies until 7 March at 18:00, and goes back to a draft to edit their title.
+fn back_in_draft(ann: TestClient) -> BrowserTab {
+  tab = ann.open_tab("/new")
+  tab.click("Try the cookie example")
+  tab.type("Deadline, if any", "2027-03-07T18:00")
+  tab.click("Open the trial")
+  tab.click("Back to draft")
+  tab.click("Edit the draft")
+  tab.type("Title", "Cookies")
+  tab.click("Save the draft")
+  tab
+}
+
+const march_7 = time.parse("2027-03-07T18:00:00Z") else panic("that's a time")
+
+test "a trial that went back to a draft still closes at its deadline" with test_tabs {
+  play(() => {
+    ann = joined("ann")
+    first_tab = back_in_draft(ann)
+    address = first_tab.address()
+    first_tab.close()
+    kill()
+    start([])
+    other_browser = signed_in("ann")
+    tab = other_browser.open_tab(address)
+    expect tab.value("Deadline, if any") == "2027-03-07T18:00"
+    tab.click("Open the trial")
+    tab.close()
+
+    wait(march_7 - Clock.now() - 1m)
+    expect newest_stage(ann) is :open(_, _)
+    wait(2m)
+    expect newest_stage(ann) == :closed(march_7)
+    next = ann.open_tab(address)
+    next.click("Draft another round")
+    next.click("Cancel")
+    expect next.value("Deadline, if any") == ""
+  })
+}
+
+test "a draft outlasts its deadline, which has to be moved or cleared before it opens"
+    with test_tabs {
+  play(() => {
+    (ann, bo) = (joined("ann"), joined("bo"))
+    first_tab = back_in_draft(ann)
+    address = first_tab.address()
+    first_tab.close()
+    wait(march_7 + 15h - Clock.now())
+    expect bo.open_tab(address)
+      .is_visible("There's no such trial. Its writer may have taken it down.")
+    expect bo.send(Server.listings.closed_trials("")).notices.is_empty()
+
+    tab = ann.open_tab(address)
+    tab.click("Open the trial")
+    expect tab.texts(css(".field-error")) == ["That time has already passed."]
+    tab.type("Deadline, if any", "")
+    tab.click("Open the trial")
+    expect newest_stage(ann) is :open(_, none)
+    tab.click("Back to draft")
+    expect tab.is_visible("Open the trial") and tab.value("Deadline, if any") == ""
   })
 }
