@@ -45,6 +45,18 @@ pub fn dealt_plans_are_fixed(before: State, after: State) -> Bool {
   })
 }
 
+// A new draft has no deadline, and only opening or rescheduling gives it one.
+pub fn drafts_keep_what_was_entered(before: State, after: State) -> Bool {
+  after.trials.all_changes(before.trials, (_, was, updated) => {
+    trial = updated else return true
+    if trial.stage is not :draft { return true }
+    earlier = was else return trial.deadline() is none
+    trial.deadline() == earlier.deadline()
+      and (earlier.stage is :draft
+        or (trial.plan == earlier.plan and trial.origin == earlier.origin))
+  })
+}
+
 pub fn opened_plans_are_finished(before: State, after: State) -> Bool {
   after.trials.all_changes(before.trials, (_, was, updated) => {
     trial = updated else return true

@@ -270,6 +270,12 @@ pub State is saved_state.Stored {
     )
     proved require kept_wording
 
+    kept_entered = tx.keeps_rule(
+      "going back to a draft loses nothing that the writer entered",
+      rules.drafts_keep_what_was_entered(before, after),
+    )
+    proved require kept_entered
+
     kept_finished =
       tx.keeps_rule("only a finished draft opens", rules.opened_plans_are_finished(before, after))
     proved require kept_finished

@@ -104,6 +104,15 @@ test "a recipe is fixed once someone has volunteered" {
   expect not is_allowed("ann", db => db.trials.remove("open"))
 }
 
+test "going back to a draft loses nothing that the writer entered" {
+  before = with_next_round(trial_by("ann", :open(now, none)))
+  var draft = trial_by("ann", :draft)
+  expect is_allowed_in(before, "ann", db => db.trials.put("next", draft))
+  expect not is_allowed("ann", db => db.trials.put("ignored", draft))
+  draft.plan.title = "Burnt toast"
+  expect not is_allowed_in(before, "ann", db => db.trials.put("next", draft))
+}
+
 test "only a finished draft opens" {
   var trial = trial_by("ann", each(:open(now, none), :closed(now)))
   id = each("draft", "new")

@@ -44,6 +44,14 @@ pub fn Origin.revised_for(self, plan: Plan, last: Plan) -> Origin {
   Origin { ..copy self, retried, continued }
 }
 
+// The deadline that the writer last gave a trial that hasn't closed.
+pub fn Trial.deadline(self) -> Moment? {
+  match @stage {
+    :open(_, deadline) => deadline
+    :draft | :closed(_) => none
+  }
+}
+
 // A trial that's past its deadline stays :open until the job that closes it has run. In that gap it
 // takes no ratings, and shows no results either.
 pub fn Trial.is_overdue(self, now: Moment) -> Bool {
