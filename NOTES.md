@@ -20,6 +20,7 @@ Anyone who is signed in can write a trial, and can cook in someone else's. Staff
 ### Who does what
 - Only its writer can edit, open, close or delete a trial. A trial also closes by itself at its deadline.
 - Picking a change in the editor never undoes a wording that the writer typed or blanked.
+- Going back to a draft loses nothing that the writer entered.
 - Once someone has volunteered, the recipe can't be reworded and the trial can't be deleted.
 - A closed trial stays closed, and none of its pairs, ratings or results ever changes, whatever happens in another round.
 - Invitations to another round go out only when the writer of an open round asks, and only once for each closed round's cooks.
@@ -45,6 +46,7 @@ Anyone who is signed in can write a trial, and can cook in someone else's. Staff
 - When a line first gets a change, an empty changed wording starts as a copy of the usual one. From then on, picking in its list alters neither, even by way of "Never changes". It may be copied again once the line has been saved as never changing, or its change removed. A line that's saved as never changing, and is back on that when the editor is reloaded, starts afresh too.
 - A draft opens only if its changes have different names, each always makes a difference, and every mix of them has an ingredient and a step. Spacing, invisible characters and how an accent was typed aren't a difference.
 - An open trial can go back to being a draft until its first cook volunteers. Its deadline is optional, and can be moved or removed until it passes.
+- A trial that goes back to a draft keeps its saved deadline in the field, for the writer to keep, move or clear as she opens it. A draft never closes, and opening with a time that has passed is refused. Another round starts with no deadline.
 - A volunteer tests whichever change has the fewest cooks in this round plus pairs brought, of those that they haven't ruled out or already tested. Ties, the codes, and which batch comes first are left to chance.
 - Someone who has ruled out or already tested every change, counting earlier rounds, is told so and isn't dealt anything. If that's so before they tick anything, the trial's page says so in place of its button. The server doesn't keep the new ticks of a refused offer, and one that's refused for leaving nothing to test says so.
 - The form says that ticks are kept once a cook is dealt recipes, and carry only to rounds that follow from this one. Above its button, it says that ticks don't cover the usual recipe, so they should read both recipes before baking. In every later round it adds, for everyone, that the usual recipe may now have something that they ruled out before.

@@ -33,6 +33,7 @@ A cook's *pair* is their two recipes, and their *ticks* are the changes that the
 **For every call that saves anything** (src/state.stet and src/rules.stet). These are also checked at run time. They don't vouch for what an earlier release saved.
 - Only its writer changes a trial, apart from closing it at its deadline. A closed one never changes.
 - Once a trial has had a volunteer, it's never reworded, deleted or made a draft again, and the pairs that it brings are fixed.
+- A trial that goes back to a draft keeps its recipe, its link and its deadline, and a draft keeps that deadline until it opens. A new draft has none. Its writer is sent the kept one (src/trial_page.stet), and that her page puts it in the field is only tested.
 - A draft opens only if every mix of its changes has an ingredient and a step, and reads differently when any other change is added (src/readiness.stet). A pair has only its own trial's changes, so its two recipes never have the same text.
 - Only its cook changes a pair or a rating, only before closing and the deadline, and never in their own trial.
 - A change that a cook has ruled out stays ruled out. Their pair keeps its changes and codes, even if they leave and come back, until they rule out something in it.

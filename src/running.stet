@@ -26,6 +26,7 @@ export mutation open(
   if readiness.problems(trial.plan).first() is some(problem) { fail calls.invalid(problem) }
   check_is_ahead(deadline, tx.now)
   trial.stage = :open(tx.now, deadline)
+  trial.draft_deadline = none
   db.trials.put(id, trial)
 }
 
@@ -51,6 +52,7 @@ export mutation return_to_draft(user: User, edit db: State, edit tx: Tx, id: Tex
     fail calls.invalid("Someone has volunteered, so the recipe is fixed.")
   }
 
+  trial.draft_deadline = trial.deadline()
   trial.stage = :draft
   db.trials.put(id, trial)
 }

@@ -169,3 +169,33 @@ test "a draft outlasts its deadline, which has to be moved or cleared before it 
     expect tab.is_visible("Open the trial") and tab.value("Deadline, if any") == ""
   })
 }
+
+// In New York, the clocks show 1:30 twice on that night.
+test "a kept deadline is the latest one, and doesn't move with the browser's time zone"
+    with test_tabs {
+  play(() => {
+    deadline = time.parse(each("2027-11-07T05:30:00Z", "2027-11-07T06:30:00Z")) else never
+    ann = joined("ann")
+    id = open_cookies(ann, march_7)
+    _ = ann.send(Server.running.reschedule(id, moving(march_7, deadline)))
+    ann.send(Server.running.return_to_draft(id))
+    test_tabs.open_blank_tab(browser: "laptop").set_time_zone("America/New_York")
+    tab = ann.open_tab("/trials/{id}", browser: "laptop")
+    expect tab.value("Deadline, if any") == "2027-11-07T01:30"
+    tab.click("Open the trial")
+    expect newest_stage(ann) is :open(_, kept) and kept == deadline
+  })
+}
+
+test "a writer moves a kept deadline, and finds the new one when she goes back again"
+    with test_tabs {
+  play(() => {
+    ann = joined("ann")
+    tab = back_in_draft(ann)
+    tab.type("Deadline, if any", "2027-03-08T18:00")
+    tab.click("Open the trial")
+    expect newest_stage(ann) is :open(_, moved) and moved == march_7 + 24h
+    tab.click("Back to draft")
+    expect tab.is_visible("Open the trial") and tab.value("Deadline, if any") == "2027-03-08T18:00"
+  })
+}

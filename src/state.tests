@@ -100,17 +100,30 @@ test "a recipe is fixed once someone has volunteered" {
   expect is_allowed("ann", db => db.trials.put("open", reworded))
   reworded.plan.steps[0].usual = "Burn it."
   expect not is_allowed("ann", db => db.trials.put("open", reworded))
-  expect not is_allowed("ann", db => db.trials.put("open", trial_by("ann", :draft)))
+  draft = Trial { ..trial_by("ann", :draft), draft_deadline: now + 1ms }
+  expect not is_allowed("ann", db => db.trials.put("open", draft))
   expect not is_allowed("ann", db => db.trials.remove("open"))
 }
 
 test "going back to a draft loses nothing that the writer entered" {
-  before = with_next_round(trial_by("ann", :open(now, none)))
-  var draft = trial_by("ann", :draft)
+  before = with_next_round(trial_by("ann", :open(now, now + 1h)))
+  var draft = Trial { ..trial_by("ann", :draft), draft_deadline: now + 1h }
   expect is_allowed_in(before, "ann", db => db.trials.put("next", draft))
-  expect not is_allowed("ann", db => db.trials.put("ignored", draft))
+  forgetful = Trial { ..draft, draft_deadline: each(none, some(now + 2h)) }
+  expect not is_allowed_in(
+    each(copy before, with_next_round(draft)),
+    "ann",
+    db => db.trials.put("next", forgetful),
+  )
+  expect not is_allowed("ann", db => db.trials.put("new", draft))
   draft.plan.title = "Burnt toast"
   expect not is_allowed_in(before, "ann", db => db.trials.put("next", draft))
+}
+
+test "a job can't close a draft whose deadline has passed" {
+  draft = Trial { ..trial_by("ann", :draft), draft_deadline: now - 1h }
+  closed = Trial { ..draft, stage: :closed(now) }
+  expect not is_allowed_in(with_next_round(draft), "", db => db.trials.put("next", closed))
 }
 
 test "only a finished draft opens" {

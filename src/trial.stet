@@ -15,7 +15,14 @@ pub data Origin {
   continued: List<Int>? = none,
 }
 
-pub data Trial { writer_id: Text, plan: Plan, stage: Stage = :draft, origin: Origin? = none }
+// `draft_deadline` is the one that a draft had when it was last open. It closes nothing.
+pub data Trial {
+  writer_id: Text,
+  plan: Plan,
+  stage: Stage = :draft,
+  origin: Origin? = none,
+  draft_deadline: Moment? = none,
+}
 
 pub fn Origin.continues(self, change_id: Int) -> Bool {
   @continued is some(ids) and ids.has(change_id)
@@ -47,8 +54,9 @@ pub fn Origin.revised_for(self, plan: Plan, last: Plan) -> Origin {
 // The deadline that the writer last gave a trial that hasn't closed.
 pub fn Trial.deadline(self) -> Moment? {
   match @stage {
+    :draft => @draft_deadline
     :open(_, deadline) => deadline
-    :draft | :closed(_) => none
+    :closed(_) => none
   }
 }
 

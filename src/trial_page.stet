@@ -11,7 +11,7 @@ import ./state { State }
 pub data TrialPage { notice: Notice, content: Content }
 
 pub type Content =
-  | draft(plan: Plan, problems: List<Text>)
+  | draft(plan: Plan, deadline: Moment?, problems: List<Text>)
   | running(plan: Plan, progress: Progress)
   | invitation(already_ruled_out: List<Int>, already_tested: List<Int>)
   | barred(adopted: List<Text>)
@@ -54,19 +54,29 @@ export query get(user: User, db: State, id: Text) -> TrialPage {
     told.is_of(db, id, user.id)
   }
 
+  // A writer is sent her draft with the deadline that it has kept.
+  claim if db.trials.row(id) is some(trial)
+      and trial.stage is :draft
+      and trial.writer_id == user.id {
+    succeeds
+      and result.content is :draft(plan, deadline, _)
+      and plan == trial.plan
+      and deadline == trial.draft_deadline
+  }
+
   // Only the writer is sent both wordings before closing, or anything at all of a draft.
   claim if succeeds {
     db.trials.row(id) is some(trial)
       and if trial.writer_id != user.id {
-        trial.stage is not :draft and result.content is not :draft(_, _) | :running(_, _)
+        trial.stage is not :draft and result.content is not :draft(_, _, _) | :running(_, _)
       }
   }
 
   notice = access.notice(db, user, id)
   content: Content = match (notice.stage, notice.my_part) {
     (:draft, _) => {
-      plan = access.own_draft(db, user, id).plan
-      :draft(plan, readiness.problems(plan))
+      draft = access.own_draft(db, user, id)
+      :draft(draft.plan, draft.deadline(), readiness.problems(draft.plan))
     }
     (:open(_, _), :writer) => :running(access.own_trial(db, user, id).plan, Progress(db, user, id))
     (:open(_, _), :cook(_)) => :cooking(access.own_batches(db, user, id))

@@ -9,7 +9,7 @@ import ../../src/running
 import ./layout { Field }
 import ./preview { Preview }
 
-pub view DraftView(id: Text, plan: Plan, problems: List<Text>) {
+pub view DraftView(id: Text, plan: Plan, deadline: Moment?, problems: List<Text>) {
   <div class="with-aside">
     <Preview plan={plan}/>
     <aside class="card stack">
@@ -21,12 +21,12 @@ pub view DraftView(id: Text, plan: Plan, problems: List<Text>) {
         </a>
         <DeleteButton id={id} plan={plan}/>
       </div>
-      if problems.is_empty() { <OpenForm id={id} plan={plan}/> }
+      if problems.is_empty() { <OpenForm id={id} plan={plan} deadline={deadline}/> }
     </aside>
   </div>
 }
 
-view OpenForm(id: Text, plan: Plan) {
+view OpenForm(id: Text, plan: Plan, deadline: Moment?) {
   live decision = calls.deciding_on(plan)
 
   <hr/>
@@ -34,7 +34,7 @@ view OpenForm(id: Text, plan: Plan) {
     <p>
       "Read it through with each change switched on. Once someone volunteers, the wording is fixed. Anyone here can volunteer, and can read the whole recipe after closing."
     </p>
-    <Field label="Deadline, if any" name="deadline" type="datetime-local"/>
+    <Field label="Deadline, if any" name="deadline" type="datetime-local" value={deadline}/>
     <button class="primary">"Open the trial"</button>
   </form>
 }

@@ -22,7 +22,12 @@ view TrialScreen(id: Text) at "/trials/{id}" in Shell {
   </header>
   if not @notice.introduction.is_blank() { <p class="introduction">{@notice.introduction}</p> }
   match @trial.content {
-    :draft(plan, problems) => <DraftView id={id} plan={plan} problems={problems}/>
+    :draft(plan, deadline, problems) => <DraftView
+      id={id}
+      plan={plan}
+      deadline={deadline}
+      problems={problems}
+    />
     :running(plan, progress) => <RunningView notice={@notice} plan={plan} progress={progress}/>
     :invitation(ruled_out, tested) => <InvitationView
       notice={@notice}
