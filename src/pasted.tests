@@ -13,3 +13,26 @@ test "any list is read back as its items, however it's marked and spaced" {
   written: List<Text> = ["2 eggs", "1.5 cups milk", "Mix.\tRest.", "180) for an hour", "350."]
   expect items(written.map(item => "{marker}{gap}{item}\n").join(blank_line)) == written
 }
+
+test "other bullets, and markers with no space after them, are lost too" {
+  expect items("● 2 eggs\n◦ salt\n·\tflour\n\u{F0B7}\tmilk\n•sugar\n▢ 1 lime")
+    == ["2 eggs", "salt", "flour", "milk", "sugar", "1 lime"]
+  expect items("1)Mix.\n2.Bake.\n3. Cool.") == ["Mix.", "Bake.", "Cool."]
+}
+
+test "what only looks like a marker is kept" {
+  line = each(
+    "1.5 cups milk",
+    "2.½ cups",
+    "-18 °C for an hour",
+    "*optional",
+    "41.Serve.",
+    "350.",
+    "salt · pepper",
+  )
+  expect items(line) == [line]
+}
+
+test "a line loses one marker at most, and is dropped if that's all that it has" {
+  expect items("• 1. Mix.\n●\n- 18 °C") == ["1. Mix.", "18 °C"]
+}
