@@ -36,3 +36,45 @@ test "what only looks like a marker is kept" {
 test "a line loses one marker at most, and is dropped if that's all that it has" {
   expect items("• 1. Mix.\n●\n- 18 °C") == ["1. Mix.", "18 °C"]
 }
+
+// What may follow a marker, by whether it starts with a space, a letter or neither.
+const spaced: List<Text> = [" 2 eggs", "\tMix.", "\u{A0}• salt", "  1. Mix.", " - 18 °C"]
+const lettered: List<Text> = ["Mix.", "œufs", "לאפות", "اخلط", "混ぜる"]
+const others: List<Text> = ["5 cups", "½ cup", "(optional)", "• salt", "🍪", ".", "-"]
+
+// The marker is lost just before these, and at the line's end.
+fn expect_lost_before(marker: Str, rests: [Text]) {
+  expect items(marker).is_empty()
+  for rest in spaced + lettered + others {
+    expected = if rests.has(rest) { Text(unicode.trim(rest)) } else { "{marker}{rest}" }
+    expect items(" {marker}{rest} ") == [expected]
+  }
+}
+
+test "each marker is lost before just what the rule says" {
+  for bullet in "•●○◦▪■·‣▢☐\u{F0A7}\u{F0B7}".chars {
+    expect_lost_before("{bullet}", spaced + lettered + others)
+  }
+
+  for sign in ["-", "*"] { expect_lost_before(sign, spaced) }
+  for number in 0..=40 {
+    for stop in [".", ")"] { expect_lost_before("{number}{stop}", spaced + lettered) }
+  }
+}
+
+test "a line that starts with anything else is kept whole" (excess: u32) {
+  for start in [
+    "{41 + Int(excess)}.",
+    "41)",
+    "{"9".repeat(30)}.",
+    "a)",
+    "(1)",
+    "+",
+    "–",
+    "½.",
+    "--",
+    "1 .",
+  ] {
+    for rest in spaced + lettered + others { expect items("{start}{rest}") == ["{start}{rest}"] }
+  }
+}
