@@ -41,7 +41,10 @@ Anyone who is signed in can write a trial, and can cook in someone else's. Staff
 ## Other rules
 - A writer can't start a trial while she has 100 that are drafts, open, or closed within the last 24 hours.
 - A trial has at most 6 changes, 40 ingredients and 40 steps. A change may reword, add or drop several lines, but no line belongs to two changes.
-- A pasted list loses its blank lines, its bullets, and any number up to 40 that starts a line with "." or ")" after it.
+- A pasted list loses its blank lines. Each line loses one marker at most, from its start, and is dropped if that's all that it has. A marker is:
+  - any of `• ● ○ ◦ ▪ ■ · ‣ ▢ ☐`, U+F0A7 and U+F0B7, whatever follows;
+  - `-` or `*`, before a space or the line's end;
+  - a number up to 40, in the digits 0 to 9, with "." or ")", before a space, a letter or the line's end.
 - A wording that has only spaces, even invisible ones, leaves its line out.
 - When a line first gets a change, an empty changed wording starts as a copy of the usual one. From then on, picking in its list alters neither, even by way of "Never changes". It may be copied again once the line has been saved as never changing, or its change removed. A line that's saved as never changing, and is back on that when the editor is reloaded, starts afresh too.
 - A draft opens only if its changes have different names, each always makes a difference, and every mix of them has an ingredient and a step. Spacing, invisible characters and how an accent was typed aren't a difference.

@@ -10,6 +10,9 @@ To try it, create an account, choose "New trial" and then "Try the cookie exampl
 
 Anyone can join, with a code that's mailed to them. Staff can invite members and disable them. Admins also give roles, and can demote or disable each other.
 
+## A recipe's text
+A pasted list loses its bullets and numbers, as NOTES.md says. **The app can't tell a marker from text that looks like one,** so `- 18 °C` loses its minus, and a step that wrapped just before `30. Cool.` loses its 30. The writer can put those back in the editor.
+
 ## Later rounds
 A writer can start another round from a closed trial. What a cook ruled out, in an offer that was accepted, stays ruled out in each round that follows from that one, and if it has been adopted into the usual recipe, they can't volunteer. That has two limits:
 - **The app can't tell what a rewording means.** An adopted change counts as adopted however the writer then edits the lines or the introduction, so she starts a new trial to begin afresh. Nor does it notice if she writes walnuts into another line, or adds them as a new change. So every later round's form warns that the usual recipe may now have something that the cook ruled out.

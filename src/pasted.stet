@@ -6,17 +6,29 @@ pub fn items(text: Str) -> List<Text> {
   text.lines().map(line => without_marker(unicode.trim(line))).filter(item => not item.is_blank())
 }
 
+// The last two are Word's, from its symbol fonts.
+const bullets = "•●○◦▪■·‣▢☐\u{F0A7}\u{F0B7}"
+
 // The page draws its own bullets and numbers, and a change may renumber the steps.
 fn without_marker(line: Str) -> Text {
-  (first_word, rest) = unicode.split_prefix_where(line, char => not char.is_space())
-  if is_marker(first_word) { unicode.trim(rest) } else { line }
+  unicode.trim(after_bullet(line) else after_number(line) else line)
 }
 
-// A number that's too large for a step is part of the recipe, such as a temperature.
-fn is_marker(word: Str) -> Bool {
-  if word is "-" | "*" | "•" { return true }
-  number = word.strip_suffix(".") else word.strip_suffix(")") else return false
-  number.parse_digits(10) is some(position) and position <= max_lines
+// A sign that touches what follows is part of the recipe, as in "-18 °C".
+fn after_bullet(line: Str) -> Str? {
+  first = line.first_chars(1)
+  rest = line[first.size..]
+  is_apart = rest.first_chars(1).char_list().all(next => next.is_space())
+  if bullets.contains(first) or (first is "-" | "*" and is_apart) { rest } else { none }
+}
+
+// A decimal is part of the recipe, and so is a number that's too large for a step.
+fn after_number(line: Str) -> Str? {
+  (digits, tail) = unicode.split_prefix_where(line, char => char.is_digit())
+  number = try digits.parse_digits(10)
+  rest = tail.strip_prefix(".") else tail.strip_prefix(")") else return none
+  is_apart = rest.first_chars(1).char_list().all(next => next.is_space() or unicode.is_letter(next))
+  if number <= max_lines and is_apart { rest } else { none }
 }
 
 expect items("- flour\r\n\n  •  salt \n-") == ["flour", "salt"]
