@@ -45,6 +45,7 @@ Anyone who is signed in can write a trial, and can cook in someone else's. Staff
   - any of `• ● ○ ◦ ▪ ■ · ‣ ▢ ☐`, U+F0A7 and U+F0B7, whatever follows;
   - `-` or `*`, before a space or the line's end;
   - a number up to 40, in the digits 0 to 9, with "." or ")", before a space, a letter or the line's end.
+- Each line of a recipe takes its direction from its first letter, wherever it's shown or edited, and a step's number is at the side where it starts. So do titles, each line of an introduction, tasting notes, and changes' names and warnings, also inside the app's own sentences and mails.
 - A wording that has only spaces, even invisible ones, leaves its line out.
 - When a line first gets a change, an empty changed wording starts as a copy of the usual one. From then on, picking in its list alters neither, even by way of "Never changes". It may be copied again once the line has been saved as never changing, or its change removed. A line that's saved as never changing, and is back on that when the editor is reloaded, starts afresh too.
 - A draft opens only if its changes have different names, each always makes a difference, and every mix of them has an ingredient and a step. Spacing, invisible characters and how an accent was typed aren't a difference.
@@ -61,7 +62,7 @@ Anyone who is signed in can write a trial, and can cook in someone else's. Staff
 - The notes of an unfinished pair are never shown to anyone else.
 - Before closing early, the writer is told how many cooks haven't finished and which changes would be untested, which none is if it brought a pair. If either gets worse before she confirms, the trial stays open.
 - At closing, each cook who hasn't left is mailed a link to the results.
-- Another round keeps what clearly helped, drops what clearly hurt, and tries the rest again. It starts with no cooks. Its introduction gains the name and warning of each change that it keeps, and if those don't fit, the changes are tried again instead.
+- Another round keeps what clearly helped, drops what clearly hurt, and tries the rest again. It starts with no cooks. Its introduction gains the name and warning of each change that it keeps, and if those don't fit, the changes are tried again instead. A name or a warning with right-to-left letters takes two more characters there, which are invisible and keep its direction.
 - A trial's earlier rounds are the one that it was started from, the one that that was started from, and so on. Two rounds that were started from the same one don't share their ticks or their pairs.
 - A trial with earlier rounds has "Round 2", and so on, beside its title on its page and in the lists. Two that were started from the same one have the same number.
 - What a cook ruled out in an earlier round stays ruled out, even if they handed their recipes back or skipped a round. If it's tried again, they find it ticked and locked, and may rule out more.

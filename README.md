@@ -13,6 +13,8 @@ Anyone can join, with a code that's mailed to them. Staff can invite members and
 ## A recipe's text
 A pasted list loses its bullets and numbers, as NOTES.md says. **The app can't tell a marker from text that looks like one,** so `- 18 °C` loses its minus, and a step that wrapped just before `30. Cool.` loses its 30. The writer can put those back in the editor.
 
+Each line takes its direction from its first letter, and so do titles, introductions, tasting notes, and changes' names and warnings. **The app can't tell what language a line is in,** so a Hebrew or Arabic one that starts with a Latin word, such as a brand's name, runs from the left, and its parts may be out of order. The writer can reword it to start with a letter of its own script.
+
 ## Later rounds
 A writer can start another round from a closed trial. What a cook ruled out, in an offer that was accepted, stays ruled out in each round that follows from that one, and if it has been adopted into the usual recipe, they can't volunteer. That has two limits:
 - **The app can't tell what a rewording means.** An adopted change counts as adopted however the writer then edits the lines or the introduction, so she starts a new trial to begin afresh. Nor does it notice if she writes walnuts into another line, or adds them as a new change. So every later round's form warns that the usual recipe may now have something that the cook ruled out.
@@ -101,6 +103,7 @@ So those replies, including the list of cooks that a writer is waiting for, depe
 - That pairs add up over a whole family of rounds, so that no cook counts twice, each pair tested the wordings that it counts for, and a closed round's results never change. src/carryover_model.tests compares the deals and the results with a plain model, in generated stories where changes are reworded, put back, settled and replaced.
 - That over a whole family of rounds, the right cooks are mailed and waited for. src/carryover_model.tests compares those with its model too.
 - That picking a change in the editor never undoes a wording. src/editor_model.tests compares both wordings with a plain model, in generated edits with saves and reloads between them.
+- Which markers a pasted line loses, and that what people write has its own direction. src/direction.tests checks that on the screens and in the mails, and leaves the order of the words to the browser.
 - Each round's number, and the pairs that the editor says a change brings.
 - That the coin tosses are fair, which is what keeps a batch's code from telling whether it has the change.
 - That the lists and the editor hide a draft from everyone but its writer, that a finished draft does open and an open trial does close, that its changes have different names, and that a difference is more than spacing or invisible characters. Letters that look alike, such as a Latin and a Cyrillic a, count as different.

@@ -29,6 +29,9 @@ h3 { font-size: 1.15rem }
 .titled > * { margin: 0 }
 .short-form { max-width: 28rem }
 
+/* Stet lists what was typed in a form that has gone, and gives it no direction of its own. */
+.draft dd { width: fit-content; unicode-bidi: plaintext }
+
 .eyebrow {
   display: flex;
   align-items: center;

@@ -1,4 +1,5 @@
 // Plans another round of a closed trial, for the questions that it left open.
+import ../share/direction { isolated }
 import ../share/plan { Introduction, Line, Lines, Plan }
 import ../share/recipe { as_read }
 import ../share/wordings { wordings_in }
@@ -58,8 +59,8 @@ fn announcing(plan: Plan, adopted: [Int]) -> Introduction? {
   var text: Text = plan.introduction
   for change in plan.changes.filter(it => adopted.has(it.id)) {
     if not text.is_empty() { text.add("\n") }
-    text.add("Now part of every recipe: {change.name}")
-    if not change.warning.is_blank() { text.add(" ({change.warning})") }
+    text.add("Now part of every recipe: {isolated(change.name)}")
+    if not change.warning.is_blank() { text.add(" ({isolated(change.warning)})") }
   }
 
   Introduction.of(text)

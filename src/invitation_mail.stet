@@ -2,6 +2,7 @@
 import json { Json }
 import server/jobs
 import server/saved_state { Tx }
+import ../share/direction { quoted }
 import ./access
 import ./cook_mail
 import ./state { database, State }
@@ -61,5 +62,5 @@ fn fate(db: State, letter: Letter, now: Moment) -> Fate {
 }
 
 fn announcement(title: Str, round: Int) -> Text {
-  "Round {round} of “{title}” has opened. You cooked in the last one, and are invited back:"
+  "Round {round} of {quoted(title)} has opened. You cooked in the last one, and are invited back:"
 }

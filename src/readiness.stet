@@ -1,5 +1,6 @@
 // A draft can be saved half finished. This says what has to be mended before cooks can be dealt it.
 import unicode
+import ../share/direction { quoted }
 import ../share/plan { Change, Line, Plan }
 import ../share/recipe { as_read }
 import ../share/wordings { appearance }
@@ -19,7 +20,7 @@ pub fn problems(plan: Plan) -> List<Text> {
   for change in plan.changes {
     if not always_makes_a_difference(plan, prepared, change.id) {
       found.push(
-        "Reword an ingredient or a step for “{change.name}”, so that it makes a difference."
+        "Reword an ingredient or a step for {quoted(change.name)}, so that it makes a difference."
       )
     }
   }

@@ -2,6 +2,7 @@
 import json { Json }
 import server/jobs
 import server/saved_state { Tx }
+import ../share/direction { quoted }
 import ./cook_mail
 import ./state { database, State }
 
@@ -28,6 +29,6 @@ pub fn send_queued() { Letters {}.run_calls(database, :one_peer, job => send(job
 
 fn send(job: jobs.Job<Letter>) {
   letter = job.value
-  news = "“{letter.title}” has closed. See which batch was which, and what helped:"
+  news = "{quoted(letter.title)} has closed. See which batch was which, and what helped:"
   cook_mail.send(letter.cook_id, letter.trial_id, "The results are in", news, job.idempotency_key)
 }

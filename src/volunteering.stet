@@ -5,6 +5,7 @@ import calls { Seen }
 import random { Rng }
 import server/backend { After, Tx, User }
 import server/private_rows { Private }
+import ../share/direction { quoted }
 import ../share/plan { Change }
 import ./access
 import ./carryover
@@ -86,7 +87,7 @@ pub Offer is backend.Change {
     changes = access.changes_to_cook(db, user, @id, tx.now)
     carried = access.carried_into(db, user, @id)
     if not carried.adopted.is_empty() {
-      names = carried.adopted.map(name => "“{name}”").join(" and ")
+      names = carried.adopted.map(name => quoted(name)).join(" and ")
       fail calls.forbidden(
         "You can't cook in this round. Every recipe now has {names}, which you ruled out."
       )

@@ -5,7 +5,7 @@ pub view BarredView(adopted: List<Text>) {
     <h2>"You can't cook in this round"</h2>
     <p>"Every recipe now has what you ruled out in an earlier round:"</p>
     <ul id="adopted">
-      for i, name in adopted key i { <li><strong>{name}</strong></li> }
+      for i, name in adopted key i { <li><strong dir="auto">{name}</strong></li> }
     </ul>
     <p class="muted">
       "Nobody else is shown this. You can read the results once the trial closes."

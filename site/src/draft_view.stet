@@ -3,6 +3,7 @@ import calls
 import icons { Icon }
 import router
 import widgets/dialog
+import ../../share/direction { quoted }
 import ../../share/plan { Plan }
 import ../../src/drafting
 import ../../src/running
@@ -45,7 +46,11 @@ view DeleteButton(id: Text, plan: Plan) {
   <button
     class="ghost"
     on.click={
-      if await dialog.confirm("Delete “{plan.title}”?", accept: "Delete it", is_destructive: true) {
+      if await dialog.confirm(
+        "Delete {quoted(plan.title)}?",
+        accept: "Delete it",
+        is_destructive: true,
+      ) {
         await Server.drafting.delete(id, @decision.seen)
         router.replace("/")
       }

@@ -5,6 +5,7 @@ import icons { Icon }
 import locale
 import router
 import widgets/dialog
+import ../../share/direction { isolated, quoted }
 import ../../share/plan { Changes, Plan, max_changes }
 import ../../share/wordings { Wordings }
 import ../../src/drafting { Retried }
@@ -17,7 +18,7 @@ view EditorScreen(id: Text) at "/trials/{id}/edit" in Shell {
   var draft = Draft.of(@saved)
   live lost = lost_by_rewording(@draft, @retried else [])
 
-  <title>"Edit {@saved.title}"</title>
+  <title>"Edit {isolated(@saved.title)}"</title>
   <h1>"Edit the draft"</h1>
   <form
     edits={edit @draft}
@@ -27,11 +28,12 @@ view EditorScreen(id: Text) at "/trials/{id}/edit" in Shell {
       router.push("/trials/{id}")
     }
   >
-    <Field label="Title" value={edit @draft.title}/>
+    <Field label="Title" dir="auto" value={edit @draft.title}/>
     <div>
       <label>
         "Introduction for cooks"
         <textarea
+          dir="auto"
           value={edit @draft.introduction}
           placeholder="How much does it make, and what should they judge?"
         ></textarea>
@@ -89,11 +91,13 @@ view ChangeList(edit draft: Draft<Plan>, retried: List<Retried>?, lost: List<Int
     <div class="change">
       <Field
         label="Change {i + 1}"
+        dir="auto"
         value={edit @draft.changes[i].name}
         placeholder="Such as “Toast the oats”"
       />
       <Field
         label="Warning, if any"
+        dir="auto"
         value={edit @draft.changes[i].warning}
         placeholder="Allergens, equipment or time"
       />
@@ -124,7 +128,7 @@ view ChangeList(edit draft: Draft<Plan>, retried: List<Retried>?, lost: List<Int
 
 fn confirm_forgetting(name: Text) -> Bool {
   await dialog.confirm(
-    "Remove “{name}”?",
+    "Remove {quoted(name)}?",
     detail: "Its pairs from earlier rounds, and any ticks that ruled it out, are forgotten, even if you add it again.",
     accept: "Remove it",
     is_destructive: true,
@@ -166,7 +170,7 @@ view BroughtPairs(pairs: Int, is_lost: Bool) {
 view LossNotice(changes: Draft<Changes>, lost: List<Int>) {
   live names = changes
     .filter(change => lost.any(id => id == change.id.value()))
-    .map(change => "“{change.name.text()}”")
+    .map(change => quoted(change.name.text()))
 
   <p id="lost" class="warning" role="status">
     if not @names.is_empty() {

@@ -32,7 +32,7 @@ pub view EffectTable(findings: List<Finding>) {
   <data_table.Table table={@effects} label="Effect of each change" class="effects">
     view cell(row, field) {
       match (field, row.average) {
-        ("name", _) => <strong>{row.name}</strong>
+        ("name", _) => <strong dir="auto">{row.name}</strong>
         ("bar", some(average)) => <Bar hundredths={average.units} reach={@reach}/>
         ("bar", none) => <span class="muted">"No cook completed a pair"</span>
         ("average", some(average)) => <span class="average">

@@ -7,7 +7,9 @@ import ./effect_table { VerdictBadge, signed }
 // The plot runs from `-reach` to `reach`, which is the same for all of a trial's changes.
 pub view FindingCard(finding: Finding, round: Int, reach: Int) {
   <article class="card stack" id="change-{finding.id}">
-    <div class="row"><h3>{finding.name}</h3><VerdictBadge verdict={finding.effect.verdict}/></div>
+    <div class="row">
+      <h3 dir="auto">{finding.name}</h3><VerdictBadge verdict={finding.effect.verdict}/>
+    </div>
     <div class="columns">
       <div class="wording">
         for i, rewording in finding.rewordings key i {
@@ -78,10 +80,10 @@ view RemarkRow(remark: Remark, is_earlier: Bool) {
     </span>
     <div>
       if not remark.on_changed.is_blank() {
-        <p><span class="muted">"With it: "</span>{remark.on_changed}</p>
+        <p><span class="muted">"With it: "</span><bdi>{remark.on_changed}</bdi></p>
       }
       if not remark.on_usual.is_blank() {
-        <p><span class="muted">"Without it: "</span>{remark.on_usual}</p>
+        <p><span class="muted">"Without it: "</span><bdi>{remark.on_usual}</bdi></p>
       }
       if is_earlier { <small class="muted">"From round {remark.round}"</small> }
     </div>

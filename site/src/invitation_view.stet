@@ -59,7 +59,8 @@ pub view InvitationView(notice: Notice, already_ruled_out: List<Int>, already_te
             />
           }
           <span>
-            <strong>{change.name}</strong><small id="warning-{change.id}">{change.warning}</small>
+            <strong dir="auto">{change.name}</strong>
+            <small id="warning-{change.id}" dir="auto">{change.warning}</small>
             if already_tested.has(change.id) {
               <span class="status success tested">"You've already tested this"</span>
             }

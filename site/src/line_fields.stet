@@ -87,6 +87,7 @@ view LineFields(
           if @is_varied { <small>"Usual"</small> }
           <textarea
             rows="1"
+            dir="auto"
             aria-label="Wording of {name}"
             placeholder={if @is_varied { "Left out" }}
             value={edit @line.usual}
@@ -99,6 +100,7 @@ view LineFields(
             <small>"Changed"</small>
             <textarea
               rows="1"
+              dir="auto"
               class="changed"
               aria-label="Changed wording of {name}"
               placeholder="Left out"
@@ -111,7 +113,7 @@ view LineFields(
     <select aria-label="Change for {name}" value={edit @line.change_id} on.change={note_pick()}>
       <option value="">"Never changes"</option>
       for i, change in changes {
-        <option value={change.id.text()}>
+        <option value={change.id.text()} dir="auto">
           if change.name.text().is_blank() { "Change {i + 1}" } else { {change.name.text()} }
         </option>
       }

@@ -26,17 +26,23 @@ view NewTrialScreen() at "/new" in Shell {
       router.push("/trials/{id}/edit")
     }
   >
-    <Field label="Title" name="title" required autocomplete="off"/>
+    <Field label="Title" name="title" dir="auto" required autocomplete="off"/>
     <div class="columns">
       <div>
         <label>
           "Ingredients"
-          <textarea name="ingredients" class="tall" placeholder="One on each line"></textarea>
+          <textarea
+            name="ingredients"
+            class="tall"
+            dir="auto"
+            placeholder="One on each line"
+          ></textarea>
         </label>
       </div>
       <div class="wide">
         <label>
-          "Steps" <textarea name="steps" class="tall" placeholder="One on each line"></textarea>
+          "Steps"
+          <textarea name="steps" class="tall" dir="auto" placeholder="One on each line"></textarea>
         </label>
       </div>
     </div>

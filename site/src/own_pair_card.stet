@@ -1,6 +1,7 @@
 // After closing, this tells a cook which of their batches had the change.
 import locale
 import widgets/dialog
+import ../../share/direction { quoted }
 import ../../src/access { Batch }
 import ../../src/results { OwnPair }
 import ./recipe_card { RecipeCard }
@@ -8,14 +9,14 @@ import ./recipe_card { RecipeCard }
 pub view OwnPairCard(pair: OwnPair) {
   <aside class="card stack screen-only">
     <h2>"Your pair"</h2>
-    <p>"You were testing “{pair.tested}”, {outcome(pair)}"</p>
+    <p>"You were testing {quoted(pair.tested)}, {outcome(pair)}"</p>
     <ul class="list">
       <BatchRow batch={pair.usual} label="Without it"/>
       <BatchRow batch={pair.changed} label="With it"/>
     </ul>
     if not pair.shared.is_empty() {
       <p class="muted">
-        "Both batches also had {locale.list(pair.shared.map(name => "“{name}”"))}."
+        "Both batches also had {locale.list(pair.shared.map(name => quoted(name)))}."
       </p>
     }
   </aside>

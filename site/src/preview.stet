@@ -19,7 +19,7 @@ pub view Preview(plan: Plan) {
               if checked { @mix.push(change.id) } else { @mix.retain(it => it != change.id) }
             }
           />
-          {change.name}
+          <span dir="auto">{change.name}</span>
         </label>
       }
     </div>

@@ -30,7 +30,11 @@ pub view ProgressView(progress: Progress, is_later_round: Bool) {
     <div><dt>"Still baking"</dt><dd>"{progress.cooks.count(cook => cook.rated < 2)}"</dd></div>
     <div><dt>"Finished"</dt><dd>"{progress.cooks.count(cook => cook.rated == 2)}"</dd></div>
   </dl>
-  <data_table.Table table={@changes} label="Progress of each change" cards={is_later_round}/>
+  <data_table.Table table={@changes} label="Progress of each change" cards={is_later_round}>
+    view cell(row, field) {
+      if field == "name" { <bdi>{row.name}</bdi> } else { {@changes.cell_text(row, field)} }
+    }
+  </data_table.Table>
   if is_later_round {
     <small class="muted">
       "Brought pairs were completed in earlier rounds, and count in this one."

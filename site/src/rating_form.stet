@@ -44,7 +44,11 @@ pub view RatingForm(id: Text, batch: Batch) {
     <div>
       <label>
         "Tasting note"
-        <textarea value={edit @draft.note} placeholder="Texture, flavor, looks…"></textarea>
+        <textarea
+          dir="auto"
+          value={edit @draft.note}
+          placeholder="Texture, flavor, looks…"
+        ></textarea>
       </label>
       <small class="muted">"Private until closing. Then it's shown without your name."</small>
     </div>

@@ -6,9 +6,12 @@
 .parts > .method { flex: 3 1 18rem }
 
 ul, ol { margin: 0.5rem 0 0; font: 1.1rem / 1.45 var(--font-heading) }
-li { margin: 0; padding-block: 0.4rem; white-space: pre-line }
+li { margin: 0; padding-block: 0.4rem; white-space: pre-line; unicode-bidi: plaintext }
 .ingredients { padding: 0; list-style: none }
 .ingredients li { border-bottom: 1px solid var(--border) }
-.steps { padding-inline-start: 1.6rem }
+
+/* A step's number is at the side where it starts, so each step makes its own room for that. */
+.steps { padding: 0 }
+.steps li { margin-inline-start: 1.6rem }
 .steps li::marker { color: var(--primary-text); font-weight: 700 }
 mark { background: var(--tape); color: inherit }

@@ -23,7 +23,7 @@ pub view RecipeCard(recipe: Recipe, marked: Marks = Marks {}, children: view()) 
 
 view Items(lines: List<Text>, marked: List<Int>) {
   for i, line in lines key i {
-    <li>
+    <li dir="auto">
       if marked.has(i) { <mark>{line}</mark> } else { {line} }
     </li>
   }

@@ -2,6 +2,7 @@
 import icons { Icon }
 import locale
 import router
+import ../../share/direction { quoted }
 import ../../src/access { Notice }
 import ../../src/drafting
 import ../../src/results { BestRecipe, Results }
@@ -83,7 +84,7 @@ view BestRecipeCard(best: BestRecipe, has_evidence: Bool) {
       } else if best.changes.is_empty() {
         "No change came out ahead, so this is the usual recipe."
       } else {
-        "The usual recipe, with what came out ahead: {locale.list(best.changes.map(name => "“{name}”"))}."
+        "The usual recipe, with what came out ahead: {locale.list(best.changes.map(name => quoted(name)))}."
       }
     </p>
   </RecipeCard>

@@ -5,6 +5,7 @@ import icons { Icon }
 import locale
 import widgets/dialog
 import widgets/toasts
+import ../../share/direction { quoted }
 import ../../share/plan { Plan }
 import ../../src/access { Notice }
 import ../../src/progress { Progress }
@@ -83,8 +84,9 @@ fn close(id: Str, progress: Progress) {
 }
 
 fn cost_of_closing(loss: Loss, progress: Progress) -> Text {
-  untested =
-    progress.changes.filter(change => loss.untested.has(change.id)).map(change => "“{change.name}”")
+  untested = progress.changes
+    .filter(change => loss.untested.has(change.id))
+    .map(change => quoted(change.name))
 
   var detail = ""
   if loss.unfinished > 0 {

@@ -16,13 +16,13 @@ view TrialCard(notice: Notice) {
   <li class="card">
     <div>
       <div class="titled">
-        <h3><a href="/trials/{notice.id}">{notice.title}</a></h3>
+        <h3 dir="auto"><a href="/trials/{notice.id}">{notice.title}</a></h3>
         <RoundBadge notice={notice}/>
       </div>
       <small class="muted">{byline(notice)}</small>
     </div>
     <p class="changes">
-      for i, change in notice.changes key i { <span>{change.name}</span> }
+      for i, change in notice.changes key i { <span dir="auto">{change.name}</span> }
     </p>
     <p class="row">
       <Standing notice={notice}/>

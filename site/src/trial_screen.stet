@@ -1,4 +1,5 @@
 // One trial, as the server says that this person may see it.
+import ../../share/direction { isolated }
 import ../../src/trial_page
 import ./barred_view { BarredView }
 import ./cooking_view { CookingView }
@@ -13,14 +14,16 @@ view TrialScreen(id: Text) at "/trials/{id}" in Shell {
   live trial = await Server.trial_page.get(id)
   live notice = @trial.notice
 
-  <title>{@notice.title}</title>
+  <title>{isolated(@notice.title)}</title>
   <header>
     <div>
-      <div class="titled"><h1>{@notice.title}</h1><RoundBadge notice={@notice}/></div>
+      <div class="titled"><h1 dir="auto">{@notice.title}</h1><RoundBadge notice={@notice}/></div>
       <p id="byline" class="muted">{byline(@notice)}</p>
     </div>
   </header>
-  if not @notice.introduction.is_blank() { <p class="introduction">{@notice.introduction}</p> }
+  if not @notice.introduction.is_blank() {
+    <p class="introduction" dir="auto">{@notice.introduction}</p>
+  }
   match @trial.content {
     :draft(plan, deadline, problems) => <DraftView
       id={id}
