@@ -1,7 +1,7 @@
 # Notes
 
 ## Open questions
-- **Should the writer be waiting for a cook who wasn't mailed?** For now she is. Leaving out one who can't volunteer would tell her what they ruled out or have tested, which she's never shown, and only staff are shown whose account is disabled. So her list may never empty, and her page warns her of that.
+There are none.
 
 ## Rules that always hold
 Anyone who is signed in can write a trial, and can cook in someone else's. Staff and admins look after accounts, and have no more rights over a trial than anyone else.
@@ -48,7 +48,7 @@ Anyone who is signed in can write a trial, and can cook in someone else's. Staff
 - Each line of a recipe takes its direction from its first letter, wherever it's shown or edited, and a step's number is at the side where it starts. So do titles, each line of an introduction, tasting notes, and changes' names and warnings, also inside the app's own sentences and mails.
 - A wording that has only spaces, even invisible ones, leaves its line out.
 - When a line first gets a change, an empty changed wording starts as a copy of the usual one. From then on, picking in its list alters neither, even by way of "Never changes". It may be copied again once the line has been saved as never changing, or its change removed. A line that's saved as never changing, and is back on that when the editor is reloaded, starts afresh too.
-- A draft opens only if its changes have different names, each always makes a difference, and every mix of them has an ingredient and a step. Spacing, invisible characters and how an accent was typed aren't a difference.
+- A draft opens only if its changes have different names, each always makes a difference, and every mix of them has an ingredient and a step. Spacing, invisible characters and how an accent was typed aren't a difference. Joining two words, as in `60g` for `60 g`, is one.
 - An open trial can go back to being a draft until its first cook volunteers. Its deadline is optional, and can be moved or removed until it passes.
 - A trial that goes back to a draft keeps its saved deadline in the field, for the writer to keep, move or clear as she opens it. A draft never closes, and opening with a time that has passed is refused. Another round starts with no deadline.
 - A volunteer tests whichever change has the fewest cooks in this round plus pairs brought, of those that they haven't ruled out or already tested. Ties, the codes, and which batch comes first are left to chance.
@@ -71,7 +71,7 @@ Anyone who is signed in can write a trial, and can cook in someone else's. Staff
 
 ### Pairs from earlier rounds
 - A change that's tried again brings every completed pair that counted for it in the round before, including those that it brought there.
-- It brings them only if its own ingredients, and its own steps, have the same usual and changed wordings as in that round, in the same order, with none added or dropped. Spacing, invisible characters and how an accent was typed aren't a difference, and nor is a row with both wordings blank, which is in no recipe. Its name, its warning and other lines may be edited.
+- It brings them only if its own ingredients, and its own steps, have the same usual and changed wordings as in that round, in the same order, with none added or dropped. Spacing, invisible characters and how an accent was typed aren't a difference, and nor is a row with both wordings blank, which is in no recipe. Joining two words is a difference here too. Its name, its warning and other lines may be edited.
 - Otherwise it starts from nothing, and later rounds don't get the lost pairs back. Its ticks still carry.
 - As she types, the editor shows how many pairs each change brings, or that her rewording has lost them, which it repeats beside Save. Putting the wording back in the draft restores them, even after a save.
 - A change that a cook has already tested is one that has brought a pair of theirs, so an unfinished or handed-back pair isn't one. It's marked for them before they volunteer. It may be in both of their recipes, and they may rule it out, which leaves their pair counted.
@@ -93,5 +93,7 @@ Anyone who is signed in can write a trial, and can cook in someone else's. Staff
 - **A change that a pair doesn't test is in both recipes or in neither,** by a coin toss, unless the cook ruled it out. So a change's average is taken over mixes like the most promising recipe, and not only over the usual one.
 - **"Everyone" after closing is everyone who is signed in.** They see differences and tasting notes with no names. The writer sees who joins and how many pairs each change has, so she may still work out whose they are.
 - **The writer sees no ratings before closing.** She could otherwise close the trial just when the numbers please her.
-- **Staff have no power over trials.** Anyone can join, so a writer can cook in her own trial from a second account, and five accounts can make a change "clearly" help. Disabling an account leaves its ratings counted and its trials listed, and nobody can then close one that has no deadline.
+- **The writer's list keeps cooks who weren't mailed.** Leaving out one who can't volunteer would tell her what they ruled out or have tested, and only staff are shown whose account is disabled. So her list may never empty, and her page warns her of that.
+- **Staff have no power over trials.** Anyone can join, so a writer can cook in her own trial from a second account, and five accounts can make a change "clearly" help. Disabling an account leaves its ratings counted and its trials listed and taking volunteers, and nobody can then close one that has no deadline.
+- **A writer isn't told why a change that clearly helped is tried again,** when the introduction had no room to announce it.
 - **A writer may have 100 trials at a time.** That lets an account add about 55 MB of recipes a day, and doesn't stop someone who has many accounts.
