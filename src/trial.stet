@@ -53,6 +53,10 @@ pub fn Origin.revised_for(self, plan: Plan, last: Plan) -> Origin {
 
 // The deadline that the writer last gave a trial that hasn't closed.
 pub fn Trial.deadline(self) -> Moment? {
+  // A rule and `return_to_draft` both call this, so only these would notice a mistake in it.
+  claim if @stage is :open(_, deadline) { result == deadline }
+  claim if @stage is :draft { result == @draft_deadline }
+
   match @stage {
     :draft => @draft_deadline
     :open(_, deadline) => deadline
