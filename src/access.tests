@@ -5,14 +5,15 @@ import server/two_worlds { Worlds }
 import ./account { joined, signed_in }
 import ./cookies { brown_butter, chill, walnuts }
 import ./drafting
-import ./inviting { invite }
+import ./helpers {
+  bake, batches_of, first_rating, invite, join_cookies, make_walnuts_help, offer, open_cookies,
+  open_draft, open_next,
+}
 import ./main { play }
 import ./people { invited }
-import ./rounds { make_walnuts_help, offer, open_draft, open_next }
-import ./running { Loss, Schedule, open_cookies }
-import ./tasting { bake, batches_of, first_rating }
-import ./volunteering { join_cookies }
+import ./running { Loss, Schedule }
 import ./trial_page
+import ./volunteering
 
 // This fails if a user can see or change what's another's, or use what's only for staff. It finds
 // each export by itself. What the app is meant to share is listed here.

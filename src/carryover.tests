@@ -13,14 +13,16 @@ import ./cookies { brown_butter, chill, walnuts }
 import ./dealing { Pair }
 import ./drafting
 import ./evidence { Effect }
+import ./helpers {
+  bake, batches_of, closed_cookies, draft_next, edit_draft, first_rating, offer, open_cookies,
+  open_draft, open_next, results_of,
+}
 import ./main { play }
-import ./results { Results, closed_cookies, results_of }
-import ./rounds { draft_next, edit_draft, offer, open_draft, open_next }
-import ./running { open_cookies }
+import ./results { Results }
 import ./state { Entry, SavedRating, State }
-import ./tasting { bake, batches_of, first_rating }
 import ./trial { Stage, Trial }
 import ./volunteering
+import ./running
 
 with scenarios
 

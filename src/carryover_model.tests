@@ -7,13 +7,13 @@ import ../share/plan { Change, ChangeName, Line, Plan, Wording }
 import ../share/rating { Note }
 import ./account { joined }
 import ./drafting
-import ./inviting { invite, mailed }
+import ./helpers {
+  batches_of, batches_with, edit_draft, first_rating, invite, mailed, offer, open_draft,
+  progress_of, results_of,
+}
 import ./main { play }
-import ./progress { progress_of }
-import ./results { Finding, Results, results_of }
-import ./rounds { batches_with, edit_draft, offer, open_draft }
+import ./results { Finding, Results }
 import ./running
-import ./tasting { batches_of, first_rating }
 import ./trial_page
 import ./volunteering
 

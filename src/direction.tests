@@ -5,11 +5,9 @@ import ../share/plan { Change, ChangeName, Introduction, Line, Plan, Title, Warn
 import ../share/rating { Note }
 import ./account { joined }
 import ./drafting
-import ./inviting { invite }
+import ./helpers { batches_of, edit_draft, first_rating, invite, offer, open_draft }
 import ./main { play }
-import ./rounds { edit_draft, offer, open_draft }
 import ./running
-import ./tasting { batches_of, first_rating }
 
 with scenarios
 with test_tabs

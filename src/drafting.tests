@@ -1,12 +1,11 @@
 import test_tabs { css }
 import server/scenarios { wait }
 import ./account { joined, signed_in }
+import ./helpers { batches_of, offer, open_cookies, open_draft }
 import ./main { play }
-import ./rounds { offer, open_draft }
-import ./running { open_cookies }
-import ./tasting { batches_of }
 import ./trial_page
 import ./listings
+import ./running
 
 with scenarios
 

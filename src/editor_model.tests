@@ -4,8 +4,8 @@ import server/scenarios { TestClient }
 import ../share/plan { Change }
 import ./account { joined }
 import ./drafting
+import ./helpers { edit_draft }
 import ./main { play }
-import ./rounds { edit_draft }
 
 with scenarios
 with test_tabs

@@ -7,12 +7,10 @@ import ../share/recipe { Recipe, toast }
 import ./account { joined }
 import ./cookies
 import ./drafting
+import ./helpers { bake, closed_cookies, join_cookies, open_cookies, results_of }
 import ./main { play }
 import ./readiness
-import ./results { closed_cookies, results_of }
-import ./running { open_cookies }
-import ./tasting { bake }
-import ./volunteering { join_cookies }
+import ./running
 
 fn tastings_of(change_id: Int, cooks: Size, changed_score: Score) -> List<Tasting> {
   List.filled(cooks, Tasting {

@@ -7,14 +7,15 @@ import server/scenarios {
 import ./account { joined, signed_in }
 import ./cookies { brown_butter, chill, walnuts }
 import ./drafting
+import ./helpers {
+  batches_of, edit_draft, finish_cookies, first_rating, invite, mailed, make_walnuts_help, offer,
+  open_another, open_cookies, open_draft, open_next, progress_of,
+}
 import ./main { play }
 import ./people { id_of }
-import ./progress { progress_of }
-import ./rounds { edit_draft, finish_cookies, make_walnuts_help, offer, open_draft, open_next }
-import ./running { open_cookies }
-import ./tasting { bake, batches_of, first_rating }
 import ./trial_page
 import ./volunteering
+import ./running
 
 with scenarios
 
@@ -32,21 +33,6 @@ fn round_two() -> (Cast, Text) {
   di.send(Server.volunteering.leave(first, Seen.of(0)))
   second = open_next(ann, first)
   (Cast { ann, bo, cy, ed, first }, second)
-}
-
-pub fn invite(writer: TestClient, id: Str) { writer.send(Server.inviting.invite_back(id)) }
-
-// Gives the mail time to go out, and returns a name for each that isn't about a round's results.
-pub fn mailed(since: Checkpoint) -> List<Text> {
-  wait(1m)
-  mails = since.outgoing_calls("MAIL").filter(it => it.header("subject") != "The results are in")
-  mails.map(mail => Text(mail.text["MAIL ".size..].cut('@').0)).sorted()
-}
-
-fn open_another(writer: TestClient, last_id: Str) -> Text {
-  id = writer.send(Server.drafting.start_next_round(last_id))
-  open_draft(writer, id)
-  id
 }
 
 fn delete_round(writer: TestClient, id: Str) {

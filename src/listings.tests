@@ -6,9 +6,9 @@ import ../share/plan { Change, Line, Plan }
 import ./account { join_by_form, joined }
 import ./cookies
 import ./drafting
+import ./helpers { open_cookies }
 import ./main { play }
 import ./running
-import ./running { open_cookies }
 
 with scenarios
 

@@ -4,12 +4,11 @@ import test_tabs { css }
 import server/scenarios { TestClient, becomes_true }
 import ./account { joined }
 import ./cookies { brown_butter, chill, walnuts }
+import ./helpers { bake, join_cookies, offer, open_cookies, open_next, progress_of, tested_word }
 import ./main { play }
-import ./rounds { offer, open_next, tested_word }
-import ./running { Loss, open_cookies }
-import ./tasting { bake }
-import ./volunteering { join_cookies }
+import ./running { Loss }
 import ./trial_page
+import ./volunteering
 
 with scenarios
 
@@ -146,9 +145,4 @@ test "six cooks who volunteer at once even out the pairs that were brought" {
     _ = simulate(only: [], () => tasks.map_index(6, i => cooks[i].post_call(call)))
     expect progress_of(ann, id).changes.map(change => change.dealt) == [1, 2, 3]
   })
-}
-
-pub fn progress_of(writer: TestClient, id: Str) -> Progress {
-  :running(_, progress) = writer.send(Server.trial_page.get(id)).content else panic("it isn't open")
-  progress
 }

@@ -4,35 +4,13 @@ import test_tabs { BrowserTab, css }
 import server/scenarios { TestClient, becomes_true, wait }
 import ./account { joined }
 import ./cookies { brown_butter, chill, walnuts }
+import ./helpers {
+  bake, batches_of, closed_cookies, first_rating, join_cookies, open_cookies, results_of,
+}
 import ./main { play }
-import ./running { open_cookies }
-import ./tasting { bake, batches_of, first_rating }
-import ./trial_page
-import ./volunteering { join_cookies }
+import ./running
 
 with scenarios
-
-// Browning gets -2 and +1. Chilling gets +2, +3 and +2 from harsh cooks. The one cook who finished
-// with walnuts has left, and another rated just one batch. Returns Ann, Bo and the trial's id.
-pub fn closed_cookies() -> (TestClient, TestClient, Text) {
-  (ann, bo, leaver) = (joined("ann"), joined("bo"), joined("hal"))
-  id = open_cookies(ann)
-  bake(bo, id, chill, usual: 2, changed: 4, note_on_changed: "Thicker, with a toffee edge")
-  bake(joined("cy"), id, chill, usual: 1, changed: 4, note_on_changed: "Worth the wait")
-  bake(joined("di"), id, chill, usual: 3, changed: 5)
-  bake(joined("ed"), id, brown_butter, usual: 9, changed: 7, note_on_changed: "A bit dry")
-  bake(joined("flo"), id, brown_butter, usual: 8, changed: 9)
-  bake(joined("gus"), id, walnuts, changed: 9, note_on_changed: "Half a pair")
-  bake(leaver, id, walnuts, usual: 1, changed: 9)
-  leaver.send(Server.volunteering.leave(id, Seen.of(2)))
-  ann.send(Server.running.close(id))
-  (ann, bo, id)
-}
-
-pub fn results_of(reader: TestClient, id: Str) -> Results {
-  :closed(results) = reader.send(Server.trial_page.get(id)).content else panic("it isn't closed")
-  results
-}
 
 test "the writer, a cook and an onlooker all see each effect, and the most promising recipe"
     with test_tabs {

@@ -4,9 +4,10 @@ import ../share/plan { Plan }
 import ./account { joined }
 import ./cookies
 import ./drafting
+import ./helpers { join_cookies, open_cookies }
 import ./main { play }
-import ./running { open_cookies }
-import ./volunteering { join_cookies }
+import ./volunteering
+import ./running
 
 test "however a trial closes, each cook who stayed is mailed a link once" with scenarios {
   play(() => {

@@ -2,18 +2,19 @@
 import calls { Edit, Seen }
 import test_tabs { BrowserTab, css }
 import server/scenarios { TestClient, kill, start }
-import ../share/plan { Plan }
 import ./access { NoticePage }
 import ./account { joined }
 import ./cookies { brown_butter, chill, walnuts }
 import ./drafting
 import ./listings { Kitchen }
+import ./helpers {
+  bake, batches_of, batches_with, draft_next, edit_draft, finish_cookies, first_round_warning,
+  join_cookies, last_warning, later_round_warning, make_walnuts_help, offer, open_cookies,
+  open_draft, open_next, results_of, tested_word, when_ticks_are_kept,
+}
 import ./main { play }
-import ./results { results_of }
-import ./running { open_cookies }
-import ./tasting { bake, batches_of, first_rating }
 import ./trial_page { TrialPage }
-import ./volunteering { join_cookies }
+import ./volunteering
 
 with scenarios
 
@@ -24,44 +25,6 @@ fn round_one() -> (TestClient, TestClient, TestClient, Text) {
   join_cookies(bo, id, [walnuts])
   join_cookies(cy, id)
   (ann, bo, cy, id)
-}
-
-pub fn make_walnuts_help(id: Str) {
-  for number in 0..5 {
-    bake(joined("cook{number}"), id, walnuts, usual: 5, changed: 7)
-  }
-}
-
-// Closes a trial, and returns the id of its next round.
-pub fn draft_next(writer: TestClient, id: Str) -> Text {
-  writer.send(Server.running.close(id))
-  writer.send(Server.drafting.start_next_round(id))
-}
-
-pub fn open_next(writer: TestClient, id: Str) -> Text {
-  next = draft_next(writer, id)
-  open_draft(writer, next)
-  next
-}
-
-pub fn edit_draft(writer: TestClient, id: Str, make_edit: fn(edit Plan)) {
-  saved = writer.send(Server.drafting.plan_to_edit(id))
-  var plan = copy saved
-  make_edit(edit plan)
-  _ = writer.send(Server.drafting.save(id, Edit.of(saved, plan)))
-}
-
-pub fn open_draft(writer: TestClient, id: Str) {
-  writer.send(Server.running.open(id, Seen.of(writer.send(Server.drafting.plan_to_edit(id))), none))
-}
-
-pub fn offer(cook: TestClient, id: Str, ticks: [Int] = []) {
-  changes = cook.send(Server.trial_page.get(id)).notice.changes
-  cook.send(Server.volunteering.volunteer(id, Seen.of(changes), ticks))
-}
-
-pub fn batches_with(word: Str, cook: TestClient, id: Str) -> Int {
-  batches_of(cook, id).count(batch => batch.recipe.steps.any(step => step.contains(word)))
 }
 
 test "a change that's tried again is ticked and locked for the cook who ruled it out"
@@ -245,16 +208,6 @@ test "a trial with earlier rounds has its number beside its title" with test_tab
   })
 }
 
-// Rates both of a cook's batches, and returns the word for the change that they tested.
-pub fn finish_cookies(cook: TestClient, id: Str) -> Text {
-  for batch in batches_of(cook, id) { _ = cook.send(first_rating(id, batch.code, 5)) }
-  tested_word(cook, id)
-}
-
-pub fn tested_word(cook: TestClient, id: Str) -> Text {
-  ["amber", "fridge", "walnuts"].first_where(word => batches_with(word, cook, id) == 1) else never
-}
-
 test "a cook tests a different change in each round, until nothing is left" with test_tabs {
   play(() => {
     (ann, bo, cy) = (joined("ann"), joined("bo"), joined("cy"))
@@ -306,17 +259,6 @@ test "a cook may rule out what they've tested, and that and their ticks may leav
     expect bo.open_tab("/trials/{third}").is_visible("There's nothing left for you to test")
   })
 }
-
-pub const when_ticks_are_kept = "Your ticks are kept once you're dealt recipes, and carry only to rounds that follow from this one."
-
-// What the form says just above its button.
-pub fn last_warning(tab: BrowserTab) -> Text { tab.texts(css("p:has(+ button.primary)")).join("") }
-
-pub const first_round_warning =
-  "Ticks don't cover the usual recipe, so read both of your recipes before you bake."
-
-pub const later_round_warning =
-  "{first_round_warning} The usual recipe may now have something that you ruled out before."
 
 test "a cook is told when ticks are kept, and that a refused offer's weren't" with test_tabs {
   play(() => {

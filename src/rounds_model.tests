@@ -7,13 +7,12 @@ import server/scenarios { TestClient }
 import ../share/plan { Change, ChangeName, Line, Plan, Wording }
 import ./account { joined }
 import ./drafting
-import ./main { play }
-import ./rounds {
-  batches_with, edit_draft, first_round_warning, last_warning, later_round_warning, offer,
-  open_draft, when_ticks_are_kept,
+import ./helpers {
+  batches_of, batches_with, edit_draft, first_rating, first_round_warning, last_warning,
+  later_round_warning, offer, open_draft, when_ticks_are_kept,
 }
+import ./main { play }
 import ./running
-import ./tasting { batches_of, first_rating }
 import ./trial_page
 import ./volunteering
 

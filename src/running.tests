@@ -5,17 +5,11 @@ import ./account { joined, signed_in }
 import ./cookies
 import ./drafting
 import ./listings
+import ./helpers { open_cookies }
 import ./main { play }
 import ./trial { Stage }
 
 with scenarios
-
-// Opens the cookie example, and returns its id.
-pub fn open_cookies(writer: TestClient, deadline: Moment? = none) -> Text {
-  id = writer.send(Server.drafting.start_from_example())
-  writer.send(Server.running.open(id, Seen.of(cookies.example()), deadline))
-  id
-}
 
 fn newest_stage(writer: TestClient) -> Stage {
   writer.send(Server.listings.kitchen()).writing[0].stage

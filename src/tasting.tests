@@ -3,43 +3,16 @@ import test_tabs { css }
 import server/scenarios { TestClient, becomes_true, kill, start, wait }
 import ../share/rating { Note, Score }
 import ../share/recipe { Recipe }
-import ./access { Batch }
 import ./account { joined }
 import ./cookies
+import ./helpers {
+  Interruption, bake, batches_of, first_rating, interrupt, join_cookies, open_cookies,
+}
 import ./main { play }
-import ./running { open_cookies }
-import ./volunteering { Interruption, interrupt, join_cookies }
-import ./trial_page
+import ./volunteering
+import ./running
 
 with scenarios
-
-pub fn batches_of(cook: TestClient, id: Str) -> List<Batch> {
-  :cooking(batches) = cook.send(Server.trial_page.get(id)).content else panic("they aren't cooking")
-  batches
-}
-
-pub fn first_rating(id: Str, code: Code, score: Score, note: Note = "") -> ExportCall<Rating?> {
-  Server.tasting.rate(id, code, Edit.of(none, Rating { score, note }))
-}
-
-// Has a cook rule out all of the cookie's changes but one, and rate the batches that have a score.
-// It tells the batches apart by reading their recipes.
-pub fn bake(
-  cook: TestClient,
-  id: Str,
-  change_id: Int,
-  usual: Score? = none,
-  changed: Score? = none,
-  note_on_changed: Note = "",
-) {
-  plan = cookies.example()
-  join_cookies(cook, id, plan.change_ids().filter(other => other != change_id))
-  for batch in batches_of(cook, id) {
-    is_usual = batch.recipe == Recipe(plan, [])
-    score = (if is_usual { usual } else { changed }) else continue
-    _ = cook.send(first_rating(id, batch.code, score, if is_usual { "" } else { note_on_changed }))
-  }
-}
 
 fn scores_of(cook: TestClient, id: Str) -> List<Score?> {
   batches_of(cook, id).map(batch => batch.rating?.score)

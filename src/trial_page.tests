@@ -5,10 +5,10 @@ import server/scenarios { TestClient, kill, start, wait }
 import ../share/rating { Rating, Score }
 import ./account { joined }
 import ./cookies { brown_butter, chill, walnuts }
+import ./helpers { batches_of, join_cookies, open_cookies }
 import ./main { play }
-import ./running { open_cookies }
-import ./tasting { batches_of }
-import ./volunteering { join_cookies }
+import ./tasting
+import ./volunteering
 
 type Who = bo | cy | di
 type Tick = Int where 1 <= it <= 3

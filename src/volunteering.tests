@@ -3,18 +3,14 @@ import server/scenarios { TestClient, wait }
 import ../share/plan { Changes, Line, Plan }
 import ./account { joined }
 import ./cookies { brown_butter, chill, walnuts }
+import ./helpers { Interruption, interrupt, join_cookies, open_cookies, open_next }
 import ./main { play }
-import ./rounds { open_next }
-import ./running { open_cookies }
 import ./drafting
 import ./listings
 import ./trial_page
+import ./running
 
 with scenarios
-
-pub fn join_cookies(cook: TestClient, id: Str, ruled_out: [Int] = []) {
-  cook.send(Server.volunteering.volunteer(id, Seen.of(cookies.example().changes), ruled_out))
-}
 
 const loads: List<Load> = [
   Load { change_id: 1, cooks: 0 },
@@ -179,30 +175,6 @@ fn reopen_with(writer: TestClient, id: Str, changes: Changes) {
   _ = writer.send(Server.drafting.save(id, calls.Edit.of(cookies.example(), plan)))
   writer.send(Server.running.open(id, Seen.of(plan), none))
   wait(5s)
-}
-
-pub type Interruption = reload | go_back | follow_link | close_tab
-
-// Takes a cook away from a trial's page and back, and returns the tab that they end up in.
-pub fn interrupt(cook: TestClient, take tab: BrowserTab, how: Interruption) -> BrowserTab {
-  address = tab.address()
-  match how {
-    :reload => tab.reload()
-    :go_back => {
-      tab.click("My kitchen")
-      tab.back()
-    }
-    :follow_link => {
-      tab.click("Volunteer")
-      tab.click("Chocolate chip cookies")
-    }
-    :close_tab => {
-      tab.close()
-      return cook.open_tab(address)
-    }
-  }
-
-  tab
 }
 
 test "whatever interrupts a cook, what they ticked is what's ruled out" with test_tabs {

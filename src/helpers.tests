@@ -1,0 +1,194 @@
+// The steps that scenes share. Those for accounts are in account.tests and people.tests, and a
+// helper that only one file uses stays in that file.
+import calls { Edit, ExportCall, Seen }
+import test_tabs { BrowserTab, css }
+import server/scenarios { Checkpoint, TestClient, wait }
+import ../share/plan { Plan }
+import ../share/rating { Note, Rating, Score }
+import ../share/recipe { Recipe }
+import ./access { Batch }
+import ./account { joined }
+import ./cookies { brown_butter, chill, walnuts }
+import ./dealing { Code }
+import ./drafting
+import ./inviting
+import ./progress { Progress }
+import ./results { Results }
+import ./running
+import ./tasting
+import ./trial_page
+import ./volunteering
+
+// ## The writer
+
+// Opens the cookie example, and returns its id.
+pub fn open_cookies(writer: TestClient, deadline: Moment? = none) -> Text {
+  id = writer.send(Server.drafting.start_from_example())
+  writer.send(Server.running.open(id, Seen.of(cookies.example()), deadline))
+  id
+}
+
+pub fn edit_draft(writer: TestClient, id: Str, make_edit: fn(edit Plan)) {
+  saved = writer.send(Server.drafting.plan_to_edit(id))
+  var plan = copy saved
+  make_edit(edit plan)
+  _ = writer.send(Server.drafting.save(id, Edit.of(saved, plan)))
+}
+
+pub fn open_draft(writer: TestClient, id: Str) {
+  writer.send(Server.running.open(id, Seen.of(writer.send(Server.drafting.plan_to_edit(id))), none))
+}
+
+// Closes a trial, and returns the id of its next round.
+pub fn draft_next(writer: TestClient, id: Str) -> Text {
+  writer.send(Server.running.close(id))
+  writer.send(Server.drafting.start_next_round(id))
+}
+
+pub fn open_another(writer: TestClient, last_id: Str) -> Text {
+  id = writer.send(Server.drafting.start_next_round(last_id))
+  open_draft(writer, id)
+  id
+}
+
+pub fn open_next(writer: TestClient, id: Str) -> Text {
+  next = draft_next(writer, id)
+  open_draft(writer, next)
+  next
+}
+
+pub fn invite(writer: TestClient, id: Str) { writer.send(Server.inviting.invite_back(id)) }
+
+pub fn progress_of(writer: TestClient, id: Str) -> Progress {
+  :running(_, progress) = writer.send(Server.trial_page.get(id)).content else panic("it isn't open")
+  progress
+}
+
+// ## A cook
+
+pub fn join_cookies(cook: TestClient, id: Str, ruled_out: [Int] = []) {
+  cook.send(Server.volunteering.volunteer(id, Seen.of(cookies.example().changes), ruled_out))
+}
+
+pub fn offer(cook: TestClient, id: Str, ticks: [Int] = []) {
+  changes = cook.send(Server.trial_page.get(id)).notice.changes
+  cook.send(Server.volunteering.volunteer(id, Seen.of(changes), ticks))
+}
+
+pub fn batches_of(cook: TestClient, id: Str) -> List<Batch> {
+  :cooking(batches) = cook.send(Server.trial_page.get(id)).content else panic("they aren't cooking")
+  batches
+}
+
+pub fn batches_with(word: Str, cook: TestClient, id: Str) -> Int {
+  batches_of(cook, id).count(batch => batch.recipe.steps.any(step => step.contains(word)))
+}
+
+pub fn tested_word(cook: TestClient, id: Str) -> Text {
+  ["amber", "fridge", "walnuts"].first_where(word => batches_with(word, cook, id) == 1) else never
+}
+
+pub fn first_rating(id: Str, code: Code, score: Score, note: Note = "") -> ExportCall<Rating?> {
+  Server.tasting.rate(id, code, Edit.of(none, Rating { score, note }))
+}
+
+// Has a cook rule out all of the cookie's changes but one, and rate the batches that have a score.
+// It tells the batches apart by reading their recipes.
+pub fn bake(
+  cook: TestClient,
+  id: Str,
+  change_id: Int,
+  usual: Score? = none,
+  changed: Score? = none,
+  note_on_changed: Note = "",
+) {
+  plan = cookies.example()
+  join_cookies(cook, id, plan.change_ids().filter(other => other != change_id))
+  for batch in batches_of(cook, id) {
+    is_usual = batch.recipe == Recipe(plan, [])
+    score = (if is_usual { usual } else { changed }) else continue
+    _ = cook.send(first_rating(id, batch.code, score, if is_usual { "" } else { note_on_changed }))
+  }
+}
+
+// Rates both of a cook's batches, and returns the word for the change that they tested.
+pub fn finish_cookies(cook: TestClient, id: Str) -> Text {
+  for batch in batches_of(cook, id) { _ = cook.send(first_rating(id, batch.code, 5)) }
+  tested_word(cook, id)
+}
+
+// ## A cook's page
+
+pub type Interruption = reload | go_back | follow_link | close_tab
+
+// Takes a cook away from a trial's page and back, and returns the tab that they end up in.
+pub fn interrupt(cook: TestClient, take tab: BrowserTab, how: Interruption) -> BrowserTab {
+  address = tab.address()
+  match how {
+    :reload => tab.reload()
+    :go_back => {
+      tab.click("My kitchen")
+      tab.back()
+    }
+    :follow_link => {
+      tab.click("Volunteer")
+      tab.click("Chocolate chip cookies")
+    }
+    :close_tab => {
+      tab.close()
+      return cook.open_tab(address)
+    }
+  }
+
+  tab
+}
+
+pub const when_ticks_are_kept = "Your ticks are kept once you're dealt recipes, and carry only to rounds that follow from this one."
+
+pub const first_round_warning =
+  "Ticks don't cover the usual recipe, so read both of your recipes before you bake."
+
+pub const later_round_warning =
+  "{first_round_warning} The usual recipe may now have something that you ruled out before."
+
+// What the form says just above its button.
+pub fn last_warning(tab: BrowserTab) -> Text { tab.texts(css("p:has(+ button.primary)")).join("") }
+
+// ## Results and mail
+
+pub fn results_of(reader: TestClient, id: Str) -> Results {
+  :closed(results) = reader.send(Server.trial_page.get(id)).content else panic("it isn't closed")
+  results
+}
+
+// Gives the mail time to go out, and returns a name for each that isn't about a round's results.
+pub fn mailed(since: Checkpoint) -> List<Text> {
+  wait(1m)
+  mails = since.outgoing_calls("MAIL").filter(it => it.header("subject") != "The results are in")
+  mails.map(mail => Text(mail.text["MAIL ".size..].cut('@').0)).sorted()
+}
+
+// ## Stories that several files tell
+
+pub fn make_walnuts_help(id: Str) {
+  for number in 0..5 {
+    bake(joined("cook{number}"), id, walnuts, usual: 5, changed: 7)
+  }
+}
+
+// Browning gets -2 and +1. Chilling gets +2, +3 and +2 from harsh cooks. The one cook who finished
+// with walnuts has left, and another rated just one batch. Returns Ann, Bo and the trial's id.
+pub fn closed_cookies() -> (TestClient, TestClient, Text) {
+  (ann, bo, leaver) = (joined("ann"), joined("bo"), joined("hal"))
+  id = open_cookies(ann)
+  bake(bo, id, chill, usual: 2, changed: 4, note_on_changed: "Thicker, with a toffee edge")
+  bake(joined("cy"), id, chill, usual: 1, changed: 4, note_on_changed: "Worth the wait")
+  bake(joined("di"), id, chill, usual: 3, changed: 5)
+  bake(joined("ed"), id, brown_butter, usual: 9, changed: 7, note_on_changed: "A bit dry")
+  bake(joined("flo"), id, brown_butter, usual: 8, changed: 9)
+  bake(joined("gus"), id, walnuts, changed: 9, note_on_changed: "Half a pair")
+  bake(leaver, id, walnuts, usual: 1, changed: 9)
+  leaver.send(Server.volunteering.leave(id, Seen.of(2)))
+  ann.send(Server.running.close(id))
+  (ann, bo, id)
+}
