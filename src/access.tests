@@ -6,8 +6,8 @@ import ./account { joined, signed_in }
 import ./cookies { brown_butter, chill, walnuts }
 import ./drafting
 import ./helpers {
-  bake, batches_of, first_rating, invite, join_cookies, make_walnuts_help, offer, open_cookies,
-  open_draft, open_next,
+  bake, batches_of, draft_plan, first_rating, invite, make_walnuts_help, offer, open_another,
+  open_cookies, open_draft, open_next,
 }
 import ./main { play }
 import ./people { invited }
@@ -35,7 +35,12 @@ test "only staff can tell what a member's email address is" with scenarios {
   set_time_limit(5m)
   two_worlds.run(play, worlds => {
     (admin, (bo, _)) = (signed_in("admin"), invited("bo"))
-    bake(bo, open_cookies(admin), chill, usual: 5)
+    id = open_cookies(admin)
+
+    // Bo leaves and comes back, so that two_worlds has a call of volunteering/leave to copy.
+    bake(bo, id, chill, usual: 5)
+    bo.send(Server.volunteering.leave(id, Seen.of(1)))
+    bake(bo, id, chill, usual: 5)
     _ = worlds.secretly_either(
       owner: admin,
       outsiders: [bo, anonymous()],
@@ -94,7 +99,7 @@ test "a rating stays sealed between the deadline and the closing" with scenarios
     // The gap usually lasts a moment. With a full disk, the closing can't be saved.
     set_disk_fault(:full)
     wait(11m)
-    expect join_cookies(onlooker, id) fails e and e.message == "This trial has closed."
+    expect offer(onlooker, id) fails e and e.message == "This trial has closed."
     expect ann.send(Server.drafting.start_next_round(id)) fails e
       and e.message == "The results are sealed until closing."
     expect batches_of(cy, id).size == 2
@@ -116,7 +121,7 @@ test "until closing, a cook who has a pair can't tell what another is dealt" wit
   set_time_limit(10m)
   two_worlds.run(play, worlds => {
     (bo, cy, id) = (joined("bo"), joined("cy"), open_cookies(invited("ann").0))
-    join_cookies(cy, id)
+    offer(cy, id)
     seen: Seen<List<Change>> = Seen.of(cookies.example().changes)
     _ = worlds.secretly_either(
       owner: bo,
@@ -147,7 +152,7 @@ test "not even the writer can tell what a cook ruled out, if they test the same 
       () => bo.post_call(Server.volunteering.volunteer(id, seen, [])),
     )
     for batch in batches_of(bo, id) { _ = bo.send(first_rating(id, batch.code, 7)) }
-    join_cookies(later, id)
+    offer(later, id)
     _ = later.send(first_rating(id, batches_of(later, id)[0].code, 5))
     if is_closed { ann.send(Server.running.close(id)) }
   })
@@ -209,8 +214,7 @@ test "no other round gives away a rating in one that's open" with scenarios {
       first = open_cookies(ann)
       for cook in [bo, cy] { bake(cook, first, chill, usual: 5, changed: 6) }
       ann.send(Server.running.close(open_next(ann, first)))
-      open = ann.send(Server.drafting.start_next_round(first))
-      open_draft(ann, open)
+      open = open_another(ann, first)
       bake(di, open, chill, usual: 5)
       finish_in_secret(edit worlds, di, open, outsiders: [ann, bo])
       _ = ann.send(
@@ -233,8 +237,8 @@ test "until closing, a cook can't tell the wording of a change that they weren't
       () => ann.post_call(Server.drafting.save(id, rewording_walnuts("Toast the walnuts."))),
       () => ann.post_call(Server.drafting.save(id, rewording_walnuts("Grind them."))),
     )
-    ann.send(Server.running.open(id, Seen.of(ann.send(Server.drafting.plan_to_edit(id))), none))
-    join_cookies(bo, id, [walnuts])
+    open_draft(ann, id)
+    offer(bo, id, [walnuts])
     _ = bo.send(first_rating(id, batches_of(bo, id)[0].code, 5))
   })
 }
@@ -274,15 +278,9 @@ fn set_up_users(name: Str) -> Customer {
 fn set_up_trials(name: Str, writer: TestClient, cook: TestClient) {
   var plan = Plan { ..cookies.example(), title: "Cookies by {name}" }
   plan.steps[4].changed = "Chill it as {name} does."
-  ids = List.filled_by(6, _ => writer.send(Server.drafting.start_from_example()))
-  for id in ids {
-    _ = writer.send(Server.drafting.save(id, Edit.of(cookies.example(), plan)))
-  }
-
+  ids = List.filled_by(6, _ => draft_plan(writer, plan))
   deadline = Clock.now() + 240h
-  for id in ids[1..] {
-    writer.send(Server.running.open(id, Seen.of(plan), deadline))
-  }
+  for id in ids[1..] { open_draft(writer, id, deadline) }
 
   no_deadline = Edit.of(Schedule { deadline }, Schedule { deadline: none })
   _ = writer.send(Server.running.reschedule(ids[1], no_deadline))

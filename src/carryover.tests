@@ -6,7 +6,7 @@ import server/private_rows { Private }
 import server/saved_state
 import server/scenarios { TestClient, kill, start }
 import ../share/plan { Line, Plan }
-import ../share/rating { Note, Score }
+import ../share/rating { Note, Rating, Score }
 import ../share/recipe { Recipe }
 import ./account { joined }
 import ./cookies { brown_butter, chill, walnuts }
@@ -14,8 +14,8 @@ import ./dealing { Pair }
 import ./drafting
 import ./evidence { Effect }
 import ./helpers {
-  bake, batches_of, closed_cookies, draft_next, edit_draft, first_rating, offer, open_cookies,
-  open_draft, open_next, results_of,
+  bake, batches_of, closed_cookies, draft_next, edit_draft, first_rating, offer, open_another,
+  open_cookies, open_draft, open_next, open_plan, rate_pair, results_of,
 }
 import ./main { play }
 import ./results { Results }
@@ -41,33 +41,23 @@ fn chilled_cookies() -> Plan {
 
 const chilling_step = 3
 
-fn open_chilled(writer: TestClient) -> Text {
-  id = writer.send(Server.drafting.start_from_example())
-  edit_draft(writer, id, plan => { plan = chilled_cookies() })
-  open_draft(writer, id)
-  id
-}
-
 // The cook scores the chilled batch that many points above the other.
 fn give(cook: TestClient, id: Str, points: Int, note: Note = "") {
   offer(cook, id)
-  for batch in batches_of(cook, id) {
-    is_chilled = batch.recipe.steps[chilling_step].contains("fridge")
-    usual = if points < 0 { 8 } else { 2 }
-    rating = if is_chilled {
-      first_rating(id, batch.code, usual + points, note)
-    } else {
-      first_rating(id, batch.code, usual)
-    }
-
-    _ = cook.send(rating)
-  }
+  usual = if points < 0 { 8 } else { 2 }
+  rate_pair(
+    cook,
+    id,
+    usual: Rating { score: usual },
+    changed: Rating { score: usual + points, note },
+    has_change: recipe => recipe.steps[chilling_step].contains("fridge"),
+  )
 }
 
 // Bo, Cy and Di give +2, +1 and +2. Returns Ann, Bo and the trial, which is still open.
 fn round_one() -> (TestClient, TestClient, Text) {
   (ann, bo) = (joined("ann"), joined("bo"))
-  id = open_chilled(ann)
+  id = open_plan(ann, chilled_cookies())
   for (cook, points) in [(bo, 2), (joined("cy"), 1), (joined("di"), 2)] { give(cook, id, points) }
   (ann, bo, id)
 }
@@ -112,8 +102,7 @@ test "two rounds that were started from the same one don't count each other's pa
     second = round_two(ann, first)
     before = [results_of(ann, first), results_of(ann, second)]
 
-    (other, half) = (ann.send(Server.drafting.start_next_round(first)), joined("ivy"))
-    open_draft(ann, other)
+    (other, half) = (open_another(ann, first), joined("ivy"))
     give(joined("hal"), other, -3)
     offer(half, other)
     _ = half.send(first_rating(other, batches_of(half, other)[0].code, 9))
@@ -141,8 +130,7 @@ test "pairs outlast a round with no cooks, and a restart" with test_tabs {
 
     kill()
     start([])
-    third = ann.send(Server.drafting.start_next_round(second))
-    open_draft(ann, third)
+    third = open_another(ann, second)
     give(joined("ed"), third, -5)
     ann.send(Server.running.close(third))
     tab.visit("/trials/{third}")
@@ -215,8 +203,7 @@ test "the editor follows whether a change brings its pairs, as she types and onc
 test "the editor counts each change's own lines and pairs, from every round" with test_tabs {
   play(() => {
     (ann, _, first) = closed_cookies()
-    second = ann.send(Server.drafting.start_next_round(first))
-    open_draft(ann, second)
+    second = open_another(ann, first)
     for name in ["jo", "kim", "lee"] { bake(joined(name), second, walnuts, usual: 5, changed: 4) }
     bake(joined("max"), second, brown_butter, usual: 5, changed: 5)
     editor = ann.open_tab("/trials/{draft_next(ann, second)}/edit")
@@ -256,7 +243,7 @@ test "the writer is warned before she removes a change that's being tried again"
 test "only a completed pair carries, and its note says which round it's from" with test_tabs {
   play(() => {
     (ann, bo, cy, di) = (joined("ann"), joined("bo"), joined("cy"), joined("di"))
-    first = open_chilled(ann)
+    first = open_plan(ann, chilled_cookies())
     give(bo, first, 2, "Thicker")
     offer(cy, first)
     _ = cy.send(first_rating(first, batches_of(cy, first)[0].code, 9, "Half a pair"))

@@ -2,10 +2,10 @@
 import test_tabs { BrowserTab, css }
 import server/scenarios { TestClient, checkpoint, wait }
 import ../share/plan { Change, ChangeName, Introduction, Line, Plan, Title, Warning, Wording }
-import ../share/rating { Note }
+import ../share/rating { Note, Rating }
 import ./account { joined }
 import ./drafting
-import ./helpers { batches_of, edit_draft, first_rating, invite, offer, open_draft }
+import ./helpers { batches_of, edit_draft, invite, offer, open_draft, rate_alike, rate_pair }
 import ./main { play }
 import ./running
 
@@ -169,21 +169,18 @@ fn tour_open_trial(ann: TestClient, id: Str, word: Str) -> TestClient {
   writers_tab.close()
 
   note = Note.of("{word} 180°C לקרר") else never
+  (usual, changed) = (Rating { score: 5, note }, Rating { score: 7, note })
   for number in 0..5 {
     cook = joined("cook{number}")
     offer(cook, id, [2, 3])
-    for batch in batches_of(cook, id) {
-      _ = cook.send(
-        first_rating(id, batch.code, if batch.recipe.ingredients.size > 1 { 7 } else { 5 }, note)
-      )
-    }
+    rate_pair(cook, id, usual, changed, recipe => recipe.ingredients.size > 1)
   }
 
   for number in 0..40 {
     cook = joined("bo{number}")
     offer(cook, id, [1])
     if batches_of(cook, id).all(batch => batch.recipe.ingredients.size > 1) {
-      for batch in batches_of(cook, id) { _ = cook.send(first_rating(id, batch.code, 5)) }
+      rate_alike(cook, id)
       return cook
     }
   }

@@ -7,7 +7,9 @@ import ../share/recipe { Recipe, toast }
 import ./account { joined }
 import ./cookies
 import ./drafting
-import ./helpers { bake, closed_cookies, join_cookies, open_cookies, results_of }
+import ./helpers {
+  closed_cookies, draft_next, make_walnuts_help, offer, open_cookies, open_draft, results_of,
+}
 import ./main { play }
 import ./readiness
 import ./running
@@ -86,7 +88,8 @@ test "another round starts with no cooks, keeps the pairs, and leaves the last o
     (ann, _, id) = closed_cookies()
     last = results_of(ann, id)
     next = ann.send(Server.drafting.start_next_round(id))
-    ann.send(Server.running.open(next, Seen.of(cookies.example()), none))
+    expect ann.send(Server.drafting.plan_to_edit(next)) == cookies.example()
+    open_draft(ann, next)
     ann.send(Server.running.close(next))
     expect results_of(ann, next).findings.map(finding => finding.effect.testers) == [3, 2, 0]
     expect results_of(ann, next).finishers == 0
@@ -99,17 +102,13 @@ test "a cook who ruled out walnuts is warned when the next round has them in eve
   play(() => {
     (ann, bo) = (joined("ann"), joined("bo"))
     id = open_cookies(ann)
-    join_cookies(bo, id, [cookies.walnuts])
-    for number in 0..5 {
-      bake(joined("cook{number}"), id, cookies.walnuts, usual: 5, changed: 7)
-    }
-
-    ann.send(Server.running.close(id))
-    next = ann.send(Server.drafting.start_next_round(id))
+    offer(bo, id, [cookies.walnuts])
+    make_walnuts_help(id)
+    next = draft_next(ann, id)
     plan = ann.send(Server.drafting.plan_to_edit(next))
     expect Recipe(plan, []).steps.has("Fold in the walnuts.")
 
-    ann.send(Server.running.open(next, Seen.of(plan), none))
+    open_draft(ann, next)
     expect bo.open_tab("/trials/{next}").has_text(css("main"), "Contains tree nuts")
   })
 }

@@ -24,7 +24,19 @@ import ./volunteering
 // Opens the cookie example, and returns its id.
 pub fn open_cookies(writer: TestClient, deadline: Moment? = none) -> Text {
   id = writer.send(Server.drafting.start_from_example())
-  writer.send(Server.running.open(id, Seen.of(cookies.example()), deadline))
+  open_draft(writer, id, deadline)
+  id
+}
+
+pub fn draft_plan(writer: TestClient, plan: Plan) -> Text {
+  id = writer.send(Server.drafting.start_from_example())
+  edit_draft(writer, id, saved => { saved = plan })
+  id
+}
+
+pub fn open_plan(writer: TestClient, plan: Plan, deadline: Moment? = none) -> Text {
+  id = draft_plan(writer, plan)
+  open_draft(writer, id, deadline)
   id
 }
 
@@ -35,26 +47,28 @@ pub fn edit_draft(writer: TestClient, id: Str, make_edit: fn(edit Plan)) {
   _ = writer.send(Server.drafting.save(id, Edit.of(saved, plan)))
 }
 
-pub fn open_draft(writer: TestClient, id: Str) {
-  writer.send(Server.running.open(id, Seen.of(writer.send(Server.drafting.plan_to_edit(id))), none))
+pub fn open_draft(writer: TestClient, id: Str, deadline: Moment? = none) {
+  plan = writer.send(Server.drafting.plan_to_edit(id))
+  writer.send(Server.running.open(id, Seen.of(plan), deadline))
 }
 
-// Closes a trial, and returns the id of its next round.
+// Closes a trial, and returns the id of its next round, which is a draft.
 pub fn draft_next(writer: TestClient, id: Str) -> Text {
   writer.send(Server.running.close(id))
   writer.send(Server.drafting.start_next_round(id))
 }
 
+// Closes a trial, and returns the id of its next round, which is open.
+pub fn open_next(writer: TestClient, id: Str) -> Text {
+  writer.send(Server.running.close(id))
+  open_another(writer, id)
+}
+
+// The same for a trial that has already closed.
 pub fn open_another(writer: TestClient, last_id: Str) -> Text {
   id = writer.send(Server.drafting.start_next_round(last_id))
   open_draft(writer, id)
   id
-}
-
-pub fn open_next(writer: TestClient, id: Str) -> Text {
-  next = draft_next(writer, id)
-  open_draft(writer, next)
-  next
 }
 
 pub fn invite(writer: TestClient, id: Str) { writer.send(Server.inviting.invite_back(id)) }
@@ -66,10 +80,7 @@ pub fn progress_of(writer: TestClient, id: Str) -> Progress {
 
 // ## A cook
 
-pub fn join_cookies(cook: TestClient, id: Str, ruled_out: [Int] = []) {
-  cook.send(Server.volunteering.volunteer(id, Seen.of(cookies.example().changes), ruled_out))
-}
-
+// Volunteers with the changes that the trial has now.
 pub fn offer(cook: TestClient, id: Str, ticks: [Int] = []) {
   changes = cook.send(Server.trial_page.get(id)).notice.changes
   cook.send(Server.volunteering.volunteer(id, Seen.of(changes), ticks))
@@ -80,10 +91,15 @@ pub fn batches_of(cook: TestClient, id: Str) -> List<Batch> {
   batches
 }
 
-pub fn batches_with(word: Str, cook: TestClient, id: Str) -> Int {
-  batches_of(cook, id).count(batch => batch.recipe.steps.any(step => step.contains(word)))
+pub fn has_step_with(word: Str, recipe: Recipe) -> Bool {
+  recipe.steps.any(step => step.contains(word))
 }
 
+pub fn batches_with(word: Str, cook: TestClient, id: Str) -> Int {
+  batches_of(cook, id).count(batch => has_step_with(word, batch.recipe))
+}
+
+// The word for whichever of the cookie's changes the cook tests.
 pub fn tested_word(cook: TestClient, id: Str) -> Text {
   ["amber", "fridge", "walnuts"].first_where(word => batches_with(word, cook, id) == 1) else never
 }
@@ -92,8 +108,25 @@ pub fn first_rating(id: Str, code: Code, score: Score, note: Note = "") -> Expor
   Server.tasting.rate(id, code, Edit.of(none, Rating { score, note }))
 }
 
+// Tells the batches apart by reading their recipes, as a cook would. One with no rating is skipped.
+pub fn rate_pair(
+  cook: TestClient,
+  id: Str,
+  usual: Rating?,
+  changed: Rating?,
+  has_change: fn(Recipe) -> Bool,
+) {
+  for batch in batches_of(cook, id) {
+    rating = (if has_change(batch.recipe) { changed } else { usual }) else continue
+    _ = cook.send(first_rating(id, batch.code, rating.score, rating.note))
+  }
+}
+
+pub fn rate_alike(cook: TestClient, id: Str) {
+  for batch in batches_of(cook, id) { _ = cook.send(first_rating(id, batch.code, 5)) }
+}
+
 // Has a cook rule out all of the cookie's changes but one, and rate the batches that have a score.
-// It tells the batches apart by reading their recipes.
 pub fn bake(
   cook: TestClient,
   id: Str,
@@ -103,17 +136,19 @@ pub fn bake(
   note_on_changed: Note = "",
 ) {
   plan = cookies.example()
-  join_cookies(cook, id, plan.change_ids().filter(other => other != change_id))
-  for batch in batches_of(cook, id) {
-    is_usual = batch.recipe == Recipe(plan, [])
-    score = (if is_usual { usual } else { changed }) else continue
-    _ = cook.send(first_rating(id, batch.code, score, if is_usual { "" } else { note_on_changed }))
-  }
+  offer(cook, id, plan.change_ids().filter(other => other != change_id))
+  rate_pair(
+    cook,
+    id,
+    usual: usual.map(score => Rating { score }),
+    changed: changed.map(score => Rating { score, note: note_on_changed }),
+    has_change: recipe => recipe != Recipe(plan, []),
+  )
 }
 
 // Rates both of a cook's batches, and returns the word for the change that they tested.
 pub fn finish_cookies(cook: TestClient, id: Str) -> Text {
-  for batch in batches_of(cook, id) { _ = cook.send(first_rating(id, batch.code, 5)) }
+  rate_alike(cook, id)
   tested_word(cook, id)
 }
 

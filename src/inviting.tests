@@ -9,7 +9,7 @@ import ./cookies { brown_butter, chill, walnuts }
 import ./drafting
 import ./helpers {
   batches_of, edit_draft, finish_cookies, first_rating, invite, mailed, make_walnuts_help, offer,
-  open_another, open_cookies, open_draft, open_next, progress_of,
+  open_another, open_cookies, open_draft, open_next, progress_of, rate_alike,
 }
 import ./main { play }
 import ./people { id_of }
@@ -28,7 +28,7 @@ fn round_two() -> (Cast, Text) {
   (ann, bo, cy, di, ed) = (joined("ann"), joined("bo"), joined("cy"), joined("di"), joined("ed"))
   first = open_cookies(ann)
   for cook in [bo, cy, di] { offer(cook, first) }
-  _ = finish_cookies(bo, first)
+  rate_alike(bo, first)
   _ = cy.send(first_rating(first, batches_of(cy, first)[0].code, 5))
   di.send(Server.volunteering.leave(first, Seen.of(0)))
   second = open_next(ann, first)
@@ -91,7 +91,7 @@ test "only the cooks of the round just before are invited" {
     (cast, second) = round_two()
     if each(false, true) { invite(cast.ann, second) }
     offer(cast.ed, second)
-    _ = finish_cookies(cast.ed, second)
+    rate_alike(cast.ed, second)
     wait(1m)
 
     (since, third) = (checkpoint(), open_next(cast.ann, second))

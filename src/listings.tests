@@ -4,9 +4,8 @@ import time
 import server/scenarios { anonymous }
 import ../share/plan { Change, Line, Plan }
 import ./account { join_by_form, joined }
-import ./cookies
 import ./drafting
-import ./helpers { open_cookies }
+import ./helpers { open_cookies, open_plan }
 import ./main { play }
 import ./running
 
@@ -54,7 +53,6 @@ test "the oldest of 25 open trials is on the second page" with test_tabs {
 test "one writer's extreme ids and deadline don't break the lists for others" with test_tabs {
   play(() => {
     mal = joined("mal")
-    id = mal.send(Server.drafting.start_from_example())
     huge = Int.max_value()
     plan = Plan {
       title: "Odd",
@@ -63,8 +61,7 @@ test "one writer's extreme ids and deadline don't break the lists for others" wi
       steps: [Line { id: huge, usual: "Toast it." }],
     }
 
-    _ = mal.send(Server.drafting.save(id, Edit.of(cookies.example(), plan)))
-    mal.send(Server.running.open(id, Seen.of(plan), time.parse("9999-12-31T23:59:59Z")))
+    _ = open_plan(mal, plan, time.parse("9999-12-31T23:59:59Z"))
 
     tab = test_tabs.open_blank_tab()
     tab.set_time_zone("Pacific/Auckland")

@@ -4,7 +4,7 @@ import test_tabs { css }
 import server/scenarios { TestClient, becomes_true }
 import ./account { joined }
 import ./cookies { brown_butter, chill, walnuts }
-import ./helpers { bake, join_cookies, offer, open_cookies, open_next, progress_of, tested_word }
+import ./helpers { bake, offer, open_cookies, open_next, progress_of, tested_word }
 import ./main { play }
 import ./running { Loss }
 import ./trial_page
@@ -82,9 +82,9 @@ test "the writer's counts can give away what a cook ruled out" with test_tabs {
   play(() => {
     (ann, cy) = (joined("ann"), joined("cy"))
     id = open_cookies(ann)
-    join_cookies(joined("bo"), id, [chill, walnuts])
+    offer(joined("bo"), id, [chill, walnuts])
     expect cy.open_tab("/trials/{id}").has_text(css("aside"), "may give away what you ruled out")
-    join_cookies(cy, id, [chill, walnuts])
+    offer(cy, id, [chill, walnuts])
     expect progress_of(ann, id).changes.map(change => change.dealt) == [2, 0, 0]
   })
 }

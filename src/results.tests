@@ -2,10 +2,12 @@ import calls { Seen }
 import tasks
 import test_tabs { BrowserTab, css }
 import server/scenarios { TestClient, becomes_true, wait }
+import ../share/rating { Rating }
 import ./account { joined }
 import ./cookies { brown_butter, chill, walnuts }
 import ./helpers {
-  bake, batches_of, closed_cookies, first_rating, join_cookies, open_cookies, results_of,
+  bake, batches_of, closed_cookies, first_rating, has_step_with, offer, open_cookies, rate_pair,
+  results_of,
 }
 import ./main { play }
 import ./running
@@ -55,7 +57,7 @@ test "the true effects are recovered, whichever other changes each pair shares" 
     id = open_cookies(ann)
     for number in 0..15 {
       cook = joined("cook{number}")
-      join_cookies(cook, id)
+      offer(cook, id)
       for batch in batches_of(cook, id) {
         _ = cook.send(first_rating(id, batch.code, 2 + number % 5 + true_quality(batch.recipe)))
       }
@@ -157,10 +159,8 @@ test "a change that was only in both batches is named to the cook, and is untest
     ann = joined("ann")
     id = open_cookies(ann)
     cook = cook_with_walnuts_in_both(id)
-    for batch in batches_of(cook, id) {
-      is_chilled = batch.recipe.steps.any(step => step.contains("fridge"))
-      _ = cook.send(first_rating(id, batch.code, 9, if is_chilled { "Thick" } else { "Thin" }))
-    }
+    (thin, thick) = (Rating { score: 9, note: "Thin" }, Rating { score: 9, note: "Thick" })
+    rate_pair(cook, id, usual: thin, changed: thick, recipe => has_step_with("fridge", recipe))
 
     ann.send(Server.running.close(id))
     tab = cook.open_tab("/trials/{id}")
@@ -174,7 +174,7 @@ test "a change that was only in both batches is named to the cook, and is untest
 fn cook_with_walnuts_in_both(id: Str) -> TestClient {
   for number in 0..80 {
     cook = joined("cook{number}")
-    join_cookies(cook, id, [brown_butter])
+    offer(cook, id, [brown_butter])
     if batches_of(cook, id).all(batch => batch.recipe.steps.has("Fold in the walnuts.")) {
       return cook
     }

@@ -3,8 +3,7 @@ import server/scenarios { checkpoint, last_as_reply, wait }
 import ../share/plan { Plan }
 import ./account { joined }
 import ./cookies
-import ./drafting
-import ./helpers { join_cookies, open_cookies }
+import ./helpers { offer, open_cookies, open_plan }
 import ./main { play }
 import ./volunteering
 import ./running
@@ -13,8 +12,8 @@ test "however a trial closes, each cook who stayed is mailed a link once" with s
   play(() => {
     (ann, leaver) = (joined("ann"), joined("cy"))
     id = open_cookies(ann, Clock.now() + 1m)
-    join_cookies(joined("bo"), id)
-    join_cookies(leaver, id)
+    offer(joined("bo"), id)
+    offer(leaver, id)
     leaver.send(Server.volunteering.leave(id, Seen.of(0)))
 
     since = checkpoint()
@@ -36,11 +35,9 @@ test "every cook is mailed, whatever is in the title" with scenarios {
   play(() => {
     ann = joined("ann")
     plan = Plan { ..cookies.example(), title: each("Crêpes 🥞", "a\r\n.\r\nQUIT", "a\u{0}b\rc") }
-    id = ann.send(Server.drafting.start_from_example())
-    _ = ann.send(Server.drafting.save(id, Edit.of(cookies.example(), plan)))
-    ann.send(Server.running.open(id, Seen.of(plan), none))
+    id = open_plan(ann, plan)
     names = ["bo", "cy", "di"]
-    for name in names { join_cookies(joined(name), id) }
+    for name in names { offer(joined(name), id) }
 
     since = checkpoint()
     ann.send(Server.running.close(id))

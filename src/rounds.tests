@@ -9,8 +9,8 @@ import ./drafting
 import ./listings { Kitchen }
 import ./helpers {
   bake, batches_of, batches_with, draft_next, edit_draft, finish_cookies, first_round_warning,
-  join_cookies, last_warning, later_round_warning, make_walnuts_help, offer, open_cookies,
-  open_draft, open_next, results_of, tested_word, when_ticks_are_kept,
+  last_warning, later_round_warning, make_walnuts_help, offer, open_cookies, open_draft, open_next,
+  results_of, tested_word, when_ticks_are_kept,
 }
 import ./main { play }
 import ./trial_page { TrialPage }
@@ -22,8 +22,8 @@ with scenarios
 fn round_one() -> (TestClient, TestClient, TestClient, Text) {
   (ann, bo, cy) = (joined("ann"), joined("bo"), joined("cy"))
   id = open_cookies(ann)
-  join_cookies(bo, id, [walnuts])
-  join_cookies(cy, id)
+  offer(bo, id, [walnuts])
+  offer(cy, id)
   (ann, bo, cy, id)
 }
 
@@ -241,7 +241,7 @@ test "a cook may rule out what they've tested, and that and their ticks may leav
     (ann, bo) = (joined("ann"), joined("bo"))
     first = open_cookies(ann)
     bake(joined("cy"), first, brown_butter)
-    join_cookies(bo, first, [walnuts])
+    offer(bo, first, [walnuts])
     expect finish_cookies(bo, first) == "fridge"
 
     second = open_next(ann, first)
@@ -285,7 +285,7 @@ test "every cook in a later round is warned of what the writer may have made usu
   play(() => {
     (ann, bo) = (joined("ann"), joined("bo"))
     first = open_cookies(ann)
-    join_cookies(bo, first, [walnuts])
+    offer(bo, first, [walnuts])
     second = draft_next(ann, first)
     editor = ann.open_tab("/trials/{second}/edit")
     editor.click("Remove change 3")

@@ -5,11 +5,12 @@ import calls { Seen }
 import test_tabs { css }
 import server/scenarios { TestClient }
 import ../share/plan { Change, ChangeName, Line, Plan, Wording }
+import ../share/rating { Rating }
 import ./account { joined }
 import ./drafting
 import ./helpers {
-  batches_of, batches_with, edit_draft, first_rating, first_round_warning, last_warning,
-  later_round_warning, offer, open_draft, when_ticks_are_kept,
+  batches_with, edit_draft, first_round_warning, has_step_with, last_warning, later_round_warning,
+  offer, open_draft, rate_pair, when_ticks_are_kept,
 }
 import ./main { play }
 import ./running
@@ -205,14 +206,12 @@ fn Round.read_form(self, cook: TestClient) {
 fn Round.decide(edit self, outcome: Outcome, number: Int) {
   :helps(place) | :hurts(place) = outcome else return
   spice = @tried[place]
+  (worse, better) = (Rating { score: 5 }, Rating { score: 7 })
+  (usual, changed) = if outcome is :helps(_) { (worse, better) } else { (better, worse) }
   for count in 0..5 {
     cook = joined("cook{number}-{count}")
     offer(cook, @id, [0, 1, 2].filter(other => other != place))
-    for batch in batches_of(cook, @id) {
-      is_spiced = batch.recipe.steps.any(step => step.contains(spice.word))
-      is_better = is_spiced == (outcome is :helps(_))
-      _ = cook.send(first_rating(@id, batch.code, if is_better { 7 } else { 5 }))
-    }
+    rate_pair(cook, @id, usual, changed, recipe => has_step_with(spice.word, recipe))
   }
 
   if outcome is :helps(_) { @adopted.push(spice) }

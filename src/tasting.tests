@@ -5,9 +5,7 @@ import ../share/rating { Note, Score }
 import ../share/recipe { Recipe }
 import ./account { joined }
 import ./cookies
-import ./helpers {
-  Interruption, bake, batches_of, first_rating, interrupt, join_cookies, open_cookies,
-}
+import ./helpers { Interruption, bake, batches_of, first_rating, interrupt, offer, open_cookies }
 import ./main { play }
 import ./volunteering
 import ./running
@@ -36,7 +34,7 @@ test "about half of the cooks bake the changed batch first" {
 test "a cook rates both batches, and revises one" with test_tabs {
   play(() => {
     (bo, id) = (joined("bo"), open_cookies(joined("ann")))
-    join_cookies(bo, id)
+    offer(bo, id)
     tab = bo.open_tab("/trials/{id}")
     tab.click("Save my rating")
     expect tab.is_visible("Choose a score from 1 to 9.")
@@ -68,7 +66,7 @@ test "a cook rates both batches, and revises one" with test_tabs {
 test "a half-written rating is kept while the cook rates the other batch" with test_tabs {
   play(() => {
     (bo, id) = (joined("bo"), open_cookies(joined("ann")))
-    join_cookies(bo, id)
+    offer(bo, id)
     tab = bo.open_tab("/trials/{id}")
     tab.type("Tasting note", "Crisp")
     tab.click("Save my rating")
@@ -86,7 +84,7 @@ test "a cook who tastes side by side keeps both unsent ratings, whatever interru
     with test_tabs {
   play(() => {
     (bo, id) = (joined("bo"), open_cookies(joined("ann")))
-    join_cookies(bo, id)
+    offer(bo, id)
     var tab = bo.open_tab("/trials/{id}")
     tab.click("7: Like moderately")
     tab.type("Tasting note", "Crisp")
@@ -107,7 +105,7 @@ test "nobody can rate a batch that isn't theirs, or rate late" {
   play(() => {
     (ann, bo) = (joined("ann"), joined("bo"))
     id = open_cookies(ann, Clock.now() + 10m)
-    join_cookies(bo, id)
+    offer(bo, id)
     codes = batches_of(bo, id).map(batch => batch.code)
     wrong: Code = [100, 101, 102].first_where(code => not codes.has(code)) else never
     expect bo.send(first_rating(id, wrong, 9)) fails e
@@ -123,14 +121,14 @@ test "nobody can rate a batch that isn't theirs, or rate late" {
 test "leaving removes a cook's ratings, but not from a screen that hasn't shown them" {
   play(() => {
     (bo, id) = (joined("bo"), open_cookies(joined("ann")))
-    join_cookies(bo, id)
+    offer(bo, id)
     dealt = batches_of(bo, id)
     _ = bo.send(first_rating(id, dealt[0].code, 9))
     expect bo.send(Server.volunteering.leave(id, Seen.of(0))) fails e
       and e.code == "changed_elsewhere"
     bo.send(Server.volunteering.leave(id, Seen.of(1)))
     expect bo.send(first_rating(id, dealt[1].code, 9)) fails e and e.kind is :forbidden
-    join_cookies(bo, id)
+    offer(bo, id)
     expect batches_of(bo, id) == dealt
   })
 }
@@ -155,7 +153,7 @@ test "a cook whose rating is overtaken by the closing is told so" with test_tabs
   play(() => {
     (ann, bo) = (joined("ann"), joined("bo"))
     id = open_cookies(ann)
-    join_cookies(bo, id)
+    offer(bo, id)
     tab = bo.open_tab("/trials/{id}")
     tab.click("7: Like moderately")
     tab.set_network(:late_request(2s))
@@ -169,7 +167,7 @@ test "a rating is saved once, even if the server crashes or its disk fails" {
   set_time_limit(5m)
   play(() => {
     (bo, id) = (joined("bo"), open_cookies(joined("ann")))
-    join_cookies(bo, id)
+    offer(bo, id)
     rating = first_rating(id, batches_of(bo, id)[0].code, 7)
     same_call = bo.with_header("idempotency-key", "first-rating")
     _ = simulate(() => same_call.post_call(rating))

@@ -5,7 +5,7 @@ import server/scenarios { TestClient, kill, start, wait }
 import ../share/rating { Rating, Score }
 import ./account { joined }
 import ./cookies { brown_butter, chill, walnuts }
-import ./helpers { batches_of, join_cookies, open_cookies }
+import ./helpers { batches_of, offer, open_cookies }
 import ./main { play }
 import ./tasting
 import ./volunteering
@@ -68,11 +68,11 @@ fn tell(story: [Step]) {
 fn Cook.volunteer(edit self, id: Str, ticks: [Int]) {
   ticked = @ticked + ticks
   if @is_cooking or Set.of(ticked).size == 3 {
-    expect join_cookies(@client, id, ticks) fails e and e.kind is :invalid
+    expect offer(@client, id, ticks) fails e and e.kind is :invalid
     return
   }
 
-  join_cookies(@client, id, ticks)
+  offer(@client, id, ticks)
   dealt = batches_of(@client, id)
   expect dealt.size == 2 and dealt.all(batch => batch.rating is none)
   expect not has_any(dealt, ticked) and differing(dealt).size == 1

@@ -3,9 +3,10 @@ import server/scenarios { TestClient, wait }
 import ../share/plan { Changes, Line, Plan }
 import ./account { joined }
 import ./cookies { brown_butter, chill, walnuts }
-import ./helpers { Interruption, interrupt, join_cookies, open_cookies, open_next }
+import ./helpers {
+  Interruption, edit_draft, interrupt, offer, open_cookies, open_draft, open_next, open_plan,
+}
 import ./main { play }
-import ./drafting
 import ./listings
 import ./trial_page
 import ./running
@@ -34,14 +35,14 @@ test "each mistake in volunteering is explained" {
   play(() => {
     (ann, bo, cy) = (joined("ann"), joined("bo"), joined("cy"))
     id = open_cookies(ann, Clock.now() + 10m)
-    expect join_cookies(ann, id) fails e and e.message.contains("can't cook in your own trial")
-    expect join_cookies(bo, id, [brown_butter, chill, walnuts]) fails e
+    expect offer(ann, id) fails e and e.message.contains("can't cook in your own trial")
+    expect offer(bo, id, [brown_butter, chill, walnuts]) fails e
       and e.message.contains("ruled out every change")
-    expect join_cookies(bo, id, [99]) fails e and e.message == "That change isn't in this trial."
-    join_cookies(bo, id)
-    expect join_cookies(bo, id) fails e and e.message == "You already have your two recipes."
+    expect offer(bo, id, [99]) fails e and e.message == "That change isn't in this trial."
+    offer(bo, id)
+    expect offer(bo, id) fails e and e.message == "You already have your two recipes."
     wait(10m)
-    expect join_cookies(cy, id) fails e and e.message == "This trial has closed."
+    expect offer(cy, id) fails e and e.message == "This trial has closed."
   })
 }
 
@@ -49,12 +50,11 @@ test "a cook isn't dealt a change that was added after they read the list" {
   play(() => {
     (ann, bo) = (joined("ann"), joined("bo"))
     id = open_cookies(ann)
-    var with_peanuts = cookies.example()
-    with_peanuts.changes[0].name = "Add peanuts"
+    stale_offer = Server.volunteering.volunteer(id, Seen.of(cookies.example().changes), [walnuts])
     ann.send(Server.running.return_to_draft(id))
-    _ = ann.send(Server.drafting.save(id, calls.Edit.of(cookies.example(), with_peanuts)))
-    ann.send(Server.running.open(id, Seen.of(with_peanuts), none))
-    expect join_cookies(bo, id, [walnuts]) fails e and e.message.contains("read them again")
+    edit_draft(ann, id, plan => { plan.changes[0].name = "Add peanuts" })
+    open_draft(ann, id)
+    expect bo.send(stale_offer) fails e and e.message.contains("read them again")
   })
 }
 
@@ -62,7 +62,7 @@ test "a trial can't go back to being a draft once someone has volunteered" {
   play(() => {
     ann = joined("ann")
     id = open_cookies(ann)
-    join_cookies(joined("bo"), id)
+    offer(joined("bo"), id)
     expect ann.send(Server.running.return_to_draft(id)) fails e
       and e.message == "Someone has volunteered, so the recipe is fixed."
   })
@@ -109,10 +109,7 @@ test "a step that one batch repeats is marked" with test_tabs {
       ],
     }
 
-    ann = joined("ann")
-    id = ann.send(Server.drafting.start_from_example())
-    _ = ann.send(Server.drafting.save(id, calls.Edit.of(cookies.example(), plan)))
-    ann.send(Server.running.open(id, Seen.of(plan), none))
+    id = open_plan(joined("ann"), plan)
     tab = joined("bo").open_tab("/trials/{id}")
     tab.click("Deal my two recipes")
     tab.click("Mark what the other batch doesn't have")
@@ -125,7 +122,7 @@ test "a cook who can't make their recipes hands them back, and rules the change 
     with test_tabs {
   play(() => {
     (bo, id) = (joined("bo"), open_cookies(joined("ann")))
-    join_cookies(bo, id, [chill])
+    offer(bo, id, [chill])
     tab = bo.open_tab("/trials/{id}")
     tab.click("I can't make these")
     tab.click("Hand them back")
@@ -169,11 +166,10 @@ test "a tick for a change that the writer has removed doesn't stop a cook" with 
 
 // The writer takes her cookies down for long enough that a cook's page notices.
 fn reopen_with(writer: TestClient, id: Str, changes: Changes) {
-  plan = Plan { ..cookies.example(), changes }
   writer.send(Server.running.return_to_draft(id))
   wait(5s)
-  _ = writer.send(Server.drafting.save(id, calls.Edit.of(cookies.example(), plan)))
-  writer.send(Server.running.open(id, Seen.of(plan), none))
+  edit_draft(writer, id, plan => { plan.changes = changes })
+  open_draft(writer, id)
   wait(5s)
 }
 
@@ -195,7 +191,7 @@ test "a locked tick doesn't cost an interrupted cook their others" with test_tab
   play(() => {
     (ann, bo) = (joined("ann"), joined("bo"))
     first = open_cookies(ann)
-    join_cookies(bo, first, [chill])
+    offer(bo, first, [chill])
     bo.send(Server.volunteering.leave(first, Seen.of(0)))
     id = if each(false, true) { open_next(ann, first) } else { first }
     var tab = bo.open_tab("/trials/{id}")
