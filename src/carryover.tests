@@ -55,7 +55,7 @@ fn give(cook: TestClient, id: Str, points: Int, note: Note = "") {
 }
 
 // Bo, Cy and Di give +2, +1 and +2. Returns Ann, Bo and the trial, which is still open.
-fn round_one() -> (TestClient, TestClient, Text) {
+fn three_like_chilling() -> (TestClient, TestClient, Text) {
   (ann, bo) = (joined("ann"), joined("bo"))
   id = open_plan(ann, chilled_cookies())
   for (cook, points) in [(bo, 2), (joined("cy"), 1), (joined("di"), 2)] { give(cook, id, points) }
@@ -63,7 +63,7 @@ fn round_one() -> (TestClient, TestClient, Text) {
 }
 
 // Three new cooks give +1, +2 and +1. Returns the id of that round, which has closed.
-fn round_two(ann: TestClient, first: Str) -> Text {
+fn three_more_like_chilling(ann: TestClient, first: Str) -> Text {
   id = open_next(ann, first)
   for (name, points) in [("ed", 1), ("flo", 2), ("gus", 1)] { give(joined(name), id, points) }
   ann.send(Server.running.close(id))
@@ -77,8 +77,8 @@ fn shares(tab: BrowserTab) -> List<Text> { tab.texts(css(".rounds li")) }
 
 test "two rounds of three cooks settle a change" with test_tabs {
   play(() => {
-    (ann, bo, first) = round_one()
-    second = round_two(ann, first)
+    (ann, bo, first) = three_like_chilling()
+    second = three_more_like_chilling(ann, first)
     tab = bo.open_tab("/trials/{second}")
     expect figures(tab) == ["+1.50", "6", "Clearly helped"] and tab.count(css(".dot")) == 6
     expect tab.texts(css("#turnout")) == ["3 of 3 cooks rated both batches."]
@@ -98,8 +98,8 @@ test "two rounds of three cooks settle a change" with test_tabs {
 test "two rounds that were started from the same one don't count each other's pairs"
     with test_tabs {
   play(() => {
-    (ann, _, first) = round_one()
-    second = round_two(ann, first)
+    (ann, _, first) = three_like_chilling()
+    second = three_more_like_chilling(ann, first)
     before = [results_of(ann, first), results_of(ann, second)]
 
     (other, half) = (open_another(ann, first), joined("ivy"))
@@ -118,7 +118,7 @@ test "two rounds that were started from the same one don't count each other's pa
 
 test "pairs outlast a round with no cooks, and a restart" with test_tabs {
   play(() => {
-    (ann, _, first) = round_one()
+    (ann, _, first) = three_like_chilling()
     second = open_next(ann, first)
     tab = ann.open_tab("/trials/{second}")
     tab.click("Close the trial")
@@ -146,7 +146,7 @@ fn chill_for(time: Str, edit plan: Plan) {
 
 test "a reworded change starts from nothing, and later rounds don't get its pairs back" {
   play(() => {
-    (ann, bo, first) = round_one()
+    (ann, bo, first) = three_like_chilling()
     second = draft_next(ann, first)
     edit_draft(ann, second, plan => chill_for("48 hours", edit plan))
     open_draft(ann, second)
@@ -175,7 +175,7 @@ fn brought(editor: BrowserTab) -> List<Text> { editor.texts(css(".brought")) }
 test "the editor follows whether a change brings its pairs, as she types and once it's saved"
     with test_tabs {
   play(() => {
-    (ann, bo, first) = round_one()
+    (ann, bo, first) = three_like_chilling()
     second = draft_next(ann, first)
     editor = ann.open_tab("/trials/{second}/edit")
     expect brought(editor) == [brings_three]

@@ -97,7 +97,7 @@ test "another round starts with no cooks, keeps the pairs, and leaves the last o
   })
 }
 
-test "a cook who ruled out walnuts is warned when the next round has them in every recipe"
+test "the introduction warns of adopted walnuts, both a newcomer and a cook whom they keep out"
     with scenarios, test_tabs {
   play(() => {
     (ann, bo) = (joined("ann"), joined("bo"))
@@ -109,7 +109,11 @@ test "a cook who ruled out walnuts is warned when the next round has them in eve
     expect Recipe(plan, []).steps.has("Fold in the walnuts.")
 
     open_draft(ann, next)
-    expect bo.open_tab("/trials/{next}").has_text(css("main"), "Contains tree nuts")
+    for (cook, may_volunteer) in [(joined("cy"), true), (bo, false)] {
+      tab = cook.open_tab("/trials/{next}")
+      expect tab.has_text(css(".introduction"), "Contains tree nuts")
+      expect tab.is_visible("Deal my two recipes") == may_volunteer
+    }
   })
 }
 

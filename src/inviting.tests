@@ -24,7 +24,7 @@ data Cast { ann: TestClient, bo: TestClient, cy: TestClient, ed: TestClient, fir
 
 // Bo rates both batches, Cy rates one, Di hands her recipes back, and Ed doesn't volunteer. Returns
 // them and round two, which is open.
-fn round_two() -> (Cast, Text) {
+fn round_with_two_to_invite() -> (Cast, Text) {
   (ann, bo, cy, di, ed) = (joined("ann"), joined("bo"), joined("cy"), joined("di"), joined("ed"))
   first = open_cookies(ann)
   for cook in [bo, cy, di] { offer(cook, first) }
@@ -45,7 +45,7 @@ const no_cooks = "There are no cooks from a last round to invite."
 
 test "the cooks who still held a pair are mailed once she asks, and aren't dealt anything" {
   play(() => {
-    (cast, _) = round_two()
+    (cast, _) = round_with_two_to_invite()
     since = checkpoint()
     id = open_another(cast.ann, cast.first)
     expect mailed(since).is_empty()
@@ -71,7 +71,7 @@ test "the cooks who still held a pair are mailed once she asks, and aren't dealt
 
 test "a closed round's cooks aren't invited to another, even if the first is deleted" {
   play(() => {
-    (cast, second) = round_two()
+    (cast, second) = round_with_two_to_invite()
     sibling = open_another(cast.ann, cast.first)
     invite(cast.ann, second)
     wait(1m)
@@ -88,7 +88,7 @@ test "a closed round's cooks aren't invited to another, even if the first is del
 
 test "only the cooks of the round just before are invited" {
   play(() => {
-    (cast, second) = round_two()
+    (cast, second) = round_with_two_to_invite()
     if each(false, true) { invite(cast.ann, second) }
     offer(cast.ed, second)
     rate_alike(cast.ed, second)
@@ -107,7 +107,7 @@ test "only the cooks of the round just before are invited" {
 
 test "only the writer of a later round that's open can ask" {
   play(() => {
-    (cast, second) = round_two()
+    (cast, second) = round_with_two_to_invite()
     (ann, since) = (cast.ann, checkpoint())
     for other in [cast.bo, signed_in("admin")] {
       expect invite(other, second) fails e and e.kind is :forbidden
@@ -132,7 +132,7 @@ test "only the writer of a later round that's open can ask" {
 
 test "if she asks several times at once, in two rounds, each cook is mailed once" {
   play(() => {
-    (cast, second) = round_two()
+    (cast, second) = round_with_two_to_invite()
     (ids, since) = ([second, open_another(cast.ann, cast.first)], checkpoint())
     replies = simulate(only: [], () => tasks.map_index(4, i => {
       cast.ann.post_call(Server.inviting.invite_back(ids[i % 2]))
@@ -145,7 +145,7 @@ test "if she asks several times at once, in two rounds, each cook is mailed once
 
 test "whatever goes wrong as she asks, asking again leaves each cook with one invitation" {
   play(() => {
-    (cast, second) = round_two()
+    (cast, second) = round_with_two_to_invite()
     wait(1m)
     (asking, since) = (Server.inviting.invite_back(second), checkpoint())
     _ = simulate(() => cast.ann.post_call(asking))
@@ -170,7 +170,7 @@ fn disable(name: Str) {
 
 test "a cook who is already cooking isn't mailed, unless they've handed their recipes back" {
   play(() => {
-    (cast, second) = round_two()
+    (cast, second) = round_with_two_to_invite()
     offer(cast.bo, second)
     has_left = each(false, true)
     if has_left { cast.bo.send(Server.volunteering.leave(second, Seen.of(0))) }
@@ -183,7 +183,7 @@ test "a cook who is already cooking isn't mailed, unless they've handed their re
 
 test "a cook whose account is disabled isn't mailed" {
   play(() => {
-    (cast, second) = round_two()
+    (cast, second) = round_with_two_to_invite()
     disable("cy")
     since = checkpoint()
     invite(cast.ann, second)
@@ -215,7 +215,7 @@ test "a cook who couldn't volunteer isn't mailed" {
 
 test "a mail that's delayed outlasts a restart, and is sent only if it's still of use" {
   play(() => {
-    (cast, second) = round_two()
+    (cast, second) = round_with_two_to_invite()
     wait(1m)
     since = checkpoint()
     set_peer("smtp", :down)
@@ -246,7 +246,7 @@ test "a mail that's delayed outlasts a restart, and is sent only if it's still o
 
 test "a mail that's delayed waits while its round is a draft" {
   play(() => {
-    (cast, second) = round_two()
+    (cast, second) = round_with_two_to_invite()
     wait(1m)
     since = checkpoint()
     set_peer("smtp", :down)
@@ -277,7 +277,7 @@ fn comes_to_await(tab: BrowserTab, names: [Text]) -> Bool {
 test "she presses the button, and then waits for each cook while they aren't cooking"
     with test_tabs {
   play(() => {
-    (cast, second) = round_two()
+    (cast, second) = round_with_two_to_invite()
     (tab, since) = (cast.ann.open_tab("/trials/{second}"), checkpoint())
     expect awaited(tab).is_empty() and not tab.screen().contains("gone out")
     tab.click(button)
@@ -298,7 +298,7 @@ test "she presses the button, and then waits for each cook while they aren't coo
 
 test "she waits for a cook who came before she asked only if he leaves" with test_tabs {
   play(() => {
-    (cast, second) = round_two()
+    (cast, second) = round_with_two_to_invite()
     offer(cast.bo, second)
     (tab, since) = (cast.ann.open_tab("/trials/{second}"), checkpoint())
     tab.click(button)
@@ -311,7 +311,7 @@ test "she waits for a cook who came before she asked only if he leaves" with tes
 
 test "a stale window, a draft and a restart keep the list, and send nothing" with test_tabs {
   play(() => {
-    (cast, second) = round_two()
+    (cast, second) = round_with_two_to_invite()
     stale = cast.ann.open_tab("/trials/{second}", browser: "phone")
     stale.set_network(:offline)
     tab = cast.ann.open_tab("/trials/{second}")
@@ -336,7 +336,7 @@ test "a stale window, a draft and a restart keep the list, and send nothing" wit
 
 test "a round with nobody to invite has neither the button nor the list" with test_tabs {
   play(() => {
-    (cast, second) = round_two()
+    (cast, second) = round_with_two_to_invite()
     (ann, sibling) = (cast.ann, open_another(cast.ann, cast.first))
     invite(ann, second)
     delete_round(ann, second)
@@ -360,7 +360,7 @@ test "a round with nobody to invite has neither the button nor the list" with te
 
 test "a cook's page has no list of those who were invited" with test_tabs {
   play(() => {
-    (cast, second) = round_two()
+    (cast, second) = round_with_two_to_invite()
     invite(cast.ann, second)
     if each(false, true) { offer(cast.bo, second) }
     tab = cast.bo.open_tab("/trials/{second}")

@@ -103,7 +103,7 @@ test "six cooks who volunteer at once are spread evenly, and a double press deal
 
 // Round one ends with two completed pairs for browning and one for chilling. Nobody finishes with
 // walnuts. Returns round two, which is open.
-fn second_round(ann: TestClient) -> Text {
+fn round_bringing_three_pairs(ann: TestClient) -> Text {
   first = open_cookies(ann)
   for (name, change) in [("hal", brown_butter), ("ivy", brown_butter), ("jo", chill)] {
     bake(joined(name), first, change, usual: 5, changed: 7)
@@ -116,7 +116,7 @@ fn second_round(ann: TestClient) -> Text {
 test "volunteers go where this round's cooks and the brought pairs are fewest" with test_tabs {
   play(() => {
     ann = joined("ann")
-    id = second_round(ann)
+    id = round_bringing_three_pairs(ann)
     cooks = ["bo", "cy", "di"].map(name => joined(name))
     for cook in cooks { offer(cook, id) }
     tested = cooks.map(cook => tested_word(cook, id))
@@ -139,7 +139,7 @@ test "volunteers go where this round's cooks and the brought pairs are fewest" w
 test "six cooks who volunteer at once even out the pairs that were brought" {
   play(() => {
     ann = joined("ann")
-    id = second_round(ann)
+    id = round_bringing_three_pairs(ann)
     cooks = ["bo", "cy", "di", "ed", "flo", "gus"].map(name => joined(name))
     call = Server.volunteering.volunteer(id, Seen.of(cookies.example().changes), [])
     _ = simulate(only: [], () => tasks.map_index(6, i => cooks[i].post_call(call)))

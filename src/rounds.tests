@@ -19,7 +19,7 @@ import ./volunteering
 with scenarios
 
 // Bo rules out walnuts, and Cy nothing. Returns Ann, Bo, Cy and the trial, which is still open.
-fn round_one() -> (TestClient, TestClient, TestClient, Text) {
+fn bo_rules_out_walnuts() -> (TestClient, TestClient, TestClient, Text) {
   (ann, bo, cy) = (joined("ann"), joined("bo"), joined("cy"))
   id = open_cookies(ann)
   offer(bo, id, [walnuts])
@@ -30,7 +30,7 @@ fn round_one() -> (TestClient, TestClient, TestClient, Text) {
 test "a change that's tried again is ticked and locked for the cook who ruled it out"
     with test_tabs {
   play(() => {
-    (ann, bo, cy, first) = round_one()
+    (ann, bo, cy, first) = bo_rules_out_walnuts()
     second = open_next(ann, first)
     expect cy.send(Server.trial_page.get(second)).content == :invitation([], [])
     tab = bo.open_tab("/trials/{second}")
@@ -47,7 +47,7 @@ test "a change that's tried again is ticked and locked for the cook who ruled it
 
 test "a tick outlasts handing back, a skipped round, a new name and a restart" with test_tabs {
   play(() => {
-    (ann, bo, _, first) = round_one()
+    (ann, bo, _, first) = bo_rules_out_walnuts()
     bo.send(Server.volunteering.leave(first, Seen.of(0)))
     third = draft_next(ann, open_next(ann, first))
     edit_draft(ann, third, plan => { plan.changes[2].name = "Nuts" })
@@ -64,7 +64,7 @@ test "a tick outlasts handing back, a skipped round, a new name and a restart" w
 test "a cook can't volunteer once a change that they ruled out is in the usual recipe"
     with test_tabs {
   play(() => {
-    (ann, bo, cy, first) = round_one()
+    (ann, bo, cy, first) = bo_rules_out_walnuts()
     make_walnuts_help(first)
     second = draft_next(ann, first)
     edit_draft(ann, second, plan => { plan.introduction = cookies.example().introduction })
@@ -87,7 +87,7 @@ test "a cook can't volunteer once a change that they ruled out is in the usual r
 
 test "an adopted change keeps its cook out of each later round, but not out of a fresh trial" {
   play(() => {
-    (ann, bo, _, first) = round_one()
+    (ann, bo, _, first) = bo_rules_out_walnuts()
     make_walnuts_help(first)
     second = open_next(ann, first)
     third = open_next(ann, second)
@@ -103,7 +103,7 @@ test "an adopted change keeps its cook out of each later round, but not out of a
 test "a change that the writer adds is a new one, even with the name and place of an old one"
     with test_tabs {
   play(() => {
-    (ann, bo, _, first) = round_one()
+    (ann, bo, _, first) = bo_rules_out_walnuts()
     second = draft_next(ann, first)
     editor = ann.open_tab("/trials/{second}/edit")
     editor.click("Remove change 3")
@@ -125,7 +125,7 @@ test "a change that the writer adds is a new one, even with the name and place o
 
 test "a cook who rules out the rest is dealt nothing, and those ticks aren't kept" with test_tabs {
   play(() => {
-    (ann, bo, _, first) = round_one()
+    (ann, bo, _, first) = bo_rules_out_walnuts()
     second = open_next(ann, first)
     expect offer(bo, second, [brown_butter, chill]) fails e and e.kind is :invalid
 
@@ -146,7 +146,7 @@ test "a cook who rules out the rest is dealt nothing, and those ticks aren't kep
 
 test "a cook whose every box is locked is told that there's nothing to test" with test_tabs {
   play(() => {
-    (ann, bo, _, first) = round_one()
+    (ann, bo, _, first) = bo_rules_out_walnuts()
     second = draft_next(ann, first)
     edit_draft(ann, second, plan => { plan.changes = plan.changes[2..] })
     open_draft(ann, second)
@@ -163,7 +163,7 @@ test "a cook whose every box is locked is told that there's nothing to test" wit
 // two_worlds can't try this, since it needs a secret that leaves a trace for its owner.
 test "nobody else can tell that a cook was refused" {
   play(() => {
-    (ann, bo, cy, first) = round_one()
+    (ann, bo, cy, first) = bo_rules_out_walnuts()
     make_walnuts_help(first)
     second = open_next(ann, first)
     if each(false, true) { offer(cy, second) }
@@ -183,7 +183,7 @@ fn sent_about(id: Str, reader: TestClient) -> (TrialPage, Kitchen, NoticePage) {
 
 test "an unsent tick is kept beside a locked one" with test_tabs {
   play(() => {
-    (ann, bo, _, first) = round_one()
+    (ann, bo, _, first) = bo_rules_out_walnuts()
     tab = bo.open_tab("/trials/{open_next(ann, first)}")
     tab.click("Rule out Chill the dough")
     tab.reload()
@@ -193,7 +193,7 @@ test "an unsent tick is kept beside a locked one" with test_tabs {
 
 test "a trial with earlier rounds has its number beside its title" with test_tabs {
   play(() => {
-    (ann, bo, _, first) = round_one()
+    (ann, bo, _, first) = bo_rules_out_walnuts()
     second = open_next(ann, first)
     third = open_next(ann, second)
     _ = ann.send(Server.drafting.start_next_round(first))
