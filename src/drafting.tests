@@ -29,6 +29,19 @@ test "a pasted recipe becomes a draft, which says what it still needs" with test
   })
 }
 
+test "a pasted line may have 800 characters after its marker, and no more" {
+  play(() => {
+    ann = joined("ann")
+    expect ann.send(Server.drafting.start("Toast", "bread", "• {"é".repeat(801)}")) fails e
+      and e.message == "Keep each line to 800 characters."
+    expect ann.send(Server.listings.kitchen()).writing.is_empty()
+
+    id = ann.send(Server.drafting.start("Toast", "bread", "• {"é".repeat(800)}"))
+    expect ann.send(Server.drafting.plan_to_edit(id)).steps.map(step => step.usual)
+      == ["é".repeat(800)]
+  })
+}
+
 test "a writer previews the example with a change, and then deletes it" with test_tabs {
   play(() => {
     tab = joined("ann").open_tab("/new")
@@ -78,6 +91,30 @@ test "a writer adds a change, rewords a step for it, and moves and removes lines
     expect tab.texts(css(".recipe li")) == ["bread", "Toast it.", "Eat it."]
     tab.click("Fry it")
     expect tab.texts(css(".recipe li")) == ["bread", "Fry it in butter.", "Eat it."]
+  })
+}
+
+test "the editor offers to add a change only while there are fewer than six" with test_tabs {
+  play(() => {
+    ann = joined("ann")
+    tab = ann.open_tab("/trials/{ann.send(Server.drafting.start_from_example())}/edit")
+    for _ in 0..2 { tab.click("Add a change") }
+    expect tab.is_visible("Remove change 5") and tab.is_visible("Add a change")
+    tab.click("Add a change")
+    expect tab.is_visible("Remove change 6") and not tab.is_visible("Add a change")
+    tab.click("Remove change 6")
+    expect tab.is_visible("Add a change")
+  })
+}
+
+test "the editor offers to add a line only to a list that has fewer than 40" with test_tabs {
+  play(() => {
+    ann = joined("ann")
+    id = ann.send(Server.drafting.start("Toast", "bread", "Stir.\n".repeat(40)))
+    tab = ann.open_tab("/trials/{id}/edit")
+    expect tab.is_visible("Add ingredient") and not tab.is_visible("Add step")
+    tab.click("Remove step 40")
+    expect tab.is_visible("Add step")
   })
 }
 

@@ -8,11 +8,13 @@ import ./account { joined }
 import ./cookies
 import ./drafting
 import ./helpers {
-  closed_cookies, draft_next, make_walnuts_help, offer, open_cookies, open_draft, results_of,
+  closed_cookies, draft_next, make_walnuts_help, newcomers_bake, offer, open_cookies, open_draft,
+  open_next, open_plan, results_of,
 }
 import ./main { play }
 import ./readiness
 import ./running
+import ./trial_page
 
 fn tastings_of(change_id: Int, cooks: Size, changed_score: Score) -> List<Tasting> {
   List.filled(cooks, Tasting {
@@ -113,6 +115,47 @@ test "the introduction warns of adopted walnuts, both a newcomer and a cook whom
       tab = cook.open_tab("/trials/{next}")
       expect tab.has_text(css(".introduction"), "Contains tree nuts")
       expect tab.is_visible("Deal my two recipes") == may_volunteer
+    }
+  })
+}
+
+test "two changes that are adopted together are both announced, and both named in a refusal"
+    with scenarios {
+  play(() => {
+    (ann, bo) = (joined("ann"), joined("bo"))
+    id = open_cookies(ann)
+    offer(bo, id, [cookies.chill, cookies.walnuts])
+    newcomers_bake(id, cookies.chill, [7, 7, 7, 7, 7], name: "chiller")
+    make_walnuts_help(id)
+    next = open_next(ann, id)
+    expect bo.send(Server.trial_page.get(next)).notice.introduction.lines() == [
+      cookies.example().introduction,
+      "Now part of every recipe: Chill the dough (Needs a night in the fridge)",
+      "Now part of every recipe: Add walnuts (Contains tree nuts)",
+    ]
+    expect offer(bo, next) fails e
+      and e.message
+        == "You can't cook in this round. Every recipe now has “Chill the dough” and “Add walnuts”, which you ruled out."
+  })
+}
+
+test "a right-to-left name needs room in the introduction for its two invisible marks"
+    with scenarios {
+  play(() => {
+    length = each(965, 966)
+    var plan = Plan { ..cookies.example(), introduction: "é".repeat(length) }
+    plan.changes[2] = Change { id: cookies.walnuts, name: "אגוזים" }
+    ann = joined("ann")
+    id = open_plan(ann, plan)
+    make_walnuts_help(id)
+    next = ann.send(Server.drafting.plan_to_edit(draft_next(ann, id)))
+    if length == 965 {
+      expect not next.has_change(cookies.walnuts) and next.introduction.char_count() == 1_000
+      expect next.introduction
+        == "{plan.introduction}\nNow part of every recipe: \u{2068}אגוזים\u{2069}"
+      expect Recipe(next, []) == Recipe(plan, [cookies.walnuts])
+    } else {
+      expect next == plan
     }
   })
 }

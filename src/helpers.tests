@@ -205,11 +205,15 @@ pub fn mailed(since: Checkpoint) -> List<Text> {
 
 // ## Stories that several files tell
 
-pub fn make_walnuts_help(id: Str) {
-  for number in 0..5 {
-    bake(joined("cook{number}"), id, walnuts, usual: 5, changed: 7)
+// A newcomer for each score tests the change, and gives the usual batch 5. They're numbered after
+// `name`, as in "cook0".
+pub fn newcomers_bake(id: Str, change_id: Int, scores: [Score], name: Str = "cook") {
+  for number, score in scores {
+    bake(joined("{name}{number}"), id, change_id, usual: 5, changed: score)
   }
 }
+
+pub fn make_walnuts_help(id: Str) { newcomers_bake(id, walnuts, [7, 7, 7, 7, 7]) }
 
 // Browning gets -2 and +1. Chilling gets +2, +3 and +2 from harsh cooks. The one cook who finished
 // with walnuts has left, and another rated just one batch. Returns Ann, Bo and the trial's id.

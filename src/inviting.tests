@@ -12,7 +12,7 @@ import ./helpers {
   open_another, open_cookies, open_draft, open_next, progress_of, rate_alike,
 }
 import ./main { play }
-import ./people { id_of }
+import ./people { disable }
 import ./trial_page
 import ./volunteering
 import ./running
@@ -161,11 +161,6 @@ test "whatever goes wrong as she asks, asking again leaves each cook with one in
 
     expect progress_of(cast.ann, second).invitations == :sent(["bo", "cy"])
   })
-}
-
-fn disable(name: Str) {
-  admin = signed_in("admin")
-  admin.send(Server.people.set_disabled(id_of(admin, name), true))
 }
 
 test "a cook who is already cooking isn't mailed, unless they've handed their recipes back" {

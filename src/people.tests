@@ -19,6 +19,11 @@ pub fn id_of(staff: TestClient, name: Str) -> Text {
   copy (everyone.first_where(it => it.email == "{name}@example.com") else panic("not listed")).id
 }
 
+pub fn disable(name: Str) {
+  admin = signed_in("admin")
+  admin.send(Server.people.set_disabled(id_of(admin, name), true))
+}
+
 test "an admin invites someone as staff, demotes them, and disables them"
     with scenarios, test_tabs {
   play(() => {

@@ -136,6 +136,29 @@ test "volunteers go where this round's cooks and the brought pairs are fewest" w
   })
 }
 
+test "neither a brought pair nor a completed one is lost by closing, and half of one is"
+    with test_tabs {
+  play(() => {
+    ann = joined("ann")
+    first = open_cookies(ann)
+    bake(joined("bo"), first, brown_butter, usual: 5, changed: 7)
+    second = open_next(ann, first)
+    bake(joined("cy"), second, chill, usual: 5, changed: 7)
+    bake(joined("di"), second, walnuts, usual: 5)
+
+    tab = ann.open_tab("/trials/{second}")
+    expect tab.texts(css(".stats dt")) == ["Cooks", "Still baking", "Finished"]
+    expect tab.texts(css(".stats dd")) == ["2", "1", "1"]
+    tab.click("Close the trial")
+    expect tab.is_visible(
+      "1 cook hasn't finished. This would leave “Add walnuts” untested. A closed trial can't be reopened."
+    )
+    tab.click("Close and show results")
+    expect tab.is_visible("1 of 2 cooks rated both batches.")
+    expect tab.is_visible("These results also count 1 pair from earlier rounds.")
+  })
+}
+
 test "six cooks who volunteer at once even out the pairs that were brought" {
   play(() => {
     ann = joined("ann")

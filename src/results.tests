@@ -6,11 +6,12 @@ import ../share/rating { Rating }
 import ./account { joined }
 import ./cookies { brown_butter, chill, walnuts }
 import ./helpers {
-  bake, batches_of, closed_cookies, first_rating, has_step_with, offer, open_cookies, rate_pair,
-  results_of,
+  bake, batches_of, closed_cookies, draft_next, first_rating, has_step_with, newcomers_bake, offer,
+  open_cookies, rate_pair, results_of,
 }
 import ./main { play }
 import ./running
+import ./drafting
 
 with scenarios
 
@@ -79,6 +80,28 @@ test "the true effects are recovered, whichever other changes each pair shares" 
 fn true_quality(recipe: Recipe) -> Int {
   3 * recipe.steps.count(step => step.contains("amber"))
     - recipe.steps.count(step => step.contains("walnuts"))
+}
+
+test "five cooks who agree settle a change, and four and a tie don't" with test_tabs {
+  play(() => {
+    ann = joined("ann")
+    id = open_cookies(ann)
+    newcomers_bake(id, brown_butter, [6, 6, 6, 6, 5], name: "browner")
+    newcomers_bake(id, chill, [6, 6, 6, 6, 6], name: "chiller")
+    next = draft_next(ann, id)
+
+    tab = ann.open_tab("/trials/{id}")
+    expect tab.texts(css("td")) == [
+      "Chill the dough", "", "+1.00", "5", "Clearly helped",
+      "Brown the butter", "", "+0.80", "5", "May have helped",
+      "Add walnuts", "No cook completed a pair", "–", "0", "Untested",
+    ]
+    expect tab.is_visible(
+      "The usual recipe, with what came out ahead: “Brown the butter” and “Chill the dough”."
+    )
+    expect results_of(ann, id).best.recipe == Recipe(cookies.example(), [brown_butter, chill])
+    expect ann.send(Server.drafting.plan_to_edit(next)).change_ids() == [brown_butter, walnuts]
+  })
 }
 
 test "a rating that races the closing counts just if it was accepted" {

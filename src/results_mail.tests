@@ -3,8 +3,9 @@ import server/scenarios { checkpoint, last_as_reply, wait }
 import ../share/plan { Plan }
 import ./account { joined }
 import ./cookies
-import ./helpers { offer, open_cookies, open_plan }
+import ./helpers { bake, offer, open_cookies, open_plan, results_of }
 import ./main { play }
+import ./people { disable }
 import ./volunteering
 import ./running
 
@@ -27,6 +28,26 @@ test "however a trial closes, each cook who stayed is mailed a link once" with s
       "",
       "https://app.example/trials/{id}",
     ]
+    expect since.outgoing_calls("MAIL cy@example.com").is_empty()
+  })
+}
+
+test "a disabled cook's pair still counts, but they aren't mailed" with scenarios {
+  play(() => {
+    ann = joined("ann")
+    id = open_cookies(ann)
+    bake(joined("cy"), id, cookies.chill, usual: 5, changed: 7)
+    bake(joined("bo"), id, cookies.chill, usual: 5, changed: 6)
+    disable("cy")
+
+    since = checkpoint()
+    ann.send(Server.running.close(id))
+    wait(2m)
+    chilling = results_of(ann, id).findings[0]
+    expect chilling.id == cookies.chill
+    expect chilling.effect.testers == 2 and chilling.effect.average == 1.50
+    expect since.outgoing_calls("MAIL bo@example.com").map(mail => Text(mail.header("subject")))
+      == ["The results are in"]
     expect since.outgoing_calls("MAIL cy@example.com").is_empty()
   })
 }

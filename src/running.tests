@@ -5,7 +5,7 @@ import ./account { joined, signed_in }
 import ./cookies
 import ./drafting
 import ./listings
-import ./helpers { open_cookies }
+import ./helpers { batches_of, offer, open_cookies }
 import ./main { play }
 import ./trial { Stage }
 
@@ -75,6 +75,22 @@ test "a trial closes at its latest deadline, even if the server was down then" {
     start([])
     wait(5s)
     expect newest_stage(ann) == :closed(first + 10m)
+  })
+}
+
+test "a deadline can't be moved into the past, and closes nothing once it's removed" {
+  play(() => {
+    (ann, bo, deadline) = (joined("ann"), joined("bo"), Clock.now() + 10m)
+    id = open_cookies(ann, deadline)
+    expect ann.send(Server.running.reschedule(id, moving(deadline, Clock.now() - 1m))) fails e
+      and e.message == "That time has already passed."
+    expect newest_stage(ann) is :open(_, kept) and kept == deadline
+
+    _ = ann.send(Server.running.reschedule(id, moving(deadline, none)))
+    wait(15m)
+    expect newest_stage(ann) is :open(_, none)
+    offer(bo, id)
+    expect batches_of(bo, id).size == 2
   })
 }
 

@@ -3,9 +3,7 @@ import server/scenarios { TestClient, wait }
 import ../share/plan { Changes, Line, Plan }
 import ./account { joined }
 import ./cookies { brown_butter, chill, walnuts }
-import ./helpers {
-  Interruption, edit_draft, interrupt, offer, open_cookies, open_draft, open_next, open_plan,
-}
+import ./helpers { Interruption, edit_draft, interrupt, offer, open_cookies, open_draft, open_next, open_plan }
 import ./main { play }
 import ./listings
 import ./trial_page
