@@ -182,7 +182,7 @@ fn Round.receive(edit self, cook: TestClient, visit: Visit) {
 
   tested = [0, 1].filter(place => @spices[place].votes.any(vote => vote.who == visit.who))
   locked = [0, 1].filter(place => @spices[place].avoided_by.has(visit.who))
-  expect cook.send(Server.trial_page.get(@id)).content is :invitation(ruled_out, marked)
+  expect cook.send(Server.trial_page.get(@id)).content is :volunteering(ruled_out, marked)
     and (ruled_out.sorted(), marked.sorted()) == (locked, tested)
 
   left = [0, 1].filter(place => not (tested + locked + ticks).has(place))

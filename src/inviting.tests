@@ -64,7 +64,7 @@ test "the cooks who still held a pair are mailed once she asks, and aren't dealt
     }
 
     for cook in [cast.bo, cast.cy] {
-      expect cook.send(Server.trial_page.get(id)).content is :invitation(_, _)
+      expect cook.send(Server.trial_page.get(id)).content is :volunteering(_, _)
     }
   })
 }

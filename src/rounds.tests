@@ -28,7 +28,7 @@ test "a change that's tried again is ticked and locked for the cook who ruled it
   play(() => {
     (ann, bo, cy, first) = bo_rules_out_walnuts()
     second = open_next(ann, first)
-    expect cy.send(Server.trial_page.get(second)).content == :invitation([], [])
+    expect cy.send(Server.trial_page.get(second)).content == :volunteering([], [])
     tab = bo.open_tab("/trials/{second}")
     expect tab.is_checked("Rule out Add walnuts") and tab.is_disabled("Rule out Add walnuts")
     expect not tab.is_checked("Rule out Chill the dough")
@@ -48,7 +48,7 @@ test "a tick outlasts handing back, a skipped round, a new name and a restart" w
     third = draft_next(ann, open_next(ann, first))
     edit_draft(ann, third, plan => { plan.changes[2].name = "Nuts" })
     open_draft(ann, third)
-    expect bo.send(Server.trial_page.get(third)).content == :invitation([walnuts], [])
+    expect bo.send(Server.trial_page.get(third)).content == :volunteering([walnuts], [])
 
     kill()
     start([])
@@ -91,7 +91,7 @@ test "an adopted change keeps its cook out of each later round, but not out of a
     expect results_of(bo, second) == results_of(ann, second)
 
     fresh = open_cookies(ann)
-    expect bo.send(Server.trial_page.get(fresh)).content == :invitation([], [])
+    expect bo.send(Server.trial_page.get(fresh)).content == :volunteering([], [])
     offer(bo, fresh)
   })
 }
@@ -113,7 +113,7 @@ test "a change that the writer adds is a new one, even with the name and place o
     editor.click("Save the draft")
     open_draft(ann, second)
 
-    expect bo.send(Server.trial_page.get(second)).content == :invitation([], [])
+    expect bo.send(Server.trial_page.get(second)).content == :volunteering([], [])
     offer(bo, second, [brown_butter, chill])
     expect batches_with("sea salt", bo, second) == 1
   })
@@ -132,7 +132,7 @@ test "a cook who rules out the rest is dealt nothing, and those ticks aren't kep
     expect tab.is_visible(
       "You've ruled out every change, so there's nothing for you to test. Your new ticks weren't kept."
     )
-    expect bo.send(Server.trial_page.get(second)).content == :invitation([walnuts], [])
+    expect bo.send(Server.trial_page.get(second)).content == :volunteering([walnuts], [])
 
     for box in the_rest { tab.click(box) }
     tab.click("Deal my two recipes")
@@ -251,7 +251,7 @@ test "a cook may rule out what they've tested, and that and their ticks may leav
 
     third = open_next(ann, second)
     expect bo.send(Server.trial_page.get(third)).content
-      == :invitation([chill, walnuts], [brown_butter, chill])
+      == :volunteering([chill, walnuts], [brown_butter, chill])
     expect bo.open_tab("/trials/{third}").is_visible("There's nothing left for you to test")
   })
 }

@@ -162,7 +162,7 @@ fn Round.receive(edit self, cook: TestClient, who: Int, visit: Visit) {
   locked = [0, 1, 2].filter(place => @avoided[who].has(@tried[place].word))
   content = cook.send(Server.trial_page.get(@id)).content
   if in_every_recipe.is_empty() {
-    expect content is :invitation(shown, []) and shown.sorted() == locked
+    expect content is :volunteering(shown, []) and shown.sorted() == locked
   } else {
     expect content is :barred(names)
       and names.sorted() == in_every_recipe.map(it => it.name).sorted()

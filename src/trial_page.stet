@@ -1,4 +1,5 @@
 // A trial has one address. What it shows depends on who is asking, and on the trial's stage.
+import json { Json }
 import server/backend { User }
 import ../share/plan { Plan }
 import ./access { Batch, Notice }
@@ -13,10 +14,14 @@ pub data TrialPage { notice: Notice, content: Content }
 pub type Content =
   | draft(plan: Plan, deadline: Moment?, problems: List<Text>)
   | running(plan: Plan, progress: Progress)
-  | invitation(already_ruled_out: List<Int>, already_tested: List<Int>)
+  | volunteering(already_ruled_out: List<Int>, already_tested: List<Int>)
   | barred(adopted: List<Text>)
   | cooking(batches: List<Batch>)
   | closed(results: Results)
+
+// Replies keep the name that pages already know. Elsewhere, an invitation is the mail to the last
+// round's cooks.
+pub Content is Json { volunteering as "invitation" }
 
 export query get(user: User, db: State, id: Text) -> TrialPage {
   claim if succeeds and result.content is :cooking(batches) {
@@ -91,7 +96,7 @@ fn for_onlooker(db: State, user: User, id: Str) -> Content {
   carried = access.carried_into(db, user, id)
   if not carried.adopted.is_empty() { return :barred(carried.adopted) }
   ticks = access.own_entry(db, user, id)?.pair.ruled_out else []
-  :invitation(
+  :volunteering(
     ticks + carried.ruled_out.filter(change_id => not ticks.has(change_id)),
     carried.tested,
   )
@@ -101,7 +106,7 @@ spec fn is_for_onlooker(content: Content, db: State, id: Str, cook_id: Str) -> B
   past = db.past_rounds(id, cook_id)
   if rounds.is_barred(past) { return content is :barred(_) }
   ticks = db.saved_entry(id, cook_id)?.pair.ruled_out else []
-  content is :invitation(locked, marked) and every change_id: Int {
+  content is :volunteering(locked, marked) and every change_id: Int {
     locked.has(change_id) == (ticks.has(change_id) or rounds.was_ruled_out(past, change_id))
       and marked.has(change_id) == rounds.was_tested(past, change_id)
   }

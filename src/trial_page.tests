@@ -38,6 +38,13 @@ test "a cook who is dealt again counts once, for their last pair" with scenarios
   ])
 }
 
+test "the reply to someone who could volunteer keeps its name" with scenarios {
+  play(() => {
+    reply = joined("bo").post_call(Server.trial_page.get(open_cookies(joined("ann"))))
+    expect reply.contains(`"content":{"invitation":[[],[]]}`)
+  })
+}
+
 // Every story starts with three cooks, and ends at the deadline.
 fn tell(story: [Step]) {
   play(() => {
@@ -110,7 +117,7 @@ fn check_own_page(cook: Cook, id: Str) {
   if cook.is_cooking {
     expect content == :cooking(cook.batches)
   } else {
-    expect content is :invitation(ruled_out, []) and Set.of(ruled_out) == Set.of(cook.ticked)
+    expect content is :volunteering(ruled_out, []) and Set.of(ruled_out) == Set.of(cook.ticked)
   }
 }
 

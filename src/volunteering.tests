@@ -3,7 +3,9 @@ import server/scenarios { TestClient, wait }
 import ../share/plan { Changes, Line, Plan }
 import ./account { joined }
 import ./cookies { brown_butter, chill, walnuts }
-import ./helpers { Interruption, edit_draft, interrupt, offer, open_cookies, open_draft, open_next, open_plan }
+import ./helpers {
+  Interruption, edit_draft, interrupt, offer, open_cookies, open_draft, open_next, open_plan,
+}
 import ./main { play }
 import ./listings
 import ./trial_page
@@ -158,7 +160,7 @@ test "a tick for a change that the writer has removed doesn't stop a cook" with 
     reopen_with(ann, id, cookies.example().changes[..2])
     tab.click("Deal my two recipes")
     bo.send(Server.volunteering.leave(id, Seen.of(0)))
-    expect bo.send(Server.trial_page.get(id)).content == :invitation([chill], [])
+    expect bo.send(Server.trial_page.get(id)).content == :volunteering([chill], [])
   })
 }
 
@@ -181,7 +183,7 @@ test "whatever interrupts a cook, what they ticked is what's ruled out" with tes
     tab = interrupt(bo, tab, Interruption.all[each(0..4)])
     tab.click("Deal my two recipes")
     bo.send(Server.volunteering.leave(id, Seen.of(0)))
-    expect bo.send(Server.trial_page.get(id)).content == :invitation([walnuts], [])
+    expect bo.send(Server.trial_page.get(id)).content == :volunteering([walnuts], [])
   })
 }
 
@@ -197,6 +199,6 @@ test "a locked tick doesn't cost an interrupted cook their others" with test_tab
     tab = interrupt(bo, tab, Interruption.all[each(0..4)])
     tab.click("Deal my two recipes")
     bo.send(Server.volunteering.leave(id, Seen.of(0)))
-    expect bo.send(Server.trial_page.get(id)).content == :invitation([chill, walnuts], [])
+    expect bo.send(Server.trial_page.get(id)).content == :volunteering([chill, walnuts], [])
   })
 }

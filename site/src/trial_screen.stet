@@ -4,11 +4,11 @@ import ../../src/trial_page
 import ./barred_view { BarredView }
 import ./cooking_view { CookingView }
 import ./draft_view { DraftView }
-import ./invitation_view { InvitationView }
 import ./layout { Shell }
 import ./results_view { ResultsView }
 import ./running_view { RunningView }
 import ./trial_cards { RoundBadge, byline }
+import ./volunteering_view { VolunteeringView }
 
 view TrialScreen(id: Text) at "/trials/{id}" in Shell {
   live trial = await Server.trial_page.get(id)
@@ -32,7 +32,7 @@ view TrialScreen(id: Text) at "/trials/{id}" in Shell {
       problems={problems}
     />
     :running(plan, progress) => <RunningView notice={@notice} plan={plan} progress={progress}/>
-    :invitation(ruled_out, tested) => <InvitationView
+    :volunteering(ruled_out, tested) => <VolunteeringView
       notice={@notice}
       already_ruled_out={ruled_out}
       already_tested={tested}

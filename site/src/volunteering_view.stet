@@ -6,7 +6,7 @@ import icons { Icon }
 import ../../src/access { Notice }
 import ../../src/volunteering
 
-pub view InvitationView(notice: Notice, already_ruled_out: List<Int>, already_tested: List<Int>) {
+pub view VolunteeringView(notice: Notice, already_ruled_out: List<Int>, already_tested: List<Int>) {
   live decision = calls.deciding_on(notice.changes)
   live is_any_left =
     notice.changes.any(it => not already_ruled_out.has(it.id) and not already_tested.has(it.id))
