@@ -49,14 +49,14 @@ A cook's *pair* is their two recipes, and their *ticks* are the changes that the
 - What a cook ruled out in an earlier round stays ruled out while it's being tried again. If it has been adopted, they aren't dealt a pair.
 - A rating is for one of the two batches that its cook holds, and doesn't outlive that pair.
 
-**From a cook's ticks to their recipes** (src/rounds.stet, src/volunteering.stet, src/ticks_to_recipes.stet and src/trial_page.stet):
+**From a cook's ticks to their recipes** (src/cook_history.stet, src/volunteering.stet, src/ticks_to_recipes.stet and src/trial_page.stet):
 - A valid offer to cook is accepted. The pair that's saved rules out just what the cook ticked in this offer, in an accepted one for this trial, or in an earlier round for a change that's still being tried.
 - Before volunteering, a cook is sent just the changes that they've already ruled out, and those that have brought a pair of theirs.
 - They're told instead that they can't cook exactly when a change that they ruled out has been adopted. Which changes that message names is only tested.
 - Of the changes that its cook hasn't ruled out or already tested, a new pair tests one with the fewest cooks in this round plus pairs brought. It has codes that the cook hasn't had in that trial.
 - Until closing, a cook is sent the two whole recipes of their saved pair, with their own ratings. One has exactly one change more than the other, and neither has a change that they ruled out.
 
-**From the ratings to the results** (src/tasting.stet, src/carryover.stet, src/evidence.stet, src/results.stet and src/trial_page.stet):
+**From the ratings to the results** (src/tasting.stet, src/brought_pairs.stet, src/evidence.stet, src/results.stet and src/trial_page.stet):
 - A valid rating is accepted, and saved as it was sent, for that batch alone.
 - When a writer closes a trial early, she can say how many unfinished cooks and which untested changes she accepts. It then closes with no more than those.
 - Everyone who is signed in is sent the results of a closed trial, and of no other. Each pair that wasn't handed back counts once, with its usual and changed ratings the right way round.
@@ -99,9 +99,9 @@ So those replies, including the list of cooks that a writer is waiting for, depe
 ## What's only tested
 - That no mutation's reply gives away a rating or a cook's ticks, and that no other reply before closing shows a cook a wording that they weren't dealt. src/access.tests plays each scene twice with a different secret, and compares the replies. Its scenes include the writer, cooks who left or came back, and a trial that's past its deadline and not yet closed. A full disk holds that last one open, so no mutation is saved in it.
 - That the lists, and the replies to volunteering, rating and leaving, don't say which wording is the usual one (src/blindness.tests).
-- That the steps proved for rounds add up over a whole family of them. src/rounds_model.tests reads each cook's recipes in generated stories, where changes are adopted, dropped, renamed, replaced and made usual by hand. It also reads what the form and a refusal tell them of their ticks.
-- That pairs add up over a whole family of rounds, so that no cook counts twice, each pair tested the wordings that it counts for, and a closed round's results never change. src/carryover_model.tests compares the deals and the results with a plain model, in generated stories where changes are reworded, put back, settled and replaced.
-- That over a whole family of rounds, the right cooks are mailed and waited for. src/carryover_model.tests compares those with its model too.
+- That the steps proved for rounds add up over a whole family of them. src/cook_history_model.tests reads each cook's recipes in generated stories, where changes are adopted, dropped, renamed, replaced and made usual by hand. It also reads what the form and a refusal tell them of their ticks.
+- That pairs add up over a whole family of rounds, so that no cook counts twice, each pair tested the wordings that it counts for, and a closed round's results never change. src/brought_pairs_model.tests compares the deals and the results with a plain model, in generated stories where changes are reworded, put back, settled and replaced.
+- That over a whole family of rounds, the right cooks are mailed and waited for. src/brought_pairs_model.tests compares those with its model too.
 - That picking a change in the editor never undoes a wording. src/editor_model.tests compares both wordings with a plain model, in generated edits with saves and reloads between them.
 - Which markers a pasted line loses, and that what people write has its own direction. src/direction.tests checks that on the screens and in the mails, and leaves the order of the words to the browser.
 - Each round's number, and the pairs that the editor says a change brings.
@@ -114,7 +114,7 @@ So those replies, including the list of cooks that a writer is waiting for, depe
 Two rules are checked on every call that saves anything, and aren't proved: only staff can set someone else's name, and a writer can't add a trial beyond her limit.
 
 ## Reading the code
-Start with share/plan.stet, which is what a writer enters, and then src/dealing.stet, src/rounds.stet, src/carryover.stet and src/evidence.stet. src/access.stet says who may see and do what, and src/trial_page.stet picks what each person is shown. Claims speak of the saved rows through src/state_spec.stet. The page starts in site/src/app.stet.
+Start with share/plan.stet, which is what a writer enters, and then src/dealing.stet, src/cook_history.stet, src/brought_pairs.stet and src/evidence.stet. src/access.stet says who may see and do what, and src/trial_page.stet picks what each person is shown. Claims speak of the saved rows through src/state_spec.stet. The page starts in site/src/app.stet.
 
 The page uses Stet's look, data_table, sortable, diff_view, tabs, dialog, toasts, tooltips, avatar and icons. It leaves out combobox, since a cook should read every change and its warning before ruling any out, and menus and shortcuts, since no screen has more than a few actions. Stet has no part for charts, so the bars and the dot plots are CSS.
 

@@ -9,10 +9,10 @@ import ../share/plan { Change, Plan }
 import ../share/rating { Rating }
 import ../share/recipe { Recipe }
 import ./account
-import ./carryover { Round }
+import ./brought_pairs { CountedRound }
+import ./cook_history { CookHistory }
 import ./dealing { Code }
 import ./evidence { Tasting }
-import ./rounds { Carried }
 import ./state { Entry, State }
 import ./trial { Stage, Trial }
 
@@ -78,8 +78,8 @@ pub fn own_rating(db: State, user: User, id: Str, code: Code) -> Rating? {
   rating_by(db, id, reader_for(user), code)
 }
 
-pub fn carried_into(db: State, user: User, id: Str) -> Carried {
-  db.carried_into(id, reader_for(user))
+pub fn own_history(db: State, user: User, id: Str) -> CookHistory {
+  db.history_before(id, reader_for(user))
 }
 
 // One of a cook's two recipes. Nothing in it says whether it's the one with the change.
@@ -143,9 +143,10 @@ pub fn could_volunteer(db: State, id: Str, cook_id: Str, now: Moment) -> Bool {
       and saved.is_running(now)
       and saved.writer_id != cook_id
       and db.held_pair(id, cook_id) is none
-      and not rounds.is_barred(past)
+      and not cook_history.is_barred(past)
       and any change in saved.plan.changes {
-        not rounds.was_ruled_out(past, change.id) and not rounds.was_tested(past, change.id)
+        not cook_history.was_ruled_out(past, change.id)
+          and not cook_history.was_tested(past, change.id)
       })
 
   trial = db.trials.get(id) else return false
@@ -153,10 +154,10 @@ pub fn could_volunteer(db: State, id: Str, cook_id: Str, now: Moment) -> Bool {
 
   cook = private_rows.read_as(cook_id)
   if db.entries.get((id, cook_id))?.read(cook)?.has_left == false { return false }
-  carried = db.carried_into(id, cook)
-  carried.adopted.is_empty()
+  history = db.history_before(id, cook)
+  history.adopted.is_empty()
     and trial.plan.changes.any(
-      it => not carried.ruled_out.has(it.id) and not carried.tested.has(it.id)
+      it => not history.ruled_out.has(it.id) and not history.tested.has(it.id)
     )
 }
 
@@ -173,12 +174,12 @@ pub fn unsealed(db: State, id: Str) -> List<Tasting>? {
 }
 
 // What a trial's changes bring from its earlier rounds, oldest first.
-pub fn brought(db: State, id: Str) -> List<Round> {
+pub fn brought(db: State, id: Str) -> List<CountedRound> {
   claim result == db.brought_rounds(id) and db.has_closed_sources(id)
 
   db.sources(id).map(source => {
     tastings = unsealed(db, source.trial_id) else panic("an earlier round has closed")
-    Round {
+    CountedRound {
       number: source.number,
       trial_id: source.trial_id,
       tastings: tastings.filter(tasting => source.change_ids.has(tasting.change_id)),
@@ -187,7 +188,7 @@ pub fn brought(db: State, id: Str) -> List<Round> {
 }
 
 // A closed trial's wordings, and the rounds that its results cover. Its own is the last.
-pub fn counted(db: State, user: User, id: Str) -> (Plan, List<Round>) {
+pub fn counted(db: State, user: User, id: Str) -> (Plan, List<CountedRound>) {
   claim if succeeds {
     db.trials.row(id)?.stage is some(:closed(_)) and db.has_closed_sources(id)
   }
@@ -198,7 +199,7 @@ pub fn counted(db: State, user: User, id: Str) -> (Plan, List<Round>) {
 
   plan = visible_trial(db, user, id).plan
   tastings = unsealed(db, id) else fail calls.forbidden("The results are sealed until closing.")
-  (plan, brought(db, id) + [Round { number: db.round_number(id), trial_id: id, tastings }])
+  (plan, brought(db, id) + [CountedRound { number: db.round_number(id), trial_id: id, tastings }])
 }
 
 fn tasting(db: State, id: Str, cook: Reader) -> Tasting? {

@@ -5,7 +5,10 @@ import server/two_worlds { Worlds }
 import ./account { joined, signed_in }
 import ./cookies { brown_butter, chill, walnuts }
 import ./drafting
-import ./helpers { bake, batches_of, draft_plan, first_rating, invite, make_walnuts_help, offer, open_another, open_cookies, open_draft, open_next }
+import ./helpers {
+  bake, batches_of, draft_plan, first_rating, invite, make_walnuts_help, offer, open_another,
+  open_cookies, open_draft, open_next,
+}
 import ./main { play }
 import ./people { invited }
 import ./running { Loss, Schedule }

@@ -39,9 +39,9 @@ pub fn Pair.ruling_out(self, ruled_out: [Int]) -> Pair? {
   Pair { ..self, ruled_out }
 }
 
-// A change, and how many cooks are testing it or have a pair that it brought. It's a repeat if the
-// volunteer has already tested it, and then it can only be in both of their batches or in neither.
-pub data Load { change_id: Int, cooks: Int, is_repeat: Bool = false }
+// A change's coverage is the cooks who are testing it plus the pairs that it brought. It's a repeat
+// if the volunteer has already tested it, and then it can only be in both batches or in neither.
+pub data Load { change_id: Int, coverage: Int, is_repeat: Bool = false }
 
 // Returns none if every change is ruled out or a repeat. The pair gets neither of its codes from
 // `used_codes`.
@@ -55,8 +55,8 @@ pub fn deal(loads: [Load], ruled_out: [Int], used_codes: [Code], edit rng: Rng) 
 
   allowed = loads.filter(load => not ruled_out.has(load.change_id))
   testable = allowed.filter(load => not load.is_repeat)
-  fewest = (try testable.min_by(load => load.cooks)).cooks
-  neediest = testable.filter(load => load.cooks == fewest)
+  least = (try testable.min_by(load => load.coverage)).coverage
+  neediest = testable.filter(load => load.coverage == least)
   tested = neediest[rng.below(neediest.size)].change_id
 
   var shared = List<Int>()
@@ -69,11 +69,11 @@ pub fn deal(loads: [Load], ruled_out: [Int], used_codes: [Code], edit rng: Rng) 
   Pair { ruled_out, tested, shared, usual_code, changed_code }
 }
 
-// Of the changes that the cook can make and hasn't tested, they test one that has the fewest cooks.
+// Of the changes that the cook can make and hasn't tested, they test one with the least coverage.
 pub spec fn tests_neediest(pair: Pair, loads: [Load]) -> Bool {
   any chosen in loads {
     chosen.change_id == pair.tested and not chosen.is_repeat and every other in loads {
-      other.is_repeat or pair.ruled_out.has(other.change_id) or chosen.cooks <= other.cooks
+      other.is_repeat or pair.ruled_out.has(other.change_id) or chosen.coverage <= other.coverage
     }
   }
 }

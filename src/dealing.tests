@@ -1,5 +1,5 @@
 fn loads_of(cooks: [Int]) -> List<Load> {
-  List.filled_by(cooks.size, change_id => Load { change_id, cooks: cooks[change_id] })
+  List.filled_by(cooks.size, change_id => Load { change_id, coverage: cooks[change_id] })
 }
 
 test "cooks are spread evenly over the changes" (seed: Int) {

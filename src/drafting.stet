@@ -4,7 +4,7 @@ import server/backend { Tx, User }
 import ../share/plan { Line, Lines, Plan, Title, Wording }
 import ../share/wordings { Wordings, wordings_in }
 import ./access
-import ./carryover
+import ./brought_pairs
 import ./cookies
 import ./evidence
 import ./follow_up
@@ -23,7 +23,7 @@ pub data Retried { change_id: Int, pairs: Int, wordings: Wordings }
 export query retried_changes(user: User, db: State, id: Text) -> List<Retried>? {
   origin = try access.own_draft(db, user, id).origin
   (last, rounds) = access.counted(db, user, origin.trial_id)
-  tastings = carryover.pooled(rounds)
+  tastings = brought_pairs.pooled(rounds)
   origin.retried.map(change_id => Retried {
     change_id,
     pairs: if origin.continued is none { 0 } else { evidence.pair_count(tastings, change_id) },
@@ -64,7 +64,7 @@ export mutation start_next_round(user: User, edit db: State, edit tx: Tx, id: Te
   }
 
   plan = access.own_trial(db, user, id).plan
-  tastings = carryover.pooled(access.counted(db, user, id).1)
+  tastings = brought_pairs.pooled(access.counted(db, user, id).1)
   next_plan = follow_up.next_round(plan, tastings)
   add_draft(edit db, edit tx, next_plan, origin: follow_up.origin(id, plan, tastings, next_plan))
 }

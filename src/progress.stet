@@ -3,7 +3,7 @@
 import server/backend { User }
 import ./access
 import ./account
-import ./carryover
+import ./brought_pairs
 import ./evidence
 import ./inviting { Invitations }
 import ./state { State }
@@ -20,7 +20,7 @@ pub data Progress {
 
 pub fn Progress.new(db: State, user: User, id: Str) -> Progress {
   trial = access.own_trial(db, user, id)
-  earlier = carryover.pooled(access.brought(db, id))
+  earlier = brought_pairs.pooled(access.brought(db, id))
   changes = trial.plan.changes.map(change => {
     brought = evidence.pair_count(earlier, change.id)
     testers = db.testers(id, change.id)

@@ -3,7 +3,7 @@ import server/backend { User }
 import ../share/plan { Change, Plan }
 import ../share/recipe { Marks, Recipe }
 import ./access { Batch }
-import ./carryover { Round }
+import ./brought_pairs { CountedRound }
 import ./evidence { Effect, Tasting, came_out_ahead }
 import ./state { State }
 
@@ -52,17 +52,17 @@ pub fn Results.new(db: State, user: User, id: Str) -> Results {
   Results {
     findings,
     finishers: rounds[rounds.size - 1].tastings.count(it => it.difference() is not none),
-    best: BestRecipe(plan, carryover.pooled(rounds)),
+    best: BestRecipe(plan, brought_pairs.pooled(rounds)),
     own_pair: own_pair(db, user, id, plan),
   }
 }
 
 // Tastings come in the order of their cooks' ids, which could tell whose they are. So the lists
 // here are sorted by what they say.
-fn Finding.new(plan: Plan, change: Change, rounds: [Round]) -> Finding {
+fn Finding.new(plan: Plan, change: Change, rounds: [CountedRound]) -> Finding {
   claim result.is_of(change, rounds)
 
-  tastings = carryover.pooled(rounds)
+  tastings = brought_pairs.pooled(rounds)
   remarks = rounds.flat_map(round => remarks_in(round, change.id))
   Finding {
     id: change.id,
@@ -76,7 +76,7 @@ fn Finding.new(plan: Plan, change: Change, rounds: [Round]) -> Finding {
   }
 }
 
-fn Share.new(round: Round, change_id: Int) -> Share {
+fn Share.new(round: CountedRound, change_id: Int) -> Share {
   claim result.round == round.number and result.trial_id == round.trial_id
   claim result.effect.is_of(round.tastings, change_id)
 
@@ -84,7 +84,7 @@ fn Share.new(round: Round, change_id: Int) -> Share {
   Share { round: round.number, trial_id: round.trial_id, effect }
 }
 
-fn remarks_in(round: Round, change_id: Int) -> List<Remark> {
+fn remarks_in(round: CountedRound, change_id: Int) -> List<Remark> {
   claim every said in result { said.is_from(round, change_id) }
 
   round.tastings
@@ -136,7 +136,7 @@ fn names_in(plan: Plan, mix: [Int]) -> List<Text> {
 }
 
 // There's one finding for each change, and the recipe has just the changes that came out ahead.
-pub spec fn Results.are_of(self, plan: Plan, rounds: [Round]) -> Bool {
+pub spec fn Results.are_of(self, plan: Plan, rounds: [CountedRound]) -> Bool {
   @findings.size == plan.changes.size
     and every change in plan.changes {
       any finding in @findings { finding.is_of(change, rounds) }
@@ -157,7 +157,7 @@ spec fn BestRecipe.is_of(self, plan: Plan, tastings: [Tasting]) -> Bool {
       .map(change => Text(change.name))
 }
 
-spec fn Finding.is_of(self, change: Change, rounds: [Round]) -> Bool {
+spec fn Finding.is_of(self, change: Change, rounds: [CountedRound]) -> Bool {
   tastings = rounds.flat_map(round => round.tastings)
   @id == change.id
     and @name == change.name
@@ -169,7 +169,7 @@ spec fn Finding.is_of(self, change: Change, rounds: [Round]) -> Bool {
     and @shares == rounds.map(round => Share(round, change.id)).filter(it => it.effect.testers > 0)
 }
 
-spec fn Remark.is_from(self, round: Round, change_id: Int) -> Bool {
+spec fn Remark.is_from(self, round: CountedRound, change_id: Int) -> Bool {
   @round == round.number
     and any tasting in round.tastings { tasting.change_id == change_id and @is_of(tasting) }
 }

@@ -1,7 +1,7 @@
 // How the saved data may change. `State.rules` applies each of these to every change.
 import ../share/wordings { wordings_in }
+import ./cook_history { CookHistory }
 import ./readiness
-import ./rounds { Carried }
 import ./state { Entry, State }
 import ./trial { Trial, max_recent_trials }
 
@@ -121,16 +121,16 @@ pub fn keeps_ruling_out(was: Entry?, updated: Entry?) -> Bool {
 }
 
 // A cook can always hand their recipes back.
-pub fn honors(carried: Carried, updated: Entry?) -> Bool {
+pub fn honors(history: CookHistory, updated: Entry?) -> Bool {
   entry = updated else return false
   entry.has_left
-    or (carried.adopted.is_empty() and carried.ruled_out.all(id => entry.pair.ruled_out.has(id)))
+    or (history.adopted.is_empty() and history.ruled_out.all(id => entry.pair.ruled_out.has(id)))
 }
 
 // A change that the cook goes on testing passed this when it was dealt.
-pub fn tests_anew(carried: Carried, was: Entry?, updated: Entry?) -> Bool {
+pub fn tests_anew(history: CookHistory, was: Entry?, updated: Entry?) -> Bool {
   tested = updated?.pair.tested else return false
-  was?.pair.tested == tested or not carried.tested.has(tested)
+  was?.pair.tested == tested or not history.tested.has(tested)
 }
 
 pub fn keeps_pair(was: Entry?, updated: Entry?) -> Bool {

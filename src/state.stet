@@ -8,11 +8,11 @@ import server/saved_state
 import server/store
 import ../share/plan { Plan }
 import ../share/rating { Note, Rating, Score }
-import ./carryover { Round, Source }
+import ./brought_pairs { CountedRound, Source }
+import ./cook_history { CookHistory, PastRound }
 import ./dealing { Code, Pair }
 import ./evidence { Tasting }
 import ./roles { Role }
-import ./rounds { Carried, PastRound }
 import ./rules
 import ./trial { Origin, Trial }
 
@@ -164,7 +164,7 @@ pub fn State.round_number(self, trial_id: Str) -> Int { origins(@trials, trial_i
 
 // The earlier rounds that a trial's changes bring pairs from, oldest first.
 pub fn State.sources(self, trial_id: Str) -> List<Source> {
-  carryover.sources(origins(@trials, trial_id)).reversed()
+  brought_pairs.sources(origins(@trials, trial_id)).reversed()
 }
 
 // What a draft's origin becomes when it's saved with this plan.
@@ -175,11 +175,11 @@ pub fn State.revised_origin(self, origin: Origin?, plan: Plan) -> Origin? {
 }
 
 // What a cook brings to a trial from its earlier rounds, including those that they left.
-pub fn State.carried_into(self, trial_id: Str, cook: Reader) -> Carried {
-  claim identical(result, Carried(@past_rounds(trial_id, cook.owner)))
+pub fn State.history_before(self, trial_id: Str, cook: Reader) -> CookHistory {
+  claim identical(result, CookHistory(@past_rounds(trial_id, cook.owner)))
   claim result.is_from(@past_rounds(trial_id, cook.owner))
 
-  Carried(origins(@trials, trial_id).map(origin => {
+  CookHistory(origins(@trials, trial_id).map(origin => {
     stored = @entries.get((origin.trial_id, cook.owner))
     PastRound {
       origin,
@@ -314,7 +314,7 @@ pub State is saved_state.Stored {
 
     honors_past = after.entries.all_changes(before.entries, (key, _, updated) => {
       reader = private_rows.read_as(key.1)
-      rules.honors(before.carried_into(key.0, reader), updated?.read(reader))
+      rules.honors(before.history_before(key.0, reader), updated?.read(reader))
     })
 
     kept_past =
@@ -323,7 +323,11 @@ pub State is saved_state.Stored {
 
     is_first_test = after.entries.all_changes(before.entries, (key, was, updated) => {
       reader = private_rows.read_as(key.1)
-      rules.tests_anew(before.carried_into(key.0, reader), was?.read(reader), updated?.read(reader))
+      rules.tests_anew(
+        before.history_before(key.0, reader),
+        was?.read(reader),
+        updated?.read(reader),
+      )
     })
 
     kept_once = tx.keeps_rule("no cook counts twice for a change", is_first_test)

@@ -36,7 +36,7 @@ pub spec fn State.has_closed_sources(self, trial_id: Str) -> Bool {
   every source in @sources(trial_id) { @trials.row(source.trial_id)?.stage is some(:closed(_)) }
 }
 
-pub spec fn State.brought_rounds(self, trial_id: Str) -> List<Round> {
+pub spec fn State.brought_rounds(self, trial_id: Str) -> List<CountedRound> {
   @sources(trial_id).map(source => {
     brought = @saved_tastings(source.trial_id).filter(it => source.change_ids.has(it.change_id))
     round_of(source.number, source.trial_id, brought)
@@ -47,14 +47,14 @@ pub spec fn State.pairs_brought(self, trial_id: Str, change_id: Int) -> Int {
   evidence.gains(@brought_rounds(trial_id).flat_map(round => round.tastings), change_id).size
 }
 
-pub spec fn State.counted_rounds(self, trial_id: Str) -> List<Round> {
+pub spec fn State.counted_rounds(self, trial_id: Str) -> List<CountedRound> {
   @brought_rounds(trial_id)
     + [round_of(@round_number(trial_id), trial_id, @saved_tastings(trial_id))]
 }
 
-// A proof's list can be longer than any that would fit in memory, and a Round's can't.
-spec fn round_of(number: Int, trial_id: Str, tastings: [Tasting]) -> Round {
-  Round {
+// A proof's list can be longer than any that would fit in memory, and a CountedRound's can't.
+spec fn round_of(number: Int, trial_id: Str, tastings: [Tasting]) -> CountedRound {
+  CountedRound {
     number,
     trial_id,
     tastings: if tastings.size <= Size.max_items() { tastings } else { [] },
@@ -80,13 +80,13 @@ pub proof fn brought_pairs_were_tested(db: State, trial_id: Str, cook_id: Str, c
   claim every source in db.sources(trial_id) {
     if source.change_ids.has(change_id)
         and db.saved_tasting(source.trial_id, cook_id)?.counts_for() == change_id {
-      rounds.was_tested(db.past_rounds(trial_id, cook_id), change_id)
+      cook_history.was_tested(db.past_rounds(trial_id, cook_id), change_id)
     }
   }
 
   spec links = origins(db.trials, trial_id)
   spec past = db.past_rounds(trial_id, cook_id)
-  prove every age, source in carryover.sources(links) {
+  prove every age, source in brought_pairs.sources(links) {
     if source.change_ids.has(change_id)
         and db.saved_tasting(source.trial_id, cook_id)?.counts_for() == change_id {
       past[age].completed == change_id

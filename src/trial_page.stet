@@ -3,10 +3,10 @@ import json { Json }
 import server/backend { User }
 import ../share/plan { Plan }
 import ./access { Batch, Notice }
+import ./cook_history
 import ./progress { Progress }
 import ./readiness
 import ./results { Results }
-import ./rounds
 import ./state { State }
 
 pub data TrialPage { notice: Notice, content: Content }
@@ -93,21 +93,21 @@ export query get(user: User, db: State, id: Text) -> TrialPage {
 }
 
 fn for_onlooker(db: State, user: User, id: Str) -> Content {
-  carried = access.carried_into(db, user, id)
-  if not carried.adopted.is_empty() { return :barred(carried.adopted) }
+  history = access.own_history(db, user, id)
+  if not history.adopted.is_empty() { return :barred(history.adopted) }
   ticks = access.own_entry(db, user, id)?.pair.ruled_out else []
   :volunteering(
-    ticks + carried.ruled_out.filter(change_id => not ticks.has(change_id)),
-    carried.tested,
+    ticks + history.ruled_out.filter(change_id => not ticks.has(change_id)),
+    history.tested,
   )
 }
 
 spec fn is_for_onlooker(content: Content, db: State, id: Str, cook_id: Str) -> Bool {
   past = db.past_rounds(id, cook_id)
-  if rounds.is_barred(past) { return content is :barred(_) }
+  if cook_history.is_barred(past) { return content is :barred(_) }
   ticks = db.saved_entry(id, cook_id)?.pair.ruled_out else []
   content is :volunteering(locked, marked) and every change_id: Int {
-    locked.has(change_id) == (ticks.has(change_id) or rounds.was_ruled_out(past, change_id))
-      and marked.has(change_id) == rounds.was_tested(past, change_id)
+    locked.has(change_id) == (ticks.has(change_id) or cook_history.was_ruled_out(past, change_id))
+      and marked.has(change_id) == cook_history.was_tested(past, change_id)
   }
 }

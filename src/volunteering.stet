@@ -8,10 +8,10 @@ import server/private_rows { Private }
 import ../share/direction { quoted }
 import ../share/plan { Change }
 import ./access
-import ./carryover
+import ./brought_pairs
+import ./cook_history { CookHistory, PastRound }
 import ./dealing { Load, Pair }
 import ./evidence
-import ./rounds { Carried, PastRound }
 import ./rules
 import ./state { Entry, State }
 import ./trial_page
@@ -35,7 +35,7 @@ pub Offer is backend.Change {
   fn save(self, user: User, edit db: State, edit tx: Tx) {
     spec was = (old db).saved_entry(@id, user.id)
     spec past = (old db).past_rounds(@id, user.id)
-    spec ticks = @ruled_out + Carried(past).ruled_out
+    spec ticks = @ruled_out + CookHistory(past).ruled_out
     claim if succeeds {
       db.held_pair(@id, user.id) is some(pair) and rules_out_just(pair, was, ticks)
     }
@@ -47,8 +47,9 @@ pub Offer is backend.Change {
 
     // Nor is anything that they ticked in an earlier round, whether it's tried again or adopted.
     claim if succeeds and db.held_pair(@id, user.id) is some(pair) {
-      not rounds.is_barred(past)
-        and every dealt in pair.shared + [pair.tested] { not rounds.was_ruled_out(past, dealt) }
+      not cook_history.is_barred(past) and every dealt in pair.shared + [pair.tested] {
+        not cook_history.was_ruled_out(past, dealt)
+      }
     }
 
     claim if succeeds and kept_pair(was, ticks) is some(kept) {
@@ -75,19 +76,19 @@ pub Offer is backend.Change {
         and trial.is_running(old tx.now)
         and trial.writer_id != user.id
         and (old db).held_pair(@id, user.id) is none
-        and not rounds.is_barred(past)
+        and not cook_history.is_barred(past)
         and @seen.value == trial.plan.changes
         and every tick in @ruled_out { trial.plan.has_change(tick) }
         and any change in trial.plan.changes {
-          not is_ruled_out(change.id, was, ticks) and not rounds.was_tested(past, change.id)
+          not is_ruled_out(change.id, was, ticks) and not cook_history.was_tested(past, change.id)
         } {
       succeeds
     }
 
     changes = access.changes_to_cook(db, user, @id, tx.now)
-    carried = access.carried_into(db, user, @id)
-    if not carried.adopted.is_empty() {
-      names = carried.adopted.map(name => quoted(name)).join(" and ")
+    history = access.own_history(db, user, @id)
+    if not history.adopted.is_empty() {
+      names = history.adopted.map(name => quoted(name)).join(" and ")
       fail calls.forbidden(
         "You can't cook in this round. Every recipe now has {names}, which you ruled out."
       )
@@ -105,29 +106,29 @@ pub Offer is backend.Change {
     if earlier?.has_left == false { fail calls.invalid("You already have your two recipes.") }
 
     var rng = random.new(@seed)
-    brought = carryover.pooled(access.brought(db, @id))
+    brought = brought_pairs.pooled(access.brought(db, @id))
     loads = changes.map(change => Load {
       change_id: change.id,
-      cooks: db.cooks_testing(@id, change.id) + evidence.pair_count(brought, change.id),
-      is_repeat: carried.tested.has(change.id),
+      coverage: db.cooks_testing(@id, change.id) + evidence.pair_count(brought, change.id),
+      is_repeat: history.tested.has(change.id),
     })
 
-    prove every load in loads { load.cooks == coverage(db, @id, load.change_id) }
+    prove every load in loads { load.coverage == coverage(db, @id, load.change_id) }
     prove every change in changes {
       any load in loads { load.change_id == change.id }
     }
 
-    asked = @ruled_out + carried.ruled_out
+    asked = @ruled_out + history.ruled_out
     entry =
-      next_entry(earlier, loads, asked, edit rng) else fail calls.invalid(nothing_to_test(carried))
+      next_entry(earlier, loads, asked, edit rng) else fail calls.invalid(nothing_to_test(history))
     prove identical(kept_pair(earlier, asked), kept_pair(was, ticks))
     prove if kept_pair(was, ticks) is none { is_fair_deal(entry.pair, db, @id, past) }
     save_entry(edit db, user, @id, entry)
   }
 }
 
-fn nothing_to_test(carried: Carried) -> Text {
-  done = if carried.tested.is_empty() { "ruled out" } else { "already tested or ruled out" }
+fn nothing_to_test(history: CookHistory) -> Text {
+  done = if history.tested.is_empty() { "ruled out" } else { "already tested or ruled out" }
   "You've {done} every change, so there's nothing for you to test. Your new ticks weren't kept."
 }
 
@@ -214,11 +215,11 @@ spec fn has_same_batches(pair: Pair, other: Pair) -> Bool {
 spec fn is_fair_deal(pair: Pair, db: State, id: Str, past: [PastRound]) -> Bool {
   plan = db.trials.row(id)?.plan else return false
   plan.has_change(pair.tested)
-    and not rounds.was_tested(past, pair.tested)
+    and not cook_history.was_tested(past, pair.tested)
     and every shared in pair.shared { plan.has_change(shared) }
     and every other in plan.changes {
       pair.ruled_out.has(other.id)
-        or rounds.was_tested(past, other.id)
+        or cook_history.was_tested(past, other.id)
         or coverage(db, id, pair.tested) <= coverage(db, id, other.id)
     }
 }

@@ -14,9 +14,9 @@ import ./running
 with scenarios
 
 const loads: List<Load> = [
-  Load { change_id: 1, cooks: 0 },
-  Load { change_id: 2, cooks: 0 },
-  Load { change_id: 3, cooks: 0 },
+  Load { change_id: 1, coverage: 0 },
+  Load { change_id: 2, coverage: 0 },
+  Load { change_id: 3, coverage: 0 },
 ]
 
 test "a cook who comes back gets the same pair, unless they rule it out" (seed: Int) {

@@ -7,7 +7,10 @@ import ../share/plan { Change, ChangeName, Line, Plan, Wording }
 import ../share/rating { Note }
 import ./account { joined }
 import ./drafting
-import ./helpers { batches_of, batches_with, edit_draft, first_rating, invite, mailed, offer, open_draft, progress_of, results_of }
+import ./helpers {
+  batches_of, batches_with, edit_draft, first_rating, invite, mailed, offer, open_draft,
+  progress_of, results_of,
+}
 import ./main { play }
 import ./results { Finding, Results }
 import ./running

@@ -13,7 +13,10 @@ import ./cookies { brown_butter, chill, walnuts }
 import ./dealing { Pair }
 import ./drafting
 import ./evidence { Effect }
-import ./helpers { bake, batches_of, closed_cookies, draft_next, edit_draft, first_rating, offer, open_another, open_cookies, open_draft, open_next, open_plan, rate_pair, results_of }
+import ./helpers {
+  bake, batches_of, closed_cookies, draft_next, edit_draft, first_rating, offer, open_another,
+  open_cookies, open_draft, open_next, open_plan, rate_pair, results_of,
+}
 import ./main { play }
 import ./results { Results }
 import ./state { Entry, SavedRating, State }

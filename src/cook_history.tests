@@ -7,7 +7,11 @@ import ./account { joined }
 import ./cookies { brown_butter, chill, walnuts }
 import ./drafting
 import ./listings { Kitchen }
-import ./helpers { bake, batches_of, batches_with, draft_next, edit_draft, finish_cookies, first_round_warning, last_warning, later_round_warning, make_walnuts_help, offer, open_cookies, open_draft, open_next, results_of, tested_word, when_ticks_are_kept }
+import ./helpers {
+  bake, batches_of, batches_with, draft_next, edit_draft, finish_cookies, first_round_warning,
+  last_warning, later_round_warning, make_walnuts_help, offer, open_cookies, open_draft, open_next,
+  results_of, tested_word, when_ticks_are_kept,
+}
 import ./main { play }
 import ./trial_page { TrialPage }
 import ./volunteering

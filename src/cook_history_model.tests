@@ -8,7 +8,10 @@ import ../share/plan { Change, ChangeName, Line, Plan, Wording }
 import ../share/rating { Rating }
 import ./account { joined }
 import ./drafting
-import ./helpers { batches_with, edit_draft, first_round_warning, has_step_with, last_warning, later_round_warning, offer, open_draft, rate_pair, when_ticks_are_kept }
+import ./helpers {
+  batches_with, edit_draft, first_round_warning, has_step_with, last_warning, later_round_warning,
+  offer, open_draft, rate_pair, when_ticks_are_kept,
+}
 import ./main { play }
 import ./running
 import ./trial_page

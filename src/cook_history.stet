@@ -1,4 +1,5 @@
-// Works out what a cook's ticks and pairs in a trial's earlier rounds mean for this one.
+// Follows one cook through a trial's earlier rounds, to find what their ticks and pairs there mean
+// for this one. brought_pairs.stet follows a change instead.
 import ./trial { Origin }
 
 // An earlier round, as the origin of the round after it, and what the cook ruled out there.
@@ -9,9 +10,9 @@ pub data PastRound { origin: Origin, ticks: List<Int>, completed: Int? }
 // `ruled_out` has the ids of this round's changes that the cook has already ruled out. `adopted`
 // names those that they ruled out and that are now in the usual recipe. `tested` has the ids of
 // those that have brought a pair of theirs.
-pub data Carried { ruled_out: List<Int>, adopted: List<Text>, tested: List<Int> }
+pub data CookHistory { ruled_out: List<Int>, adopted: List<Text>, tested: List<Int> }
 
-pub fn Carried.new(past: [PastRound]) -> Carried {
+pub fn CookHistory.new(past: [PastRound]) -> CookHistory {
   claim result.is_from(past)
 
   retried = past.first()?.origin.retried else []
@@ -25,7 +26,7 @@ pub fn Carried.new(past: [PastRound]) -> Carried {
     adopted.append(unwanted.map(change => Text(change.name)))
   }
 
-  Carried {
+  CookHistory {
     ruled_out: retried.filter(id => is_carried(past, id)),
     adopted,
     tested: (past.first()?.origin.continued else []).filter(id => brings_own_pair(past, id)),
@@ -55,7 +56,7 @@ fn brings_own_pair(past: [PastRound], change_id: Int) -> Bool {
   false
 }
 
-pub spec fn Carried.is_from(self, past: [PastRound]) -> Bool {
+pub spec fn CookHistory.is_from(self, past: [PastRound]) -> Bool {
   every id: Int { @ruled_out.has(id) == was_ruled_out(past, id) }
     and every id: Int { @tested.has(id) == was_tested(past, id) }
     and @adopted.is_empty() != is_barred(past)

@@ -1,4 +1,5 @@
-// Works out which pairs a trial's changes bring from its earlier rounds.
+// Follows a trial's changes through its earlier rounds, to find the pairs that they bring.
+// cook_history.stet follows a cook instead.
 import ./evidence { Tasting }
 import ./trial { Origin }
 
@@ -26,9 +27,9 @@ pub fn sources(origins: [Origin]) -> List<Source> {
 }
 
 // Those of one round's tastings that a trial counts.
-pub data Round { number: Int, trial_id: Text, tastings: List<Tasting> }
+pub data CountedRound { number: Int, trial_id: Text, tastings: List<Tasting> }
 
-pub fn pooled(rounds: [Round]) -> List<Tasting> { rounds.flat_map(round => round.tastings) }
+pub fn pooled(rounds: [CountedRound]) -> List<Tasting> { rounds.flat_map(round => round.tastings) }
 
 spec fn Source.is_at(self, age: Int, origins: [Origin]) -> Bool {
   origins.get(age)?.trial_id == @trial_id
