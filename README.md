@@ -33,9 +33,9 @@ The proofs are about the server, from a call's arguments to its result. They tru
 
 A cook's *pair* is their two recipes, and their *ticks* are the changes that they ruled out. A later round has a *link* to the one before, which lists the changes that were adopted and those that are tried again. A change *brings* a pair if that was completed in an earlier round and counts in this one.
 
-**Two steps between rounds are only tested,** and what's proved of earlier ticks and pairs relies on them. One keeps a round's link when its draft is saved, and the other hands the results their list of earlier rounds. A slip there could lose ticks or pairs and leave every proof true, since the claims use the same code (`State.revised_origin` and `State.sources` in src/state.stet).
+**Two steps between rounds are only tested,** and what's proved of earlier ticks and pairs relies on them. One keeps a round's link when its draft is saved, and the other hands the results their list of earlier rounds. A slip there could lose ticks or pairs and leave every proof true, since the claims use the same code (`State.revised_origin` and `State.sources` in src/state_rounds.stet).
 
-**For every call that saves anything** (src/state.stet and src/rules.stet). These are also checked at run time. They don't vouch for what an earlier release saved.
+**For every call that saves anything** (src/state_rules.stet and src/rules.stet). These are also checked at run time. They don't vouch for what an earlier release saved.
 - Only its writer changes a trial, apart from closing it at its deadline. A closed one never changes.
 - Once a trial has had a volunteer, it's never reworded, deleted or made a draft again, and the pairs that it brings are fixed.
 - A trial that goes back to a draft keeps its recipe, its link and its deadline, and a draft keeps that deadline until it opens. A new draft has none. Its writer is sent the kept one (src/trial_page.stet), and that her page puts it in the field is only tested.
