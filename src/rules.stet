@@ -1,9 +1,20 @@
-// How the saved data may change. `State.rules` applies each of these to every change.
+// How the saved data may change. `State.rules` applies each of these to every change. It's the only
+// code that may call those that look inside a cook's rows, which a claim in main.stet sees to.
+import server/private_rows { Reader }
 import ../share/wordings { wordings_in }
-import ./cook_history { CookHistory }
 import ./readiness
+import ./roles { Role }
 import ./state { Entry, State }
 import ./trial { Trial, max_recent_trials }
+
+// ## Names
+
+pub fn only_staff_name_others(before: State, after: State, user_id: Str, role: Int) -> Bool {
+  after.names.all_changes(before.names, (member_id, _, _) => member_id == user_id)
+    or role >= Role.staff.rank()
+}
+
+// ## Trials
 
 pub fn new_trials_are_limited(before: State, after: State, now: Moment) -> Bool {
   after.trials.all_changes(before.trials, (_, was, updated) => {
@@ -104,6 +115,8 @@ pub fn cooks_are_invited_once(before: State, after: State, user_id: Str, now: Mo
   })
 }
 
+// ## Pairs
+
 pub fn only_cooks_change_entries(before: State, after: State, user_id: Str, now: Moment) -> Bool {
   after.entries.all_changes(before.entries, (key, _, updated) => {
     (trial_id, cook_id) = key
@@ -115,42 +128,69 @@ fn may_cook(db: State, trial_id: Str, user_id: Str, now: Moment) -> Bool {
   db.trials.get(trial_id) is some(trial) and trial.is_running(now) and trial.writer_id != user_id
 }
 
-pub fn keeps_ruling_out(was: Entry?, updated: Entry?) -> Bool {
-  earlier = was else return true
-  updated is some(entry) and earlier.pair.ruled_out.all(id => entry.pair.ruled_out.has(id))
+pub fn ticks_are_kept(before: State, after: State) -> Bool {
+  all_entry_changes(before, after, (_, _, was, updated) => {
+    earlier = was else return true
+    updated is some(entry) and earlier.pair.ruled_out.all(id => entry.pair.ruled_out.has(id))
+  })
 }
 
 // A cook can always hand their recipes back.
-pub fn honors(history: CookHistory, updated: Entry?) -> Bool {
-  entry = updated else return false
-  entry.has_left
-    or (history.adopted.is_empty() and history.ruled_out.all(id => entry.pair.ruled_out.has(id)))
+pub fn earlier_ticks_are_honored(before: State, after: State) -> Bool {
+  all_entry_changes(before, after, (trial_id, cook, _, updated) => {
+    entry = updated else return false
+    history = before.history_before(trial_id, cook)
+    entry.has_left
+      or (history.adopted.is_empty() and history.ruled_out.all(id => entry.pair.ruled_out.has(id)))
+  })
 }
 
 // A change that the cook goes on testing passed this when it was dealt.
-pub fn tests_anew(history: CookHistory, was: Entry?, updated: Entry?) -> Bool {
-  tested = updated?.pair.tested else return false
-  was?.pair.tested == tested or not history.tested.has(tested)
+pub fn no_cook_counts_twice(before: State, after: State) -> Bool {
+  all_entry_changes(before, after, (trial_id, cook, was, updated) => {
+    tested = updated?.pair.tested else return false
+    was?.pair.tested == tested or not before.history_before(trial_id, cook).tested.has(tested)
+  })
 }
 
-pub fn keeps_pair(was: Entry?, updated: Entry?) -> Bool {
-  earlier = was?.pair else return true
-  pair = updated?.pair else return false
-  pair.ruled_out.any(id => id == earlier.tested or earlier.shared.has(id))
-    or (pair.tested == earlier.tested
-      and pair.shared == earlier.shared
-      and pair.usual_code == earlier.usual_code
-      and pair.changed_code == earlier.changed_code)
+pub fn cooks_keep_their_pairs(before: State, after: State) -> Bool {
+  all_entry_changes(before, after, (_, _, was, updated) => {
+    earlier = was?.pair else return true
+    pair = updated?.pair else return false
+    pair.ruled_out.any(id => id == earlier.tested or earlier.shared.has(id))
+      or (pair.tested == earlier.tested
+        and pair.shared == earlier.shared
+        and pair.usual_code == earlier.usual_code
+        and pair.changed_code == earlier.changed_code)
+  })
 }
 
 // A pair that the cook keeps passed this when it was dealt.
-pub fn is_dealt_from(trial: Trial?, was: Entry?, updated: Entry?) -> Bool {
-  (some(plan), some(pair)) = (trial?.plan, updated?.pair) else return false
-  is_kept = was is some(earlier)
-    and earlier.pair.tested == pair.tested
-    and earlier.pair.shared == pair.shared
-  is_kept or (plan.has_change(pair.tested) and pair.shared.all(id => plan.has_change(id)))
+pub fn pairs_fit_their_plans(before: State, after: State) -> Bool {
+  all_entry_changes(before, after, (trial_id, _, was, updated) => {
+    (some(plan), some(pair)) = (after.trials.get(trial_id)?.plan, updated?.pair) else return false
+    is_kept = was is some(earlier)
+      and earlier.pair.tested == pair.tested
+      and earlier.pair.shared == pair.shared
+    is_kept or (plan.has_change(pair.tested) and pair.shared.all(id => plan.has_change(id)))
+  })
 }
+
+// Tests each entry that changed, as its cook would read it. `holds` gets the trial's id, the cook,
+// and the entry before and after.
+fn all_entry_changes(
+  before: State,
+  after: State,
+  holds: fn(Str, Reader, Entry?, Entry?) -> Bool,
+) -> Bool {
+  after.entries.all_changes(before.entries, (key, was, updated) => {
+    (trial_id, cook_id) = key
+    cook = private_rows.read_as(cook_id)
+    holds(trial_id, cook, was?.read(cook), updated?.read(cook))
+  })
+}
+
+// ## Ratings
 
 pub fn only_cooks_change_ratings(before: State, after: State, user_id: Str, now: Moment) -> Bool {
   after.ratings.all_changes(before.ratings, (key, _, updated) => {
@@ -161,12 +201,23 @@ pub fn only_cooks_change_ratings(before: State, after: State, user_id: Str, now:
   })
 }
 
-pub fn holds_batch(entry: Entry?, code: Int) -> Bool {
+// A rating is for a batch that its cook holds, and goes whenever their entry changes.
+pub fn ratings_belong_to_their_batches(before: State, after: State) -> Bool {
+  are_held = after.ratings.all_changes(before.ratings, (key, _, updated) => {
+    (trial_id, cook_id, code) = key
+    stored = after.entries.get((trial_id, cook_id))
+    updated is none or holds_batch(stored?.read(private_rows.read_as(cook_id)), code)
+  })
+
+  are_held
+    and after.entries.all_changes(
+      before.entries,
+      (key, _, _) => after.rated_count(key.0, key.1) == 0,
+    )
+}
+
+fn holds_batch(entry: Entry?, code: Int) -> Bool {
   entry is some(held)
     and not held.has_left
     and (code == held.pair.usual_code or code == held.pair.changed_code)
-}
-
-pub fn changed_pairs_are_unrated(before: State, after: State) -> Bool {
-  after.entries.all_changes(before.entries, (key, _, _) => after.rated_count(key.0, key.1) == 0)
 }

@@ -12,7 +12,6 @@ import ./brought_pairs
 import ./cook_history { CookHistory, PastRound }
 import ./dealing { Load, Pair }
 import ./evidence
-import ./rules
 import ./state { Entry, State }
 import ./trial_page
 
@@ -62,13 +61,6 @@ pub Offer is backend.Change {
 
     claim if succeeds {
       db.saved_entry(@id, user.id) is some(entry) and reuses_no_code(entry, was)
-    }
-
-    // These follow from the claims above, and spare the proof of `State.rules` a long search.
-    claim if succeeds and db.saved_entry(@id, user.id) is some(entry) {
-      rules.keeps_ruling_out(was, entry)
-        and rules.keeps_pair(was, entry)
-        and rules.is_dealt_from(db.trials.row(@id), was, entry)
     }
 
     // A valid offer isn't refused.
@@ -159,9 +151,7 @@ fn next_entry(earlier: Entry?, loads: [Load], asked: [Int], edit rng: Rng) -> En
     }
   }
 
-  claim if result is some(next) {
-    reuses_no_code(next, earlier) and rules.keeps_pair(earlier, next)
-  }
+  claim if result is some(next) { reuses_no_code(next, earlier) }
 
   claim (result is none)
     == (kept_pair(earlier, asked) is none and every load in loads {
