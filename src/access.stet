@@ -10,9 +10,10 @@ import ../share/rating { Rating }
 import ../share/recipe { Recipe }
 import ./account
 import ./brought_pairs { CountedRound }
-import ./cook_history { CookHistory }
+import ./cook_history
 import ./dealing { Code }
 import ./evidence { Tasting }
+import ./standing { Standing }
 import ./state { Entry, State }
 import ./trial { Stage, Trial }
 
@@ -78,8 +79,8 @@ pub fn own_rating(db: State, user: User, id: Str, code: Code) -> Rating? {
   rating_by(db, id, reader_for(user), code)
 }
 
-pub fn own_history(db: State, user: User, id: Str) -> CookHistory {
-  db.history_before(id, reader_for(user))
+pub fn own_standing(db: State, user: User, id: Str) -> Standing {
+  db.standing_in(id, reader_for(user))
 }
 
 // One of a cook's two recipes. Nothing in it says whether it's the one with the change.
@@ -135,9 +136,10 @@ pub fn entry_to_change(db: State, user: User, id: Str, now: Moment) -> Entry {
 // ## The mail to a cook
 
 // Whether an offer with no new ticks would be accepted. That gives away what the cook has ruled out
-// and tested, so nobody else may be told. One who handed a pair back can always have it again.
+// and tested, so nobody else may be told.
 pub fn could_volunteer(db: State, id: Str, cook_id: Str, now: Moment) -> Bool {
   spec past = db.past_rounds(id, cook_id)
+  spec ticks = db.saved_entry(id, cook_id)?.pair.ruled_out else []
   claim result
     == (db.trials.row(id) is some(saved)
       and saved.is_running(now)
@@ -145,7 +147,7 @@ pub fn could_volunteer(db: State, id: Str, cook_id: Str, now: Moment) -> Bool {
       and db.held_pair(id, cook_id) is none
       and not cook_history.is_barred(past)
       and any change in saved.plan.changes {
-        not cook_history.was_ruled_out(past, change.id)
+        not ticks.has(change.id) and not cook_history.was_ruled_out(past, change.id)
           and not cook_history.was_tested(past, change.id)
       })
 
@@ -154,11 +156,8 @@ pub fn could_volunteer(db: State, id: Str, cook_id: Str, now: Moment) -> Bool {
 
   cook = private_rows.read_as(cook_id)
   if db.entries.get((id, cook_id))?.read(cook)?.has_left == false { return false }
-  history = db.history_before(id, cook)
-  history.adopted.is_empty()
-    and trial.plan.changes.any(
-      it => not history.ruled_out.has(it.id) and not history.tested.has(it.id)
-    )
+  standing = db.standing_in(id, cook)
+  not standing.is_barred() and standing.has_any_left(trial.plan.changes)
 }
 
 // ## Everyone, after closing

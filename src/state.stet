@@ -17,6 +17,7 @@ import ./dealing { Code, Pair }
 import ./evidence { Tasting }
 import ./roles { Role }
 import ./rules
+import ./standing { Standing }
 import ./trial { Origin, Trial }
 
 // A form shows the message that follows each `where`.

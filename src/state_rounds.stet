@@ -16,19 +16,25 @@ pub fn State.revised_origin(self, origin: Origin?, plan: Plan) -> Origin? {
     else panic("an earlier round is never deleted")
 }
 
+pub fn State.standing_in(self, trial_id: Str, cook: Reader) -> Standing {
+  Standing { ticks: @ticks_by(trial_id, cook), history: @history_before(trial_id, cook) }
+}
+
 // What a cook brings to a trial from its earlier rounds, including those that they left.
 pub fn State.history_before(self, trial_id: Str, cook: Reader) -> CookHistory {
   claim identical(result, CookHistory(@past_rounds(trial_id, cook.owner)))
   claim result.is_from(@past_rounds(trial_id, cook.owner))
 
-  CookHistory(origins(@trials, trial_id).map(origin => {
-    stored = @entries.get((origin.trial_id, cook.owner))
-    PastRound {
-      origin,
-      ticks: stored?.read(cook)?.pair.ruled_out else [],
-      completed: @completed_by(origin.trial_id, cook),
-    }
+  CookHistory(origins(@trials, trial_id).map(origin => PastRound {
+    origin,
+    ticks: @ticks_by(origin.trial_id, cook),
+    completed: @completed_by(origin.trial_id, cook),
   }))
+}
+
+fn State.ticks_by(self, trial_id: Str, cook: Reader) -> List<Int> {
+  stored = @entries.get((trial_id, cook.owner))
+  stored?.read(cook)?.pair.ruled_out else []
 }
 
 // The change that a cook tests in a trial, if they've rated both batches.

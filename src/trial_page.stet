@@ -93,13 +93,9 @@ export query get(user: User, db: State, id: Text) -> TrialPage {
 }
 
 fn for_onlooker(db: State, user: User, id: Str) -> Content {
-  history = access.own_history(db, user, id)
-  if not history.adopted.is_empty() { return :barred(history.adopted) }
-  ticks = access.own_entry(db, user, id)?.pair.ruled_out else []
-  :volunteering(
-    ticks + history.ruled_out.filter(change_id => not ticks.has(change_id)),
-    history.tested,
-  )
+  standing = access.own_standing(db, user, id)
+  if standing.is_barred() { return :barred(standing.history.adopted) }
+  :volunteering(standing.ruled_out(), standing.history.tested)
 }
 
 spec fn is_for_onlooker(content: Content, db: State, id: Str, cook_id: Str) -> Bool {

@@ -12,6 +12,7 @@ import ./brought_pairs
 import ./cook_history { CookHistory, PastRound }
 import ./dealing { Load, Pair }
 import ./evidence
+import ./standing { Standing }
 import ./state { Entry, State }
 import ./trial_page
 
@@ -78,9 +79,9 @@ pub Offer is backend.Change {
     }
 
     changes = access.changes_to_cook(db, user, @id, tx.now)
-    history = access.own_history(db, user, @id)
-    if not history.adopted.is_empty() {
-      names = history.adopted.map(name => quoted(name)).join(" and ")
+    standing = access.own_standing(db, user, @id)
+    if standing.is_barred() {
+      names = standing.history.adopted.map(name => quoted(name)).join(" and ")
       fail calls.forbidden(
         "You can't cook in this round. Every recipe now has {names}, which you ruled out."
       )
@@ -96,13 +97,16 @@ pub Offer is backend.Change {
 
     earlier = access.own_entry(db, user, @id)
     if earlier?.has_left == false { fail calls.invalid("You already have your two recipes.") }
+    if not standing.has_any_left(changes, @ruled_out) {
+      fail calls.invalid(nothing_to_test(standing))
+    }
 
     var rng = random.new(@seed)
     brought = brought_pairs.pooled(access.brought(db, @id))
     loads = changes.map(change => Load {
       change_id: change.id,
       coverage: db.cooks_testing(@id, change.id) + evidence.pair_count(brought, change.id),
-      is_repeat: history.tested.has(change.id),
+      is_repeat: standing.history.tested.has(change.id),
     })
 
     prove every load in loads { load.coverage == coverage(db, @id, load.change_id) }
@@ -110,17 +114,21 @@ pub Offer is backend.Change {
       any load in loads { load.change_id == change.id }
     }
 
-    asked = @ruled_out + history.ruled_out
-    entry =
-      next_entry(earlier, loads, asked, edit rng) else fail calls.invalid(nothing_to_test(history))
+    asked = standing.ruled_out(@ruled_out)
+    entry = next_entry(earlier, loads, asked, edit rng)
     prove identical(kept_pair(earlier, asked), kept_pair(was, ticks))
     prove if kept_pair(was, ticks) is none { is_fair_deal(entry.pair, db, @id, past) }
     save_entry(edit db, user, @id, entry)
   }
 }
 
-fn nothing_to_test(history: CookHistory) -> Text {
-  done = if history.tested.is_empty() { "ruled out" } else { "already tested or ruled out" }
+fn nothing_to_test(standing: Standing) -> Text {
+  done = if standing.history.tested.is_empty() {
+    "ruled out"
+  } else {
+    "already tested or ruled out"
+  }
+
   "You've {done} every change, so there's nothing for you to test. Your new ticks weren't kept."
 }
 
@@ -138,29 +146,13 @@ export mutation leave(user: User, edit db: State, edit tx: Tx, id: Text, seen_ra
 
 // A cook who comes back gets the same pair, unless they've now ruled out something in it. Otherwise
 // they could leave and rejoin until they were dealt the change that they wanted to vote for.
-// Returns none if there's nothing left for them to test.
-fn next_entry(earlier: Entry?, loads: [Load], asked: [Int], edit rng: Rng) -> Entry? {
-  claim if result is some(next) {
-    not next.has_left and rules_out_just(next.pair, earlier, asked)
-  }
-
-  claim if result is some(next) {
-    match kept_pair(earlier, asked) {
-      some(kept) => has_same_batches(next.pair, kept)
-      none => dealing.tests_neediest(next.pair, loads) and dealing.shares_only(next.pair, loads)
-    }
-  }
-
-  claim if result is some(next) { reuses_no_code(next, earlier) }
-
-  claim (result is none)
-    == (kept_pair(earlier, asked) is none and every load in loads {
-      load.is_repeat or is_ruled_out(load.change_id, earlier, asked)
-    })
-
-  var ruled_out: List<Int> = earlier?.pair.ruled_out else []
-  for id in asked {
-    if not ruled_out.has(id) { ruled_out.push(id) }
+fn next_entry(earlier: Entry?, loads: [Load], ruled_out: [Int], edit rng: Rng) -> Entry {
+  proved require any load in loads { not load.is_repeat and not ruled_out.has(load.change_id) }
+  claim not result.has_left and result.pair.ruled_out == ruled_out
+  claim reuses_no_code(result, earlier)
+  claim match kept_pair(earlier, ruled_out) {
+    some(kept) => has_same_batches(result.pair, kept)
+    none => dealing.tests_neediest(result.pair, loads) and dealing.shares_only(result.pair, loads)
   }
 
   if earlier is some(entry) and entry.pair.ruling_out(ruled_out) is some(pair) {
@@ -168,7 +160,7 @@ fn next_entry(earlier: Entry?, loads: [Load], asked: [Int], edit rng: Rng) -> En
   }
 
   used_codes = earlier?.used_codes else []
-  pair = try dealing.deal(loads, ruled_out, used_codes, edit rng)
+  pair = dealing.deal(loads, ruled_out, used_codes, edit rng) else never
   Entry { pair, used_codes: used_codes + pair.codes() }
 }
 

@@ -21,11 +21,11 @@ const loads: List<Load> = [
 
 test "a cook who comes back gets the same pair, unless they rule it out" (seed: Int) {
   var rng = random.new(seed)
-  first = next_entry(none, loads, [3], edit rng) else never
+  first = next_entry(none, loads, [3], edit rng)
   left = Entry { ..first, has_left: true }
-  expect next_entry(left, loads, [], edit rng) == first
+  expect next_entry(left, loads, [3], edit rng) == first
 
-  second = next_entry(left, loads, [first.pair.tested], edit rng) else never
+  second = next_entry(left, loads, [3, first.pair.tested], edit rng)
   expect [first.pair.tested, second.pair.tested].sorted() == [1, 2]
     and second.pair.shared.is_empty()
   expect Set.of(second.used_codes).size == 4

@@ -3,13 +3,13 @@ import calls
 import drafts
 import editing { Draft }
 import icons { Icon }
+import ../../share/testable
 import ../../src/access { Notice }
 import ../../src/volunteering
 
 pub view VolunteeringView(notice: Notice, already_ruled_out: List<Int>, already_tested: List<Int>) {
   live decision = calls.deciding_on(notice.changes)
-  live is_any_left =
-    notice.changes.any(it => not already_ruled_out.has(it.id) and not already_tested.has(it.id))
+  live is_any_left = testable.is_any_left(notice.changes, already_ruled_out, already_tested)
 
   // allow(unchecked-edit): the server only ever adds to what a cook has ruled out.
   var ticks = Draft.of(already_ruled_out)
