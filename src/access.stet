@@ -147,7 +147,8 @@ pub fn could_volunteer(db: State, id: Str, cook_id: Str, now: Moment) -> Bool {
       and db.held_pair(id, cook_id) is none
       and not cook_history.is_barred(past)
       and any change in saved.plan.changes {
-        not ticks.has(change.id) and not cook_history.was_ruled_out(past, change.id)
+        not ticks.has(change.id)
+          and not cook_history.was_ruled_out(past, change.id)
           and not cook_history.was_tested(past, change.id)
       })
 

@@ -16,8 +16,13 @@ pub fn Standing.ruled_out(self, new_ticks: [Int] = []) -> List<Int> {
     result.has(id) == (@ticks.has(id) or new_ticks.has(id) or @history.ruled_out.has(id))
   }
 
+  more = new_ticks + @history.ruled_out
   var ids = copy @ticks
-  for id in new_ticks + @history.ruled_out {
+  for at, id in more {
+    invariant every other: Int {
+      ids.has(other) == (@ticks.has(other) or more[..at].has(other))
+    }
+
     if not ids.has(id) { ids.push(id) }
   }
 

@@ -1,5 +1,6 @@
 // How a cook joins a trial, and leaves it.
 part ticks_to_recipes
+part volunteering_spec
 
 import calls { Seen }
 import random { Rng }
@@ -56,6 +57,11 @@ pub Offer is backend.Change {
       db.held_pair(@id, user.id) is some(pair) and has_same_batches(pair, kept)
     }
 
+    // This follows from the claims above, and is how `State.rules` needs it put.
+    claim if succeeds and was is some(earlier) and db.held_pair(@id, user.id) is some(pair) {
+      has_same_batches(pair, earlier.pair) or kept_pair(was, pair.ruled_out) is none
+    }
+
     claim if succeeds and kept_pair(was, ticks) is none {
       db.held_pair(@id, user.id) is some(pair) and is_fair_deal(pair, old db, @id, past)
     }
@@ -64,62 +70,43 @@ pub Offer is backend.Change {
       db.saved_entry(@id, user.id) is some(entry) and reuses_no_code(entry, was)
     }
 
-    // A valid offer isn't refused.
-    claim if (old db).trials.row(@id) is some(trial)
-        and trial.is_running(old tx.now)
-        and trial.writer_id != user.id
-        and (old db).held_pair(@id, user.id) is none
-        and not cook_history.is_barred(past)
-        and @seen.value == trial.plan.changes
-        and every tick in @ruled_out { trial.plan.has_change(tick) }
-        and any change in trial.plan.changes {
-          not is_ruled_out(change.id, was, ticks) and not cook_history.was_tested(past, change.id)
-        } {
-      succeeds
-    }
+    claim if @is_valid(old db, user.id, ticks, old tx.now) { succeeds }
 
     changes = access.changes_to_cook(db, user, @id, tx.now)
-    standing = access.own_standing(db, user, @id)
-    if standing.is_barred() {
-      names = standing.history.adopted.map(name => quoted(name)).join(" and ")
-      fail calls.forbidden(
-        "You can't cook in this round. Every recipe now has {names}, which you ruled out."
-      )
-    }
-
-    @seen.check_unchanged(
-      changes,
-      message: "The writer has edited the changes. Please read them again.",
-    )
-    if not @ruled_out.all(id => changes.any(change => change.id == id)) {
-      fail calls.invalid("That change isn't in this trial.")
-    }
-
     earlier = access.own_entry(db, user, @id)
-    if earlier?.has_left == false { fail calls.invalid("You already have your two recipes.") }
-    if not standing.has_any_left(changes, @ruled_out) {
-      fail calls.invalid(nothing_to_test(standing))
-    }
+    standing = access.own_standing(db, user, @id)
+    @check(changes, earlier, standing)
 
     var rng = random.new(@seed)
-    brought = brought_pairs.pooled(access.brought(db, @id))
-    loads = changes.map(change => Load {
-      change_id: change.id,
-      coverage: db.cooks_testing(@id, change.id) + evidence.pair_count(brought, change.id),
-      is_repeat: standing.history.tested.has(change.id),
-    })
-
-    prove every load in loads { load.coverage == coverage(db, @id, load.change_id) }
-    prove every change in changes {
-      any load in loads { load.change_id == change.id }
-    }
-
-    asked = standing.ruled_out(@ruled_out)
-    entry = next_entry(earlier, loads, asked, edit rng)
-    prove identical(kept_pair(earlier, asked), kept_pair(was, ticks))
+    loads = count_loads(db, @id, changes, standing.history.tested)
+    ruled_out = standing.ruled_out(@ruled_out)
+    entry = next_entry(earlier, loads, ruled_out, edit rng)
+    proof own_ticks_keep_the_pair(was, ticks, ruled_out)
     prove if kept_pair(was, ticks) is none { is_fair_deal(entry.pair, db, @id, past) }
     save_entry(edit db, user, @id, entry)
   }
+}
+
+// Fails with the first reason to refuse the offer.
+fn Offer.check(self, changes: List<Change>, earlier: Entry?, standing: Standing) {
+  if standing.is_barred() { fail calls.forbidden(kept_out(standing)) }
+  @seen.check_unchanged(
+    changes,
+    message: "The writer has edited the changes. Please read them again.",
+  )
+  if not @ruled_out.all(id => changes.any(change => change.id == id)) {
+    fail calls.invalid("That change isn't in this trial.")
+  }
+
+  if earlier?.has_left == false { fail calls.invalid("You already have your two recipes.") }
+  if not standing.has_any_left(changes, @ruled_out) {
+    fail calls.invalid(nothing_to_test(standing))
+  }
+}
+
+fn kept_out(standing: Standing) -> Text {
+  names = standing.history.adopted.map(name => quoted(name)).join(" and ")
+  "You can't cook in this round. Every recipe now has {names}, which you ruled out."
 }
 
 fn nothing_to_test(standing: Standing) -> Text {
@@ -132,16 +119,24 @@ fn nothing_to_test(standing: Standing) -> Text {
   "You've {done} every change, so there's nothing for you to test. Your new ticks weren't kept."
 }
 
-// `seen_rated` is how many ratings the cook agreed to lose.
-export mutation leave(user: User, edit db: State, edit tx: Tx, id: Text, seen_rated: Seen<Int>) {
-  claim if succeeds {
-    (old db).saved_entry(id, user.id) is some(was)
-      and db.saved_entry(id, user.id) == Entry { ..was, has_left: true }
+// One for each change. `tested` are those that the volunteer has already tested.
+fn count_loads(db: State, id: Str, changes: [Change], tested: [Int]) -> List<Load> {
+  claim every change in changes {
+    any load in result { load.change_id == change.id }
   }
 
-  entry = access.entry_to_change(db, user, id, tx.now)
-  seen_rated.check_unchanged(db.rated_count(id, user.id))
-  save_entry(edit db, user, id, Entry { ..entry, has_left: true })
+  claim every load in result {
+    load.coverage == coverage(db, id, load.change_id)
+      and load.is_repeat == tested.has(load.change_id)
+      and any change in changes { change.id == load.change_id }
+  }
+
+  brought = brought_pairs.pooled(access.brought(db, id))
+  changes.map(change => Load {
+    change_id: change.id,
+    coverage: db.cooks_testing(id, change.id) + evidence.pair_count(brought, change.id),
+    is_repeat: tested.has(change.id),
+  })
 }
 
 // A cook who comes back gets the same pair, unless they've now ruled out something in it. Otherwise
@@ -164,62 +159,20 @@ fn next_entry(earlier: Entry?, loads: [Load], ruled_out: [Int], edit rng: Rng) -
   Entry { pair, used_codes: used_codes + pair.codes() }
 }
 
+// `seen_rated` is how many ratings the cook agreed to lose.
+export mutation leave(user: User, edit db: State, edit tx: Tx, id: Text, seen_rated: Seen<Int>) {
+  claim if succeeds {
+    (old db).saved_entry(id, user.id) is some(was)
+      and db.saved_entry(id, user.id) == Entry { ..was, has_left: true }
+  }
+
+  entry = access.entry_to_change(db, user, id, tx.now)
+  seen_rated.check_unchanged(db.rated_count(id, user.id))
+  save_entry(edit db, user, id, Entry { ..entry, has_left: true })
+}
+
 // A rating is only good for the pair that was baked, so any that the cook gave are removed.
 fn save_entry(edit db: State, user: User, id: Str, take entry: Entry) {
   _ = db.ratings.remove_range(:under((id, user.id)))
   db.entries.put((id, user.id), Private(user.id, entry))
-}
-
-// The pair rules out all that its cook has ticked, now or before, and nothing else.
-spec fn rules_out_just(pair: Pair, earlier: Entry?, ticks: [Int]) -> Bool {
-  every id: Int { pair.ruled_out.has(id) == is_ruled_out(id, earlier, ticks) }
-}
-
-spec fn is_ruled_out(id: Int, earlier: Entry?, ticks: [Int]) -> Bool {
-  ticks.has(id) or (earlier is some(entry) and entry.pair.ruled_out.has(id))
-}
-
-// The pair that a cook handed back, unless they've now ticked something that's in it.
-spec fn kept_pair(earlier: Entry?, ticks: [Int]) -> Pair? {
-  pair = (try earlier).pair
-  if any tick in ticks { tick == pair.tested or pair.shared.has(tick) } { none } else { pair }
-}
-
-spec fn has_same_batches(pair: Pair, other: Pair) -> Bool {
-  pair.tested == other.tested
-    and pair.shared == other.shared
-    and pair.usual_code == other.usual_code
-    and pair.changed_code == other.changed_code
-}
-
-// The pair has only the trial's changes. Of those that its cook hasn't ruled out or already tested,
-// it tests one that has the least coverage.
-spec fn is_fair_deal(pair: Pair, db: State, id: Str, past: [PastRound]) -> Bool {
-  plan = db.trials.row(id)?.plan else return false
-  plan.has_change(pair.tested)
-    and not cook_history.was_tested(past, pair.tested)
-    and every shared in pair.shared { plan.has_change(shared) }
-    and every other in plan.changes {
-      pair.ruled_out.has(other.id)
-        or cook_history.was_tested(past, other.id)
-        or coverage(db, id, pair.tested) <= coverage(db, id, other.id)
-    }
-}
-
-spec fn coverage(db: State, id: Str, change_id: Int) -> Int {
-  db.cooks_testing(id, change_id) + db.pairs_brought(id, change_id)
-}
-
-// A new pair has codes that its cook has never held, so a rating from an old screen can't land on
-// it.
-spec fn reuses_no_code(entry: Entry, earlier: Entry?) -> Bool {
-  used = earlier?.used_codes else []
-  if earlier is some(was) and has_same_batches(entry.pair, was.pair) and entry.used_codes == used {
-    return true
-  }
-
-  every code in used { entry.used_codes.has(code) }
-    and every code in [entry.pair.usual_code, entry.pair.changed_code] {
-      entry.used_codes.has(code) and not used.has(code)
-    }
 }
