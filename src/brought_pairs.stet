@@ -14,7 +14,7 @@ pub fn sources(origins: [Origin]) -> List<Source> {
   }
 
   var found = List<Source>()
-  var change_ids: List<Int> = origins.first()?.continued else []
+  var change_ids: List<Int> = origins.first()?.continued_ids() else []
   for age, origin in origins {
     invariant every id: Int { change_ids.has(id) == reaches(origins, max(age - 1, 0), id) }
 

@@ -16,6 +16,7 @@ pub fn CookHistory.new(past: [PastRound]) -> CookHistory {
   claim result.is_from(past)
 
   retried = past.first()?.origin.retried else []
+  continued = past.first()?.origin.continued_ids() else []
   var adopted = List<Text>()
   for age, round in past {
     invariant adopted.is_empty() != any later in 0..age { adopts_unwanted(past, later) }
@@ -29,7 +30,7 @@ pub fn CookHistory.new(past: [PastRound]) -> CookHistory {
   CookHistory {
     ruled_out: retried.filter(id => is_carried(past, id)),
     adopted,
-    tested: (past.first()?.origin.continued else []).filter(id => brings_own_pair(past, id)),
+    tested: continued.filter(id => brings_own_pair(past, id)),
   }
 }
 

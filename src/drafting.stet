@@ -24,10 +24,10 @@ export query retried_changes(user: User, db: State, id: Text) -> List<Retried>? 
   origin = try access.own_draft(db, user, id).origin
   (last, rounds) = access.counted(db, user, origin.trial_id)
   tastings = brought_pairs.pooled(rounds)
-  origin.retried.map(change_id => Retried {
-    change_id,
-    pairs: if origin.continued is none { 0 } else { evidence.pair_count(tastings, change_id) },
-    wordings: wordings_in(last, change_id),
+  origin.retried.map(it => Retried {
+    change_id: it,
+    pairs: if origin.could_continue(it) { evidence.pair_count(tastings, it) } else { 0 },
+    wordings: wordings_in(last, it),
   })
 }
 

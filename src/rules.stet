@@ -98,8 +98,7 @@ pub fn pairs_follow_their_wordings(before: State, after: State) -> Bool {
     }
 
     last = before.trials.get(origin.trial_id) else return false
-    continued = origin.continued else return true
-    continued.all(
+    origin.continued_ids().all(
       id => origin.retried.has(id) and wordings_in(trial.plan, id) == wordings_in(last.plan, id)
     )
   })

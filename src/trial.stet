@@ -7,7 +7,8 @@ pub type Stage = draft | open(since: Moment, deadline: Moment?) | closed(at: Mom
 // The round that a trial was started from, and what became of that round's changes. `retried` has
 // the ids of those that this trial still has, and `adopted` has those that are in its usual recipe.
 // `continued` has those of `retried` that are still worded as they were, and so bring their pairs.
-// It's none in a round that was started before the app carried pairs, which never brings any.
+// It's none in a round that was started before the app carried pairs, which never brings any. Only
+// the methods below know that, so read it through them.
 pub data Origin {
   trial_id: Text,
   retried: List<Int>,
@@ -24,8 +25,20 @@ pub data Trial {
   draft_deadline: Moment? = none,
 }
 
+pub fn Origin.continued_ids(self) -> List<Int> {
+  // A rule and the walks through earlier rounds all call this, so only this would notice a mistake.
+  claim every id: Int { result.has(id) == @continues(id) }
+
+  @continued else []
+}
+
 pub fn Origin.continues(self, change_id: Int) -> Bool {
   @continued is some(ids) and ids.has(change_id)
+}
+
+// Whether the change would bring its pairs, if it were worded as it was.
+pub fn Origin.could_continue(self, change_id: Int) -> Bool {
+  @continued is not none and @retried.has(change_id)
 }
 
 // The origin of a draft that's saved as `plan`, where `last` is the plan of the round before. A
