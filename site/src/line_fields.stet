@@ -38,7 +38,6 @@ pub view LineList(noun: Literal, edit lines: Draft<Lines>, changes: Draft<Change
         <LineFields
           name="{noun} {i + 1}"
           line={edit @lines[i]}
-          drawn_change_id={@lines[i].change_id.value()}
           changes={changes}
           on.remove={_ = @lines.remove(i)}
         />
@@ -54,30 +53,13 @@ pub view LineList(noun: Literal, edit lines: Draft<Lines>, changes: Draft<Change
   }
 }
 
-// In a handler, `line` already has the change that was picked, and `drawn_change_id` has the one
-// before.
-view LineFields(
-  name: Str,
-  edit line: Draft<Line>,
-  drawn_change_id: Int?,
-  changes: Draft<Changes>,
-  on.remove,
-) {
+view LineFields(name: Str, edit line: Draft<Line>, changes: Draft<Changes>, on.remove) {
   live is_varied = @line.change_id.value() is not none
-
-  // The change that it was saved with, or was last given. Picking "Never changes" doesn't clear it.
-  var last_change_id = drawn_change_id
 
   // Most changes reword only a few words, so the changed wording starts as the usual one. After
   // that, a blank one is the writer's own, and leaves the line out.
-  fn note_pick() {
-    earlier = drawn_change_id else @last_change_id
-    is_first = @is_varied and not changes.any(change => change.id.value() == earlier)
-    if is_first and @line.changed.text().is_empty() {
-      @line.changed.set(@line.usual.value() else "")
-    }
-
-    @last_change_id = @line.change_id.value() else earlier
+  fn start_changed_wording() {
+    if @line.changed.text().is_empty() { @line.changed.set(@line.usual.value() else "") }
   }
 
   <div class="line">
@@ -110,16 +92,45 @@ view LineFields(
         </div>
       }
     </div>
-    <select aria-label="Change for {name}" value={edit @line.change_id} on.change={note_pick()}>
-      <option value="">"Never changes"</option>
-      for i, change in changes {
-        <option value={change.id.text()} dir="auto">
-          if change.name.text().is_blank() { "Change {i + 1}" } else { {change.name.text()} }
-        </option>
-      }
-    </select>
+    <ChangePicker
+      name={name}
+      change_id={edit @line.change_id}
+      changes={changes}
+      on.first_change={start_changed_wording()}
+    />
     <button type="button" class="ghost icon" aria-label="Remove {name}" on.click={on.remove()}>
       <Icon name={icons.x}/>
     </button>
   </div>
+}
+
+// A line's list of changes. A pick is the line's first change if it has had none, or if the last
+// that it had has been removed.
+view ChangePicker(
+  name: Str,
+  edit change_id: Draft<Int?>,
+  changes: Draft<Changes>,
+  on.first_change,
+) {
+  // This remembers the line's change while it's on "Never changes".
+  var remembered = @change_id.value()
+
+  fn pick(previous: Int?) {
+    picked = @change_id.value()
+    had_change = changes.any(change => change.id.value() == previous)
+    if picked is not none and not had_change { on.first_change() }
+    @remembered = picked else previous
+  }
+
+  // By the time a handler runs, the draft has the pick. This still has what was drawn.
+  latest = @change_id.value() else @remembered
+
+  <select aria-label="Change for {name}" value={edit @change_id} on.change={pick(latest)}>
+    <option value="">"Never changes"</option>
+    for i, change in changes {
+      <option value={change.id.text()} dir="auto">
+        if change.name.text().is_blank() { "Change {i + 1}" } else { {change.name.text()} }
+      </option>
+    }
+  </select>
 }
