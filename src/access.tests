@@ -2,6 +2,7 @@ import calls { Edit, Seen }
 import server/access_test { Customer }
 import server/scenarios { TestClient, anonymous, set_disk_fault, wait }
 import server/two_worlds { Worlds }
+import ../share/closing { Loss }
 import ./account { joined, signed_in }
 import ./cookies { brown_butter, chill, walnuts }
 import ./drafting
@@ -11,7 +12,7 @@ import ./helpers {
 }
 import ./main { play }
 import ./people { invited }
-import ./running { Loss, Schedule }
+import ./running { Schedule }
 import ./trial_page
 import ./volunteering
 

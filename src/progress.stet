@@ -1,15 +1,13 @@
 // How far an open trial has come, for its writer. It's made from counts alone, and reads none of
 // this round's pairs or ratings.
 import server/backend { User }
+import ../share/closing { ChangeProgress, CookProgress }
 import ./access
 import ./account
 import ./brought_pairs
 import ./evidence
 import ./inviting { Invitations }
 import ./state { State }
-
-pub data ChangeProgress { key id: Int, name: Text, brought: Int, dealt: Int, completed: Int }
-pub data CookProgress { name: Text, rated: Int }
 
 pub data Progress {
   changes: List<ChangeProgress>,

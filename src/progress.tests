@@ -2,11 +2,12 @@ import calls { Seen }
 import tasks
 import test_tabs { css }
 import server/scenarios { TestClient, becomes_true }
+import ../share/closing { Loss }
 import ./account { joined }
 import ./cookies { brown_butter, chill, walnuts }
 import ./helpers { bake, offer, open_cookies, open_next, progress_of, tested_word }
 import ./main { play }
-import ./running { Loss }
+import ./running
 import ./trial_page
 import ./volunteering
 

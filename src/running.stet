@@ -3,6 +3,7 @@ import calls { Edit, Seen }
 import server/backend { Tx, User }
 import server/jobs
 import server/saved_state
+import ../share/closing { Loss }
 import ../share/plan { Plan }
 import ./access
 import ./progress { Progress }
@@ -57,30 +58,22 @@ export mutation return_to_draft(user: User, edit db: State, edit tx: Tx, id: Tex
   db.trials.put(id, trial)
 }
 
-// What closing would cost: how many cooks haven't finished, and the ids of the untested changes.
-pub data Loss { unfinished: Int, untested: List<Int> }
-
 // `accepted` is what the writer was warned of. With none, the trial closes whatever that costs.
 export mutation close(user: User, edit db: State, edit tx: Tx, id: Text, accepted: Loss? = none) {
   claim if succeeds { db.trials.row(id)?.stage is some(:closed(_)) }
   claim if succeeds and accepted is some(loss) { loses_at_most(loss, old db, id) }
 
   trial = access.own_running_trial(db, user, id, tx.now)
-  if accepted is some(loss) and not loss.covers(Progress(db, user, id)) {
+  if accepted is some(loss) { check_covers(loss, Progress(db, user, id)) }
+  save_closed(edit db, edit tx, id, trial, tx.now)
+}
+
+fn check_covers(accepted: Loss, progress: Progress) {
+  if not accepted.covers(Loss(progress.changes, progress.cooks)) {
     fail calls.invalid(
       "A cook has just joined or left, so the trial is still open. Please look again."
     )
   }
-
-  save_closed(edit db, edit tx, id, trial, tx.now)
-}
-
-// A cook who has finished since the warning is no reason to stop.
-fn Loss.covers(self, progress: Progress) -> Bool {
-  progress.cooks.count(cook => cook.rated < 2) <= @unfinished
-    and progress.changes.all(
-      change => change.brought > 0 or change.completed > 0 or @untested.has(change.id)
-    )
 }
 
 fn check_is_ahead(deadline: Moment?, now: Moment) {

@@ -2,7 +2,8 @@
 import avatar { Avatar }
 import fields
 import extra/data_table
-import ../../src/progress { CookProgress, Progress }
+import ../../share/closing { CookProgress, count_unfinished }
+import ../../src/progress { Progress }
 
 data ChangeRow { id: Int, name: Text, brought: Int, dealt: Int, completed: Int }
 
@@ -24,11 +25,12 @@ pub view ProgressView(progress: Progress, is_later_round: Bool) {
   })
 
   live changes = data_table.table(@rows, row => "{row.id}", @columns)
+  live unfinished = count_unfinished(progress.cooks)
 
   <dl class="stats">
     <div><dt>"Cooks"</dt><dd>"{progress.cooks.size}"</dd></div>
-    <div><dt>"Still baking"</dt><dd>"{progress.cooks.count(cook => cook.rated < 2)}"</dd></div>
-    <div><dt>"Finished"</dt><dd>"{progress.cooks.count(cook => cook.rated == 2)}"</dd></div>
+    <div><dt>"Still baking"</dt><dd>"{@unfinished}"</dd></div>
+    <div><dt>"Finished"</dt><dd>"{progress.cooks.size - @unfinished}"</dd></div>
   </dl>
   <data_table.Table table={@changes} label="Progress of each change" cards={is_later_round}>
     view cell(row, field) {

@@ -5,11 +5,12 @@ import icons { Icon }
 import locale
 import widgets/dialog
 import widgets/toasts
+import ../../share/closing { Loss }
 import ../../share/direction { quoted }
 import ../../share/plan { Plan }
 import ../../src/access { Notice }
 import ../../src/progress { Progress }
-import ../../src/running { Loss, Schedule }
+import ../../src/running { Schedule }
 import ./last_cooks_view { LastCooksView }
 import ./layout { Field }
 import ./preview { Preview }
@@ -72,11 +73,7 @@ fn copy_link(id: Str) {
 }
 
 fn close(id: Str, progress: Progress) {
-  loss = Loss {
-    unfinished: progress.cooks.count(cook => cook.rated < 2),
-    untested: progress.changes.filter(it => it.brought + it.completed == 0).map(it => it.id),
-  }
-
+  loss = Loss(progress.changes, progress.cooks)
   detail = cost_of_closing(loss, progress)
   if await dialog.confirm("Close the trial?", detail: detail, accept: "Close and show results") {
     await Server.running.close(id, accepted: loss)
