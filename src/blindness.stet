@@ -92,7 +92,7 @@ pub fn other_pages_keep_cook_blind(
   proved require asked != id or one.held_pair(id, user.id) is none
   claim result
 
-  proof same_standing(one, other, id, user.id)
+  proof same_cooking(one, other, id, user.id)
   proof same_past(one, other, id, user.id, asked)
   proof same_figures(one, other, user, id, asked)
   first = outcome(() => trial_page.get(user, one, asked))
@@ -110,7 +110,7 @@ pub fn kitchen_keeps_cook_blind(one: State, other: State, user: User, id: Text) 
   proved require differ_by_swap(one, other, id, user.id)
   claim result
 
-  proof same_standing(one, other, id, user.id)
+  proof same_cooking(one, other, id, user.id)
   first = outcome(() => listings.kitchen(user, one))
   second = outcome(() => listings.kitchen(user, other))
   proof_only(identical(first, second))
@@ -126,7 +126,7 @@ pub fn open_list_keeps_cook_blind(
   proved require differ_by_swap(one, other, id, user.id)
   claim result
 
-  proof same_standing(one, other, id, user.id)
+  proof same_cooking(one, other, id, user.id)
   first = outcome(() => listings.open_trials(user, one, cursor))
   second = outcome(() => listings.open_trials(user, other, cursor))
   proof_only(identical(first, second))
@@ -142,7 +142,7 @@ pub fn closed_list_keeps_cook_blind(
   proved require differ_by_swap(one, other, id, user.id)
   claim result
 
-  proof same_standing(one, other, id, user.id)
+  proof same_cooking(one, other, id, user.id)
   first = outcome(() => listings.closed_trials(user, one, cursor))
   second = outcome(() => listings.closed_trials(user, other, cursor))
   proof_only(identical(first, second))
@@ -210,7 +210,7 @@ pub fn leaving_keeps_cook_blind(
 }
 
 // A swap doesn't change who is cooking what.
-proof fn same_standing(one: State, other: State, id: Text, cook_id: Text) {
+proof fn same_cooking(one: State, other: State, id: Text, cook_id: Text) {
   require differ_by_swap(one, other, id, cook_id)
   claim one.cooked_keys(cook_id) == other.cooked_keys(cook_id)
   claim every asked: Text {

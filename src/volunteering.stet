@@ -70,6 +70,7 @@ pub Offer is backend.Change {
       db.saved_entry(@id, user.id) is some(entry) and reuses_no_code(entry, was)
     }
 
+    // A valid offer isn't refused.
     claim if @is_valid(old db, user.id, ticks, old tx.now) { succeeds }
 
     changes = access.changes_to_cook(db, user, @id, tx.now)
@@ -155,7 +156,11 @@ fn next_entry(earlier: Entry?, loads: [Load], ruled_out: [Int], edit rng: Rng) -
   }
 
   used_codes = earlier?.used_codes else []
-  pair = dealing.deal(loads, ruled_out, used_codes, edit rng) else never
+  dealt = dealing.deal(loads, ruled_out, used_codes, edit rng)
+
+  // Claims say nothing of a panic, so this rules out the one below.
+  prove dealt is not none
+  pair = dealt else never
   Entry { pair, used_codes: used_codes + pair.codes() }
 }
 
