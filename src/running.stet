@@ -69,6 +69,12 @@ export mutation close(user: User, edit db: State, edit tx: Tx, id: Text, accepte
 }
 
 fn check_covers(accepted: Loss, progress: Progress) {
+  claim succeeds
+    == (progress.cooks.count(cook => cook.rated < 2) <= accepted.unfinished
+      and every change in progress.changes {
+        change.brought + change.completed != 0 or accepted.untested.has(change.id)
+      })
+
   if not accepted.covers(Loss(progress.changes, progress.cooks)) {
     fail calls.invalid(
       "A cook has just joined or left, so the trial is still open. Please look again."
