@@ -86,7 +86,7 @@ There are none.
 - The last round's cooks are those who still held a pair, finished or not, at the close of the round that this one was started from. While this one is open, its writer has a button to invite them, unless there were none. Opening a round mails nobody.
 - Each is mailed "Another round has opened", with the title, the round's number and a link to it. A cook is skipped if they're already cooking in it, if they couldn't volunteer in it, or if their account is disabled.
 - A mail that's delayed, as when the relay is down, is checked again at each try. It waits while the round is a draft, and is dropped once the round has closed or been deleted.
-- In place of the button, her page then says that the invitations have gone out, and names those who aren't cooking in this round, or says that she's waiting for nobody. It warns her that some may never come. Reopening the round keeps the list, and queues no mail.
+- In place of the button, her page then says that the invitations have gone out, and names those who aren't cooking in this round, or says that she's waiting for nobody. It warns her that some may never come. The list outlasts a spell as a draft, and opening again queues no mail.
 - No other round that's started from the same closed one then has the button or the list.
 
 ### What the owner has accepted
